@@ -1,0 +1,18 @@
+# Notes
+
+## Open questions
+- **When do two thickness totals disagree?** The spec gives no tolerance, and totals of doubles are
+  seldom equal. They disagree here if they differ by more than rounding in doubles can explain. A
+  model that works out its thicknesses in single precision has to rescale them first.
+- **Should the top and bottom layers be curved?** They're flat here, since they have a neighbor on
+  one side only, and a guess at the other side could make a new extreme.
+
+## What must always hold
+1. A column's total of each quantity stays the same, within the stated rounding bound.
+2. No value leaves the range that its quantity had in its column.
+3. Identical layerings give back identical bits.
+4. A column whose thickness totals disagree is left untouched and is listed. A sound column is never
+   listed.
+5. Nothing else in the model's memory changes, and no input crashes the model.
+6. A column's answer depends on that column alone, and a quantity's on no other quantity, however
+   the model lays out or splits up its data.

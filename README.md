@@ -1,0 +1,3 @@
+# air
+
+A library for C that moves heat, moisture and tracers between vertical layerings.

@@ -1,0 +1,1 @@
+// Moves quantities between two layerings of the same columns of air.
