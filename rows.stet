@@ -1,0 +1,16 @@
+// The quantities in a column share its geometry, so they're worked on side by side, one in each
+// lane of a vector.
+
+pub const lanes = 8
+
+// One layer's values of several quantities.
+pub type Row = [F64; lanes]
+
+// Unlike `min` and `max`, which take care over NaNs and signed zeros, these are one instruction.
+pub inline fn lesser(a: F64, b: F64) -> F64 {
+  if a < b { a } else { b }
+}
+
+pub inline fn greater(a: F64, b: F64) -> F64 {
+  if a > b { a } else { b }
+}
