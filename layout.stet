@@ -1,0 +1,89 @@
+// Says where the model keeps its numbers, and checks that against the sizes of its arrays.
+
+// The most layers that a column may have. With many more, the rounding that's allowed in its total
+// could be as thick as its thickest layer.
+export const max_layers = 1_000_000
+
+// The thickness of each layer of each column, in any unit of mass, such as pascals. Strides count
+// doubles. A `column_stride` of 0 gives every column the same layers.
+pub data Layering { thickness: [F64], layers: Int, column_stride: Int, layer_stride: Int }
+
+// Where the values are: at `column * column_stride + quantity * quantity_stride + layer *
+// layer_stride`. There has to be room for as many layers as the longer layering has.
+pub data Layout {
+  columns: Int,
+  quantities: Int,
+  column_stride: Int,
+  quantity_stride: Int,
+  layer_stride: Int,
+}
+
+// Why a whole call was turned down.
+pub type BadLayout =
+  // A layering has no layers, or more than `max_layers`.
+  | bad_layer_count
+  // A count or a stride is negative, or larger than any array.
+  | bad_count_or_stride
+  // A layering reaches past the end of its array.
+  | thickness_too_short
+  // The layout reaches past the end of the values.
+  | values_too_short
+  // The strides of the values don't nest as an array's do, so two values could share a place.
+  | values_overlap
+
+pub inline fn Layering.at(self, column: Int, layer: Int) -> F64 {
+  @thickness[column * @column_stride + layer * @layer_stride]
+}
+
+pub inline fn Layout.index(self, column: Int, quantity: Int, layer: Int) -> Int {
+  column * @column_stride + quantity * @quantity_stride + layer * @layer_stride
+}
+
+// Fails unless every thickness and value is inside its array, and each value has a place of its
+// own.
+pub fn check(before: Layering, after: Layering, layout: Layout, value_count: Size) fails BadLayout {
+  check_layering(before, layout.columns)
+  check_layering(after, layout.columns)
+
+  columns = axis(layout.columns, layout.column_stride)
+  quantities = axis(layout.quantities, layout.quantity_stride)
+  layers = axis(max(before.layers, after.layers), layout.layer_stride)
+  if columns.count == 0 or quantities.count == 0 { return }
+  if columns.reach() + quantities.reach() + layers.reach() >= value_count { fail :values_too_short }
+  if not (columns.clears(quantities, layers)
+      and quantities.clears(columns, layers)
+      and layers.clears(columns, quantities)) {
+    fail :values_overlap
+  }
+}
+
+fn check_layering(layering: Layering, column_count: Int) fails BadLayout {
+  if not 1 <= layering.layers <= max_layers { fail :bad_layer_count }
+
+  columns = axis(column_count, layering.column_stride)
+  layers = axis(layering.layers, layering.layer_stride)
+  if columns.count > 0 and columns.reach() + layers.reach() >= layering.thickness.size {
+    fail :thickness_too_short
+  }
+}
+
+data Axis { count: Size, stride: Size }
+
+fn axis(count: Int, stride: Int) -> Axis fails BadLayout {
+  Axis {
+    count: Size.of(count) else fail :bad_count_or_stride,
+    stride: Size.of(stride) else fail :bad_count_or_stride,
+  }
+}
+
+// Returns the distance from the first item to the last.
+fn Axis.reach(self) -> i128 { i128(@count - 1) * i128(@stride) }
+
+// Returns whether one step along this axis passes all that the axes with no longer steps can reach.
+fn Axis.clears(self, one: Axis, other: Axis) -> Bool {
+  @count <= 1 or @stride > @inner_reach(one) + @inner_reach(other)
+}
+
+fn Axis.inner_reach(self, other: Axis) -> i128 {
+  if other.stride <= @stride { other.reach() } else { 0 }
+}
