@@ -6,6 +6,9 @@ pub const lanes = 8
 // One layer's values of several quantities.
 pub type Row = [F64; lanes]
 
+// The largest thickness, and the largest magnitude of a value. It leaves room for their sums.
+export const max_magnitude = 1e300
+
 // Unlike `min` and `max`, which take care over NaNs and signed zeros, these are one instruction.
 pub inline fn lesser(a: F64, b: F64) -> F64 {
   if a < b { a } else { b }

@@ -1,0 +1,73 @@
+// What all the quantities in a column share: its layers, and the weights that follow from them.
+import ./layout { Layering }
+import ./overlap { Piece }
+import ./profile { EdgeWeights }
+import ./rows { max_magnitude }
+
+// Why a column was left untouched.
+pub type Reason =
+  // Its old and new thickness totals differ by more than rounding can explain.
+  | totals_disagree
+  // A thickness is negative, a NaN or over `max_magnitude`, or the column has no air at all.
+  | bad_thickness
+  // In a layer that has air, a value is a NaN, or its magnitude is over `max_magnitude`.
+  | bad_value
+
+// Its lists are used again for each column.
+pub type Geometry {
+  before: List<F64> = [],
+  after: List<F64> = [],
+  // The old layers that have air, and their thicknesses. The weights count only these layers.
+  pub readonly sources: List<Size> = [],
+  source_thickness: List<F64> = [],
+  pub readonly edges: List<EdgeWeights> = [],
+  pub readonly pieces: List<Piece> = [],
+}
+
+pub fn Geometry.new() -> Geometry { Geometry {} }
+
+// Reads a column's thicknesses, and returns what's wrong with them, if anything.
+pub fn Geometry.read(edit self, before: Layering, after: Layering, column: Size) -> Reason? {
+  old_total = read_thickness(before, column, edit @before) else return :bad_thickness
+  new_total = read_thickness(after, column, edit @after) else return :bad_thickness
+  tolerance = 4.0 * F64(before.layers + after.layers) * F64.epsilon() * old_total
+  if (new_total - old_total).abs() > tolerance { return :totals_disagree }
+  if old_total == 0.0 { return :bad_thickness }
+
+  @sources.clear()
+  @source_thickness.clear()
+  for layer, thickness in @before {
+    if thickness > 0.0 {
+      @sources.push(layer)
+      @source_thickness.push(thickness)
+    }
+  }
+
+  none
+}
+
+// Returns the total, or none if a thickness is bad.
+fn read_thickness(layering: Layering, column: Size, edit into: List<F64>) -> F64? {
+  into.clear()
+  var total = 0.0
+  for layer in 0..layering.layers {
+    thickness = layering.at(column, layer)
+    if not 0.0 <= thickness <= max_magnitude { return none }
+    into.push(thickness)
+    total += thickness
+  }
+
+  total
+}
+
+pub fn Geometry.is_unchanged(self) -> Bool { @before == @after }
+
+// Works out the weights for the column that `read` last accepted.
+pub fn Geometry.weigh(edit self) {
+  @edges.clear()
+  for layer in 0..@source_thickness.size - 1 {
+    @edges.push(profile.edge_weights(@source_thickness, layer))
+  }
+
+  overlap.cut(@source_thickness, @after, edit @pieces)
+}

@@ -1,0 +1,38 @@
+fn listed(thickness: [F64]) -> Layering {
+  Layering { thickness, layers: thickness.size, column_stride: 0, layer_stride: 1 }
+}
+
+fn reason_for(before: [F64], after: [F64]) -> Reason? {
+  var geometry = Geometry()
+  geometry.read(listed(before), listed(after), 0)
+}
+
+test "totals may differ by rounding, and by no more" {
+  expect reason_for([0.1, 0.2], [0.3]) is none
+
+  // With four layers in all, that's 16 epsilons of the total.
+  step = each(-1.0, 1.0) * F64.epsilon()
+  expect reason_for([0.5, 0.5], [0.25, 0.75 + 16.0 * step]) is none
+  expect reason_for([0.5, 0.5], [0.25, 0.75 + 17.0 * step]) == :totals_disagree
+}
+
+test "air can't come from nothing, or vanish" {
+  expect reason_for([0.0], [5e-324]) == :totals_disagree
+  expect reason_for([5e-324], [0.0]) == :totals_disagree
+  expect reason_for([0.0, 0.0], [0.0]) == :bad_thickness
+}
+
+test "a thickness has to be a number that isn't negative" {
+  bad = each(-1e-300, F64.nan(), F64.infinity(), 1.1e300)
+  expect reason_for([1.0, bad], [1.0]) == :bad_thickness
+  expect reason_for([1.0], [bad, 1.0]) == :bad_thickness
+}
+
+test "old layers with no air are left out" {
+  var geometry = Geometry()
+  expect geometry.read(listed([0.0, 1.0, -0.0, 3.0]), listed([4.0]), 0) is none
+  geometry.weigh()
+  expect geometry.sources == [1, 3]
+  expect geometry.edges.size == 1
+  expect geometry.pieces.map(piece => piece.share) == [0.25, 0.75]
+}
