@@ -1,0 +1,176 @@
+// Tries the rules in NOTES.md on generated columns.
+import math
+import random { Rng }
+import ./air
+import ./helpers { bits, packed, remapped }
+import ./layout { Layering, Layout }
+import ./plain
+
+type Spacing = even | uneven | wild | gappy
+type Pattern = noise | wave | steps | rising | spike | faint | extreme
+
+fn thicknesses(edit rng: Rng, spacing: Spacing, layers: Size) -> List<F64> {
+  var thickness = List.filled_by(layers, _ => match spacing {
+    :even => 1.0
+    :uneven => 0.1 + rng.float()
+    :wild => F64(10.0).pow(40.0 * rng.float() - 20.0)
+    :gappy => if rng.chance(0.5) { 0.0 } else { rng.float() }
+  })
+
+  if thickness.sum() == 0.0 { thickness[rng.below(layers)] = 1.0 }
+  thickness
+}
+
+fn scaled(thickness: [F64], total: F64) -> List<F64> {
+  sum = math.exact_sum(thickness)
+  thickness.map(part => part / sum * total)
+}
+
+fn quantity(edit rng: Rng, pattern: Pattern, layers: Size) -> List<F64> {
+  place = rng.below(layers)
+  List.filled_by(layers, layer => match pattern {
+    :noise => rng.normal()
+    :wave => 250.0 + 40.0 * (F64(layer + place) / 3.0).sin()
+    :steps => 0.1 * F64((layer + place) / 3 % 3)
+    :rising => F64(layer) + rng.float()
+    :spike => if layer == place { 1.0 } else { 0.0 }
+    :faint => F64(10.0).pow(-30.0 * rng.float())
+    :extreme => [-1e300, 1e300, 0.0, 5e-324, 1.0][rng.below(5)]
+  })
+}
+
+// The bound that README.md states.
+fn conservation_bound(before: [F64], after: [F64], start: [F64]) -> F64 {
+  largest = start.map(value => value.abs()).max() else 0.0
+  var scale = largest
+  if start.all(value => value >= 0.0) or start.all(value => value <= 0.0) {
+    scale = min(scale, math.exact_dot(before, start).abs() / (after.max() else 0.0))
+  }
+
+  rounding = 16.0 * F64(before.size + after.size) * F64.epsilon() * scale
+  before.sum() * (rounding + 1e-300 * (1.0 + largest))
+}
+
+test "totals are conserved, and no value leaves the column's range" (seed: u32) {
+  var rng = random.new(seed)
+  for trial in 0..112 {
+    before = scaled(thicknesses(edit rng, Spacing.all[trial % 4], 1 + rng.below(20)), 1e5)
+    shape = thicknesses(edit rng, Spacing.all[trial / 4 % 4], 1 + rng.below(20))
+
+    // The totals are up to three quarters of the tolerance apart.
+    mismatch = F64(rng.between(-3, 3) * (before.size + shape.size)) * F64.epsilon()
+    after = scaled(shape, 1e5 * (1.0 + mismatch))
+    start = quantity(edit rng, Pattern.all[trial / 16], before.size)
+    end = remapped(before, after, start)
+
+    change = math.exact_dot(after + before, end + start.map(value => -value))
+    expect change.abs() <= conservation_bound(before, after, start)
+    expect end.all(value => start.any(low => low <= value) and start.any(high => value <= high))
+  }
+}
+
+test "a tracer that's all in a very thin layer is conserved, wherever that is" {
+  var before = List.filled(6, 0.1), start = List.filled(6, 0.0)
+  place = each(0..6)
+  (before[place], start[place]) = (1e-18, 1.0)
+  after = [1e-17, 0.15, 0.2, 0.15 + each(-2e-15, 0.0, 2e-15), 1e-17]
+  expect math.exact_dot(after, remapped(before, after, start)).is_near(1e-18, 1e-31)
+}
+
+test "the unit of thickness doesn't matter, up to the ends of its range" {
+  unit = each(F64(1.0).ldexp(993), 5e-324)
+  (before, after) = ([1.0, 3.0, 2.0, 5.0, 1.0], [2.0, 1.0, 6.0, 3.0])
+  start = [-1e300, -1e299, 3e299, 9e299, 1e300]
+  expect remapped(before.map(part => part * unit), after.map(part => part * unit), start)
+    == remapped(before, after, start)
+}
+
+test "a rising quantity still rises" (seed: u32) {
+  var rng = random.new(seed)
+  for trial in 0..16 {
+    before = thicknesses(edit rng, Spacing.all[trial % 4], 12)
+    after = scaled(thicknesses(edit rng, Spacing.all[trial / 4], 15), before.sum())
+    end = remapped(before, after, quantity(edit rng, :rising, 12))
+    for layer in 1..15 { expect end[layer] >= end[layer - 1] - 1e-13 }
+  }
+}
+
+test "the answers are the plain version's" (seed: u32) {
+  var rng = random.new(seed)
+  for pattern in [Pattern.noise, :wave, :steps, :rising, :spike, :faint] {
+    before = thicknesses(edit rng, :uneven, 1 + rng.below(14))
+    after = scaled(thicknesses(edit rng, :uneven, 1 + rng.below(14)), before.sum())
+    start = quantity(edit rng, pattern, before.size)
+    end = remapped(before, after, start)
+    tolerance = 1e-12 * (start.map(value => value.abs()).max() else 0.0)
+    for layer, wanted in plain.remap(before, after, start) {
+      expect end[layer].is_near(wanted, tolerance)
+    }
+  }
+}
+
+// Returns the worst error in the middle of a column of e^z, between two wavy layerings.
+fn smooth_error(layers: Size) -> F64 {
+  (before, start) = exponential_column(layers, 0.3)
+  (after, exact) = exponential_column(layers, -0.2)
+  end = remapped(before, after, start)
+  List.filled_by(layers / 2, i => (end[layers / 4 + i] - exact[layers / 4 + i]).abs()).max()
+    else 0.0
+}
+
+fn exponential_column(layers: Size, bend: F64) -> (List<F64>, List<F64>) {
+  depths = List.filled_by(layers + 1, i => F64(i) / F64(layers)).map(x => x + bend * x * (1.0 - x))
+  thickness = List.filled_by(layers, i => depths[i + 1] - depths[i])
+  (thickness, List.filled_by(layers, i => depths[i].exp() * thickness[i].expm1() / thickness[i]))
+}
+
+test "a smooth quantity's error falls with the cube of the number of layers" {
+  layers = each(16, 32, 64, 128, 256, 1024)
+  expect smooth_error(layers) < 0.0055 / F64(layers).powi(3)
+}
+
+test "in any layout, each quantity gets its own answer and nothing else changes" (seed: u32) {
+  var rng = random.new(seed)
+  (columns, quantities) = (1 + rng.below(11), 1 + rng.below(19))
+  (old_layers, new_layers) = (1 + rng.below(6), 1 + rng.below(6))
+  counts = [columns, quantities, max(old_layers, new_layers)]
+  var axes = [0, 1, 2], strides = [0, 0, 0], size = 1 + rng.below(2)
+  rng.shuffle(edit axes)
+  for axis in axes {
+    (strides[axis], size) = (size, size * counts[axis] + rng.below(3))
+  }
+
+  var values = List.filled_by(size, _ => rng.normal())
+  var wanted = copy values, refused = List<Int>()
+  var befores = List.filled(old_layers * columns, 0.0), afters = List<F64>()
+  for column in 0..columns {
+    before = thicknesses(edit rng, Spacing.all[rng.below(4)], old_layers)
+    is_sound = rng.chance(0.8)
+    total = before.sum() * if is_sound { 1.0 } else { 1.0 + 1e-12 }
+    after = scaled(thicknesses(edit rng, Spacing.all[rng.below(4)], new_layers), total)
+    for layer, part in before { befores[layer * columns + column] = part }
+    afters.extend(after)
+    if not is_sound {
+      refused.push(column)
+      continue
+    }
+
+    for kind in 0..quantities {
+      first = column * strides[0] + kind * strides[1]
+      start = List.filled_by(old_layers, layer => values[first + layer * strides[2]])
+      for layer, value in remapped(before, after, start) {
+        wanted[first + layer * strides[2]] = value
+      }
+    }
+  }
+
+  [column_stride, quantity_stride, layer_stride] = strides
+  refusals = air.remap(
+    Layering { thickness: befores, layers: old_layers, column_stride: 1, layer_stride: columns },
+    packed(afters, columns),
+    edit values,
+    Layout { columns, quantities, column_stride, quantity_stride, layer_stride },
+  )
+  expect refusals.map(refusal => Int(refusal.column)) == refused
+  expect bits(values) == bits(wanted)
+}
