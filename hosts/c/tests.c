@@ -1,0 +1,198 @@
+// Tests what only a C caller can show: real vector code, threads, floating-point modes and sizes.
+#define _GNU_SOURCE
+#include <fenv.h>
+#include <float.h>
+#include <math.h>
+#include <pthread.h>
+#include <stdio.h>
+#include <stdlib.h>
+#include <string.h>
+#include "air.h"
+
+#define EXPECT(condition) \
+  do { if (!(condition)) { printf("%s:%d: failed: %s\n", __FILE__, __LINE__, #condition); exit(1); } } while (0)
+
+// Its arrays are [column][layer] and [column][quantity][layer].
+typedef struct {
+  size_t columns, quantities, layers;
+  double *before, *after, *start, *values;
+} Grid;
+
+static size_t value_count(const Grid *grid) { return grid->columns * grid->quantities * grid->layers; }
+
+static double *doubles(size_t count) {
+  double *numbers = malloc(count * sizeof *numbers);
+  EXPECT(numbers);
+  return numbers;
+}
+
+static void fill_thickness(double *thickness, size_t layers) {
+  long double total = 0;
+  for (size_t i = 0; i < layers; i++) total += thickness[i] = pow(10, -4 * drand48());
+  for (size_t i = 0; i < layers; i++) thickness[i] *= 1e5 / total;
+}
+
+static bool is_spoiled(size_t column) { return column % 97 == 5; }
+static bool is_still(size_t column) { return column % 97 == 6; }
+
+static Grid new_grid(size_t columns, size_t quantities, size_t layers) {
+  Grid grid = {.columns = columns, .quantities = quantities, .layers = layers};
+  grid.before = doubles(columns * layers);
+  grid.after = doubles(columns * layers);
+  grid.start = doubles(value_count(&grid));
+  grid.values = doubles(value_count(&grid));
+  for (size_t column = 0; column < columns; column++) {
+    double *before = grid.before + column * layers, *after = grid.after + column * layers;
+    fill_thickness(before, layers);
+    fill_thickness(after, layers);
+    if (is_still(column)) memcpy(after, before, layers * sizeof *after);
+    if (is_spoiled(column)) after[0] += 1e-6;
+  }
+
+  // The quantities take turns to be a wind, a temperature, a patchy tracer and a subnormal one.
+  for (size_t i = 0; i < value_count(&grid); i++) {
+    double x = drand48();
+    double kinds[] = {40 * x - 20, 200 + 100 * x, x < 0.9 ? 0 : x, 1e-310 * x};
+    grid.start[i] = grid.values[i] = kinds[i / layers % quantities % 4];
+  }
+  return grid;
+}
+
+static void free_grid(Grid *grid) {
+  free(grid->before), free(grid->after), free(grid->start), free(grid->values);
+}
+
+// Remaps `count` columns from `first`, and expects just the spoiled ones to be listed.
+static void remap_columns(const Grid *grid, size_t first, size_t count) {
+  size_t layers = grid->layers, width = grid->quantities * layers;
+  air_Layering before = {
+    .thickness = {grid->before + first * layers, count * layers},
+    .layers = layers, .column_stride = layers, .layer_stride = 1,
+  };
+  air_Layering after = before;
+  after.thickness.data = grid->after + first * layers;
+  air_Layout layout = {
+    .columns = count, .quantities = grid->quantities,
+    .column_stride = width, .quantity_stride = layers, .layer_stride = 1,
+  };
+  air_MutableF64Slice values = {grid->values + first * width, count * width};
+  air_RefusalListOrBadLayout result = air_remap(&before, &after, values, &layout);
+  EXPECT(result.kind == air_RefusalListOrBadLayout_ok);
+
+  size_t listed = 0;
+  for (size_t column = 0; column < count; column++) {
+    if (!is_spoiled(first + column)) continue;
+    EXPECT(listed < result.ok.size);
+    air_Refusal refusal = result.ok.data[listed++];
+    EXPECT((size_t)refusal.column == column && refusal.reason == air_Reason_totals_disagree);
+  }
+  EXPECT(listed == result.ok.size);
+  air_drop_RefusalList(&result.ok);
+}
+
+// Expects one quantity to keep its range, and its total within the bound that README.md states.
+static void expect_conserved(size_t layers, const double *before, const double *after,
+                             const double *start, const double *end) {
+  long double air = 0, old_total = 0, new_total = 0;
+  double low = start[0], high = start[0], thickest = 0;
+  for (size_t i = 0; i < layers; i++) {
+    air += before[i];
+    old_total += (long double)before[i] * start[i];
+    new_total += (long double)after[i] * end[i];
+    low = fmin(low, start[i]), high = fmax(high, start[i]), thickest = fmax(thickest, after[i]);
+  }
+  for (size_t i = 0; i < layers; i++) EXPECT(low <= end[i] && end[i] <= high);
+
+  long double largest = fmax(-low, high), scale = largest;
+  if (low >= 0 || high <= 0) scale = fminl(scale, fabsl(old_total) / thickest);
+  EXPECT(fabsl(new_total - old_total) <= air * (16 * 2 * layers * DBL_EPSILON * scale + 1e-300 * (1 + largest)));
+}
+
+static void test_rules(size_t columns, size_t quantities, size_t layers) {
+  Grid grid = new_grid(columns, quantities, layers);
+  remap_columns(&grid, 0, columns);
+  for (size_t line = 0; line < columns * quantities; line++) {
+    size_t column = line / quantities;
+    const double *start = grid.start + line * layers, *end = grid.values + line * layers;
+    if (is_spoiled(column) || is_still(column)) EXPECT(!memcmp(start, end, layers * sizeof *end));
+    else expect_conserved(layers, grid.before + column * layers, grid.after + column * layers, start, end);
+  }
+  free_grid(&grid);
+}
+
+enum { THREADS = 4 };
+typedef struct { const Grid *grid; size_t index; pthread_barrier_t *gate; } Job;
+
+// Takes every fourth block of 5 columns. Each thread has a rounding mode of its own, and traps.
+static void *remap_share(void *argument) {
+  const Job *job = argument;
+  int mode = (int[THREADS]){FE_TONEAREST, FE_UPWARD, FE_DOWNWARD, FE_TOWARDZERO}[job->index];
+  fesetround(mode);
+  feenableexcept(FE_INVALID | FE_DIVBYZERO | FE_OVERFLOW | FE_UNDERFLOW);
+  pthread_barrier_wait(job->gate);
+  for (size_t first = 5 * job->index; first < job->grid->columns; first += 5 * THREADS) {
+    remap_columns(job->grid, first, 5);
+  }
+  EXPECT(fegetround() == mode);
+  return NULL;
+}
+
+static void test_threads_give_the_same_bits(void) {
+  Grid grid = new_grid(4000, 11, 30);
+  size_t bytes = value_count(&grid) * sizeof(double);
+  Grid alone = grid;
+  alone.values = grid.start;
+  remap_columns(&alone, 0, grid.columns);
+
+  pthread_barrier_t gate;
+  pthread_barrier_init(&gate, NULL, THREADS);
+  pthread_t threads[THREADS];
+  Job jobs[THREADS];
+  for (size_t i = 0; i < THREADS; i++) {
+    jobs[i] = (Job){&grid, i, &gate};
+    EXPECT(!pthread_create(&threads[i], NULL, remap_share, &jobs[i]));
+  }
+  for (size_t i = 0; i < THREADS; i++) pthread_join(threads[i], NULL);
+  EXPECT(!memcmp(grid.values, alone.values, bytes));
+  free_grid(&grid);
+}
+
+static void test_odd_calls(void) {
+  double thickness[] = {1, 3, 2, 2}, values[] = {8, 4};
+  air_Layering before = {.thickness = {thickness, 2}, .layers = 2, .layer_stride = 1};
+  air_Layering after = {.thickness = {thickness + 2, 2}, .layers = 2, .layer_stride = 1};
+  air_Layout layout = {.columns = 1, .quantities = 1, .layer_stride = 1};
+
+  air_RefusalListOrBadLayout result = air_remap(&before, &after, (air_MutableF64Slice){values, 1}, &layout);
+  EXPECT(result.kind == air_RefusalListOrBadLayout_failed && result.failed == air_BadLayout_values_too_short);
+  EXPECT(values[0] == 8 && values[1] == 4);
+
+  // The values may not be the thicknesses themselves.
+  air_MutableF64Slice shared = {thickness, 2};
+  EXPECT(air_TRY(NULL, result = air_remap(&before, &after, shared, &layout)) != air_RETURNED);
+  EXPECT(thickness[0] == 1 && thickness[1] == 3);
+
+  // A NaN's payload survives in a column that's refused.
+  uint64_t marked = 0x7ff0000000000123;
+  memcpy(&values[1], &marked, sizeof marked);
+  result = air_remap(&before, &after, (air_MutableF64Slice){values, 2}, &layout);
+  EXPECT(result.kind == air_RefusalListOrBadLayout_ok && result.ok.size == 1);
+  EXPECT(result.ok.data[0].reason == air_Reason_bad_value && !memcmp(&values[1], &marked, sizeof marked));
+  air_drop_RefusalList(&result.ok);
+
+  // A process that has no columns may have no arrays either.
+  before.thickness = after.thickness = (air_F64Slice){NULL, 0};
+  layout.columns = 0;
+  result = air_remap(&before, &after, (air_MutableF64Slice){NULL, 0}, &layout);
+  EXPECT(result.kind == air_RefusalListOrBadLayout_ok && result.ok.size == 0);
+  air_drop_RefusalList(&result.ok);
+}
+
+int main(void) {
+  test_rules(200, 3, 1);
+  test_rules(5000, 43, 72);
+  test_rules(2, 3, air_max_layers);
+  test_threads_give_the_same_bits();
+  test_odd_calls();
+  puts("passed");
+}
