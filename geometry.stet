@@ -16,7 +16,7 @@ pub type Reason =
 // Its lists are used again for each column.
 pub type Geometry {
   before: List<F64> = [],
-  after: List<F64> = [],
+  pub readonly after: List<F64> = [],
   // The old layers that have air, and their thicknesses. The weights count only these layers.
   pub readonly sources: List<Size> = [],
   source_thickness: List<F64> = [],

@@ -6,6 +6,9 @@ pub const lanes = 8
 // One layer's values of several quantities.
 pub type Row = [F64; lanes]
 
+// The same quantities in each layer of a column.
+pub type Batch = List<Row>
+
 // The largest thickness, and the largest magnitude of a value. It leaves room for their sums.
 export const max_magnitude = 1e300
 

@@ -131,7 +131,7 @@ test "a smooth quantity's error falls with the cube of the number of layers" {
 
 test "in any layout, each quantity gets its own answer and nothing else changes" (seed: u32) {
   var rng = random.new(seed)
-  (columns, quantities) = (1 + rng.below(11), 1 + rng.below(19))
+  (columns, quantities) = (1 + rng.below(36), 1 + rng.below(19))
   (old_layers, new_layers) = (1 + rng.below(6), 1 + rng.below(6))
   counts = [columns, quantities, max(old_layers, new_layers)]
   var axes = [0, 1, 2], strides = [0, 0, 0], size = 1 + rng.below(2)

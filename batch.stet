@@ -1,0 +1,73 @@
+// Remaps a batch of one column's quantities.
+import ./geometry { Geometry }
+import ./overlap { Piece }
+import ./profile { Parabola }
+import ./rows { Row, lanes, max_magnitude, lesser, greater }
+
+// Room to work in, with an item for each old layer. It holds nothing from one call to the next.
+pub type Scratch { means: List<Row>, parabolas: List<Parabola> }
+
+pub fn Scratch.new(layers: Size) -> Scratch {
+  Scratch {
+    means: List.filled(layers, [0.0; lanes]),
+    parabolas: List.filled(layers, Parabola.zero()),
+  }
+}
+
+// Returns whether every value in these layers is a number that can be worked with.
+pub simd fn is_sound(rows: [Row], layers: [Size]) -> Bool {
+  var unsound = [0.0; lanes]
+  for layer in layers {
+    row = rows[layer]
+    for k in 0..lanes {
+      unsound[k] = if row[k].abs() <= max_magnitude { unsound[k] } else { 1.0 }
+    }
+  }
+
+  not unsound.has(1.0)
+}
+
+// Replaces the old layers' rows with the new layers'.
+pub simd fn remap(geometry: Geometry, edit rows: [Row], edit scratch: Scratch) {
+  edit means = scratch.means[..geometry.sources.size]
+  edit parabolas = scratch.parabolas[..geometry.sources.size]
+  for source, layer in geometry.sources { means[source] = rows[layer] }
+  profile.fit(means, geometry.edges, edit parabolas)
+
+  edit results = rows[..geometry.after.size]
+  integrate(parabolas, geometry.pieces, edit results)
+  keep_in_range(means, edit results)
+}
+
+// Sets each new layer to the average of the parabolas over its pieces.
+simd fn integrate(parabolas: [Parabola], pieces: [Piece], edit results: [Row]) {
+  results.fill([0.0; lanes])
+  for piece in pieces {
+    weights = profile.rise_weights(piece.top, piece.bottom)
+    parabola = parabolas[piece.source]
+    var sum = results[piece.target]
+    for k in 0..lanes {
+      offset = weights.upper * parabola.upper_rise[k] + weights.lower * parabola.lower_rise[k]
+      sum[k] += piece.share * (parabola.mean[k] + offset)
+    }
+
+    results[piece.target] = sum
+  }
+}
+
+// An exact average couldn't leave the old range, but a rounded one can, in its last few bits. That
+// would be enough to make moisture negative.
+simd fn keep_in_range(means: [Row], edit results: [Row]) {
+  require means.size > 0
+
+  var low = means[0], high = means[0]
+  for row in means {
+    for k in 0..lanes {
+      (low[k], high[k]) = (lesser(row[k], low[k]), greater(row[k], high[k]))
+    }
+  }
+
+  for edit row in results {
+    for k in 0..lanes { row[k] = lesser(greater(row[k], low[k]), high[k]) }
+  }
+}
