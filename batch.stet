@@ -6,8 +6,13 @@ import ./rows { Row, lanes, max_magnitude, lesser, greater }
 
 // Room to work in, with an item for each old layer. It holds nothing from one call to the next.
 pub type Scratch { means: List<Row>, parabolas: List<Parabola> }
+  claim @parabolas.size == @means.size
+
+pub spec fn Scratch.room(self) -> Int { @means.size }
 
 pub fn Scratch.new(layers: Size) -> Scratch {
+  claim result.room() == layers
+
   Scratch {
     means: List.filled(layers, [0.0; lanes]),
     parabolas: List.filled(layers, Parabola.zero()),
@@ -16,6 +21,8 @@ pub fn Scratch.new(layers: Size) -> Scratch {
 
 // Returns whether every value in these layers is a number that can be worked with.
 pub simd fn is_sound(rows: [Row], layers: [Size]) -> Bool {
+  proved require every layer in layers { layer < rows.size }
+
   var unsound = [0.0; lanes]
   for layer in layers {
     row = rows[layer]
@@ -29,6 +36,11 @@ pub simd fn is_sound(rows: [Row], layers: [Size]) -> Bool {
 
 // Replaces the old layers' rows with the new layers'.
 pub simd fn remap(geometry: Geometry, edit rows: [Row], edit scratch: Scratch) {
+  proved require geometry.is_weighed(), geometry.after.size <= rows.size
+  proved require every layer in geometry.sources { layer < rows.size }
+  proved require geometry.sources.size <= scratch.room()
+  claim scratch.room() == (old scratch).room()
+
   edit means = scratch.means[..geometry.sources.size]
   edit parabolas = scratch.parabolas[..geometry.sources.size]
   for source, layer in geometry.sources { means[source] = rows[layer] }
@@ -41,6 +53,8 @@ pub simd fn remap(geometry: Geometry, edit rows: [Row], edit scratch: Scratch) {
 
 // Sets each new layer to the average of the parabolas over its pieces.
 simd fn integrate(parabolas: [Parabola], pieces: [Piece], edit results: [Row]) {
+  proved require overlap.are_within(pieces, parabolas.size, results.size)
+
   results.fill([0.0; lanes])
   for piece in pieces {
     weights = profile.rise_weights(piece.top, piece.bottom)

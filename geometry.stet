@@ -26,8 +26,24 @@ pub type Geometry {
 
 pub fn Geometry.new() -> Geometry { Geometry {} }
 
+// It holds a column that `read` accepted, which has these numbers of layers.
+pub spec fn Geometry.is_read(self, old_layers: Int, new_layers: Int) -> Bool {
+  @after.size == new_layers
+    and new_layers > 0
+    and 0 < @sources.size <= old_layers
+    and @source_thickness.size == @sources.size
+    and every layer in @sources { layer < old_layers }
+}
+
+pub spec fn Geometry.is_weighed(self) -> Bool {
+  @edges.size + 1 == @sources.size and overlap.are_within(@pieces, @sources.size, @after.size)
+}
+
 // Reads a column's thicknesses, and returns what's wrong with them, if anything.
 pub fn Geometry.read(edit self, before: Layering, after: Layering, column: Size) -> Reason? {
+  proved require before.fits(column + 1), after.fits(column + 1)
+  claim if result is none { @is_read(before.layers, after.layers) }
+
   old_total = read_thickness(before, column, edit @before) else return :bad_thickness
   new_total = read_thickness(after, column, edit @after) else return :bad_thickness
   tolerance = 4.0 * F64(before.layers + after.layers) * F64.epsilon() * old_total
@@ -37,6 +53,10 @@ pub fn Geometry.read(edit self, before: Layering, after: Layering, column: Size)
   @sources.clear()
   @source_thickness.clear()
   for layer, thickness in @before {
+    invariant @sources.size <= layer and @source_thickness.size == @sources.size
+    invariant every source in @sources { source < layer }
+    invariant @sources.size > 0 or every k in 0..layer { not @before[k] > 0.0 }
+
     if thickness > 0.0 {
       @sources.push(layer)
       @source_thickness.push(thickness)
@@ -48,9 +68,18 @@ pub fn Geometry.read(edit self, before: Layering, after: Layering, column: Size)
 
 // Returns the total, or none if a thickness is bad.
 fn read_thickness(layering: Layering, column: Size, edit into: List<F64>) -> F64? {
+  proved require layering.fits(column + 1)
+  claim if result is not none { into.size == layering.layers }
+  claim if result is some(total) {
+    total == 0.0 or any thickness in into { thickness > 0.0 }
+  }
+
   into.clear()
   var total = 0.0
   for layer in 0..layering.layers {
+    invariant into.size == layer
+    invariant total == 0.0 or any thickness in into { thickness > 0.0 }
+
     thickness = layering.at(column, layer)
     if not 0.0 <= thickness <= max_magnitude { return none }
     into.push(thickness)
@@ -64,6 +93,10 @@ pub fn Geometry.is_unchanged(self) -> Bool { @before == @after }
 
 // Works out the weights for the column that `read` last accepted.
 pub fn Geometry.weigh(edit self) {
+  proved require @after.size > 0, @sources.size > 0, @source_thickness.size == @sources.size
+  claim @is_weighed()
+  claim identical(self, Geometry { ..old self, edges: @edges, pieces: @pieces })
+
   @edges.clear()
   for layer in 0..@source_thickness.size - 1 {
     @edges.push(profile.edge_weights(@source_thickness, layer))

@@ -31,17 +31,56 @@ pub type BadLayout =
   // The strides of the values don't nest as an array's do, so two values could share a place.
   | values_overlap
 
+// Every thickness of this many columns is inside the array.
+pub spec fn Layering.fits(self, columns: Int) -> Bool {
+  1 <= @layers <= max_layers
+    and @column_stride >= 0
+    and @layer_stride >= 0
+    and (columns <= 0
+      or (columns - 1) * @column_stride + (@layers - 1) * @layer_stride < @thickness.size)
+}
+
 pub inline fn Layering.at(self, column: Int, layer: Int) -> F64 {
+  proved require @fits(column + 1), column >= 0, 0 <= layer < @layers
+
   @thickness[column * @column_stride + layer * @layer_stride]
 }
 
+pub spec fn Layout.place(self, column: Int, quantity: Int, layer: Int) -> Int {
+  column * @column_stride + quantity * @quantity_stride + layer * @layer_stride
+}
+
+pub spec fn Layout.has_sizes(self) -> Bool {
+  0 <= @columns <= 1 << 56
+    and 0 <= @quantities <= 1 << 56
+    and 0 <= @column_stride <= 1 << 56
+    and 0 <= @quantity_stride <= 1 << 56
+    and 0 <= @layer_stride <= 1 << 56
+}
+
+// Every value in this many layers is inside an array of this size.
+pub spec fn Layout.fits(self, layers: Int, size: Int) -> Bool {
+  @has_sizes() and every column in 0..@columns {
+    every quantity in 0..@quantities {
+      every layer in 0..layers { 0 <= @place(column, quantity, layer) < size }
+    }
+  }
+}
+
 pub inline fn Layout.index(self, column: Int, quantity: Int, layer: Int) -> Int {
+  proved require @has_sizes(), column >= 0, quantity >= 0, layer >= 0
+  proved require @place(column, quantity, layer) <= 1 << 56
+  claim result == @place(column, quantity, layer)
+
   column * @column_stride + quantity * @quantity_stride + layer * @layer_stride
 }
 
 // Fails unless every thickness and value is inside its array, and each value has a place of its
 // own.
 pub fn check(before: Layering, after: Layering, layout: Layout, value_count: Size) fails BadLayout {
+  claim if succeeds { before.fits(layout.columns) and after.fits(layout.columns) }
+  claim if succeeds { layout.fits(max(before.layers, after.layers), value_count) }
+
   check_layering(before, layout.columns)
   check_layering(after, layout.columns)
 

@@ -11,6 +11,11 @@ pub data Piece {
   share: F64,
 }
 
+// Each piece names layers that exist.
+pub spec fn are_within(pieces: [Piece], sources: Int, targets: Int) -> Bool {
+  every piece in pieces { piece.source < sources and piece.target < targets }
+}
+
 type End = top | bottom
 
 // Returns the index of the layer that's `steps` layers in from this end.
@@ -31,6 +36,7 @@ data Reach { steps: Size, used: F64 }
 // left.
 pub fn cut(before: [F64], after: [F64], edit pieces: List<Piece>) {
   require before.size > 0, after.size > 0
+  claim are_within(pieces, before.size, after.size)
 
   pieces.clear()
   thickest = find_thickest(after)
@@ -81,6 +87,9 @@ inline fn sweep(
 ) -> Reach {
   require before.size > 0, count < after.size
   claim result.steps < before.size
+  claim if are_within(old pieces, before.size, after.size) {
+    are_within(pieces, before.size, after.size)
+  }
 
   var steps: Size = 0, used = 0.0
   for filled in 0..count {

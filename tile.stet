@@ -1,54 +1,102 @@
-// Copies the values of a few neighboring columns out of the model's array, and back again.
+// Holds the values of a few neighboring columns, copied out of the model's array.
+import ./batch as batches { Scratch }
+import ./geometry { Geometry }
 import ./layout { Layout }
 import ./rows { Batch, Row, lanes }
 
-// One column's values. Spare lanes in the last batch repeat the last quantity, and so need no case
-// of their own.
-pub type Column = List<Batch>
+// Each slot holds one column's batches. Spare lanes in the last batch repeat the last quantity, and
+// so need no case of their own.
+pub type Tile { pub readonly slots: List<List<Batch>>, batches: Size, layers: Size }
+  claim every column in @slots {
+    column.size == @batches and every rows in column { rows.size == @layers }
+  }
 
-// Returns room for as many columns as are best copied at a time. Where neighboring columns share
-// cache lines, copying them together fetches each line once, which is several times as fast.
-pub fn new(layout: Layout, layers: Size) -> List<Column> {
-  width = if layout.column_stride < layout.layer_stride { 16 } else { 1 }
-  List.filled_by(min(width, layout.columns), _ => {
-    List.filled_by(layout.quantities.ceil_div(lanes), _ => List.filled(layers, [0.0; lanes]))
-  })
+// It has room for all the layout's quantities, in at least this many layers.
+pub spec fn Tile.suits(self, layout: Layout, layers: Int) -> Bool {
+  @batches == (layout.quantities + lanes - 1) / lanes and layers <= @layers
 }
 
-// Copies in the top `layers` layers of the columns from `first` on.
-pub simd fn gather(
+pub spec fn Tile.is_shaped_like(self, other: Tile) -> Bool {
+  @slots.size == other.slots.size and @batches == other.batches and @layers == other.layers
+}
+
+// Makes room for as many columns as are best copied at a time. Where neighboring columns share
+// cache lines, copying them together fetches each line once, which is several times as fast.
+pub fn Tile.new(layout: Layout, layers: Size) -> Tile {
+  proved require layout.has_sizes()
+  claim result.suits(layout, layers)
+  claim result.slots.size > 0 or layout.columns == 0
+
+  width = if layout.column_stride < layout.layer_stride { 16 } else { 1 }
+  count = layout.quantities.ceil_div(lanes)
+  slots = List.filled_by(min(width, layout.columns), _ => {
+    List.filled_by(count, _ => List.filled(layers, [0.0; lanes]))
+  })
+
+  Tile { slots, batches: count, layers }
+}
+
+// Copies in the top `layers` layers of `count` columns, from `first` on.
+pub simd fn Tile.gather(
+  edit self,
   values: [F64],
   layout: Layout,
   first: Size,
+  count: Size,
   layers: Size,
-  edit columns: [Column],
 ) {
-  for batch in 0..layout.quantities.ceil_div(lanes) {
+  proved require layout.fits(layers, values.size), @suits(layout, layers)
+  proved require layers > 0, 0 < count <= @slots.size, first + count <= layout.columns
+  claim @is_shaped_like(old self)
+
+  for batch in 0..@batches {
     spread = Spread(layout, batch)
     for layer in 0..layers {
-      for slot in 0..columns.size {
+      for slot in 0..count {
         start = layout.index(first + slot, batch * lanes, layer)
-        spread.load(values[start..], edit columns[slot][batch][layer])
+        spread.load(values[start..], edit @slots[slot][batch][layer])
       }
     }
   }
 }
 
-// Copies out the top `layers` layers of the columns in `slots`. Slot 0 is the column `first`.
-pub simd fn scatter(
-  columns: [Column],
-  slots: [Size],
+// Returns whether all of a column's values in these layers can be worked with.
+pub fn Tile.is_sound(self, slot: Size, layers: [Size]) -> Bool {
+  proved require slot < @slots.size, every layer in layers { layer < @layers }
+
+  @slots[slot].all(rows => batches.is_sound(rows, layers))
+}
+
+// Puts a column's values on its new layers.
+pub fn Tile.remap(edit self, slot: Size, geometry: Geometry, edit scratch: Scratch) {
+  proved require slot < @slots.size, geometry.is_weighed(), geometry.sources.size <= scratch.room()
+  proved require geometry.after.size <= @layers, every layer in geometry.sources { layer < @layers }
+  claim @is_shaped_like(old self) and scratch.room() == (old scratch).room()
+
+  for index in 0..@batches {
+    batches.remap(geometry, edit @slots[slot][index], edit scratch)
+  }
+}
+
+// Copies out the top `layers` layers of the columns in `moved`. Slot 0 is the column `first`.
+pub simd fn Tile.scatter(
+  self,
+  edit values: [F64],
   layout: Layout,
   first: Size,
+  moved: [Size],
   layers: Size,
-  edit values: [F64],
 ) {
-  for batch in 0..layout.quantities.ceil_div(lanes) {
+  proved require layout.fits(layers, values.size), @suits(layout, layers)
+  proved require layers > 0, first < layout.columns
+  proved require every slot in moved { slot < @slots.size and first + slot < layout.columns }
+
+  for batch in 0..@batches {
     spread = Spread(layout, batch)
     for layer in 0..layers {
-      for slot in slots {
+      for slot in moved {
         start = layout.index(first + slot, batch * lanes, layer)
-        spread.store(columns[slot][batch][layer], edit values[start..])
+        spread.store(@slots[slot][batch][layer], edit values[start..])
       }
     }
   }
@@ -59,6 +107,9 @@ pub simd fn scatter(
 data Spread { step: Size, reach: Size }
 
 inline fn Spread.new(layout: Layout, batch: Size) -> Spread {
+  proved require layout.has_sizes(), batch * lanes < layout.quantities
+  proved require layout.place(0, layout.quantities - 1, 0) <= 1 << 56
+
   count = min(lanes, layout.quantities - batch * lanes)
   Spread { step: layout.quantity_stride, reach: (count - 1) * layout.quantity_stride }
 }
