@@ -67,6 +67,33 @@ pub spec fn Layout.fits(self, layers: Int, size: Int) -> Bool {
   }
 }
 
+// The item at `index` is one of a column's values, in its top `layers` layers.
+pub spec fn Layout.is_in_column(self, index: Int, column: Int, layers: Int) -> Bool {
+  any quantity in 0..@quantities {
+    any layer in 0..layers { index == @place(column, quantity, layer) }
+  }
+}
+
+// No two values in this many layers share a place.
+pub spec fn Layout.is_one_to_one(self, layers: Int) -> Bool {
+  every column in 0..@columns {
+    every quantity in 0..@quantities {
+      every layer in 0..layers { @is_alone(column, quantity, layer, layers) }
+    }
+  }
+}
+
+spec fn Layout.is_alone(self, column: Int, quantity: Int, layer: Int, layers: Int) -> Bool {
+  every c in 0..@columns {
+    every q in 0..@quantities {
+      every l in 0..layers {
+        @place(c, q, l) != @place(column, quantity, layer)
+          or (c == column and q == quantity and l == layer)
+      }
+    }
+  }
+}
+
 pub inline fn Layout.index(self, column: Int, quantity: Int, layer: Int) -> Int {
   proved require @has_sizes(), column >= 0, quantity >= 0, layer >= 0
   proved require @place(column, quantity, layer) <= 1 << 56
@@ -80,6 +107,7 @@ pub inline fn Layout.index(self, column: Int, quantity: Int, layer: Int) -> Int 
 pub fn check(before: Layering, after: Layering, layout: Layout, value_count: Size) fails BadLayout {
   claim if succeeds { before.fits(layout.columns) and after.fits(layout.columns) }
   claim if succeeds { layout.fits(max(before.layers, after.layers), value_count) }
+  claim if succeeds { layout.is_one_to_one(max(before.layers, after.layers)) }
 
   check_layering(before, layout.columns)
   check_layering(after, layout.columns)
@@ -94,6 +122,8 @@ pub fn check(before: Layering, after: Layering, layout: Layout, value_count: Siz
       and layers.clears(columns, quantities)) {
     fail :values_overlap
   }
+
+  proof nested_is_one_to_one(layout, columns, quantities, layers)
 }
 
 fn check_layering(layering: Layering, column_count: Int) fails BadLayout {
@@ -125,4 +155,39 @@ fn Axis.clears(self, one: Axis, other: Axis) -> Bool {
 
 fn Axis.inner_reach(self, other: Axis) -> i128 {
   if other.stride <= @stride { other.reach() } else { 0 }
+}
+
+proof fn nested_is_one_to_one(layout: Layout, a: Axis, b: Axis, c: Axis) {
+  require a.clears(b, c), b.clears(a, c), c.clears(a, b)
+  require a.count == layout.columns, a.stride == layout.column_stride
+  require b.count == layout.quantities, b.stride == layout.quantity_stride
+  require c.stride == layout.layer_stride
+  claim layout.is_one_to_one(c.count)
+
+  prove every i in 1 - a.count..a.count {
+    every j in 1 - b.count..b.count {
+      every k in 1 - c.count..c.count {
+        layout.place(i, j, k) != 0 or (i == 0 and j == 0 and k == 0)
+      }
+    }
+  } by {
+    steps_never_cancel(a, b, c, i, j, k)
+  }
+}
+
+// If three axes clear each other, then steps along them only cancel out when there are none.
+proof fn steps_never_cancel(a: Axis, b: Axis, c: Axis, i: Int, j: Int, k: Int) {
+  require a.clears(b, c), b.clears(a, c), c.clears(a, b)
+  require -a.count < i < a.count, -b.count < j < b.count, -c.count < k < c.count
+  claim if i * a.stride + j * b.stride + k * c.stride == 0 { i == 0 and j == 0 and k == 0 }
+
+  steps_are_bounded(a, i)
+  steps_are_bounded(b, j)
+  steps_are_bounded(c, k)
+}
+
+proof fn steps_are_bounded(along: Axis, steps: Int) {
+  require -along.count < steps < along.count
+  claim -along.reach() <= steps * along.stride <= along.reach()
+  claim steps == 0 or steps * along.stride >= along.stride or steps * along.stride <= -along.stride
 }
