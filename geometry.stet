@@ -43,6 +43,7 @@ pub spec fn Geometry.is_weighed(self) -> Bool {
 pub fn Geometry.read(edit self, before: Layering, after: Layering, column: Size) -> Reason? {
   proved require before.fits(column + 1), after.fits(column + 1)
   claim if result is none { @is_read(before.layers, after.layers) }
+  claim if result is none { @is_unchanged() == (before.of(column) == after.of(column)) }
 
   old_total = read_thickness(before, column, edit @before) else return :bad_thickness
   new_total = read_thickness(after, column, edit @after) else return :bad_thickness
@@ -69,7 +70,7 @@ pub fn Geometry.read(edit self, before: Layering, after: Layering, column: Size)
 // Returns the total, or none if a thickness is bad.
 fn read_thickness(layering: Layering, column: Size, edit into: List<F64>) -> F64? {
   proved require layering.fits(column + 1)
-  claim if result is not none { into.size == layering.layers }
+  claim if result is not none { identical(into[..], layering.of(column)) }
   claim if result is some(total) {
     total == 0.0 or any thickness in into { thickness > 0.0 }
   }
@@ -77,7 +78,7 @@ fn read_thickness(layering: Layering, column: Size, edit into: List<F64>) -> F64
   into.clear()
   var total = 0.0
   for layer in 0..layering.layers {
-    invariant into.size == layer
+    invariant identical(into[..], layering.of(column)[..layer])
     invariant total == 0.0 or any thickness in into { thickness > 0.0 }
 
     thickness = layering.at(column, layer)

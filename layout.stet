@@ -40,8 +40,15 @@ pub spec fn Layering.fits(self, columns: Int) -> Bool {
       or (columns - 1) * @column_stride + (@layers - 1) * @layer_stride < @thickness.size)
 }
 
+// One column's thicknesses, from the top down.
+pub spec fn Layering.of(self, column: Int) -> [F64] {
+  range_list(0, @layers)
+    .map(layer => @thickness.get(column * @column_stride + layer * @layer_stride) else F64.nan())
+}
+
 pub inline fn Layering.at(self, column: Int, layer: Int) -> F64 {
   proved require @fits(column + 1), column >= 0, 0 <= layer < @layers
+  claim identical(result, @of(column)[layer])
 
   @thickness[column * @column_stride + layer * @layer_stride]
 }
@@ -71,6 +78,18 @@ pub spec fn Layout.fits(self, layers: Int, size: Int) -> Bool {
 pub spec fn Layout.is_in_column(self, index: Int, column: Int, layers: Int) -> Bool {
   any quantity in 0..@quantities {
     any layer in 0..layers { index == @place(column, quantity, layer) }
+  }
+}
+
+// A column has the same bits in both arrays, in its top `layers` layers.
+pub spec fn Layout.is_untouched(self, column: Int, layers: Int, start: [F64], end: [F64]) -> Bool {
+  every quantity in 0..@quantities {
+    every layer in 0..layers {
+      identical(
+        end.get(@place(column, quantity, layer)),
+        start.get(@place(column, quantity, layer)),
+      )
+    }
   }
 }
 

@@ -53,8 +53,7 @@ pub simd fn Tile.gather(
     spread = Spread(layout, batch)
     for layer in 0..layers {
       for slot in 0..count {
-        start = layout.index(first + slot, batch * lanes, layer)
-        spread.load(values[start..], edit @slots[slot][batch][layer])
+        spread.load(values, layout, first + slot, layer, edit @slots[slot][batch][layer])
       }
     }
   }
@@ -90,38 +89,105 @@ pub simd fn Tile.scatter(
   proved require layout.fits(layers, values.size), @suits(layout, layers)
   proved require layers > 0, first < layout.columns
   proved require every slot in moved { slot < @slots.size and first + slot < layout.columns }
+  claim changes_only(layout, first, moved, layers, old values, values)
 
   for batch in 0..@batches {
+    invariant changes_only(layout, first, moved, layers, old values, values)
+
     spread = Spread(layout, batch)
     for layer in 0..layers {
+      invariant changes_only(layout, first, moved, layers, old values, values)
+
       for slot in moved {
-        start = layout.index(first + slot, batch * lanes, layer)
-        spread.store(@slots[slot][batch][layer], edit values[start..])
+        invariant changes_only(layout, first, moved, layers, old values, values)
+
+        spread.store(@slots[slot][batch][layer], edit values, layout, first + slot, layer)
       }
     }
   }
 }
 
-// How far apart a batch's quantities are in the model's array, and how far the last is from the
-// first.
-data Spread { step: Size, reach: Size }
+// The two arrays differ only in the top `layers` layers of the columns in `moved`.
+pub spec fn changes_only(
+  layout: Layout,
+  first: Int,
+  moved: [Size],
+  layers: Int,
+  start: [F64],
+  end: [F64],
+) -> Bool {
+  end.size == start.size and every index in 0..end.size {
+    identical(end[index], start[index])
+      or any slot in moved { layout.is_in_column(index, first + slot, layers) }
+  }
+}
+
+// Where a batch's quantities are in the model's array. Each is `step` after the one before, and the
+// last is `reach` after the first.
+data Spread { quantity: Size, count: Size, step: Size, reach: Size }
+
+spec fn Spread.suits(self, layout: Layout) -> Bool {
+  layout.has_sizes()
+    and @count > 0
+    and @count == min(lanes, layout.quantities - @quantity)
+    and @step == layout.quantity_stride
+    and @reach == (@count - 1) * @step
+}
 
 inline fn Spread.new(layout: Layout, batch: Size) -> Spread {
   proved require layout.has_sizes(), batch * lanes < layout.quantities
   proved require layout.place(0, layout.quantities - 1, 0) <= 1 << 56
+  claim result.suits(layout) and result.quantity == batch * lanes
 
-  count = min(lanes, layout.quantities - batch * lanes)
-  Spread { step: layout.quantity_stride, reach: (count - 1) * layout.quantity_stride }
+  quantity = batch * lanes
+  count = min(lanes, layout.quantities - quantity)
+  step = layout.quantity_stride
+  Spread { quantity, count, step, reach: (count - 1) * step }
 }
 
 // This and `store` slice first, so that a row takes one test of its bounds, and not one for each
 // lane.
-inline fn Spread.load(self, values: [F64], edit row: Row) {
-  window = values[..@reach + 1]
+inline fn Spread.load(
+  self,
+  values: [F64],
+  layout: Layout,
+  column: Size,
+  layer: Size,
+  edit row: Row,
+) {
+  proved require @suits(layout), layout.place(column, @quantity + @count - 1, layer) < values.size
+
+  window = values[layout.index(column, @quantity, layer)..][..@reach + 1]
   for k in 0..lanes { row[k] = window[min(k * @step, @reach)] }
 }
 
-inline fn Spread.store(self, row: Row, edit values: [F64]) {
-  edit window = values[..@reach + 1]
-  for k in 0..lanes { window[min(k * @step, @reach)] = row[k] }
+inline fn Spread.store(
+  self,
+  row: Row,
+  edit values: [F64],
+  layout: Layout,
+  column: Size,
+  layer: Size,
+) {
+  proved require @suits(layout), layout.place(column, @quantity + @count - 1, layer) < values.size
+  claim every index in 0..values.size {
+    identical(values[index], (old values)[index]) or any quantity in @quantity..@quantity + @count {
+      index == layout.place(column, quantity, layer)
+    }
+  }
+
+  start = layout.index(column, @quantity, layer)
+  edit window = values[start..][..@reach + 1]
+  for k in 0..lanes {
+    invariant every index in 0..window.size {
+      identical(window[index], (old values)[start + index])
+        or any quantity in @quantity..@quantity + @count {
+          start + index == layout.place(column, quantity, layer)
+        }
+    }
+
+    prove start + min(k * @step, @reach)
+      == layout.place(column, @quantity + min(k, @count - 1), layer)
+    window[min(k * @step, @reach)] = row[k]
+  }
 }
