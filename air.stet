@@ -3,12 +3,53 @@
 must not panic
 
 import ./batch { Scratch }
-import ./geometry { Geometry, Reason }
+import ./geometry { Geometry, Reason, are_sources, thickness_fault }
 import ./layout { Layering, Layout, BadLayout, check }
-import ./tile { Tile }
+import ./tile { Tile, copy_is_as_sound }
 
 // A column that was left untouched. The call's first column is 0.
 pub data Refusal { column: Size, reason: Reason }
+
+// Why a column should be refused, if it should.
+spec fn fault(
+  before: Layering,
+  after: Layering,
+  values: [F64],
+  layout: Layout,
+  column: Int,
+) -> Reason? {
+  opaque
+
+  if thickness_fault(before.of(column), after.of(column)) is some(reason) { return reason }
+  if has_sound_values(before.of(column), values, layout, column) { none } else { :bad_value }
+}
+
+spec fn has_sound_values(thickness: [F64], values: [F64], layout: Layout, column: Int) -> Bool {
+  every quantity in 0..layout.quantities {
+    every layer in 0..thickness.size {
+      if thickness[layer] > 0.0 { layout.value(values, column, quantity, layer).abs() <= 1e300 }
+    }
+  }
+}
+
+// The refusals are just those that the first `columns` columns call for, in order.
+spec fn lists_faults(
+  refusals: [Refusal],
+  columns: Int,
+  before: Layering,
+  after: Layering,
+  values: [F64],
+  layout: Layout,
+) -> Bool {
+  (every refusal in refusals {
+    refusal.column < columns
+      and fault(before, after, values, layout, refusal.column) == refusal.reason
+  })
+    and (every column in 0..columns {
+      fault(before, after, values, layout, column) is none or is_listed(refusals, column)
+    })
+    and every i in 1..refusals.size { refusals[i - 1].column < refusals[i].column }
+}
 
 spec fn is_listed(refusals: [Refusal], column: Int) -> Bool {
   any refusal in refusals { refusal.column == column }
@@ -28,6 +69,10 @@ export fn remap(
 
   claim terminates
   claim if fails { identical(values, old values) }
+
+  claim if succeeds {
+    lists_faults(result, layout.columns, before, after, old values, layout)
+  }
 
   // A column that's listed is untouched, and so is one whose two layerings are the same.
   claim if succeeds {
@@ -50,7 +95,8 @@ export fn remap(
   var geometry = Geometry(), scratch = Scratch(before.layers)
   var refusals = List<Refusal>(), moved = List<Size>(), first = 0
   while first < layout.columns {
-    invariant every refusal in refusals { refusal.column < first }
+    invariant first <= layout.columns
+      and lists_faults(refusals, first, before, after, old values, layout)
     invariant every column in 0..layout.columns {
       if column >= first or is_listed(refusals, column) or before.of(column) == after.of(column) {
         layout.is_untouched(column, layers, old values, values)
@@ -67,7 +113,11 @@ export fn remap(
     tile.gather(values, layout, first, count, before.layers)
     moved.clear()
     for slot in 0..count {
-      invariant every refusal in refusals { refusal.column < first + slot }
+      invariant lists_faults(refusals, first + slot, before, after, old values, layout)
+      invariant every later in slot..count {
+        tile.holds(later, old values, layout, first + later, before.layers)
+      }
+
       invariant every column in 0..first {
         is_listed(refusals, column) == is_listed(earlier, column)
       }
@@ -79,10 +129,9 @@ export fn remap(
       }
 
       column = first + slot
-      if geometry.read(before, after, column) is some(reason) {
+      if inspect(before, after, column, tile, slot, edit geometry, proof_only(old values), layout)
+          is some(reason) {
         refusals.push(Refusal { column, reason })
-      } else if not tile.is_sound(slot, geometry.sources) {
-        refusals.push(Refusal { column, reason: :bad_value })
       } else if not geometry.is_unchanged() {
         geometry.weigh()
         tile.remap(slot, geometry, edit scratch)
@@ -95,4 +144,30 @@ export fn remap(
   }
 
   refusals
+}
+
+// Reads a column's geometry, and returns why the column should be refused, if it should.
+fn inspect(
+  before: Layering,
+  after: Layering,
+  column: Size,
+  tile: Tile,
+  slot: Size,
+  edit geometry: Geometry,
+  values: ProofOnly<List<F64>>,
+  layout: Layout,
+) -> Reason? {
+  proved require before.fits(column + 1), after.fits(column + 1), layout.has_sizes()
+  proved require tile.suits(layout, before.layers),
+    tile.holds(slot, values, layout, column, before.layers)
+  claim result == fault(before, after, values, layout, column)
+  claim if result is none { geometry.is_read(before.layers, after.layers) }
+  claim if result is none { are_sources(geometry.sources, before.of(column)) }
+  claim if result is none {
+    geometry.is_unchanged() == (before.of(column) == after.of(column))
+  }
+
+  if geometry.read(before, after, column) is some(reason) { return reason }
+  proof copy_is_as_sound(tile, slot, values, layout, column, before.layers, geometry.sources)
+  if tile.is_sound(slot, geometry.sources) { none } else { :bad_value }
 }

@@ -22,9 +22,16 @@ pub fn Scratch.new(layers: Size) -> Scratch {
 // Returns whether every value in these layers is a number that can be worked with.
 pub simd fn is_sound(rows: [Row], layers: [Size]) -> Bool {
   proved require every layer in layers { layer < rows.size }
+  claim result == every layer in layers {
+    every k in 0..lanes { rows[layer][k].abs() <= max_magnitude }
+  }
 
   var unsound = [0.0; lanes]
-  for layer in layers {
+  for done, layer in layers {
+    invariant every k in 0..lanes {
+      (unsound[k] != 1.0) == every i in 0..done { rows[layers[i]][k].abs() <= max_magnitude }
+    }
+
     row = rows[layer]
     for k in 0..lanes {
       unsound[k] = if row[k].abs() <= max_magnitude { unsound[k] } else { 1.0 }

@@ -13,6 +13,25 @@ pub type Reason =
   // In a layer that has air, a value is a NaN, or its magnitude is over `max_magnitude`.
   | bad_value
 
+// What's wrong with a column's old and new thicknesses, if anything.
+pub spec fn thickness_fault(before: [F64], after: [F64]) -> Reason? {
+  if not (are_thicknesses(before) and are_thicknesses(after)) { return :bad_thickness }
+
+  tolerance = 4.0 * F64(before.size + after.size) * F64.epsilon() * total_of(before)
+  if (total_of(after) - total_of(before)).abs() > tolerance { return :totals_disagree }
+  if total_of(before) == 0.0 { :bad_thickness } else { none }
+}
+
+spec fn are_thicknesses(numbers: [F64]) -> Bool {
+  every x in numbers { 0.0 <= x <= 1e300 }
+}
+
+// The sum in doubles, from the top down.
+spec fn total_of(thickness: [F64]) -> F64 {
+  last = thickness.last() else return 0.0
+  total_of(thickness[..thickness.size - 1]) + last
+}
+
 // Its lists are used again for each column.
 pub type Geometry {
   before: List<F64> = [],
@@ -35,6 +54,16 @@ pub spec fn Geometry.is_read(self, old_layers: Int, new_layers: Int) -> Bool {
     and every layer in @sources { layer < old_layers }
 }
 
+// These are just the layers that have air.
+pub spec fn are_sources(layers: [Size], thickness: [F64]) -> Bool {
+  (every layer in layers { layer < thickness.size and thickness[layer] > 0.0 })
+    and every layer in 0..thickness.size {
+      if thickness[layer] > 0.0 {
+        any source in layers { source == layer }
+      }
+    }
+}
+
 pub spec fn Geometry.is_weighed(self) -> Bool {
   @edges.size + 1 == @sources.size and overlap.are_within(@pieces, @sources.size, @after.size)
 }
@@ -42,6 +71,8 @@ pub spec fn Geometry.is_weighed(self) -> Bool {
 // Reads a column's thicknesses, and returns what's wrong with them, if anything.
 pub fn Geometry.read(edit self, before: Layering, after: Layering, column: Size) -> Reason? {
   proved require before.fits(column + 1), after.fits(column + 1)
+  claim result == thickness_fault(before.of(column), after.of(column))
+  claim if result is none { are_sources(@sources, before.of(column)) }
   claim if result is none { @is_read(before.layers, after.layers) }
   claim if result is none { @is_unchanged() == (before.of(column) == after.of(column)) }
 
@@ -55,8 +86,7 @@ pub fn Geometry.read(edit self, before: Layering, after: Layering, column: Size)
   @source_thickness.clear()
   for layer, thickness in @before {
     invariant @sources.size <= layer and @source_thickness.size == @sources.size
-    invariant every source in @sources { source < layer }
-    invariant @sources.size > 0 or every k in 0..layer { not @before[k] > 0.0 }
+    invariant are_sources(@sources, @before[..layer])
 
     if thickness > 0.0 {
       @sources.push(layer)
@@ -70,6 +100,8 @@ pub fn Geometry.read(edit self, before: Layering, after: Layering, column: Size)
 // Returns the total, or none if a thickness is bad.
 fn read_thickness(layering: Layering, column: Size, edit into: List<F64>) -> F64? {
   proved require layering.fits(column + 1)
+  claim (result is not none) == are_thicknesses(layering.of(column))
+  claim if result is some(total) { identical(total, total_of(into)) }
   claim if result is not none { identical(into[..], layering.of(column)) }
   claim if result is some(total) {
     total == 0.0 or any thickness in into { thickness > 0.0 }
@@ -79,6 +111,7 @@ fn read_thickness(layering: Layering, column: Size, edit into: List<F64>) -> F64
   var total = 0.0
   for layer in 0..layering.layers {
     invariant identical(into[..], layering.of(column)[..layer])
+    invariant are_thicknesses(into) and identical(total, total_of(into))
     invariant total == 0.0 or any thickness in into { thickness > 0.0 }
 
     thickness = layering.at(column, layer)

@@ -81,14 +81,15 @@ pub spec fn Layout.is_in_column(self, index: Int, column: Int, layers: Int) -> B
   }
 }
 
+pub spec fn Layout.value(self, values: [F64], column: Int, quantity: Int, layer: Int) -> F64 {
+  values.get(@place(column, quantity, layer)) else F64.nan()
+}
+
 // A column has the same bits in both arrays, in its top `layers` layers.
 pub spec fn Layout.is_untouched(self, column: Int, layers: Int, start: [F64], end: [F64]) -> Bool {
   every quantity in 0..@quantities {
     every layer in 0..layers {
-      identical(
-        end.get(@place(column, quantity, layer)),
-        start.get(@place(column, quantity, layer)),
-      )
+      identical(@value(end, column, quantity, layer), @value(start, column, quantity, layer))
     }
   }
 }

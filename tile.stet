@@ -20,6 +20,35 @@ pub spec fn Tile.is_shaped_like(self, other: Tile) -> Bool {
   @slots.size == other.slots.size and @batches == other.batches and @layers == other.layers
 }
 
+// A slot has a copy of a column's top `layers` layers.
+pub spec fn Tile.holds(
+  self,
+  slot: Int,
+  values: [F64],
+  layout: Layout,
+  column: Int,
+  layers: Int,
+) -> Bool {
+  0 <= slot < @slots.size and layers <= @layers and every batch in 0..@batches {
+    every layer in 0..layers {
+      is_row_of(@slots[slot][batch][layer], values, layout, column, batch * lanes, layer)
+    }
+  }
+}
+
+spec fn is_row_of(
+  row: Row,
+  values: [F64],
+  layout: Layout,
+  column: Int,
+  quantity: Int,
+  layer: Int,
+) -> Bool {
+  every k in 0..lanes {
+    identical(row[k], layout.value(values, column, min(quantity + k, layout.quantities - 1), layer))
+  }
+}
+
 // Makes room for as many columns as are best copied at a time. Where neighboring columns share
 // cache lines, copying them together fetches each line once, which is several times as fast.
 pub fn Tile.new(layout: Layout, layers: Size) -> Tile {
@@ -48,12 +77,44 @@ pub simd fn Tile.gather(
   proved require layout.fits(layers, values.size), @suits(layout, layers)
   proved require layers > 0, 0 < count <= @slots.size, first + count <= layout.columns
   claim @is_shaped_like(old self)
+  claim every slot in 0..count { @holds(slot, values, layout, first + slot, layers) }
 
   for batch in 0..@batches {
+    invariant is_gathered(@slots, values, layout, first, count, layers, batch, 0, 0)
+
     spread = Spread(layout, batch)
     for layer in 0..layers {
+      invariant is_gathered(@slots, values, layout, first, count, layers, batch, layer, 0)
+
       for slot in 0..count {
+        invariant is_gathered(@slots, values, layout, first, count, layers, batch, layer, slot)
+
         spread.load(values, layout, first + slot, layer, edit @slots[slot][batch][layer])
+      }
+    }
+  }
+}
+
+// `gather` has copied each row that comes before this batch, layer and slot.
+spec fn is_gathered(
+  slots: [List<Batch>],
+  values: [F64],
+  layout: Layout,
+  first: Int,
+  count: Int,
+  layers: Int,
+  batch: Int,
+  layer: Int,
+  slot: Int,
+) -> Bool {
+  every s, column in slots {
+    every b, rows in column {
+      every l, row in rows {
+        if s < count
+            and l < layers
+            and (b < batch or (b == batch and (l < layer or (l == layer and s < slot)))) {
+          is_row_of(row, values, layout, first + s, b * lanes, l)
+        }
       }
     }
   }
@@ -62,6 +123,11 @@ pub simd fn Tile.gather(
 // Returns whether all of a column's values in these layers can be worked with.
 pub fn Tile.is_sound(self, slot: Size, layers: [Size]) -> Bool {
   proved require slot < @slots.size, every layer in layers { layer < @layers }
+  claim result == every rows in @slots[slot] {
+    every layer in layers {
+      every k in 0..lanes { rows[layer][k].abs() <= 1e300 }
+    }
+  }
 
   @slots[slot].all(rows => batches.is_sound(rows, layers))
 }
@@ -71,6 +137,9 @@ pub fn Tile.remap(edit self, slot: Size, geometry: Geometry, edit scratch: Scrat
   proved require slot < @slots.size, geometry.is_weighed(), geometry.sources.size <= scratch.room()
   proved require geometry.after.size <= @layers, every layer in geometry.sources { layer < @layers }
   claim @is_shaped_like(old self) and scratch.room() == (old scratch).room()
+  claim every other in 0..@slots.size {
+    other == slot or identical(@slots[other], (old @slots)[other])
+  }
 
   for index in 0..@batches {
     batches.remap(geometry, edit @slots[slot][index], edit scratch)
@@ -156,6 +225,7 @@ inline fn Spread.load(
   edit row: Row,
 ) {
   proved require @suits(layout), layout.place(column, @quantity + @count - 1, layer) < values.size
+  claim is_row_of(row, values, layout, column, @quantity, layer)
 
   window = values[layout.index(column, @quantity, layer)..][..@reach + 1]
   for k in 0..lanes { row[k] = window[min(k * @step, @reach)] }
@@ -189,5 +259,33 @@ inline fn Spread.store(
     prove start + min(k * @step, @reach)
       == layout.place(column, @quantity + min(k, @count - 1), layer)
     window[min(k * @step, @reach)] = row[k]
+  }
+}
+
+// Testing a column's copy tests each of its quantities.
+pub proof fn copy_is_as_sound(
+  tile: Tile,
+  slot: Size,
+  values: [F64],
+  layout: Layout,
+  column: Int,
+  layers: Int,
+  sources: [Size],
+) {
+  require layout.has_sizes(),
+    tile.suits(layout, layers),
+    tile.holds(slot, values, layout, column, layers)
+  require every layer in sources { layer < layers }
+  claim tile.is_sound(slot, sources) == every quantity in 0..layout.quantities {
+    every layer in sources { layout.value(values, column, quantity, layer).abs() <= 1e300 }
+  }
+
+  prove every quantity in 0..layout.quantities {
+    every layer in sources {
+      identical(
+        tile.slots[slot][quantity / lanes][layer][quantity % lanes],
+        layout.value(values, column, quantity, layer),
+      )
+    }
   }
 }
