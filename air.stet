@@ -5,7 +5,7 @@ must not panic
 import ./batch { Scratch }
 import ./geometry { Geometry, Reason, are_sources, thickness_fault }
 import ./layout { Layering, Layout, BadLayout, check }
-import ./tile { Tile, copy_is_as_sound }
+import ./tile { Tile, copy_has_same_range, copy_is_as_sound }
 
 // A column that was left untouched. The call's first column is 0.
 pub data Refusal { column: Size, reason: Reason }
@@ -51,6 +51,28 @@ spec fn lists_faults(
     and every i in 1..refusals.size { refusals[i - 1].column < refusals[i].column }
 }
 
+// Each of a column's new values is in the range that its quantity had at the start.
+spec fn stays_in_range(
+  before: Layering,
+  after: Layering,
+  start: [F64],
+  end: [F64],
+  layout: Layout,
+  column: Int,
+) -> Bool {
+  every quantity in 0..layout.quantities {
+    every layer in 0..after.layers {
+      layout.is_in_range(
+        layout.value(end, column, quantity, layer),
+        start,
+        column,
+        quantity,
+        before.of(column),
+      )
+    }
+  }
+}
+
 spec fn is_listed(refusals: [Refusal], column: Int) -> Bool {
   any refusal in refusals { refusal.column == column }
 }
@@ -74,11 +96,14 @@ export fn remap(
     lists_faults(result, layout.columns, before, after, old values, layout)
   }
 
-  // A column that's listed is untouched, and so is one whose two layerings are the same.
+  // A column that's listed is untouched, and so is one whose two layerings are the same. Any other
+  // gets no new extremes.
   claim if succeeds {
     every column in 0..layout.columns {
       if is_listed(result, column) or before.of(column) == after.of(column) {
         layout.is_untouched(column, layers, old values, values)
+      } else {
+        stays_in_range(before, after, old values, values, layout, column)
       }
     }
   }
@@ -100,6 +125,8 @@ export fn remap(
     invariant every column in 0..layout.columns {
       if column >= first or is_listed(refusals, column) or before.of(column) == after.of(column) {
         layout.is_untouched(column, layers, old values, values)
+      } else {
+        stays_in_range(before, after, old values, values, layout, column)
       }
     }
 
@@ -128,13 +155,41 @@ export fn remap(
           and before.of(first + done) != after.of(first + done)
       }
 
+      invariant every done in moved {
+        tile.is_in_range(
+          done,
+          after.layers,
+          old values,
+          layout,
+          first + done,
+          before.of(first + done),
+        )
+      }
+
+      invariant every column in first..first + slot {
+        is_listed(refusals, column)
+          or before.of(column) == after.of(column)
+          or any done in moved { first + done == column }
+      }
+
       column = first + slot
       if inspect(before, after, column, tile, slot, edit geometry, proof_only(old values), layout)
           is some(reason) {
         refusals.push(Refusal { column, reason })
       } else if not geometry.is_unchanged() {
         geometry.weigh()
+        spec start = tile
         tile.remap(slot, geometry, edit scratch)
+        proof copy_has_same_range(
+          start,
+          tile,
+          slot,
+          geometry,
+          old values,
+          layout,
+          column,
+          before.of(column),
+        )
         moved.push(slot)
       }
     }
@@ -162,6 +217,7 @@ fn inspect(
     tile.holds(slot, values, layout, column, before.layers)
   claim result == fault(before, after, values, layout, column)
   claim if result is none { geometry.is_read(before.layers, after.layers) }
+  claim if result is none { tile.is_sound(slot, geometry.sources) }
   claim if result is none { are_sources(geometry.sources, before.of(column)) }
   claim if result is none {
     geometry.is_unchanged() == (before.of(column) == after.of(column))

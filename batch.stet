@@ -41,12 +41,26 @@ pub simd fn is_sound(rows: [Row], layers: [Size]) -> Bool {
   not unsound.has(1.0)
 }
 
+// In lane `k`, one of these layers has no more than `value`, and one has no less.
+pub spec fn is_in_range(value: F64, rows: [Row], layers: [Size], k: Int) -> Bool {
+  0 <= k < lanes
+    and (any layer in layers { layer < rows.size and rows[layer][k] <= value })
+    and any layer in layers { layer < rows.size and rows[layer][k] >= value }
+}
+
 // Replaces the old layers' rows with the new layers'.
 pub simd fn remap(geometry: Geometry, edit rows: [Row], edit scratch: Scratch) {
   proved require geometry.is_weighed(), geometry.after.size <= rows.size
   proved require every layer in geometry.sources { layer < rows.size }
   proved require geometry.sources.size <= scratch.room()
+  proved require every layer in geometry.sources {
+    every k in 0..lanes { rows[layer][k].abs() <= max_magnitude }
+  }
+
   claim scratch.room() == (old scratch).room()
+  claim every layer in 0..geometry.after.size {
+    every k in 0..lanes { is_in_range(rows[layer][k], old rows, geometry.sources, k) }
+  }
 
   edit means = scratch.means[..geometry.sources.size]
   edit parabolas = scratch.parabolas[..geometry.sources.size]
@@ -80,15 +94,34 @@ simd fn integrate(parabolas: [Parabola], pieces: [Piece], edit results: [Row]) {
 // would be enough to make moisture negative.
 simd fn keep_in_range(means: [Row], edit results: [Row]) {
   require means.size > 0
+  proved require every row in means {
+    every k in 0..lanes { not row[k].is_nan() }
+  }
+
+  claim every row in results {
+    every k in 0..lanes {
+      (any mean in means { mean[k] <= row[k] }) and any mean in means { mean[k] >= row[k] }
+    }
+  }
 
   var low = means[0], high = means[0]
   for row in means {
+    invariant every k in 0..lanes {
+      low[k] <= high[k]
+        and (any mean in means { mean[k] <= low[k] })
+        and any mean in means { mean[k] >= high[k] }
+    }
+
     for k in 0..lanes {
       (low[k], high[k]) = (lesser(row[k], low[k]), greater(row[k], high[k]))
     }
   }
 
-  for edit row in results {
+  for layer, edit row in results {
+    invariant every done in 0..layer {
+      every k in 0..lanes { low[k] <= results[done][k] <= high[k] }
+    }
+
     for k in 0..lanes { row[k] = lesser(greater(row[k], low[k]), high[k]) }
   }
 }

@@ -85,6 +85,24 @@ pub spec fn Layout.value(self, values: [F64], column: Int, quantity: Int, layer:
   values.get(@place(column, quantity, layer)) else F64.nan()
 }
 
+// Among a column's layers that have air, this quantity is no more than `x` in one, and no less in
+// one. So `x` is in its range, and isn't a NaN.
+pub spec fn Layout.is_in_range(
+  self,
+  x: F64,
+  values: [F64],
+  column: Int,
+  quantity: Int,
+  thickness: [F64],
+) -> Bool {
+  (any layer in 0..thickness.size {
+    thickness[layer] > 0.0 and @value(values, column, quantity, layer) <= x
+  })
+    and any layer in 0..thickness.size {
+      thickness[layer] > 0.0 and @value(values, column, quantity, layer) >= x
+    }
+}
+
 // A column has the same bits in both arrays, in its top `layers` layers.
 pub spec fn Layout.is_untouched(self, column: Int, layers: Int, start: [F64], end: [F64]) -> Bool {
   every quantity in 0..@quantities {

@@ -1,6 +1,6 @@
 // Holds the values of a few neighboring columns, copied out of the model's array.
 import ./batch as batches { Scratch }
-import ./geometry { Geometry }
+import ./geometry { Geometry, are_sources }
 import ./layout { Layout }
 import ./rows { Batch, Row, lanes }
 
@@ -18,6 +18,13 @@ pub spec fn Tile.suits(self, layout: Layout, layers: Int) -> Bool {
 
 pub spec fn Tile.is_shaped_like(self, other: Tile) -> Bool {
   @slots.size == other.slots.size and @batches == other.batches and @layers == other.layers
+}
+
+pub spec fn Tile.value(self, slot: Int, quantity: Int, layer: Int) -> F64 {
+  column = @slots.get(slot) else return F64.nan()
+  rows = column.get(quantity / lanes) else return F64.nan()
+  row = rows.get(layer) else return F64.nan()
+  row.get(quantity % lanes) else F64.nan()
 }
 
 // A slot has a copy of a column's top `layers` layers.
@@ -136,12 +143,38 @@ pub fn Tile.is_sound(self, slot: Size, layers: [Size]) -> Bool {
 pub fn Tile.remap(edit self, slot: Size, geometry: Geometry, edit scratch: Scratch) {
   proved require slot < @slots.size, geometry.is_weighed(), geometry.sources.size <= scratch.room()
   proved require geometry.after.size <= @layers, every layer in geometry.sources { layer < @layers }
+  proved require @is_sound(slot, geometry.sources)
+  claim every index, rows in @slots[slot] {
+    every layer in 0..geometry.after.size {
+      every k in 0..lanes {
+        batches.is_in_range(rows[layer][k], (old @slots)[slot][index], geometry.sources, k)
+      }
+    }
+  }
+
   claim @is_shaped_like(old self) and scratch.room() == (old scratch).room()
   claim every other in 0..@slots.size {
     other == slot or identical(@slots[other], (old @slots)[other])
   }
 
   for index in 0..@batches {
+    invariant every later in index..@batches {
+      identical(@slots[slot][later], (old @slots)[slot][later])
+    }
+
+    invariant every done in 0..index {
+      every layer in 0..geometry.after.size {
+        every k in 0..lanes {
+          batches.is_in_range(
+            @slots[slot][done][layer][k],
+            (old @slots)[slot][done],
+            geometry.sources,
+            k,
+          )
+        }
+      }
+    }
+
     batches.remap(geometry, edit @slots[slot][index], edit scratch)
   }
 }
@@ -158,19 +191,67 @@ pub simd fn Tile.scatter(
   proved require layout.fits(layers, values.size), @suits(layout, layers)
   proved require layers > 0, first < layout.columns
   proved require every slot in moved { slot < @slots.size and first + slot < layout.columns }
+  proved require layout.is_one_to_one(layers)
   claim changes_only(layout, first, moved, layers, old values, values)
+  claim every slot in moved {
+    every quantity in 0..layout.quantities {
+      every layer in 0..layers {
+        identical(
+          layout.value(values, first + slot, quantity, layer),
+          @value(slot, quantity, layer),
+        )
+      }
+    }
+  }
 
   for batch in 0..@batches {
     invariant changes_only(layout, first, moved, layers, old values, values)
+    invariant @is_scattered(values, layout, first, moved, layers, batch, 0, 0)
 
     spread = Spread(layout, batch)
     for layer in 0..layers {
       invariant changes_only(layout, first, moved, layers, old values, values)
+      invariant @is_scattered(values, layout, first, moved, layers, batch, layer, 0)
 
-      for slot in moved {
+      for done, slot in moved {
         invariant changes_only(layout, first, moved, layers, old values, values)
+        invariant @is_scattered(values, layout, first, moved, layers, batch, layer, done)
 
+        spec earlier = values
         spread.store(@slots[slot][batch][layer], edit values, layout, first + slot, layer)
+        proof leaves_other_values(
+          layout,
+          layers,
+          earlier,
+          values,
+          first + slot,
+          spread.quantity,
+          spread.count,
+          layer,
+        )
+      }
+    }
+  }
+}
+
+// `scatter` has copied each row that comes before this batch, layer and item of `moved`.
+spec fn Tile.is_scattered(
+  self,
+  values: [F64],
+  layout: Layout,
+  first: Int,
+  moved: [Size],
+  layers: Int,
+  batch: Int,
+  layer: Int,
+  done: Int,
+) -> Bool {
+  every i, slot in moved {
+    every q in 0..layout.quantities {
+      every l in 0..layers {
+        if q / lanes < batch or (q / lanes == batch and (l < layer or (l == layer and i < done))) {
+          identical(layout.value(values, first + slot, q, l), @value(slot, q, l))
+        }
       }
     }
   }
@@ -240,6 +321,11 @@ inline fn Spread.store(
   layer: Size,
 ) {
   proved require @suits(layout), layout.place(column, @quantity + @count - 1, layer) < values.size
+  proved require @step > 0 or @count == 1
+  claim every quantity in @quantity..@quantity + @count {
+    identical(layout.value(values, column, quantity, layer), row[quantity - @quantity])
+  }
+
   claim every index in 0..values.size {
     identical(values[index], (old values)[index]) or any quantity in @quantity..@quantity + @count {
       index == layout.place(column, quantity, layer)
@@ -248,7 +334,10 @@ inline fn Spread.store(
 
   start = layout.index(column, @quantity, layer)
   edit window = values[start..][..@reach + 1]
-  for k in 0..lanes {
+
+  // The spare lanes go first, so that the last quantity's own lane has the last word.
+  for k in reverse 0..lanes {
+    invariant every done in k..@count { identical(window[done * @step], row[done]) }
     invariant every index in 0..window.size {
       identical(window[index], (old values)[start + index])
         or any quantity in @quantity..@quantity + @count {
@@ -286,6 +375,79 @@ pub proof fn copy_is_as_sound(
         tile.slots[slot][quantity / lanes][layer][quantity % lanes],
         layout.value(values, column, quantity, layer),
       )
+    }
+  }
+}
+
+// A slot's values are in the range that each quantity has in a column of `values`.
+pub spec fn Tile.is_in_range(
+  self,
+  slot: Int,
+  layers: Int,
+  values: [F64],
+  layout: Layout,
+  column: Int,
+  thickness: [F64],
+) -> Bool {
+  every quantity in 0..layout.quantities {
+    every layer in 0..layers {
+      layout.is_in_range(@value(slot, quantity, layer), values, column, quantity, thickness)
+    }
+  }
+}
+
+// What's in the range of a column's copy is in the range of the column.
+pub proof fn copy_has_same_range(
+  start: Tile,
+  end: Tile,
+  slot: Size,
+  geometry: Geometry,
+  values: [F64],
+  layout: Layout,
+  column: Int,
+  thickness: [F64],
+) {
+  require layout.has_sizes(), start.suits(layout, geometry.after.size), end.is_shaped_like(start)
+  require start.holds(slot, values, layout, column, thickness.size),
+    are_sources(geometry.sources, thickness)
+  require every index, rows in end.slots[slot] {
+    every layer in 0..geometry.after.size {
+      every k in 0..lanes {
+        batches.is_in_range(rows[layer][k], start.slots[slot][index], geometry.sources, k)
+      }
+    }
+  }
+
+  claim end.is_in_range(slot, geometry.after.size, values, layout, column, thickness)
+}
+
+// Writing some of a layer's quantities leaves every other value alone.
+proof fn leaves_other_values(
+  layout: Layout,
+  layers: Int,
+  start: [F64],
+  end: [F64],
+  column: Int,
+  quantity: Int,
+  count: Int,
+  layer: Int,
+) {
+  require layout.is_one_to_one(layers), end.size == start.size
+  require 0 <= column < layout.columns,
+    0 <= quantity,
+    quantity + count <= layout.quantities,
+    0 <= layer < layers
+  require every index in 0..end.size {
+    identical(end[index], start[index])
+      or any q in quantity..quantity + count { index == layout.place(column, q, layer) }
+  }
+
+  claim every c in 0..layout.columns {
+    every q in 0..layout.quantities {
+      every l in 0..layers {
+        (c == column and quantity <= q < quantity + count and l == layer)
+          or identical(layout.value(end, c, q, l), layout.value(start, c, q, l))
+      }
     }
   }
 }
