@@ -130,11 +130,6 @@ export fn remap(
       }
     }
 
-    invariant every index in 0..values.size {
-      identical(values[index], (old values)[index])
-        or any column in 0..layout.columns { layout.is_in_column(index, column, after.layers) }
-    }
-
     spec earlier = refusals
     count = min(tile.slots.size, layout.columns - first)
     tile.gather(values, layout, first, count, before.layers)

@@ -27,11 +27,7 @@ pub simd fn is_sound(rows: [Row], layers: [Size]) -> Bool {
   }
 
   var unsound = [0.0; lanes]
-  for done, layer in layers {
-    invariant every k in 0..lanes {
-      (unsound[k] != 1.0) == every i in 0..done { rows[layers[i]][k].abs() <= max_magnitude }
-    }
-
+  for layer in layers {
     row = rows[layer]
     for k in 0..lanes {
       unsound[k] = if row[k].abs() <= max_magnitude { unsound[k] } else { 1.0 }

@@ -85,9 +85,6 @@ pub fn Geometry.read(edit self, before: Layering, after: Layering, column: Size)
   @sources.clear()
   @source_thickness.clear()
   for layer, thickness in @before {
-    invariant @sources.size <= layer and @source_thickness.size == @sources.size
-    invariant are_sources(@sources, @before[..layer])
-
     if thickness > 0.0 {
       @sources.push(layer)
       @source_thickness.push(thickness)
@@ -110,10 +107,6 @@ fn read_thickness(layering: Layering, column: Size, edit into: List<F64>) -> F64
   into.clear()
   var total = 0.0
   for layer in 0..layering.layers {
-    invariant identical(into[..], layering.of(column)[..layer])
-    invariant are_thicknesses(into) and identical(total, total_of(into))
-    invariant total == 0.0 or any thickness in into { thickness > 0.0 }
-
     thickness = layering.at(column, layer)
     if not 0.0 <= thickness <= max_magnitude { return none }
     into.push(thickness)

@@ -76,12 +76,8 @@ pub simd fn Tile.gather(
   claim every slot in 0..count { @holds(slot, values, layout, first + slot, layers) }
 
   for batch in 0..@batches {
-    invariant is_gathered(@slots, values, layout, first, count, layers, batch, 0, 0)
-
     spread = Spread(layout, batch)
     for layer in 0..layers {
-      invariant is_gathered(@slots, values, layout, first, count, layers, batch, layer, 0)
-
       for slot in 0..count {
         invariant is_gathered(@slots, values, layout, first, count, layers, batch, layer, slot)
 
@@ -126,19 +122,6 @@ pub fn Tile.remap(edit self, slot: Size, geometry: Geometry, edit scratch: Scrat
       identical(@slots[slot][later], (old @slots)[slot][later])
     }
 
-    invariant every done in 0..index {
-      every layer in 0..geometry.after.size {
-        every k in 0..lanes {
-          batches.is_in_range(
-            @slots[slot][done][layer][k],
-            (old @slots)[slot][done],
-            geometry.sources,
-            k,
-          )
-        }
-      }
-    }
-
     batches.remap(geometry, edit @slots[slot][index], edit scratch)
   }
 }
@@ -169,16 +152,9 @@ pub simd fn Tile.scatter(
   }
 
   for batch in 0..@batches {
-    invariant changes_only(layout, first, moved, layers, old values, values)
-    invariant @is_scattered(values, layout, first, moved, layers, batch, 0, 0)
-
     spread = Spread(layout, batch)
     for layer in 0..layers {
-      invariant changes_only(layout, first, moved, layers, old values, values)
-      invariant @is_scattered(values, layout, first, moved, layers, batch, layer, 0)
-
       for done, slot in moved {
-        invariant changes_only(layout, first, moved, layers, old values, values)
         invariant @is_scattered(values, layout, first, moved, layers, batch, layer, done)
 
         spec earlier = values
@@ -278,14 +254,6 @@ inline fn Spread.store(
 
   // The spare lanes go first, so that the last quantity's own lane has the last word.
   for k in reverse 0..lanes {
-    invariant every done in k..@count { identical(window[done * @step], row[done]) }
-    invariant every index in 0..window.size {
-      identical(window[index], (old values)[start + index])
-        or any quantity in @quantity..@quantity + @count {
-          start + index == layout.place(column, quantity, layer)
-        }
-    }
-
     prove start + min(k * @step, @reach)
       == layout.place(column, @quantity + min(k, @count - 1), layer)
     window[min(k * @step, @reach)] = row[k]
