@@ -12,9 +12,11 @@
 #define EXPECT(condition) \
   do { if (!(condition)) { printf("%s:%d: failed: %s\n", __FILE__, __LINE__, #condition); exit(1); } } while (0)
 
-// Its arrays are [column][layer] and [column][quantity][layer].
+// Its thicknesses are [column][layer]. Its values are [column][quantity][layer], or
+// [quantity][layer][column] if they're interleaved.
 typedef struct {
   size_t columns, quantities, layers;
+  bool is_interleaved;
   double *before, *after, *start, *values;
 } Grid;
 
@@ -76,6 +78,12 @@ static void remap_columns(const Grid *grid, size_t first, size_t count) {
     .column_stride = width, .quantity_stride = layers, .layer_stride = 1,
   };
   air_MutableF64Slice values = {grid->values + first * width, count * width};
+  if (grid->is_interleaved) {
+    layout.column_stride = 1;
+    layout.layer_stride = grid->columns;
+    layout.quantity_stride = layers * grid->columns;
+    values = (air_MutableF64Slice){grid->values + first, value_count(grid) - first};
+  }
   air_RefusalListOrBadLayout result = air_remap(&before, &after, values, &layout);
   EXPECT(result.kind == air_RefusalListOrBadLayout_ok);
 
@@ -137,8 +145,9 @@ static void *remap_share(void *argument) {
   return NULL;
 }
 
-static void test_threads_give_the_same_bits(void) {
+static void test_threads_give_the_same_bits(bool is_interleaved) {
   Grid grid = new_grid(4000, 11, 30);
+  grid.is_interleaved = is_interleaved;
   size_t bytes = value_count(&grid) * sizeof(double);
   Grid alone = grid;
   alone.values = grid.start;
@@ -192,7 +201,8 @@ int main(void) {
   test_rules(200, 3, 1);
   test_rules(5000, 43, 72);
   test_rules(2, 3, air_max_layers);
-  test_threads_give_the_same_bits();
+  test_threads_give_the_same_bits(false);
+  test_threads_give_the_same_bits(true);
   test_odd_calls();
   puts("passed");
 }
