@@ -13,6 +13,14 @@
 3. Identical layerings give back identical bits.
 4. A column whose thickness totals disagree is left untouched and is listed. A sound column is never
    listed.
-5. Nothing else in the model's memory changes, and no input crashes the model.
+5. Nothing else in the model's memory changes, and no count, stride or number crashes the model.
 6. A column's answer depends on that column alone, and a quantity's on no other quantity, however
    the model lays out or splits up its data.
+
+## Other rules
+- A column with several faults is listed once. A bad thickness comes first, then totals that
+  disagree, and then a bad value.
+- A column with identical layerings is still checked, so a NaN in it gets it listed.
+- If the new layering is the shorter, the values past its last layer stay as they were.
+- A new layer with no air that lies just on a jump in the profile gets the value from one side of it.
+- Neither end of a column is special, so the layers may run from the ground up.
