@@ -39,16 +39,32 @@ fn quantity(edit rng: Rng, pattern: Pattern, layers: Size) -> List<F64> {
   })
 }
 
+// Returns the items of the layers that have air. No rule counts the others.
+fn with_air(thickness: [F64], items: [F64]) -> List<F64> {
+  var kept = List<F64>()
+  for layer, item in items {
+    if thickness[layer] > 0.0 { kept.push(item) }
+  }
+
+  kept
+}
+
 // The bound that README.md states.
 fn conservation_bound(before: [F64], after: [F64], start: [F64]) -> F64 {
-  largest = start.map(value => value.abs()).max() else 0.0
+  values = with_air(before, start)
+  largest = values.map(value => value.abs()).max() else 0.0
   var scale = largest
-  if start.all(value => value >= 0.0) or start.all(value => value <= 0.0) {
+  if values.all(value => value >= 0.0) or values.all(value => value <= 0.0) {
     scale = min(scale, math.exact_dot(before, start).abs() / (after.max() else 0.0))
   }
 
   rounding = 16.0 * F64(before.size + after.size) * F64.epsilon() * scale
   before.sum() * (rounding + 1e-300 * (1.0 + largest))
+}
+
+fn is_conserved(before: [F64], after: [F64], start: [F64], end: [F64]) -> Bool {
+  change = math.exact_dot(after + before, end + start.map(value => -value))
+  change.abs() <= conservation_bound(before, after, start)
 }
 
 test "totals are conserved, and no value leaves the column's range" (seed: u32) {
@@ -62,10 +78,50 @@ test "totals are conserved, and no value leaves the column's range" (seed: u32) 
     after = scaled(shape, 1e5 * (1.0 + mismatch))
     start = quantity(edit rng, Pattern.all[trial / 16], before.size)
     end = remapped(before, after, start)
+    expect is_conserved(before, after, start, end)
 
-    change = math.exact_dot(after + before, end + start.map(value => -value))
-    expect change.abs() <= conservation_bound(before, after, start)
-    expect end.all(value => start.any(low => low <= value) and start.any(high => value <= high))
+    values = with_air(before, start)
+    if before == after {
+      expect bits(end) == bits(start)  // Even in a layer with no air.
+    } else {
+      expect end.all(value => values.any(low => low <= value) and values.any(high => value <= high))
+    }
+  }
+}
+
+// Returns `after` with its thickest layer changed by as much as the totals may disagree.
+fn at_the_tolerance(before: [F64], after: [F64], direction: F64) -> List<F64> {
+  var stretched = copy after
+  thickest = after.find_max_by(part => part) else panic("no layers")
+  tolerance = 4.0 * F64(before.size + after.size) * F64.epsilon() * before.sum()
+  stretched[thickest] += direction * 1.25 * tolerance
+  while (stretched.sum() - before.sum()).abs() > tolerance {
+    stretched[thickest] -= direction * F64.epsilon() * before.sum()
+  }
+
+  stretched
+}
+
+test "totals are conserved when the thicknesses disagree by the whole tolerance" (seed: u32) {
+  var rng = random.new(seed)
+  for trial in 0..112 {
+    before = scaled(thicknesses(edit rng, Spacing.all[trial % 4], 1 + rng.below(20)), 1e5)
+    shape = scaled(thicknesses(edit rng, Spacing.all[trial / 4 % 4], 1 + rng.below(20)), 1e5)
+    after = at_the_tolerance(before, shape, if rng.chance(0.5) { 1.0 } else { -1.0 })
+    start = quantity(edit rng, Pattern.all[trial / 16], before.size)
+    expect is_conserved(before, after, start, remapped(before, after, start))
+  }
+}
+
+test "what an old layer with no air holds makes no difference" (seed: u32) {
+  var rng = random.new(seed)
+  for junk in [F64.nan(), F64.infinity(), -1e300, 0.0] {
+    before = thicknesses(edit rng, :gappy, 12)
+    after = scaled(thicknesses(edit rng, :gappy, 13), before.sum())
+    start = quantity(edit rng, :wave, 12)
+    spoiled = List.filled_by(12, layer => if before[layer] > 0.0 { start[layer] } else { junk })
+    expect bits(remapped(before, after, spoiled))
+      == bits(remapped(with_air(before, before), after, with_air(before, start)))
   }
 }
 
