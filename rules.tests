@@ -159,9 +159,72 @@ test "the answers are the plain version's" (seed: u32) {
     start = quantity(edit rng, pattern, before.size)
     end = remapped(before, after, start)
     tolerance = 1e-12 * (start.map(value => value.abs()).max() else 0.0)
-    for layer, wanted in plain.remap(before, after, start) {
+    for layer, wanted in plain.Profile(before, start).averages(after) {
       expect end[layer].is_near(wanted, tolerance)
     }
+  }
+}
+
+// Returns whether each answer is the plain version's, give or take 1e-13 of the largest value and
+// what moving its layer by `slip` would do. A layer with no air may be on either side of a jump.
+fn matches_plain(before: [F64], after: [F64], start: [F64], slip: F64) -> Bool {
+  profile = plain.Profile(before, start)
+  tries = [(0.0, 1), (0.0, -1), (slip, 0), (-slip, 0)].map(
+    ((moved, nudge)) => profile.averages(after, moved, nudge)
+  )
+  largest = with_air(before, start).map(value => value.abs()).max() else 0.0
+  tolerance = 1e-13 * largest + 1e-320
+  for layer, value in remapped(before, after, start) {
+    is_between = tries.any(wanted => wanted[layer] - tolerance <= value)
+      and tries.any(wanted => value <= wanted[layer] + tolerance)
+    if not is_between { return false }
+  }
+
+  true
+}
+
+test "they're the plain version's in long columns and thin or empty layers, in any unit" (
+  seed: u32,
+) {
+  var rng = random.new(seed)
+  for trial in 0..16 {
+    most = if trial == seed % 16 { 140 } else { 10 }
+    total = F64(10.0).powi(rng.between(-280, 299))
+    before = scaled(thicknesses(edit rng, Spacing.all[trial % 4], 1 + rng.below(most)), total)
+    after = scaled(thicknesses(edit rng, Spacing.all[trial / 4], 1 + rng.below(most)), total)
+    start = quantity(edit rng, Pattern.all[rng.below(7)], before.size)
+
+    // Rounding moves a layer a little for each edge between it and its end of the column.
+    slip = F64(before.size + after.size) * F64.epsilon()
+    expect before == after or matches_plain(before, after, start, slip)
+  }
+}
+
+// Returns two layerings of a few bands of air, whose sizes are anywhere in the range of doubles.
+// They share the bands' edges, and no sum within a band is rounded.
+fn banded(edit rng: Rng) -> (List<F64>, List<F64>) {
+  var layerings = [List<F64>(), List<F64>()]
+  for _ in 0..1 + rng.below(5) {
+    unit = F64(1.0).ldexp(rng.between(-1074, 990))
+    for edit thickness in layerings {
+      var left = 24
+      while left > 0 {
+        part = min(left, rng.below(16))
+        thickness.push(F64(part) * unit)
+        left -= part
+      }
+    }
+  }
+
+  (layerings[0], layerings[1])
+}
+
+test "they're the plain version's in very thin layers between thick ones" (seed: u32) {
+  var rng = random.new(seed)
+  for pattern in Pattern.all {
+    (before, after) = banded(edit rng)
+    start = quantity(edit rng, pattern, before.size)
+    expect before == after or matches_plain(before, after, start, 0.0)
   }
 }
 
