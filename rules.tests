@@ -49,10 +49,14 @@ fn with_air(thickness: [F64], items: [F64]) -> List<F64> {
   kept
 }
 
+fn largest_with_air(thickness: [F64], values: [F64]) -> F64 {
+  with_air(thickness, values).map(value => value.abs()).max() else 0.0
+}
+
 // The bound that README.md states.
 fn conservation_bound(before: [F64], after: [F64], start: [F64]) -> F64 {
   values = with_air(before, start)
-  largest = values.map(value => value.abs()).max() else 0.0
+  largest = largest_with_air(before, start)
   var scale = largest
   if values.all(value => value >= 0.0) or values.all(value => value <= 0.0) {
     scale = min(scale, math.exact_dot(before, start).abs() / (after.max() else 0.0))
@@ -172,8 +176,7 @@ fn matches_plain(before: [F64], after: [F64], start: [F64], slip: F64) -> Bool {
   tries = [(0.0, 1), (0.0, -1), (slip, 0), (-slip, 0)].map(
     ((moved, nudge)) => profile.averages(after, moved, nudge)
   )
-  largest = with_air(before, start).map(value => value.abs()).max() else 0.0
-  tolerance = 1e-13 * largest + 1e-320
+  tolerance = 1e-13 * largest_with_air(before, start) + 1e-320
   for layer, value in remapped(before, after, start) {
     is_between = tries.any(wanted => wanted[layer] - tolerance <= value)
       and tries.any(wanted => value <= wanted[layer] + tolerance)
@@ -225,6 +228,34 @@ test "they're the plain version's in very thin layers between thick ones" (seed:
     (before, after) = banded(edit rng)
     start = quantity(edit rng, pattern, before.size)
     expect before == after or matches_plain(before, after, start, 0.0)
+  }
+}
+
+// Returns whether a column gets the same answers upside down, in the new layers that have air.
+fn is_the_same_upside_down(before: [F64], after: [F64], start: [F64], tolerance: F64) -> Bool {
+  end = with_air(after, remapped(before, after, start))
+  turned =
+    with_air(after, remapped(before.reversed(), after.reversed(), start.reversed()).reversed())
+  allowed = tolerance * largest_with_air(before, start) + 1e-320
+  every layer in 0..end.size { turned[layer].is_near(end[layer], allowed) }
+}
+
+test "the layers may run from the ground up" (seed: u32) {
+  var rng = random.new(seed)
+  for pattern in Pattern.all {
+    (before, after) = banded(edit rng)
+    expect is_the_same_upside_down(before, after, quantity(edit rng, pattern, before.size), 1e-14)
+
+    // Here sums are rounded, and if new layers tie for the thickest, another takes that up.
+    drifted = thicknesses(edit rng, :uneven, 1 + rng.below(20))
+    spacing = if rng.chance(0.5) { Spacing.even } else { :uneven }
+    standard = scaled(thicknesses(edit rng, spacing, 1 + rng.below(20)), drifted.sum())
+    expect is_the_same_upside_down(
+      drifted,
+      standard,
+      quantity(edit rng, pattern, drifted.size),
+      1e-12,
+    )
   }
 }
 
