@@ -4,7 +4,7 @@ must not panic
 
 import ./batch { Scratch }
 import ./geometry { Geometry, Reason, are_sources, thickness_fault }
-import ./layout { Layering, Layout, BadLayout, check }
+import ./layout { Layering, Layout, BadLayout, check, is_well_formed }
 import ./tile { Tile, copy_has_same_range, copy_is_as_sound }
 
 // A column that was left untouched. The call's first column is 0.
@@ -90,6 +90,10 @@ export fn remap(
   spec layers = max(before.layers, after.layers)
 
   claim terminates
+
+  // It fails just when the layout has a fault, and then names one that it has.
+  claim succeeds == is_well_formed(before, after, layout, values.size)
+  claim if fails problem { problem.applies(before, after, layout, values.size) }
   claim if fails { identical(values, old values) }
 
   claim if succeeds {

@@ -63,3 +63,11 @@ test "a bad layout changes nothing" {
   ) fails :values_too_short
   expect values == [8.0, 4.0, 8.0]
 }
+
+test "a column may have any number of quantities" {
+  quantities = each(8, 9, 65, 1000)
+  var values = List.filled_by(2 * quantities, i => F64(i / 2 + 8 - 4 * (i % 2)))
+  layout = packed_layout(1, quantities, 2)
+  expect remap(packed([1.0, 3.0]), packed([2.0, 2.0]), edit values, layout) == []
+  expect values == List.filled_by(2 * quantities, i => F64(i / 2 + 6 - 2 * (i % 2)))
+}

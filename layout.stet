@@ -33,6 +33,59 @@ pub type BadLayout =
   // The strides of the values don't nest as an array's do, so two values could share a place.
   | values_overlap
 
+// A call has this fault. It may have others too.
+pub spec fn BadLayout.applies(
+  self,
+  before: Layering,
+  after: Layering,
+  layout: Layout,
+  value_count: Int,
+) -> Bool {
+  layers = max(before.layers, after.layers)
+  has_values = layout.columns > 0 and layout.quantities > 0
+  match self {
+    :bad_layer_count => not (1 <= before.layers <= 1_000_000 and 1 <= after.layers <= 1_000_000)
+    :bad_count_or_stride => not (layout.has_sizes() and before.has_sizes() and after.has_sizes())
+    :thickness_too_short => before.overruns(layout.columns) or after.overruns(layout.columns)
+    :values_too_short => has_values
+      and layout.place(layout.columns - 1, layout.quantities - 1, layers - 1) >= value_count
+    :values_overlap => has_values and not layout.nests(layers)
+  }
+}
+
+// A call has none of those faults.
+pub spec fn is_well_formed(
+  before: Layering,
+  after: Layering,
+  layout: Layout,
+  value_count: Int,
+) -> Bool {
+  every fault in BadLayout.all { not fault.applies(before, after, layout, value_count) }
+}
+
+spec fn Layering.has_sizes(self) -> Bool {
+  0 <= @column_stride <= 1 << 56 and 0 <= @layer_stride <= 1 << 56
+}
+
+spec fn Layering.overruns(self, columns: Int) -> Bool {
+  columns > 0 and (columns - 1) * @column_stride + (@layers - 1) * @layer_stride >= @thickness.size
+}
+
+// The three axes nest in some order. Each is a count and a stride.
+spec fn Layout.nests(self, layers: Int) -> Bool {
+  (c, q, l) = ((@columns, @column_stride), (@quantities, @quantity_stride), (layers, @layer_stride))
+  nest(c, q, l) or nest(c, l, q) or nest(q, c, l) or nest(q, l, c) or nest(l, c, q) or nest(l, q, c)
+}
+
+// A step along each axis passes all that the axes inside it can reach, unless it takes no steps.
+spec fn nest(outer: (Int, Int), middle: (Int, Int), inner: (Int, Int)) -> Bool {
+  inner_reach = (inner.0 - 1) * inner.1
+  middle_reach = (middle.0 - 1) * middle.1
+  (inner.0 == 1 or inner.1 > 0)
+    and (middle.0 == 1 or middle.1 > inner_reach)
+    and (outer.0 == 1 or outer.1 > middle_reach + inner_reach)
+}
+
 // Every thickness of this many columns is inside the array.
 pub spec fn Layering.fits(self, columns: Int) -> Bool {
   1 <= @layers <= max_layers
@@ -145,6 +198,8 @@ pub inline fn Layout.index(self, column: Int, quantity: Int, layer: Int) -> Int 
 // Fails unless every thickness and value is inside its array, and each value has a place of its
 // own.
 pub fn check(before: Layering, after: Layering, layout: Layout, value_count: Size) fails BadLayout {
+  claim succeeds == is_well_formed(before, after, layout, value_count)
+  claim if fails fault { fault.applies(before, after, layout, value_count) }
   claim if succeeds { before.fits(layout.columns) and after.fits(layout.columns) }
   claim if succeeds { layout.fits(max(before.layers, after.layers), value_count) }
   claim if succeeds { layout.is_one_to_one(max(before.layers, after.layers)) }

@@ -1,0 +1,37 @@
+// Laws that follow from the claims on `air.remap`. Nothing calls them.
+import ./layout { Layering, Layout, is_well_formed }
+
+// No ordinary array is turned down. That's a `double values[planes][rows][width]`, with the three
+// axes in any order and any room to spare along each.
+pub proof fn arrays_are_accepted(
+  before: Layering,
+  after: Layering,
+  layout: Layout,
+  planes: Size,
+  rows: Size,
+  width: Size,
+) {
+  spec c = (layout.columns, layout.column_stride)
+  spec q = (layout.quantities, layout.quantity_stride)
+  spec l = (max(before.layers, after.layers), layout.layer_stride)
+  spec orders = [(c, q, l), (c, l, q), (q, c, l), (q, l, c), (l, c, q), (l, q, c)]
+
+  require layout.columns > 0, layout.quantities > 0, planes * rows * width <= 1 << 56
+  require is_array(before, layout.columns), is_array(after, layout.columns)
+  require any (outer, middle, inner) in orders {
+    (outer.0 <= planes and middle.0 <= rows and inner.0 <= width)
+      and (outer.1, middle.1, inner.1) == (rows * width, width, 1)
+  }
+
+  claim is_well_formed(before, after, layout, planes * rows * width)
+}
+
+// The thicknesses are a `double [layers]` for all columns, a `double [columns][layers]` or a
+// `double [layers][columns]`.
+spec fn is_array(layering: Layering, columns: Int) -> Bool {
+  strides = (layering.column_stride, layering.layer_stride)
+  count = if strides == (0, 1) { layering.layers } else { columns * layering.layers }
+  1 <= layering.layers <= 1_000_000
+    and layering.thickness.size >= count
+    and (strides == (0, 1) or strides == (layering.layers, 1) or strides == (1, columns))
+}
