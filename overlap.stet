@@ -1,4 +1,5 @@
 // Cuts a column into pieces that each lie in one old layer and one new layer.
+import ./method/pieces as method { Sweep }
 import ./rows { lesser }
 
 pub data Piece {
@@ -14,6 +15,17 @@ pub data Piece {
 // Each piece names layers that exist.
 pub spec fn are_within(pieces: [Piece], sources: Int, targets: Int) -> Bool {
   every piece in pieces { piece.source < sources and piece.target < targets }
+}
+
+// The same pieces, in the method's terms.
+pub spec fn described(pieces: [Piece]) -> [method.Piece<F64>] {
+  pieces.map(piece => method.Piece {
+    source: piece.source,
+    target: piece.target,
+    top: piece.top,
+    bottom: piece.bottom,
+    share: piece.share,
+  })
 }
 
 type End = top | bottom
@@ -37,6 +49,7 @@ data Reach { steps: Size, used: F64 }
 pub fn cut(before: [F64], after: [F64], edit pieces: List<Piece>) {
   require before.size > 0, after.size > 0
   claim are_within(pieces, before.size, after.size)
+  claim identical(described(pieces), method.cut(before, after))
 
   pieces.clear()
   thickest = find_thickest(after)
@@ -47,7 +60,23 @@ pub fn cut(before: [F64], after: [F64], edit pieces: List<Piece>) {
   first = from_top.steps
   last = before.size - 1 - from_bottom.steps
   var received = 0.0
+  spec upper = method.swept(true, before, after, thickest)
+  spec lower = method.swept(false, before, after, after.size - 1 - thickest)
+  spec swept = pieces
   for source in first..last + 1 {
+    invariant identical(received, method.left_above(before, upper, lower, source))
+    invariant pieces.size == start + source - first and identical(pieces[..start], swept[..])
+    invariant every done in first..source {
+      (top, bottom) = method.left_of(before, upper, lower, done)
+      piece = pieces[start + done - first]
+      piece.source == done
+        and piece.target == thickest
+        and identical(
+          (piece.top, piece.bottom, piece.share),
+          (top / before[done], bottom / before[done], bottom - top),
+        )
+    }
+
     thickness = before[source]
     top = if source == first { from_top.used } else { 0.0 }
     bottom = if source == last { thickness - from_bottom.used } else { thickness }
@@ -67,9 +96,12 @@ pub fn cut(before: [F64], after: [F64], edit pieces: List<Piece>) {
 fn find_thickest(thickness: [F64]) -> Size {
   require thickness.size > 0
   claim result < thickness.size
+  claim result == method.thickest(thickness, thickness.size)
 
   var thickest: Size = 0, most = thickness[0]
   for layer, each in thickness {
+    invariant thickest == method.thickest(thickness, layer) and identical(most, thickness[thickest])
+
     if each > most { (thickest, most) = (layer, each) }
   }
 
@@ -85,18 +117,43 @@ inline fn sweep(
   after: [F64],
   edit pieces: List<Piece>,
 ) -> Reach {
+  spec swept = method.swept(end is :top, before, after, count)
+
   require before.size > 0, count < after.size
+  claim result.steps == swept.steps and identical(result.used, swept.used)
+  claim identical(described(pieces), described(old pieces) + swept.pieces)
   claim result.steps < before.size
   claim if are_within(old pieces, before.size, after.size) {
     are_within(pieces, before.size, after.size)
   }
 
   var steps: Size = 0, used = 0.0
+  spec start = pieces.size
   for filled in 0..count {
+    invariant start <= pieces.size and identical(pieces[..start], (old pieces)[..])
+    invariant identical(
+      Sweep { pieces: described(pieces[start..]), steps, used },
+      method.swept(end is :top, before, after, filled),
+    )
+
     target = end.layer(filled, after.size)
     wanted = after[target]
     var missing = wanted
     loop {
+      invariant start <= pieces.size and identical(pieces[..start], (old pieces)[..])
+      invariant steps < before.size
+        and identical(
+          method.filled(
+            end is :top,
+            before,
+            Sweep { pieces: described(pieces[start..]), steps, used },
+            target,
+            wanted,
+            missing,
+          ),
+          method.swept(end is :top, before, after, filled + 1),
+        )
+
       source = end.layer(steps, before.size)
       thickness = before[source]
       left = thickness - used

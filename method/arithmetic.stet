@@ -1,0 +1,36 @@
+// The operations that the method is written in. It's given once, in method.stet, and can then be
+// read in doubles, as the library works, or in exact fractions.
+
+pub trait Arithmetic: Copy {
+  spec zero() -> Self
+  spec one() -> Self
+  spec two() -> Self
+  spec plus(self, other: Self) -> Self
+  spec minus(self, other: Self) -> Self
+  spec times(self, other: Self) -> Self
+  spec over(self, other: Self) -> Self
+  spec negated(self) -> Self
+  spec is_below(self, other: Self) -> Bool
+  spec is_at_most(self, other: Self) -> Bool
+}
+
+pub F64 is Arithmetic {
+  spec fn zero() -> F64 { 0.0 }
+  spec fn one() -> F64 { 1.0 }
+  spec fn two() -> F64 { 2.0 }
+  spec fn plus(self, other: F64) -> F64 { self + other }
+  spec fn minus(self, other: F64) -> F64 { self - other }
+  spec fn times(self, other: F64) -> F64 { self * other }
+  spec fn over(self, other: F64) -> F64 { self / other }
+  spec fn negated(self) -> F64 { -self }
+  spec fn is_below(self, other: F64) -> Bool { self < other }
+  spec fn is_at_most(self, other: F64) -> Bool { self <= other }
+}
+
+pub spec fn least<N: Arithmetic>(a: N, b: N) -> N {
+  if a.is_below(b) { a } else { b }
+}
+
+pub spec fn most<N: Arithmetic>(a: N, b: N) -> N {
+  if b.is_below(a) { a } else { b }
+}
