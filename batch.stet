@@ -61,7 +61,7 @@ pub simd fn remap(geometry: Geometry, edit rows: [Row], edit scratch: Scratch) {
   edit means = scratch.means[..geometry.sources.size]
   edit parabolas = scratch.parabolas[..geometry.sources.size]
   for source, layer in geometry.sources { means[source] = rows[layer] }
-  profile.fit(means, geometry.edges, edit parabolas)
+  profile.fit(means, geometry.edges, edit parabolas, proof_only(geometry.source_thickness))
 
   edit results = rows[..geometry.after.size]
   integrate(parabolas, geometry.pieces, edit results)

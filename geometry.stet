@@ -1,5 +1,6 @@
 // What all the quantities in a column share: its layers, and the weights that follow from them.
 import ./layout { Layering }
+import ./method/pieces { cut }
 import ./overlap { Piece }
 import ./profile { EdgeWeights }
 import ./rows { max_magnitude }
@@ -38,7 +39,7 @@ pub type Geometry {
   pub readonly after: List<F64> = [],
   // The old layers that have air, and their thicknesses. The weights count only these layers.
   pub readonly sources: List<Size> = [],
-  source_thickness: List<F64> = [],
+  pub readonly source_thickness: List<F64> = [],
   pub readonly edges: List<EdgeWeights> = [],
   pub readonly pieces: List<Piece> = [],
 }
@@ -65,7 +66,12 @@ pub spec fn are_sources(layers: [Size], thickness: [F64]) -> Bool {
 }
 
 pub spec fn Geometry.is_weighed(self) -> Bool {
-  @edges.size + 1 == @sources.size and overlap.are_within(@pieces, @sources.size, @after.size)
+  @edges.size + 1 == @sources.size
+    and overlap.are_within(@pieces, @sources.size, @after.size)
+    and @source_thickness.size == @sources.size
+    and @after.size > 0
+    and profile.are_weights_for(@edges, @source_thickness)
+    and identical(overlap.described(@pieces), cut(@source_thickness, @after))
 }
 
 // Reads a column's thicknesses, and returns what's wrong with them, if anything.

@@ -3,7 +3,7 @@ import random
 fn fitted(thickness: [F64], means: [F64]) -> List<Parabola> {
   edges = List.filled_by(thickness.size - 1, layer => edge_weights(thickness, layer))
   var parabolas = List.filled(means.size, Parabola.zero())
-  fit(means.map(mean => [mean; lanes]), edges, edit parabolas)
+  fit(means.map(mean => [mean; lanes]), edges, edit parabolas, proof_only(thickness))
   parabolas
 }
 

@@ -9,6 +9,13 @@ pub type Row = [F64; lanes]
 // The same quantities in each layer of a column.
 pub type Batch = List<Row>
 
+// One quantity's value in each layer.
+pub spec fn lane(rows: [Row], k: Int) -> [F64] {
+  require 0 <= k < lanes
+
+  rows.map(row => row[k])
+}
+
 // The largest thickness, and the largest magnitude of a value. It leaves room for their sums.
 export const max_magnitude = 1e300
 
