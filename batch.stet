@@ -1,8 +1,10 @@
 // Remaps a batch of one column's quantities.
 import ./geometry { Geometry }
-import ./overlap { Piece }
+import ./method/column as method
+import ./method/profile as method_profile
+import ./overlap { Piece, described }
 import ./profile { Parabola }
-import ./rows { Row, lanes, max_magnitude, lesser, greater }
+import ./rows { Row, lane, lanes, max_magnitude, lesser, greater }
 
 // Room to work in, with an item for each old layer. It holds nothing from one call to the next.
 pub type Scratch { means: List<Row>, parabolas: List<Parabola> }
@@ -44,6 +46,14 @@ pub spec fn is_in_range(value: F64, rows: [Row], layers: [Size], k: Int) -> Bool
     and any layer in layers { layer < rows.size and rows[layer][k] >= value }
 }
 
+// The method's value for a new layer, in lane `k`.
+pub spec fn new_value(geometry: Geometry, rows: [Row], k: Int, layer: Int) -> F64 {
+  require geometry.is_weighed(), 0 <= k < lanes
+
+  means = method.picked(lane(rows, k), geometry.sources)
+  method.averaged(geometry.source_thickness, geometry.after, means, layer)
+}
+
 // Replaces the old layers' rows with the new layers'.
 pub simd fn remap(geometry: Geometry, edit rows: [Row], edit scratch: Scratch) {
   proved require geometry.is_weighed(), geometry.after.size <= rows.size
@@ -58,22 +68,58 @@ pub simd fn remap(geometry: Geometry, edit rows: [Row], edit scratch: Scratch) {
     every k in 0..lanes { is_in_range(rows[layer][k], old rows, geometry.sources, k) }
   }
 
+  claim every layer in 0..geometry.after.size {
+    every k in 0..lanes {
+      identical(rows[layer][k], new_value(geometry, old rows, k, layer))
+    }
+  }
+
   edit means = scratch.means[..geometry.sources.size]
   edit parabolas = scratch.parabolas[..geometry.sources.size]
   for source, layer in geometry.sources { means[source] = rows[layer] }
   profile.fit(means, geometry.edges, edit parabolas, proof_only(geometry.source_thickness))
+
+  prove every k in 0..lanes {
+    identical(lane(means, k), method.picked(lane(old rows, k), geometry.sources))
+  }
+
+  prove every k in 0..lanes {
+    identical(
+      profile_in(parabolas, k),
+      method_profile.parabolas(geometry.source_thickness, lane(means, k)),
+    )
+  }
 
   edit results = rows[..geometry.after.size]
   integrate(parabolas, geometry.pieces, edit results)
   keep_in_range(means, edit results)
 }
 
+spec fn profile_in(parabolas: [Parabola], k: Int) -> [method_profile.Parabola<F64>] {
+  require 0 <= k < lanes
+
+  parabolas.map(parabola => parabola.lane(k))
+}
+
+// Each new layer has what these pieces bring to it.
+spec fn is_gathered(results: [Row], pieces: [Piece], parabolas: [Parabola]) -> Bool {
+  every layer, row in results {
+    every k in 0..lanes {
+      identical(row[k], method.gathered(described(pieces), profile_in(parabolas, k), layer))
+    }
+  }
+}
+
 // Sets each new layer to the average of the parabolas over its pieces.
 simd fn integrate(parabolas: [Parabola], pieces: [Piece], edit results: [Row]) {
   proved require overlap.are_within(pieces, parabolas.size, results.size)
+  claim is_gathered(results, pieces, parabolas)
 
   results.fill([0.0; lanes])
-  for piece in pieces {
+  for done, piece in pieces {
+    invariant is_gathered(results, pieces[..done], parabolas)
+
+    prove identical(described(pieces[..done + 1])[..done], described(pieces[..done]))
     weights = profile.rise_weights(piece.top, piece.bottom)
     parabola = parabolas[piece.source]
     var sum = results[piece.target]
@@ -100,8 +146,19 @@ simd fn keep_in_range(means: [Row], edit results: [Row]) {
     }
   }
 
+  claim every layer, row in results {
+    every k in 0..lanes {
+      identical(row[k], method.within(lane(means, k), (old results)[layer][k]))
+    }
+  }
+
   var low = means[0], high = means[0]
-  for row in means {
+  for done, row in means {
+    invariant every k in 0..lanes {
+      identical(low[k], method.lowest(lane(means, k), done))
+        and identical(high[k], method.highest(lane(means, k), done))
+    }
+
     invariant every k in 0..lanes {
       low[k] <= high[k]
         and (any mean in means { mean[k] <= low[k] })
@@ -116,6 +173,12 @@ simd fn keep_in_range(means: [Row], edit results: [Row]) {
   for layer, edit row in results {
     invariant every done in 0..layer {
       every k in 0..lanes { low[k] <= results[done][k] <= high[k] }
+    }
+
+    invariant every done in 0..layer {
+      every k in 0..lanes {
+        identical(results[done][k], lesser(greater((old results)[done][k], low[k]), high[k]))
+      }
     }
 
     for k in 0..lanes { row[k] = lesser(greater(row[k], low[k]), high[k]) }

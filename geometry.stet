@@ -1,5 +1,6 @@
 // What all the quantities in a column share: its layers, and the weights that follow from them.
 import ./layout { Layering }
+import ./method/column { picked, with_air }
 import ./method/pieces { cut }
 import ./overlap { Piece }
 import ./profile { EdgeWeights }
@@ -65,6 +66,13 @@ pub spec fn are_sources(layers: [Size], thickness: [F64]) -> Bool {
     }
 }
 
+// It holds these thicknesses.
+pub spec fn Geometry.describes(self, before: [F64], after: [F64]) -> Bool {
+  @sources == with_air(before, before.size)
+    and identical(@source_thickness[..], picked(before, @sources))
+    and identical(@after[..], after)
+}
+
 pub spec fn Geometry.is_weighed(self) -> Bool {
   @edges.size + 1 == @sources.size
     and overlap.are_within(@pieces, @sources.size, @after.size)
@@ -79,6 +87,7 @@ pub fn Geometry.read(edit self, before: Layering, after: Layering, column: Size)
   proved require before.fits(column + 1), after.fits(column + 1)
   claim result == thickness_fault(before.of(column), after.of(column))
   claim if result is none { are_sources(@sources, before.of(column)) }
+  claim if result is none { @describes(before.of(column), after.of(column)) }
   claim if result is none { @is_read(before.layers, after.layers) }
   claim if result is none { @is_unchanged() == (before.of(column) == after.of(column)) }
 
@@ -91,6 +100,9 @@ pub fn Geometry.read(edit self, before: Layering, after: Layering, column: Size)
   @sources.clear()
   @source_thickness.clear()
   for layer, thickness in @before {
+    invariant @sources == with_air(@before, layer)
+    invariant identical(@source_thickness[..], picked(@before, @sources))
+
     if thickness > 0.0 {
       @sources.push(layer)
       @source_thickness.push(thickness)
