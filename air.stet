@@ -5,7 +5,8 @@ must not panic
 import ./batch { Scratch }
 import ./geometry { Geometry, Reason, are_sources, thickness_fault }
 import ./layout { Layering, Layout, BadLayout, check, is_well_formed }
-import ./tile { Tile, copy_has_same_range, copy_is_as_sound }
+import ./method/column { new_value }
+import ./tile { Tile, copy_has_same_answers, copy_has_same_range, copy_is_as_sound }
 
 // A column that was left untouched. The call's first column is 0.
 pub data Refusal { column: Size, reason: Reason }
@@ -73,6 +74,27 @@ spec fn stays_in_range(
   }
 }
 
+// Each of a column's new values has the bits that the method gives, from nothing but the column's
+// thicknesses and that quantity's values in it.
+spec fn follows_method(
+  before: Layering,
+  after: Layering,
+  start: [F64],
+  end: [F64],
+  layout: Layout,
+  column: Int,
+) -> Bool {
+  every quantity in 0..layout.quantities {
+    values = layout.series(start, column, quantity, before.layers)
+    every layer in 0..after.layers {
+      identical(
+        layout.value(end, column, quantity, layer),
+        new_value(before.of(column), after.of(column), values, layer),
+      )
+    }
+  }
+}
+
 spec fn is_listed(refusals: [Refusal], column: Int) -> Bool {
   any refusal in refusals { refusal.column == column }
 }
@@ -101,13 +123,14 @@ export fn remap(
   }
 
   // A column that's listed is untouched, and so is one whose two layerings are the same. Any other
-  // gets no new extremes.
+  // gets the method's answers, and no new extremes.
   claim if succeeds {
     every column in 0..layout.columns {
       if is_listed(result, column) or before.of(column) == after.of(column) {
         layout.is_untouched(column, layers, old values, values)
       } else {
-        stays_in_range(before, after, old values, values, layout, column)
+        follows_method(before, after, old values, values, layout, column)
+          and stays_in_range(before, after, old values, values, layout, column)
       }
     }
   }
@@ -130,7 +153,8 @@ export fn remap(
       if column >= first or is_listed(refusals, column) or before.of(column) == after.of(column) {
         layout.is_untouched(column, layers, old values, values)
       } else {
-        stays_in_range(before, after, old values, values, layout, column)
+        follows_method(before, after, old values, values, layout, column)
+          and stays_in_range(before, after, old values, values, layout, column)
       }
     }
 
@@ -165,6 +189,10 @@ export fn remap(
         )
       }
 
+      invariant every done in moved {
+        tile.has_answers(done, before, after, old values, layout, first + done)
+      }
+
       invariant every column in first..first + slot {
         is_listed(refusals, column)
           or before.of(column) == after.of(column)
@@ -188,6 +216,17 @@ export fn remap(
           layout,
           column,
           before.of(column),
+        )
+        proof copy_has_same_answers(
+          start,
+          tile,
+          slot,
+          geometry,
+          before,
+          after,
+          old values,
+          layout,
+          column,
         )
         moved.push(slot)
       }
@@ -216,6 +255,7 @@ fn inspect(
     tile.holds(slot, values, layout, column, before.layers)
   claim result == fault(before, after, values, layout, column)
   claim if result is none { geometry.is_read(before.layers, after.layers) }
+  claim if result is none { geometry.describes(before.of(column), after.of(column)) }
   claim if result is none { tile.is_sound(slot, geometry.sources) }
   claim if result is none { are_sources(geometry.sources, before.of(column)) }
   claim if result is none {

@@ -46,12 +46,17 @@ pub spec fn is_in_range(value: F64, rows: [Row], layers: [Size], k: Int) -> Bool
     and any layer in layers { layer < rows.size and rows[layer][k] >= value }
 }
 
-// The method's value for a new layer, in lane `k`.
-pub spec fn new_value(geometry: Geometry, rows: [Row], k: Int, layer: Int) -> F64 {
-  require geometry.is_weighed(), 0 <= k < lanes
-
-  means = method.picked(lane(rows, k), geometry.sources)
-  method.averaged(geometry.source_thickness, geometry.after, means, layer)
+// Each lane of `end` has the method's answers for that lane of `start`.
+pub spec fn is_remapped(geometry: Geometry, start: [Row], end: [Row]) -> Bool {
+  geometry.is_weighed() and geometry.after.size <= end.size and every k in 0..lanes {
+    means = method.picked(lane(start, k), geometry.sources)
+    every layer in 0..geometry.after.size {
+      identical(
+        end[layer][k],
+        method.averaged(geometry.source_thickness, geometry.after, means, layer),
+      )
+    }
+  }
 }
 
 // Replaces the old layers' rows with the new layers'.
@@ -68,11 +73,7 @@ pub simd fn remap(geometry: Geometry, edit rows: [Row], edit scratch: Scratch) {
     every k in 0..lanes { is_in_range(rows[layer][k], old rows, geometry.sources, k) }
   }
 
-  claim every layer in 0..geometry.after.size {
-    every k in 0..lanes {
-      identical(rows[layer][k], new_value(geometry, old rows, k, layer))
-    }
-  }
+  claim is_remapped(geometry, old rows, rows)
 
   edit means = scratch.means[..geometry.sources.size]
   edit parabolas = scratch.parabolas[..geometry.sources.size]

@@ -140,6 +140,11 @@ pub spec fn Layout.value(self, values: [F64], column: Int, quantity: Int, layer:
   values.get(@place(column, quantity, layer)) else F64.nan()
 }
 
+// One quantity's values in a column's top `layers` layers.
+pub spec fn Layout.series(self, values: [F64], column: Int, quantity: Int, layers: Int) -> [F64] {
+  range_list(0, layers).map(layer => @value(values, column, quantity, layer))
+}
+
 // Among a column's layers that have air, this quantity is no more than `x` in one, and no less in
 // one. So `x` is in its range, and isn't a NaN.
 pub spec fn Layout.is_in_range(

@@ -3,8 +3,9 @@ part proofs/tile
 
 import ./batch as batches { Scratch }
 import ./geometry { Geometry, are_sources }
-import ./layout { Layout }
-import ./rows { Batch, Row, lanes }
+import ./layout { Layering, Layout }
+import ./method/column { new_value, picked }
+import ./rows { Batch, Row, lane, lanes }
 
 // Each slot holds one column's batches. Spare lanes in the last batch repeat the last quantity, and
 // so need no case of their own.
@@ -112,6 +113,10 @@ pub fn Tile.remap(edit self, slot: Size, geometry: Geometry, edit scratch: Scrat
     }
   }
 
+  claim every index, rows in @slots[slot] {
+    batches.is_remapped(geometry, (old @slots)[slot][index], rows)
+  }
+
   claim @is_shaped_like(old self) and scratch.room() == (old scratch).room()
   claim every other in 0..@slots.size {
     other == slot or identical(@slots[other], (old @slots)[other])
@@ -120,6 +125,10 @@ pub fn Tile.remap(edit self, slot: Size, geometry: Geometry, edit scratch: Scrat
   for index in 0..@batches {
     invariant every later in index..@batches {
       identical(@slots[slot][later], (old @slots)[slot][later])
+    }
+
+    invariant every done in 0..index {
+      batches.is_remapped(geometry, (old @slots)[slot][done], @slots[slot][done])
     }
 
     batches.remap(geometry, edit @slots[slot][index], edit scratch)

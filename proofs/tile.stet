@@ -132,6 +132,57 @@ pub proof fn copy_has_same_range(
   claim end.is_in_range(slot, geometry.after.size, values, layout, column, thickness)
 }
 
+// A slot has the method's answers for a column of `values`.
+pub spec fn Tile.has_answers(
+  self,
+  slot: Int,
+  before: Layering,
+  after: Layering,
+  values: [F64],
+  layout: Layout,
+  column: Int,
+) -> Bool {
+  every quantity in 0..layout.quantities {
+    series = layout.series(values, column, quantity, before.layers)
+    every layer in 0..after.layers {
+      identical(
+        @value(slot, quantity, layer),
+        new_value(before.of(column), after.of(column), series, layer),
+      )
+    }
+  }
+}
+
+// The answers for a column's copy are those for the column.
+pub proof fn copy_has_same_answers(
+  start: Tile,
+  end: Tile,
+  slot: Size,
+  geometry: Geometry,
+  before: Layering,
+  after: Layering,
+  values: [F64],
+  layout: Layout,
+  column: Int,
+) {
+  require layout.has_sizes(), start.suits(layout, after.layers), end.is_shaped_like(start)
+  require start.holds(slot, values, layout, column, before.layers)
+  require geometry.is_read(before.layers, after.layers),
+    geometry.describes(before.of(column), after.of(column))
+  require every index, rows in end.slots[slot] {
+    batches.is_remapped(geometry, start.slots[slot][index], rows)
+  }
+
+  claim end.has_answers(slot, before, after, values, layout, column)
+
+  prove every quantity in 0..layout.quantities {
+    identical(
+      picked(lane(start.slots[slot][quantity / lanes], quantity % lanes), geometry.sources),
+      picked(layout.series(values, column, quantity, before.layers), geometry.sources),
+    )
+  }
+}
+
 // Writing some of a layer's quantities leaves every other value alone.
 proof fn leaves_other_values(
   layout: Layout,
