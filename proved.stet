@@ -1,4 +1,5 @@
 // Laws that follow from the claims on `air.remap`. Nothing calls them.
+import ./air { Refusal }
 import ./layout { Layering, Layout, is_well_formed }
 
 // No ordinary array is turned down. That's a `double values[planes][rows][width]`, with the three
@@ -34,4 +35,47 @@ spec fn is_array(layering: Layering, columns: Int) -> Bool {
   1 <= layering.layers <= 1_000_000
     and layering.thickness.size >= count
     and (strides == (0, 1) or strides == (layering.layers, 1) or strides == (1, columns))
+}
+
+// A call's arguments, and one quantity in one of its columns.
+pub data Sample {
+  before: Layering,
+  after: Layering,
+  values: List<F64>,
+  layout: Layout,
+  column: Int,
+  quantity: Int,
+}
+
+// Two calls that have the same thicknesses and values for a quantity in a column give it the same
+// bits, unless one refuses that column. Their layouts, and all else in them, may differ.
+pub fn answers_depend_on_nothing_else(one: Sample, other: Sample) -> ProofOnly<Bool> {
+  claim if succeeds { result }
+
+  var one_end = copy one.values, other_end = copy other.values
+  one_refusals = air.remap(one.before, one.after, edit one_end, one.layout)
+  other_refusals = air.remap(other.before, other.after, edit other_end, other.layout)
+  proof_only(
+    if one.is_accepted(one_refusals)
+        and other.is_accepted(other_refusals)
+        and identical(one.inputs(), other.inputs()) {
+      identical(one.series(one_end, one.after.layers), other.series(other_end, other.after.layers))
+    } else {
+      true
+    }
+  )
+}
+
+spec fn Sample.is_accepted(self, refusals: [Refusal]) -> Bool {
+  0 <= @column < @layout.columns
+    and 0 <= @quantity < @layout.quantities
+    and every refusal in refusals { refusal.column != @column }
+}
+
+spec fn Sample.inputs(self) -> ([F64], [F64], [F64]) {
+  (@before.of(@column), @after.of(@column), @series(@values, @before.layers))
+}
+
+spec fn Sample.series(self, values: [F64], layers: Int) -> [F64] {
+  @layout.series(values, @column, @quantity, layers)
 }
