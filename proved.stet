@@ -1,6 +1,11 @@
 // Laws that follow from the claims on `air.remap`. Nothing calls them.
 import ./air { Refusal }
 import ./layout { Layering, Layout, is_well_formed }
+import ./method/fraction { Fraction }
+import ./method/pieces { cut }
+import ./proofs/exact/tiling {
+  Tally, can_be_cut, cut_is_exact, one_unit, one_unit_counts_once, is_true_piece, shares_of,
+}
 
 // No ordinary array is turned down. That's a `double values[planes][rows][width]`, with the three
 // axes in any order and any room to spare along each.
@@ -78,4 +83,43 @@ spec fn Sample.inputs(self) -> ([F64], [F64], [F64]) {
 
 spec fn Sample.series(self, values: [F64], layers: Int) -> [F64] {
   @layout.series(values, @column, @quantity, layers)
+}
+
+// In exact arithmetic, the pieces use up each old layer: each unit of its air is in just one.
+pub proof fn pieces_use_up_old_layers(
+  before: [Fraction],
+  after: [Fraction],
+  source: Int,
+  depth: Int,
+) {
+  require can_be_cut(before, after),
+    0 <= source < before.size,
+    0 <= depth < before[source].numerator
+  claim cut(before, after).count(piece => {
+    piece.source == source and piece.top.numerator <= depth < piece.bottom.numerator
+  }) == 1
+
+  tally = one_unit(before, source, depth)
+  cut_is_exact(before, after, tally, 0)
+  one_unit_counts_once(before, source, depth)
+  prove every piece in cut(before, after) {
+    tally.at(piece.source, piece.bottom.numerator) - tally.at(piece.source, piece.top.numerator)
+      == if piece.source == source and piece.top.numerator <= depth < piece.bottom.numerator {
+        1
+      } else {
+        0
+      }
+  }
+}
+
+// And they fill each new layer: its shares add up to 1, and each has the air that its piece took.
+pub proof fn pieces_fill_new_layers(before: [Fraction], after: [Fraction], target: Int) {
+  spec pieces = cut(before, after)
+
+  require can_be_cut(before, after), 0 <= target < after.size
+
+  claim every piece in pieces { is_true_piece(piece, before, after) }
+  claim shares_of(pieces, target) == max(after[target].numerator, 1)
+
+  cut_is_exact(before, after, Tally { totals: [] }, target)
 }

@@ -61,25 +61,40 @@ pub spec fn filled<N: Arithmetic>(
   decreases before.size - sweep.steps
   claim 0 <= result.steps < before.size
 
-  source = nth_layer(is_downward, sweep.steps, before.size)
-  thickness = before[source]
+  thickness = before[nth_layer(is_downward, sweep.steps, before.size)]
   left = thickness.minus(sweep.used)
-  is_enough = missing.is_at_most(left) or sweep.steps + 1 == before.size
-  taken = if is_enough { missing } else { left }
-  reached = if is_enough { least(sweep.used.plus(missing), thickness) } else { thickness }
-  (near, far) = (sweep.used.over(thickness), reached.over(thickness))
-  piece = Piece {
+  if missing.is_at_most(left) or sweep.steps + 1 == before.size {
+    reached = least(sweep.used.plus(missing), thickness)
+    piece = piece_of(is_downward, before, sweep, target, wanted, missing, reached)
+    return Sweep { pieces: sweep.pieces + [piece], steps: sweep.steps, used: reached }
+  }
+
+  piece = piece_of(is_downward, before, sweep, target, wanted, left, thickness)
+  next = Sweep { pieces: sweep.pieces + [piece], steps: sweep.steps + 1, used: N.zero() }
+  filled(is_downward, before, next, target, wanted, missing.minus(left))
+}
+
+// The sweep's next piece, which has the thickness `taken`, and ends at `reached` in its old layer.
+pub spec fn piece_of<N: Arithmetic>(
+  is_downward: Bool,
+  before: [N],
+  sweep: Sweep<N>,
+  target: Int,
+  wanted: N,
+  taken: N,
+  reached: N,
+) -> Piece<N> {
+  require 0 <= sweep.steps < before.size
+
+  source = nth_layer(is_downward, sweep.steps, before.size)
+  (near, far) = (sweep.used.over(before[source]), reached.over(before[source]))
+  Piece {
     source,
     target,
     top: if is_downward { near } else { N.one().minus(far) },
     bottom: if is_downward { far } else { N.one().minus(near) },
     share: if N.zero().is_below(wanted) { taken.over(wanted) } else { N.one() },
   }
-
-  pieces = sweep.pieces + [piece]
-  if is_enough { return Sweep { pieces, steps: sweep.steps, used: reached } }
-  next = Sweep { pieces, steps: sweep.steps + 1, used: N.zero() }
-  filled(is_downward, before, next, target, wanted, missing.minus(left))
 }
 
 // The pieces that the two sweeps left, which all go to `target`.
