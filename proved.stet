@@ -1,8 +1,11 @@
 // Laws that follow from the claims on `air.remap`. Nothing calls them.
 import ./air { Refusal }
 import ./layout { Layering, Layout, is_well_formed }
-import ./method/fraction { Fraction }
+import ./method/arithmetic { Arithmetic }
+import ./method/fraction { Fraction, ratio }
 import ./method/pieces { cut }
+import ./method/profile { parabola }
+import ./proofs/exact/bounds
 import ./proofs/exact/tiling {
   Tally, can_be_cut, cut_is_exact, one_unit, one_unit_counts_once, is_true_piece, shares_of,
 }
@@ -122,4 +125,30 @@ pub proof fn pieces_fill_new_layers(before: [Fraction], after: [Fraction], targe
   claim shares_of(pieces, target) == max(after[target].numerator, 1)
 
   cut_is_exact(before, after, Tally { totals: [] }, target)
+}
+
+// In exact arithmetic, the profile doesn't overshoot. A parabola's value at any depth, and its
+// average between any two, is in the range of its own layer's mean and its neighbors'.
+pub proof fn profile_does_not_overshoot(
+  thickness: [Fraction],
+  means: [Fraction],
+  layer: Int,
+  top: Int,
+  bottom: Int,
+  whole: Int,
+) {
+  spec average = parabola(thickness, means, layer).average(ratio(top, whole), ratio(bottom, whole))
+  spec near = [means[max(layer - 1, 0)], means[layer], means[min(layer + 1, means.size - 1)]]
+
+  require thickness.size == means.size,
+    0 <= layer < means.size,
+    0 <= top <= bottom <= whole,
+    whole > 0
+
+  claim any mean in near { mean.is_at_most(average) }
+  claim any mean in near { average.is_at_most(mean) }
+
+  bounds.has_scale(thickness, means, [])
+  scale = bounds.common_scale(thickness, means, [])
+  bounds.average_is_bounded(thickness, means, layer, top, bottom, whole, scale)
 }

@@ -6,11 +6,14 @@ pub spec data Parabola<N: Arithmetic> { mean: N, upper_rise: N, lower_rise: N }
 
 // Its average between two depths, where the layer's top is 0 and its bottom is 1.
 pub spec fn Parabola.average(self, top: N, bottom: N) -> N {
+  (upper, lower) = rise_weights(top, bottom)
+  @mean.plus(upper.times(@upper_rise).plus(lower.times(@lower_rise)))
+}
+
+pub spec fn rise_weights<N: Arithmetic>(top: N, bottom: N) -> (N, N) {
   sum = top.plus(bottom)
   squares = sum.times(sum).minus(top.times(bottom))
-  upper = N.two().times(sum).minus(squares).minus(N.one())
-  lower = squares.minus(sum)
-  @mean.plus(upper.times(@upper_rise).plus(lower.times(@lower_rise)))
+  (N.two().times(sum).minus(squares).minus(N.one()), squares.minus(sum))
 }
 
 pub spec fn parabolas<N: Arithmetic>(thickness: [N], means: [N]) -> [Parabola<N>] {

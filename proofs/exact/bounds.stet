@@ -1,0 +1,222 @@
+// Why, in exact arithmetic, a parabola stays between its neighbors' means.
+import /method/arithmetic { Arithmetic, least, most }
+import /method/fraction { Fraction, ratio }
+import /method/profile {
+  Parabola, estimate, jump_into, limited, parabola, rise_from_edge, rise_to_edge, rise_weights,
+}
+import ./units {
+  add_units, all_are_whole, compare_units, counts, in_finer_units, is_counted, is_whole,
+  multiply_units, scale_for, units, zero_in_units,
+}
+
+// The means, and the estimates that the rises come from.
+spec fn ingredients(thickness: [Fraction], means: [Fraction]) -> [Fraction] {
+  require thickness.size == means.size
+
+  means + range_list(0, means.size - 1).map(layer => estimate(thickness, means, layer))
+}
+
+// They're all whole in this scale.
+pub spec fn is_scale_for(thickness: [Fraction], means: [Fraction], scale: Int) -> Bool {
+  thickness.size == means.size
+    and scale > 0
+    and (every mean in means { is_whole(mean, scale) })
+    and every layer in 0..means.size - 1 { is_whole(estimate(thickness, means, layer), scale) }
+}
+
+// A scale in which they're all whole, and so are the others.
+pub spec fn common_scale(thickness: [Fraction], means: [Fraction], others: [Fraction]) -> Int {
+  require thickness.size == means.size
+
+  scale_for(ingredients(thickness, means) + others)
+}
+
+pub proof fn has_scale(thickness: [Fraction], means: [Fraction], others: [Fraction]) {
+  spec scale = common_scale(thickness, means, others)
+
+  require thickness.size == means.size
+
+  claim is_scale_for(thickness, means, scale), every x in others { is_whole(x, scale) }
+
+  all = ingredients(thickness, means) + others
+  all_are_whole(all)
+  prove every i, mean in means { identical(all[i], mean) }
+  prove every layer in 0..means.size - 1 {
+    identical(all[means.size + layer], estimate(thickness, means, layer))
+  }
+
+  prove every i, x in others { identical(all[all.size - others.size + i], x) }
+}
+
+spec fn is_between(x: Int, a: Int, b: Int) -> Bool { a <= x <= b or b <= x <= a }
+
+proof fn limit_units(x: Fraction, limit: Fraction, scale: Int) {
+  spec (m, n) = (units(x, scale), units(limit, scale))
+
+  require is_whole(x, scale), is_whole(limit, scale)
+
+  claim counts(limited(x, limit), scale, max(min(m, max(n, 0)), min(n, 0)))
+
+  zero = Fraction.zero()
+  zero_in_units(scale)
+  compare_units(limit, zero, scale)
+  compare_units(x, most(limit, zero), scale)
+  compare_units(least(x, most(limit, zero)), least(limit, zero), scale)
+}
+
+// The edge under a layer has a value between the means on its two sides.
+proof fn edge_is_between(thickness: [Fraction], means: [Fraction], layer: Int, scale: Int) {
+  spec jump = units(means[layer + 1], scale) - units(means[layer], scale)
+  spec rise = rise_to_edge(thickness, means, layer)
+
+  require is_scale_for(thickness, means, scale), 0 <= layer < means.size - 1
+
+  claim is_whole(rise, scale), is_between(units(rise, scale), 0, jump)
+  claim counts(rise_from_edge(thickness, means, layer + 1), scale, jump - units(rise, scale))
+
+  add_units(means[layer + 1], means[layer], scale)
+  limit_units(estimate(thickness, means, layer), jump_into(means, layer + 1), scale)
+  add_units(jump_into(means, layer + 1), rise, scale)
+}
+
+// The rises have one sign, and each is within twice the other.
+spec fn runs_one_way(upper: Int, lower: Int) -> Bool {
+  is_between(upper, 0, 2 * lower) and is_between(lower, 0, 2 * upper)
+}
+
+pub spec fn is_whole_parabola(curve: Parabola<Fraction>, scale: Int) -> Bool {
+  is_whole(curve.mean, scale)
+    and is_whole(curve.upper_rise, scale)
+    and is_whole(curve.lower_rise, scale)
+}
+
+pub proof fn rises_are_limited(thickness: [Fraction], means: [Fraction], layer: Int, scale: Int) {
+  spec curve = parabola(thickness, means, layer)
+  spec mean = units(means[layer], scale)
+  spec (upper, lower) = (units(curve.upper_rise, scale), units(curve.lower_rise, scale))
+
+  require is_scale_for(thickness, means, scale), 0 <= layer < means.size
+
+  claim is_whole_parabola(curve, scale),
+    identical(curve.mean, means[layer]),
+    runs_one_way(upper, lower)
+  claim is_between(mean - upper, mean, units(means[max(layer - 1, 0)], scale))
+  claim is_between(mean + lower, mean, units(means[min(layer + 1, means.size - 1)], scale))
+
+  zero_in_units(scale)
+  if layer < means.size - 1 {
+    if layer > 0 { edge_is_between(thickness, means, layer - 1, scale) }
+    edge_is_between(thickness, means, layer, scale)
+    (from, to) = (rise_from_edge(thickness, means, layer), rise_to_edge(thickness, means, layer))
+    is_counted(Fraction.two(), 1, 2)
+    multiply_units(Fraction.two(), 1, from, scale)
+    multiply_units(Fraction.two(), 1, to, scale)
+    limit_units(from, Fraction.two().times(to), scale)
+    limit_units(to, Fraction.two().times(from), scale)
+  }
+}
+
+// How far a parabola's average between the depths a/h and b/h is above its mean, times h².
+pub spec fn offset(upper: Int, lower: Int, a: Int, b: Int, h: Int) -> Int {
+  opaque
+
+  squares = a * a + a * b + b * b
+  (2 * (a + b) * h - squares - h * h) * upper + (squares - (a + b) * h) * lower
+}
+
+proof fn weights_in_units(a: Int, b: Int, h: Int) {
+  spec weights = rise_weights(ratio(a, h), ratio(b, h))
+
+  require h > 0
+
+  claim counts(weights.0, h * h, 2 * (a + b) * h - (a * a + a * b + b * b) - h * h)
+  claim counts(weights.1, h * h, (a * a + a * b + b * b) - (a + b) * h)
+
+  (top, bottom) = (ratio(a, h), ratio(b, h))
+  sum = top.plus(bottom)
+  squares = sum.times(sum).minus(top.times(bottom))
+  is_counted(sum, h, a + b)
+  is_counted(sum, h * h, (a + b) * h)
+  is_counted(Fraction.two().times(sum), h * h, 2 * (a + b) * h)
+  is_counted(top.times(bottom), h * h, a * b)
+  is_counted(Fraction.one(), h * h, h * h)
+  multiply_units(sum, h, sum, h)
+  add_units(sum.times(sum), top.times(bottom), h * h)
+  add_units(squares, sum, h * h)
+  add_units(Fraction.two().times(sum), squares, h * h)
+  add_units(Fraction.two().times(sum).minus(squares), Fraction.one(), h * h)
+}
+
+pub proof fn average_in_units(curve: Parabola<Fraction>, a: Int, b: Int, h: Int, scale: Int) {
+  spec (upper, lower) = (units(curve.upper_rise, scale), units(curve.lower_rise, scale))
+  spec count = units(curve.mean, scale) * (h * h) + offset(upper, lower, a, b, h)
+  spec average = curve.average(ratio(a, h), ratio(b, h))
+
+  require h > 0, is_whole_parabola(curve, scale)
+
+  claim counts(average, scale * (h * h), count)
+
+  (upper_weight, lower_weight) = rise_weights(ratio(a, h), ratio(b, h))
+  weights_in_units(a, b, h)
+  multiply_units(upper_weight, h * h, curve.upper_rise, scale)
+  multiply_units(lower_weight, h * h, curve.lower_rise, scale)
+  (from_upper, from_lower) =
+    (upper_weight.times(curve.upper_rise), lower_weight.times(curve.lower_rise))
+  add_units(from_upper, from_lower, scale * (h * h))
+  in_finer_units(curve.mean, scale, h * h)
+  add_units(curve.mean, from_upper.plus(from_lower), scale * (h * h))
+  prove offset(upper, lower, a, b, h)
+      == units(upper_weight, h * h) * upper + units(lower_weight, h * h) * lower by {
+    unfold offset(upper, lower, a, b, h)
+  }
+
+  prove identical(average, curve.mean.plus(from_upper.plus(from_lower)))
+}
+
+// A parabola that runs one way is a mix of two that are level at one edge or the other.
+proof fn offset_is_within_rises(upper: Int, lower: Int, a: Int, b: Int, h: Int) {
+  require runs_one_way(upper, lower), 0 <= a <= b <= h
+  claim is_between(offset(upper, lower, a, b, h), -upper * (h * h), lower * (h * h))
+
+  from_top = a * a + a * b + b * b
+  from_bottom = (h - a) * (h - a) + (h - a) * (h - b) + (h - b) * (h - b)
+  prove 0 <= from_top <= 3 * (h * h), 0 <= from_bottom <= 3 * (h * h)
+  (p, q) = (2 * lower - upper, 2 * upper - lower)
+  prove 3 * (offset(upper, lower, a, b, h) + upper * (h * h))
+    == p * from_top + q * (3 * (h * h) - from_bottom)
+  prove 3 * (lower * (h * h) - offset(upper, lower, a, b, h))
+    == p * (3 * (h * h) - from_top) + q * from_bottom
+}
+
+// No part of a parabola is under the least of its own and its neighbors' means, or over the most.
+pub proof fn average_is_bounded(
+  thickness: [Fraction],
+  means: [Fraction],
+  layer: Int,
+  a: Int,
+  b: Int,
+  h: Int,
+  scale: Int,
+) {
+  spec average = parabola(thickness, means, layer).average(ratio(a, h), ratio(b, h))
+  spec near = [means[max(layer - 1, 0)], means[layer], means[min(layer + 1, means.size - 1)]]
+
+  require is_scale_for(thickness, means, scale), 0 <= layer < means.size, 0 <= a <= b <= h, h > 0
+
+  claim any mean in near { mean.is_at_most(average) }
+  claim any mean in near { average.is_at_most(mean) }
+
+  curve = parabola(thickness, means, layer)
+  rises_are_limited(thickness, means, layer, scale)
+  average_in_units(curve, a, b, h, scale)
+  offset_is_within_rises(units(curve.upper_rise, scale), units(curve.lower_rise, scale), a, b, h)
+  in_finer_units(near[0], scale, h * h)
+  in_finer_units(near[1], scale, h * h)
+  in_finer_units(near[2], scale, h * h)
+  compare_units(near[0], average, scale * (h * h))
+  compare_units(near[1], average, scale * (h * h))
+  compare_units(near[2], average, scale * (h * h))
+  (above, mean, below) = (units(near[0], scale), units(near[1], scale), units(near[2], scale))
+  count = units(average, scale * (h * h))
+  prove min(above, min(mean, below)) * (h * h) <= count <= max(above, max(mean, below)) * (h * h)
+}
