@@ -2,10 +2,13 @@
 import ./air { Refusal }
 import ./layout { Layering, Layout, is_well_formed }
 import ./method/arithmetic { Arithmetic }
+import ./method/column { averaged, gathered }
 import ./method/fraction { Fraction, ratio }
 import ./method/pieces { cut }
-import ./method/profile { parabola }
+import ./method/profile { parabola, parabolas }
+import ./proofs/exact/averages
 import ./proofs/exact/bounds
+import ./proofs/exact/units { compare_units }
 import ./proofs/exact/tiling {
   Tally, can_be_cut, cut_is_exact, one_unit, one_unit_counts_once, is_true_piece, shares_of,
 }
@@ -151,4 +154,28 @@ pub proof fn profile_does_not_overshoot(
   bounds.has_scale(thickness, means, [])
   scale = bounds.common_scale(thickness, means, [])
   bounds.average_is_bounded(thickness, means, layer, top, bottom, whole, scale)
+}
+
+// So the last step, which limits each average to its column's range, only ever undoes rounding.
+pub proof fn limiting_changes_nothing(
+  thickness: [Fraction],
+  after: [Fraction],
+  means: [Fraction],
+  layer: Int,
+) {
+  spec average = gathered(cut(thickness, after), parabolas(thickness, means), layer)
+
+  require can_be_cut(thickness, after), thickness.size == means.size, 0 <= layer < after.size
+
+  claim averaged(thickness, after, means, layer).is_equal_to(average)
+
+  values = averages.values_of(thickness, after, means)
+  scale = bounds.common_scale(thickness, means, values)
+  bounds.has_scale(thickness, means, values)
+  averages.averaged_in_units(thickness, after, means, layer, scale)
+  compare_units(
+    averaged(thickness, after, means, layer),
+    average,
+    scale * max(after[layer].numerator, 1),
+  )
 }
