@@ -2,16 +2,16 @@
 import ./air { Refusal }
 import ./layout { Layering, Layout, is_well_formed }
 import ./method/arithmetic { Arithmetic }
-import ./method/column { averaged, gathered }
+import ./method/column { averaged, gathered, remapped }
 import ./method/fraction { Fraction, ratio }
 import ./method/pieces { cut }
 import ./method/profile { parabola, parabolas }
+import ./method/terms { are_layerings, can_be_cut, is_true_piece, shares_of, total }
 import ./proofs/exact/averages
 import ./proofs/exact/bounds
 import ./proofs/exact/units { compare_units }
-import ./proofs/exact/tiling {
-  Tally, can_be_cut, cut_is_exact, one_unit, one_unit_counts_once, is_true_piece, shares_of,
-}
+import ./proofs/exact/tiling { Tally, cut_is_exact, one_unit, one_unit_counts_once }
+import ./proofs/exact/totals
 
 // No ordinary array is turned down. That's a `double values[planes][rows][width]`, with the three
 // axes in any order and any room to spare along each.
@@ -178,4 +178,16 @@ pub proof fn limiting_changes_nothing(
     average,
     scale * max(after[layer].numerator, 1),
   )
+}
+
+// In exact arithmetic, a column's total stays exactly the same, whatever its values are, and though
+// old or new layers may have no air.
+pub proof fn totals_are_conserved(before: [Fraction], after: [Fraction], values: [Fraction]) {
+  spec ends = remapped(before, after, values)
+
+  require are_layerings(before, after), values.size == before.size
+
+  claim total(after, ends, after.size).is_equal_to(total(before, values, before.size))
+
+  totals.totals_agree(before, after, values)
 }

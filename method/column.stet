@@ -13,6 +13,11 @@ pub spec fn new_value<N: Arithmetic>(before: [N], after: [N], values: [N], layer
   averaged(picked(before, sources), after, picked(values, sources), layer)
 }
 
+// The values of all the new layers.
+pub spec fn remapped<N: Arithmetic>(before: [N], after: [N], values: [N]) -> [N] {
+  range_list(0, after.size).map(layer => new_value(before, after, values, layer))
+}
+
 // Those of the top `count` layers that have air.
 pub spec fn with_air<N: Arithmetic>(thickness: [N], count: Int) -> [Int] {
   require count <= thickness.size

@@ -4,8 +4,9 @@ import /method/column { averaged, gathered, highest, lowest }
 import /method/fraction { Fraction, ratio }
 import /method/pieces { Piece, cut }
 import /method/profile { Parabola, parabola, parabolas }
+import /method/terms { can_be_cut, is_true_piece, shares_of }
 import ./bounds { average_in_units, average_is_bounded, common_scale, has_scale, is_scale_for }
-import ./tiling { Tally, can_be_cut, cut_is_exact, is_true_piece, shares_of }
+import ./tiling { Tally, cut_is_exact }
 import ./units {
   add_units, compare_units, counts, in_finer_units, is_counted, is_whole, multiply_units, units,
   zero_in_units,

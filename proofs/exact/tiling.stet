@@ -4,44 +4,7 @@ import /method/fraction { Fraction }
 import /method/pieces {
   Piece, Sweep, cut, filled, left_above, left_of, nth_layer, piece_of, rest, swept, thickest,
 }
-
-// The thicknesses are whole numbers, as any doubles are in a small enough unit. The two totals are
-// the same, and not zero.
-pub spec fn are_layerings(before: [Fraction], after: [Fraction]) -> Bool {
-  are_whole(before) and are_whole(after) and air_in(before) == air_in(after) and air_in(before) > 0
-}
-
-pub spec fn are_whole(thickness: [Fraction]) -> Bool {
-  every part in thickness { part.denominator == 1 and part.numerator >= 0 }
-}
-
-pub spec fn air_in(thickness: [Fraction]) -> Int { thickness.sum(part => part.numerator) }
-
-pub spec fn can_be_cut(before: [Fraction], after: [Fraction]) -> Bool {
-  before.size > 0
-    and after.size > 0
-    and are_layerings(before, after)
-    and every part in before { part.numerator > 0 }
-}
-
-// A piece lies inside its old layer, and has as much air there as in its new layer. If that has no
-// air, the piece is a point, and is all of it.
-pub spec fn is_true_piece(piece: Piece<Fraction>, before: [Fraction], after: [Fraction]) -> Bool {
-  if not (0 <= piece.source < before.size and 0 <= piece.target < after.size) { return false }
-
-  (thickness, wanted) = (before[piece.source].numerator, after[piece.target].numerator)
-  (top, bottom, share) = (piece.top.numerator, piece.bottom.numerator, piece.share.numerator)
-  piece.top.denominator == thickness
-    and piece.bottom.denominator == thickness
-    and piece.share.denominator == max(wanted, 1)
-    and 0 <= top <= bottom <= thickness
-    and if wanted > 0 { share == bottom - top } else { share == 1 and bottom == top }
-}
-
-// The sum of the numerators of a new layer's shares.
-pub spec fn shares_of(pieces: [Piece<Fraction>], target: Int) -> Int {
-  pieces.sum(piece => if piece.target == target { piece.share.numerator } else { 0 })
-}
+import /method/terms { air_in, are_whole, can_be_cut, is_true_piece, shares_of }
 
 // A running total of anything at all, at each whole depth in each old layer.
 pub spec data Tally { totals: List<List<Int>> }

@@ -50,6 +50,14 @@ pub proof fn all_are_whole(numbers: [Fraction]) {
   }
 }
 
+pub proof fn parts_are_whole(first: [Fraction], second: [Fraction], scale: Int) {
+  require every x in first + second { is_whole(x, scale) }
+  claim (every x in first { is_whole(x, scale) }) and every x in second { is_whole(x, scale) }
+
+  prove every i, x in first { identical((first + second)[i], x) }
+  prove every i, x in second { identical((first + second)[first.size + i], x) }
+}
+
 pub proof fn in_finer_units(x: Fraction, scale: Int, factor: Int) {
   require is_whole(x, scale), factor > 0
   claim counts(x, scale * factor, units(x, scale) * factor)

@@ -1,0 +1,51 @@
+// The terms in which proved.stet states the method's laws in exact arithmetic.
+import ./arithmetic { Arithmetic }
+import ./fraction { Fraction }
+import ./pieces { Piece }
+
+// The thicknesses are whole numbers, as any doubles are in a small enough unit. The two totals are
+// the same, and not zero.
+pub spec fn are_layerings(before: [Fraction], after: [Fraction]) -> Bool {
+  are_whole(before) and are_whole(after) and air_in(before) == air_in(after) and air_in(before) > 0
+}
+
+pub spec fn are_whole(thickness: [Fraction]) -> Bool {
+  every part in thickness { part.denominator == 1 and part.numerator >= 0 }
+}
+
+pub spec fn air_in(thickness: [Fraction]) -> Int { thickness.sum(part => part.numerator) }
+
+// And every old layer has air, as it does once the method has left out those with none.
+pub spec fn can_be_cut(before: [Fraction], after: [Fraction]) -> Bool {
+  before.size > 0
+    and after.size > 0
+    and are_layerings(before, after)
+    and every part in before { part.numerator > 0 }
+}
+
+// A piece lies inside its old layer, and has as much air there as in its new layer. If that has no
+// air, the piece is a point, and is all of it.
+pub spec fn is_true_piece(piece: Piece<Fraction>, before: [Fraction], after: [Fraction]) -> Bool {
+  if not (0 <= piece.source < before.size and 0 <= piece.target < after.size) { return false }
+
+  (thickness, wanted) = (before[piece.source].numerator, after[piece.target].numerator)
+  (top, bottom, share) = (piece.top.numerator, piece.bottom.numerator, piece.share.numerator)
+  piece.top.denominator == thickness
+    and piece.bottom.denominator == thickness
+    and piece.share.denominator == max(wanted, 1)
+    and 0 <= top <= bottom <= thickness
+    and if wanted > 0 { share == bottom - top } else { share == 1 and bottom == top }
+}
+
+// The sum of the numerators of a new layer's shares.
+pub spec fn shares_of(pieces: [Piece<Fraction>], target: Int) -> Int {
+  pieces.sum(piece => if piece.target == target { piece.share.numerator } else { 0 })
+}
+
+// The sum of thickness × value over the top `count` layers.
+pub spec fn total(thickness: [Fraction], values: [Fraction], count: Int) -> Fraction {
+  require count <= thickness.size, count <= values.size
+
+  if count <= 0 { return Fraction.zero() }
+  total(thickness, values, count - 1).plus(thickness[count - 1].times(values[count - 1]))
+}
