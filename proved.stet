@@ -5,7 +5,7 @@ import ./method/arithmetic { Arithmetic }
 import ./method/column { averaged, gathered, remapped }
 import ./method/fraction { Fraction, ratio }
 import ./method/pieces { cut }
-import ./method/profile { parabola, parabolas }
+import ./method/profile { Parabola, parabola, parabolas }
 import ./method/terms { are_layerings, can_be_cut, is_true_piece, shares_of, total }
 import ./proofs/exact/averages
 import ./proofs/exact/bounds
@@ -128,6 +128,20 @@ pub proof fn pieces_fill_new_layers(before: [Fraction], after: [Fraction], targe
   claim shares_of(pieces, target) == max(after[target].numerator, 1)
 
   cut_is_exact(before, after, Tally { totals: [] }, target)
+}
+
+// In exact arithmetic, a parabola keeps its layer's mean, wherever the layer is cut in two.
+pub proof fn parabola_keeps_its_mean(curve: Parabola<Fraction>, above: Int, below: Int) {
+  spec whole = above + below
+  spec (top, middle, bottom) = (ratio(0, whole), ratio(above, whole), ratio(whole, whole))
+  spec upper_part = ratio(above, whole).times(curve.average(top, middle))
+  spec lower_part = ratio(below, whole).times(curve.average(middle, bottom))
+
+  require whole > 0
+
+  claim upper_part.plus(lower_part).is_equal_to(curve.mean)
+
+  totals.parts_make_the_mean(curve, above, whole)
 }
 
 // In exact arithmetic, the profile doesn't overshoot. A parabola's value at any depth, and its

@@ -11,8 +11,8 @@ import ./bounds {
 }
 import ./tiling { Tally, cut_is_exact }
 import ./units {
-  add_units, compare_units, counts, in_finer_units, is_counted, is_whole, multiply_units,
-  parts_are_whole, units, zero_in_units,
+  add_units, all_are_whole, scale_for, compare_units, counts, in_finer_units, is_counted, is_whole,
+  multiply_units, parts_are_whole, units, zero_in_units,
 }
 
 // A rise over the square of its layer's thickness.
@@ -85,6 +85,33 @@ proof fn average_is_integral(curve: Parabola<Fraction>, a: Int, b: Int, h: Int, 
     unfold amount_above(curve, h, b, scale)
     unfold amount_above(curve, h, a, scale)
   }
+}
+
+pub proof fn parts_make_the_mean(curve: Parabola<Fraction>, depth: Int, h: Int) {
+  spec upper = curve.average(ratio(0, h), ratio(depth, h))
+  spec lower = curve.average(ratio(depth, h), ratio(h, h))
+  spec (upper_part, lower_part) = (ratio(depth, h).times(upper), ratio(h - depth, h).times(lower))
+
+  require h > 0
+
+  claim upper_part.plus(lower_part).is_equal_to(curve.mean)
+
+  numbers = [curve.mean, reduced(curve.upper_rise, h), reduced(curve.lower_rise, h), upper, lower]
+  scale = scale_for(numbers)
+  all_are_whole(numbers)
+  prove is_whole(numbers[0], scale), is_whole(numbers[1], scale), is_whole(numbers[2], scale)
+  prove is_whole(numbers[3], scale), is_whole(numbers[4], scale)
+  average_is_integral(curve, 0, depth, h, scale)
+  average_is_integral(curve, depth, h, h, scale)
+  prove depth * units(upper, scale) + (h - depth) * units(lower, scale)
+    == units(curve.mean, scale) * h
+  is_counted(ratio(depth, h), h, depth)
+  is_counted(ratio(h - depth, h), h, h - depth)
+  multiply_units(ratio(depth, h), h, upper, scale)
+  multiply_units(ratio(h - depth, h), h, lower, scale)
+  add_units(upper_part, lower_part, scale * h)
+  in_finer_units(curve.mean, scale, h)
+  compare_units(upper_part.plus(lower_part), curve.mean, scale * h)
 }
 
 // The amounts above each depth in each old layer.
