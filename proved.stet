@@ -5,11 +5,12 @@ import ./method/arithmetic { Arithmetic }
 import ./method/column { averaged, gathered, remapped }
 import ./method/fraction { Fraction, ratio }
 import ./method/pieces { cut }
-import ./method/profile { Parabola, parabola, parabolas }
-import ./method/terms { are_layerings, can_be_cut, is_true_piece, shares_of, total }
+import ./method/profile { Parabola, parabola, parabolas, rise_from_edge, rise_to_edge }
+import ./method/terms { are_layerings, can_be_cut, is_toward, is_true_piece, shares_of, total }
 import ./proofs/exact/averages
 import ./proofs/exact/bounds
 import ./proofs/exact/units { compare_units }
+import ./proofs/rounded
 import ./proofs/exact/tiling { Tally, cut_is_exact, one_unit, one_unit_counts_once }
 import ./proofs/exact/totals
 
@@ -89,6 +90,30 @@ spec fn Sample.inputs(self) -> ([F64], [F64], [F64]) {
 
 spec fn Sample.series(self, values: [F64], layers: Int) -> [F64] {
   @layout.series(values, @column, @quantity, layers)
+}
+
+// In doubles, each of a parabola's rises goes the way of the jump to that neighbor's mean, and no
+// further. And neither is over twice the other, which would turn the parabola back in its layer.
+pub proof fn rises_are_limited(thickness: [F64], means: [F64], layer: Int) {
+  spec curve = parabola(thickness, means, layer)
+  spec (upper, lower) = (curve.upper_rise, curve.lower_rise)
+
+  require thickness.size == means.size, 0 <= layer < means.size
+  require every mean in means { mean.abs() <= 1e300 }
+
+  claim is_toward(upper, means[layer] - means[max(layer - 1, 0)])
+  claim is_toward(lower, means[min(layer + 1, means.size - 1)] - means[layer])
+  claim is_toward(upper, 2.0 * lower), is_toward(lower, 2.0 * upper)
+
+  prove not (means[layer] - means[max(layer - 1, 0)]).is_nan(), means[layer] - means[layer] == 0.0
+  if layer > 0 { rounded.edge_is_between(thickness, means, layer - 1) }
+  if layer < means.size - 1 {
+    rounded.edge_is_between(thickness, means, layer)
+    rounded.limits_agree(
+      rise_from_edge(thickness, means, layer),
+      rise_to_edge(thickness, means, layer),
+    )
+  }
 }
 
 // In exact arithmetic, the pieces use up each old layer: each unit of its air is in just one.

@@ -1,4 +1,4 @@
-// The terms in which proved.stet states the method's laws in exact arithmetic.
+// The terms in which proved.stet states the method's laws.
 import ./arithmetic { Arithmetic }
 import ./fraction { Fraction }
 import ./pieces { Piece }
@@ -49,3 +49,6 @@ pub spec fn total(thickness: [Fraction], values: [Fraction], count: Int) -> Frac
   if count <= 0 { return Fraction.zero() }
   total(thickness, values, count - 1).plus(thickness[count - 1].times(values[count - 1]))
 }
+
+// It's between 0 and `limit`, which may be negative. So it isn't a NaN.
+pub spec fn is_toward(x: F64, limit: F64) -> Bool { 0.0 <= x <= limit or limit <= x <= 0.0 }
