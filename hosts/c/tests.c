@@ -128,6 +128,28 @@ static void test_rules(size_t columns, size_t quantities, size_t layers) {
   free_grid(&grid);
 }
 
+// With a million even layers, the thickest is as thin as it can be. It still has to take up totals
+// that differ by nearly the whole tolerance, and a steady slope has to stay one.
+static void test_longest_column(double direction) {
+  size_t layers = air_max_layers;
+  Grid grid = new_grid(1, 1, layers);
+  for (size_t i = 0; i < layers; i++) {
+    grid.before[i] = grid.after[i] = 1;
+    grid.start[i] = grid.values[i] = i + 0.5;
+  }
+
+  // Each new edge is half a layer above an old one, down to the thickest layer, in the middle.
+  size_t middle = layers / 2;
+  grid.after[0] = 0.5;
+  grid.after[middle] = 1.5 + direction * 0.99 * 4 * (2 * layers) * DBL_EPSILON * layers;
+  remap_columns(&grid, 0, 1);
+  expect_conserved(layers, grid.before, grid.after, grid.start, grid.values);
+  for (size_t i = 2; i < middle; i++) EXPECT(fabs(grid.values[i] - i) <= 4 * DBL_EPSILON * i);
+  EXPECT(fabs(grid.values[middle] - (middle + 0.25)) <= 4 * DBL_EPSILON * middle);
+  for (size_t i = middle + 1; i < layers; i++) EXPECT(grid.values[i] == grid.start[i]);
+  free_grid(&grid);
+}
+
 enum { THREADS = 4 };
 typedef struct { const Grid *grid; size_t index; pthread_barrier_t *gate; } Job;
 
@@ -200,7 +222,10 @@ static void test_odd_calls(void) {
 int main(void) {
   test_rules(200, 3, 1);
   test_rules(5000, 43, 72);
+  test_rules(100, 1001, 9);
   test_rules(2, 3, air_max_layers);
+  test_longest_column(1);
+  test_longest_column(-1);
   test_threads_give_the_same_bits(false);
   test_threads_give_the_same_bits(true);
   test_odd_calls();
