@@ -1,4 +1,6 @@
 // Remaps a batch of one column's quantities.
+part proofs/batch
+
 import ./geometry { Geometry }
 import ./method/column as method
 import ./method/profile as method_profile
@@ -96,21 +98,6 @@ pub simd fn remap(geometry: Geometry, edit rows: [Row], edit scratch: Scratch) {
   keep_in_range(means, edit results)
 }
 
-spec fn profile_in(parabolas: [Parabola], k: Int) -> [method_profile.Parabola<F64>] {
-  require 0 <= k < lanes
-
-  parabolas.map(parabola => parabola.lane(k))
-}
-
-// Each new layer has what these pieces bring to it.
-spec fn is_gathered(results: [Row], pieces: [Piece], parabolas: [Parabola]) -> Bool {
-  every layer, row in results {
-    every k in 0..lanes {
-      identical(row[k], method.gathered(described(pieces), profile_in(parabolas, k), layer))
-    }
-  }
-}
-
 // Sets each new layer to the average of the parabolas over its pieces.
 simd fn integrate(parabolas: [Parabola], pieces: [Piece], edit results: [Row]) {
   proved require overlap.are_within(pieces, parabolas.size, results.size)
@@ -181,6 +168,8 @@ simd fn keep_in_range(means: [Row], edit results: [Row]) {
         identical(results[done][k], lesser(greater((old results)[done][k], low[k]), high[k]))
       }
     }
+
+    invariant every later in layer..results.size { identical(results[later], (old results)[later]) }
 
     for k in 0..lanes { row[k] = lesser(greater(row[k], low[k]), high[k]) }
   }

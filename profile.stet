@@ -1,5 +1,7 @@
 // Builds a limited parabola in each layer, by the piecewise parabolic method of Colella and
 // Woodward (1984).
+part proofs/profile
+
 import ./method/profile as method
 import ./rows { Row, lane, lanes, lesser, greater }
 
@@ -134,14 +136,6 @@ pub simd fn fit(
   }
 
   parabolas[last] = Parabola { ..Parabola.zero(), mean: means[last] }
-}
-
-// These are what `fit` should carry into a layer from the one above.
-spec fn is_carried(rise: F64, jump: F64, thickness: [F64], means: [F64], layer: Int) -> Bool {
-  require thickness.size == means.size, 0 <= layer < means.size
-
-  identical(rise, method.rise_from_edge(thickness, means, layer))
-    and identical(jump, method.jump_into(means, layer))
 }
 
 // How much of each rise is in a parabola's average over part of its layer.
