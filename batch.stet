@@ -104,10 +104,7 @@ simd fn integrate(parabolas: [Parabola], pieces: [Piece], edit results: [Row]) {
   claim is_gathered(results, pieces, parabolas)
 
   results.fill([0.0; lanes])
-  for done, piece in pieces {
-    invariant is_gathered(results, pieces[..done], parabolas)
-
-    prove identical(described(pieces[..done + 1])[..done], described(pieces[..done]))
+  for piece in pieces {
     weights = profile.rise_weights(piece.top, piece.bottom)
     parabola = parabolas[piece.source]
     var sum = results[piece.target]

@@ -130,7 +130,6 @@ inline fn sweep(
   var steps: Size = 0, used = 0.0
   spec start = pieces.size
   for filled in 0..count {
-    invariant start <= pieces.size and identical(pieces[..start], (old pieces)[..])
     invariant identical(
       Sweep { pieces: described(pieces[start..]), steps, used },
       method.swept(end is :top, before, after, filled),
@@ -140,7 +139,6 @@ inline fn sweep(
     wanted = after[target]
     var missing = wanted
     loop {
-      invariant start <= pieces.size and identical(pieces[..start], (old pieces)[..])
       invariant steps < before.size
         and identical(
           method.filled(

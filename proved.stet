@@ -105,7 +105,6 @@ pub proof fn rises_are_limited(thickness: [F64], means: [F64], layer: Int) {
   claim is_toward(lower, means[min(layer + 1, means.size - 1)] - means[layer])
   claim is_toward(upper, 2.0 * lower), is_toward(lower, 2.0 * upper)
 
-  prove not (means[layer] - means[max(layer - 1, 0)]).is_nan(), means[layer] - means[layer] == 0.0
   if layer > 0 { rounded.edge_is_between(thickness, means, layer - 1) }
   if layer < means.size - 1 {
     rounded.edge_is_between(thickness, means, layer)

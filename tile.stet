@@ -127,10 +127,6 @@ pub fn Tile.remap(edit self, slot: Size, geometry: Geometry, edit scratch: Scrat
       identical(@slots[slot][later], (old @slots)[slot][later])
     }
 
-    invariant every done in 0..index {
-      batches.is_remapped(geometry, (old @slots)[slot][done], @slots[slot][done])
-    }
-
     batches.remap(geometry, edit @slots[slot][index], edit scratch)
   }
 }

@@ -14,7 +14,6 @@ proof fn differences_keep_order(a: F64, b: F64, c: F64, d: F64) {
   claim a - b <= c - d
 
   prove a - b <= c - b
-  prove c - b <= c - d
 }
 
 proof fn difference_is_finite(a: F64, b: F64) {
@@ -42,7 +41,6 @@ pub proof fn edge_is_between(thickness: [F64], means: [F64], layer: Int) {
 
   difference_is_finite(means[layer + 1], means[layer])
   prove identical(jump_into(means, layer + 1), jump)
-  is_limited(estimate(thickness, means, layer), jump)
   rest_is_toward(rise_to_edge(thickness, means, layer), jump)
 }
 

@@ -40,12 +40,9 @@ pub proof fn has_scale(thickness: [Fraction], means: [Fraction], others: [Fracti
 
   all = ingredients(thickness, means) + others
   all_are_whole(all)
-  prove every i, mean in means { identical(all[i], mean) }
   prove every layer in 0..means.size - 1 {
     identical(all[means.size + layer], estimate(thickness, means, layer))
   }
-
-  prove every i, x in others { identical(all[all.size - others.size + i], x) }
 }
 
 spec fn is_between(x: Int, a: Int, b: Int) -> Bool { a <= x <= b or b <= x <= a }
@@ -58,8 +55,6 @@ proof fn limit_units(x: Fraction, limit: Fraction, scale: Int) {
   claim counts(limited(x, limit), scale, max(min(m, max(n, 0)), min(n, 0)))
 
   zero = Fraction.zero()
-  zero_in_units(scale)
-  compare_units(limit, zero, scale)
   compare_units(x, most(limit, zero), scale)
   compare_units(least(x, most(limit, zero)), least(limit, zero), scale)
 }
@@ -103,12 +98,10 @@ pub proof fn rises_are_limited(thickness: [Fraction], means: [Fraction], layer: 
   claim is_between(mean - upper, mean, units(means[max(layer - 1, 0)], scale))
   claim is_between(mean + lower, mean, units(means[min(layer + 1, means.size - 1)], scale))
 
-  zero_in_units(scale)
   if layer < means.size - 1 {
     if layer > 0 { edge_is_between(thickness, means, layer - 1, scale) }
     edge_is_between(thickness, means, layer, scale)
     (from, to) = (rise_from_edge(thickness, means, layer), rise_to_edge(thickness, means, layer))
-    is_counted(Fraction.two(), 1, 2)
     multiply_units(Fraction.two(), 1, from, scale)
     multiply_units(Fraction.two(), 1, to, scale)
     limit_units(from, Fraction.two().times(to), scale)
@@ -166,11 +159,7 @@ pub proof fn average_in_units(curve: Parabola<Fraction>, a: Int, b: Int, h: Int,
   in_finer_units(curve.mean, scale, h * h)
   add_units(curve.mean, from_upper.plus(from_lower), scale * (h * h))
   prove offset(upper, lower, a, b, h)
-      == units(upper_weight, h * h) * upper + units(lower_weight, h * h) * lower by {
-    unfold offset(upper, lower, a, b, h)
-  }
-
-  prove identical(average, curve.mean.plus(from_upper.plus(from_lower)))
+    == units(upper_weight, h * h) * upper + units(lower_weight, h * h) * lower
 }
 
 // A parabola that runs one way is a mix of two that are level at one edge or the other.
@@ -181,11 +170,11 @@ proof fn offset_is_within_rises(upper: Int, lower: Int, a: Int, b: Int, h: Int) 
   from_top = a * a + a * b + b * b
   from_bottom = (h - a) * (h - a) + (h - a) * (h - b) + (h - b) * (h - b)
   prove 0 <= from_top <= 3 * (h * h), 0 <= from_bottom <= 3 * (h * h)
+
+  // These say how much of each is in the mix. Both have the sign of the rises.
   (p, q) = (2 * lower - upper, 2 * upper - lower)
   prove 3 * (offset(upper, lower, a, b, h) + upper * (h * h))
     == p * from_top + q * (3 * (h * h) - from_bottom)
-  prove 3 * (lower * (h * h) - offset(upper, lower, a, b, h))
-    == p * (3 * (h * h) - from_top) + q * from_bottom
 }
 
 // No part of a parabola is under the least of its own and its neighbors' means, or over the most.

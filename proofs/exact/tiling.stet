@@ -52,13 +52,9 @@ proof fn one_more_layer(is_downward: Bool, thickness: [Fraction], count: Int) {
       + thickness[nth_layer(is_downward, count, thickness.size)].numerator
   claim air_at_end(is_downward, thickness, count + 1) <= air_in(thickness)
 
-  if is_downward {
-    prove air_in(thickness[..count + 1]) + air_in(thickness[count + 1..]) == air_in(thickness)
-  } else {
+  if not is_downward {
     layer = thickness.size - 1 - count
     prove identical(thickness[layer..], [thickness[layer]] + thickness[layer + 1..])
-    prove air_in(thickness[layer..]) == thickness[layer].numerator + air_in(thickness[layer + 1..])
-    prove air_in(thickness[..layer]) + air_in(thickness[layer..]) == air_in(thickness)
   }
 }
 
@@ -266,8 +262,4 @@ pub proof fn one_unit_counts_once(before: [Fraction], source: Int, depth: Int) {
   }
 
   claim tally.in_layers(before, before.size) == 1
-
-  prove every count in 0..before.size + 1 {
-    tally.in_layers(before, count) == if count > source { 1 } else { 0 }
-  }
 }

@@ -54,7 +54,6 @@ proof fn rise_in_units(rise: Fraction, h: Int, scale: Int) {
 
   claim counts(rise, scale, count * (h * h))
 
-  is_counted(reduced(rise, h), scale, count)
   is_counted(rise, scale, count * (h * h))
 }
 
@@ -79,12 +78,6 @@ proof fn average_is_integral(curve: Parabola<Fraction>, a: Int, b: Int, h: Int, 
   mean = units(curve.mean, scale)
   prove offset(upper * (h * h), lower * (h * h), a, b, h) == offset(upper, lower, a, b, h) * (h * h)
   prove units(average, scale) == mean + offset(upper, lower, a, b, h)
-  prove (b - a) * (mean + offset(upper, lower, a, b, h))
-      == amount_above(curve, h, b, scale) - amount_above(curve, h, a, scale) by {
-    unfold offset(upper, lower, a, b, h)
-    unfold amount_above(curve, h, b, scale)
-    unfold amount_above(curve, h, a, scale)
-  }
 }
 
 pub proof fn parts_make_the_mean(curve: Parabola<Fraction>, depth: Int, h: Int) {
@@ -99,8 +92,6 @@ pub proof fn parts_make_the_mean(curve: Parabola<Fraction>, depth: Int, h: Int) 
   numbers = [curve.mean, reduced(curve.upper_rise, h), reduced(curve.lower_rise, h), upper, lower]
   scale = scale_for(numbers)
   all_are_whole(numbers)
-  prove is_whole(numbers[0], scale), is_whole(numbers[1], scale), is_whole(numbers[2], scale)
-  prove is_whole(numbers[3], scale), is_whole(numbers[4], scale)
   average_is_integral(curve, 0, depth, h, scale)
   average_is_integral(curve, depth, h, h, scale)
   prove depth * units(upper, scale) + (h - depth) * units(lower, scale)
@@ -212,10 +203,6 @@ proof fn all_is_taken(thickness: [Fraction], after: [Fraction], means: [Fraction
     tally.at(layer, part.numerator) - tally.at(layer, 0)
       == part.numerator * units(means[layer], scale)
   }
-
-  prove every count in 0..means.size + 1 {
-    tally.in_layers(thickness, count) == total_units(thickness, means, count, scale)
-  }
 }
 
 proof fn one_more_target(
@@ -285,9 +272,6 @@ proof fn weigh_units(thickness: Fraction, value: Fraction, scale: Int) {
   require scale > 0, thickness.denominator == 1, thickness.numerator >= 0, is_whole(value, finer)
 
   claim counts(thickness.times(value), scale, count)
-
-  is_counted(value, finer, units(value, finer))
-  is_counted(thickness.times(value), scale, count)
 }
 
 // The layers with no air add nothing to a column's air, or to its total.
@@ -329,14 +313,7 @@ proof fn air_is_kept(before: [Fraction], count: Int) {
   claim air_in(thickness) == air_in(before[..count])
   claim every part in thickness { part.denominator == 1 and part.numerator > 0 }
 
-  if count > 0 {
-    air_is_kept(before, count - 1)
-    last = before[count - 1]
-    prove identical(
-      thickness,
-      picked(before, with_air(before, count - 1)) + if last.numerator > 0 { [last] } else { [] },
-    )
-  }
+  if count > 0 { air_is_kept(before, count - 1) }
 }
 
 // A scale that suits the column, and in which its old values are whole too.
@@ -380,7 +357,6 @@ pub proof fn totals_agree(before: [Fraction], after: [Fraction], values: [Fracti
   sources = with_air(before, before.size)
   (thickness, means) = (picked(before, sources), picked(values, sources))
   air_is_kept(before, before.size)
-  prove can_be_cut(thickness, after)
   prove every layer, end in ends { identical(end, averaged(thickness, after, means, layer)) }
 
   scale = suitable_scale(thickness, after, means, values)

@@ -43,7 +43,6 @@ pub proof fn all_are_whole(numbers: [Fraction]) {
     scale = scale_for(others)
     all_are_whole(others)
     prove scale_for(numbers) == scale * last.denominator
-    is_counted(last, scale * last.denominator, last.numerator * scale)
     prove every x in others { is_whole(x, scale * last.denominator) } by {
       in_finer_units(x, scale, last.denominator)
     }
@@ -53,17 +52,11 @@ pub proof fn all_are_whole(numbers: [Fraction]) {
 pub proof fn parts_are_whole(first: [Fraction], second: [Fraction], scale: Int) {
   require every x in first + second { is_whole(x, scale) }
   claim (every x in first { is_whole(x, scale) }) and every x in second { is_whole(x, scale) }
-
-  prove every i, x in first { identical((first + second)[i], x) }
-  prove every i, x in second { identical((first + second)[first.size + i], x) }
 }
 
 pub proof fn in_finer_units(x: Fraction, scale: Int, factor: Int) {
   require is_whole(x, scale), factor > 0
   claim counts(x, scale * factor, units(x, scale) * factor)
-
-  is_counted(x, scale, units(x, scale))
-  is_counted(x, scale * factor, units(x, scale) * factor)
 }
 
 pub proof fn zero_in_units(scale: Int) {
@@ -78,8 +71,6 @@ pub proof fn add_units(a: Fraction, b: Fraction, scale: Int) {
 
   claim counts(a.plus(b), scale, m + n), counts(a.minus(b), scale, m - n)
 
-  is_counted(a, scale, m)
-  is_counted(b, scale, n)
   is_counted(a.plus(b), scale, m + n)
   is_counted(a.minus(b), scale, m - n)
 }
@@ -104,9 +95,4 @@ pub proof fn compare_units(a: Fraction, b: Fraction, scale: Int) {
   claim a.is_below(b) == (m < n), b.is_below(a) == (n < m)
   claim a.is_at_most(b) == (m <= n), b.is_at_most(a) == (n <= m)
   claim a.is_equal_to(b) == (m == n)
-
-  is_counted(a, scale, m)
-  is_counted(b, scale, n)
-  prove (a.numerator * b.denominator - b.numerator * a.denominator) * scale
-    == (m - n) * (a.denominator * b.denominator)
 }
