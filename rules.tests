@@ -67,8 +67,12 @@ fn conservation_bound(before: [F64], after: [F64], start: [F64]) -> F64 {
 }
 
 fn is_conserved(before: [F64], after: [F64], start: [F64], end: [F64]) -> Bool {
-  change = math.exact_dot(after + before, end + start.map(value => -value))
-  change.abs() <= conservation_bound(before, after, start)
+  // `exact_dot` rounds what a product has under 5e-324, so a tiny column is measured in a smaller
+  // unit. That's exact, and scales both sides alike.
+  shift = max(-before.sum().frexp().1, 0)
+  (from, to) = (before.map(part => part.ldexp(shift)), after.map(part => part.ldexp(shift)))
+  change = math.exact_dot(to + from, end + start.map(value => -value))
+  change.abs() <= conservation_bound(from, to, start)
 }
 
 test "totals are conserved, and no value leaves the column's range" (seed: u32) {
@@ -229,6 +233,24 @@ test "they're the plain version's in very thin layers between thick ones" (seed:
     start = quantity(edit rng, pattern, before.size)
     expect before == after or matches_plain(before, after, start, 0.0)
   }
+}
+
+test "totals are conserved in very thin layers between thick ones" (seed: u32) {
+  var rng = random.new(seed)
+
+  // With extreme values, the totals themselves wouldn't fit in a double.
+  for pattern in [Pattern.noise, :wave, :steps, :rising, :spike, :faint] {
+    (before, after) = banded(edit rng)
+    start = quantity(edit rng, pattern, before.size)
+    expect is_conserved(before, after, start, remapped(before, after, start))
+  }
+}
+
+test "totals are conserved in a column whose thicknesses are all subnormal" {
+  before = [2.0, 0.0, 7.0, 0.0, 13.0, 2.0].map(part => part.ldexp(-1046))
+  after = [3.0, 6.0, 3.0, 8.0, 4.0].map(part => part.ldexp(-1046))
+  start = [0.0, 0.1, 0.1, 0.1, 0.2, 0.2]
+  expect is_conserved(before, after, start, remapped(before, after, start))
 }
 
 // Returns whether a column gets the same answers upside down, in the new layers that have air.
