@@ -6,6 +6,9 @@
   model that works out its thicknesses in single precision has to rescale them first.
 - **Should the top and bottom layers be curved?** They're flat here, since they have a neighbor on
   one side only, and a guess at the other side could make a new extreme.
+- **Should a bad value in one quantity hold back the column's others?** It does here, so that a column
+  is never left on two layerings at once. But then a model that makes one call for each quantity has
+  the others moved. It's the one way in which quantities affect each other (rule 6).
 
 ## What must always hold
 1. A column's total of each quantity stays the same, within the stated rounding bound.
@@ -20,7 +23,8 @@
 ## Other rules
 - A column with several faults is listed once. A bad thickness comes first, then totals that
   disagree, and then a bad value.
-- A column with identical layerings is still checked, so a NaN in it gets it listed.
+- A column with identical layerings is still checked, so a NaN in it gets it listed. Its layers with
+  no air keep whatever they held, and don't get the profile's value.
 - If the new layering is the shorter, the values past its last layer stay as they were.
 - A new layer with no air that lies just on a jump in the profile gets the value from one side of it.
 - Neither end of a column is special, so the layers may run from the ground up.

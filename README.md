@@ -74,25 +74,54 @@ takes up that difference. On random columns of 72 layers, the worst change seen 
 the sum of thickness × |value|.
 
 ## What's proved
-These hold for every call, in floating point as it's really done:
-- No new value is a NaN, or outside the range that its quantity had in the column's layers with air.
-  That holds because each rounded average is finally limited to that range.
+[method/](method/column.stet) says what the method is, for one quantity in one column, in any
+arithmetic. Read in doubles, it's proved to be what the library does. Read in exact fractions, it's
+proved to conserve. How far rounding can take the one from the other is only tested.
+
+### Of every call, in floating point as it's really done
+The claims are on `remap` in [air.stet](air.stet), and the laws that follow are in
+[proved.stet](proved.stet).
+- In a column that's moved, each new value has the bits that the method gives.
+- So an answer depends on nothing but its column's thicknesses and that quantity's values in it. Two
+  calls that agree on those give the same bits, in any layouts, unless one refuses the column.
+- In a column that's moved, no new value is a NaN, or outside the range that its quantity had in the
+  layers with air. That holds because each rounded average is finally limited to that range.
+- From its mean to either edge, a parabola changes the way that the neighbor's mean does, and by no
+  more. Neither change is over twice the other, which is what keeps a parabola from turning back.
 - A column with identical layerings keeps its bits.
 - A column is listed exactly when the table above says so, once, in order and with that reason. It
-  keeps its bits.
+  keeps its bits. The thickness totals there are sums in doubles, from the first layer on.
+- A call fails exactly when its layout has one of the faults that air.h lists, and it names one that
+  it has. An ordinary three-dimensional array has none, with its axes in any order and any padding.
 - Nothing in the array changes but the columns' new layers, and a call that fails changes nothing.
 - A call ends, with no index out of bounds and no integer overflow. That trusts the sizes that C gives.
 
+### Of the same method, if nothing were rounded
+The values may be any fractions. The thicknesses are whole numbers, as any doubles are in a small
+enough unit, and their two totals are exactly equal. The laws are in proved.stet.
+- Each quantity's total stays exactly the same, though old or new layers may have no air.
+- The pieces that a column is cut into use up each old layer, with no gap or overlap, and fill each
+  new one.
+- A parabola keeps its layer's mean.
+- The profile doesn't overshoot: no part of a parabola is outside the range of its own layer's mean
+  and its neighbors'. So the final limiting changes nothing, and is only there to undo rounding.
+
 ## What's only tested
-- The rounding bound. It comes from an analysis by hand, and is tested with exact sums on generated
-  columns, whose layers differ in thickness by up to 40 orders of magnitude.
-- That the answers are the method's. They're compared with a plain textbook version, and with exact
-  answers for smooth profiles.
-- That ordinary layouts are accepted, and that neither the layout nor the other columns and
-  quantities affect an answer.
-- From C: threads, the caller's rounding mode and traps, NaN payloads, and a million layers. Threads
-  whose columns are interleaved in one array are tested too, though that's more than air.h's general
-  rule against changing what a call has borrowed allows.
+- The rounding bound, and so conservation in doubles. It comes from an analysis by hand. It's tested
+  with exact sums on generated columns, with layers of any size that's allowed, and with thickness
+  totals that differ by the whole tolerance.
+- That the method is the textbook's, and is accurate. No proof judges the weights that estimate an
+  edge's value. The answers are compared with a plain version that works out depths and edge values
+  exactly, on columns of up to 140 layers, some very thin or empty, and with exact answers for smooth
+  profiles.
+- That layers which run from the ground up get the same answers, within rounding.
+- That the tolerance is wide enough, so that totals which differ only by rounding aren't refused.
+- From C, where no proof reaches: the wrapper, threads, the caller's rounding mode and traps, NaN
+  payloads, a thousand quantities and a million layers. Threads whose columns are interleaved in one
+  array are tested too, though that's more than air.h's general rule against changing what a call has
+  borrowed allows.
+
+That no thickness array lies within the span of the values is checked at run time, by the wrapper.
 
 ## Speed
 [hosts/c/bench.c](hosts/c/bench.c) remaps a one-degree globe of 64,800 columns, 72 layers and 40

@@ -1,4 +1,4 @@
-// Laws that follow from the claims on `air.remap`. Nothing calls them.
+// Laws about `air.remap`, and about the method that it's proved to follow. Nothing calls them.
 import ./air { Refusal }
 import ./layout { Layering, Layout, is_well_formed }
 import ./method/arithmetic { Arithmetic }
@@ -9,10 +9,10 @@ import ./method/profile { Parabola, parabola, parabolas, rise_from_edge, rise_to
 import ./method/terms { are_layerings, can_be_cut, is_toward, is_true_piece, shares_of, total }
 import ./proofs/exact/averages
 import ./proofs/exact/bounds
-import ./proofs/exact/units { compare_units }
-import ./proofs/rounded
 import ./proofs/exact/tiling { Tally, cut_is_exact, one_unit, one_unit_counts_once }
 import ./proofs/exact/totals
+import ./proofs/exact/units { compare_units }
+import ./proofs/rounded
 
 // No ordinary array is turned down. That's a `double values[planes][rows][width]`, with the three
 // axes in any order and any room to spare along each.
