@@ -219,6 +219,25 @@ static void test_odd_calls(void) {
   air_drop_RefusalList(&result.ok);
 }
 
+// There's enough memory to move these columns, but not to list the half of them that are refused.
+static void test_no_memory_for_the_list(void) {
+  enum { COLUMNS = 5000 };
+  static double drifted[COLUMNS][2], values[COLUMNS][2];
+  double standard[] = {2, 2};
+  for (size_t column = 0; column < COLUMNS; column++) {
+    drifted[column][0] = 1, drifted[column][1] = column % 2 ? 3.5 : 3;
+    values[column][0] = 8, values[column][1] = 4;
+  }
+  air_Layering before = {.thickness = {drifted[0], 2 * COLUMNS}, .layers = 2, .column_stride = 2, .layer_stride = 1};
+  air_Layering after = {.thickness = {standard, 2}, .layers = 2, .layer_stride = 1};
+  air_Layout layout = {.columns = COLUMNS, .quantities = 1, .column_stride = 2, .layer_stride = 1};
+  air_MutableF64Slice all = {values[0], 2 * COLUMNS};
+
+  air_Heap heap = {.limit = 30000};
+  EXPECT(air_TRY(&heap, air_remap(&before, &after, all, &layout)) == air_OUT_OF_MEMORY);
+  for (size_t column = 0; column < COLUMNS; column++) EXPECT(values[column][0] == 8 && values[column][1] == 4);
+}
+
 int main(void) {
   test_rules(200, 3, 1);
   test_rules(5000, 43, 72);
@@ -229,5 +248,6 @@ int main(void) {
   test_threads_give_the_same_bits(false);
   test_threads_give_the_same_bits(true);
   test_odd_calls();
+  test_no_memory_for_the_list();
   puts("passed");
 }
