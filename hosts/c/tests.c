@@ -238,6 +238,59 @@ static void test_no_memory_for_the_list(void) {
   for (size_t column = 0; column < COLUMNS; column++) EXPECT(values[column][0] == 8 && values[column][1] == 4);
 }
 
+static void *allocate_while_allowed(void *context, size_t size) {
+  long *allowed = context;
+  return (*allowed)-- > 0 ? malloc(size) : NULL;
+}
+
+static void release(void *context, void *block) { (void)context, free(block); }
+
+// Shares out 1000 units of air among the top `used` layers.
+static void deal_air(double *thickness, size_t layers, size_t used) {
+  memset(thickness, 0, layers * sizeof *thickness);
+  for (int unit = 0; unit < 1000; unit++) thickness[lrand48() % used]++;
+}
+
+// Draws a grid, and lets memory run out at each of the call's allocations in turn. Later columns
+// have more layers with air, and may be refused more or less often, so any list can need to grow.
+static void test_no_memory_changes_nothing(void) {
+  size_t columns = 1 + lrand48() % 70, quantities = 1 + lrand48() % 19;
+  size_t old_layers = 1 + lrand48() % 40, new_layers = 1 + lrand48() % 40;
+  size_t layers = old_layers > new_layers ? old_layers : new_layers, count = columns * quantities * layers;
+  double *drifted = doubles(columns * old_layers), *standard = doubles(columns * new_layers);
+  double *start = doubles(count), *values = doubles(count);
+  double first_odds = drand48(), last_odds = drand48();
+  for (size_t column = 0; column < columns; column++) {
+    deal_air(drifted + column * old_layers, old_layers, 1 + column * old_layers / columns);
+    deal_air(standard + column * new_layers, new_layers, new_layers);
+    if (drand48() < (column < columns / 2 ? first_odds : last_odds)) drifted[column * old_layers] += 1;
+  }
+  for (size_t i = 0; i < count; i++) values[i] = start[i] = drand48();
+
+  air_Layering before = {{drifted, columns * old_layers}, old_layers, .column_stride = old_layers, .layer_stride = 1};
+  air_Layering after = {{standard, columns * new_layers}, new_layers, .column_stride = new_layers, .layer_stride = 1};
+  bool is_interleaved = lrand48() % 2;
+  air_Layout layout = {
+    .columns = columns, .quantities = quantities,
+    .column_stride = is_interleaved ? 1 : quantities * layers,
+    .quantity_stride = is_interleaved ? layers * columns : layers,
+    .layer_stride = is_interleaved ? columns : 1,
+  };
+  air_MutableF64Slice all = {values, count};
+  for (long allocations = 0;; allocations++) {
+    long allowed = allocations;
+    air_Heap heap = {.allocate = allocate_while_allowed, .release = release, .context = &allowed};
+    air_TryStatus status = air_TRY(&heap, air_remap(&before, &after, all, &layout));
+    air_free_heap(&heap);
+    if (status == air_RETURNED) {
+      EXPECT(allocations > 0);
+      break;
+    }
+    EXPECT(status == air_OUT_OF_MEMORY && !memcmp(values, start, count * sizeof *values));
+  }
+  free(drifted), free(standard), free(start), free(values);
+}
+
 int main(void) {
   test_rules(200, 3, 1);
   test_rules(5000, 43, 72);
@@ -248,6 +301,7 @@ int main(void) {
   test_threads_give_the_same_bits(false);
   test_threads_give_the_same_bits(true);
   test_odd_calls();
+  for (int trial = 0; trial < 300; trial++) test_no_memory_changes_nothing();
   test_no_memory_for_the_list();
   puts("passed");
 }
