@@ -19,6 +19,7 @@
 5. Nothing else in the model's memory changes, and no count, stride or number crashes the model.
 6. A column's answer depends on that column alone, and a quantity's on no other quantity, however
    the model lays out or splits up its data.
+7. A call that fails or runs out of memory has changed nothing, so it's safe to make it again.
 
 ## Other rules
 - A column with several faults is listed once. A bad thickness comes first, then totals that

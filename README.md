@@ -56,8 +56,9 @@ int main(void) {
 - **Threads** may call at once on different columns, since the library keeps no state and starts no
   threads. The answers have the same bits however the columns are shared out.
 - **The process aborts** if memory runs out, or if a thickness array lies within the span of the
-  values. Make the call inside `air_TRY` to get a status instead. A call allocates working copies of
-  up to 16 columns.
+  values. Make the call inside `air_TRY` to get a status instead, and no value will have changed.
+- **Memory.** A call takes all that it needs at the start: working copies of up to 16 columns, and
+  16 bytes a column for the list. Free the list even if it's empty.
 
 ## The rounding bound
 Let N be the number of old layers plus new layers, ε be 2⁻⁵², and H be the column's total thickness.
@@ -116,6 +117,7 @@ enough unit, and their two totals are exactly equal. The laws are in proved.stet
   profiles.
 - That layers which run from the ground up get the same answers, within rounding.
 - That the tolerance is wide enough, so that totals which differ only by rounding aren't refused.
+- That a call which runs out of memory has changed nothing. Each allocation is made to fail in turn.
 - From C, where no proof reaches: the wrapper, threads, the caller's rounding mode and traps, NaN
   payloads, a thousand quantities and a million layers. Threads whose columns are interleaved in one
   array are tested too, though that's more than air.h's general rule against changing what a call has

@@ -102,7 +102,8 @@ spec fn is_listed(refusals: [Refusal], column: Int) -> Bool {
 // Moves each column's values from the layers of `before` to those of `after`, in place. A value is
 // an amount for each unit of thickness, such as a temperature or a mixing ratio.
 //
-// Returns the columns that it left untouched, in order. If it fails, it has changed nothing.
+// Returns the columns that it left untouched, in order. If it fails, or runs out of memory, it has
+// changed nothing.
 export fn remap(
   before: Layering,
   after: Layering,
@@ -143,9 +144,15 @@ export fn remap(
 
   check(before, after, layout, values.size)
 
+  // All the memory is taken before any value changes. If it ran out later, the model couldn't tell
+  // which columns had been moved.
   var tile = Tile(layout, max(before.layers, after.layers))
-  var geometry = Geometry(), scratch = Scratch(before.layers)
-  var refusals = List<Refusal>(), moved = List<Size>(), first = 0
+  var geometry = Geometry(before.layers, after.layers), scratch = Scratch(before.layers)
+  var refusals = List<Refusal>(), moved = List<Size>()
+  refusals.reserve(layout.columns)
+  moved.reserve(tile.slots.size)
+
+  var first = 0
   while first < layout.columns {
     invariant first <= layout.columns
       and lists_faults(refusals, first, before, after, old values, layout)

@@ -45,7 +45,17 @@ pub type Geometry {
   pub readonly pieces: List<Piece> = [],
 }
 
-pub fn Geometry.new() -> Geometry { Geometry {} }
+// Makes room for any column with these numbers of layers, so that none of its lists has to grow.
+pub fn Geometry.new(old_layers: Size, new_layers: Size) -> Geometry {
+  var geometry = Geometry {}
+  geometry.before.reserve(old_layers)
+  geometry.after.reserve(new_layers)
+  geometry.sources.reserve(old_layers)
+  geometry.source_thickness.reserve(old_layers)
+  geometry.edges.reserve(old_layers)
+  geometry.pieces.reserve(old_layers + new_layers)  // Each piece ends an old layer or a new one.
+  geometry
+}
 
 // It holds a column that `read` accepted, which has these numbers of layers.
 pub spec fn Geometry.is_read(self, old_layers: Int, new_layers: Int) -> Bool {

@@ -3,7 +3,7 @@ fn listed(thickness: [F64]) -> Layering {
 }
 
 fn reason_for(before: [F64], after: [F64]) -> Reason? {
-  var geometry = Geometry()
+  var geometry = Geometry(before.size, after.size)
   geometry.read(listed(before), listed(after), 0)
 }
 
@@ -29,7 +29,7 @@ test "a thickness has to be a number that isn't negative" {
 }
 
 test "old layers with no air are left out" {
-  var geometry = Geometry()
+  var geometry = Geometry(4, 1)
   expect geometry.read(listed([0.0, 1.0, -0.0, 3.0]), listed([4.0]), 0) is none
   geometry.weigh()
   expect geometry.sources == [1, 3]
