@@ -1,6 +1,11 @@
 # Notes
 
 ## Open questions
+- **Does the model keep its thicknesses among its values,** as in an array of
+  `struct { double thickness[72], tracers[40][72]; }`? A call for several such columns aborts, though
+  no number is both a thickness and a value, since the generated C wrapper only compares the arrays'
+  ends. The model has to copy the thicknesses out, or call once for each column. The alternative is a
+  second call that takes one array, with offsets for the thicknesses.
 - **When do two thickness totals disagree?** The spec gives no tolerance, and totals of doubles are
   seldom equal. They disagree here if they differ by more than rounding in doubles can explain. A
   model that works out its thicknesses in single precision has to rescale them first.
@@ -16,7 +21,8 @@
 3. Identical layerings give back identical bits.
 4. A column whose thickness totals disagree is left untouched and is listed. A sound column is never
    listed.
-5. Nothing else in the model's memory changes, and no count, stride or number crashes the model.
+5. Nothing else in the model's memory changes, and no count, stride or number crashes the model,
+   unless memory runs out or the thicknesses lie among the values.
 6. A column's answer depends on that column alone, and a quantity's on no other quantity, however
    the model lays out or splits up its data.
 7. A call that fails or runs out of memory has changed nothing, so it's safe to make it again.

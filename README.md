@@ -55,8 +55,10 @@ int main(void) {
 - **A bad layout** fails the whole call and changes nothing. air.h lists the cases.
 - **Threads** may call at once on different columns, since the library keeps no state and starts no
   threads. The answers have the same bits however the columns are shared out.
-- **The process aborts** if memory runs out, or if a thickness array lies within the span of the
-  values. Make the call inside `air_TRY` to get a status instead, and no value will have changed.
+- **Keep the thicknesses outside the array of values,** and not even in the gaps between its strides.
+  If each column is a struct that holds both, copy the thicknesses out, or call once for each column.
+- **The process aborts** if those arrays overlap, or if memory runs out. Make the call inside
+  `air_TRY` to get a status instead, and no value will have changed.
 - **Memory.** A call takes all that it needs at the start: working copies of up to 16 columns, and
   16 bytes a column for the list. Free the list even if it's empty.
 
@@ -123,7 +125,7 @@ enough unit, and their two totals are exactly equal. The laws are in proved.stet
   array are tested too, though that's more than air.h's general rule against changing what a call has
   borrowed allows.
 
-That no thickness array lies within the span of the values is checked at run time, by the wrapper.
+That no thickness array overlaps the array of values is checked at run time, by the wrapper.
 
 ## Speed
 [hosts/c/bench.c](hosts/c/bench.c) remaps a one-degree globe of 64,800 columns, 72 layers and 40

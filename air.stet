@@ -104,6 +104,9 @@ spec fn is_listed(refusals: [Refusal], column: Int) -> Bool {
 //
 // Returns the columns that it left untouched, in order. If it fails, or runs out of memory, it has
 // changed nothing.
+//
+// From C, the call aborts if either array of thicknesses overlaps `values`, even if they only lie
+// in the gaps between its strides.
 export fn remap(
   before: Layering,
   after: Layering,

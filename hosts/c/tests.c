@@ -219,6 +219,37 @@ static void test_odd_calls(void) {
   air_drop_RefusalList(&result.ok);
 }
 
+// A struct for each column puts its thicknesses among the values, which stops a call for several
+// columns. The model can copy them out, or call once for each column.
+static void test_thicknesses_among_the_values(void) {
+  struct { double drifted[2], values[2]; } start[2] = {{{1, 3}, {8, 4}}, {{3, 1}, {8, 4}}}, grid[2];
+  double standard[] = {2, 2}, copied[] = {1, 3, 3, 1};
+  air_Layering before = {.thickness = {grid[0].drifted, 6}, .layers = 2, .column_stride = 4, .layer_stride = 1};
+  air_Layering after = {.thickness = {standard, 2}, .layers = 2, .layer_stride = 1};
+  air_Layout layout = {.columns = 2, .quantities = 1, .column_stride = 4, .layer_stride = 1};
+  air_MutableF64Slice all = {grid[0].values, 6};
+
+  memcpy(grid, start, sizeof grid);
+  EXPECT(air_TRY(NULL, air_remap(&before, &after, all, &layout)) == air_PANICKED);
+  EXPECT(!memcmp(grid, start, sizeof grid));
+
+  before.thickness = (air_F64Slice){copied, 4};
+  before.column_stride = 2;
+  air_RefusalListOrBadLayout result = air_remap(&before, &after, all, &layout);
+  EXPECT(result.kind == air_RefusalListOrBadLayout_ok && result.ok.size == 0);
+  air_drop_RefusalList(&result.ok);
+  EXPECT(grid[0].values[0] == 6 && grid[0].values[1] == 4 && grid[1].values[0] == 8 && grid[1].values[1] == 6);
+
+  layout.columns = 1;
+  for (size_t column = 0; column < 2; column++) {
+    before.thickness = (air_F64Slice){start[column].drifted, 2};
+    result = air_remap(&before, &after, (air_MutableF64Slice){start[column].values, 2}, &layout);
+    EXPECT(result.kind == air_RefusalListOrBadLayout_ok && result.ok.size == 0);
+    air_drop_RefusalList(&result.ok);
+  }
+  EXPECT(!memcmp(grid, start, sizeof grid));
+}
+
 // There's enough memory to move these columns, but not to list the half of them that are refused.
 static void test_no_memory_for_the_list(void) {
   enum { COLUMNS = 5000 };
@@ -301,6 +332,7 @@ int main(void) {
   test_threads_give_the_same_bits(false);
   test_threads_give_the_same_bits(true);
   test_odd_calls();
+  test_thicknesses_among_the_values();
   for (int trial = 0; trial < 300; trial++) test_no_memory_changes_nothing();
   test_no_memory_for_the_list();
   puts("passed");
