@@ -7,8 +7,11 @@
   ends. The model has to copy the thicknesses out, or call once for each column. The alternative is a
   second call that takes one array, with offsets for the thicknesses.
 - **When do two thickness totals disagree?** The spec gives no tolerance, and totals of doubles are
-  seldom equal. They disagree here if they differ by more than rounding in doubles can explain. A
-  model that works out its thicknesses in single precision has to rescale them first.
+  seldom equal. They disagree here if they differ by more than rounding in sums of thicknesses can
+  explain. That refuses most columns that were worked out in single precision. It also refuses many
+  shallow ones whose thicknesses are differences of much larger pressures: of those with 8 layers
+  from 990 to 1000 hPa, about a quarter. Such a model has to rescale its thicknesses first. The
+  alternative is a tolerance that the model passes in, which would widen the rounding bound as much.
 - **Should the top and bottom layers be curved?** They're flat here, since they have a neighbor on
   one side only, and a guess at the other side could make a new extreme.
 - **Should a bad value in one quantity hold back the column's others?** It does here, so that a column

@@ -49,7 +49,7 @@ int main(void) {
   | `air_Reason_…` | When |
   |-|-|
   | `totals_disagree` | The thickness totals differ by more than 4 N ε H (see below) |
-  | `bad_thickness` | A thickness is negative, a NaN or over 1e300, or the column has no air |
+  | `bad_thickness` | A thickness is negative, a NaN or over 1e300, or neither layering has any air |
   | `bad_value` | A value in a layer with air is a NaN, or its magnitude is over 1e300 |
 
 - **A bad layout** fails the whole call and changes nothing. air.h lists the cases.
@@ -113,12 +113,13 @@ enough unit, and their two totals are exactly equal. The laws are in proved.stet
 - The rounding bound, and so conservation in doubles. It comes from an analysis by hand. It's tested
   with exact sums on generated columns, with layers of any size that's allowed, and with thickness
   totals that differ by the whole tolerance.
-- That the method is the textbook's, and is accurate. No proof judges the weights that estimate an
-  edge's value. The answers are compared with a plain version that works out depths and edge values
-  exactly, on columns of up to 140 layers, some very thin or empty, and with exact answers for smooth
-  profiles.
+- That the method is the textbook's, and is accurate. The laws would still hold if every layer were
+  flat, or if a new layer took its air from the wrong depth. The answers are compared with a plain
+  version that works out depths and edge values exactly, on columns of up to 140 layers, some very
+  thin or empty, and with exact answers for smooth profiles.
 - That layers which run from the ground up get the same answers, within rounding.
-- That the tolerance is wide enough, so that totals which differ only by rounding aren't refused.
+- That the tolerance is wide enough for the rounding in sums of thicknesses. It isn't for single
+  precision, or always for a shallow column cut from much larger pressures (see NOTES.md).
 - That a call which runs out of memory has changed nothing. Each allocation is made to fail in turn.
 - From C, where no proof reaches: the wrapper, threads, the caller's rounding mode and traps, NaN
   payloads, a thousand quantities and a million layers. Threads whose columns are interleaved in one
@@ -132,3 +133,6 @@ That no thickness array overlaps the array of values is checked at run time, by 
 quantities in 0.5 to 0.7 s on one core of an AMD EPYC, depending on the layout. That's about 3 ns a
 value. Quantities share their column's geometry and go eight at a time, so pass them together: one
 quantity alone takes 0.14 s.
+
+Subnormal values, under about 2e-308, took over ten times as long on an Intel Xeon. A call ignores the
+model's flush-to-zero mode, so set tracers that have faded that far to zero.

@@ -1,4 +1,4 @@
-// The operations that the method is written in. It's given once, in method.stet, and can then be
+// The operations that the method is written in. It's given once, in this folder, and can then be
 // read in doubles, as the library works, or in exact fractions.
 
 pub trait Arithmetic: Copy {
