@@ -250,6 +250,22 @@ static void test_thicknesses_among_the_values(void) {
   EXPECT(!memcmp(grid, start, sizeof grid));
 }
 
+// One call moves a grid that has a struct for each column.
+static void test_a_struct_for_each_column(void) {
+  struct { double drifted[2], values[2]; } state[2] = {{{1, 3}, {8, 4}}, {{3, 1}, {8, 4}}};
+  double standard[] = {2, 2}, wanted[] = {1, 3, 6, 4, 3, 1, 8, 6};
+  air_Layering before = {.thickness = {state[0].drifted, 6}, .layers = 2, .column_stride = 4, .layer_stride = 1};
+  air_Layering after = {.thickness = {standard, 2}, .layers = 2, .layer_stride = 1};
+  air_Layout layout = {.columns = 2, .quantities = 1, .column_stride = 4, .layer_stride = 1};
+  air_MutableF64Slice all = {state[0].values, 6};
+
+  air_RefusalListOrBadLayout result;
+  EXPECT(air_TRY(NULL, result = air_remap(&before, &after, all, &layout)) == air_RETURNED);
+  EXPECT(result.kind == air_RefusalListOrBadLayout_ok && result.ok.size == 0);
+  air_drop_RefusalList(&result.ok);
+  EXPECT(!memcmp(state, wanted, sizeof wanted));
+}
+
 // There's enough memory to move these columns, but not to list the half of them that are refused.
 static void test_no_memory_for_the_list(void) {
   enum { COLUMNS = 5000 };
@@ -333,6 +349,7 @@ int main(void) {
   test_threads_give_the_same_bits(true);
   test_odd_calls();
   test_thicknesses_among_the_values();
+  test_a_struct_for_each_column();
   for (int trial = 0; trial < 300; trial++) test_no_memory_changes_nothing();
   test_no_memory_for_the_list();
   puts("passed");
