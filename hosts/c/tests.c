@@ -338,6 +338,147 @@ static void test_no_memory_changes_nothing(void) {
   free(drifted), free(standard), free(start), free(values);
 }
 
+// A layering's places in the array of values, or in an array of its own if it has one.
+typedef struct { double *apart; long start, layers, column_stride, layer_stride; } Spot;
+
+// A model's whole state, in one array.
+typedef struct {
+  double *array;
+  bool *is_value;
+  long size, first_value;
+  air_Layout layout;
+  Spot before, after;
+} State;
+
+static double *thickness_at(const State *state, const Spot *spot, long column, long layer) {
+  return (spot->apart ? spot->apart : state->array + spot->start) + column * spot->column_stride + layer * spot->layer_stride;
+}
+
+// Returns whether each thickness is inside its array, in a place that no value has.
+static bool is_clear(const State *state, const Spot *spot) {
+  for (long column = 0; column < state->layout.columns && !spot->apart; column++) {
+    for (long layer = 0; layer < spot->layers; layer++) {
+      long at = spot->start + column * spot->column_stride + layer * spot->layer_stride;
+      if (at < 0 || at >= state->size || state->is_value[at]) return false;
+    }
+  }
+  return true;
+}
+
+// Most are drawn again until they're clear. Some are then moved by one place, so that they only just miss or hit.
+static Spot draw_spot(const State *state, long layers) {
+  const air_Layout *layout = &state->layout;
+  if (lrand48() % 5 == 0) return (Spot){doubles(layout->columns * layers), 0, layers, layers, 1};
+
+  Spot spot = {.layers = layers};
+  for (int tries = lrand48() % 8 ? 300 : 1; tries > 0; tries--) {
+    long strides[] = {layout->column_stride, layout->quantity_stride, layout->layer_stride, layers, lrand48() % 4, lrand48() % 40};
+    spot.start = lrand48() % state->size;
+    spot.column_stride = strides[lrand48() % 2 ? 0 : lrand48() % 6];
+    spot.layer_stride = strides[lrand48() % 2 ? 2 : lrand48() % 6];
+    if (is_clear(state, &spot)) break;
+  }
+  if (lrand48() % 4 == 0) spot.start += lrand48() % 2 ? 1 : -1;
+  return spot;
+}
+
+// The values' axes are in any order, with room before them, after them and between them.
+static State draw_state(void) {
+  long old_layers = 1 + lrand48() % 5, new_layers = 1 + lrand48() % 5;
+  long counts[] = {1 + lrand48() % (lrand48() % 2 ? 4 : 36), lrand48() % 11, old_layers > new_layers ? old_layers : new_layers};
+  long strides[3], reach = 1 + lrand48() % 2;
+  for (int i = 0, axis = lrand48() % 3, turn = 1 + lrand48() % 2; i < 3; i++, axis = (axis + turn) % 3) {
+    strides[axis] = counts[axis] == 1 ? lrand48() % 9 : reach;
+    reach = reach * (counts[axis] + lrand48() % 3) + lrand48() % 3 + !counts[axis];
+  }
+
+  State state = {.first_value = lrand48() % 2 * (lrand48() % 60)};
+  state.layout = (air_Layout){counts[0], counts[1], strides[0], strides[1], strides[2]};
+  state.size = state.first_value + reach + lrand48() % 2 * (lrand48() % 60);
+  state.array = doubles(state.size);
+  EXPECT(state.is_value = calloc(state.size, sizeof(bool)));
+  for (long i = 0; i < counts[0] * counts[1] * counts[2]; i++) {
+    long column = i % counts[0], quantity = i / counts[0] % counts[1], layer = i / counts[0] / counts[1];
+    state.is_value[state.first_value + column * strides[0] + quantity * strides[1] + layer * strides[2]] = true;
+  }
+  for (long at = 0; at < state.size; at++) state.array[at] = lrand48() % 500 ? drand48() : NAN;
+  state.before = draw_spot(&state, old_layers);
+  state.after = draw_spot(&state, new_layers);
+  return state;
+}
+
+// Gives each column 1000 units of air. Where thicknesses share places, some totals end up different.
+static void deal_thicknesses(const State *state, const Spot *spot) {
+  for (long column = 0; column < state->layout.columns; column++) {
+    double thickness[5];
+    deal_air(thickness, spot->layers, 1 + lrand48() % spot->layers);
+    for (long layer = 0; layer < spot->layers; layer++) *thickness_at(state, spot, column, layer) = thickness[layer];
+  }
+}
+
+static air_Layering copied_out(const State *state, const Spot *spot) {
+  size_t count = state->layout.columns * spot->layers;
+  double *copy = doubles(count);
+  for (size_t i = 0; i < count; i++) copy[i] = *thickness_at(state, spot, i / spot->layers, i % spot->layers);
+  return (air_Layering){{copy, count}, spot->layers, .column_stride = spot->layers, .layer_stride = 1};
+}
+
+static air_Layering in_place(const State *state, const Spot *spot) {
+  size_t size = spot->apart ? state->layout.columns * spot->layers : state->size - spot->start;
+  return (air_Layering){{thickness_at(state, spot, 0, 0), size}, spot->layers, spot->column_stride, spot->layer_stride};
+}
+
+static air_RefusalListOrBadLayout remap_state(const State *state) {
+  air_Layering before = in_place(state, &state->before), after = in_place(state, &state->after);
+  air_MutableF64Slice values = {state->array + state->first_value, state->size - state->first_value};
+  return air_remap(&before, &after, values, &state->layout);
+}
+
+// Wherever the thicknesses lie, the call returns. If they're clear of the values, it does just what it
+// would with copies of them, and otherwise it fails. If it fails or runs out of memory, nothing changes.
+// Returns whether any value was moved.
+static bool test_thicknesses_anywhere(void) {
+  State state = draw_state();
+  bool is_sound = is_clear(&state, &state.before) && is_clear(&state, &state.after);
+  if (is_sound) deal_thicknesses(&state, &state.before), deal_thicknesses(&state, &state.after);
+
+  size_t bytes = state.size * sizeof(double);
+  double *start = memcpy(doubles(state.size), state.array, bytes), *wanted = memcpy(doubles(state.size), start, bytes);
+  air_RefusalListOrBadLayout expected = {.kind = air_RefusalListOrBadLayout_failed}, result;
+  if (is_sound) {
+    air_Layering before = copied_out(&state, &state.before), after = copied_out(&state, &state.after);
+    air_MutableF64Slice values = {wanted + state.first_value, state.size - state.first_value};
+    expected = air_remap(&before, &after, values, &state.layout);
+    EXPECT(expected.kind == air_RefusalListOrBadLayout_ok);
+    free((void *)before.thickness.data), free((void *)after.thickness.data);
+  }
+
+  long allowed;
+  air_Heap heap;
+  for (long allocations = 0;; allocations++) {
+    allowed = allocations;
+    heap = (air_Heap){.allocate = allocate_while_allowed, .release = release, .context = &allowed};
+    air_TryStatus status = air_TRY(&heap, result = remap_state(&state));
+    if (status == air_RETURNED) break;
+    EXPECT(status == air_OUT_OF_MEMORY && !memcmp(state.array, start, bytes));
+    air_free_heap(&heap);
+  }
+
+  EXPECT(result.kind == expected.kind && !memcmp(state.array, wanted, bytes));
+  if (is_sound) {
+    EXPECT(result.ok.size == expected.ok.size);
+    for (size_t i = 0; i < result.ok.size; i++) {
+      EXPECT(result.ok.data[i].column == expected.ok.data[i].column && result.ok.data[i].reason == expected.ok.data[i].reason);
+    }
+    air_drop_RefusalList(&expected.ok);
+  }
+  air_free_heap(&heap);
+
+  bool has_moved = memcmp(start, wanted, bytes);
+  free(state.array), free(state.is_value), free(state.before.apart), free(state.after.apart), free(start), free(wanted);
+  return has_moved;
+}
+
 int main(void) {
   test_rules(200, 3, 1);
   test_rules(5000, 43, 72);
@@ -349,6 +490,9 @@ int main(void) {
   test_threads_give_the_same_bits(true);
   test_odd_calls();
   test_thicknesses_among_the_values();
+  int moved = 0;
+  for (int trial = 0; trial < 30000; trial++) moved += test_thicknesses_anywhere();
+  EXPECT(moved > 10000);
   test_a_struct_for_each_column();
   for (int trial = 0; trial < 300; trial++) test_no_memory_changes_nothing();
   test_no_memory_for_the_list();
