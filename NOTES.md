@@ -1,11 +1,6 @@
 # Notes
 
 ## Open questions
-- **Does the model keep its thicknesses among its values,** as in an array of
-  `struct { double thickness[72], tracers[40][72]; }`? A call for several such columns aborts, though
-  no number is both a thickness and a value, since the generated C wrapper only compares the arrays'
-  ends. The model has to copy the thicknesses out, or call once for each column. The alternative is a
-  second call that takes one array, with offsets for the thicknesses.
 - **When do two thickness totals disagree?** The spec gives no tolerance, and totals of doubles are
   seldom equal. They disagree here if they differ by more than rounding in sums of thicknesses can
   explain. That refuses most columns that were worked out in single precision. It also refuses many
@@ -25,7 +20,8 @@
 4. A column whose thickness totals disagree is left untouched and is listed. A sound column is never
    listed.
 5. Nothing else in the model's memory changes, and no count, stride or number crashes the model,
-   unless memory runs out or the thicknesses lie among the values.
+   unless memory runs out. Wherever a grid's thicknesses lie, it has a call that doesn't abort, and
+   that does just what it would with copies of them.
 6. A column's answer depends on that column alone, and a quantity's on no other quantity, however
    the model lays out or splits up its data.
 7. A call that fails or runs out of memory has changed nothing, so it's safe to make it again.
@@ -38,3 +34,5 @@
 - If the new layering is the shorter, the values past its last layer stay as they were.
 - A new layer with no air that lies just on a jump in the profile gets the value from one side of it.
 - Neither end of a column is special, so the layers may run from the ground up.
+- A negative starting index is a bad layout even in a call with no columns, as a negative stride is.
+  An index beyond the array only matters if the call uses something there.

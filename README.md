@@ -13,7 +13,7 @@ quantity is smooth, except at its peaks and in the top and bottom layers, which 
     cc -O2 -iquote out hosts/c/model.c out/air_rt.c out/libair.a -pthread -o out/model
     out/model
 
-[hosts/c/model.c](hosts/c/model.c) is a toy model to start from. There's one call:
+[hosts/c/model.c](hosts/c/model.c) is a toy model to start from. The simplest call is this:
 
 ```c
 #include <stdio.h>
@@ -55,12 +55,35 @@ int main(void) {
 - **A bad layout** fails the whole call and changes nothing. air.h lists the cases.
 - **Threads** may call at once on different columns, since the library keeps no state and starts no
   threads. The answers have the same bits however the columns are shared out.
-- **Keep the thicknesses outside the array of values,** and not even in the gaps between its strides.
-  If each column is a struct that holds both, copy the thicknesses out, or call once for each column.
-- **The process aborts** if those arrays overlap, or if memory runs out. Make the call inside
-  `air_TRY` to get a status instead, and no value will have changed.
+- **If the thicknesses lie in the array of values,** even just in the gaps between its strides, call
+  `air_remap_grid` instead of `air_remap`, and say where they begin (see below).
+- **The process aborts** if memory runs out, or if the array of values overlaps anything else that's
+  passed by a pointer, such as an array of thicknesses. Make the call inside `air_TRY` to get a status
+  instead, and no value will have changed.
 - **Memory.** A call takes all that it needs at the start: working copies of up to 16 columns, and
   16 bytes a column for the list. Free the list even if it's empty.
+
+## Thicknesses among the values
+`air_remap_grid` takes the model's whole array. Each layering is either `among_values`, from an index
+in that array, or `apart`, in an array of its own.
+
+```c
+struct { double drifted[2], values[2]; } state[2] = {{{1, 3}, {8, 4}}, {{3, 1}, {8, 4}}};
+double standard[] = {2, 2};
+
+air_Grid grid = {
+  .before = {{air_Place_among_values, .among_values = 0}, .layers = 2, .column_stride = 4, .layer_stride = 1},
+  .after = {{air_Place_apart, .apart = {standard, 2}}, .layers = 2, .layer_stride = 1},
+  .first_value = 2,
+  .layout = {.columns = 2, .quantities = 1, .column_stride = 4, .layer_stride = 1},
+};
+air_RefusalListOrBadLayout result = air_remap_grid(&grid, (air_MutableF64Slice){(double *)state, 8});
+```
+
+The thicknesses may lie before the values, after them or in their gaps, with their own strides, and
+old and new ones may share places. They're read where they lie, and never changed. All else is as for
+`air_remap`. It's a bad layout if a thickness is outside the array, or in a place that the layout gives
+to a value, counting the layers of the longer layering.
 
 ## The rounding bound
 Let N be the number of old layers plus new layers, ε be 2⁻⁵², and H be the column's total thickness.

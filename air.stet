@@ -4,7 +4,8 @@ must not panic
 
 import ./batch { Scratch }
 import ./geometry { Geometry, Reason, are_sources, thickness_fault }
-import ./layout { Layering, Layout, BadLayout, check, is_well_formed }
+import ./grid { Grid, tail, tail_start }
+import ./layout { Layering, Layout, BadLayout, is_well_formed }
 import ./method/column { new_value }
 import ./tile { Tile, copy_has_same_answers, copy_has_same_range, copy_is_as_sound }
 
@@ -106,7 +107,7 @@ spec fn is_listed(refusals: [Refusal], column: Int) -> Bool {
 // changed nothing.
 //
 // From C, the call aborts if either array of thicknesses overlaps `values`, even if they only lie
-// in the gaps between its strides.
+// in the gaps between its strides. For such a grid, call `air_remap_grid` instead.
 export fn remap(
   before: Layering,
   after: Layering,
@@ -145,12 +146,27 @@ export fn remap(
       or any column in 0..layout.columns { layout.is_in_column(index, column, after.layers) }
   }
 
-  check(before, after, layout, values.size)
+  remap_grid(Grid(before, after, layout), edit values)
+}
+
+// Does what `remap` does, for a grid whose thicknesses may lie in `array`, among the values. It's
+// as if they had been copied out first, and none of them changes.
+//
+// From C, the call aborts if thicknesses that are said to be `apart` overlap `array`.
+export fn remap_grid(grid: Grid, edit array: [F64]) -> List<Refusal> fails BadLayout {
+  spec before = grid.before.within(old array)
+  spec after = grid.after.within(old array)
+  spec values = tail(old array, grid.first_value)
+  spec layers = max(before.layers, after.layers)
+
+  grid.check(array)
+  (layout, old_layers, new_layers) = (grid.layout, grid.before.layers, grid.after.layers)
+  start = tail_start(grid.first_value, array.size)
 
   // All the memory is taken before any value changes. If it ran out later, the model couldn't tell
   // which columns had been moved.
-  var tile = Tile(layout, max(before.layers, after.layers))
-  var geometry = Geometry(before.layers, after.layers), scratch = Scratch(before.layers)
+  var tile = Tile(layout, max(old_layers, new_layers))
+  var geometry = Geometry(old_layers, new_layers), scratch = Scratch(old_layers)
   var refusals = List<Refusal>(), moved = List<Size>()
   refusals.reserve(layout.columns)
   moved.reserve(tile.slots.size)
@@ -158,24 +174,24 @@ export fn remap(
   var first = 0
   while first < layout.columns {
     invariant first <= layout.columns
-      and lists_faults(refusals, first, before, after, old values, layout)
+      and lists_faults(refusals, first, before, after, values, layout)
     invariant every column in 0..layout.columns {
       if column >= first or is_listed(refusals, column) or before.of(column) == after.of(column) {
-        layout.is_untouched(column, layers, old values, values)
+        layout.is_untouched(column, layers, values, array[start..])
       } else {
-        follows_method(before, after, old values, values, layout, column)
-          and stays_in_range(before, after, old values, values, layout, column)
+        follows_method(before, after, values, array[start..], layout, column)
+          and stays_in_range(before, after, values, array[start..], layout, column)
       }
     }
 
     spec earlier = refusals
     count = min(tile.slots.size, layout.columns - first)
-    tile.gather(values, layout, first, count, before.layers)
+    tile.gather(array[start..], layout, first, count, old_layers)
     moved.clear()
     for slot in 0..count {
-      invariant lists_faults(refusals, first + slot, before, after, old values, layout)
+      invariant lists_faults(refusals, first + slot, before, after, values, layout)
       invariant every later in slot..count {
-        tile.holds(later, old values, layout, first + later, before.layers)
+        tile.holds(later, values, layout, first + later, before.layers)
       }
 
       invariant every column in 0..first {
@@ -189,18 +205,11 @@ export fn remap(
       }
 
       invariant every done in moved {
-        tile.is_in_range(
-          done,
-          after.layers,
-          old values,
-          layout,
-          first + done,
-          before.of(first + done),
-        )
+        tile.is_in_range(done, after.layers, values, layout, first + done, before.of(first + done))
       }
 
       invariant every done in moved {
-        tile.has_answers(done, before, after, old values, layout, first + done)
+        tile.has_answers(done, before, after, values, layout, first + done)
       }
 
       invariant every column in first..first + slot {
@@ -210,39 +219,39 @@ export fn remap(
       }
 
       column = first + slot
-      if inspect(before, after, column, tile, slot, edit geometry, proof_only(old values), layout)
-          is some(reason) {
+      if inspect(
+        grid.before.within(array),
+        grid.after.within(array),
+        column,
+        tile,
+        slot,
+        edit geometry,
+        proof_only(values),
+        layout,
+      ) is some(reason) {
         refusals.push(Refusal { column, reason })
       } else if not geometry.is_unchanged() {
         geometry.weigh()
-        spec start = tile
+        spec gathered = tile
         tile.remap(slot, geometry, edit scratch)
         proof copy_has_same_range(
-          start,
+          gathered,
           tile,
           slot,
           geometry,
-          old values,
+          values,
           layout,
           column,
           before.of(column),
         )
         proof copy_has_same_answers(
-          start,
-          tile,
-          slot,
-          geometry,
-          before,
-          after,
-          old values,
-          layout,
-          column,
+          gathered, tile, slot, geometry, before, after, values, layout, column,
         )
         moved.push(slot)
       }
     }
 
-    tile.scatter(edit values, layout, first, moved, after.layers)
+    tile.scatter(edit array[start..], layout, first, moved, new_layers)
     first += count
   }
 

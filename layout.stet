@@ -24,7 +24,7 @@ pub data Layout {
 pub type BadLayout =
   // A layering has no layers, or more than `max_layers`.
   | bad_layer_count
-  // A count or a stride is negative, or larger than any array.
+  // A count, a stride or a starting index is negative, or larger than any array.
   | bad_count_or_stride
   // A layering reaches past the end of its array.
   | thickness_too_short
@@ -32,8 +32,10 @@ pub type BadLayout =
   | values_too_short
   // The strides of the values don't nest as an array's do, so two values could share a place.
   | values_overlap
+  // A thickness is in a place that the layout gives to a value, in the longer layering's layers.
+  | thickness_on_value
 
-// A call has this fault. It may have others too.
+// A call whose thicknesses are apart from its values has this fault. It may have others too.
 pub spec fn BadLayout.applies(
   self,
   before: Layering,
@@ -50,6 +52,7 @@ pub spec fn BadLayout.applies(
     :values_too_short => has_values
       and layout.place(layout.columns - 1, layout.quantities - 1, layers - 1) >= value_count
     :values_overlap => has_values and not layout.nests(layers)
+    :thickness_on_value => false
   }
 }
 
@@ -234,6 +237,30 @@ fn check_layering(layering: Layering, column_count: Int) fails BadLayout {
   if columns.count > 0 and columns.reach() + layers.reach() >= layering.thickness.size {
     fail :thickness_too_short
   }
+}
+
+// The places that a layout gives to values. Each axis steps past all that those inside it can
+// reach.
+pub type Places { outer: Axis, middle: Axis, inner: Axis }
+
+pub fn Places.new(layout: Layout, layers: Size) -> Places {
+  var outer = Axis { count: layout.columns, stride: layout.column_stride }
+  var middle = Axis { count: layout.quantities, stride: layout.quantity_stride }
+  var inner = Axis { count: layers, stride: layout.layer_stride }
+  if outer.stride < middle.stride { swap(edit outer, edit middle) }
+  if middle.stride < inner.stride { swap(edit middle, edit inner) }
+  if outer.stride < middle.stride { swap(edit outer, edit middle) }
+  Places { outer, middle, inner }
+}
+
+pub fn Places.has(self, index: Int) -> Bool {
+  index >= 0 and @inner.remainder(@middle.remainder(@outer.remainder(index))) == 0
+}
+
+// Returns how far `index` is past the last item that isn't beyond it.
+inline fn Axis.remainder(self, index: Size) -> Size {
+  if index < @stride or @stride == 0 { return index }
+  index - min(index / @stride, @count - 1) * @stride
 }
 
 data Axis { count: Size, stride: Size }

@@ -219,8 +219,8 @@ static void test_odd_calls(void) {
   air_drop_RefusalList(&result.ok);
 }
 
-// A struct for each column puts its thicknesses among the values, which stops a call for several
-// columns. The model can copy them out, or call once for each column.
+// A struct for each column puts its thicknesses among the values, which stops air_remap for several
+// columns. It works if they're copied out, or with a call for each column.
 static void test_thicknesses_among_the_values(void) {
   struct { double drifted[2], values[2]; } start[2] = {{{1, 3}, {8, 4}}, {{3, 1}, {8, 4}}}, grid[2];
   double standard[] = {2, 2}, copied[] = {1, 3, 3, 1};
@@ -254,15 +254,27 @@ static void test_thicknesses_among_the_values(void) {
 static void test_a_struct_for_each_column(void) {
   struct { double drifted[2], values[2]; } state[2] = {{{1, 3}, {8, 4}}, {{3, 1}, {8, 4}}};
   double standard[] = {2, 2}, wanted[] = {1, 3, 6, 4, 3, 1, 8, 6};
-  air_Layering before = {.thickness = {state[0].drifted, 6}, .layers = 2, .column_stride = 4, .layer_stride = 1};
-  air_Layering after = {.thickness = {standard, 2}, .layers = 2, .layer_stride = 1};
-  air_Layout layout = {.columns = 2, .quantities = 1, .column_stride = 4, .layer_stride = 1};
-  air_MutableF64Slice all = {state[0].values, 6};
+  air_Grid grid = {
+    .before = {{air_Place_among_values, .among_values = 0}, .layers = 2, .column_stride = 4, .layer_stride = 1},
+    .after = {{air_Place_apart, .apart = {standard, 2}}, .layers = 2, .layer_stride = 1},
+    .first_value = 2,
+    .layout = {.columns = 2, .quantities = 1, .column_stride = 4, .layer_stride = 1},
+  };
+  air_MutableF64Slice all = {(double *)state, 8};
 
   air_RefusalListOrBadLayout result;
-  EXPECT(air_TRY(NULL, result = air_remap(&before, &after, all, &layout)) == air_RETURNED);
+  EXPECT(air_TRY(NULL, result = air_remap_grid(&grid, all)) == air_RETURNED);
   EXPECT(result.kind == air_RefusalListOrBadLayout_ok && result.ok.size == 0);
   air_drop_RefusalList(&result.ok);
+  EXPECT(!memcmp(state, wanted, sizeof wanted));
+
+  // The model runs on if it has put them in the wrong place.
+  grid.before.thickness.among_values = 1;
+  result = air_remap_grid(&grid, all);
+  EXPECT(result.kind == air_RefusalListOrBadLayout_failed && result.failed == air_BadLayout_thickness_on_value);
+  grid.before.thickness.among_values = 7;
+  result = air_remap_grid(&grid, all);
+  EXPECT(result.kind == air_RefusalListOrBadLayout_failed && result.failed == air_BadLayout_thickness_too_short);
   EXPECT(!memcmp(state, wanted, sizeof wanted));
 }
 
@@ -423,15 +435,18 @@ static air_Layering copied_out(const State *state, const Spot *spot) {
   return (air_Layering){{copy, count}, spot->layers, .column_stride = spot->layers, .layer_stride = 1};
 }
 
-static air_Layering in_place(const State *state, const Spot *spot) {
-  size_t size = spot->apart ? state->layout.columns * spot->layers : state->size - spot->start;
-  return (air_Layering){{thickness_at(state, spot, 0, 0), size}, spot->layers, spot->column_stride, spot->layer_stride};
+static air_PlacedLayering in_place(const State *state, const Spot *spot) {
+  air_Place place = {air_Place_among_values, .among_values = spot->start};
+  if (spot->apart) place = (air_Place){air_Place_apart, .apart = {spot->apart, state->layout.columns * spot->layers}};
+  return (air_PlacedLayering){place, spot->layers, spot->column_stride, spot->layer_stride};
 }
 
 static air_RefusalListOrBadLayout remap_state(const State *state) {
-  air_Layering before = in_place(state, &state->before), after = in_place(state, &state->after);
-  air_MutableF64Slice values = {state->array + state->first_value, state->size - state->first_value};
-  return air_remap(&before, &after, values, &state->layout);
+  air_Grid grid = {
+    .before = in_place(state, &state->before), .after = in_place(state, &state->after),
+    .first_value = state->first_value, .layout = state->layout,
+  };
+  return air_remap_grid(&grid, (air_MutableF64Slice){state->array, state->size});
 }
 
 // Wherever the thicknesses lie, the call returns. If they're clear of the values, it does just what it
