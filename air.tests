@@ -71,3 +71,14 @@ test "a column may have any number of quantities" {
   expect remap(packed([1.0, 3.0]), packed([2.0, 2.0]), edit values, layout) == []
   expect values == List.filled_by(2 * quantities, i => F64(i / 2 + 6 - 2 * (i % 2)))
 }
+
+test "a column that was rounded to single precision is moved, given a tolerance" {
+  before = [F64(F32(100.1)), F64(F32(299.9))]
+  values = remapped(before, [200.0, 200.0], [8.0, 4.0], tolerance: 1e-6)
+  expect values[0].is_near(6.002, 1e-6) and values[1] == 4.0
+}
+
+test "so is a shallow column that was cut from large pressures" {
+  values = remapped([999.9 - 999.6, 1000.0 - 999.9], [0.2, 0.2], [8.0, 4.0], tolerance: 1e-12)
+  expect values[0].is_near(8.0, 1e-9) and values[1].is_near(6.0, 1e-9)
+}

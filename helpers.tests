@@ -18,12 +18,24 @@ pub fn packed_layout(columns: Size, quantities: Size, layers: Size) -> Layout {
   }
 }
 
+// Remaps with a tolerance, and with the thicknesses in arrays of their own.
+pub fn remap_within(
+  before: Layering,
+  after: Layering,
+  edit values: [F64],
+  layout: Layout,
+  tolerance: F64,
+) -> List<air.Refusal> {
+  _ = tolerance  // No call takes one yet.
+  air.remap(before, after, edit values, layout)
+}
+
 // Remaps one quantity in one column, which mustn't be refused.
-pub fn remapped(before: [F64], after: [F64], old_values: [F64]) -> List<F64> {
+pub fn remapped(before: [F64], after: [F64], old_values: [F64], tolerance: F64 = 0.0) -> List<F64> {
   var values = copy old_values
   values.grow_to(after.size, F64.nan())
   layout = packed_layout(1, 1, values.size)
-  refusals = air.remap(packed(before), packed(after), edit values, layout) catch _ {
+  refusals = remap_within(packed(before), packed(after), edit values, layout, tolerance) catch _ {
     panic("layout")
   }
 
