@@ -2,7 +2,7 @@
 import math
 import random { Rng }
 import ./air
-import ./helpers { bits, packed, remapped }
+import ./helpers { bits, packed, packed_layout, remap_within, remapped }
 import ./layout { Layering, Layout }
 import ./plain
 
@@ -54,7 +54,7 @@ fn largest_with_air(thickness: [F64], values: [F64]) -> F64 {
 }
 
 // The bound that README.md states.
-fn conservation_bound(before: [F64], after: [F64], start: [F64]) -> F64 {
+fn conservation_bound(before: [F64], after: [F64], start: [F64], tolerance: F64) -> F64 {
   values = with_air(before, start)
   largest = largest_with_air(before, start)
   var scale = largest
@@ -62,17 +62,23 @@ fn conservation_bound(before: [F64], after: [F64], start: [F64]) -> F64 {
     scale = min(scale, math.exact_dot(before, start).abs() / (after.max() else 0.0))
   }
 
-  rounding = 16.0 * F64(before.size + after.size) * F64.epsilon() * scale
-  before.sum() * (rounding + 1e-300 * (1.0 + largest))
+  fraction = 16.0 * F64(before.size + after.size) * F64.epsilon() + 2.0 * tolerance
+  before.sum() * (fraction * scale + 1e-300 * (1.0 + largest))
 }
 
-fn is_conserved(before: [F64], after: [F64], start: [F64], end: [F64]) -> Bool {
+fn is_conserved(
+  before: [F64],
+  after: [F64],
+  start: [F64],
+  end: [F64],
+  tolerance: F64 = 0.0,
+) -> Bool {
   // `exact_dot` rounds what a product has under 5e-324, so a tiny column is measured in a smaller
   // unit. That's exact, and scales both sides alike.
   shift = max(-before.sum().frexp().1, 0)
   (from, to) = (before.map(part => part.ldexp(shift)), after.map(part => part.ldexp(shift)))
   change = math.exact_dot(to + from, end + start.map(value => -value))
-  change.abs() <= conservation_bound(from, to, start)
+  change.abs() <= conservation_bound(from, to, start, tolerance)
 }
 
 test "totals are conserved, and no value leaves the column's range" (seed: u32) {
@@ -118,6 +124,117 @@ test "totals are conserved when the thicknesses disagree by the whole tolerance"
     after = at_the_tolerance(before, shape, if rng.chance(0.5) { 1.0 } else { -1.0 })
     start = quantity(edit rng, Pattern.all[trial / 16], before.size)
     expect is_conserved(before, after, start, remapped(before, after, start))
+  }
+}
+
+// Half are the largest that a call may give. The rest are anywhere down to less than the rounding.
+fn drawn_tolerance(edit rng: Rng, new_layers: Size) -> F64 {
+  0.1 / F64(new_layers) * if rng.chance(0.5) { 1.0 } else { F64(10.0).pow(-16.0 * rng.float()) }
+}
+
+// Returns `before`'s total, moved by this fraction of what the tolerance allows.
+fn total_off_by(fraction: F64, before: [F64], tolerance: F64) -> F64 {
+  before.sum() * (1.0 + fraction * tolerance)
+}
+
+fn is_listed(before: [F64], after: [F64], tolerance: F64) -> Bool {
+  var values = List.filled(max(before.size, after.size), 1.0)
+  layout = packed_layout(1, 1, values.size)
+  refusals = remap_within(packed(before), packed(after), edit values, layout, tolerance) catch _ {
+    panic("layout")
+  }
+
+  refusals == [air.Refusal { column: 0, reason: :totals_disagree }]
+}
+
+test "whatever the tolerance, a column within it keeps its range and the stated bound" (seed: u32) {
+  var rng = random.new(seed)
+  for trial in 0..112 {
+    before = scaled(thicknesses(edit rng, Spacing.all[trial % 4], 1 + rng.below(20)), 1e5)
+    shape = thicknesses(edit rng, Spacing.all[trial / 4 % 4], 1 + rng.below(20))
+    tolerance = drawn_tolerance(edit rng, shape.size)
+    fraction = [-1.0, 1.0, 2.0 * rng.float() - 1.0][rng.below(3)]
+    after = scaled(shape, total_off_by(fraction, before, tolerance))
+    start = quantity(edit rng, Pattern.all[trial / 16], before.size)
+    end = remapped(before, after, start, tolerance)
+    expect is_conserved(before, after, start, end, tolerance)
+
+    values = with_air(before, start)
+    expect before == after
+      or end.all(value => values.any(low => low <= value) and values.any(high => value <= high))
+  }
+}
+
+test "in any unit, a column is listed just when its totals differ by over the tolerance" (
+  seed: u32,
+) {
+  var rng = random.new(seed)
+  for trial in 0..100 {
+    // The totals are whole numbers and the tolerance is in 1024ths, so the rule can be worked out
+    // exactly. Rounding adds too little to it to count.
+    layers = 1 + rng.below(3)
+    (total, parts) =
+      ([1024, 1 + rng.below(40), 1 + rng.below(4000)][trial % 3], rng.below(103 / layers))
+    gap = total * parts / 1024 + rng.below(2)
+    other = if rng.chance(0.5) { total + gap } else { total - gap }
+    unit = F64(1.0).ldexp(if rng.chance(0.5) { -1074 } else { rng.between(-1074, 980) })
+    before = [F64(total / 3) * unit, F64(total - total / 3) * unit]
+    after = List.filled_by(layers, layer => F64((other + layer) / layers) * unit)
+    tolerance = F64(parts) / 1024.0
+    is_sound = gap * 1024 <= total * parts
+    expect is_listed(before, after, tolerance) == not is_sound
+    if is_sound {
+      start = quantity(edit rng, :spike, 2)
+      expect is_conserved(
+        before,
+        after,
+        start,
+        remapped(before, after, start, tolerance),
+        tolerance,
+      )
+    }
+  }
+}
+
+test "a column that needs no tolerance gets the same bits with one" (seed: u32) {
+  var rng = random.new(seed)
+  for trial in 0..16 {
+    before = scaled(thicknesses(edit rng, Spacing.all[trial % 4], 1 + rng.below(20)), 1e5)
+    shape = scaled(thicknesses(edit rng, Spacing.all[trial / 4], 1 + rng.below(20)), 1e5)
+    after = at_the_tolerance(before, shape, if rng.chance(0.5) { 1.0 } else { -1.0 })
+    start = quantity(edit rng, Pattern.all[rng.below(7)], before.size)
+    expect bits(remapped(before, after, start, drawn_tolerance(edit rng, after.size)))
+      == bits(remapped(before, after, start))
+  }
+}
+
+fn single(x: F64) -> F64 { F64(F32(x)) }
+
+// Returns the differences of the pressures at the layers' edges, with each result rounded by
+// `round`.
+fn cut_from_pressures(top: F64, thickness: [F64], round: fn(F64) -> F64) -> List<F64> {
+  edges = List.filled_by(thickness.size + 1, edge => round(top + math.exact_sum(thickness[..edge])))
+  List.filled_by(thickness.size, layer => round(edges[layer + 1] - edges[layer]))
+}
+
+test "the tolerances that README.md advises are wide enough" (seed: u32) {
+  var rng = random.new(seed)
+  for trial in 0..10 {
+    ground = 5e4 + 6e4 * rng.float()
+    total = ground * if trial % 2 == 0 { 1.0 - 0.1 * rng.float() } else { 0.01 + 0.1 * rng.float() }
+    before = scaled(thicknesses(edit rng, :uneven, 1 + rng.below(72)), total)
+    after = scaled(thicknesses(edit rng, :uneven, 1 + rng.below(72)), total)
+    expect not is_listed(before.map(single), after.map(single), 1e-6)
+
+    // The new layers are cut as the old ones are, or else are exact.
+    top = ground - total
+    in_singles = if trial % 2 == 0 { 1e-6 } else { 3.0 * F64(1.0).ldexp(-23) * ground / total }
+    drifted = cut_from_pressures(top, before, single)
+    expect not is_listed(drifted, after, in_singles)
+    expect not is_listed(drifted, cut_from_pressures(top, after, single), in_singles)
+
+    in_doubles = 3.0 * F64.epsilon() * ground / total
+    expect not is_listed(cut_from_pressures(top, before, x => x), after, in_doubles)
   }
 }
 
@@ -169,6 +286,23 @@ test "the answers are the plain version's" (seed: u32) {
     tolerance = 1e-12 * (start.map(value => value.abs()).max() else 0.0)
     for layer, wanted in plain.Profile(before, start).averages(after) {
       expect end[layer].is_near(wanted, tolerance)
+    }
+  }
+}
+
+test "with a tolerance they're still the plain version's, whose thickest layer takes up the rest" (
+  seed: u32,
+) {
+  var rng = random.new(seed)
+  for pattern in [Pattern.noise, :wave, :steps, :rising, :spike, :faint] {
+    before = thicknesses(edit rng, :uneven, 1 + rng.below(14))
+    shape = thicknesses(edit rng, if rng.chance(0.5) { :even } else { :uneven }, 1 + rng.below(14))
+    tolerance = drawn_tolerance(edit rng, shape.size)
+    after = scaled(shape, total_off_by(2.0 * rng.float() - 1.0, before, tolerance))
+    start = quantity(edit rng, pattern, before.size)
+    end = remapped(before, after, start, tolerance)
+    for layer, wanted in plain.Profile(before, start).averages(after) {
+      expect end[layer].is_near(wanted, 1e-12 * largest_with_air(before, start))
     }
   }
 }
