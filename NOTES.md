@@ -1,12 +1,6 @@
 # Notes
 
 ## Open questions
-- **When do two thickness totals disagree?** The spec gives no tolerance, and totals of doubles are
-  seldom equal. They disagree here if they differ by more than rounding in sums of thicknesses can
-  explain. That refuses most columns that were worked out in single precision. It also refuses many
-  shallow ones whose thicknesses are differences of much larger pressures: of those with 8 layers
-  from 990 to 1000 hPa, about a quarter. Such a model has to rescale its thicknesses first. The
-  alternative is a tolerance that the model passes in, which would widen the rounding bound as much.
 - **Should the top and bottom layers be curved?** They're flat here, since they have a neighbor on
   one side only, and a guess at the other side could make a new extreme.
 - **Should a bad value in one quantity hold back the column's others?** It does here, so that a column
@@ -14,17 +8,20 @@
   the others moved. It's the one way in which quantities affect each other (rule 6).
 
 ## What must always hold
-1. A column's total of each quantity stays the same, within the stated rounding bound.
+1. A column's total of each quantity stays the same, within the stated bound, whatever the tolerance.
 2. No value leaves the range that its quantity had in its column.
 3. Identical layerings give back identical bits.
-4. A column whose thickness totals disagree is left untouched and is listed. A sound column is never
-   listed.
+4. A column whose thickness totals differ by more than rounding and the call's tolerance allow is left
+   untouched and is listed. A sound column is never listed.
 5. Nothing else in the model's memory changes, and no count, stride or number crashes the model,
    unless memory runs out. Wherever a grid's thicknesses lie, it has a call that doesn't abort, and
    that does just what it would with copies of them.
 6. A column's answer depends on that column alone, and a quantity's on no other quantity, however
    the model lays out or splits up its data.
 7. A call that fails or runs out of memory has changed nothing, so it's safe to make it again.
+8. A tolerance only decides which columns are moved. It never changes a moved column's bits.
+9. A caller of `air_remap` compiles unchanged, gets the same bits and the same list, and is no slower.
+   So its C types gain no fields, and new failures go at the end of `BadLayout`.
 
 ## Other rules
 - A column with several faults is listed once. A bad thickness comes first, then totals that
@@ -36,3 +33,4 @@
 - Neither end of a column is special, so the layers may run from the ground up.
 - A negative starting index is a bad layout even in a call with no columns, as a negative stride is.
   An index beyond the array only matters if the call uses something there.
+- The tolerance is checked even in a call with no columns. A tolerance of −0 is 0.

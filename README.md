@@ -48,11 +48,11 @@ int main(void) {
 
   | `air_Reason_…` | When |
   |-|-|
-  | `totals_disagree` | The thickness totals differ by more than 4 N ε H (see below) |
+  | `totals_disagree` | The thickness totals differ, either way, by more than (4 N ε + t) H (see below) |
   | `bad_thickness` | A thickness is negative, a NaN or over 1e300, or neither layering has any air |
   | `bad_value` | A value in a layer with air is a NaN, or its magnitude is over 1e300 |
 
-- **A bad layout** fails the whole call and changes nothing. air.h lists the cases.
+- **A bad layout or tolerance** fails the whole call and changes nothing. air.h lists the cases.
 - **Threads** may call at once on different columns, since the library keeps no state and starts no
   threads. The answers have the same bits however the columns are shared out.
 - **If the thicknesses lie in the array of values,** even just in the gaps between its strides, call
@@ -85,19 +85,34 @@ old and new ones may share places. They're read where they lie, and never change
 `air_remap`. It's a bad layout if a thickness is outside the array, or in a place that the layout gives
 to a value, counting the layers of the longer layering.
 
-## The rounding bound
-Let N be the number of old layers plus new layers, ε be 2⁻⁵², and H be the column's total thickness.
-A quantity's total is the sum of thickness × value, and V is its largest magnitude in the column.
+## A tolerance for the thickness totals
+If the thicknesses are less exact than sums of doubles, call `air_remap_grid` and set the grid's
+`tolerance`, t, to how far a column's totals may differ, as a fraction of the old one. The thicknesses
+may be apart or among the values. Leaving it out, or calling `air_remap`, gives t = 0.
 
-    |new total − old total| ≤ 16 N ε H V
+- **For single precision, give t = 1e-6.** That covers thicknesses that were rounded to it, and those
+  of a whole atmosphere that are differences of pressures in it.
+- **For a shallow column** of thickness H, whose layers are differences of pressures up to p, give
+  3 × `FLT_EPSILON` × p ÷ H, or 3 × `DBL_EPSILON` × p ÷ H if they were worked out in doubles.
+- **It may be from 0 to 0.1 ÷ (the number of new layers).** Any other t, or a NaN, fails the call with
+  `air_BadLayout_bad_tolerance`.
+
+The thickest new layer takes up the difference, and values are never scaled to make up for it. A column
+that would be moved without t gets the same bits with it.
+
+## The rounding bound
+Let N be the number of old layers plus new layers, ε be 2⁻⁵², H be the column's old total thickness,
+and t be the tolerance. A quantity's total is the sum of thickness × value, and V is its largest
+magnitude in the column.
+
+    |new total − old total| ≤ (16 N ε + 2 t) H V
 
 If the quantity doesn't change sign, the bound also holds with |old total| ÷ (the thickest new layer)
 for V. So a tracer that's all in one thin layer is conserved relative to its own mass. Underflow can
 add 1e-300 H (1 + the largest magnitude).
 
-The bound allows for thickness totals that differ by the whole tolerance, and the thickest new layer
-takes up that difference. On random columns of 72 layers, the worst change seen was under 1e-15 of
-the sum of thickness × |value|.
+The bound allows for thickness totals that differ by all that's allowed. On random columns of 72 layers
+with no tolerance, the worst change seen was under 1e-15 of the sum of thickness × |value|.
 
 ## What's proved
 [method/](method/column.stet) says what the method is, for one quantity in one column, in any
@@ -141,8 +156,8 @@ enough unit, and their two totals are exactly equal. The laws are in proved.stet
   version that works out depths and edge values exactly, on columns of up to 140 layers, some very
   thin or empty, and with exact answers for smooth profiles.
 - That layers which run from the ground up get the same answers, within rounding.
-- That the tolerance is wide enough for the rounding in sums of thicknesses. It isn't for single
-  precision, or always for a shallow column cut from much larger pressures (see NOTES.md).
+- That 4 N ε is wide enough for the rounding in sums of thicknesses, and that the tolerances which are
+  advised above are wide enough.
 - That a call which runs out of memory has changed nothing. Each allocation is made to fail in turn.
 - From C, where no proof reaches: the wrapper, threads, the caller's rounding mode and traps, NaN
   payloads, a thousand quantities and a million layers. Threads whose columns are interleaved in one

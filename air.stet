@@ -18,11 +18,15 @@ spec fn fault(
   after: Layering,
   values: [F64],
   layout: Layout,
+  tolerance: F64,
   column: Int,
 ) -> Reason? {
   opaque
 
-  if thickness_fault(before.of(column), after.of(column)) is some(reason) { return reason }
+  if thickness_fault(before.of(column), after.of(column), tolerance) is some(reason) {
+    return reason
+  }
+
   if has_sound_values(before.of(column), values, layout, column) { none } else { :bad_value }
 }
 
@@ -42,13 +46,14 @@ spec fn lists_faults(
   after: Layering,
   values: [F64],
   layout: Layout,
+  tolerance: F64,
 ) -> Bool {
   (every refusal in refusals {
     refusal.column < columns
-      and fault(before, after, values, layout, refusal.column) == refusal.reason
+      and fault(before, after, values, layout, tolerance, refusal.column) == refusal.reason
   })
     and (every column in 0..columns {
-      fault(before, after, values, layout, column) is none or is_listed(refusals, column)
+      fault(before, after, values, layout, tolerance, column) is none or is_listed(refusals, column)
     })
     and every i in 1..refusals.size { refusals[i - 1].column < refusals[i].column }
 }
@@ -107,7 +112,8 @@ spec fn is_listed(refusals: [Refusal], column: Int) -> Bool {
 // changed nothing.
 //
 // From C, the call aborts if either array of thicknesses overlaps `values`, even if they only lie
-// in the gaps between its strides. For such a grid, call `air_remap_grid` instead.
+// in the gaps between its strides. For such a grid, call `air_remap_grid` instead, which also
+// takes a tolerance.
 export fn remap(
   before: Layering,
   after: Layering,
@@ -124,7 +130,7 @@ export fn remap(
   claim if fails { identical(values, old values) }
 
   claim if succeeds {
-    lists_faults(result, layout.columns, before, after, old values, layout)
+    lists_faults(result, layout.columns, before, after, old values, layout, 0.0)
   }
 
   // A column that's listed is untouched, and so is one whose two layerings are the same. Any other
@@ -149,16 +155,18 @@ export fn remap(
   remap_grid(Grid(before, after, layout), edit values)
 }
 
-// Does what `remap` does, for a grid whose thicknesses may lie in `array`, among the values. It's
-// as if they had been copied out first, and none of them changes.
+// Does what `remap` does, for a grid that may give a tolerance, and whose thicknesses may lie in
+// `array`, among the values. It's as if they had been copied out first, and none of them changes.
 //
 // From C, the call aborts if thicknesses that are said to be `apart` overlap `array`.
-export fn remap_grid(grid: Grid, edit array: [F64]) -> List<Refusal> fails BadLayout {
+export inline fn remap_grid(grid: Grid, edit array: [F64]) -> List<Refusal> fails BadLayout {
   spec before = grid.before.within(old array)
   spec after = grid.after.within(old array)
   spec values = tail(old array, grid.first_value)
   spec layers = max(before.layers, after.layers)
 
+  // This function, and the helpers that it calls for each column, are inline so that `remap` gets a
+  // copy that spends no time on where the thicknesses are.
   grid.check(array)
   (layout, old_layers, new_layers) = (grid.layout, grid.before.layers, grid.after.layers)
   start = tail_start(grid.first_value, array.size)
@@ -174,7 +182,7 @@ export fn remap_grid(grid: Grid, edit array: [F64]) -> List<Refusal> fails BadLa
   var first = 0
   while first < layout.columns {
     invariant first <= layout.columns
-      and lists_faults(refusals, first, before, after, values, layout)
+      and lists_faults(refusals, first, before, after, values, layout, grid.tolerance)
     invariant every column in 0..layout.columns {
       if column >= first or is_listed(refusals, column) or before.of(column) == after.of(column) {
         layout.is_untouched(column, layers, values, array[start..])
@@ -189,7 +197,7 @@ export fn remap_grid(grid: Grid, edit array: [F64]) -> List<Refusal> fails BadLa
     tile.gather(array[start..], layout, first, count, old_layers)
     moved.clear()
     for slot in 0..count {
-      invariant lists_faults(refusals, first + slot, before, after, values, layout)
+      invariant lists_faults(refusals, first + slot, before, after, values, layout, grid.tolerance)
       invariant every later in slot..count {
         tile.holds(later, values, layout, first + later, before.layers)
       }
@@ -222,6 +230,7 @@ export fn remap_grid(grid: Grid, edit array: [F64]) -> List<Refusal> fails BadLa
       if inspect(
         grid.before.within(array),
         grid.after.within(array),
+        grid.tolerance,
         column,
         tile,
         slot,
@@ -259,9 +268,10 @@ export fn remap_grid(grid: Grid, edit array: [F64]) -> List<Refusal> fails BadLa
 }
 
 // Reads a column's geometry, and returns why the column should be refused, if it should.
-fn inspect(
+inline fn inspect(
   before: Layering,
   after: Layering,
+  tolerance: F64,
   column: Size,
   tile: Tile,
   slot: Size,
@@ -272,7 +282,7 @@ fn inspect(
   proved require before.fits(column + 1), after.fits(column + 1), layout.has_sizes()
   proved require tile.suits(layout, before.layers),
     tile.holds(slot, values, layout, column, before.layers)
-  claim result == fault(before, after, values, layout, column)
+  claim result == fault(before, after, values, layout, tolerance, column)
   claim if result is none { geometry.is_read(before.layers, after.layers) }
   claim if result is none { geometry.describes(before.of(column), after.of(column)) }
   claim if result is none { tile.is_sound(slot, geometry.sources) }
@@ -281,7 +291,7 @@ fn inspect(
     geometry.is_unchanged() == (before.of(column) == after.of(column))
   }
 
-  if geometry.read(before, after, column) is some(reason) { return reason }
+  if geometry.read(before, after, column, tolerance) is some(reason) { return reason }
   proof copy_is_as_sound(tile, slot, values, layout, column, before.layers, geometry.sources)
   if tile.is_sound(slot, geometry.sources) { none } else { :bad_value }
 }

@@ -1,4 +1,4 @@
-import ./helpers { bits, packed, packed_layout, remapped }
+import ./helpers { bits, packed, packed_layout, remap_within, remapped }
 
 test "merged layers get their average by thickness" {
   expect remapped([1.0, 3.0, 2.0, 2.0], [4.0, 4.0], [8.0, 4.0, 1.0, 2.0]) == [5.0, 1.5]
@@ -73,12 +73,60 @@ test "a column may have any number of quantities" {
 }
 
 test "a column that was rounded to single precision is moved, given a tolerance" {
-  before = [F64(F32(100.1)), F64(F32(299.9))]
-  values = remapped(before, [200.0, 200.0], [8.0, 4.0], tolerance: 1e-6)
-  expect values[0].is_near(6.002, 1e-6) and values[1] == 4.0
+  (before, after) = ([F64(F32(100.1)), F64(F32(299.9))], [200.0, 200.0])
+  start = [8.0, 4.0, before[0], before[1], 287.3, 287.3, after[0], after[1]]
+  layout = Layout { ..packed_layout(1, 2, 2), quantity_stride: 4 }
+  var grid = Grid(packed(before), packed(after), layout), array = copy start
+  if each(false, true) {
+    (grid.before.thickness, grid.after.thickness) = (:among_values(2), :among_values(6))
+  }
+
+  expect remap_grid(grid, edit array) == [Refusal { column: 0, reason: :totals_disagree }]
+  expect bits(array) == bits(start)
+
+  grid.tolerance = 1e-6
+  expect remap_grid(grid, edit array) == []
+  expect array[0].is_near(6.002, 1e-6) and bits(array[1..]) == bits(start[1..])
 }
 
 test "so is a shallow column that was cut from large pressures" {
-  values = remapped([999.9 - 999.6, 1000.0 - 999.9], [0.2, 0.2], [8.0, 4.0], tolerance: 1e-12)
-  expect values[0].is_near(8.0, 1e-9) and values[1].is_near(6.0, 1e-9)
+  (before, after) = ([999.9 - 999.6, 1000.0 - 999.9], [0.2, 0.2])
+  var values = [8.0, 4.0]
+  expect remap(packed(before), packed(after), edit values, packed_layout(1, 1, 2))
+    == [Refusal { column: 0, reason: :totals_disagree }]
+
+  end = remapped(before, after, values, tolerance: 1e-12)
+  expect end[0].is_near(8.0, 1e-9) and end[1].is_near(6.0, 1e-9)
+}
+
+const three_columns = [8.0, 4.0, 8.0, 4.0, 8.0, 4.0]
+
+// Their new totals are over the old by 1/1024, under by as much, and over by twice that.
+fn remap_three_columns(edit values: [F64], tolerance: F64) -> List<Refusal> {
+  (before, after) = ([512.0; 6], [513.0, 512.0, 511.0, 512.0, 514.0, 512.0])
+  remap_within(packed(before, 3), packed(after, 3), edit values, packed_layout(3, 1, 2), tolerance)
+}
+
+test "totals may differ by the tolerance either way, and the thickest new layer takes that up" {
+  var values = three_columns
+  expect remap_three_columns(edit values, 1.0 / 1024.0)
+    == [Refusal { column: 2, reason: :totals_disagree }]
+  for place, wanted in [8.0, 4.0, 8.0, 2056.0 / 513.0] {
+    expect values[place].is_near(wanted, 1e-12)
+  }
+
+  expect values[4..] == [8.0, 4.0]
+}
+
+test "a bad tolerance fails the call and changes nothing" {
+  var values = three_columns
+  bad = each(-1e-9, -5e-324, F64.nan(), 0.06, 0.05 + 1e-17, F64.infinity())
+  expect remap_three_columns(edit values, bad) fails :bad_tolerance
+  expect bits(values) == bits(three_columns)
+  expect remap_three_columns(edit values, 0.05) == []
+  expect remap_three_columns(edit values, -0.0).size == 3
+}
+
+test "a finite fill value in a layer with air is data" {
+  expect remapped([1.0, 3.0], [2.0, 2.0], [9.97e36, 0.0]) == [9.97e36 / 2.0, 0.0]
 }

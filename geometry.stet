@@ -8,7 +8,7 @@ import ./rows { max_magnitude }
 
 // Why a column was left untouched.
 pub type Reason =
-  // Its old and new thickness totals differ by more than rounding can explain.
+  // Its old and new thickness totals differ by more than rounding and the tolerance can explain.
   | totals_disagree
   // A thickness is negative, a NaN or over `max_magnitude`, or the column has no air at all.
   | bad_thickness
@@ -16,13 +16,25 @@ pub type Reason =
   | bad_value
 
 // What's wrong with a column's old and new thicknesses, if anything.
-pub spec fn thickness_fault(before: [F64], after: [F64]) -> Reason? {
+pub spec fn thickness_fault(before: [F64], after: [F64], tolerance: F64) -> Reason? {
   if not (are_thicknesses(before) and are_thicknesses(after)) { return :bad_thickness }
 
-  tolerance = 4.0 * F64(before.size + after.size) * F64.epsilon() * total_of(before)
-  if (total_of(after) - total_of(before)).abs() > tolerance { return :totals_disagree }
-  if total_of(before) == 0.0 { :bad_thickness } else { none }
+  (total, gap) = (total_of(before), (total_of(after) - total_of(before)).abs())
+  rounding = 4.0 * F64(before.size + after.size) * F64.epsilon()
+  if gap > rounding * total and (tolerance == 0.0 or is_over(gap, rounding + tolerance, total)) {
+    return :totals_disagree
+  }
+
+  if total == 0.0 { :bad_thickness } else { none }
 }
+
+// It's `gap > fraction * total`, in a unit where the product isn't subnormal.
+spec fn is_over(gap: F64, fraction: F64, total: F64) -> Bool {
+  if total >= 1.0 { return gap > fraction * total }
+  gap * two_to_the_128 > fraction * (total * two_to_the_128)
+}
+
+const two_to_the_128 = F64(1.0).ldexp(128)
 
 spec fn are_thicknesses(numbers: [F64]) -> Bool {
   every x in numbers { 0.0 <= x <= 1e300 }
@@ -93,9 +105,15 @@ pub spec fn Geometry.is_weighed(self) -> Bool {
 }
 
 // Reads a column's thicknesses, and returns what's wrong with them, if anything.
-pub fn Geometry.read(edit self, before: Layering, after: Layering, column: Size) -> Reason? {
+pub inline fn Geometry.read(
+  edit self,
+  before: Layering,
+  after: Layering,
+  column: Size,
+  tolerance: F64,
+) -> Reason? {
   proved require before.fits(column + 1), after.fits(column + 1)
-  claim result == thickness_fault(before.of(column), after.of(column))
+  claim result == thickness_fault(before.of(column), after.of(column), tolerance)
   claim if result is none { are_sources(@sources, before.of(column)) }
   claim if result is none { @describes(before.of(column), after.of(column)) }
   claim if result is none { @is_read(before.layers, after.layers) }
@@ -103,8 +121,10 @@ pub fn Geometry.read(edit self, before: Layering, after: Layering, column: Size)
 
   old_total = read_thickness(before, column, edit @before) else return :bad_thickness
   new_total = read_thickness(after, column, edit @after) else return :bad_thickness
-  tolerance = 4.0 * F64(before.layers + after.layers) * F64.epsilon() * old_total
-  if (new_total - old_total).abs() > tolerance { return :totals_disagree }
+  if disagree(old_total, new_total, before.layers + after.layers, tolerance) {
+    return :totals_disagree
+  }
+
   if old_total == 0.0 { return :bad_thickness }
 
   @sources.clear()
@@ -120,6 +140,19 @@ pub fn Geometry.read(edit self, before: Layering, after: Layering, column: Size)
   }
 
   none
+}
+
+// Returns whether the totals of this many old and new layers differ by more than is allowed.
+fn disagree(old_total: F64, new_total: F64, layers: Int, tolerance: F64) -> Bool {
+  gap = (new_total - old_total).abs()
+  rounding = 4.0 * F64(layers) * F64.epsilon()
+  is_past_rounding = gap > rounding * old_total
+  if not is_past_rounding or tolerance == 0.0 { return is_past_rounding }
+
+  // A subnormal product can round to twice its size, and a gap that wide would break the bound on a
+  // quantity's total. So a small column is scaled up, which is exact.
+  if old_total >= 1.0 { return gap > (rounding + tolerance) * old_total }
+  gap * two_to_the_128 > (rounding + tolerance) * (old_total * two_to_the_128)
 }
 
 // Returns the total, or none if a thickness is bad.
@@ -147,7 +180,7 @@ fn read_thickness(layering: Layering, column: Size, edit into: List<F64>) -> F64
 pub fn Geometry.is_unchanged(self) -> Bool { @before == @after }
 
 // Works out the weights for the column that `read` last accepted.
-pub fn Geometry.weigh(edit self) {
+pub inline fn Geometry.weigh(edit self) {
   proved require @after.size > 0, @sources.size > 0, @source_thickness.size == @sources.size
   claim @is_weighed()
   claim identical(self, Geometry { ..old self, edges: @edges, pieces: @pieces })

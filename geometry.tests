@@ -2,9 +2,9 @@ fn listed(thickness: [F64]) -> Layering {
   Layering { thickness, layers: thickness.size, column_stride: 0, layer_stride: 1 }
 }
 
-fn reason_for(before: [F64], after: [F64]) -> Reason? {
+fn reason_for(before: [F64], after: [F64], tolerance: F64 = 0.0) -> Reason? {
   var geometry = Geometry(before.size, after.size)
-  geometry.read(listed(before), listed(after), 0)
+  geometry.read(listed(before), listed(after), 0, tolerance)
 }
 
 test "totals may differ by rounding, and by no more" {
@@ -16,10 +16,23 @@ test "totals may differ by rounding, and by no more" {
   expect reason_for([0.5, 0.5], [0.25, 0.75 + 17.0 * step]) == :totals_disagree
 }
 
+test "a tolerance adds to that, as a fraction of the old total" {
+  (side, tolerance) = (each(-1.0, 1.0), 1.0 / 64.0)
+  edge = 0.75 + side * (tolerance + 16.0 * F64.epsilon())
+  expect reason_for([0.5, 0.5], [0.25, edge], tolerance) is none
+  expect reason_for([0.5, 0.5], [0.25, edge + side * F64.epsilon()], tolerance) == :totals_disagree
+}
+
+test "a tolerance is no wider in a subnormal column" {
+  expect reason_for([6.0 * 5e-324], [7.0 * 5e-324], 0.1) == :totals_disagree
+  expect reason_for([10.0 * 5e-324], [11.0 * 5e-324], 0.1) is none
+}
+
 test "air can't come from nothing, or vanish" {
-  expect reason_for([0.0], [5e-324]) == :totals_disagree
-  expect reason_for([5e-324], [0.0]) == :totals_disagree
-  expect reason_for([0.0, 0.0], [0.0]) == :bad_thickness
+  tolerance = each(0.0, 0.1)
+  expect reason_for([0.0], [5e-324], tolerance) == :totals_disagree
+  expect reason_for([5e-324], [0.0], tolerance) == :totals_disagree
+  expect reason_for([0.0, 0.0], [0.0], tolerance) == :bad_thickness
 }
 
 test "a thickness has to be a number that isn't negative" {
@@ -30,7 +43,7 @@ test "a thickness has to be a number that isn't negative" {
 
 test "old layers with no air are left out" {
   var geometry = Geometry(4, 1)
-  expect geometry.read(listed([0.0, 1.0, -0.0, 3.0]), listed([4.0]), 0) is none
+  expect geometry.read(listed([0.0, 1.0, -0.0, 3.0]), listed([4.0]), 0, 0.0) is none
   geometry.weigh()
   expect geometry.sources == [1, 3]
   expect geometry.edges.size == 1

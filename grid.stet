@@ -13,12 +13,21 @@ pub type Place =
 // may share places with each other, but not with a value.
 pub data PlacedLayering { thickness: Place, layers: Int, column_stride: Int, layer_stride: Int }
 
-// Where everything is. The layout counts from the index `first_value`.
-pub data Grid { before: PlacedLayering, after: PlacedLayering, first_value: Int, layout: Layout }
+// Where the model's numbers are, and how exact its thicknesses are.
+pub data Grid {
+  before: PlacedLayering,
+  after: PlacedLayering,
+  // The index in the array that `layout` counts from.
+  first_value: Int,
+  layout: Layout,
+  // How far a column's two totals may differ beyond rounding in doubles, as a fraction of the old
+  // one. Leave it 0 if they're exact, and give 1e-6 for single precision.
+  tolerance: F64,
+}
 
-// The grid whose thicknesses are all in arrays of their own.
+// The grid whose thicknesses are in arrays of their own, and which has no tolerance.
 pub inline fn Grid.new(before: Layering, after: Layering, layout: Layout) -> Grid {
-  Grid { before: apart(before), after: apart(after), first_value: 0, layout }
+  Grid { before: apart(before), after: apart(after), first_value: 0, layout, tolerance: 0.0 }
 }
 
 inline fn apart(layering: Layering) -> PlacedLayering {
@@ -53,14 +62,17 @@ pub inline fn PlacedLayering.within(self, array: [F64]) -> Layering {
 }
 
 // Fails unless every thickness and value is inside its array, and each value has a place of its
-// own, where there's no thickness either.
-pub fn Grid.check(self, array: [F64]) fails BadLayout {
+// own, where there's no thickness either. It also checks the tolerance.
+pub inline fn Grid.check(self, array: [F64]) fails BadLayout {
   if not (is_size(@first_value) and @before.has_sound_start() and @after.has_sound_start()) {
     fail :bad_count_or_stride
   }
 
   layout.check(@before.within(array), @after.within(array), @layout, tail(array, @first_value).size)
   if @covers(@before) or @covers(@after) { fail :thickness_on_value }
+
+  // The thickest new layer takes up the difference, and this keeps that to about a tenth of it.
+  if not 0.0 <= @tolerance <= 0.1 / F64(@after.layers) { fail :bad_tolerance }
 }
 
 fn is_size(number: Int) -> Bool { Size.of(number) is not none }
@@ -70,7 +82,7 @@ fn PlacedLayering.has_sound_start(self) -> Bool {
 }
 
 // Returns whether a value has the place of one of these thicknesses.
-fn Grid.covers(self, layering: PlacedLayering) -> Bool {
+inline fn Grid.covers(self, layering: PlacedLayering) -> Bool {
   :among_values(start) = layering.thickness else return false
   if @layout.columns == 0 or @layout.quantities == 0 { return false }
 

@@ -15,6 +15,7 @@ fn struct_grid(first_thickness: Int) -> Grid {
     after: PlacedLayering { ..among_values(0), thickness: :apart(standard) },
     first_value: 2,
     layout: Layout { ..packed_layout(2, 1, 2), column_stride: 4 },
+    tolerance: 0.0,
   }
 }
 
@@ -27,7 +28,14 @@ test "the old thicknesses may lie between the columns" {
 test "both layerings may lie among the quantities" {
   var array = [280.0, 240.0, 100.0, 300.0, 8.0, 4.0, 200.0, 200.0]
   layout = Layout { ..packed_layout(1, 2, 2), quantity_stride: 4 }
-  grid = Grid { before: among_values(2), after: among_values(6), first_value: 0, layout }
+  grid = Grid {
+    before: among_values(2),
+    after: among_values(6),
+    first_value: 0,
+    layout,
+    tolerance: 0.0,
+  }
+
   expect air.remap_grid(grid, edit array) == []
   expect array == [260.0, 240.0, 100.0, 300.0, 6.0, 4.0, 200.0, 200.0]
 }
@@ -35,7 +43,14 @@ test "both layerings may lie among the quantities" {
 test "old and new thicknesses may share places" {
   var array = [1.0, 4.0, 1.0, 8.0, 4.0]
   layout = packed_layout(1, 1, 2)
-  grid = Grid { before: among_values(1), after: among_values(0), first_value: 3, layout }
+  grid = Grid {
+    before: among_values(1),
+    after: among_values(0),
+    first_value: 3,
+    layout,
+    tolerance: 0.0,
+  }
+
   expect air.remap_grid(grid, edit array) == []
   expect array == [1.0, 4.0, 1.0, 8.0, 7.0]
 }
@@ -52,7 +67,7 @@ test "a thickness on a value, or outside the array, fails the call and changes n
 test "the values have the longer layering's places, whichever that is" {
   short = PlacedLayering { ..among_values(1), layers: 1 }
   (before, after) = each((short, among_values(2)), (among_values(2), short))
-  grid = Grid { before, after, first_value: 0, layout: packed_layout(1, 1, 2) }
+  grid = Grid { before, after, first_value: 0, layout: packed_layout(1, 1, 2), tolerance: 0.0 }
   expect grid.check([1.0; 4]) fails :thickness_on_value
 }
 
@@ -67,4 +82,12 @@ test "a call with no columns uses no thicknesses, and one with no quantities has
   grid = Grid { ..struct_grid(1), first_value: each(2, 99) }
   expect Grid { ..grid, layout: Layout { ..grid.layout, columns: 0 } }.check([]) succeeds
   expect Grid { ..grid, layout: Layout { ..grid.layout, quantities: 0 } }.check(structs) succeeds
+}
+
+test "the largest tolerance goes by the number of new layers alone" {
+  (one, two) = (PlacedLayering { ..among_values(0), layers: 1 }, among_values(0))
+  grid = Grid { ..struct_grid(0), tolerance: 0.1 }
+  expect Grid { ..grid, before: two, after: one }.check(structs) succeeds
+  expect Grid { ..grid, before: one, after: two }.check(structs) fails :bad_tolerance
+  expect Grid { ..grid, layout: packed_layout(0, 0, 2) }.check([]) fails :bad_tolerance
 }

@@ -1,4 +1,5 @@
 import ./air
+import ./grid { Grid }
 import ./layout { Layering, Layout }
 
 // A layering whose columns lie one after another.
@@ -26,8 +27,7 @@ pub fn remap_within(
   layout: Layout,
   tolerance: F64,
 ) -> List<air.Refusal> {
-  _ = tolerance  // No call takes one yet.
-  air.remap(before, after, edit values, layout)
+  air.remap_grid(Grid { ..Grid(before, after, layout), tolerance }, edit values)
 }
 
 // Remaps one quantity in one column, which mustn't be refused.

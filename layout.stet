@@ -34,8 +34,10 @@ pub type BadLayout =
   | values_overlap
   // A thickness is in a place that the layout gives to a value, in the longer layering's layers.
   | thickness_on_value
+  // The tolerance is negative, a NaN or over 0.1 divided by the number of new layers.
+  | bad_tolerance
 
-// A call whose thicknesses are apart from its values has this fault. It may have others too.
+// A call with separate arrays and no tolerance has this fault. It may have others too.
 pub spec fn BadLayout.applies(
   self,
   before: Layering,
@@ -52,7 +54,7 @@ pub spec fn BadLayout.applies(
     :values_too_short => has_values
       and layout.place(layout.columns - 1, layout.quantities - 1, layers - 1) >= value_count
     :values_overlap => has_values and not layout.nests(layers)
-    :thickness_on_value => false
+    :thickness_on_value | :bad_tolerance => false
   }
 }
 

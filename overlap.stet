@@ -41,9 +41,9 @@ inline fn End.layer(self, steps: Size, layers: Size) -> Size {
 data Reach { steps: Size, used: F64 }
 
 // Replaces `pieces` with those of one column. The old layers all have air, and the two totals agree
-// to within rounding. A new layer with no air gets one piece, which is a point.
+// to within the tolerance. A new layer with no air gets one piece, which is a point.
 //
-// The pieces have to use up the old layers exactly, so some new layer must take up the rounding.
+// The pieces have to use up the old layers exactly, so some new layer must take up the difference.
 // That would spoil a thin one, so they're filled from both ends, and the thickest takes what's
 // left.
 pub fn cut(before: [F64], after: [F64], edit pieces: List<Piece>) {

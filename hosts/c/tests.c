@@ -100,7 +100,7 @@ static void remap_columns(const Grid *grid, size_t first, size_t count) {
 
 // Expects one quantity to keep its range, and its total within the bound that README.md states.
 static void expect_conserved(size_t layers, const double *before, const double *after,
-                             const double *start, const double *end) {
+                             const double *start, const double *end, double tolerance) {
   long double air = 0, old_total = 0, new_total = 0;
   double low = start[0], high = start[0], thickest = 0;
   for (size_t i = 0; i < layers; i++) {
@@ -113,7 +113,8 @@ static void expect_conserved(size_t layers, const double *before, const double *
 
   long double largest = fmax(-low, high), scale = largest;
   if (low >= 0 || high <= 0) scale = fminl(scale, fabsl(old_total) / thickest);
-  EXPECT(fabsl(new_total - old_total) <= air * (16 * 2 * layers * DBL_EPSILON * scale + 1e-300 * (1 + largest)));
+  double fraction = 16 * 2 * layers * DBL_EPSILON + 2 * tolerance;
+  EXPECT(fabsl(new_total - old_total) <= air * (fraction * scale + 1e-300 * (1 + largest)));
 }
 
 static void test_rules(size_t columns, size_t quantities, size_t layers) {
@@ -123,7 +124,7 @@ static void test_rules(size_t columns, size_t quantities, size_t layers) {
     size_t column = line / quantities;
     const double *start = grid.start + line * layers, *end = grid.values + line * layers;
     if (is_spoiled(column) || is_still(column)) EXPECT(!memcmp(start, end, layers * sizeof *end));
-    else expect_conserved(layers, grid.before + column * layers, grid.after + column * layers, start, end);
+    else expect_conserved(layers, grid.before + column * layers, grid.after + column * layers, start, end, 0);
   }
   free_grid(&grid);
 }
@@ -143,11 +144,36 @@ static void test_longest_column(double direction) {
   grid.after[0] = 0.5;
   grid.after[middle] = 1.5 + direction * 0.99 * 4 * (2 * layers) * DBL_EPSILON * layers;
   remap_columns(&grid, 0, 1);
-  expect_conserved(layers, grid.before, grid.after, grid.start, grid.values);
+  expect_conserved(layers, grid.before, grid.after, grid.start, grid.values, 0);
   for (size_t i = 2; i < middle; i++) EXPECT(fabs(grid.values[i] - i) <= 4 * DBL_EPSILON * i);
   EXPECT(fabs(grid.values[middle] - (middle + 0.25)) <= 4 * DBL_EPSILON * middle);
   for (size_t i = middle + 1; i < layers; i++) EXPECT(grid.values[i] == grid.start[i]);
   free_grid(&grid);
+}
+
+// The same column takes up the largest tolerance too, with a tracer that's all in its thickest new layer.
+static void test_longest_column_with_a_tolerance(double direction) {
+  size_t layers = air_max_layers, middle = layers / 2;
+  double *array = doubles(3 * layers), *start = doubles(layers), tolerance = 0.1 / layers;
+  double *before = array, *values = array + layers, *after = array + 2 * layers;
+  for (size_t i = 0; i < layers; i++) {
+    before[i] = 1;
+    after[i] = 1 + direction * tolerance + (i == middle) * 1e-9;
+    start[i] = values[i] = i == middle;
+  }
+
+  air_Grid grid = {
+    .before = {{air_Place_among_values, .among_values = 0}, .layers = layers, .layer_stride = 1},
+    .after = {{air_Place_among_values, .among_values = 2 * layers}, .layers = layers, .layer_stride = 1},
+    .first_value = layers,
+    .layout = {.columns = 1, .quantities = 1, .layer_stride = 1},
+    .tolerance = tolerance,
+  };
+  air_RefusalListOrBadLayout result = air_remap_grid(&grid, (air_MutableF64Slice){array, 3 * layers});
+  EXPECT(result.kind == air_RefusalListOrBadLayout_ok && result.ok.size == 0);
+  air_drop_RefusalList(&result.ok);
+  expect_conserved(layers, before, after, start, values, tolerance);
+  free(array), free(start);
 }
 
 enum { THREADS = 4 };
@@ -186,6 +212,66 @@ static void test_threads_give_the_same_bits(bool is_interleaved) {
   for (size_t i = 0; i < THREADS; i++) pthread_join(threads[i], NULL);
   EXPECT(!memcmp(grid.values, alone.values, bytes));
   free_grid(&grid);
+}
+
+enum { SINGLE_COLUMNS = 1000, SINGLE_LAYERS = 72, SINGLE_QUANTITIES = 9 };
+typedef struct { double drifted[SINGLE_LAYERS], values[SINGLE_QUANTITIES][SINGLE_LAYERS], standard[SINGLE_LAYERS]; } Column;
+typedef struct { Column *state; size_t index; pthread_barrier_t *gate; } Share;
+
+// Remaps every `step`th column from `first`, and returns how many are listed.
+static size_t remap_structs(Column *state, size_t first, size_t step, double tolerance) {
+  int64_t width = sizeof(Column) / sizeof(double), start = first * width, stride = step * width;
+  int64_t standard = start + offsetof(Column, standard) / sizeof(double);
+  air_Grid grid = {
+    .before = {{air_Place_among_values, .among_values = start}, SINGLE_LAYERS, stride, 1},
+    .after = {{air_Place_among_values, .among_values = standard}, SINGLE_LAYERS, stride, 1},
+    .first_value = start + offsetof(Column, values) / sizeof(double),
+    .layout = {SINGLE_COLUMNS / step, SINGLE_QUANTITIES, stride, SINGLE_LAYERS, 1},
+    .tolerance = tolerance,
+  };
+  air_RefusalListOrBadLayout result = air_remap_grid(&grid, (air_MutableF64Slice){(double *)state, SINGLE_COLUMNS * width});
+  EXPECT(result.kind == air_RefusalListOrBadLayout_ok);
+  size_t listed = result.ok.size;
+  air_drop_RefusalList(&result.ok);
+  return listed;
+}
+
+static void *remap_struct_share(void *argument) {
+  const Share *share = argument;
+  pthread_barrier_wait(share->gate);
+  EXPECT(remap_structs(share->state, share->index, THREADS, 1e-6) == 0);
+  return NULL;
+}
+
+// A model has a struct for each column, and thicknesses in single precision. Its threads share the array.
+static void test_single_precision_structs(void) {
+  static Column start[SINGLE_COLUMNS], alone[SINGLE_COLUMNS], shared[SINGLE_COLUMNS];
+  for (Column *column = start; column < start + SINGLE_COLUMNS; column++) {
+    fill_thickness(column->drifted, SINGLE_LAYERS), fill_thickness(column->standard, SINGLE_LAYERS);
+    for (size_t i = 0; i < SINGLE_LAYERS; i++) {
+      column->drifted[i] = (float)column->drifted[i], column->standard[i] = (float)column->standard[i];
+      for (size_t quantity = 0; quantity < SINGLE_QUANTITIES; quantity++) column->values[quantity][i] = drand48();
+    }
+  }
+  memcpy(alone, start, sizeof start), memcpy(shared, start, sizeof start);
+  EXPECT(remap_structs(alone, 0, 1, 0) == SINGLE_COLUMNS && !memcmp(alone, start, sizeof start));
+  EXPECT(remap_structs(alone, 0, 1, 1e-6) == 0);
+  for (size_t i = 0; i < SINGLE_COLUMNS * SINGLE_QUANTITIES; i++) {
+    size_t column = i / SINGLE_QUANTITIES, quantity = i % SINGLE_QUANTITIES;
+    expect_conserved(SINGLE_LAYERS, start[column].drifted, start[column].standard,
+                     start[column].values[quantity], alone[column].values[quantity], 1e-6);
+  }
+
+  pthread_barrier_t gate;
+  pthread_barrier_init(&gate, NULL, THREADS);
+  pthread_t threads[THREADS];
+  Share shares[THREADS];
+  for (size_t i = 0; i < THREADS; i++) {
+    shares[i] = (Share){shared, i, &gate};
+    EXPECT(!pthread_create(&threads[i], NULL, remap_struct_share, &shares[i]));
+  }
+  for (size_t i = 0; i < THREADS; i++) pthread_join(threads[i], NULL);
+  EXPECT(!memcmp(shared, alone, sizeof alone));
 }
 
 static void test_odd_calls(void) {
@@ -501,8 +587,11 @@ int main(void) {
   test_rules(2, 3, air_max_layers);
   test_longest_column(1);
   test_longest_column(-1);
+  test_longest_column_with_a_tolerance(1);
+  test_longest_column_with_a_tolerance(-1);
   test_threads_give_the_same_bits(false);
   test_threads_give_the_same_bits(true);
+  test_single_precision_structs();
   test_odd_calls();
   test_thicknesses_among_the_values();
   int moved = 0;
