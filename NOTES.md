@@ -1,11 +1,7 @@
 # Notes
 
 ## Open questions
-- **Should the top and bottom layers be curved?** They're flat here, since they have a neighbor on
-  one side only, and a guess at the other side could make a new extreme.
-- **Should a bad value in one quantity hold back the column's others?** It does here, so that a column
-  is never left on two layerings at once. But then a model that makes one call for each quantity has
-  the others moved. It's the one way in which quantities affect each other (rule 6).
+None.
 
 ## What must always hold
 1. A column's total of each quantity stays the same, within the stated bound, whatever the tolerance.
@@ -24,6 +20,11 @@
    So its C types gain no fields, and new failures go at the end of `BadLayout`.
 
 ## Other rules
+- The top and bottom layers are flat. They have a neighbor on one side only, and making no new extremes
+  matters more than their accuracy.
+- A bad value in one quantity holds back its whole column, so that a column is never left on two
+  layerings at once. It's the one way in which quantities affect each other (rule 6).
+- A finite fill value, such as 9.97e36, in a layer with air is data.
 - A column with several faults is listed once. A bad thickness comes first, then totals that
   disagree, and then a bad value.
 - A column with identical layerings is still checked, so a NaN in it gets it listed. Its layers with

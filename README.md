@@ -44,6 +44,7 @@ int main(void) {
   million. The values need room for the longer one.
 - **A layer may have no air.** The value in such an old layer is ignored, and such a new layer gets
   the profile's value at its depth.
+- **A finite fill value,** such as 9.97e36, in a layer with air is data, and mixes into its neighbors.
 - **A refused column** is left untouched, and listed with its index in the call and its reason:
 
   | `air_Reason_…` | When |
