@@ -4,7 +4,7 @@ must not panic
 
 import ./batch { Scratch }
 import ./geometry { Geometry, Reason, are_sources, thickness_fault }
-import ./grid { Grid, tail, tail_start }
+import ./grid { Grid, keeps_thicknesses, tail, tail_start }
 import ./layout { Layering, Layout, BadLayout, is_well_formed }
 import ./method/column { new_value }
 import ./tile { Tile, copy_has_same_answers, copy_has_same_range, copy_is_as_sound }
@@ -165,6 +165,38 @@ export inline fn remap_grid(grid: Grid, edit array: [F64]) -> List<Refusal> fail
   spec values = tail(old array, grid.first_value)
   spec layers = max(before.layers, after.layers)
 
+  claim terminates
+
+  // It fails just when the grid has a fault, and then names one that it has.
+  claim succeeds == grid.has_no_fault(old array)
+  claim if fails problem { grid.has_fault(problem, old array) }
+  claim if fails { identical(array, old array) }
+
+  claim if succeeds {
+    lists_faults(result, grid.layout.columns, before, after, values, grid.layout, grid.tolerance)
+  }
+
+  // A column that's listed is untouched, and so is one whose two layerings are the same. Any other
+  // gets the method's answers, and no new extremes.
+  claim if succeeds {
+    end = tail(array, grid.first_value)
+    every column in 0..grid.layout.columns {
+      if is_listed(result, column) or before.of(column) == after.of(column) {
+        grid.layout.is_untouched(column, layers, values, end)
+      } else {
+        follows_method(before, after, values, end, grid.layout, column)
+          and stays_in_range(before, after, values, end, grid.layout, column)
+      }
+    }
+  }
+
+  // Nothing changes but the columns' new layers, and so no thickness does.
+  claim grid.changes_only_new_layers(old array, array)
+  claim every column in 0..grid.layout.columns {
+    identical(grid.before.within(array).of(column), before.of(column))
+      and identical(grid.after.within(array).of(column), after.of(column))
+  }
+
   // This function, and the helpers that it calls for each column, are inline so that `remap` gets a
   // copy that spends no time on where the thicknesses are.
   grid.check(array)
@@ -181,6 +213,7 @@ export inline fn remap_grid(grid: Grid, edit array: [F64]) -> List<Refusal> fail
 
   var first = 0
   while first < layout.columns {
+    invariant grid.changes_only_new_layers(old array, array)
     invariant first <= layout.columns
       and lists_faults(refusals, first, before, after, values, layout, grid.tolerance)
     invariant every column in 0..layout.columns {
@@ -192,6 +225,8 @@ export inline fn remap_grid(grid: Grid, edit array: [F64]) -> List<Refusal> fail
       }
     }
 
+    proof keeps_thicknesses(grid, grid.before, old array, array)
+    proof keeps_thicknesses(grid, grid.after, old array, array)
     spec earlier = refusals
     count = min(tile.slots.size, layout.columns - first)
     tile.gather(array[start..], layout, first, count, old_layers)
@@ -264,6 +299,8 @@ export inline fn remap_grid(grid: Grid, edit array: [F64]) -> List<Refusal> fail
     first += count
   }
 
+  proof keeps_thicknesses(grid, grid.before, old array, array)
+  proof keeps_thicknesses(grid, grid.after, old array, array)
   refusals
 }
 

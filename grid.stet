@@ -1,6 +1,7 @@
 // Describes a call whose thicknesses may lie in the same array as its values.
+part proofs/grid
 
-import ./layout { Layering, Layout, BadLayout }
+import ./layout { Layering, Layout, BadLayout, is_well_formed }
 
 // Where a layering's first thickness is.
 pub type Place =
@@ -61,9 +62,61 @@ pub inline fn PlacedLayering.within(self, array: [F64]) -> Layering {
   }
 }
 
+// A call has this fault. It may have others too.
+pub spec fn Grid.has_fault(self, fault: BadLayout, array: [F64]) -> Bool {
+  require array.size <= 1 << 48
+
+  fault.applies(
+    @before.within(array),
+    @after.within(array),
+    @layout,
+    tail(array, @first_value).size,
+  )
+    or match fault {
+      :bad_count_or_stride => not (0 <= @first_value <= 1 << 56
+        and @before.starts_in_range()
+        and @after.starts_in_range())
+      :thickness_on_value => @is_on_a_value(@before) or @is_on_a_value(@after)
+      :bad_tolerance => @after.layers > 0 and not 0.0 <= @tolerance <= 0.1 / F64(@after.layers)
+      :bad_layer_count | :thickness_too_short | :values_too_short | :values_overlap => false
+    }
+}
+
+pub spec fn Grid.has_no_fault(self, array: [F64]) -> Bool {
+  require array.size <= 1 << 48
+
+  every fault in BadLayout.all { not @has_fault(fault, array) }
+}
+
+spec fn PlacedLayering.starts_in_range(self) -> Bool {
+  if @thickness is :among_values(start) { 0 <= start <= 1 << 56 } else { true }
+}
+
+// One of these thicknesses is where the layout puts a value.
+pub spec fn Grid.is_on_a_value(self, layering: PlacedLayering) -> Bool {
+  :among_values(start) = layering.thickness else return false
+  any column in 0..@layout.columns {
+    any layer in 0..layering.layers {
+      index = start + column * layering.column_stride + layer * layering.layer_stride
+      @layout.has_value_at(index - @first_value, max(@before.layers, @after.layers))
+    }
+  }
+}
+
 // Fails unless every thickness and value is inside its array, and each value has a place of its
 // own, where there's no thickness either. It also checks the tolerance.
 pub inline fn Grid.check(self, array: [F64]) fails BadLayout {
+  spec before = @before.within(array)
+  spec after = @after.within(array)
+  spec layers = max(@before.layers, @after.layers)
+
+  claim succeeds == @has_no_fault(array)
+  claim if fails fault { @has_fault(fault, array) }
+  claim if succeeds { before.fits(@layout.columns) and after.fits(@layout.columns) }
+  claim if succeeds {
+    @layout.fits(layers, tail(array, @first_value).size) and @layout.is_one_to_one(layers)
+  }
+
   if not (is_size(@first_value) and @before.has_sound_start() and @after.has_sound_start()) {
     fail :bad_count_or_stride
   }
@@ -83,6 +136,19 @@ fn PlacedLayering.has_sound_start(self) -> Bool {
 
 // Returns whether a value has the place of one of these thicknesses.
 inline fn Grid.covers(self, layering: PlacedLayering) -> Bool {
+  spec layers = max(@before.layers, @after.layers)
+
+  proved require @layout.has_sizes(),
+    0 <= @first_value <= 1 << 56,
+    0 < layering.layers <= layers <= 1_000_000
+  proved require @layout.columns == 0 or @layout.quantities == 0 or @layout.nests(layers)
+  proved require layering.starts_in_range(), layering.column_stride >= 0, layering.layer_stride >= 0
+  proved require @layout.columns == 0
+    or (@layout.columns - 1) * layering.column_stride
+        + (layering.layers - 1) * layering.layer_stride
+      <= 1 << 56
+  claim result == @is_on_a_value(layering)
+
   :among_values(start) = layering.thickness else return false
   if @layout.columns == 0 or @layout.quantities == 0 { return false }
 
@@ -95,4 +161,11 @@ inline fn Grid.covers(self, layering: PlacedLayering) -> Bool {
   }
 
   false
+}
+
+// The two arrays differ only in the columns' new layers.
+pub spec fn Grid.changes_only_new_layers(self, start: [F64], end: [F64]) -> Bool {
+  end.size == start.size and every index in 0..end.size {
+    identical(end[index], start[index]) or @layout.has_value_at(index - @first_value, @after.layers)
+  }
 }

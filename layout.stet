@@ -77,7 +77,7 @@ spec fn Layering.overruns(self, columns: Int) -> Bool {
 }
 
 // The three axes nest in some order. Each is a count and a stride.
-spec fn Layout.nests(self, layers: Int) -> Bool {
+pub spec fn Layout.nests(self, layers: Int) -> Bool {
   (c, q, l) = ((@columns, @column_stride), (@quantities, @quantity_stride), (layers, @layer_stride))
   nest(c, q, l) or nest(c, l, q) or nest(q, c, l) or nest(q, l, c) or nest(l, c, q) or nest(l, q, c)
 }
@@ -139,6 +139,11 @@ pub spec fn Layout.is_in_column(self, index: Int, column: Int, layers: Int) -> B
   any quantity in 0..@quantities {
     any layer in 0..layers { index == @place(column, quantity, layer) }
   }
+}
+
+// The item at `index` is one of any column's values, in its top `layers` layers.
+pub spec fn Layout.has_value_at(self, index: Int, layers: Int) -> Bool {
+  any column in 0..@columns { @is_in_column(index, column, layers) }
 }
 
 pub spec fn Layout.value(self, values: [F64], column: Int, quantity: Int, layer: Int) -> F64 {
@@ -244,8 +249,30 @@ fn check_layering(layering: Layering, column_count: Int) fails BadLayout {
 // The places that a layout gives to values. Each axis steps past all that those inside it can
 // reach.
 pub type Places { outer: Axis, middle: Axis, inner: Axis }
+  claim nest(
+    (@outer.count, @outer.stride),
+    (@middle.count, @middle.stride),
+    (@inner.count, @inner.stride),
+  )
+  claim @outer.count > 0 and @middle.count > 0 and @inner.count > 0
+
+spec fn Places.place(self, i: Int, j: Int, k: Int) -> Int {
+  i * @outer.stride + j * @middle.stride + k * @inner.stride
+}
+
+pub spec fn Places.includes(self, index: Int) -> Bool {
+  any i in 0..@outer.count {
+    any j in 0..@middle.count {
+      any k in 0..@inner.count { index == @place(i, j, k) }
+    }
+  }
+}
 
 pub fn Places.new(layout: Layout, layers: Size) -> Places {
+  proved require layout.has_sizes(), layout.columns > 0, layout.quantities > 0, layers > 0
+  proved require layout.nests(layers)
+  claim every index: Int { result.includes(index) == layout.has_value_at(index, layers) }
+
   var outer = Axis { count: layout.columns, stride: layout.column_stride }
   var middle = Axis { count: layout.quantities, stride: layout.quantity_stride }
   var inner = Axis { count: layers, stride: layout.layer_stride }
@@ -256,13 +283,27 @@ pub fn Places.new(layout: Layout, layers: Size) -> Places {
 }
 
 pub fn Places.has(self, index: Int) -> Bool {
-  index >= 0 and @inner.remainder(@middle.remainder(@outer.remainder(index))) == 0
+  claim result == @includes(index)
+
+  if index < 0 { return false }
+
+  (i, in_outer) = @outer.split(index)
+  (j, in_middle) = @middle.split(in_outer)
+  (k, rest) = @inner.split(in_middle)
+  prove index == @place(i, j, k) + rest
+  prove if rest == 0 { @includes(index) }
+  rest == 0
 }
 
-// Returns how far `index` is past the last item that isn't beyond it.
-inline fn Axis.remainder(self, index: Size) -> Size {
-  if index < @stride or @stride == 0 { return index }
-  index - min(index / @stride, @count - 1) * @stride
+// Returns the last item that isn't beyond `index`, and how far `index` is past it.
+inline fn Axis.split(self, index: Int) -> (Int, Int) {
+  proved require @count > 0, index >= 0
+  claim 0 <= result.0 < @count and result.1 >= 0 and index == result.0 * @stride + result.1
+  claim result.0 == @count - 1 or result.1 < @stride or @stride == 0
+
+  if index < @stride or @stride == 0 { return (0, index) }
+  item = min(index / @stride, @count - 1)
+  (item, index - item * @stride)
 }
 
 data Axis { count: Size, stride: Size }
