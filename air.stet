@@ -13,7 +13,7 @@ import ./tile { Tile, copy_has_same_answers, copy_has_same_range, copy_is_as_sou
 pub data Refusal { column: Size, reason: Reason }
 
 // Why a column should be refused, if it should.
-spec fn fault(
+pub spec fn fault(
   before: Layering,
   after: Layering,
   values: [F64],

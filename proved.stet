@@ -1,5 +1,6 @@
 // Laws about `air.remap`, and about the method that it's proved to follow. Nothing calls them.
 import ./air { Refusal }
+import ./grid { Grid, PlacedLayering }
 import ./layout { Layering, Layout, is_well_formed }
 import ./method/arithmetic { Arithmetic }
 import ./method/column { averaged, gathered, remapped }
@@ -90,6 +91,111 @@ spec fn Sample.inputs(self) -> ([F64], [F64], [F64]) {
 
 spec fn Sample.series(self, values: [F64], layers: Int) -> [F64] {
   @layout.series(values, @column, @quantity, layers)
+}
+
+// A call lists the same columns, and gives the values the same bits, as one that's handed copies of
+// its thicknesses in arrays of their own.
+pub fn is_as_if_copied_out(
+  grid: Grid,
+  array: [F64],
+  before: Layering,
+  after: Layering,
+) -> ProofOnly<Bool> {
+  require 0 <= grid.first_value <= array.size
+  claim if succeeds { result }
+
+  copied = Grid { ..Grid(before, after, grid.layout), tolerance: grid.tolerance }
+  var end = copy array, copied_end = copy array[grid.first_value..]
+  refusals = air.remap_grid(grid, edit end)
+  copied_refusals = air.remap_grid(copied, edit copied_end)
+  spec layout = grid.layout
+  spec are_copies = is_copy(before, grid.before, array, layout.columns)
+    and is_copy(after, grid.after, array, layout.columns)
+  spec values = array[grid.first_value..]
+  prove if are_copies {
+    every column in 0..layout.columns {
+      identical(before.of(column), grid.before.within(array).of(column))
+        and identical(after.of(column), grid.after.within(array).of(column))
+    }
+  }
+
+  prove if are_copies {
+    every column in 0..layout.columns {
+      air.fault(before, after, values, layout, grid.tolerance, column) == air.fault(
+        grid.before.within(array),
+        grid.after.within(array),
+        values,
+        layout,
+        grid.tolerance,
+        column,
+      )
+    }
+  }
+
+  prove if are_copies {
+    every refusal in refusals { copied_refusals.has(refusal) }
+  }
+
+  prove if are_copies {
+    every refusal in copied_refusals { refusals.has(refusal) }
+  }
+
+  prove if are_copies {
+    every column in 0..layout.columns {
+      layout.is_untouched(column, after.layers, copied_end, end[grid.first_value..])
+    }
+  }
+
+  proof_only(
+    if are_copies {
+      (every refusal in refusals { copied_refusals.has(refusal) })
+        and (every refusal in copied_refusals { refusals.has(refusal) })
+        and every column in 0..layout.columns {
+          layout.is_untouched(column, after.layers, copied_end, end[grid.first_value..])
+        }
+    } else {
+      true
+    }
+  )
+}
+
+// It finds the thicknesses by itself, and not as the code does.
+spec fn is_copy(copied: Layering, placed: PlacedLayering, array: [F64], columns: Int) -> Bool {
+  copied.layers == placed.layers and every column in 0..columns {
+    identical(
+      copied.of(column),
+      range_list(0, placed.layers).map(layer => {
+        offset = column * placed.column_stride + layer * placed.layer_stride
+        match placed.thickness {
+          :apart(own) => own.get(offset) else F64.nan()
+          :among_values(start) => array.get(start + offset) else F64.nan()
+        }
+      }),
+    )
+  }
+}
+
+// A column that's moved with no tolerance is moved with any, and gets the same bits.
+pub fn tolerance_changes_no_answer(grid: Grid, array: [F64], column: Size) -> ProofOnly<Bool> {
+  require 0 <= grid.first_value <= array.size, column < grid.layout.columns
+  claim if succeeds { result }
+
+  var end = copy array, strict_end = copy array
+  refusals = air.remap_grid(grid, edit end)
+  strict_refusals = air.remap_grid(Grid { ..grid, tolerance: 0.0 }, edit strict_end)
+  proof_only(
+    if every refusal in strict_refusals { refusal.column != column } {
+      (every refusal in refusals { refusal.column != column })
+        and grid.layout.is_untouched(
+          column,
+          grid.after.layers,
+          strict_end[grid.first_value..],
+          end[grid.first_value..],
+        )
+    } else {
+      true
+    }
+  )
 }
 
 // In doubles, each of a parabola's rises goes the way of the jump to that neighbor's mean, and no
