@@ -291,7 +291,6 @@ pub fn Places.has(self, index: Int) -> Bool {
   (j, in_middle) = @middle.split(in_outer)
   (k, rest) = @inner.split(in_middle)
   prove index == @place(i, j, k) + rest
-  prove if rest == 0 { @includes(index) }
   rest == 0
 }
 

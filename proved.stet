@@ -132,20 +132,6 @@ pub fn is_as_if_copied_out(
     }
   }
 
-  prove if are_copies {
-    every refusal in refusals { copied_refusals.has(refusal) }
-  }
-
-  prove if are_copies {
-    every refusal in copied_refusals { refusals.has(refusal) }
-  }
-
-  prove if are_copies {
-    every column in 0..layout.columns {
-      layout.is_untouched(column, after.layers, copied_end, end[grid.first_value..])
-    }
-  }
-
   proof_only(
     if are_copies {
       (every refusal in refusals { copied_refusals.has(refusal) })
