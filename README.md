@@ -91,8 +91,8 @@ If the thicknesses are less exact than sums of doubles, call `air_remap_grid` an
 `tolerance`, t, to how far a column's totals may differ, as a fraction of the old one. The thicknesses
 may be apart or among the values. Leaving it out, or calling `air_remap`, gives t = 0.
 
-- **For single precision, give t = 1e-6.** That covers thicknesses that were rounded to it, and those
-  of a whole atmosphere that are differences of pressures in it.
+- **For single precision, give t = 1e-6.** That covers thicknesses that were rounded to floats, and a
+  whole atmosphere's that are differences of pressures held in floats.
 - **For a shallow column** of thickness H, whose layers are differences of pressures up to p, give
   3 × `FLT_EPSILON` × p ÷ H, or 3 × `DBL_EPSILON` × p ÷ H if they were worked out in doubles.
 - **It may be from 0 to 0.1 ÷ (the number of new layers).** Any other t, or a NaN, fails the call with
@@ -121,21 +121,27 @@ arithmetic. Read in doubles, it's proved to be what the library does. Read in ex
 proved to conserve. How far rounding can take the one from the other is only tested.
 
 ### Of every call, in floating point as it's really done
-The claims are on `remap` in [air.stet](air.stet), and the laws that follow are in
-[proved.stet](proved.stet).
+The claims are on `remap` and `remap_grid` in [air.stet](air.stet), and the laws that follow are in
+[proved.stet](proved.stet). They hold for any tolerance, wherever the thicknesses lie.
 - In a column that's moved, each new value has the bits that the method gives.
 - So an answer depends on nothing but its column's thicknesses and that quantity's values in it. Two
   calls that agree on those give the same bits, in any layouts, unless one refuses the column.
+- A call that succeeds lists the same columns, and gives the same bits, as one with its thicknesses
+  copied out.
+- A column that's moved with no tolerance is moved with any that's allowed, and gets the same bits.
 - In a column that's moved, no new value is a NaN, or outside the range that its quantity had in the
   layers with air. That holds because each rounded average is finally limited to that range.
 - From its mean to either edge, a parabola changes the way that the neighbor's mean does, and by no
   more. Neither change is over twice the other, which is what keeps a parabola from turning back.
 - A column with identical layerings keeps its bits.
 - A column is listed exactly when the table above says so, once, in order and with that reason. It
-  keeps its bits. The thickness totals there are sums in doubles, from the first layer on.
-- A call fails exactly when its layout has one of the faults that air.h lists, and it names one that
-  it has. An ordinary three-dimensional array has none, with its axes in any order and any padding.
-- Nothing in the array changes but the columns' new layers, and a call that fails changes nothing.
+  keeps its bits. The thickness totals there are sums in doubles, from the first layer on, and
+  (4 N ε + t) H is rounded too.
+- A call fails exactly when its layout or tolerance has one of the faults that air.h lists, and it
+  names one that it has. An ordinary three-dimensional array of values, with the thicknesses apart,
+  has none, with its axes in any order and any padding.
+- Nothing in the array changes but the columns' new layers, so no thickness does. A call that fails
+  changes nothing.
 - A call ends, with no index out of bounds and no integer overflow. That trusts the sizes that C gives.
 
 ### Of the same method, if nothing were rounded
@@ -149,9 +155,10 @@ enough unit, and their two totals are exactly equal. The laws are in proved.stet
   and its neighbors'. So the final limiting changes nothing, and is only there to undo rounding.
 
 ## What's only tested
-- The rounding bound, and so conservation in doubles. It comes from an analysis by hand. It's tested
-  with exact sums on generated columns, with layers of any size that's allowed, and with thickness
-  totals that differ by the whole tolerance.
+- The rounding bound, and so conservation in doubles or with a tolerance. It comes from an analysis by
+  hand. It's tested with exact sums on generated columns, with layers of any size that's allowed, and
+  with thickness totals that differ by all that's allowed, up to the largest tolerance.
+- That the rounded test of the totals agrees with the exact one, even where thicknesses are subnormal.
 - That the method is the textbook's, and is accurate. The laws would still hold if every layer were
   flat, or if a new layer took its air from the wrong depth. The answers are compared with a plain
   version that works out depths and edge values exactly, on columns of up to 140 layers, some very
@@ -162,16 +169,18 @@ enough unit, and their two totals are exactly equal. The laws are in proved.stet
 - That a call which runs out of memory has changed nothing. Each allocation is made to fail in turn.
 - From C, where no proof reaches: the wrapper, threads, the caller's rounding mode and traps, NaN
   payloads, a thousand quantities and a million layers. Threads whose columns are interleaved in one
-  array are tested too, though that's more than air.h's general rule against changing what a call has
-  borrowed allows.
+  array are tested too, with the thicknesses apart or among them, though that's more than air.h's
+  general rule against changing what a call has borrowed allows.
 
-That no thickness array overlaps the array of values is checked at run time, by the wrapper.
+That no separate array of thicknesses overlaps the array of values is checked at run time, by the
+wrapper. So is a place's `kind`, and the process aborts if it's neither of the two.
 
 ## Speed
 [hosts/c/bench.c](hosts/c/bench.c) remaps a one-degree globe of 64,800 columns, 72 layers and 40
 quantities in 0.5 to 0.7 s on one core of an AMD EPYC, depending on the layout. That's about 3 ns a
 value. Quantities share their column's geometry and go eight at a time, so pass them together: one
-quantity alone takes 0.14 s.
+quantity alone takes 0.14 s. With both layerings among the values, which are checked to be clear of
+them, that globe took about 0.04 s longer on an Intel Xeon.
 
 Subnormal values, under about 2e-308, took over ten times as long on an Intel Xeon. A call ignores the
 model's flush-to-zero mode, so set tracers that have faded that far to zero.

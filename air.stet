@@ -158,7 +158,8 @@ export fn remap(
 // Does what `remap` does, for a grid that may give a tolerance, and whose thicknesses may lie in
 // `array`, among the values. It's as if they had been copied out first, and none of them changes.
 //
-// From C, the call aborts if thicknesses that are said to be `apart` overlap `array`.
+// From C, the call aborts if thicknesses that are said to be `apart` overlap `array`. Say that
+// they're `among_values` instead. The grid itself has to be outside `array` too.
 export inline fn remap_grid(grid: Grid, edit array: [F64]) -> List<Refusal> fails BadLayout {
   spec before = grid.before.within(old array)
   spec after = grid.after.within(old array)

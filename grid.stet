@@ -1,7 +1,7 @@
 // Describes a call whose thicknesses may lie in the same array as its values.
 part proofs/grid
 
-import ./layout { Layering, Layout, BadLayout, is_well_formed }
+import ./layout { Layering, Layout, BadLayout }
 
 // Where a layering's first thickness is.
 pub type Place =
@@ -48,6 +48,7 @@ pub inline fn tail_start(start: Int, size: Size) -> Size {
   if 0 <= start <= size { start } else { size }
 }
 
+// The same layering, as a view of the array that it's in.
 pub inline fn PlacedLayering.within(self, array: [F64]) -> Layering {
   thickness = match @thickness {
     :apart(own) => own
