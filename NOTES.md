@@ -4,26 +4,33 @@
 None.
 
 ## What must always hold
-1. A column's total of each quantity stays the same, within the stated bound, whatever the tolerance.
-2. No value leaves the range that its quantity had in its column.
+1. A column's total of each quantity stays the same, within the stated bound, whatever the tolerance,
+   in a family or not. So no amount passes from one member to another.
+2. No value leaves the range that its quantity had in its column, in a family or not.
 3. Identical layerings give back identical bits.
 4. A column whose thickness totals differ by more than rounding and the call's tolerance allow is left
    untouched and is listed. A sound column is never listed.
 5. Nothing else in the model's memory changes, and no count, stride or number crashes the model,
    unless memory runs out. Wherever a grid's thicknesses lie, it has a call that doesn't abort, and
    that does just what it would with copies of them.
-6. A column's answer depends on that column alone, and a quantity's on no other quantity, however
-   the model lays out or splits up its data.
+6. A column's answer depends on that column alone, and a quantity's on no quantity outside its own
+   family, however the model lays out or splits up its data, or orders its families.
 7. A call that fails or runs out of memory has changed nothing, so it's safe to make it again.
 8. A tolerance only decides which columns are moved. It never changes a moved column's bits.
-9. A caller of `air_remap` compiles unchanged, gets the same bits and the same list, and is no slower.
-   So its C types gain no fields, and new failures go at the end of `BadLayout`.
+9. A caller that names no families compiles unchanged, gets the same bits and the same list, and is no
+   slower. So its C types gain no fields, and new failures go at the end of `BadLayout`.
+10. A family's sum never leaves the range that it had in its column, within the stated bound. Within an
+    old layer, the sum's profile stays in the range of that layer's sum and its neighbors'.
+11. Members give way only as the sum needs. A tiny member disturbs the others by about its own size,
+    and rounding noise flattens nothing. A quantity in no family, or alone in one, gets the bits that
+    it would with no families.
+12. Families never change which columns are listed, or why.
 
 ## Other rules
 - The top and bottom layers are flat. They have a neighbor on one side only, and making no new extremes
   matters more than their accuracy.
 - A bad value in one quantity holds back its whole column, so that a column is never left on two
-  layerings at once. It's the one way in which quantities affect each other (rule 6).
+  layerings at once. Outside a family, it's the one way in which quantities affect each other (rule 6).
 - A finite fill value, such as 9.97e36, in a layer with air is data.
 - A column with several faults is listed once. A bad thickness comes first, then totals that
   disagree, and then a bad value.
@@ -35,3 +42,7 @@ None.
 - A negative starting index is a bad layout even in a call with no columns, as a negative stride is.
   An index beyond the array only matters if the call uses something there.
 - The tolerance is checked even in a call with no columns. A tolerance of −0 is 0.
+- A family's sum needn't get the profile that it would by itself. Any that runs one way between its
+  neighbors will do, so members that add up to a steeper or gentler one are left alone.
+- A family of one is checked like any other, so its weight has to be allowed though it's never used.
+- A call with several faults names a fault of its grid before any of its families'.
