@@ -80,6 +80,7 @@ pub spec fn Grid.has_fault(self, fault: BadLayout, array: [F64]) -> Bool {
       :thickness_on_value => @is_on_a_value(@before) or @is_on_a_value(@after)
       :bad_tolerance => @after.layers > 0 and not 0.0 <= @tolerance <= 0.1 / F64(@after.layers)
       :bad_layer_count | :thickness_too_short | :values_too_short | :values_overlap => false
+      :no_such_quantity | :quantity_named_twice | :bad_weight => false
     }
 }
 

@@ -1,4 +1,5 @@
 import ./air
+import ./family { Member }
 import ./grid { Grid }
 import ./layout { Layering, Layout }
 
@@ -45,3 +46,8 @@ pub fn remapped(before: [F64], after: [F64], old_values: [F64], tolerance: F64 =
 }
 
 pub fn bits(values: [F64]) -> List<u64> { values.map(value => value.bits()) }
+
+// These quantities, each with a weight of 1.
+pub fn evenly(quantities: [Int]) -> List<Member> {
+  quantities.map(quantity => Member { quantity, weight: 1.0 })
+}

@@ -36,8 +36,14 @@ pub type BadLayout =
   | thickness_on_value
   // The tolerance is negative, a NaN or over 0.1 divided by the number of new layers.
   | bad_tolerance
+  // A family has a member that isn't one of the call's quantities.
+  | no_such_quantity
+  // A quantity is named twice, in one family or in two.
+  | quantity_named_twice
+  // A member's weight is a NaN, or its magnitude is outside 1e-9 to 1e9.
+  | bad_weight
 
-// A call with separate arrays and no tolerance has this fault. It may have others too.
+// A call with separate arrays, no tolerance and no families has this fault. It may have others too.
 pub spec fn BadLayout.applies(
   self,
   before: Layering,
@@ -55,6 +61,7 @@ pub spec fn BadLayout.applies(
       and layout.place(layout.columns - 1, layout.quantities - 1, layers - 1) >= value_count
     :values_overlap => has_values and not layout.nests(layers)
     :thickness_on_value | :bad_tolerance => false
+    :no_such_quantity | :quantity_named_twice | :bad_weight => false
   }
 }
 
