@@ -77,7 +77,7 @@ pub inline fn edge_weights(thickness: [F64], layer: Size) -> EdgeWeights {
 }
 
 // Returns the number nearest to `x` that lies between 0 and `limit`, which may be negative.
-inline fn limited(x: F64, limit: F64) -> F64 {
+pub inline fn limited(x: F64, limit: F64) -> F64 {
   greater(lesser(x, greater(limit, 0.0)), lesser(limit, 0.0))
 }
 
