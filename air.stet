@@ -3,6 +3,7 @@
 must not panic
 
 import ./batch { Scratch }
+import ./family { Family }
 import ./geometry { Geometry, Reason, are_sources, thickness_fault }
 import ./grid { Grid, keeps_thicknesses, tail, tail_start }
 import ./layout { Layering, Layout, BadLayout, is_well_formed }
@@ -198,9 +199,25 @@ export inline fn remap_grid(grid: Grid, edit array: [F64]) -> List<Refusal> fail
       and identical(grid.after.within(array).of(column), after.of(column))
   }
 
-  // This function, and the helpers that it calls for each column, are inline so that `remap` gets a
-  // copy that spends no time on where the thicknesses are.
+  remap_families(grid, [], edit array)
+}
+
+// Does what `remap_grid` does, and keeps each family's sum in the range that it had in its column,
+// within rounding. Each member still keeps its own total and its own range. A quantity that's in no
+// family, or alone in one, gets the bits that `remap_grid` gives.
+//
+// From C, the families and their members have to be outside `array`, as the grid does.
+export inline fn remap_families(grid: Grid, families: [Family], edit array: [F64]) -> List<Refusal>
+    fails BadLayout {
+  spec before = grid.before.within(old array)
+  spec after = grid.after.within(old array)
+  spec values = tail(old array, grid.first_value)
+  spec layers = max(before.layers, after.layers)
+
+  // This function, and the helpers that it calls for each column, are inline so that the other
+  // calls get copies that spend no time on families, and `remap` none on where the thicknesses are.
   grid.check(array)
+  family.check(families, grid.layout.quantities)
   (layout, old_layers, new_layers) = (grid.layout, grid.before.layers, grid.after.layers)
   start = tail_start(grid.first_value, array.size)
 
@@ -208,6 +225,8 @@ export inline fn remap_grid(grid: Grid, edit array: [F64]) -> List<Refusal> fail
   // which columns had been moved.
   var tile = Tile(layout, max(old_layers, new_layers))
   var geometry = Geometry(old_layers, new_layers), scratch = Scratch(old_layers)
+  has_families = not families.is_empty() and layout.columns > 0
+  var profiles = if has_families { tile.new_profiles(old_layers) } else { [] }
   var refusals = List<Refusal>(), moved = List<Size>()
   refusals.reserve(layout.columns)
   moved.reserve(tile.slots.size)
@@ -278,7 +297,12 @@ export inline fn remap_grid(grid: Grid, edit array: [F64]) -> List<Refusal> fail
       } else if not geometry.is_unchanged() {
         geometry.weigh()
         spec gathered = tile
-        tile.remap(slot, geometry, edit scratch)
+        if has_families {
+          tile.remap_families(slot, geometry, families, edit profiles, edit scratch)
+        } else {
+          tile.remap(slot, geometry, edit scratch)
+        }
+
         proof copy_has_same_range(
           gathered,
           tile,

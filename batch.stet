@@ -98,6 +98,31 @@ pub simd fn remap(geometry: Geometry, edit rows: [Row], edit scratch: Scratch) {
   keep_in_range(means, edit results)
 }
 
+// This and `average` are the two halves of `remap`, for when the parabolas are changed in between.
+pub simd fn fit(
+  geometry: Geometry,
+  rows: [Row],
+  edit parabolas: [Parabola],
+  edit scratch: Scratch,
+) {
+  edit means = scratch.means[..geometry.sources.size]
+  for source, layer in geometry.sources { means[source] = rows[layer] }
+  profile.fit(means, geometry.edges, edit parabolas, proof_only(geometry.source_thickness))
+}
+
+pub simd fn average(
+  geometry: Geometry,
+  parabolas: [Parabola],
+  edit rows: [Row],
+  edit scratch: Scratch,
+) {
+  edit means = scratch.means[..geometry.sources.size]
+  for source, layer in geometry.sources { means[source] = rows[layer] }
+  edit results = rows[..geometry.after.size]
+  integrate(parabolas, geometry.pieces, edit results)
+  keep_in_range(means, edit results)
+}
+
 // Sets each new layer to the average of the parabolas over its pieces.
 simd fn integrate(parabolas: [Parabola], pieces: [Piece], edit results: [Row]) {
   proved require overlap.are_within(pieces, parabolas.size, results.size)

@@ -1,5 +1,5 @@
 import ./air
-import ./family { Member }
+import ./family { Family, Member }
 import ./grid { Grid }
 import ./layout { Layering, Layout }
 
@@ -50,4 +50,38 @@ pub fn bits(values: [F64]) -> List<u64> { values.map(value => value.bits()) }
 // These quantities, each with a weight of 1.
 pub fn evenly(quantities: [Int]) -> List<Member> {
   quantities.map(quantity => Member { quantity, weight: 1.0 })
+}
+
+// Remaps one column, which mustn't be refused. `start` has each quantity's old values.
+pub fn remapped_together(
+  before: [F64],
+  after: [F64],
+  start: [List<F64>],
+  families: [Family],
+  tolerance: F64 = 0.0,
+) -> List<List<F64>> {
+  layers = max(before.size, after.size)
+  var values = start.flat_map(series => series + List.filled(layers - series.size, F64.nan()))
+  layout = packed_layout(1, start.size, layers)
+  grid = Grid { ..Grid(packed(before), packed(after), layout), tolerance }
+  refusals = air.remap_families(grid, families, edit values) catch _ { panic("layout") }
+  if not refusals.is_empty() { panic("refused: {refusals}") }
+  List.filled_by(start.size, quantity => copy values[quantity * layers..][..after.size])
+}
+
+// The same, where all the quantities are one family with these weights.
+pub fn remapped_family(
+  before: [F64],
+  after: [F64],
+  start: [List<F64>],
+  weights: [F64],
+  tolerance: F64 = 0.0,
+) -> List<List<F64>> {
+  members = List.filled_by(start.size, quantity => Member { quantity, weight: weights[quantity] })
+  remapped_together(before, after, start, [Family { members }], tolerance)
+}
+
+pub fn are_near(values: [F64], wanted: [F64], tolerance: F64 = 1e-12) -> Bool {
+  values.size == wanted.size
+    and every i in 0..values.size { values[i].is_near(wanted[i], tolerance) }
 }

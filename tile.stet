@@ -2,9 +2,12 @@
 part proofs/tile
 
 import ./batch as batches { Scratch }
+import ./easing
+import ./family { Family }
 import ./geometry { Geometry, are_sources }
 import ./layout { Layering, Layout }
 import ./method/column { new_value, picked }
+import ./profile { Parabola }
 import ./rows { Batch, Row, lane, lanes }
 
 // Each slot holds one column's batches. Spare lanes in the last batch repeat the last quantity, and
@@ -128,6 +131,35 @@ pub fn Tile.remap(edit self, slot: Size, geometry: Geometry, edit scratch: Scrat
     }
 
     batches.remap(geometry, edit @slots[slot][index], edit scratch)
+  }
+}
+
+// Makes room for the parabolas of all of a column's batches.
+pub fn Tile.new_profiles(self, layers: Size) -> List<List<Parabola>> {
+  List.filled_by(@batches, _ => List.filled(layers, Parabola.zero()))
+}
+
+// Does what `remap` does, but eases each family. Its members may be in any batches, so all of those
+// are fitted first.
+pub fn Tile.remap_families(
+  edit self,
+  slot: Size,
+  geometry: Geometry,
+  families: [Family],
+  edit profiles: [List<Parabola>],
+  edit scratch: Scratch,
+) {
+  layers = geometry.sources.size
+  for index in 0..@batches {
+    batches.fit(geometry, @slots[slot][index], edit profiles[index][..layers], edit scratch)
+  }
+
+  for family in families {
+    if family.members.size > 1 { easing.ease(family.members, edit profiles, layers) }
+  }
+
+  for index in 0..@batches {
+    batches.average(geometry, profiles[index][..layers], edit @slots[slot][index], edit scratch)
   }
 }
 
