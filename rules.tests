@@ -2,7 +2,9 @@
 import math
 import random { Rng }
 import ./air
-import ./helpers { bits, packed, packed_layout, remap_within, remapped }
+import ./family { Family, Member }
+import ./grid { Grid }
+import ./helpers { are_near, bits, packed, packed_layout, remap_within, remapped, remapped_family }
 import ./layout { Layering, Layout }
 import ./plain
 
@@ -439,12 +441,7 @@ test "in any layout, each quantity gets its own answer and nothing else changes"
   var rng = random.new(seed)
   (columns, quantities) = (1 + rng.below(36), 1 + rng.below(19))
   (old_layers, new_layers) = (1 + rng.below(6), 1 + rng.below(6))
-  counts = [columns, quantities, max(old_layers, new_layers)]
-  var axes = [0, 1, 2], strides = [0, 0, 0], size = 1 + rng.below(2)
-  rng.shuffle(edit axes)
-  for axis in axes {
-    (strides[axis], size) = (size, size * counts[axis] + rng.below(3))
-  }
+  (strides, size) = drawn_strides(edit rng, [columns, quantities, max(old_layers, new_layers)])
 
   var values = List.filled_by(size, _ => rng.normal())
   var wanted = copy values, refused = List<Int>()
@@ -478,5 +475,246 @@ test "in any layout, each quantity gets its own answer and nothing else changes"
     Layout { columns, quantities, column_stride, quantity_stride, layer_stride },
   )
   expect refusals.map(refusal => Int(refusal.column)) == refused
+  expect bits(values) == bits(wanted)
+}
+
+// A family's weights, and each member's old values.
+data Tracers { weights: List<F64>, start: List<List<F64>> }
+
+fn drawn_weight(edit rng: Rng) -> F64 {
+  magnitude = [1.0, 1.0, 0.5 + rng.float(), 1e-9, 1e9, F64(10.0).powi(rng.between(-8, 8))]
+  magnitude[rng.below(6)] * if rng.chance(0.3) { -1.0 } else { 1.0 }
+}
+
+// Most families have members of about one size once they're weighted, so that each has a say. In
+// half of those, the last member makes the sum constant, or a pattern of its own.
+fn tracers(edit rng: Rng, count: Size, layers: Size) -> Tracers {
+  weights = List.filled_by(count, _ => drawn_weight(edit rng))
+  if rng.chance(0.25) {
+    start = List.filled_by(count, _ => quantity(edit rng, Pattern.all[rng.below(7)], layers))
+    return Tracers { weights, start }
+  }
+
+  var parts = List.filled_by(count, _ => quantity(edit rng, Pattern.all[rng.below(6)], layers))
+  if rng.chance(0.5) {
+    whole = if rng.chance(0.5) { List.filled(layers, 1.0) } else { parts[count - 1] }
+    parts[count - 1] = List.filled_by(layers, layer => {
+      whole[layer] - parts[..count - 1].sum(part => part[layer])
+    })
+  }
+
+  unit = [1.0, 1.0, 1e286, 1e-300][rng.below(4)]
+  Tracers {
+    weights,
+    start: List.filled_by(count, i => parts[i].map(part => part * unit / weights[i])),
+  }
+}
+
+// Returns each layer's sum, in units of 2^exponent.
+fn sums(weights: [F64], members: [List<F64>], exponent: Int) -> List<F64> {
+  List.filled_by(members[0].size, layer => {
+    math.exact_dot(weights, members.map(values => values[layer].ldexp(-exponent)))
+  })
+}
+
+// A family's old and new sums, and the bound that README.md states, in a unit that they fit in.
+data Outcome { old_sums: List<F64>, new_sums: List<F64>, bound: F64 }
+
+fn Tracers.outcome(self, before: [F64], end: [List<F64>]) -> Outcome {
+  largest = @start.map(values => largest_with_air(before, values))
+  exponent = (largest.max() else 0.0).frexp().1
+  magnitudes = @weights.map(weight => weight.abs())
+  rounding = 16.0 * F64(before.size + end[0].size + @weights.size) * F64.epsilon()
+  Outcome {
+    old_sums: sums(@weights, @start.map(values => with_air(before, values)), exponent),
+    new_sums: sums(@weights, end, exponent),
+    bound: rounding * math.exact_dot(magnitudes, largest.map(value => value.ldexp(-exponent)))
+      + F64(1e-310).ldexp(-exponent) * magnitudes.sum(),
+  }
+}
+
+fn is_in_range(x: F64, values: [F64], margin: F64 = 0.0) -> Bool {
+  values.any(low => low - margin <= x) and values.any(high => x <= high + margin)
+}
+
+test "a family's sum keeps its range, and each member its own range and total" (seed: u32) {
+  var rng = random.new(seed)
+  for trial in 0..32 {
+    before = scaled(thicknesses(edit rng, Spacing.all[trial % 4], 1 + rng.below(12)), 1e5)
+    shape = thicknesses(edit rng, Spacing.all[trial / 4 % 4], 1 + rng.below(12))
+    tolerance = if trial < 16 { 0.0 } else { drawn_tolerance(edit rng, shape.size) }
+    after = scaled(shape, total_off_by([-1.0, 1.0][rng.below(2)], before, tolerance))
+    if before == after { continue }
+
+    drawn = tracers(edit rng, 2 + rng.below(if trial % 7 == 0 { 20 } else { 3 }), before.size)
+    end = remapped_family(before, after, drawn.start, drawn.weights, tolerance)
+    outcome = drawn.outcome(before, end)
+    expect outcome.new_sums.all(sum => is_in_range(sum, outcome.old_sums, outcome.bound))
+    for member, start in drawn.start {
+      expect is_conserved(before, after, start, end[member], tolerance)
+      expect end[member].all(value => is_in_range(value, with_air(before, start)))
+    }
+  }
+}
+
+// `samples` has nine for each old layer. Returns whether they run one way between its neighbors.
+fn has_no_wiggles(means: [F64], samples: [F64], margin: F64) -> Bool {
+  every layer in 0..means.size {
+    near = means[max(layer - 1, 0)..min(layer + 2, means.size)]
+    inside = samples[9 * layer..][..9]
+    inside.all(sample => is_in_range(sample, near, margin)) and every i in 1..8 {
+      is_in_range(inside[i], [inside[i - 1], inside[i + 1]], margin)
+    }
+  }
+}
+
+test "within an old layer, neither a family's sum nor a member overshoots or turns back" (
+  seed: u32,
+) {
+  var rng = random.new(seed)
+  for _ in 0..12 {
+    // The new layers sample each old one just inside its edges, and in between.
+    before = List.filled_by(3 + rng.below(6), _ => F64(1 + rng.below(9)))
+    parts = [1.0, 255.0, 512.0, 1024.0, 512.0, 1024.0, 512.0, 255.0, 1.0]
+    after = before.flat_map(whole => parts.map(part => whole * part / 4096.0))
+    drawn = tracers(edit rng, 2 + rng.below(4), before.size)
+    end = remapped_family(before, after, drawn.start, drawn.weights)
+    outcome = drawn.outcome(before, end)
+    expect has_no_wiggles(outcome.old_sums, outcome.new_sums, outcome.bound)
+    for member, start in drawn.start {
+      expect has_no_wiggles(start, end[member], 1e-14 * largest_with_air(before, start) + 1e-320)
+    }
+  }
+}
+
+fn uneven_layerings(edit rng: Rng) -> (List<F64>, List<F64>) {
+  before = thicknesses(edit rng, :uneven, 3 + rng.below(12))
+  (before, scaled(thicknesses(edit rng, :uneven, 1 + rng.below(14)), before.sum()))
+}
+
+test "members whose profiles already add up to the sum's get their usual answers" (seed: u32) {
+  var rng = random.new(seed)
+  for pattern in [Pattern.noise, :wave, :steps, :rising, :spike, :faint] {
+    // Each is the same shape, stretched and shifted.
+    (before, after) = uneven_layerings(edit rng)
+    shape = quantity(edit rng, pattern, before.size)
+    start = List.filled_by(2 + rng.below(9), _ => {
+      (stretch, shift) = (rng.normal(), rng.normal())
+      shape.map(value => stretch * value + shift)
+    })
+
+    end = remapped_family(before, after, start, start.map(_ => drawn_weight(edit rng)))
+    for member, values in start {
+      tolerance = 1e-14 * largest_with_air(before, values)
+      expect are_near(end[member], remapped(before, after, values), tolerance)
+    }
+  }
+}
+
+test "a tiny member disturbs the others by about its own size, however noisy it is" (seed: u32) {
+  var rng = random.new(seed)
+  for _ in 0..16 {
+    (before, after) = uneven_layerings(edit rng)
+    start = List.filled_by(1 + rng.below(4), _ => {
+      quantity(edit rng, [Pattern.noise, :steps, :rising, :spike][rng.below(4)], before.size)
+    })
+
+    (weights, size) = (start.map(_ => 1.0), F64(10.0).powi(rng.between(-9, -2)))
+    noise = List.filled_by(before.size, _ => rng.float())
+    end = remapped_family(before, after, start + [noise], weights + [size])
+    for member, wanted in remapped_family(before, after, start, weights) {
+      expect are_near(end[member], wanted, 4.0 * size)
+    }
+  }
+}
+
+test "rounding noise in a constant sum doesn't flatten even a member that's smaller than it" (
+  seed: u32,
+) {
+  var rng = random.new(seed)
+  for size in [1e-15, 1e-16, 1e-17, 1e-30] {
+    (before, after) = uneven_layerings(edit rng)
+    trace = quantity(edit rng, :rising, before.size).map(value => size * value)
+    most = List.filled_by(before.size, layer => 0.7 + 1e-16 * F64(layer))
+    rest = List.filled_by(before.size, layer => 1.0 - most[layer] - trace[layer])
+    end = remapped_family(before, after, [trace, most, rest], [1.0; 3])
+    expect bits(end[0]) == bits(remapped(before, after, trace))
+  }
+}
+
+test "a family's layers may run from the ground up" (seed: u32) {
+  var rng = random.new(seed)
+  for _ in 0..8 {
+    (before, after) = uneven_layerings(edit rng)
+    start = List.filled_by(2 + rng.below(4), _ => quantity(edit rng, :noise, before.size))
+    weights = start.map(_ => 0.5 + rng.float())
+    upside_down = start.map(values => values.reversed())
+    turned = remapped_family(before.reversed(), after.reversed(), upside_down, weights)
+    for member, end in remapped_family(before, after, start, weights) {
+      expect are_near(turned[member].reversed(), end)
+    }
+  }
+}
+
+// Returns strides for axes of these counts, in any order and with gaps, and the size of the array.
+fn drawn_strides(edit rng: Rng, counts: [Int; 3]) -> ([Int; 3], Int) {
+  var axes = [0, 1, 2], strides = [0, 0, 0], size = 1 + rng.below(2)
+  rng.shuffle(edit axes)
+  for axis in axes {
+    (strides[axis], size) = (size, size * counts[axis] + rng.below(3))
+  }
+
+  (strides, size)
+}
+
+test "in any layout, each family gets its own answer, and the same columns are listed" (seed: u32) {
+  var rng = random.new(seed)
+  (columns, quantities) = (1 + rng.below(20), 1 + rng.below(19))
+  (old_layers, new_layers) = (1 + rng.below(6), 1 + rng.below(6))
+  (strides, size) = drawn_strides(edit rng, [columns, quantities, max(old_layers, new_layers)])
+  [column_stride, quantity_stride, layer_stride] = strides
+  layout = Layout { columns, quantities, column_stride, quantity_stride, layer_stride }
+
+  var groups = List.filled(1 + rng.below(5), List<Member>())
+  for quantity in 0..quantities {
+    if rng.chance(0.8) {
+      groups[rng.below(groups.size)].push(Member { quantity, weight: rng.float() - 1.5 })
+    }
+  }
+
+  for edit members in groups { rng.shuffle(edit members) }
+
+  var befores = List<F64>(), afters = List<F64>()
+  for _ in 0..columns {
+    before = thicknesses(edit rng, Spacing.all[rng.below(4)], old_layers)
+    total = before.sum() * if rng.chance(0.8) { 1.0 } else { 1.0 + 1e-12 }
+    befores.extend(before)
+    afters.extend(scaled(thicknesses(edit rng, Spacing.all[rng.below(4)], new_layers), total))
+  }
+
+  grid = Grid(packed(befores, columns), packed(afters, columns), layout)
+  start = List.filled_by(size, _ => if rng.chance(0.002) { F64.nan() } else { rng.normal() })
+  var wanted = copy start, values = copy start
+  refusals = air.remap_grid(grid, edit wanted)
+  for column in 0..columns {
+    if refusals.any(refusal => refusal.column == column) { continue }
+    for members in groups {
+      end = remapped_family(
+        befores[column * old_layers..][..old_layers],
+        afters[column * new_layers..][..new_layers],
+        members.map(member => {
+          List.filled_by(old_layers, layer => start[layout.index(column, member.quantity, layer)])
+        }),
+        members.map(member => member.weight),
+      )
+      for i, member in members {
+        for layer, value in end[i] { wanted[layout.index(column, member.quantity, layer)] = value }
+      }
+    }
+  }
+
+  var families = List<Family>()
+  for members in groups { families.push(Family { members }) }
+  expect air.remap_families(grid, families, edit values) == refusals
   expect bits(values) == bits(wanted)
 }
