@@ -48,6 +48,7 @@ data Sum {
   // rounding.
   jump_above: F64 = 0.0,
   jump_below: F64 = 0.0,
+  // The size of what's added up, here and in the two neighbors, which its rounding goes by.
   magnitude: F64 = 0.0,
 }
 
@@ -59,12 +60,13 @@ inline fn Sum.with_member(
   below: F64,
   rises: Rises,
 ) -> Sum {
+  largest = greater(greater(magnitude(above), magnitude(below)), magnitude(mean))
   Sum {
     top: @top.with_slope(weight * rises.top_slope()),
     bottom: @bottom.with_slope(weight * rises.bottom_slope()),
     jump_above: @jump_above + weight * (mean - above),
     jump_below: @jump_below + weight * (below - mean),
-    magnitude: @magnitude + magnitude(weight * mean),
+    magnitude: @magnitude + magnitude(weight) * largest,
   }
 }
 

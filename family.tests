@@ -198,3 +198,9 @@ test "a call with no columns takes no memory for its quantities" {
     edit values,
   ) == []
 }
+
+test "rounding in two large members that cancel doesn't flatten a small one, even where they're 0" {
+  (line, trough) = ([0.0, 1e-20, 2e-20], [1.0, 0.0, 1.0])
+  end = remapped_family(thirds, halves, [line, trough, trough], [1.0, 1.0, -1.0])
+  expect bits(end[0]) == bits(remapped(thirds, halves, line))
+}
