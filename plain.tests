@@ -1,6 +1,8 @@
-// The method as a textbook gives it, for one quantity. It calls nothing of the library's. Depths
-// and edge values are worked out exactly, so it's accurate however thin or uneven the layers are.
+// The method as a textbook gives it, for one quantity, and then for a family. It calls nothing of
+// the library's. Depths and edge values are worked out exactly, so it's accurate however thin or
+// uneven the layers are.
 import big { Integer }
+import math
 
 // The depths of a layer's edges, as `counted` gives them.
 data Span { top: Integer, bottom: Integer }
@@ -79,6 +81,63 @@ fn Profile.average_in(self, layer: Size, top: Integer, bottom: Integer) -> F64 {
   (left, right) = @edges[layer]
   curve = 6.0 * @means[layer] - 3.0 * (left + right)
   left + (x + y) / 2.0 * (right - left + curve) - (x * x + x * y + y * y) / 3.0 * curve
+}
+
+// Returns the profiles of a family's members, once they've given way as their sum needs. It makes
+// no allowance for rounding, or for sums that overflow.
+pub fn as_family(profiles: [Profile], weights: [F64]) -> List<Profile> {
+  var eased = copy profiles
+  sums = List.filled_by(profiles[0].means.size, layer => {
+    math.exact_dot(weights, profiles.map(profile => profile.means[layer]))
+  })
+
+  for layer in 1..sums.size - 1 {
+    tops = List.filled_by(weights.size, i => weights[i] * profiles[i].slope(layer, 0.0))
+    bottoms = List.filled_by(weights.size, i => weights[i] * profiles[i].slope(layer, 1.0))
+    (top, bottom) = allowed_slopes(sums[layer - 1..layer + 2], tops.sum(), bottoms.sum())
+    (new_tops, new_bottoms) = (given_way(tops, top), given_way(bottoms, bottom))
+    for i, edit profile in eased {
+      profile.edges[layer] =
+        edges_of(profile.means[layer], new_tops[i] / weights[i], new_bottoms[i] / weights[i])
+    }
+  }
+
+  eased
+}
+
+fn Profile.slope(self, layer: Size, depth: F64) -> F64 {
+  (left, right) = @edges[layer]
+  right - left + (6.0 * @means[layer] - 3.0 * (left + right)) * (1.0 - 2.0 * depth)
+}
+
+// The edge values of the parabola that has this mean, and these slopes at its edges.
+fn edges_of(mean: F64, top: F64, bottom: F64) -> (F64, F64) {
+  (mean - top / 3.0 - bottom / 6.0, mean + top / 6.0 + bottom / 3.0)
+}
+
+// The slopes that the middle one of three sums may keep.
+fn allowed_slopes(sums: [F64], top: F64, bottom: F64) -> (F64, F64) {
+  if sums[0] > sums[1] > sums[2] {
+    mirrored = allowed_slopes(sums.map(sum => -sum), -top, -bottom)
+    return (-mirrored.0, -mirrored.1)
+  }
+
+  if not sums[0] < sums[1] < sums[2] or (top <= 0.0 and bottom <= 0.0) { return (0.0, 0.0) }
+  (left, right) = edges_of(0.0, max(top, 0.0), max(bottom, 0.0))
+  kept = min(1.0, min((sums[0] - sums[1]) / left, (sums[2] - sums[1]) / right))
+  (kept * max(top, 0.0), kept * max(bottom, 0.0))
+}
+
+// Shrinks the slopes that go one way, all alike, until the whole lot add up to `wanted`.
+fn given_way(slopes: [F64], wanted: F64) -> List<F64> {
+  direction = if slopes.sum() > wanted { 1.0 } else { -1.0 }
+  others = slopes.filter(slope => slope * direction <= 0.0).sum()
+  giving = slopes.filter(slope => slope * direction > 0.0).sum()
+  slopes.map(slope => if slope * direction > 0.0 {
+    slope * (wanted - others) / giving
+  } else {
+    slope
+  })
 }
 
 // Colella and Woodward's equation 1.10.

@@ -592,6 +592,21 @@ fn uneven_layerings(edit rng: Rng) -> (List<F64>, List<F64>) {
   (before, scaled(thicknesses(edit rng, :uneven, 1 + rng.below(14)), before.sum()))
 }
 
+test "a family's answers are the plain version's" (seed: u32) {
+  var rng = random.new(seed)
+  for _ in 0..3 {
+    (before, after) = uneven_layerings(edit rng)
+    start = List.filled_by(2 + rng.below(3), _ => {
+      quantity(edit rng, [Pattern.noise, :steps, :rising, :spike][rng.below(4)], before.size)
+    })
+
+    weights = start.map(_ => (0.5 + rng.float()) * if rng.chance(0.5) { -1.0 } else { 1.0 })
+    end = remapped_family(before, after, start, weights)
+    profiles = plain.as_family(start.map(values => plain.Profile(before, values)), weights)
+    for member, profile in profiles { expect are_near(end[member], profile.averages(after)) }
+  }
+}
+
 test "members whose profiles already add up to the sum's get their usual answers" (seed: u32) {
   var rng = random.new(seed)
   for pattern in [Pattern.noise, :wave, :steps, :rising, :spike, :faint] {
