@@ -1,5 +1,5 @@
 // Times one remap of a one-degree globe, on one thread, in each of the usual layouts.
-// Usage: bench [QUANTITIES [COLUMNS]]
+// Usage: bench [QUANTITIES [COLUMNS [MEMBERS]]], where MEMBERS puts the quantities in families of that size.
 #define _GNU_SOURCE
 #include <math.h>
 #include <stdio.h>
@@ -36,13 +36,20 @@ static void fill_layers(double *standard, double *drifted, size_t columns) {
 
 int main(int argc, char **argv) {
   long quantities = argc > 1 ? atol(argv[1]) : 40, columns = argc > 2 ? atol(argv[2]) : 360 * 180;
-  if (quantities < 1 || columns < 1) return fputs("Usage: bench [QUANTITIES [COLUMNS]]\n", stderr), 2;
+  long size = argc > 3 ? atol(argv[3]) : 0;
+  if (quantities < 1 || columns < 1 || size < 0) return fputs("Usage: bench [QUANTITIES [COLUMNS [MEMBERS]]]\n", stderr), 2;
 
   size_t count = columns * quantities * LAYERS;
   double standard[LAYERS], *drifted = doubles(columns * LAYERS), *values = doubles(count);
   fill_layers(standard, drifted, columns);
   air_Layering before = {{drifted, columns * LAYERS}, .layers = LAYERS, .column_stride = LAYERS, .layer_stride = 1};
   air_Layering after = {{standard, LAYERS}, .layers = LAYERS, .column_stride = 0, .layer_stride = 1};
+
+  size_t family_count = size ? quantities / size : 0;
+  air_Member members[quantities];
+  air_Family families[quantities];
+  for (long i = 0; i < quantities; i++) members[i] = (air_Member){.quantity = i, .weight = 1};
+  for (size_t i = 0; i < family_count; i++) families[i] = (air_Family){{members + i * size, size}};
 
   struct { const char *name; long column, quantity, layer; } orders[] = {
     {"[column][layer][quantity]", LAYERS * quantities, 1, quantities},
@@ -55,12 +62,19 @@ int main(int argc, char **argv) {
       .columns = columns, .quantities = quantities,
       .column_stride = orders[i].column, .quantity_stride = orders[i].quantity, .layer_stride = orders[i].layer,
     };
+    air_Grid grid = {
+      .before = {{air_Place_apart, .apart = before.thickness}, .layers = LAYERS, .column_stride = LAYERS, .layer_stride = 1},
+      .after = {{air_Place_apart, .apart = after.thickness}, .layers = LAYERS, .column_stride = 0, .layer_stride = 1},
+      .layout = layout,
+    };
+    air_MutableF64Slice all = {values, count};
     for (size_t at = 0; at < count; at++) values[at] = drand48();
 
     double best = INFINITY;
     for (int round = 0; round < 3; round++) {
       double start = seconds();
-      air_RefusalListOrBadLayout result = air_remap(&before, &after, (air_MutableF64Slice){values, count}, &layout);
+      air_RefusalListOrBadLayout result = size ? air_remap_families(&grid, (air_FamilySlice){families, family_count}, all)
+                                               : air_remap(&before, &after, all, &layout);
       best = fmin(best, seconds() - start);
       if (result.kind != air_RefusalListOrBadLayout_ok || result.ok.size) return fputs("refused\n", stderr), 1;
       air_drop_RefusalList(&result.ok);
