@@ -5,86 +5,114 @@
 // have one sign. Easing either slope toward 0 keeps the mean and shrinks both rises, so a member
 // keeps its own rules. The sum's slopes are the sums of the members', so each edge can be mended by
 // itself.
+//
+// A family may have just two members, so here a row's lanes are neighboring layers.
 import ./family { Member }
 import ./profile { Parabola, limited }
-import ./rows { lanes, lesser, greater }
+import ./rows { Row, lanes, lesser, greater }
 
-// One member's parabola in one layer, without its mean.
-data Rises { upper: F64, lower: F64 }
+// One member's parabolas in a run of layers, and the means of each one's neighbors.
+data Strip { above: Row, mean: Row, below: Row, upper_rise: Row, lower_rise: Row }
+
+const zeros: Row = [0.0; lanes]
+
+// Reads lane `k`, from layer `first` on. Spare lanes repeat the last layer.
+inline fn Strip.new(parabolas: [Parabola], k: Size, first: Size) -> Strip {
+  require k < lanes, first < parabolas.size
+
+  last = parabolas.size - 1
+  var above = zeros, mean = zeros, below = zeros, upper_rise = zeros, lower_rise = zeros
+  for j in 0..lanes {
+    layer = min(first + j, last)
+    above[j] = parabolas[max(layer - 1, 0)].mean[k]
+    mean[j] = parabolas[layer].mean[k]
+    below[j] = parabolas[min(layer + 1, last)].mean[k]
+    upper_rise[j] = parabolas[layer].upper_rise[k]
+    lower_rise[j] = parabolas[layer].lower_rise[k]
+  }
+
+  Strip { above, mean, below, upper_rise, lower_rise }
+}
 
 // These are half of the slopes, in a layer of thickness 1. Three times the upper rise is twice the
 // top one plus the bottom one, and the other way around for the lower rise.
-inline fn Rises.top_slope(self) -> F64 { 2.0 * @upper - @lower }
-inline fn Rises.bottom_slope(self) -> F64 { 2.0 * @lower - @upper }
+inline fn Strip.top_slope(self, j: Size) -> F64 { 2.0 * @upper_rise[j] - @lower_rise[j] }
+inline fn Strip.bottom_slope(self, j: Size) -> F64 { 2.0 * @lower_rise[j] - @upper_rise[j] }
 
 // An amount for the members whose weighted slopes rise at one edge, and one for those whose fall.
-data Sides { rising: F64 = 0.0, falling: F64 = 0.0 }
+data Sides { rising: Row = zeros, falling: Row = zeros }
 
-inline fn Sides.with_slope(self, slope: F64) -> Sides {
-  Sides { rising: @rising + greater(slope, 0.0), falling: @falling + greater(-slope, 0.0) }
+inline fn Sides.add(edit self, j: Size, slope: F64) {
+  @rising[j] += greater(slope, 0.0)
+  @falling[j] += greater(-slope, 0.0)
 }
 
-inline fn Sides.net(self) -> F64 { @rising - @falling }
+inline fn Sides.net(self, j: Size) -> F64 { @rising[j] - @falling[j] }
 
 // Returns the fraction of its slopes that each side has to give up, to bring their sum to `wanted`.
 // Only the side that's in excess gives way, and its members do so in proportion to their slopes.
-inline fn Sides.cuts(self, wanted: F64, noise: F64) -> Sides {
-  excess = @net() - wanted
-  Sides {
-    rising: if excess > noise { excess / @rising } else { 0.0 },
-    falling: if -excess > noise { -excess / @falling } else { 0.0 },
+inline fn Sides.cuts(self, wanted: Row, noise: Row) -> Sides {
+  var rising = zeros, falling = zeros
+  for j in 0..lanes {
+    excess = @net(j) - wanted[j]
+    fraction = excess.abs() / if excess > 0.0 { @rising[j] } else { @falling[j] }
+    rising[j] = if excess > noise[j] { fraction } else { 0.0 }
+    falling[j] = if -excess > noise[j] { fraction } else { 0.0 }
   }
+
+  Sides { rising, falling }
 }
 
-inline fn Sides.of(self, slope: F64) -> F64 {
-  if slope > 0.0 { @rising } else if slope < 0.0 { @falling } else { 0.0 }
+inline fn Sides.of(self, j: Size, slope: F64) -> F64 {
+  if slope > 0.0 { @rising[j] } else if slope < 0.0 { @falling[j] } else { 0.0 }
 }
 
-// What a family's members add up to in one layer, once they're weighted.
+// What a family's members add up to, once they're weighted.
 data Sum {
   top: Sides = Sides {},
   bottom: Sides = Sides {},
   // These add up the members' jumps. A jump between two sums would lose a small member's to
   // rounding.
-  jump_above: F64 = 0.0,
-  jump_below: F64 = 0.0,
+  jump_above: Row = zeros,
+  jump_below: Row = zeros,
   // The size of what's added up, here and in the two neighbors, which its rounding goes by.
-  magnitude: F64 = 0.0,
+  magnitude: Row = zeros,
 }
 
-inline fn Sum.with_member(
-  self,
-  weight: F64,
-  above: F64,
-  mean: F64,
-  below: F64,
-  rises: Rises,
-) -> Sum {
-  largest = greater(greater(magnitude(above), magnitude(below)), magnitude(mean))
-  Sum {
-    top: @top.with_slope(weight * rises.top_slope()),
-    bottom: @bottom.with_slope(weight * rises.bottom_slope()),
-    jump_above: @jump_above + weight * (mean - above),
-    jump_below: @jump_below + weight * (below - mean),
-    magnitude: @magnitude + magnitude(weight) * largest,
+inline fn Sum.add(edit self, weight: F64, strip: Strip) {
+  for j in 0..lanes {
+    (above, mean, below) = (strip.above[j], strip.mean[j], strip.below[j])
+    @top.add(j, weight * strip.top_slope(j))
+    @bottom.add(j, weight * strip.bottom_slope(j))
+    @jump_above[j] += weight * (mean - above)
+    @jump_below[j] += weight * (below - mean)
+    @magnitude[j] += weight.abs() * greater(greater(above.abs(), below.abs()), mean.abs())
   }
 }
 
-// The fractions of their slopes that the members give up in one layer.
+// The fractions of their slopes that the members give up.
 data Cuts { top: Sides, bottom: Sides }
 
 inline fn Sum.cuts(self, members: Size) -> Cuts {
-  // A slope is dropped unless it goes the way of both jumps. Then the two shrink together, until
-  // neither rise passes its neighbor.
-  (above, below) = (3.0 * @jump_above, 3.0 * @jump_below)
-  top = going_with(going_with(@top.net(), above), below)
-  bottom = going_with(going_with(@bottom.net(), above), below)
-  kept = lesser(fitting(2.0 * top + bottom, above), fitting(2.0 * bottom + top, below))
+  rounding = 2.0 * F64(members) * F64.epsilon()
+  var top = zeros, bottom = zeros, noise = zeros
+  for j in 0..lanes {
+    // A slope is dropped unless it goes the way of both jumps. Then the two shrink together, until
+    // neither rise passes its neighbor.
+    (above, below) = (3.0 * @jump_above[j], 3.0 * @jump_below[j])
+    at_top = going_with(going_with(@top.net(j), above), below)
+    at_bottom = going_with(going_with(@bottom.net(j), above), below)
+    kept =
+      lesser(fitting(2.0 * at_top + at_bottom, above), fitting(2.0 * at_bottom + at_top, below))
+    top[j] = kept * at_top
+    bottom[j] = kept * at_bottom
 
-  // Rounding alone can make this much of a slope, which would flatten a member that's smaller
-  // still.
-  noise = 2.0 * F64(members) * F64.epsilon() * @magnitude + 1e-320
-  Cuts { top: @top.cuts(kept * top, noise), bottom: @bottom.cuts(kept * bottom, noise) }
+    // Rounding alone can make this much of a slope, which would flatten a member that's smaller
+    // still.
+    noise[j] = rounding * @magnitude[j] + 1e-320
+  }
+
+  Cuts { top: @top.cuts(top, noise), bottom: @bottom.cuts(bottom, noise) }
 }
 
 inline fn going_with(slope: F64, jump: F64) -> F64 {
@@ -93,23 +121,32 @@ inline fn going_with(slope: F64, jump: F64) -> F64 {
 
 // Returns the fraction of `x` that's no larger than `limit`.
 inline fn fitting(x: F64, limit: F64) -> F64 {
-  if magnitude(limit) < magnitude(x) { magnitude(limit) / magnitude(x) } else { 1.0 }
+  if limit.abs() < x.abs() { limit.abs() / x.abs() } else { 1.0 }
 }
 
-inline fn magnitude(x: F64) -> F64 { greater(x, -x) }
+inline fn Strip.eased(self, weight: F64, cuts: Cuts) -> Strip {
+  var eased = self
+  for j in 0..lanes {
+    top = cuts.top.of(j, weight * @top_slope(j)) * @top_slope(j)
+    bottom = cuts.bottom.of(j, weight * @bottom_slope(j)) * @bottom_slope(j)
 
-inline fn Cuts.are_needed(self) -> Bool {
-  @top.rising > 0.0 or @top.falling > 0.0 or @bottom.rising > 0.0 or @bottom.falling > 0.0
+    // The limits only undo rounding.
+    upper = limited(@upper_rise[j] - (2.0 * top + bottom) * (1.0 / 3.0), @upper_rise[j])
+    lower = limited(@lower_rise[j] - (2.0 * bottom + top) * (1.0 / 3.0), @lower_rise[j])
+    eased.upper_rise[j] = limited(upper, 2.0 * lower)
+    eased.lower_rise[j] = limited(lower, 2.0 * upper)
+  }
+
+  eased
 }
 
-inline fn Cuts.applied(self, weight: F64, rises: Rises) -> Rises {
-  top = @top.of(weight * rises.top_slope()) * rises.top_slope()
-  bottom = @bottom.of(weight * rises.bottom_slope()) * rises.bottom_slope()
+inline fn Strip.store(self, edit parabolas: [Parabola], k: Size, first: Size) {
+  require k < lanes, first < parabolas.size
 
-  // The limits only undo rounding.
-  upper = limited(rises.upper - (2.0 * top + bottom) * (1.0 / 3.0), rises.upper)
-  lower = limited(rises.lower - (2.0 * bottom + top) * (1.0 / 3.0), rises.lower)
-  Rises { upper: limited(upper, 2.0 * lower), lower: limited(lower, 2.0 * upper) }
+  for j in 0..min(lanes, parabolas.size - first) {
+    parabolas[first + j].upper_rise[k] = @upper_rise[j]
+    parabolas[first + j].lower_rise[k] = @lower_rise[j]
+  }
 }
 
 // Eases one family. `profiles` has each batch's parabolas, of which the top `layers` are in use.
@@ -119,50 +156,21 @@ pub simd fn ease(members: [Member], edit profiles: [List<Parabola>], layers: Siz
 
   // The weights' magnitudes are scaled to add up to 1, so that no sum can overflow.
   var total = 0.0
-  for member in members { total += magnitude(member.weight) }
+  for member in members { total += member.weight.abs() }
   scale = 1.0 / total
 
-  for layer in 0..layers {
-    cuts = summed(members, scale, profiles, layer, layers).cuts(members.size)
-    if cuts.are_needed() { apply(cuts, members, scale, edit profiles, layer) }
-  }
-}
+  for first in 0..layers by lanes {
+    var sum = Sum {}
+    for member in members {
+      parabolas = profiles[member.quantity / lanes][..layers]
+      sum.add(member.weight * scale, Strip(parabolas, member.quantity % lanes, first))
+    }
 
-inline fn summed(
-  members: [Member],
-  scale: F64,
-  profiles: [List<Parabola>],
-  layer: Size,
-  layers: Size,
-) -> Sum {
-  var sum = Sum {}
-  for member in members {
-    parabolas = profiles[member.quantity / lanes]
-    k = member.quantity % lanes
-    sum = sum.with_member(
-      member.weight * scale,
-      parabolas[max(layer - 1, 0)].mean[k],
-      parabolas[layer].mean[k],
-      parabolas[min(layer + 1, layers - 1)].mean[k],
-      Rises { upper: parabolas[layer].upper_rise[k], lower: parabolas[layer].lower_rise[k] },
-    )
-  }
-
-  sum
-}
-
-inline fn apply(
-  cuts: Cuts,
-  members: [Member],
-  scale: F64,
-  edit profiles: [List<Parabola>],
-  layer: Size,
-) {
-  for member in members {
-    edit parabola = profiles[member.quantity / lanes][layer]
-    k = member.quantity % lanes
-    rises = Rises { upper: parabola.upper_rise[k], lower: parabola.lower_rise[k] }
-    eased = cuts.applied(member.weight * scale, rises)
-    (parabola.upper_rise[k], parabola.lower_rise[k]) = (eased.upper, eased.lower)
+    cuts = sum.cuts(members.size)
+    for member in members {
+      edit parabolas = profiles[member.quantity / lanes][..layers]
+      eased = Strip(parabolas, member.quantity % lanes, first).eased(member.weight * scale, cuts)
+      eased.store(edit parabolas, member.quantity % lanes, first)
+    }
   }
 }
