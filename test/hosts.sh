@@ -12,6 +12,8 @@ dist/model > dist/model.txt
 diff - dist/model.txt <<'END'
 column 0 before   0.000   0.000   0.500   3.000   8.000  12.000   total 384000.000
 column 0 after    0.000   0.000   0.344   2.600   7.329  11.589   total 384000.000
+column 0 shares   1.000   1.000   1.000   1.000   1.000   1.000
 column 2 was left untouched: its totals disagree
 END
 dist/bench 3 100
+dist/bench 3 100 3
