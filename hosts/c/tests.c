@@ -18,6 +18,7 @@ typedef struct {
   size_t columns, quantities, layers;
   bool is_interleaved;
   double *before, *after, *start, *values;
+  air_FamilySlice families;
 } Grid;
 
 static size_t value_count(const Grid *grid) { return grid->columns * grid->quantities * grid->layers; }
@@ -60,8 +61,41 @@ static Grid new_grid(size_t columns, size_t quantities, size_t layers) {
   return grid;
 }
 
+// Deals the quantities out to `count` families in turn, with weights of either sign. Free it with free_families.
+static air_FamilySlice new_families(size_t quantities, size_t count) {
+  air_Family *families = calloc(count + 1, sizeof *families);
+  EXPECT(families);
+  for (size_t i = 0; i < count; i++) {
+    air_Member *members = calloc(quantities, sizeof *members);
+    EXPECT(families[i].members.data = members);
+    for (size_t quantity = i; quantity < quantities; quantity += count) {
+      members[families[i].members.size++] = (air_Member){quantity, (lrand48() % 3 ? 1 : -1) * (0.5 + drand48())};
+    }
+  }
+  return (air_FamilySlice){families, count};
+}
+
+static void free_families(air_FamilySlice families) {
+  for (size_t i = 0; i < families.size; i++) free((void *)families.data[i].members.data);
+  free((void *)families.data);
+}
+
 static void free_grid(Grid *grid) {
   free(grid->before), free(grid->after), free(grid->start), free(grid->values);
+  free_families(grid->families);
+}
+
+static air_PlacedLayering apart(air_Layering layering) {
+  air_Place place = {air_Place_apart, .apart = layering.thickness};
+  return (air_PlacedLayering){place, layering.layers, layering.column_stride, layering.layer_stride};
+}
+
+// Calls air_remap if there are no families.
+static air_RefusalListOrBadLayout remap(air_Layering before, air_Layering after, air_MutableF64Slice values,
+                                        air_Layout layout, air_FamilySlice families) {
+  if (!families.size) return air_remap(&before, &after, values, &layout);
+  air_Grid grid = {.before = apart(before), .after = apart(after), .layout = layout};
+  return air_remap_families(&grid, families, values);
 }
 
 // Remaps `count` columns from `first`, and expects just the spoiled ones to be listed.
@@ -84,7 +118,7 @@ static void remap_columns(const Grid *grid, size_t first, size_t count) {
     layout.quantity_stride = layers * grid->columns;
     values = (air_MutableF64Slice){grid->values + first, value_count(grid) - first};
   }
-  air_RefusalListOrBadLayout result = air_remap(&before, &after, values, &layout);
+  air_RefusalListOrBadLayout result = remap(before, after, values, layout, grid->families);
   EXPECT(result.kind == air_RefusalListOrBadLayout_ok);
 
   size_t listed = 0;
@@ -117,14 +151,58 @@ static void expect_conserved(size_t layers, const double *before, const double *
   EXPECT(fabsl(new_total - old_total) <= air * (fraction * scale + 1e-300 * (1 + largest)));
 }
 
-static void test_rules(size_t columns, size_t quantities, size_t layers) {
+static long double sum_of(air_MemberSlice members, const double *column, size_t layers, size_t layer) {
+  long double sum = 0;
+  for (size_t i = 0; i < members.size; i++) {
+    sum += (long double)members.data[i].weight * column[members.data[i].quantity * layers + layer];
+  }
+  return sum;
+}
+
+// Expects a family's sum to keep its range in one column, within the bound that README.md states.
+static void expect_consistent(air_MemberSlice members, size_t layers, const double *start, const double *end) {
+  long double low = INFINITY, high = -INFINITY, bound = 0;
+  for (size_t layer = 0; layer < layers; layer++) {
+    long double sum = sum_of(members, start, layers, layer);
+    low = fminl(low, sum), high = fmaxl(high, sum);
+  }
+  for (size_t i = 0; i < members.size; i++) {
+    double largest = 0;
+    for (size_t layer = 0; layer < layers; layer++) largest = fmax(largest, fabs(start[members.data[i].quantity * layers + layer]));
+    bound += fabsl(members.data[i].weight) * (16.0L * (2 * layers + members.size) * DBL_EPSILON * largest + 1e-310);
+  }
+  for (size_t layer = 0; layer < layers; layer++) {
+    long double sum = sum_of(members, end, layers, layer);
+    EXPECT(low - bound <= sum && sum <= high + bound);
+  }
+}
+
+// Changes a family's first member so that the sum is 1, since a wide range would hide a fault.
+static void make_sum_constant(Grid *grid, air_MemberSlice members) {
+  air_MemberSlice others = {members.data + 1, members.size - 1};
+  for (size_t column = 0; column < grid->columns; column++) {
+    double *start = grid->start + column * grid->quantities * grid->layers;
+    for (size_t layer = 0; layer < grid->layers; layer++) {
+      start[members.data[0].quantity * grid->layers + layer] = (1 - sum_of(others, start, grid->layers, layer)) / members.data[0].weight;
+    }
+  }
+  memcpy(grid->values, grid->start, value_count(grid) * sizeof(double));
+}
+
+static void test_rules(size_t columns, size_t quantities, size_t layers, size_t families) {
   Grid grid = new_grid(columns, quantities, layers);
+  grid.families = new_families(quantities, families);
+  for (size_t i = 0; i < families; i += 2) make_sum_constant(&grid, grid.families.data[i].members);
   remap_columns(&grid, 0, columns);
   for (size_t line = 0; line < columns * quantities; line++) {
     size_t column = line / quantities;
     const double *start = grid.start + line * layers, *end = grid.values + line * layers;
     if (is_spoiled(column) || is_still(column)) EXPECT(!memcmp(start, end, layers * sizeof *end));
     else expect_conserved(layers, grid.before + column * layers, grid.after + column * layers, start, end, 0);
+  }
+  for (size_t i = 0; i < columns * families; i++) {
+    size_t first = i / families * quantities * layers;
+    expect_consistent(grid.families.data[i % families].members, layers, grid.start + first, grid.values + first);
   }
   free_grid(&grid);
 }
@@ -193,8 +271,9 @@ static void *remap_share(void *argument) {
   return NULL;
 }
 
-static void test_threads_give_the_same_bits(bool is_interleaved) {
+static void test_threads_give_the_same_bits(bool is_interleaved, size_t families) {
   Grid grid = new_grid(4000, 11, 30);
+  grid.families = new_families(11, families);
   grid.is_interleaved = is_interleaved;
   size_t bytes = value_count(&grid) * sizeof(double);
   Grid alone = grid;
@@ -364,6 +443,37 @@ static void test_a_struct_for_each_column(void) {
   EXPECT(!memcmp(state, wanted, sizeof wanted));
 }
 
+// This is README.md's example, with faults put in.
+static void test_a_family(void) {
+  double drifted[] = {2, 2, 2}, standard[] = {3, 3}, start[2][3] = {{30, 30, 90}, {0, 30, 90}}, state[2][3];
+  air_Grid grid = {
+    .before = {{air_Place_apart, .apart = {drifted, 3}}, .layers = 3, .layer_stride = 1},
+    .after = {{air_Place_apart, .apart = {standard, 2}}, .layers = 2, .layer_stride = 1},
+    .layout = {.columns = 1, .quantities = 2, .quantity_stride = 3, .layer_stride = 1},
+  };
+  air_Member vapor[] = {{.quantity = 0, .weight = 1}, {.quantity = 1, .weight = -1}};
+  air_Family families[] = {{.members = {vapor, 2}}, {.members = {NULL, 0}}};
+  air_MutableF64Slice all = {state[0], 6};
+
+  memcpy(state, start, sizeof start);
+  air_Member faults[] = {{2, -1}, {0, -1}, {1, NAN}};
+  air_BadLayout reasons[] = {air_BadLayout_no_such_quantity, air_BadLayout_quantity_named_twice, air_BadLayout_bad_weight};
+  for (size_t i = 0; i < 3; i++) {
+    air_Family bad = {{(air_Member[]){vapor[0], faults[i]}, 2}};
+    air_RefusalListOrBadLayout result = air_remap_families(&grid, (air_FamilySlice){&bad, 1}, all);
+    EXPECT(result.kind == air_RefusalListOrBadLayout_failed && result.failed == reasons[i]);
+    EXPECT(!memcmp(state, start, sizeof start));
+  }
+
+  for (size_t count = 0; count <= 2; count++) {
+    memcpy(state, start, sizeof start);
+    air_RefusalListOrBadLayout result = air_remap_families(&grid, (air_FamilySlice){count ? families : NULL, count}, all);
+    EXPECT(result.kind == air_RefusalListOrBadLayout_ok && result.ok.size == 0);
+    air_drop_RefusalList(&result.ok);
+    EXPECT(fabs(state[0][1] - 70) <= 1e-12 && fabs(state[1][1] - (count ? 70 : 73.75)) <= 1e-12);
+  }
+}
+
 // There's enough memory to move these columns, but not to list the half of them that are refused.
 static void test_no_memory_for_the_list(void) {
   enum { COLUMNS = 5000 };
@@ -398,7 +508,7 @@ static void deal_air(double *thickness, size_t layers, size_t used) {
 
 // Draws a grid, and lets memory run out at each of the call's allocations in turn. Later columns
 // have more layers with air, and may be refused more or less often, so any list can need to grow.
-static void test_no_memory_changes_nothing(void) {
+static void test_no_memory_changes_nothing(size_t family_count) {
   size_t columns = 1 + lrand48() % 70, quantities = 1 + lrand48() % 19;
   size_t old_layers = 1 + lrand48() % 40, new_layers = 1 + lrand48() % 40;
   size_t layers = old_layers > new_layers ? old_layers : new_layers, count = columns * quantities * layers;
@@ -422,10 +532,11 @@ static void test_no_memory_changes_nothing(void) {
     .layer_stride = is_interleaved ? columns : 1,
   };
   air_MutableF64Slice all = {values, count};
+  air_FamilySlice families = new_families(quantities, family_count);
   for (long allocations = 0;; allocations++) {
     long allowed = allocations;
     air_Heap heap = {.allocate = allocate_while_allowed, .release = release, .context = &allowed};
-    air_TryStatus status = air_TRY(&heap, air_remap(&before, &after, all, &layout));
+    air_TryStatus status = air_TRY(&heap, remap(before, after, all, layout, families));
     air_free_heap(&heap);
     if (status == air_RETURNED) {
       EXPECT(allocations > 0);
@@ -433,7 +544,7 @@ static void test_no_memory_changes_nothing(void) {
     }
     EXPECT(status == air_OUT_OF_MEMORY && !memcmp(values, start, count * sizeof *values));
   }
-  free(drifted), free(standard), free(start), free(values);
+  free(drifted), free(standard), free(start), free(values), free_families(families);
 }
 
 // A layering's places in the array of values, or in an array of its own if it has one.
@@ -581,16 +692,23 @@ static bool test_thicknesses_anywhere(void) {
 }
 
 int main(void) {
-  test_rules(200, 3, 1);
-  test_rules(5000, 43, 72);
-  test_rules(100, 1001, 9);
-  test_rules(2, 3, air_max_layers);
+  test_rules(200, 3, 1, 0);
+  test_rules(5000, 43, 72, 0);
+  test_rules(100, 1001, 9, 0);
+  test_rules(2, 3, air_max_layers, 0);
+  test_rules(200, 3, 1, 1);
+  test_rules(500, 43, 72, 13);
+  test_rules(100, 1001, 9, 1);
+  test_rules(100, 1001, 9, 500);
+  test_rules(2, 3, air_max_layers, 1);
   test_longest_column(1);
   test_longest_column(-1);
   test_longest_column_with_a_tolerance(1);
   test_longest_column_with_a_tolerance(-1);
-  test_threads_give_the_same_bits(false);
-  test_threads_give_the_same_bits(true);
+  for (size_t families = 0; families <= 3; families += 3) {
+    test_threads_give_the_same_bits(false, families);
+    test_threads_give_the_same_bits(true, families);
+  }
   test_single_precision_structs();
   test_odd_calls();
   test_thicknesses_among_the_values();
@@ -598,7 +716,9 @@ int main(void) {
   for (int trial = 0; trial < 30000; trial++) moved += test_thicknesses_anywhere();
   EXPECT(moved > 10000);
   test_a_struct_for_each_column();
-  for (int trial = 0; trial < 300; trial++) test_no_memory_changes_nothing();
+  test_a_family();
+  for (int trial = 0; trial < 300; trial++) test_no_memory_changes_nothing(0);
+  for (int trial = 0; trial < 300; trial++) test_no_memory_changes_nothing(1 + trial % 4);
   test_no_memory_for_the_list();
   puts("passed");
 }
