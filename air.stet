@@ -8,7 +8,9 @@ import ./geometry { Geometry, Reason, are_sources, thickness_fault }
 import ./grid { Grid, keeps_thicknesses, tail, tail_start }
 import ./layout { Layering, Layout, BadLayout, is_well_formed }
 import ./method/column { new_value }
-import ./tile { Tile, copy_has_same_answers, copy_has_same_range, copy_is_as_sound }
+import ./tile {
+  Tile, copy_has_same_answers, copy_has_same_families, copy_has_same_range, copy_is_as_sound,
+}
 
 // A column that was left untouched. The call's first column is 0.
 pub data Refusal { column: Size, reason: Reason }
@@ -98,6 +100,24 @@ spec fn follows_method(
         layout.value(end, column, quantity, layer),
         new_value(before.of(column), after.of(column), values, layer),
       )
+    }
+  }
+}
+
+// The same, where the members of a family depend on each other's values and weights too.
+spec fn follows_method_in(
+  families: [Family],
+  before: Layering,
+  after: Layering,
+  start: [F64],
+  end: [F64],
+  layout: Layout,
+  column: Int,
+) -> Bool {
+  every quantity in 0..layout.quantities {
+    every layer in 0..after.layers {
+      x = layout.value(end, column, quantity, layer)
+      family.is_answer(x, families, before, after, start, layout, column, quantity, layer)
     }
   }
 }
@@ -214,6 +234,44 @@ export inline fn remap_families(grid: Grid, families: [Family], edit array: [F64
   spec values = tail(old array, grid.first_value)
   spec layers = max(before.layers, after.layers)
 
+  claim terminates
+
+  // It fails just when the grid or a family has a fault, and then names one that's there.
+  claim succeeds
+    == (grid.has_no_fault(old array) and family.have_no_fault(families, grid.layout.quantities))
+  claim if fails problem {
+    grid.has_fault(problem, old array)
+      or family.has_fault(families, problem, grid.layout.quantities)
+  }
+
+  claim if fails { identical(array, old array) }
+
+  // The families have no say in which columns are listed.
+  claim if succeeds {
+    lists_faults(result, grid.layout.columns, before, after, values, grid.layout, grid.tolerance)
+  }
+
+  // A column that's listed is untouched, and so is one whose two layerings are the same. Any other
+  // gets the method's answers, and no new extremes.
+  claim if succeeds {
+    end = tail(array, grid.first_value)
+    every column in 0..grid.layout.columns {
+      if is_listed(result, column) or before.of(column) == after.of(column) {
+        grid.layout.is_untouched(column, layers, values, end)
+      } else {
+        follows_method_in(families, before, after, values, end, grid.layout, column)
+          and stays_in_range(before, after, values, end, grid.layout, column)
+      }
+    }
+  }
+
+  // Nothing changes but the columns' new layers, and so no thickness does.
+  claim grid.changes_only_new_layers(old array, array)
+  claim every column in 0..grid.layout.columns {
+    identical(grid.before.within(array).of(column), before.of(column))
+      and identical(grid.after.within(array).of(column), after.of(column))
+  }
+
   // This function, and the helpers that it calls for each column, are inline so that the other
   // calls get copies that spend no time on families, and `remap` none on where the thicknesses are.
   grid.check(array)
@@ -234,13 +292,14 @@ export inline fn remap_families(grid: Grid, families: [Family], edit array: [F64
   var first = 0
   while first < layout.columns {
     invariant grid.changes_only_new_layers(old array, array)
+    invariant not has_families or tile.fits_in(profiles, old_layers)
     invariant first <= layout.columns
       and lists_faults(refusals, first, before, after, values, layout, grid.tolerance)
     invariant every column in 0..layout.columns {
       if column >= first or is_listed(refusals, column) or before.of(column) == after.of(column) {
         layout.is_untouched(column, layers, values, array[start..])
       } else {
-        follows_method(before, after, values, array[start..], layout, column)
+        follows_method_in(families, before, after, values, array[start..], layout, column)
           and stays_in_range(before, after, values, array[start..], layout, column)
       }
     }
@@ -253,6 +312,7 @@ export inline fn remap_families(grid: Grid, families: [Family], edit array: [F64
     moved.clear()
     for slot in 0..count {
       invariant lists_faults(refusals, first + slot, before, after, values, layout, grid.tolerance)
+      invariant not has_families or tile.fits_in(profiles, old_layers)
       invariant every later in slot..count {
         tile.holds(later, values, layout, first + later, before.layers)
       }
@@ -272,7 +332,7 @@ export inline fn remap_families(grid: Grid, families: [Family], edit array: [F64
       }
 
       invariant every done in moved {
-        tile.has_answers(done, before, after, values, layout, first + done)
+        tile.has_answers(done, families, before, after, values, layout, first + done)
       }
 
       invariant every column in first..first + slot {
@@ -299,8 +359,14 @@ export inline fn remap_families(grid: Grid, families: [Family], edit array: [F64
         spec gathered = tile
         if has_families {
           tile.remap_families(slot, geometry, families, edit profiles, edit scratch)
+          proof copy_has_same_families(
+            gathered, tile, slot, geometry, families, before, after, values, layout, column,
+          )
         } else {
           tile.remap(slot, geometry, edit scratch)
+          proof copy_has_same_answers(
+            gathered, tile, slot, geometry, before, after, values, layout, column,
+          )
         }
 
         proof copy_has_same_range(
@@ -313,14 +379,22 @@ export inline fn remap_families(grid: Grid, families: [Family], edit array: [F64
           column,
           before.of(column),
         )
-        proof copy_has_same_answers(
-          gathered, tile, slot, geometry, before, after, values, layout, column,
-        )
         moved.push(slot)
       }
     }
 
+    spec unwritten = array[start..]
     tile.scatter(edit array[start..], layout, first, moved, new_layers)
+    prove every column in 0..layout.columns {
+      (any slot in moved { first + slot == column })
+        or layout.is_untouched(column, layers, unwritten, array[start..])
+    }
+
+    prove every slot in moved {
+      stays_in_range(before, after, values, array[start..], layout, first + slot)
+        and follows_method_in(families, before, after, values, array[start..], layout, first + slot)
+    }
+
     first += count
   }
 

@@ -105,9 +105,30 @@ pub simd fn fit(
   edit parabolas: [Parabola],
   edit scratch: Scratch,
 ) {
+  proved require geometry.is_weighed(), parabolas.size == geometry.sources.size
+  proved require geometry.sources.size <= scratch.room()
+  proved require every layer in geometry.sources { layer < rows.size }
+  claim scratch.room() == (old scratch).room()
+  claim every k in 0..lanes {
+    every layer, parabola in parabolas {
+      identical(
+        parabola.lane(k),
+        method_profile.parabola(
+          geometry.source_thickness,
+          method.picked(lane(rows, k), geometry.sources),
+          layer,
+        ),
+      )
+    }
+  }
+
   edit means = scratch.means[..geometry.sources.size]
   for source, layer in geometry.sources { means[source] = rows[layer] }
   profile.fit(means, geometry.edges, edit parabolas, proof_only(geometry.source_thickness))
+
+  prove every k in 0..lanes {
+    identical(lane(means, k), method.picked(lane(rows, k), geometry.sources))
+  }
 }
 
 pub simd fn average(
@@ -116,8 +137,26 @@ pub simd fn average(
   edit rows: [Row],
   edit scratch: Scratch,
 ) {
+  proved require geometry.is_weighed(), parabolas.size == geometry.sources.size
+  proved require geometry.after.size <= rows.size, geometry.sources.size <= scratch.room()
+  proved require every layer in geometry.sources { layer < rows.size }
+  proved require every layer in geometry.sources {
+    every k in 0..lanes { rows[layer][k].abs() <= max_magnitude }
+  }
+
+  claim scratch.room() == (old scratch).room()
+  claim every layer in 0..geometry.after.size {
+    every k in 0..lanes { is_in_range(rows[layer][k], old rows, geometry.sources, k) }
+  }
+
+  claim is_averaged(geometry, parabolas, old rows, rows)
+
   edit means = scratch.means[..geometry.sources.size]
   for source, layer in geometry.sources { means[source] = rows[layer] }
+  prove every k in 0..lanes {
+    identical(lane(means, k), method.picked(lane(old rows, k), geometry.sources))
+  }
+
   edit results = rows[..geometry.after.size]
   integrate(parabolas, geometry.pieces, edit results)
   keep_in_range(means, edit results)

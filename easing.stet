@@ -7,7 +7,12 @@
 // itself.
 //
 // A family may have just two members, so here a row's lanes are neighboring layers.
-import ./family { Member }
+part proofs/easing
+
+import ./family { Family, Member }
+import ./method/easing as method
+import ./method/family as method_family
+import ./method/profile as method_profile
 import ./profile { Parabola, limited }
 import ./rows { Row, lanes, lesser, greater }
 
@@ -19,6 +24,12 @@ const zeros: Row = [0.0; lanes]
 // Reads lane `k`, from layer `first` on. Spare lanes repeat the last layer.
 inline fn Strip.new(parabolas: [Parabola], k: Size, first: Size) -> Strip {
   require k < lanes, first < parabolas.size
+  claim every j in 0..lanes {
+    layer = min(first + j, parabolas.size - 1)
+    identical(result.above[j], parabolas[max(layer - 1, 0)].mean[k])
+      and identical(result.curve(j), parabolas[layer].lane(k))
+      and identical(result.below[j], parabolas[min(layer + 1, parabolas.size - 1)].mean[k])
+  }
 
   last = parabolas.size - 1
   var above = zeros, mean = zeros, below = zeros, upper_rise = zeros, lower_rise = zeros
@@ -52,6 +63,10 @@ inline fn Sides.net(self, j: Size) -> F64 { @rising[j] - @falling[j] }
 // Returns the fraction of its slopes that each side has to give up, to bring their sum to `wanted`.
 // Only the side that's in excess gives way, and its members do so in proportion to their slopes.
 inline fn Sides.cuts(self, wanted: Row, noise: Row) -> Sides {
+  claim every j in 0..lanes {
+    identical(result.lane(j), @lane(j).cuts(wanted[j], noise[j]))
+  }
+
   var rising = zeros, falling = zeros
   for j in 0..lanes {
     excess = @net(j) - wanted[j]
@@ -80,6 +95,10 @@ data Sum {
 }
 
 inline fn Sum.add(edit self, weight: F64, strip: Strip) {
+  claim every j in 0..lanes {
+    identical(@lane(j), (old self).lane(j).with_term(strip.term(weight, j)))
+  }
+
   for j in 0..lanes {
     (above, mean, below) = (strip.above[j], strip.mean[j], strip.below[j])
     @top.add(j, weight * strip.top_slope(j))
@@ -94,9 +113,16 @@ inline fn Sum.add(edit self, weight: F64, strip: Strip) {
 data Cuts { top: Sides, bottom: Sides }
 
 inline fn Sum.cuts(self, members: Size) -> Cuts {
+  claim every j in 0..lanes { identical(result.lane(j), @lane(j).cuts(members)) }
+
   rounding = 2.0 * F64(members) * F64.epsilon()
   var top = zeros, bottom = zeros, noise = zeros
   for j in 0..lanes {
+    invariant every done in 0..j {
+      identical((top[done], bottom[done]), @lane(done).wanted())
+        and identical(noise[done], rounding * @magnitude[done] + 1e-320)
+    }
+
     // A slope is dropped unless it goes the way of both jumps. Then the two shrink together, until
     // neither rise passes its neighbor.
     (above, below) = (3.0 * @jump_above[j], 3.0 * @jump_below[j])
@@ -125,8 +151,16 @@ inline fn fitting(x: F64, limit: F64) -> F64 {
 }
 
 inline fn Strip.eased(self, weight: F64, cuts: Cuts) -> Strip {
+  claim every j in 0..lanes {
+    identical(result.curve(j), @term(weight, j).applied(cuts.lane(j)))
+  }
+
   var eased = self
   for j in 0..lanes {
+    invariant identical(eased.mean, @mean) and every done in 0..j {
+      identical(eased.curve(done), @term(weight, done).applied(cuts.lane(done)))
+    }
+
     top = cuts.top.of(j, weight * @top_slope(j)) * @top_slope(j)
     bottom = cuts.bottom.of(j, weight * @bottom_slope(j)) * @bottom_slope(j)
 
@@ -142,6 +176,19 @@ inline fn Strip.eased(self, weight: F64, cuts: Cuts) -> Strip {
 
 inline fn Strip.store(self, edit parabolas: [Parabola], k: Size, first: Size) {
   require k < lanes, first < parabolas.size
+  claim every layer, parabola in parabolas {
+    was = (old parabolas)[layer]
+    identical(parabola.mean, was.mean) and every lane in 0..lanes {
+      identical(
+        (parabola.upper_rise[lane], parabola.lower_rise[lane]),
+        if lane == k and first <= layer < first + lanes {
+          (@upper_rise[layer - first], @lower_rise[layer - first])
+        } else {
+          (was.upper_rise[lane], was.lower_rise[lane])
+        },
+      )
+    }
+  }
 
   for j in 0..min(lanes, parabolas.size - first) {
     parabolas[first + j].upper_rise[k] = @upper_rise[j]
@@ -149,28 +196,103 @@ inline fn Strip.store(self, edit parabolas: [Parabola], k: Size, first: Size) {
   }
 }
 
-// Eases one family. `profiles` has each batch's parabolas, of which the top `layers` are in use.
-pub simd fn ease(members: [Member], edit profiles: [List<Parabola>], layers: Size) {
-  proved require every member in members { 0 <= member.quantity < profiles.size * lanes }
-  proved require every parabolas in profiles { layers <= parabolas.size }
+// Eases each family that has several members. `profiles` has each batch's parabolas, of which the
+// top `layers` are in use.
+pub fn ease_all(families: [Family], edit profiles: [List<Parabola>], layers: Size) {
+  proved require every family in families { have_room(family.members, profiles, layers) }
+  proved require family.are_distinct(families)
+  claim have_same_shape(profiles, old profiles)
+  claim are_eased(families, old profiles, profiles, layers)
+
+  for done, each in families {
+    invariant have_same_shape(profiles, old profiles)
+    invariant are_eased(families[..done], old profiles, profiles, layers)
+
+    spec earlier = profiles
+    if each.members.size > 1 { ease(each.members, edit profiles, layers) }
+    proof one_more_family(families, done, old profiles, earlier, profiles, layers)
+  }
+}
+
+simd fn ease(members: [Member], edit profiles: [List<Parabola>], layers: Size) {
+  proved require have_room(members, profiles, layers), family.are_different(members)
+  claim have_same_shape(profiles, old profiles)
+  claim is_eased(members, scale_of(members), old profiles, profiles, layers, layers)
 
   // The weights' magnitudes are scaled to add up to 1, so that no sum can overflow.
   var total = 0.0
-  for member in members { total += member.weight.abs() }
+  for done, member in members {
+    invariant identical(
+      total,
+      method_family.total_magnitude(members[..done].map(each => each.weight)),
+    )
+
+    total += member.weight.abs()
+  }
+
   scale = 1.0 / total
+  var first: Size = 0
+  while first < layers {
+    invariant have_same_shape(profiles, old profiles)
+    invariant is_eased(members, scale, old profiles, profiles, layers, first)
 
-  for first in 0..layers by lanes {
-    var sum = Sum {}
-    for member in members {
-      parabolas = profiles[member.quantity / lanes][..layers]
-      sum.add(member.weight * scale, Strip(parabolas, member.quantity % lanes, first))
+    cuts = summed(members, scale, profiles, layers, first).cuts(members.size)
+    proof terms_are_kept(members, scale, old profiles, profiles, layers, first)
+    apply(cuts, members, scale, edit profiles, layers, first)
+    first += lanes
+  }
+}
+
+// Adds up the members in the run of layers from `first`.
+inline fn summed(
+  members: [Member],
+  scale: F64,
+  profiles: [List<Parabola>],
+  layers: Size,
+  first: Size,
+) -> Sum {
+  proved require have_room(members, profiles, layers), first < layers
+  claim every layer in first..min(first + lanes, layers) {
+    identical(
+      result.lane(layer - first),
+      method.summed(terms_of(members, scale, profiles, layers, layer)),
+    )
+  }
+
+  var sum = Sum {}
+  for done, member in members {
+    invariant every layer in first..min(first + lanes, layers) {
+      identical(
+        sum.lane(layer - first),
+        method.summed(terms_of(members, scale, profiles, layers, layer)[..done]),
+      )
     }
 
-    cuts = sum.cuts(members.size)
-    for member in members {
-      edit parabolas = profiles[member.quantity / lanes][..layers]
-      eased = Strip(parabolas, member.quantity % lanes, first).eased(member.weight * scale, cuts)
-      eased.store(edit parabolas, member.quantity % lanes, first)
-    }
+    parabolas = profiles[member.quantity / lanes][..layers]
+    sum.add(member.weight * scale, Strip(parabolas, member.quantity % lanes, first))
+  }
+
+  sum
+}
+
+inline fn apply(
+  cuts: Cuts,
+  members: [Member],
+  scale: F64,
+  edit profiles: [List<Parabola>],
+  layers: Size,
+  first: Size,
+) {
+  proved require have_room(members, profiles, layers), family.are_different(members), first < layers
+  claim have_same_shape(profiles, old profiles)
+  claim is_applied(cuts, members, scale, old profiles, profiles, layers, first)
+
+  for done, member in members {
+    invariant have_same_shape(profiles, old profiles)
+    invariant is_applied(cuts, members[..done], scale, old profiles, profiles, layers, first)
+
+    edit parabolas = profiles[member.quantity / lanes][..layers]
+    eased = Strip(parabolas, member.quantity % lanes, first).eased(member.weight * scale, cuts)
+    eased.store(edit parabolas, member.quantity % lanes, first)
   }
 }

@@ -1,5 +1,7 @@
 // Says which of a call's quantities belong together, and checks that.
-import ./layout { BadLayout }
+import ./layout { BadLayout, Layering, Layout }
+import ./method/column { new_value }
+import ./method/family as method
 
 // One of the call's quantities, counted from 0, and what it's multiplied by in its family's sum.
 pub data Member { quantity: Int, weight: F64 }
@@ -36,6 +38,67 @@ pub spec fn are_distinct(families: [Family]) -> Bool {
   }
 }
 
+pub spec fn are_different(members: [Member]) -> Bool {
+  every i, member in members {
+    every j, rival in members { member.quantity != rival.quantity or i == j }
+  }
+}
+
+pub spec fn includes(members: [Member], quantity: Int) -> Bool {
+  any member in members { member.quantity == quantity }
+}
+
+// The quantity is in a family, and not alone there.
+pub spec fn is_tied(families: [Family], quantity: Int) -> Bool {
+  any family in families {
+    family.members.size > 1 and includes(family.members, quantity)
+  }
+}
+
+// Its weight, and its values in a column's top `layers` layers.
+pub spec fn Member.in_column(
+  self,
+  values: [F64],
+  layout: Layout,
+  column: Int,
+  layers: Int,
+) -> method.Member<F64> {
+  method.Member { weight: @weight, values: layout.series(values, column, @quantity, layers) }
+}
+
+// `x` has the bits that the method gives a quantity in a new layer. They come from nothing but the
+// column's thicknesses, and that quantity's values in it, or its family's values and weights.
+pub spec fn is_answer(
+  x: F64,
+  families: [Family],
+  before: Layering,
+  after: Layering,
+  values: [F64],
+  layout: Layout,
+  column: Int,
+  quantity: Int,
+  layer: Int,
+) -> Bool {
+  opaque
+
+  (from, to) = (before.of(column), after.of(column))
+  if not is_tied(families, quantity) {
+    return identical(
+      x,
+      new_value(from, to, layout.series(values, column, quantity, before.layers), layer),
+    )
+  }
+
+  every family in families {
+    members = family.members.map(member => member.in_column(values, layout, column, before.layers))
+    every i, member in family.members {
+      if member.quantity == quantity and members.size > 1 {
+        identical(x, method.member_value(from, to, members, members[i], layer))
+      }
+    }
+  }
+}
+
 // Fails unless each member is a quantity of its own, with a weight that's allowed.
 pub inline fn check(families: [Family], quantities: Int) fails BadLayout {
   claim succeeds == have_no_fault(families, quantities)
@@ -43,8 +106,26 @@ pub inline fn check(families: [Family], quantities: Int) fails BadLayout {
 
   // A flag for each quantity won't do, since a call with no columns may have any number of those.
   var named = Set<Int>()
-  for family in families {
-    for member in family.members {
+  for f, family in families {
+    invariant have_no_fault(families[..f], quantities)
+    invariant every quantity: Int {
+      named.has(quantity) == any earlier in families[..f] { includes(earlier.members, quantity) }
+    }
+
+    for i, member in family.members {
+      invariant are_different(family.members[..i])
+      invariant every done in family.members[..i] {
+        0 <= done.quantity < quantities
+          and 1e-9 <= done.weight.abs() <= 1e9
+          and every earlier in families[..f] { not includes(earlier.members, done.quantity) }
+      }
+
+      invariant every quantity: Int {
+        named.has(quantity)
+          == (includes(family.members[..i], quantity)
+            or any earlier in families[..f] { includes(earlier.members, quantity) })
+      }
+
       if not 0 <= member.quantity < quantities { fail :no_such_quantity }
       if not named.add(member.quantity) { fail :quantity_named_twice }
       if not 1e-9 <= member.weight.abs() <= 1e9 { fail :bad_weight }

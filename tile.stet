@@ -3,10 +3,12 @@ part proofs/tile
 
 import ./batch as batches { Scratch }
 import ./easing
-import ./family { Family }
+import ./family { Family, Member }
 import ./geometry { Geometry, are_sources }
 import ./layout { Layering, Layout }
-import ./method/column { new_value, picked }
+import ./method/column { gathered, new_value, picked, within }
+import ./method/family as method_family
+import ./method/profile as method_profile
 import ./profile { Parabola }
 import ./rows { Batch, Row, lane, lanes }
 
@@ -136,6 +138,8 @@ pub fn Tile.remap(edit self, slot: Size, geometry: Geometry, edit scratch: Scrat
 
 // Makes room for the parabolas of all of a column's batches.
 pub fn Tile.new_profiles(self, layers: Size) -> List<List<Parabola>> {
+  claim @fits_in(result, layers)
+
   List.filled_by(@batches, _ => List.filled(layers, Parabola.zero()))
 }
 
@@ -149,18 +153,53 @@ pub fn Tile.remap_families(
   edit profiles: [List<Parabola>],
   edit scratch: Scratch,
 ) {
+  proved require slot < @slots.size, geometry.is_weighed(), geometry.sources.size <= scratch.room()
+  proved require geometry.after.size <= @layers, every layer in geometry.sources { layer < @layers }
+  proved require @is_sound(slot, geometry.sources), @fits_in(profiles, geometry.sources.size)
+  proved require family.are_distinct(families), @has_members(families)
+  claim every index, rows in @slots[slot] {
+    every layer in 0..geometry.after.size {
+      every k in 0..lanes {
+        batches.is_in_range(rows[layer][k], (old @slots)[slot][index], geometry.sources, k)
+      }
+    }
+  }
+
+  claim @is_remapped(old self, slot, geometry, families)
+  claim @is_shaped_like(old self) and scratch.room() == (old scratch).room()
+  claim easing.have_same_shape(profiles, old profiles)
+  claim every other in 0..@slots.size {
+    other == slot or identical(@slots[other], (old @slots)[other])
+  }
+
   layers = geometry.sources.size
   for index in 0..@batches {
+    invariant easing.have_same_shape(profiles, old profiles)
+    invariant @is_fitted(slot, geometry, profiles, index)
+
     batches.fit(geometry, @slots[slot][index], edit profiles[index][..layers], edit scratch)
   }
 
-  for family in families {
-    if family.members.size > 1 { easing.ease(family.members, edit profiles, layers) }
-  }
-
+  spec fitted = profiles
+  easing.ease_all(families, edit profiles, layers)
   for index in 0..@batches {
+    invariant every later in index..@batches {
+      identical(@slots[slot][later], (old @slots)[slot][later])
+    }
+
+    invariant every done in 0..index {
+      batches.is_averaged(
+        geometry,
+        profiles[done][..layers],
+        (old @slots)[slot][done],
+        @slots[slot][done],
+      )
+    }
+
     batches.average(geometry, profiles[index][..layers], edit @slots[slot][index], edit scratch)
   }
+
+  proof halves_make_the_method(old self, self, slot, geometry, families, fitted, profiles)
 }
 
 // Copies out the top `layers` layers of the columns in `moved`. Slot 0 is the column `first`.

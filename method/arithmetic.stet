@@ -10,8 +10,12 @@ pub trait Arithmetic: Copy {
   spec times(self, other: Self) -> Self
   spec over(self, other: Self) -> Self
   spec negated(self) -> Self
+  spec magnitude(self) -> Self
   spec is_below(self, other: Self) -> Bool
   spec is_at_most(self, other: Self) -> Bool
+
+  // What rounding may add to a sum of this many terms, whose magnitudes add up to `self`.
+  spec noise(self, terms: Int) -> Self
 }
 
 pub F64 is Arithmetic {
@@ -23,8 +27,10 @@ pub F64 is Arithmetic {
   spec fn times(self, other: F64) -> F64 { self * other }
   spec fn over(self, other: F64) -> F64 { self / other }
   spec fn negated(self) -> F64 { -self }
+  spec fn magnitude(self) -> F64 { @abs() }
   spec fn is_below(self, other: F64) -> Bool { self < other }
   spec fn is_at_most(self, other: F64) -> Bool { self <= other }
+  spec fn noise(self, terms: Int) -> F64 { 2.0 * F64(terms) * F64.epsilon() * self + 1e-320 }
 }
 
 pub spec fn least<N: Arithmetic>(a: N, b: N) -> N {

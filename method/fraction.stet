@@ -37,13 +37,15 @@ pub Fraction is Arithmetic {
     ratio(@numerator * other.numerator, @denominator * other.denominator)
   }
 
-  // The method only divides by thicknesses, which are positive.
+  // The method only divides by what's positive.
   spec fn over(self, other: Fraction) -> Fraction {
     if other.numerator <= 0 { return ratio(0, 1) }
     ratio(@numerator * other.denominator, @denominator * other.numerator)
   }
 
   spec fn negated(self) -> Fraction { ratio(-@numerator, @denominator) }
+  spec fn magnitude(self) -> Fraction { ratio(max(@numerator, -@numerator), @denominator) }
+  spec fn noise(self, _terms: Int) -> Fraction { ratio(0, 1) }
 
   spec fn is_below(self, other: Fraction) -> Bool {
     @numerator * other.denominator < other.numerator * @denominator

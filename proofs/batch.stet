@@ -1,7 +1,7 @@
 // The terms that tie a batch's lanes to the method.
 part of batch
 
-spec fn profile_in(parabolas: [Parabola], k: Int) -> [method_profile.Parabola<F64>] {
+pub spec fn profile_in(parabolas: [Parabola], k: Int) -> [method_profile.Parabola<F64>] {
   require 0 <= k < lanes
 
   parabolas.map(parabola => parabola.lane(k))
@@ -12,6 +12,28 @@ spec fn is_gathered(results: [Row], pieces: [Piece], parabolas: [Parabola]) -> B
   every layer, row in results {
     every k in 0..lanes {
       identical(row[k], method.gathered(described(pieces), profile_in(parabolas, k), layer))
+    }
+  }
+}
+
+// Each lane of `end` has the averages of that lane's parabolas, in the range that it has in
+// `start`.
+pub spec fn is_averaged(
+  geometry: Geometry,
+  parabolas: [Parabola],
+  start: [Row],
+  end: [Row],
+) -> Bool {
+  geometry.is_weighed() and geometry.after.size <= end.size and every k in 0..lanes {
+    means = method.picked(lane(start, k), geometry.sources)
+    every layer in 0..geometry.after.size {
+      identical(
+        end[layer][k],
+        method.within(
+          means,
+          method.gathered(described(geometry.pieces), profile_in(parabolas, k), layer),
+        ),
+      )
     }
   }
 }

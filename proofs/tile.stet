@@ -1,6 +1,8 @@
 // The terms and lemmas that tie a tile to the columns that it copies.
 part of tile
 
+import ../overlap
+
 spec fn is_row_of(
   row: Row,
   values: [F64],
@@ -136,6 +138,7 @@ pub proof fn copy_has_same_range(
 pub spec fn Tile.has_answers(
   self,
   slot: Int,
+  families: [Family],
   before: Layering,
   after: Layering,
   values: [F64],
@@ -143,12 +146,9 @@ pub spec fn Tile.has_answers(
   column: Int,
 ) -> Bool {
   every quantity in 0..layout.quantities {
-    series = layout.series(values, column, quantity, before.layers)
     every layer in 0..after.layers {
-      identical(
-        @value(slot, quantity, layer),
-        new_value(before.of(column), after.of(column), series, layer),
-      )
+      x = @value(slot, quantity, layer)
+      family.is_answer(x, families, before, after, values, layout, column, quantity, layer)
     }
   }
 }
@@ -173,12 +173,310 @@ pub proof fn copy_has_same_answers(
     batches.is_remapped(geometry, start.slots[slot][index], rows)
   }
 
-  claim end.has_answers(slot, before, after, values, layout, column)
+  claim end.has_answers(slot, [], before, after, values, layout, column)
 
   prove every quantity in 0..layout.quantities {
     identical(
       picked(lane(start.slots[slot][quantity / lanes], quantity % lanes), geometry.sources),
       picked(layout.series(values, column, quantity, before.layers), geometry.sources),
+    )
+  }
+}
+
+// There's room for this many parabolas in each batch.
+pub spec fn Tile.fits_in(self, profiles: [List<Parabola>], layers: Int) -> Bool {
+  profiles.size == @batches and every parabolas in profiles { layers <= parabolas.size }
+}
+
+pub spec fn Tile.has_members(self, families: [Family]) -> Bool {
+  every each in families {
+    every member in each.members { 0 <= member.quantity < @batches * lanes }
+  }
+}
+
+// A quantity's values in the old layers that have air.
+spec fn Tile.means(self, slot: Int, geometry: Geometry, quantity: Int) -> [F64] {
+  geometry.sources.map(layer => @value(slot, quantity, layer))
+}
+
+spec fn Tile.member(
+  self,
+  slot: Int,
+  geometry: Geometry,
+  member: Member,
+) -> method_family.Member<F64> {
+  method_family.Member { weight: member.weight, values: @means(slot, geometry, member.quantity) }
+}
+
+// The first `count` batches have the parabolas that their quantities get by themselves.
+spec fn Tile.is_fitted(
+  self,
+  slot: Int,
+  geometry: Geometry,
+  profiles: [List<Parabola>],
+  count: Int,
+) -> Bool {
+  geometry.is_weighed()
+    and 0 <= slot < @slots.size
+    and count <= @batches
+    and @fits_in(profiles, geometry.sources.size)
+    and every index in 0..count {
+      every k in 0..lanes {
+        every layer in 0..geometry.sources.size {
+          identical(
+            profiles[index][layer].lane(k),
+            method_profile.parabola(
+              geometry.source_thickness,
+              picked(lane(@slots[slot][index], k), geometry.sources),
+              layer,
+            ),
+          )
+        }
+      }
+    }
+}
+
+// A quantity has the averages of this profile, in the range that it had in `start`.
+spec fn Tile.has_averages(
+  self,
+  start: Tile,
+  slot: Int,
+  geometry: Geometry,
+  quantity: Int,
+  profile: [method_profile.Parabola<F64>],
+) -> Bool {
+  geometry.is_weighed() and every layer in 0..geometry.after.size {
+    identical(
+      @value(slot, quantity, layer),
+      within(
+        start.means(slot, geometry, quantity),
+        gathered(overlap.described(geometry.pieces), profile, layer),
+      ),
+    )
+  }
+}
+
+// A slot has the method's answers for that slot of `start`.
+pub spec fn Tile.is_remapped(
+  self,
+  start: Tile,
+  slot: Int,
+  geometry: Geometry,
+  families: [Family],
+) -> Bool {
+  opaque
+
+  thickness = geometry.source_thickness
+  geometry.is_weighed()
+    and (every quantity in 0..start.batches * lanes {
+      family.is_tied(families, quantity)
+        or @has_averages(
+          start,
+          slot,
+          geometry,
+          quantity,
+          method_profile.parabolas(thickness, start.means(slot, geometry, quantity)),
+        )
+    })
+    and every each in families {
+      members = each.members.map(member => start.member(slot, geometry, member))
+      each.members.size <= 1 or every member in each.members {
+        @has_averages(
+          start,
+          slot,
+          geometry,
+          member.quantity,
+          method_family.eased_profile(thickness, members, start.member(slot, geometry, member)),
+        )
+      }
+    }
+}
+
+spec fn profile_of(
+  profiles: [List<Parabola>],
+  quantity: Int,
+  layers: Int,
+) -> [method_profile.Parabola<F64>] {
+  range_list(0, layers).map(layer => easing.curve_of(profiles, quantity, layer))
+}
+
+// Every quantity has the parabolas that it gets by itself.
+spec fn Tile.has_own_profiles(
+  self,
+  slot: Int,
+  geometry: Geometry,
+  profiles: [List<Parabola>],
+) -> Bool {
+  geometry.is_weighed() and every quantity in 0..@batches * lanes {
+    every layer in 0..geometry.sources.size {
+      identical(
+        easing.curve_of(profiles, quantity, layer),
+        method_profile.parabola(geometry.source_thickness, @means(slot, geometry, quantity), layer),
+      )
+    }
+  }
+}
+
+proof fn family_is_eased(
+  tile: Tile,
+  slot: Int,
+  geometry: Geometry,
+  members: [Member],
+  fitted: [List<Parabola>],
+  eased: [List<Parabola>],
+) {
+  spec (thickness, layers) = (geometry.source_thickness, geometry.sources.size)
+  spec described = members.map(member => tile.member(slot, geometry, member))
+  spec scale = easing.scale_of(members)
+
+  require tile.has_own_profiles(slot, geometry, fitted)
+  require every member in members { 0 <= member.quantity < tile.batches * lanes }
+  require easing.has_eased_members(members, scale, fitted, eased, layers, layers)
+
+  claim every member in members {
+    identical(
+      profile_of(eased, member.quantity, layers),
+      method_family.eased_profile(thickness, described, tile.member(slot, geometry, member)),
+    )
+  }
+
+  prove identical(described.map(member => member.weight), members.map(member => member.weight))
+  prove identical(scale, method_family.scale_of(described))
+  prove every layer in 0..layers {
+    every member in members {
+      identical(
+        easing.term_of(member, scale, fitted, layers, layer),
+        tile.member(slot, geometry, member).term(scale, thickness, layer),
+      )
+    }
+  }
+
+  prove every layer in 0..layers {
+    identical(
+      easing.terms_of(members, scale, fitted, layers, layer),
+      method_family.terms(thickness, described, layer),
+    )
+  }
+}
+
+// Fitting, easing and averaging are the steps of the method.
+proof fn halves_make_the_method(
+  start: Tile,
+  end: Tile,
+  slot: Size,
+  geometry: Geometry,
+  families: [Family],
+  fitted: [List<Parabola>],
+  eased: [List<Parabola>],
+) {
+  spec layers = geometry.sources.size
+
+  require start.is_fitted(slot, geometry, fitted, start.batches), start.has_members(families)
+  require every layer in geometry.sources { layer < start.layers }
+  require easing.are_eased(families, fitted, eased, layers), start.fits_in(eased, layers)
+  require end.is_shaped_like(start),
+    every index in 0..start.batches {
+      batches.is_averaged(
+        geometry,
+        eased[index][..layers],
+        start.slots[slot][index],
+        end.slots[slot][index],
+      )
+    }
+
+  claim end.is_remapped(start, slot, geometry, families)
+
+  prove every quantity in 0..start.batches * lanes {
+    identical(
+      start.means(slot, geometry, quantity),
+      picked(lane(start.slots[slot][quantity / lanes], quantity % lanes), geometry.sources),
+    )
+  }
+
+  prove start.has_own_profiles(slot, geometry, fitted)
+  prove every quantity in 0..start.batches * lanes {
+    identical(
+      profile_of(eased, quantity, layers),
+      batches.profile_in(eased[quantity / lanes][..layers], quantity % lanes),
+    )
+  }
+
+  prove every quantity in 0..start.batches * lanes {
+    end.has_averages(start, slot, geometry, quantity, profile_of(eased, quantity, layers))
+  }
+
+  prove every quantity in 0..start.batches * lanes {
+    family.is_tied(families, quantity)
+      or identical(
+        profile_of(eased, quantity, layers),
+        method_profile.parabolas(geometry.source_thickness, start.means(slot, geometry, quantity)),
+      )
+  }
+
+  prove every each in families {
+    if each.members.size > 1 {
+      every member in each.members {
+        identical(
+          profile_of(eased, member.quantity, layers),
+          method_family.eased_profile(
+            geometry.source_thickness,
+            each.members.map(other => start.member(slot, geometry, other)),
+            start.member(slot, geometry, member),
+          ),
+        )
+      }
+    }
+  } by {
+    family_is_eased(start, slot, geometry, each.members, fitted, eased)
+  }
+}
+
+// The same goes for the answers in families.
+pub proof fn copy_has_same_families(
+  start: Tile,
+  end: Tile,
+  slot: Size,
+  geometry: Geometry,
+  families: [Family],
+  before: Layering,
+  after: Layering,
+  values: [F64],
+  layout: Layout,
+  column: Int,
+) {
+  spec sources = geometry.sources
+
+  require layout.has_sizes(), start.suits(layout, after.layers), end.is_shaped_like(start)
+  require start.holds(slot, values, layout, column, before.layers)
+  require geometry.is_read(before.layers, after.layers),
+    geometry.describes(before.of(column), after.of(column))
+  require family.have_no_fault(families, layout.quantities),
+    end.is_remapped(start, slot, geometry, families)
+
+  claim end.has_answers(slot, families, before, after, values, layout, column)
+
+  prove every quantity in 0..layout.quantities {
+    identical(
+      start.means(slot, geometry, quantity),
+      picked(layout.series(values, column, quantity, before.layers), sources),
+    )
+  }
+
+  prove every each in families {
+    every member in each.members {
+      identical(
+        start.member(slot, geometry, member),
+        member.in_column(values, layout, column, before.layers).in_layers(sources),
+      )
+    }
+  }
+
+  prove every each in families {
+    identical(
+      each.members.map(member => start.member(slot, geometry, member)),
+      each.members
+        .map(member => member.in_column(values, layout, column, before.layers))
+        .map(member => member.in_layers(sources)),
     )
   }
 }
