@@ -3,7 +3,7 @@ import ./air { Refusal }
 import ./grid { Grid, PlacedLayering }
 import ./layout { Layering, Layout, is_well_formed }
 import ./method/arithmetic { Arithmetic }
-import ./method/column { averaged, gathered, remapped }
+import ./method/column { averaged, gathered, picked, remapped, with_air }
 import ./method/fraction { Fraction, ratio }
 import ./method/pieces { cut }
 import ./method/profile { Parabola, parabola, parabolas, rise_from_edge, rise_to_edge }
@@ -12,7 +12,6 @@ import ./proofs/exact/averages
 import ./proofs/exact/bounds
 import ./proofs/exact/tiling { Tally, cut_is_exact, one_unit, one_unit_counts_once }
 import ./proofs/exact/totals
-import ./proofs/exact/units { compare_units }
 import ./proofs/rounded
 
 // No ordinary array is turned down. That's a `double values[planes][rows][width]`, with the three
@@ -281,9 +280,9 @@ pub proof fn profile_does_not_overshoot(
   claim any mean in near { mean.is_at_most(average) }
   claim any mean in near { average.is_at_most(mean) }
 
-  bounds.has_scale(thickness, means, [])
-  scale = bounds.common_scale(thickness, means, [])
-  bounds.average_is_bounded(thickness, means, layer, top, bottom, whole, scale)
+  bounds.parabolas_are_tame(thickness, means)
+  prove identical(parabolas(thickness, means)[layer], parabola(thickness, means, layer))
+  bounds.average_is_bounded(parabola(thickness, means, layer), near[0], near[2], top, bottom, whole)
 }
 
 // So the last step, which limits each average to its column's range, only ever undoes rounding.
@@ -299,15 +298,8 @@ pub proof fn limiting_changes_nothing(
 
   claim averaged(thickness, after, means, layer).is_equal_to(average)
 
-  values = averages.values_of(thickness, after, means)
-  scale = bounds.common_scale(thickness, means, values)
-  bounds.has_scale(thickness, means, values)
-  averages.averaged_in_units(thickness, after, means, layer, scale)
-  compare_units(
-    averaged(thickness, after, means, layer),
-    average,
-    scale * max(after[layer].numerator, 1),
-  )
+  bounds.parabolas_are_tame(thickness, means)
+  averages.is_already_within(thickness, after, means, parabolas(thickness, means), layer)
 }
 
 // In exact arithmetic, a column's total stays exactly the same, whatever its values are, and though
@@ -319,5 +311,10 @@ pub proof fn totals_are_conserved(before: [Fraction], after: [Fraction], values:
 
   claim total(after, ends, after.size).is_equal_to(total(before, values, before.size))
 
-  totals.totals_agree(before, after, values)
+  sources = with_air(before, before.size)
+  (thickness, means) = (picked(before, sources), picked(values, sources))
+  totals.air_is_kept(before, before.size)
+  bounds.parabolas_are_tame(thickness, means)
+  prove every layer, end in ends { identical(end, averaged(thickness, after, means, layer)) }
+  totals.totals_agree(before, after, values, parabolas(thickness, means), ends)
 }

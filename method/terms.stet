@@ -2,6 +2,7 @@
 import ./arithmetic { Arithmetic }
 import ./fraction { Fraction }
 import ./pieces { Piece }
+import ./profile { Parabola }
 
 // The thicknesses are whole numbers, as any doubles are in a small enough unit. The two totals are
 // the same, and not zero.
@@ -52,3 +53,29 @@ pub spec fn total(thickness: [Fraction], values: [Fraction], count: Int) -> Frac
 
 // It's between 0 and `limit`, which may be negative. So it isn't a NaN.
 pub spec fn is_toward(x: F64, limit: F64) -> Bool { 0.0 <= x <= limit or limit <= x <= 0.0 }
+
+// It's between 0 and `limit`, which may be negative.
+pub spec fn lies_toward(x: Fraction, limit: Fraction) -> Bool {
+  zero = Fraction.zero()
+  (zero.is_at_most(x) and x.is_at_most(limit)) or (limit.is_at_most(x) and x.is_at_most(zero))
+}
+
+// Neither rise passes the neighbor's mean, and neither is over twice the other, which would turn
+// the parabola back.
+pub spec fn runs_between(curve: Parabola<Fraction>, above: Fraction, below: Fraction) -> Bool {
+  opaque
+
+  (upper, lower) = (curve.upper_rise, curve.lower_rise)
+  lies_toward(upper, curve.mean.minus(above))
+    and lies_toward(lower, below.minus(curve.mean))
+    and lies_toward(upper, Fraction.two().times(lower))
+    and lies_toward(lower, Fraction.two().times(upper))
+}
+
+// Each parabola has its layer's mean, and runs one way between its neighbors'.
+pub spec fn is_tame(profile: [Parabola<Fraction>], means: [Fraction]) -> Bool {
+  profile.size == means.size and every layer, curve in profile {
+    identical(curve.mean, means[layer])
+      and runs_between(curve, means[max(layer - 1, 0)], means[min(layer + 1, means.size - 1)])
+  }
+}

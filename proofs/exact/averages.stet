@@ -1,15 +1,15 @@
 // Why, in exact arithmetic, each new layer's average is already in its column's range.
 import /method/arithmetic { Arithmetic, least, most }
-import /method/column { averaged, gathered, highest, lowest }
+import /method/column { gathered, highest, lowest, within }
 import /method/fraction { Fraction, ratio }
 import /method/pieces { Piece, cut }
-import /method/profile { Parabola, parabola, parabolas }
-import /method/terms { can_be_cut, is_true_piece, shares_of }
-import ./bounds { average_in_units, average_is_bounded, common_scale, has_scale, is_scale_for }
+import /method/profile { Parabola }
+import /method/terms { can_be_cut, is_tame, is_true_piece, shares_of }
+import ./bounds { average_is_bounded }
 import ./tiling { Tally, cut_is_exact }
 import ./units {
-  add_units, compare_units, counts, in_finer_units, is_counted, is_whole, multiply_units, units,
-  zero_in_units,
+  add_units, all_are_whole, parts_are_whole, scale_for, compare_units, counts, in_finer_units,
+  is_counted, is_whole, multiply_units, units, zero_in_units,
 }
 
 // The profile's average over a piece.
@@ -20,10 +20,14 @@ pub spec fn value_of(piece: Piece<Fraction>, profile: [Parabola<Fraction>]) -> F
   curve.average(piece.top, piece.bottom)
 }
 
-pub spec fn values_of(thickness: [Fraction], after: [Fraction], means: [Fraction]) -> [Fraction] {
-  require can_be_cut(thickness, after), thickness.size == means.size
+pub spec fn values_of(
+  thickness: [Fraction],
+  after: [Fraction],
+  profile: [Parabola<Fraction>],
+) -> [Fraction] {
+  require can_be_cut(thickness, after)
 
-  cut(thickness, after).map(piece => value_of(piece, parabolas(thickness, means)))
+  cut(thickness, after).map(piece => value_of(piece, profile))
 }
 
 // What these pieces bring to a new layer, times its thickness if it has any.
@@ -110,41 +114,52 @@ proof fn piece_is_in_range(
   thickness: [Fraction],
   after: [Fraction],
   means: [Fraction],
+  profile: [Parabola<Fraction>],
   piece: Piece<Fraction>,
   scale: Int,
   low: Int,
   high: Int,
 ) {
-  spec value = value_of(piece, parabolas(thickness, means))
+  spec value = value_of(piece, profile)
 
-  require is_scale_for(thickness, means, scale),
+  require is_tame(profile, means),
+    thickness.size == means.size,
     is_true_piece(piece, thickness, after),
     is_whole(value, scale)
-  require every mean in means { low <= units(mean, scale) <= high }
+  require every mean in means { is_whole(mean, scale) and low <= units(mean, scale) <= high }
 
   claim low <= units(value, scale) <= high
 
   (layer, h) = (piece.source, thickness[piece.source].numerator)
   (a, b) = (piece.top.numerator, piece.bottom.numerator)
-  prove identical(value, parabola(thickness, means, layer).average(ratio(a, h), ratio(b, h)))
-  average_is_bounded(thickness, means, layer, a, b, h, scale)
+  prove identical(value, profile[layer].average(ratio(a, h), ratio(b, h)))
+  average_is_bounded(
+    profile[layer],
+    means[max(layer - 1, 0)],
+    means[min(layer + 1, means.size - 1)],
+    a,
+    b,
+    h,
+  )
   compare_units(means[max(layer - 1, 0)], value, scale)
   compare_units(means[layer], value, scale)
   compare_units(means[min(layer + 1, means.size - 1)], value, scale)
 }
 
-// The means, the estimates and the pieces' values are all whole in this scale.
+// The profile is tame, and the means and the pieces' values are all whole in this scale.
 pub spec fn suits_pieces(
   thickness: [Fraction],
   after: [Fraction],
   means: [Fraction],
+  profile: [Parabola<Fraction>],
   scale: Int,
 ) -> Bool {
   can_be_cut(thickness, after)
-    and is_scale_for(thickness, means, scale)
-    and every piece in cut(thickness, after) {
-      is_whole(value_of(piece, parabolas(thickness, means)), scale)
-    }
+    and thickness.size == means.size
+    and is_tame(profile, means)
+    and scale > 0
+    and (every mean in means { is_whole(mean, scale) })
+    and every piece in cut(thickness, after) { is_whole(value_of(piece, profile), scale) }
 }
 
 // A new layer has the same value before and after it's limited.
@@ -152,17 +167,18 @@ pub proof fn averaged_in_units(
   thickness: [Fraction],
   after: [Fraction],
   means: [Fraction],
+  profile: [Parabola<Fraction>],
   target: Int,
   scale: Int,
 ) {
-  spec (pieces, profile) = (cut(thickness, after), parabolas(thickness, means))
+  spec pieces = cut(thickness, after)
   spec wanted = max(after[target].numerator, 1)
   spec amount = brought(pieces, profile, target, scale)
 
-  require suits_pieces(thickness, after, means, scale), 0 <= target < after.size
+  require suits_pieces(thickness, after, means, profile, scale), 0 <= target < after.size
 
   claim counts(gathered(pieces, profile, target), scale * wanted, amount)
-  claim counts(averaged(thickness, after, means, target), scale * wanted, amount)
+  claim counts(within(means, gathered(pieces, profile, target)), scale * wanted, amount)
 
   (low, high) = (lowest(means, means.size), highest(means, means.size))
   range_in_units(means, means.size, scale)
@@ -170,7 +186,16 @@ pub proof fn averaged_in_units(
   prove every piece in pieces {
     units(low, scale) <= units(value_of(piece, profile), scale) <= units(high, scale)
   } by {
-    piece_is_in_range(thickness, after, means, piece, scale, units(low, scale), units(high, scale))
+    piece_is_in_range(
+      thickness,
+      after,
+      means,
+      profile,
+      piece,
+      scale,
+      units(low, scale),
+      units(high, scale),
+    )
   }
 
   gathered_in_units(pieces, profile, target, wanted, scale, units(low, scale), units(high, scale))
@@ -179,4 +204,28 @@ pub proof fn averaged_in_units(
   in_finer_units(high, scale, wanted)
   compare_units(average, low, scale * wanted)
   compare_units(most(average, low), high, scale * wanted)
+}
+
+pub proof fn is_already_within(
+  thickness: [Fraction],
+  after: [Fraction],
+  means: [Fraction],
+  profile: [Parabola<Fraction>],
+  target: Int,
+) {
+  spec average = gathered(cut(thickness, after), profile, target)
+
+  require can_be_cut(thickness, after),
+    thickness.size == means.size,
+    is_tame(profile, means),
+    0 <= target < after.size
+
+  claim within(means, average).is_equal_to(average)
+
+  values = values_of(thickness, after, profile)
+  scale = scale_for(means + values)
+  all_are_whole(means + values)
+  parts_are_whole(means, values, scale)
+  averaged_in_units(thickness, after, means, profile, target, scale)
+  compare_units(within(means, average), average, scale * max(after[target].numerator, 1))
 }

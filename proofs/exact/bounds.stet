@@ -2,52 +2,26 @@
 import /method/arithmetic { Arithmetic, least, most }
 import /method/fraction { Fraction, ratio }
 import /method/profile {
-  Parabola, estimate, jump_into, limited, parabola, rise_from_edge, rise_to_edge, rise_weights,
+  Parabola, estimate, jump_into, limited, parabola, parabolas, rise_from_edge, rise_to_edge,
+  rise_weights,
 }
+import /method/terms { is_tame, lies_toward, runs_between }
 import ./units {
-  add_units, all_are_whole, compare_units, counts, in_finer_units, is_counted, is_whole,
-  multiply_units, scale_for, units, zero_in_units,
+  add_units, all_are_whole, compare_units, counts, double_units, in_finer_units, is_counted,
+  is_whole, multiply_units, scale_for, units, zero_in_units,
 }
 
-// The means, and the estimates that the rises come from.
-spec fn ingredients(thickness: [Fraction], means: [Fraction]) -> [Fraction] {
-  require thickness.size == means.size
-
-  means + range_list(0, means.size - 1).map(layer => estimate(thickness, means, layer))
-}
-
-// They're all whole in this scale.
-pub spec fn is_scale_for(thickness: [Fraction], means: [Fraction], scale: Int) -> Bool {
+// The means, and the estimates that the rises come from, are all whole in this scale.
+spec fn is_scale_for(thickness: [Fraction], means: [Fraction], scale: Int) -> Bool {
   thickness.size == means.size
     and scale > 0
     and (every mean in means { is_whole(mean, scale) })
     and every layer in 0..means.size - 1 { is_whole(estimate(thickness, means, layer), scale) }
 }
 
-// A scale in which they're all whole, and so are the others.
-pub spec fn common_scale(thickness: [Fraction], means: [Fraction], others: [Fraction]) -> Int {
-  require thickness.size == means.size
+pub spec fn is_between(x: Int, a: Int, b: Int) -> Bool { a <= x <= b or b <= x <= a }
 
-  scale_for(ingredients(thickness, means) + others)
-}
-
-pub proof fn has_scale(thickness: [Fraction], means: [Fraction], others: [Fraction]) {
-  spec scale = common_scale(thickness, means, others)
-
-  require thickness.size == means.size
-
-  claim is_scale_for(thickness, means, scale), every x in others { is_whole(x, scale) }
-
-  all = ingredients(thickness, means) + others
-  all_are_whole(all)
-  prove every layer in 0..means.size - 1 {
-    identical(all[means.size + layer], estimate(thickness, means, layer))
-  }
-}
-
-spec fn is_between(x: Int, a: Int, b: Int) -> Bool { a <= x <= b or b <= x <= a }
-
-proof fn limit_units(x: Fraction, limit: Fraction, scale: Int) {
+pub proof fn limit_units(x: Fraction, limit: Fraction, scale: Int) {
   spec (m, n) = (units(x, scale), units(limit, scale))
 
   require is_whole(x, scale), is_whole(limit, scale)
@@ -75,7 +49,7 @@ proof fn edge_is_between(thickness: [Fraction], means: [Fraction], layer: Int, s
 }
 
 // The rises have one sign, and each is within twice the other.
-spec fn runs_one_way(upper: Int, lower: Int) -> Bool {
+pub spec fn runs_one_way(upper: Int, lower: Int) -> Bool {
   is_between(upper, 0, 2 * lower) and is_between(lower, 0, 2 * upper)
 }
 
@@ -85,7 +59,7 @@ pub spec fn is_whole_parabola(curve: Parabola<Fraction>, scale: Int) -> Bool {
     and is_whole(curve.lower_rise, scale)
 }
 
-pub proof fn rises_are_limited(thickness: [Fraction], means: [Fraction], layer: Int, scale: Int) {
+proof fn rises_are_limited(thickness: [Fraction], means: [Fraction], layer: Int, scale: Int) {
   spec curve = parabola(thickness, means, layer)
   spec mean = units(means[layer], scale)
   spec (upper, lower) = (units(curve.upper_rise, scale), units(curve.lower_rise, scale))
@@ -106,6 +80,71 @@ pub proof fn rises_are_limited(thickness: [Fraction], means: [Fraction], layer: 
     multiply_units(Fraction.two(), 1, to, scale)
     limit_units(from, Fraction.two().times(to), scale)
     limit_units(to, Fraction.two().times(from), scale)
+  }
+}
+
+pub proof fn runs_between_in_units(
+  curve: Parabola<Fraction>,
+  above: Fraction,
+  below: Fraction,
+  scale: Int,
+) {
+  spec mean = units(curve.mean, scale)
+  spec (upper, lower) = (units(curve.upper_rise, scale), units(curve.lower_rise, scale))
+
+  require is_whole_parabola(curve, scale), is_whole(above, scale), is_whole(below, scale)
+
+  claim runs_between(curve, above, below)
+    == (runs_one_way(upper, lower)
+      and is_between(upper, 0, mean - units(above, scale))
+      and is_between(lower, 0, units(below, scale) - mean))
+
+  add_units(curve.mean, above, scale)
+  add_units(below, curve.mean, scale)
+  double_units(curve.upper_rise, scale)
+  double_units(curve.lower_rise, scale)
+  toward_in_units(curve.upper_rise, curve.mean.minus(above), scale)
+  toward_in_units(curve.lower_rise, below.minus(curve.mean), scale)
+  toward_in_units(curve.upper_rise, Fraction.two().times(curve.lower_rise), scale)
+  toward_in_units(curve.lower_rise, Fraction.two().times(curve.upper_rise), scale)
+}
+
+proof fn toward_in_units(x: Fraction, limit: Fraction, scale: Int) {
+  require is_whole(x, scale), is_whole(limit, scale)
+  claim lies_toward(x, limit) == is_between(units(x, scale), 0, units(limit, scale))
+
+  zero_in_units(scale)
+  compare_units(x, Fraction.zero(), scale)
+  compare_units(x, limit, scale)
+}
+
+pub proof fn parabolas_are_tame(thickness: [Fraction], means: [Fraction]) {
+  require thickness.size == means.size
+  claim is_tame(parabolas(thickness, means), means)
+
+  numbers = means + range_list(0, means.size - 1).map(layer => estimate(thickness, means, layer))
+  scale = scale_for(numbers)
+  all_are_whole(numbers)
+  prove every layer in 0..means.size - 1 {
+    identical(numbers[means.size + layer], estimate(thickness, means, layer))
+  }
+
+  prove is_scale_for(thickness, means, scale)
+  prove every layer in 0..means.size {
+    identical(parabola(thickness, means, layer).mean, means[layer])
+      and runs_between(
+        parabola(thickness, means, layer),
+        means[max(layer - 1, 0)],
+        means[min(layer + 1, means.size - 1)],
+      )
+  } by {
+    rises_are_limited(thickness, means, layer, scale)
+    runs_between_in_units(
+      parabola(thickness, means, layer),
+      means[max(layer - 1, 0)],
+      means[min(layer + 1, means.size - 1)],
+      scale,
+    )
   }
 }
 
@@ -179,24 +218,25 @@ proof fn offset_is_within_rises(upper: Int, lower: Int, a: Int, b: Int, h: Int) 
 
 // No part of a parabola is under the least of its own and its neighbors' means, or over the most.
 pub proof fn average_is_bounded(
-  thickness: [Fraction],
-  means: [Fraction],
-  layer: Int,
+  curve: Parabola<Fraction>,
+  above: Fraction,
+  below: Fraction,
   a: Int,
   b: Int,
   h: Int,
-  scale: Int,
 ) {
-  spec average = parabola(thickness, means, layer).average(ratio(a, h), ratio(b, h))
-  spec near = [means[max(layer - 1, 0)], means[layer], means[min(layer + 1, means.size - 1)]]
+  spec average = curve.average(ratio(a, h), ratio(b, h))
+  spec near = [above, curve.mean, below]
 
-  require is_scale_for(thickness, means, scale), 0 <= layer < means.size, 0 <= a <= b <= h, h > 0
+  require runs_between(curve, above, below), 0 <= a <= b <= h, h > 0
 
   claim any mean in near { mean.is_at_most(average) }
   claim any mean in near { average.is_at_most(mean) }
 
-  curve = parabola(thickness, means, layer)
-  rises_are_limited(thickness, means, layer, scale)
+  numbers = [above, curve.mean, below, curve.upper_rise, curve.lower_rise]
+  scale = scale_for(numbers)
+  all_are_whole(numbers)
+  runs_between_in_units(curve, above, below, scale)
   average_in_units(curve, a, b, h, scale)
   offset_is_within_rises(units(curve.upper_rise, scale), units(curve.lower_rise, scale), a, b, h)
   in_finer_units(near[0], scale, h * h)
@@ -205,7 +245,7 @@ pub proof fn average_is_bounded(
   compare_units(near[0], average, scale * (h * h))
   compare_units(near[1], average, scale * (h * h))
   compare_units(near[2], average, scale * (h * h))
-  (above, mean, below) = (units(near[0], scale), units(near[1], scale), units(near[2], scale))
+  (first, mean, last) = (units(near[0], scale), units(near[1], scale), units(near[2], scale))
   count = units(average, scale * (h * h))
-  prove min(above, min(mean, below)) * (h * h) <= count <= max(above, max(mean, below)) * (h * h)
+  prove min(first, min(mean, last)) * (h * h) <= count <= max(first, max(mean, last)) * (h * h)
 }

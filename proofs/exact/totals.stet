@@ -1,14 +1,12 @@
 // Why, in exact arithmetic, a column's total stays the same.
 import /method/arithmetic { Arithmetic }
-import /method/column { averaged, new_value, picked, remapped, with_air }
+import /method/column { gathered, picked, with_air, within }
 import /method/fraction { Fraction, ratio }
 import /method/pieces { Piece, cut }
-import /method/profile { Parabola, parabola, parabolas }
-import /method/terms { air_in, are_layerings, are_whole, can_be_cut, is_true_piece, total }
+import /method/profile { Parabola }
+import /method/terms { air_in, are_layerings, are_whole, can_be_cut, is_tame, is_true_piece, total }
 import ./averages { averaged_in_units, brought, suits_pieces, value_of, values_of }
-import ./bounds {
-  average_in_units, common_scale, has_scale, is_whole_parabola, offset, rises_are_limited,
-}
+import ./bounds { average_in_units, offset }
 import ./tiling { Tally, cut_is_exact }
 import ./units {
   add_units, all_are_whole, scale_for, compare_units, counts, in_finer_units, is_counted, is_whole,
@@ -21,13 +19,16 @@ spec fn reduced(rise: Fraction, h: Int) -> Fraction {
 }
 
 // The upper rises and the lower ones, each reduced.
-spec fn reduced_rises(thickness: [Fraction], means: [Fraction]) -> ([Fraction], [Fraction]) {
-  require thickness.size == means.size
+spec fn reduced_rises(
+  thickness: [Fraction],
+  profile: [Parabola<Fraction>],
+) -> ([Fraction], [Fraction]) {
+  require thickness.size == profile.size
 
-  layers = range_list(0, means.size)
+  layers = range_list(0, profile.size)
   (
-    layers.map(i => reduced(parabola(thickness, means, i).upper_rise, thickness[i].numerator)),
-    layers.map(i => reduced(parabola(thickness, means, i).lower_rise, thickness[i].numerator)),
+    layers.map(i => reduced(profile[i].upper_rise, thickness[i].numerator)),
+    layers.map(i => reduced(profile[i].lower_rise, thickness[i].numerator)),
   )
 }
 
@@ -106,31 +107,34 @@ pub proof fn parts_make_the_mean(curve: Parabola<Fraction>, depth: Int, h: Int) 
 }
 
 // The amounts above each depth in each old layer.
-spec fn amounts(thickness: [Fraction], means: [Fraction], scale: Int) -> Tally {
+spec fn amounts(thickness: [Fraction], profile: [Parabola<Fraction>], scale: Int) -> Tally {
   opaque
 
-  require thickness.size == means.size
+  require thickness.size == profile.size
   claim every layer, part in thickness {
     every depth in 0..part.numerator + 1 {
-      result.at(layer, depth)
-        == amount_above(parabola(thickness, means, layer), part.numerator, depth, scale)
+      result.at(layer, depth) == amount_above(profile[layer], part.numerator, depth, scale)
     }
   }
 
   Tally {
-    totals: range_list(0, means.size).map(layer => {
+    totals: range_list(0, profile.size).map(layer => {
       h = thickness[layer].numerator
-      range_list(0, h + 1)
-        .map(depth => amount_above(parabola(thickness, means, layer), h, depth, scale))
+      range_list(0, h + 1).map(depth => amount_above(profile[layer], h, depth, scale))
     }),
   }
 }
 
 // All that's needed is whole in this scale.
-spec fn suits(thickness: [Fraction], after: [Fraction], means: [Fraction], scale: Int) -> Bool {
-  suits_pieces(thickness, after, means, scale) and every layer, part in thickness {
-    has_whole_rises(parabola(thickness, means, layer), part.numerator, scale)
-  }
+spec fn suits(
+  thickness: [Fraction],
+  after: [Fraction],
+  means: [Fraction],
+  profile: [Parabola<Fraction>],
+  scale: Int,
+) -> Bool {
+  suits_pieces(thickness, after, means, profile, scale)
+    and every layer, part in thickness { has_whole_rises(profile[layer], part.numerator, scale) }
 }
 
 // What a piece takes from its old layer.
@@ -161,33 +165,40 @@ proof fn piece_takes_its_amount(
   thickness: [Fraction],
   after: [Fraction],
   means: [Fraction],
+  profile: [Parabola<Fraction>],
   piece: Piece<Fraction>,
   scale: Int,
 ) {
-  spec (tally, profile) = (amounts(thickness, means, scale), parabolas(thickness, means))
+  spec tally = amounts(thickness, profile, scale)
   spec (a, b) = (piece.top.numerator, piece.bottom.numerator)
 
-  require suits(thickness, after, means, scale),
+  require suits(thickness, after, means, profile, scale),
     is_true_piece(piece, thickness, after),
     is_whole(value_of(piece, profile), scale)
 
   claim taken(piece, profile, scale) == tally.at(piece.source, b) - tally.at(piece.source, a)
 
-  (curve, h) = (parabola(thickness, means, piece.source), thickness[piece.source].numerator)
+  (curve, h) = (profile[piece.source], thickness[piece.source].numerator)
   prove identical(value_of(piece, profile), curve.average(ratio(a, h), ratio(b, h)))
   average_is_integral(curve, a, b, h, scale)
 }
 
 // Between them, the pieces take all that the old layers had.
-proof fn all_is_taken(thickness: [Fraction], after: [Fraction], means: [Fraction], scale: Int) {
-  spec (pieces, profile) = (cut(thickness, after), parabolas(thickness, means))
+proof fn all_is_taken(
+  thickness: [Fraction],
+  after: [Fraction],
+  means: [Fraction],
+  profile: [Parabola<Fraction>],
+  scale: Int,
+) {
+  spec pieces = cut(thickness, after)
 
-  require suits(thickness, after, means, scale)
+  require suits(thickness, after, means, profile, scale)
 
   claim taken_for(pieces, profile, after.size, scale)
     == total_units(thickness, means, means.size, scale)
 
-  tally = amounts(thickness, means, scale)
+  tally = amounts(thickness, profile, scale)
   cut_is_exact(thickness, after, tally, 0)
   prove every piece in pieces {
     piece.target < after.size
@@ -195,7 +206,7 @@ proof fn all_is_taken(thickness: [Fraction], after: [Fraction], means: [Fraction
         == tally.at(piece.source, piece.bottom.numerator)
           - tally.at(piece.source, piece.top.numerator)
   } by {
-    piece_takes_its_amount(thickness, after, means, piece, scale)
+    piece_takes_its_amount(thickness, after, means, profile, piece, scale)
   }
 
   prove taken_for(pieces, profile, after.size, scale) == tally.in_pieces(pieces)
@@ -239,16 +250,20 @@ proof fn all_is_given(
   thickness: [Fraction],
   after: [Fraction],
   means: [Fraction],
+  profile: [Parabola<Fraction>],
   ends: [Fraction],
   count: Int,
   scale: Int,
 ) {
-  spec (pieces, profile) = (cut(thickness, after), parabolas(thickness, means))
+  spec pieces = cut(thickness, after)
 
-  require suits_pieces(thickness, after, means, scale),
+  require suits_pieces(thickness, after, means, profile, scale),
     ends.size == after.size,
     0 <= count <= after.size
-  require every layer, end in ends { identical(end, averaged(thickness, after, means, layer)) }
+  require every layer, end in ends {
+    identical(end, within(means, gathered(cut(thickness, after), profile, layer)))
+  }
+
   decreases count
 
   claim counts(total(after, ends, count), scale, taken_for(pieces, profile, count, scale))
@@ -257,8 +272,8 @@ proof fn all_is_given(
   zero_in_units(scale)
   if count > 0 {
     target = count - 1
-    all_is_given(thickness, after, means, ends, target, scale)
-    averaged_in_units(thickness, after, means, target, scale)
+    all_is_given(thickness, after, means, profile, ends, target, scale)
+    averaged_in_units(thickness, after, means, profile, target, scale)
     one_more_target(thickness, after, pieces, profile, target, scale)
     weigh_units(after[target], ends[target], scale)
     add_units(total(after, ends, target), after[target].times(ends[target]), scale)
@@ -304,7 +319,7 @@ proof fn empty_layers_add_nothing(before: [Fraction], values: [Fraction], count:
   }
 }
 
-proof fn air_is_kept(before: [Fraction], count: Int) {
+pub proof fn air_is_kept(before: [Fraction], count: Int) {
   spec thickness = picked(before, with_air(before, count))
 
   require are_whole(before), 0 <= count <= before.size
@@ -321,19 +336,22 @@ spec fn suitable_scale(
   thickness: [Fraction],
   after: [Fraction],
   means: [Fraction],
+  profile: [Parabola<Fraction>],
   values: [Fraction],
 ) -> Int {
   opaque
 
-  require can_be_cut(thickness, after), thickness.size == means.size
-  claim suits(thickness, after, means, result), every value in values { is_whole(value, result) }
+  require can_be_cut(thickness, after), thickness.size == means.size, is_tame(profile, means)
+  claim suits(thickness, after, means, profile, result),
+    every value in values { is_whole(value, result) }
 
-  (uppers, lowers) = reduced_rises(thickness, means)
-  of_pieces = values_of(thickness, after, means)
+  (uppers, lowers) = reduced_rises(thickness, profile)
+  of_pieces = values_of(thickness, after, profile)
   others = (values + of_pieces) + (uppers + lowers)
-  scale = common_scale(thickness, means, others)
+  scale = scale_for(means + others)
   proof {
-    has_scale(thickness, means, others)
+    all_are_whole(means + others)
+    parts_are_whole(means, others, scale)
     parts_are_whole(values + of_pieces, uppers + lowers, scale)
     parts_are_whole(values, of_pieces, scale)
     parts_are_whole(uppers, lowers, scale)
@@ -341,27 +359,34 @@ spec fn suitable_scale(
       is_whole(uppers[layer], scale) and is_whole(lowers[layer], scale)
     }
 
-    prove suits_pieces(thickness, after, means, scale)
+    prove suits_pieces(thickness, after, means, profile, scale)
   }
 
   scale
 }
 
-pub proof fn totals_agree(before: [Fraction], after: [Fraction], values: [Fraction]) {
-  spec ends = remapped(before, after, values)
+// Any tame profile keeps the total, where `ends` are its averages.
+pub proof fn totals_agree(
+  before: [Fraction],
+  after: [Fraction],
+  values: [Fraction],
+  profile: [Parabola<Fraction>],
+  ends: [Fraction],
+) {
+  spec sources = with_air(before, before.size)
+  spec (thickness, means) = (picked(before, sources), picked(values, sources))
 
-  require are_layerings(before, after), values.size == before.size
+  require are_layerings(before, after), values.size == before.size, ends.size == after.size
+  require can_be_cut(thickness, after), is_tame(profile, means)
+  require every layer, end in ends {
+    identical(end, within(means, gathered(cut(thickness, after), profile, layer)))
+  }
 
   claim total(after, ends, after.size).is_equal_to(total(before, values, before.size))
 
-  sources = with_air(before, before.size)
-  (thickness, means) = (picked(before, sources), picked(values, sources))
-  air_is_kept(before, before.size)
-  prove every layer, end in ends { identical(end, averaged(thickness, after, means, layer)) }
-
-  scale = suitable_scale(thickness, after, means, values)
+  scale = suitable_scale(thickness, after, means, profile, values)
   empty_layers_add_nothing(before, values, before.size, scale)
-  all_is_taken(thickness, after, means, scale)
-  all_is_given(thickness, after, means, ends, after.size, scale)
+  all_is_taken(thickness, after, means, profile, scale)
+  all_is_given(thickness, after, means, profile, ends, after.size, scale)
   compare_units(total(after, ends, after.size), total(before, values, before.size), scale)
 }

@@ -87,6 +87,13 @@ pub proof fn multiply_units(a: Fraction, a_scale: Int, b: Fraction, b_scale: Int
   is_counted(a.times(b), b_scale * a_scale, m * n)
 }
 
+pub proof fn double_units(x: Fraction, scale: Int) {
+  require is_whole(x, scale)
+  claim counts(Fraction.two().times(x), scale, 2 * units(x, scale))
+
+  multiply_units(Fraction.two(), 1, x, scale)
+}
+
 pub proof fn compare_units(a: Fraction, b: Fraction, scale: Int) {
   spec (m, n) = (units(a, scale), units(b, scale))
 
