@@ -4,12 +4,14 @@ import ./grid { Grid, PlacedLayering }
 import ./layout { Layering, Layout, is_well_formed }
 import ./method/arithmetic { Arithmetic }
 import ./method/column { averaged, gathered, picked, remapped, with_air }
+import ./method/family as method { eased_profile }
 import ./method/fraction { Fraction, ratio }
 import ./method/pieces { cut }
 import ./method/profile { Parabola, parabola, parabolas, rise_from_edge, rise_to_edge }
 import ./method/terms { are_layerings, can_be_cut, is_toward, is_true_piece, shares_of, total }
 import ./proofs/exact/averages
 import ./proofs/exact/bounds
+import ./proofs/exact/members as member_lemmas
 import ./proofs/exact/tiling { Tally, cut_is_exact, one_unit, one_unit_counts_once }
 import ./proofs/exact/totals
 import ./proofs/rounded
@@ -317,4 +319,51 @@ pub proof fn totals_are_conserved(before: [Fraction], after: [Fraction], values:
   bounds.parabolas_are_tame(thickness, means)
   prove every layer, end in ends { identical(end, averaged(thickness, after, means, layer)) }
   totals.totals_agree(before, after, values, parabolas(thickness, means), ends)
+}
+
+// So does a member's, whatever its family and their weights are.
+pub proof fn members_are_conserved(
+  before: [Fraction],
+  after: [Fraction],
+  members: [method.Member<Fraction>],
+  member: method.Member<Fraction>,
+) {
+  spec ends = member.remapped(before, after, members)
+
+  require are_layerings(before, after), member.values.size == before.size
+
+  claim total(after, ends, after.size).is_equal_to(total(before, member.values, before.size))
+
+  sources = with_air(before, before.size)
+  (thickness, others) = (picked(before, sources), members.map(each => each.in_layers(sources)))
+  totals.air_is_kept(before, before.size)
+  member_lemmas.eased_is_tame(thickness, others, member.in_layers(sources))
+  profile = eased_profile(thickness, others, member.in_layers(sources))
+  totals.totals_agree(before, after, member.values, profile, ends)
+}
+
+// In exact arithmetic, a member's profile doesn't overshoot either.
+pub proof fn members_do_not_overshoot(
+  thickness: [Fraction],
+  members: [method.Member<Fraction>],
+  member: method.Member<Fraction>,
+  layer: Int,
+  top: Int,
+  bottom: Int,
+  whole: Int,
+) {
+  spec (curve, means) = (eased_profile(thickness, members, member)[layer], member.values)
+  spec average = curve.average(ratio(top, whole), ratio(bottom, whole))
+  spec near = [means[max(layer - 1, 0)], means[layer], means[min(layer + 1, means.size - 1)]]
+
+  require thickness.size == means.size,
+    0 <= layer < means.size,
+    0 <= top <= bottom <= whole,
+    whole > 0
+
+  claim any mean in near { mean.is_at_most(average) }
+  claim any mean in near { average.is_at_most(mean) }
+
+  member_lemmas.eased_is_tame(thickness, members, member)
+  bounds.average_is_bounded(curve, near[0], near[2], top, bottom, whole)
 }

@@ -30,7 +30,9 @@ pub F64 is Arithmetic {
   spec fn magnitude(self) -> F64 { @abs() }
   spec fn is_below(self, other: F64) -> Bool { self < other }
   spec fn is_at_most(self, other: F64) -> Bool { self <= other }
-  spec fn noise(self, terms: Int) -> F64 { 2.0 * F64(terms) * F64.epsilon() * self + 1e-320 }
+  spec fn noise(self, terms: Int) -> F64 {
+    if 0 <= terms <= 1 << 56 { 2.0 * F64(terms) * F64.epsilon() * self + 1e-320 } else { F64.nan() }
+  }
 }
 
 pub spec fn least<N: Arithmetic>(a: N, b: N) -> N {

@@ -129,14 +129,18 @@ pub spec fn Sum.cuts(self, count: Int) -> Cuts<N> {
   Cuts { top: @top.cuts(top, noise), bottom: @bottom.cuts(bottom, noise) }
 }
 
+// What it takes from its slopes, at the top and the bottom.
+pub spec fn Term.given_up(self, cuts: Cuts<N>) -> (N, N) {
+  (top, bottom) = (top_slope(@curve), bottom_slope(@curve))
+  (cuts.top.of(@weight.times(top)).times(top), cuts.bottom.of(@weight.times(bottom)).times(bottom))
+}
+
 pub spec fn Term.applied(self, cuts: Cuts<N>) -> Parabola<N> {
   opaque
 
-  (top, bottom) = (top_slope(@curve), bottom_slope(@curve))
-  from_top = cuts.top.of(@weight.times(top)).times(top)
-  from_bottom = cuts.bottom.of(@weight.times(bottom)).times(bottom)
-  upper = lessened(@curve.upper_rise, from_top, from_bottom)
-  lower = lessened(@curve.lower_rise, from_bottom, from_top)
+  (top, bottom) = @given_up(cuts)
+  upper = limited(less(@curve.upper_rise, top, bottom), @curve.upper_rise)
+  lower = limited(less(@curve.lower_rise, bottom, top), @curve.lower_rise)
   Parabola {
     mean: @curve.mean,
     upper_rise: limited(upper, N.two().times(lower)),
@@ -145,6 +149,6 @@ pub spec fn Term.applied(self, cuts: Cuts<N>) -> Parabola<N> {
 }
 
 // A rise, once this much has been taken from the slope at its own edge and at the other.
-pub spec fn lessened<N: Arithmetic>(rise: N, near: N, far: N) -> N {
-  limited(rise.minus(tripled_rise(near, far).times(N.one().over(three<N>()))), rise)
+pub spec fn less<N: Arithmetic>(rise: N, near: N, far: N) -> N {
+  rise.minus(tripled_rise(near, far).times(N.one().over(three<N>())))
 }

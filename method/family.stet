@@ -25,6 +25,11 @@ pub spec fn member_value<N: Arithmetic>(
   within(own.values, gathered(cut(thickness, after), profile, layer))
 }
 
+// Its values in all the new layers.
+pub spec fn Member.remapped(self, before: [N], after: [N], members: [Member<N>]) -> [N] {
+  range_list(0, after.size).map(layer => member_value(before, after, members, self, layer))
+}
+
 pub spec fn Member.in_layers(self, layers: [Int]) -> Member<N> {
   Member { weight: @weight, values: picked(@values, layers) }
 }
@@ -35,9 +40,25 @@ pub spec fn eased_profile<N: Arithmetic>(
   members: [Member<N>],
   member: Member<N>,
 ) -> [Parabola<N>] {
-  range_list(0, thickness.size).map(layer => {
-    eased(terms(thickness, members, layer), member.term(scale_of(members), thickness, layer))
-  })
+  opaque
+
+  claim result.size == thickness.size
+  claim every layer, curve in result {
+    identical(curve, eased_parabola(thickness, members, member, layer))
+  }
+
+  range_list(0, thickness.size).map(layer => eased_parabola(thickness, members, member, layer))
+}
+
+pub spec fn eased_parabola<N: Arithmetic>(
+  thickness: [N],
+  members: [Member<N>],
+  member: Member<N>,
+  layer: Int,
+) -> Parabola<N> {
+  opaque
+
+  eased(terms(thickness, members, layer), member.term(scale_of(members), thickness, layer))
 }
 
 pub spec fn terms<N: Arithmetic>(thickness: [N], members: [Member<N>], layer: Int) -> [Term<N>] {

@@ -357,6 +357,20 @@ proof fn family_is_eased(
       method_family.terms(thickness, described, layer),
     )
   }
+
+  prove every member in members {
+    every layer in 0..layers {
+      identical(
+        easing.curve_of(eased, member.quantity, layer),
+        method_family.eased_parabola(
+          thickness,
+          described,
+          tile.member(slot, geometry, member),
+          layer,
+        ),
+      )
+    }
+  }
 }
 
 // Fitting, easing and averaging are the steps of the method.

@@ -103,3 +103,38 @@ pub proof fn compare_units(a: Fraction, b: Fraction, scale: Int) {
   claim a.is_at_most(b) == (m <= n), b.is_at_most(a) == (n <= m)
   claim a.is_equal_to(b) == (m == n)
 }
+
+pub proof fn negate_units(x: Fraction, scale: Int) {
+  spec n = units(x, scale)
+
+  require is_whole(x, scale)
+
+  claim counts(x.negated(), scale, -n), counts(x.magnitude(), scale, max(n, -n))
+
+  is_counted(x, scale, n)
+  is_counted(x.negated(), scale, -n)
+  is_counted(x.magnitude(), scale, max(n, -n))
+}
+
+pub proof fn sign_in_units(x: Fraction, scale: Int) {
+  spec (n, zero) = (units(x, scale), Fraction.zero())
+
+  require is_whole(x, scale)
+
+  claim counts(zero, scale, 0), zero.is_below(x) == (n > 0), x.is_below(zero) == (n < 0)
+
+  zero_in_units(scale)
+  compare_units(x, zero, scale)
+}
+
+pub proof fn divide_units(a: Fraction, b: Fraction, scale: Int) {
+  spec quotient = a.over(b)
+
+  require is_whole(a, scale), is_whole(b, scale), units(b, scale) > 0
+
+  claim quotient.numerator * units(b, scale) == quotient.denominator * units(a, scale)
+
+  is_counted(a, scale, units(a, scale))
+  is_counted(b, scale, units(b, scale))
+  prove b.numerator > 0
+}
