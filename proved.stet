@@ -8,9 +8,13 @@ import ./method/family as method { eased_profile }
 import ./method/fraction { Fraction, ratio }
 import ./method/pieces { cut }
 import ./method/profile { Parabola, parabola, parabolas, rise_from_edge, rise_to_edge }
-import ./method/terms { are_layerings, can_be_cut, is_toward, is_true_piece, shares_of, total }
+import ./method/terms {
+  added, are_layerings, can_be_cut, eased_in, is_family, is_toward, is_true_piece, own_in,
+  runs_between, shares_of, sum_in, total, weights_of,
+}
 import ./proofs/exact/averages
 import ./proofs/exact/bounds
+import ./proofs/exact/family as family_lemmas
 import ./proofs/exact/members as member_lemmas
 import ./proofs/exact/tiling { Tally, cut_is_exact, one_unit, one_unit_counts_once }
 import ./proofs/exact/totals
@@ -366,4 +370,68 @@ pub proof fn members_do_not_overshoot(
 
   member_lemmas.eased_is_tame(thickness, members, member)
   bounds.average_is_bounded(curve, near[0], near[2], top, bottom, whole)
+}
+
+// Nor does a family's sum. Its value at any depth in an old layer, and its average between any two,
+// is in the range of that layer's sum and its neighbors'.
+pub proof fn sum_does_not_overshoot(
+  thickness: [Fraction],
+  members: [method.Member<Fraction>],
+  layer: Int,
+  top: Int,
+  bottom: Int,
+  whole: Int,
+) {
+  spec parts = eased_in(thickness, members, layer)
+    .map(curve => curve.average(ratio(top, whole), ratio(bottom, whole)))
+  spec average = total(weights_of(members), parts, members.size)
+  spec near = [
+    sum_in(members, max(layer - 1, 0)),
+    sum_in(members, layer),
+    sum_in(members, min(layer + 1, thickness.size - 1)),
+  ]
+
+  require is_family(members, thickness.size),
+    0 <= layer < thickness.size,
+    0 <= top <= bottom <= whole,
+    whole > 0
+
+  claim any sum in near { sum.is_at_most(average) }
+  claim any sum in near { average.is_at_most(sum) }
+
+  family_lemmas.sum_is_bounded(thickness, members, layer, top, bottom, whole)
+}
+
+// The members' parabolas add up to one that runs one way between its neighbors. If their own ones
+// did already, none of them gives way.
+pub proof fn members_give_way_as_needed(
+  thickness: [Fraction],
+  members: [method.Member<Fraction>],
+  layer: Int,
+) {
+  spec (own, eased) = (own_in(thickness, members, layer), eased_in(thickness, members, layer))
+  spec above = sum_in(members, max(layer - 1, 0))
+  spec below = sum_in(members, min(layer + 1, thickness.size - 1))
+
+  require is_family(members, thickness.size), 0 <= layer < thickness.size
+
+  claim runs_between(added(weights_of(members), eased, members.size), above, below)
+  claim if runs_between(added(weights_of(members), own, members.size), above, below) {
+    every i in 0..members.size {
+      identical(eased[i].mean, own[i].mean)
+        and eased[i].upper_rise.is_equal_to(own[i].upper_rise)
+        and eased[i].lower_rise.is_equal_to(own[i].lower_rise)
+    }
+  }
+
+  family_lemmas.sum_is_tame(thickness, members, layer)
+  if runs_between(added(weights_of(members), own, members.size), above, below) {
+    prove every i in 0..members.size {
+      identical(eased[i].mean, own[i].mean)
+        and eased[i].upper_rise.is_equal_to(own[i].upper_rise)
+        and eased[i].lower_rise.is_equal_to(own[i].lower_rise)
+    } by {
+      family_lemmas.is_left_alone(thickness, members, layer, i)
+    }
+  }
 }

@@ -1,8 +1,9 @@
 // The terms in which proved.stet states the method's laws.
 import ./arithmetic { Arithmetic }
+import ./family { Member, eased_parabola }
 import ./fraction { Fraction }
 import ./pieces { Piece }
-import ./profile { Parabola }
+import ./profile { Parabola, parabola }
 
 // The thicknesses are whole numbers, as any doubles are in a small enough unit. The two totals are
 // the same, and not zero.
@@ -43,7 +44,7 @@ pub spec fn shares_of(pieces: [Piece<Fraction>], target: Int) -> Int {
   pieces.sum(piece => if piece.target == target { piece.share.numerator } else { 0 })
 }
 
-// The sum of thickness × value over the top `count` layers.
+// The sum of thickness × value over the top `count` layers. It serves for weight × value too.
 pub spec fn total(thickness: [Fraction], values: [Fraction], count: Int) -> Fraction {
   require count <= thickness.size, count <= values.size
 
@@ -77,5 +78,66 @@ pub spec fn is_tame(profile: [Parabola<Fraction>], means: [Fraction]) -> Bool {
   profile.size == means.size and every layer, curve in profile {
     identical(curve.mean, means[layer])
       and runs_between(curve, means[max(layer - 1, 0)], means[min(layer + 1, means.size - 1)])
+  }
+}
+
+// It has members, whose weights are whole numbers, as any doubles are in a small enough unit.
+pub spec fn is_family(members: [Member<Fraction>], layers: Int) -> Bool {
+  members.size > 0 and every member in members {
+    member.weight.denominator == 1 and member.weight.numerator != 0 and member.values.size == layers
+  }
+}
+
+pub spec fn weights_of(members: [Member<Fraction>]) -> [Fraction] {
+  members.map(member => member.weight)
+}
+
+pub spec fn values_in(members: [Member<Fraction>], layer: Int) -> [Fraction] {
+  members.map(member => member.values.get(layer) else Fraction.zero())
+}
+
+// A family's sum in one layer.
+pub spec fn sum_in(members: [Member<Fraction>], layer: Int) -> Fraction {
+  total(weights_of(members), values_in(members, layer), members.size)
+}
+
+// The parabolas that the members would get by themselves in one layer, and those that they do get.
+pub spec fn own_in(
+  thickness: [Fraction],
+  members: [Member<Fraction>],
+  layer: Int,
+) -> [Parabola<Fraction>] {
+  require is_family(members, thickness.size), 0 <= layer < thickness.size
+
+  members.map(member => parabola(thickness, member.values, layer))
+}
+
+pub spec fn eased_in(
+  thickness: [Fraction],
+  members: [Member<Fraction>],
+  layer: Int,
+) -> [Parabola<Fraction>] {
+  opaque
+
+  claim result.size == members.size
+  claim every i, curve in result {
+    identical(curve, eased_parabola(thickness, members, members[i], layer))
+  }
+
+  members.map(member => eased_parabola(thickness, members, member, layer))
+}
+
+// The sum of weight × parabola over the first `count` members.
+pub spec fn added(
+  weights: [Fraction],
+  curves: [Parabola<Fraction>],
+  count: Int,
+) -> Parabola<Fraction> {
+  require count <= weights.size, count <= curves.size
+
+  Parabola {
+    mean: total(weights, curves.map(curve => curve.mean), count),
+    upper_rise: total(weights, curves.map(curve => curve.upper_rise), count),
+    lower_rise: total(weights, curves.map(curve => curve.lower_rise), count),
   }
 }

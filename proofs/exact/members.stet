@@ -65,7 +65,7 @@ pub proof fn term_is_tame(
   prove identical(term.curve, parabolas(thickness, member.values)[layer])
 }
 
-proof fn parabola_is_tame(
+pub proof fn parabola_is_tame(
   thickness: [Fraction],
   members: [Member<Fraction>],
   member: Member<Fraction>,
