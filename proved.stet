@@ -10,12 +10,13 @@ import ./method/pieces { cut }
 import ./method/profile { Parabola, parabola, parabolas, rise_from_edge, rise_to_edge }
 import ./method/terms {
   added, are_layerings, can_be_cut, eased_in, is_family, is_toward, is_true_piece, own_in,
-  runs_between, shares_of, sum_in, total, weights_of,
+  runs_between, shares_of, sum_in, total, values_in, weights_of,
 }
 import ./proofs/exact/averages
 import ./proofs/exact/bounds
 import ./proofs/exact/family as family_lemmas
 import ./proofs/exact/members as member_lemmas
+import ./proofs/exact/range
 import ./proofs/exact/tiling { Tally, cut_is_exact, one_unit, one_unit_counts_once }
 import ./proofs/exact/totals
 import ./proofs/rounded
@@ -434,4 +435,29 @@ pub proof fn members_give_way_as_needed(
       family_lemmas.is_left_alone(thickness, members, layer, i)
     }
   }
+}
+
+// In exact arithmetic, a family's sum in any new layer, with air or without, is in the range that
+// it had in the old layers with air.
+pub proof fn sum_stays_in_range(
+  before: [Fraction],
+  after: [Fraction],
+  members: [method.Member<Fraction>],
+  layer: Int,
+) {
+  spec ends = members.map(member => method.member_value(before, after, members, member, layer))
+  spec sum = total(weights_of(members), ends, members.size)
+
+  require are_layerings(before, after), is_family(members, before.size), 0 <= layer < after.size
+
+  claim any source in with_air(before, before.size) { sum_in(members, source).is_at_most(sum) }
+  claim any source in with_air(before, before.size) { sum.is_at_most(sum_in(members, source)) }
+
+  sources = with_air(before, before.size)
+  (thickness, kept) = (picked(before, sources), members.map(each => each.in_layers(sources)))
+  totals.air_is_kept(before, before.size)
+  prove identical(weights_of(kept), weights_of(members))
+  prove every i, source in sources { identical(values_in(kept, i), values_in(members, source)) }
+  prove every i, source in sources { identical(sum_in(kept, i), sum_in(members, source)) }
+  range.sum_is_in_range(thickness, after, kept, ends, layer)
 }
