@@ -1,9 +1,10 @@
 // Laws about `air.remap`, and about the method that it's proved to follow. Nothing calls them.
 import ./air { Refusal }
+import ./family { Family }
 import ./grid { Grid, PlacedLayering }
 import ./layout { Layering, Layout, is_well_formed }
 import ./method/arithmetic { Arithmetic }
-import ./method/column { averaged, gathered, picked, remapped, with_air }
+import ./method/column { averaged, gathered, new_value, picked, remapped, with_air }
 import ./method/family as method { eased_profile }
 import ./method/fraction { Fraction, ratio }
 import ./method/pieces { cut }
@@ -190,6 +191,170 @@ pub fn tolerance_changes_no_answer(grid: Grid, array: [F64], column: Size) -> Pr
   )
 }
 
+// Families list no column that wouldn't be listed without them, and the other way around. A
+// quantity that's in no family, or alone in one, gets the same bits too.
+pub fn families_change_nothing_else(
+  grid: Grid,
+  families: [Family],
+  array: [F64],
+  column: Size,
+  quantity: Size,
+) -> ProofOnly<Bool> {
+  require 0 <= grid.first_value <= array.size,
+    column < grid.layout.columns,
+    quantity < grid.layout.quantities
+  claim if succeeds { result }
+
+  var end = copy array, plain_end = copy array
+  refusals = air.remap_families(grid, families, edit end)
+  plain_refusals = air.remap_grid(grid, edit plain_end)
+  spec is_alone = every each in families {
+    each.members.size == 1 or every member in each.members { member.quantity != quantity }
+  }
+
+  spec (before, after) = (grid.before.within(array), grid.after.within(array))
+  spec (values, layout) = (array[grid.first_value..], grid.layout)
+  prove every refusal in refusals { plain_refusals.has(refusal) }
+  prove every refusal in plain_refusals { refusals.has(refusal) }
+  prove if is_alone { not family.is_tied(families, quantity) }
+  prove if is_alone
+      and before.of(column) != after.of(column)
+      and (every refusal in refusals { refusal.column != column }) {
+    every layer in 0..after.layers {
+      identical(
+        layout.value(end[grid.first_value..], column, quantity, layer),
+        new_value(
+          before.of(column),
+          after.of(column),
+          layout.series(values, column, quantity, before.layers),
+          layer,
+        ),
+      )
+    }
+  }
+
+  prove if is_alone {
+    every layer in 0..after.layers {
+      identical(
+        layout.value(end[grid.first_value..], column, quantity, layer),
+        layout.value(plain_end[grid.first_value..], column, quantity, layer),
+      )
+    }
+  }
+
+  proof_only(
+    (every refusal in refusals { plain_refusals.has(refusal) })
+      and (every refusal in plain_refusals { refusals.has(refusal) })
+      and (not is_alone
+        or identical(
+          grid.layout.series(end[grid.first_value..], column, quantity, grid.after.layers),
+          grid.layout.series(plain_end[grid.first_value..], column, quantity, grid.after.layers),
+        ))
+  )
+}
+
+// A call's arguments, and one family in one of its columns.
+pub data FamilySample { grid: Grid, families: [Family], array: List<F64>, column: Int, family: Int }
+
+// Two calls that have the same thicknesses in a column, and the same values, weights and order for
+// a family, give its members the same bits, unless one refuses that column. All else may differ.
+pub fn families_depend_on_nothing_else(
+  one: FamilySample,
+  other: FamilySample,
+  member: Size,
+  layer: Size,
+) -> ProofOnly<Bool> {
+  require one.is_sound(member, layer), other.is_sound(member, layer)
+  claim if succeeds { result }
+
+  (first, second) = (one.moved(member, layer), other.moved(member, layer))
+  proof_only(
+    first is none
+      or second is none
+      or not identical(one.inputs(), other.inputs())
+      or identical(first, second)
+  )
+}
+
+// Returns a member's new value in one layer, or none if its column is refused.
+fn FamilySample.moved(self, member: Size, layer: Size) -> F64? {
+  require @is_sound(member, layer)
+  claim if succeeds {
+    result is none or identical(result, answer(@inputs(), member, layer))
+  }
+
+  var end = copy @array
+  refusals = air.remap_families(@grid, @families, edit end)
+  if refusals.any(refusal => refusal.column == @column) { return none }
+  quantity = @families[@family].members[member].quantity
+  spec (before, after, members) = @inputs()
+  spec x = @grid.layout.value(end[@grid.first_value..], @column, quantity, layer)
+  prove family.is_tied(@families, quantity) == (members.size > 1)
+  prove if before != after {
+    family.is_answer(
+      x,
+      @families,
+      @grid.before.within(@array),
+      @grid.after.within(@array),
+      @array[@grid.first_value..],
+      @grid.layout,
+      @column,
+      quantity,
+      layer,
+    )
+  }
+
+  spec own = members[member]
+  prove identical(
+    own.values[..],
+    @grid.layout.series(@array[@grid.first_value..], @column, quantity, @grid.before.layers),
+  )
+  prove if before == after { layer < own.values.size and identical(x, own.values[layer]) }
+  prove if before != after and members.size == 1 {
+    identical(x, new_value(before, after, own.values, layer))
+  }
+
+  prove if before != after and members.size > 1 {
+    identical(x, method.member_value(before, after, members, own, layer))
+  }
+
+  prove identical(x, answer(@inputs(), member, layer))
+  end[@grid.first_value..][@grid.layout.index(@column, quantity, layer)]
+}
+
+spec fn answer(inputs: ([F64], [F64], [method.Member<F64>]), member: Int, layer: Int) -> F64 {
+  (before, after, members) = inputs
+  own = members.get(member) else return F64.nan()
+  if before == after { return own.values.get(layer) else F64.nan() }
+  if members.size == 1 { return new_value(before, after, own.values, layer) }
+  method.member_value(before, after, members, own, layer)
+}
+
+fn FamilySample.is_sound(self, member: Size, layer: Size) -> Bool {
+  0 <= @grid.first_value <= @array.size
+    and 0 <= @column < @grid.layout.columns
+    and 0 <= @family < @families.size
+    and member < @families[@family].members.size
+    and layer < @grid.after.layers
+}
+
+spec fn FamilySample.inputs(self) -> ([F64], [F64], [method.Member<F64>]) {
+  require 0 <= @family < @families.size, 0 <= @grid.first_value <= @array.size
+
+  (
+    @grid.before.within(@array).of(@column),
+    @grid.after.within(@array).of(@column),
+    @families[@family].members.map(
+      member => member.in_column(
+        @array[@grid.first_value..],
+        @grid.layout,
+        @column,
+        @grid.before.layers,
+      )
+    ),
+  )
+}
+
 // In doubles, each of a parabola's rises goes the way of the jump to that neighbor's mean, and no
 // further. And neither is over twice the other, which would turn the parabola back in its layer.
 pub proof fn rises_are_limited(thickness: [F64], means: [F64], layer: Int) {
@@ -211,6 +376,29 @@ pub proof fn rises_are_limited(thickness: [F64], means: [F64], layer: Int) {
       rise_to_edge(thickness, means, layer),
     )
   }
+}
+
+// That holds for a family's members too.
+pub proof fn eased_rises_are_limited(
+  thickness: [F64],
+  members: [method.Member<F64>],
+  member: method.Member<F64>,
+  layer: Int,
+) {
+  spec (curve, means) = (method.eased_parabola(thickness, members, member, layer), member.values)
+  spec (upper, lower) = (curve.upper_rise, curve.lower_rise)
+
+  require thickness.size == means.size, 0 <= layer < means.size
+  require every mean in means { mean.abs() <= 1e300 }
+
+  claim is_toward(upper, means[layer] - means[max(layer - 1, 0)])
+  claim is_toward(lower, means[min(layer + 1, means.size - 1)] - means[layer])
+  claim is_toward(upper, 2.0 * lower), is_toward(lower, 2.0 * upper)
+
+  term = member.term(method.scale_of(members), thickness, layer)
+  rises_are_limited(thickness, means, layer)
+  prove identical(term.curve, parabola(thickness, means, layer))
+  rounded.easing_only_shrinks(method.terms(thickness, members, layer), term)
 }
 
 // In exact arithmetic, the pieces use up each old layer: each unit of its air is in just one.

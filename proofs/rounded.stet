@@ -1,4 +1,5 @@
 // Why the limits on a parabola's rises hold in doubles too.
+import /method/easing { Term, eased, less, summed }
 import /method/profile { limited, rise_from_edge, rise_to_edge, estimate, jump_into }
 import /method/terms { is_toward }
 
@@ -56,4 +57,22 @@ pub proof fn limits_agree(upper: F64, lower: F64) {
   prove is_toward(2.0 * upper, 2.0 * (2.0 * upper)), is_toward(2.0 * lower, 2.0 * (2.0 * lower))
   is_limited(upper, 2.0 * lower)
   is_limited(lower, 2.0 * upper)
+}
+
+pub proof fn easing_only_shrinks(terms: [Term<F64>], term: Term<F64>) {
+  spec (was, now) = (term.curve, eased(terms, term))
+
+  require not was.upper_rise.is_nan(), not was.lower_rise.is_nan()
+
+  claim is_toward(now.upper_rise, was.upper_rise), is_toward(now.lower_rise, was.lower_rise)
+  claim is_toward(now.upper_rise, 2.0 * now.lower_rise),
+    is_toward(now.lower_rise, 2.0 * now.upper_rise)
+
+  cuts = summed(terms).cuts(terms.size)
+  (top, bottom) = term.given_up(cuts)
+  (upper, lower) = (less(was.upper_rise, top, bottom), less(was.lower_rise, bottom, top))
+  prove identical(now, term.applied(cuts))
+  is_limited(upper, was.upper_rise)
+  is_limited(lower, was.lower_rise)
+  limits_agree(limited(upper, was.upper_rise), limited(lower, was.lower_rise))
 }
