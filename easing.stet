@@ -205,7 +205,7 @@ pub fn ease_all(families: [Family], edit profiles: [List<Parabola>], layers: Siz
   claim are_eased(families, old profiles, profiles, layers)
 
   for done, each in families {
-    invariant have_same_shape(profiles, old profiles)
+    // The families so far are eased, and the rest are as they were.
     invariant are_eased(families[..done], old profiles, profiles, layers)
 
     spec earlier = profiles
@@ -233,7 +233,6 @@ simd fn ease(members: [Member], edit profiles: [List<Parabola>], layers: Size) {
   scale = 1.0 / total
   var first: Size = 0
   while first < layers {
-    invariant have_same_shape(profiles, old profiles)
     invariant is_eased(members, scale, old profiles, profiles, layers, first)
 
     cuts = summed(members, scale, profiles, layers, first).cuts(members.size)
@@ -288,7 +287,6 @@ inline fn apply(
   claim is_applied(cuts, members, scale, old profiles, profiles, layers, first)
 
   for done, member in members {
-    invariant have_same_shape(profiles, old profiles)
     invariant is_applied(cuts, members[..done], scale, old profiles, profiles, layers, first)
 
     edit parabolas = profiles[member.quantity / lanes][..layers]

@@ -107,7 +107,6 @@ pub inline fn check(families: [Family], quantities: Int) fails BadLayout {
   // A flag for each quantity won't do, since a call with no columns may have any number of those.
   var named = Set<Int>()
   for f, family in families {
-    invariant have_no_fault(families[..f], quantities)
     invariant every quantity: Int {
       named.has(quantity) == any earlier in families[..f] { includes(earlier.members, quantity) }
     }

@@ -214,8 +214,6 @@ pub fn families_change_nothing_else(
 
   spec (before, after) = (grid.before.within(array), grid.after.within(array))
   spec (values, layout) = (array[grid.first_value..], grid.layout)
-  prove every refusal in refusals { plain_refusals.has(refusal) }
-  prove every refusal in plain_refusals { refusals.has(refusal) }
   prove if is_alone { not family.is_tied(families, quantity) }
   prove if is_alone
       and before.of(column) != after.of(column)
@@ -310,15 +308,11 @@ fn FamilySample.moved(self, member: Size, layer: Size) -> F64? {
     @grid.layout.series(@array[@grid.first_value..], @column, quantity, @grid.before.layers),
   )
   prove if before == after { layer < own.values.size and identical(x, own.values[layer]) }
-  prove if before != after and members.size == 1 {
-    identical(x, new_value(before, after, own.values, layer))
-  }
 
   prove if before != after and members.size > 1 {
     identical(x, method.member_value(before, after, members, own, layer))
   }
 
-  prove identical(x, answer(@inputs(), member, layer))
   end[@grid.first_value..][@grid.layout.index(@column, quantity, layer)]
 }
 
@@ -397,7 +391,6 @@ pub proof fn eased_rises_are_limited(
 
   term = member.term(method.scale_of(members), thickness, layer)
   rises_are_limited(thickness, means, layer)
-  prove identical(term.curve, parabola(thickness, means, layer))
   rounded.easing_only_shrinks(method.terms(thickness, members, layer), term)
 }
 

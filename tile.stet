@@ -175,7 +175,6 @@ pub fn Tile.remap_families(
   layers = geometry.sources.size
   for index in 0..@batches {
     invariant easing.have_same_shape(profiles, old profiles)
-    invariant @is_fitted(slot, geometry, profiles, index)
 
     batches.fit(geometry, @slots[slot][index], edit profiles[index][..layers], edit scratch)
   }
@@ -183,10 +182,6 @@ pub fn Tile.remap_families(
   spec fitted = profiles
   easing.ease_all(families, edit profiles, layers)
   for index in 0..@batches {
-    invariant every later in index..@batches {
-      identical(@slots[slot][later], (old @slots)[slot][later])
-    }
-
     invariant every done in 0..index {
       batches.is_averaged(
         geometry,

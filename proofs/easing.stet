@@ -229,26 +229,13 @@ proof fn one_more_family(
   claim are_eased(families[..done + 1], start, end, layers)
 
   if members.size > 1 {
+    // No earlier family has any of its members, so their parabolas are still as they were fitted.
     prove every member in members { not family.is_tied(families[..done], member.quantity) }
-    prove every layer in 0..layers {
-      every member in members {
-        identical(
-          term_of(member, scale, middle, layers, layer),
-          term_of(member, scale, start, layers, layer),
-        )
-      }
-    }
-
     prove every layer in 0..layers {
       identical(
         terms_of(members, scale, middle, layers, layer),
         terms_of(members, scale, start, layers, layer),
       )
-    }
-
-    prove has_eased_members(members, scale, start, end, layers, layers)
-    prove every each in families[..done] {
-      every member in each.members { not family.includes(members, member.quantity) }
     }
   }
 }

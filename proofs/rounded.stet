@@ -71,8 +71,5 @@ pub proof fn easing_only_shrinks(terms: [Term<F64>], term: Term<F64>) {
   cuts = summed(terms).cuts(terms.size)
   (top, bottom) = term.given_up(cuts)
   (upper, lower) = (less(was.upper_rise, top, bottom), less(was.lower_rise, bottom, top))
-  prove identical(now, term.applied(cuts))
-  is_limited(upper, was.upper_rise)
-  is_limited(lower, was.lower_rise)
   limits_agree(limited(upper, was.upper_rise), limited(lower, was.lower_rise))
 }

@@ -341,7 +341,6 @@ proof fn family_is_eased(
   }
 
   prove identical(described.map(member => member.weight), members.map(member => member.weight))
-  prove identical(scale, method_family.scale_of(described))
   prove every layer in 0..layers {
     every member in members {
       identical(
@@ -356,20 +355,6 @@ proof fn family_is_eased(
       easing.terms_of(members, scale, fitted, layers, layer),
       method_family.terms(thickness, described, layer),
     )
-  }
-
-  prove every member in members {
-    every layer in 0..layers {
-      identical(
-        easing.curve_of(eased, member.quantity, layer),
-        method_family.eased_parabola(
-          thickness,
-          described,
-          tile.member(slot, geometry, member),
-          layer,
-        ),
-      )
-    }
   }
 }
 
@@ -407,16 +392,11 @@ proof fn halves_make_the_method(
     )
   }
 
-  prove start.has_own_profiles(slot, geometry, fitted)
   prove every quantity in 0..start.batches * lanes {
     identical(
       profile_of(eased, quantity, layers),
       batches.profile_in(eased[quantity / lanes][..layers], quantity % lanes),
     )
-  }
-
-  prove every quantity in 0..start.batches * lanes {
-    end.has_averages(start, slot, geometry, quantity, profile_of(eased, quantity, layers))
   }
 
   prove every quantity in 0..start.batches * lanes {

@@ -132,7 +132,6 @@ proof fn piece_is_in_range(
 
   (layer, h) = (piece.source, thickness[piece.source].numerator)
   (a, b) = (piece.top.numerator, piece.bottom.numerator)
-  prove identical(value, profile[layer].average(ratio(a, h), ratio(b, h)))
   average_is_bounded(
     profile[layer],
     means[max(layer - 1, 0)],

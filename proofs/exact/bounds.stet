@@ -112,10 +112,6 @@ pub proof fn runs_between_in_units(
 proof fn toward_in_units(x: Fraction, limit: Fraction, scale: Int) {
   require is_whole(x, scale), is_whole(limit, scale)
   claim lies_toward(x, limit) == is_between(units(x, scale), 0, units(limit, scale))
-
-  zero_in_units(scale)
-  compare_units(x, Fraction.zero(), scale)
-  compare_units(x, limit, scale)
 }
 
 pub proof fn parabolas_are_tame(thickness: [Fraction], means: [Fraction]) {
@@ -129,7 +125,6 @@ pub proof fn parabolas_are_tame(thickness: [Fraction], means: [Fraction]) {
     identical(numbers[means.size + layer], estimate(thickness, means, layer))
   }
 
-  prove is_scale_for(thickness, means, scale)
   prove every layer in 0..means.size {
     identical(parabola(thickness, means, layer).mean, means[layer])
       and runs_between(

@@ -42,9 +42,6 @@ spec fn with_jump(slope: Int, jump: Int) -> Int {
 proof fn going_with_in_units(slope: Fraction, jump: Fraction, scale: Int) {
   require is_whole(slope, scale), is_whole(jump, scale)
   claim counts(going_with(slope, jump), scale, with_jump(units(slope, scale), units(jump, scale)))
-
-  sign_in_units(slope, scale)
-  sign_in_units(jump, scale)
 }
 
 pub proof fn tripled_rise_in_units(near: Fraction, far: Fraction, scale: Int) {
@@ -77,11 +74,6 @@ proof fn fitting_fits(x: Fraction, limit: Fraction, scale: Int) {
 proof fn less_still_fits(less: Fraction, more: Fraction, x: Int, limit: Int) {
   require fits(more, x, limit), less.numerator >= 0, less.is_at_most(more)
   claim fits(less, x, limit)
-
-  (m, n) = (size(x), size(limit))
-  prove less.numerator * more.denominator * m <= more.numerator * less.denominator * m
-  prove more.numerator * m * less.denominator <= more.denominator * n * less.denominator
-  prove less.numerator * m * more.denominator <= less.denominator * n * more.denominator
 }
 
 // `part` is the fraction `kept` of `whole`.
@@ -180,7 +172,7 @@ proof fn shrunk_fits(
   kept = least(one, other)
   prove identical(slopes, (kept.times(top), kept.times(bottom)))
   less_still_fits(kept, one, 2 * t + b, upper)
-  less_still_fits(kept, other, 2 * b + t, lower)
+  less_still_fits(kept, other, 2 * b + t, lower)  // The lesser fraction fits at both edges.
   part_in_units(kept, top, scale)
   part_in_units(kept, bottom, scale)
   part_fits(kept, 2 * t + b, 2 * x + y, upper)
@@ -208,8 +200,6 @@ proof fn quotient_in_units(a: Fraction, b: Fraction, scale: Int, cut_scale: Int)
   claim quotient * n == cut_scale * m, 0 <= quotient <= cut_scale
 
   divide_units(a, b, scale)
-  is_counted(a.over(b), cut_scale, quotient)
-  prove quotient * n * a.over(b).denominator == cut_scale * m * a.over(b).denominator
 }
 
 pub proof fn cuts_leave_what_is_wanted(

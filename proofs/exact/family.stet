@@ -57,7 +57,6 @@ proof fn terms_suit(thickness: [Fraction], members: [Member<Fraction>], layer: I
   }
 
   prove identical(aboves(all), values_in(members, max(layer - 1, 0)))
-  prove identical(belows(all), values_in(members, min(layer + 1, thickness.size - 1)))
 }
 
 pub proof fn sum_is_tame(thickness: [Fraction], members: [Member<Fraction>], layer: Int) {
@@ -83,7 +82,6 @@ pub proof fn sum_is_tame(thickness: [Fraction], members: [Member<Fraction>], lay
   }
 
   prove identical(curves, all.map(term => eased(all, term)))
-  prove identical(means(curves), values_in(members, layer))
 }
 
 pub proof fn is_left_alone(thickness: [Fraction], members: [Member<Fraction>], layer: Int, i: Int) {
@@ -143,37 +141,7 @@ proof fn averages_add_up(
       == weighed(weights, averages_of(curves, a, b, h), last, fine)
         + weight * units(curve.mean, scale) * (h * h)
         + weight * own
-    prove weighed(weights, means(curves), count, scale)
-      == weighed(weights, means(curves), last, scale) + weight * units(curve.mean, scale)
-    prove upper
-      == weighed(weights, uppers(curves), last, scale) + weight * units(curve.upper_rise, scale)
-    prove lower
-      == weighed(weights, lowers(curves), last, scale) + weight * units(curve.lower_rise, scale)
-    offsets_add_up(
-      weighed(weights, uppers(curves), last, scale),
-      weighed(weights, lowers(curves), last, scale),
-      weights[last].numerator,
-      units(curves[last].upper_rise, scale),
-      units(curves[last].lower_rise, scale),
-      a,
-      b,
-      h,
-    )
   }
-}
-
-proof fn offsets_add_up(
-  upper: Int,
-  lower: Int,
-  weight: Int,
-  u: Int,
-  l: Int,
-  a: Int,
-  b: Int,
-  h: Int,
-) {
-  claim offset(upper + weight * u, lower + weight * l, a, b, h)
-    == offset(upper, lower, a, b, h) + weight * offset(u, l, a, b, h)
 }
 
 // The sum of the members' averages is the average of their sum.
@@ -212,13 +180,6 @@ proof fn average_of_sum(weights: [Fraction], curves: [Parabola<Fraction>], a: In
 proof fn equals_compare_alike(x: Fraction, y: Fraction, other: Fraction) {
   require x.is_equal_to(y)
   claim x.is_at_most(other) == y.is_at_most(other), other.is_at_most(x) == other.is_at_most(y)
-
-  numbers = [x, y, other]
-  scale = scale_for(numbers)
-  all_are_whole(numbers)
-  compare_units(x, y, scale)
-  compare_units(x, other, scale)
-  compare_units(y, other, scale)
 }
 
 pub proof fn sum_is_bounded(
@@ -247,6 +208,4 @@ pub proof fn sum_is_bounded(
   average_is_bounded(curve, near[0], near[2], a, b, h)
   average_of_sum(weights_of(members), curves, a, b, h)
   equals_compare_alike(average, curve.average(ratio(a, h), ratio(b, h)), near[0])
-  equals_compare_alike(average, curve.average(ratio(a, h), ratio(b, h)), near[1])
-  equals_compare_alike(average, curve.average(ratio(a, h), ratio(b, h)), near[2])
 }

@@ -62,7 +62,6 @@ pub proof fn term_is_tame(
   claim runs_between(term.curve, term.above, term.below)
 
   parabolas_are_tame(thickness, member.values)
-  prove identical(term.curve, parabolas(thickness, member.values)[layer])
 }
 
 pub proof fn parabola_is_tame(
@@ -81,7 +80,6 @@ pub proof fn parabola_is_tame(
   (term, all) = (member.term(scale_of(members), thickness, layer), terms(thickness, members, layer))
   term_is_tame(thickness, member, scale_of(members), layer)
   applied_is_tame(term, summed(all).cuts(all.size))
-  prove identical(curve, term.applied(summed(all).cuts(all.size)))
 }
 
 pub proof fn eased_is_tame(

@@ -82,23 +82,6 @@ proof fn one_more_piece(
   }
 }
 
-proof fn no_pieces_bring_nothing(
-  pieces: [Piece<Fraction>],
-  weights: [Fraction],
-  profiles: [List<Parabola<Fraction>>],
-  count: Int,
-  target: Int,
-  scale: Int,
-) {
-  require pieces.size == 0, 0 <= count <= weights.size, weights.size == profiles.size
-  decreases count
-  claim all_brought(pieces, weights, profiles, count, target, scale) == 0
-
-  if count > 0 {
-    no_pieces_bring_nothing(pieces, weights, profiles, count - 1, target, scale)
-  }
-}
-
 // A mix of pieces whose sums are in a range is in that range.
 proof fn mix_is_in_range(
   pieces: [Piece<Fraction>],
@@ -123,14 +106,8 @@ proof fn mix_is_in_range(
 
   if pieces.last() is some(piece) {
     earlier = pieces[..pieces.size - 1]
-    share = if piece.target == target { piece.share.numerator } else { 0 }
-    sum = weighed(weights, values_over(piece, profiles), weights.size, scale)
     mix_is_in_range(earlier, weights, profiles, target, scale, low, high)
     one_more_piece(pieces, weights, profiles, weights.size, target, scale)
-    prove shares_of(pieces, target) == shares_of(earlier, target) + share
-    prove low * share <= share * sum <= high * share
-  } else {
-    no_pieces_bring_nothing(pieces, weights, profiles, weights.size, target, scale)
   }
 }
 
@@ -195,11 +172,6 @@ proof fn scale_suits_members(
   if count > 0 {
     last = count - 1
     of_pieces = values_of(thickness, after, profiles[last])
-    parts_are_whole(
-      numbers_of(thickness, after, members, last),
-      members[last].values + of_pieces,
-      scale,
-    )
     parts_are_whole(members[last].values, of_pieces, scale)
     scale_suits_members(thickness, after, members, last, scale)
     eased_is_tame(thickness, members, members[last])

@@ -30,7 +30,6 @@ proof fn slopes_in_units(curve: Parabola<Fraction>, scale: Int) {
   claim counts(top_slope(curve), scale, top_of(curve, scale)),
     counts(bottom_slope(curve), scale, bottom_of(curve, scale))
 
-  double_units(curve.upper_rise, scale)
   double_units(curve.lower_rise, scale)
   add_units(Fraction.two().times(curve.upper_rise), curve.lower_rise, scale)
   add_units(Fraction.two().times(curve.lower_rise), curve.upper_rise, scale)
@@ -91,7 +90,6 @@ proof fn one_more_term(
   )
 
   slopes_in_units(term.curve, scale)
-  multiply_units(term.weight, weight_scale, top_slope(term.curve), scale)
   multiply_units(term.weight, weight_scale, bottom_slope(term.curve), scale)
   one_more_slope(sum.top, term.weight.times(top_slope(term.curve)), fine)
   one_more_slope(sum.bottom, term.weight.times(bottom_slope(term.curve)), fine)
@@ -125,11 +123,9 @@ pub proof fn total_in_units(weights: [Fraction], values: [Fraction], count: Int,
   decreases count
   claim counts(total(weights, values, count), scale, weighed(weights, values, count, scale))
 
-  zero_in_units(scale)
   if count > 0 {
     (weight, value) = (weights[count - 1], values[count - 1])
     total_in_units(weights, values, count - 1, scale)
-    is_counted(weight, 1, weight.numerator)
     multiply_units(weight, 1, value, scale)
     add_units(total(weights, values, count - 1), weight.times(value), scale)
   }
@@ -217,7 +213,6 @@ proof fn given_up_in_units(
 
   multiply_units(weight, weight_scale, slope, scale)
   sign_in_units(weight.times(slope), scale * weight_scale)
-  sign_in_units(slope, scale)
   multiply_units(cuts.of(weight.times(slope)), scale, slope, scale)
 }
 
@@ -231,7 +226,6 @@ proof fn less_in_units(rise: Fraction, near: Fraction, far: Fraction, scale: Int
 
   third = Fraction.one().over(three<Fraction>())
   tripled_rise_in_units(near, far, scale)
-  is_counted(third, 3, 1)
   multiply_units(tripled_rise(near, far), scale, third, 3)
   in_finer_units(rise, scale, 3)
   add_units(rise, tripled_rise(near, far).times(third), 3 * scale)
@@ -256,7 +250,6 @@ proof fn limits_change_nothing(term: Term<Fraction>, cuts: Cuts<Fraction>, scale
   limit_units(less(curve.lower_rise, given.1, given.0), curve.lower_rise, 3 * scale)
   upper = limited(less(curve.upper_rise, given.0, given.1), curve.upper_rise)
   lower = limited(less(curve.lower_rise, given.1, given.0), curve.lower_rise)
-  prove counts(upper, 3 * scale, 2 * top + bottom), counts(lower, 3 * scale, 2 * bottom + top)
   double_units(upper, 3 * scale)
   double_units(lower, 3 * scale)
   limit_units(upper, Fraction.two().times(lower), 3 * scale)
@@ -550,7 +543,6 @@ proof fn slopes_make_it_tame(
 
   claim runs_between(curve, above, below)
 
-  prove scale * (3 * scale) == finest
   in_finer_units(curve.mean, scale, 3 * scale)
   in_finer_units(above, scale, 3 * scale)
   in_finer_units(below, scale, 3 * scale)
@@ -575,7 +567,7 @@ pub proof fn tame_sum_is_left_alone(
     now.lower_rise.is_equal_to(was.lower_rise)
 
   (scale, count, curves) = (suitable_scale(terms), terms.size, curves_of(terms))
-  (cuts, finest) = (summed(terms).cuts(count), 3 * (scale * scale))
+  cuts = summed(terms).cuts(count)
   prove identical(terms[..count], terms), identical(now, terms[i].applied(cuts))
   summed_in_units(terms, weights, count, weight_scale, scale)
   cuts_are_enough(summed(terms), count, weight_scale, scale)
@@ -591,10 +583,35 @@ pub proof fn tame_sum_is_left_alone(
     scale,
   )
   prove are_zero(cuts.top, scale), are_zero(cuts.bottom, scale)
-  applied_in_units(terms[i], cuts, weights[i].numerator, weight_scale, scale)
-  prove scale * (3 * scale) == finest
-  in_finer_units(was.upper_rise, scale, 3 * scale)
-  in_finer_units(was.lower_rise, scale, 3 * scale)
-  compare_units(now.upper_rise, was.upper_rise, finest)
-  compare_units(now.lower_rise, was.lower_rise, finest)
+  no_cuts_change_nothing(terms[i], cuts, weights[i].numerator, weight_scale, scale)
+}
+
+proof fn no_cuts_change_nothing(
+  term: Term<Fraction>,
+  cuts: Cuts<Fraction>,
+  weight: Int,
+  weight_scale: Int,
+  scale: Int,
+) {
+  spec (was, now) = (term.curve, term.applied(cuts))
+
+  require is_tame_term(term, scale), counts(term.weight, weight_scale, weight)
+  require are_fractions(cuts.top, scale), are_fractions(cuts.bottom, scale)
+  require are_zero(cuts.top, scale), are_zero(cuts.bottom, scale)
+
+  claim identical(now.mean, was.mean),
+    now.upper_rise.is_equal_to(was.upper_rise),
+    now.lower_rise.is_equal_to(was.lower_rise)
+
+  applied_in_units(term, cuts, weight, weight_scale, scale)
+  prove slope_left(cuts.top, weight, top_of(was, scale), scale) == top_of(was, scale) * scale
+  prove slope_left(cuts.bottom, weight, bottom_of(was, scale), scale)
+    == bottom_of(was, scale) * scale
+  is_same_rise(now.upper_rise, was.upper_rise, scale)
+  is_same_rise(now.lower_rise, was.lower_rise, scale)  // Both rises follow from the two slopes.
+}
+
+proof fn is_same_rise(now: Fraction, was: Fraction, scale: Int) {
+  require is_whole(was, scale), counts(now, 3 * (scale * scale), 3 * units(was, scale) * scale)
+  claim now.is_equal_to(was)
 }

@@ -54,8 +54,6 @@ proof fn rise_in_units(rise: Fraction, h: Int, scale: Int) {
   require h > 0, is_whole(reduced(rise, h), scale)
 
   claim counts(rise, scale, count * (h * h))
-
-  is_counted(rise, scale, count * (h * h))
 }
 
 // A parabola's average between two depths is that of its integral.
@@ -179,7 +177,6 @@ proof fn piece_takes_its_amount(
   claim taken(piece, profile, scale) == tally.at(piece.source, b) - tally.at(piece.source, a)
 
   (curve, h) = (profile[piece.source], thickness[piece.source].numerator)
-  prove identical(value_of(piece, profile), curve.average(ratio(a, h), ratio(b, h)))
   average_is_integral(curve, a, b, h, scale)
 }
 

@@ -71,7 +71,6 @@ pub proof fn add_units(a: Fraction, b: Fraction, scale: Int) {
 
   claim counts(a.plus(b), scale, m + n), counts(a.minus(b), scale, m - n)
 
-  is_counted(a.plus(b), scale, m + n)
   is_counted(a.minus(b), scale, m - n)
 }
 
@@ -112,8 +111,6 @@ pub proof fn negate_units(x: Fraction, scale: Int) {
   claim counts(x.negated(), scale, -n), counts(x.magnitude(), scale, max(n, -n))
 
   is_counted(x, scale, n)
-  is_counted(x.negated(), scale, -n)
-  is_counted(x.magnitude(), scale, max(n, -n))
 }
 
 pub proof fn sign_in_units(x: Fraction, scale: Int) {
@@ -122,9 +119,6 @@ pub proof fn sign_in_units(x: Fraction, scale: Int) {
   require is_whole(x, scale)
 
   claim counts(zero, scale, 0), zero.is_below(x) == (n > 0), x.is_below(zero) == (n < 0)
-
-  zero_in_units(scale)
-  compare_units(x, zero, scale)
 }
 
 pub proof fn divide_units(a: Fraction, b: Fraction, scale: Int) {
@@ -133,8 +127,4 @@ pub proof fn divide_units(a: Fraction, b: Fraction, scale: Int) {
   require is_whole(a, scale), is_whole(b, scale), units(b, scale) > 0
 
   claim quotient.numerator * units(b, scale) == quotient.denominator * units(a, scale)
-
-  is_counted(a, scale, units(a, scale))
-  is_counted(b, scale, units(b, scale))
-  prove b.numerator > 0
 }
