@@ -46,8 +46,9 @@ int main(int argc, char **argv) {
   air_Layering after = {{standard, LAYERS}, .layers = LAYERS, .column_stride = 0, .layer_stride = 1};
 
   size_t family_count = size ? quantities / size : 0;
-  air_Member members[quantities];
-  air_Family families[quantities];
+  air_Member *members = calloc(quantities, sizeof *members);
+  air_Family *families = calloc(quantities, sizeof *families);
+  if (!members || !families) return perror("bench"), 1;
   for (long i = 0; i < quantities; i++) members[i] = (air_Member){.quantity = i, .weight = 1};
   for (size_t i = 0; i < family_count; i++) families[i] = (air_Family){{members + i * size, size}};
 
@@ -81,5 +82,5 @@ int main(int argc, char **argv) {
     }
     printf("%s %7.3f s %6.2f ns a value\n", orders[i].name, best, best / count * 1e9);
   }
-  free(drifted), free(values);
+  free(drifted), free(values), free(members), free(families);
 }
