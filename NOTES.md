@@ -30,7 +30,8 @@ None.
 - The top and bottom layers are flat. They have a neighbor on one side only, and making no new extremes
   matters more than their accuracy.
 - A bad value in one quantity holds back its whole column, so that a column is never left on two
-  layerings at once. Outside a family, it's the one way in which quantities affect each other (rule 6).
+  layerings at once. Outside a family, it's the one way in which quantities affect each other
+  (rule 6).
 - A finite fill value, such as 9.97e36, in a layer with air is data.
 - A column with several faults is listed once. A bad thickness comes first, then totals that
   disagree, and then a bad value.

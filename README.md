@@ -13,7 +13,8 @@ quantity is smooth, except at its peaks and in the top and bottom layers, which 
     cc -O2 -iquote out hosts/c/model.c out/air_rt.c out/libair.a -pthread -o out/model
     out/model
 
-[hosts/c/model.c](hosts/c/model.c) is a toy model to start from. The simplest call is this:
+[hosts/c/model.c](hosts/c/model.c) is a toy model to start from, with a family of tracers. The simplest
+call is this:
 
 ```c
 #include <stdio.h>
@@ -53,7 +54,7 @@ int main(void) {
   | `bad_thickness` | A thickness is negative, a NaN or over 1e300, or neither layering has any air |
   | `bad_value` | A value in a layer with air is a NaN, or its magnitude is over 1e300 |
 
-- **A bad layout or tolerance** fails the whole call and changes nothing. air.h lists the cases.
+- **A bad layout, tolerance or family** fails the whole call and changes nothing. air.h lists the cases.
 - **Threads** may call at once on different columns, since the library keeps no state and starts no
   threads. The answers have the same bits however the columns are shared out.
 - **If the thicknesses lie in the array of values,** even just in the gaps between its strides, call
@@ -62,7 +63,8 @@ int main(void) {
   passed by a pointer, such as an array of thicknesses. Make the call inside `air_TRY` to get a status
   instead, and no value will have changed.
 - **Memory.** A call takes all that it needs at the start: working copies of up to 16 columns, and
-  16 bytes a column for the list. Free the list even if it's empty.
+  16 bytes a column for the list. Free the list even if it's empty. Families take the room of three
+  more columns, and a few words for each member.
 
 ## Thicknesses among the values
 `air_remap_grid` takes the model's whole array. Each layering is either `among_values`, from an index
@@ -101,6 +103,56 @@ may be apart or among the values. Leaving it out, or calling `air_remap`, gives 
 The thickest new layer takes up the difference, and values are never scaled to make up for it. A column
 that would be moved without t gets the same bits with it.
 
+## Families of tracers
+Each quantity is flattened by itself, so shares stop adding up to 1, and a part can come to exceed its
+whole. To prevent that, call `air_remap_families`, which is `air_remap_grid` with a list of families. A
+family is any of the call's quantities, each with a weight, and its sum is that of weight × value.
+
+```c
+double drifted[] = {2, 2, 2}, standard[] = {3, 3};
+double state[2][3] = {{30, 30, 90}, {0, 30, 90}};  // Total water and cloud water, by layer.
+
+air_Grid grid = {
+  .before = {{air_Place_apart, .apart = {drifted, 3}}, .layers = 3, .layer_stride = 1},
+  .after = {{air_Place_apart, .apart = {standard, 2}}, .layers = 2, .layer_stride = 1},
+  .layout = {.columns = 1, .quantities = 2, .quantity_stride = 3, .layer_stride = 1},
+};
+air_Member vapor[] = {{.quantity = 0, .weight = 1}, {.quantity = 1, .weight = -1}};
+air_Family families[] = {{.members = {vapor, 2}}};
+air_RefusalListOrBadLayout result =
+    air_remap_families(&grid, (air_FamilySlice){families, 1}, (air_MutableF64Slice){state[0], 6});
+// Total water is now 30, 70, and cloud water 10, 70. By itself, it would be 6.25, 73.75.
+```
+
+- **The sum makes no new extremes.** In every new layer it's in the range that it had in the old layers
+  with air, so a constant sum stays constant. Whatever the tolerance, that holds within
+
+      16 (N + M) ε W
+
+  where N and ε are as below, M is the number of members, and W adds up each one's |weight| × its
+  largest magnitude in the column's layers with air. Underflow can add 1e-310 × the sum of |weight|.
+  Unlike a quantity's own range this isn't exact, so a part may still exceed its whole by that much.
+- **It gains no wiggles.** Within an old layer, its profile runs one way between its neighbors' sums,
+  within the same bound.
+- **Members keep their own rules:** the bound on each total, the exact range, and no overshoot.
+- **They give way only in layers where the sum would overshoot or turn back** by more than rounding.
+  There, at each edge, the members that slope the offending way all lose the same fraction of their
+  slope, and the rest keep theirs. So a tiny member disturbs the others by about its own weighted size.
+- **A quantity in no family, or alone in one,** gets the bits that it would with no families. An empty
+  family does nothing, and families never change which columns are listed.
+- **The call fails,** even with no columns, and changes nothing, if a family has one of these faults:
+
+  | `air_BadLayout_…` | When |
+  |-|-|
+  | `no_such_quantity` | A member isn't one of the call's quantities, which count from 0 |
+  | `quantity_named_twice` | A quantity is named twice, in one family or in two |
+  | `bad_weight` | A weight is a NaN, or its magnitude is outside 1e-9 to 1e9 |
+
+**The cost in accuracy** is that where one member is flattened, as at its peak, others may have to be
+too. Three smooth shares in 72 layers, moved by a quarter of a layer and back 100 times, end up at most
+0.0043 from where they began, on average over the layers. By themselves that's 0.003, with a sum that's
+0.03 off, and with flat layers it would be 0.077. For the cost in time, see [Speed](#speed).
+
 ## The rounding bound
 Let N be the number of old layers plus new layers, ε be 2⁻⁵², H be the column's old total thickness,
 and t be the tolerance. A quantity's total is the sum of thickness × value, and V is its largest
@@ -116,19 +168,25 @@ The bound allows for thickness totals that differ by all that's allowed. On rand
 with no tolerance, the worst change seen was under 1e-15 of the sum of thickness × |value|.
 
 ## What's proved
-[method/](method/column.stet) says what the method is, for one quantity in one column, in any
-arithmetic. Read in doubles, it's proved to be what the library does. Read in exact fractions, it's
-proved to conserve. How far rounding can take the one from the other is only tested.
+[method/](method/column.stet) says what the method is, for one quantity or one family in one column, in
+any arithmetic. Read in doubles, it's proved to be what the library does. Read in exact fractions, it's
+proved to conserve, and to keep a family's sum in range. How far rounding can take the one from the
+other is only tested.
 
 ### Of every call, in floating point as it's really done
-The claims are on `remap` and `remap_grid` in [air.stet](air.stet), and the laws that follow are in
-[proved.stet](proved.stet). They hold for any tolerance, wherever the thicknesses lie.
+The claims are on the three calls in [air.stet](air.stet), and the laws that follow are in
+[proved.stet](proved.stet). They hold for any tolerance, wherever the thicknesses lie, and in families
+too unless they say otherwise.
 - In a column that's moved, each new value has the bits that the method gives.
-- So an answer depends on nothing but its column's thicknesses and that quantity's values in it. Two
-  calls that agree on those give the same bits, in any layouts, unless one refuses the column.
-- A call that succeeds lists the same columns, and gives the same bits, as one with its thicknesses
-  copied out.
-- A column that's moved with no tolerance is moved with any that's allowed, and gets the same bits.
+- So an answer depends on nothing but its column's thicknesses and that quantity's values in it, or
+  for a member, its family's values, weights and order. Two calls that agree on those give the same
+  bits, in any layouts and whatever their other families, unless one refuses the column.
+- A call with families lists the same columns as one without, for the same reasons. A quantity that's
+  in no family, or alone in one, gets the same bits.
+- A call with no families that succeeds lists the same columns, and gives the same bits, as one with
+  its thicknesses copied out.
+- With no families, a column that's moved with no tolerance is moved with any that's allowed, and gets
+  the same bits.
 - In a column that's moved, no new value is a NaN, or outside the range that its quantity had in the
   layers with air. That holds because each rounded average is finally limited to that range.
 - From its mean to either edge, a parabola changes the way that the neighbor's mean does, and by no
@@ -137,27 +195,39 @@ The claims are on `remap` and `remap_grid` in [air.stet](air.stet), and the laws
 - A column is listed exactly when the table above says so, once, in order and with that reason. It
   keeps its bits. The thickness totals there are sums in doubles, from the first layer on, and
   (4 N ε + t) H is rounded too.
-- A call fails exactly when its layout or tolerance has one of the faults that air.h lists, and it
-  names one that it has. An ordinary three-dimensional array of values, with the thicknesses apart,
-  has none, with its axes in any order and any padding.
+- A call fails exactly when its layout, tolerance or families have one of the faults that air.h
+  lists, and it names one that they have. An ordinary three-dimensional array of values, with the
+  thicknesses apart, is a sound layout, with its axes in any order and any padding.
 - Nothing in the array changes but the columns' new layers, so no thickness does. A call that fails
   changes nothing.
 - A call ends, with no index out of bounds and no integer overflow. That trusts the sizes that C gives.
 
 ### Of the same method, if nothing were rounded
-The values may be any fractions. The thicknesses are whole numbers, as any doubles are in a small
-enough unit, and their two totals are exactly equal. The laws are in proved.stet.
-- Each quantity's total stays exactly the same, though old or new layers may have no air.
+The values may be any fractions. The thicknesses and weights are whole numbers, as any doubles are in a
+small enough unit, and the two thickness totals are exactly equal. With nothing rounded, the method
+makes no allowance for noise in a sum. The laws are in proved.stet.
+- Each quantity's total stays exactly the same, in a family or not, though old or new layers may have
+  no air.
 - The pieces that a column is cut into use up each old layer, with no gap or overlap, and fill each
   new one.
 - A parabola keeps its layer's mean.
 - The profile doesn't overshoot: no part of a parabola is outside the range of its own layer's mean
   and its neighbors'. So the final limiting changes nothing, and is only there to undo rounding.
+- A member's profile doesn't overshoot either.
+- A family's sum in every new layer, with air or without, is in the range that it had in the old layers
+  with air.
+- Within an old layer, the sum's profile runs one way, in the range of that layer's sum and its
+  neighbors'.
+- In a layer where the members' own parabolas already add up to such a profile, none of them changes.
 
 ## What's only tested
 - The rounding bound, and so conservation in doubles or with a tolerance. It comes from an analysis by
   hand. It's tested with exact sums on generated columns, with layers of any size that's allowed, and
   with thickness totals that differ by all that's allowed, up to the largest tolerance.
+- The bound on a family's sum, and so its range in doubles or with a tolerance. It's tested with exact
+  sums, on generated families with values and weights of any size that's allowed.
+- How far members give way when they have to, that a tiny one disturbs the others by about its own
+  size, and that rounding noise flattens nothing. Families are compared with the plain version too.
 - That the rounded test of the totals agrees with the exact one, even where thicknesses are subnormal.
 - That the method is the textbook's, and is accurate. The laws would still hold if every layer were
   flat, or if a new layer took its air from the wrong depth. The answers are compared with a plain
@@ -168,12 +238,12 @@ enough unit, and their two totals are exactly equal. The laws are in proved.stet
   advised above are wide enough.
 - That a call which runs out of memory has changed nothing. Each allocation is made to fail in turn.
 - From C, where no proof reaches: the wrapper, threads, the caller's rounding mode and traps, NaN
-  payloads, a thousand quantities and a million layers. Threads whose columns are interleaved in one
-  array are tested too, with the thicknesses apart or among them, though that's more than air.h's
-  general rule against changing what a call has borrowed allows.
+  payloads, a thousand quantities or members and a million layers. Threads whose columns are
+  interleaved in one array are tested too, with the thicknesses apart or among them, though that's more
+  than air.h's general rule against changing what a call has borrowed allows.
 
-That no separate array of thicknesses overlaps the array of values is checked at run time, by the
-wrapper. So is a place's `kind`, and the process aborts if it's neither of the two.
+That no separate array of thicknesses, families or members overlaps the array of values is checked at
+run time, by the wrapper. So is a place's `kind`, and the process aborts if it's neither of the two.
 
 ## Speed
 [hosts/c/bench.c](hosts/c/bench.c) remaps a one-degree globe of 64,800 columns, 72 layers and 40
@@ -181,6 +251,10 @@ quantities in 0.5 to 0.7 s on one core of an AMD EPYC, depending on the layout. 
 value. Quantities share their column's geometry and go eight at a time, so pass them together: one
 quantity alone takes 0.14 s. With both layerings among the values, which are checked to be clear of
 them, that globe took about 0.04 s longer on an Intel Xeon.
+
+Families cost more. On an Intel Xeon where that globe took 0.6 to 0.9 s, it took 0.9 to 1.3 s with one
+family of three, and 1.6 to 2.2 s with all 40 quantities in families of two or four. So a member costs
+about three times what it would by itself. A call that names no families pays nothing for them.
 
 Subnormal values, under about 2e-308, took over ten times as long on an Intel Xeon. A call ignores the
 model's flush-to-zero mode, so set tracers that have faded that far to zero.
