@@ -1,13 +1,20 @@
 # Notes
 
 ## Open questions
-None.
+- **Should a column at rest keep its bits even where that breaks rules 1, 2 or 10?** The ticket says
+  that every quantity does. But 4 ε H can be most or all of a very thin layer. If thicknesses of
+  1, 1e-18, 1 become 1, 2e-18, 1, a tracer that's all in the thin layer would double. If they were
+  1, 0, 1, whatever the empty layer held, even a NaN, would become data. For now those rules win, for
+  just the quantities that would break them (rule 3).
 
 ## What must always hold
 1. A column's total of each quantity stays the same, within the stated bound, whatever the tolerance,
    in a family or not. So no amount passes from one member to another.
 2. No value leaves the range that its quantity had in its column, in a family or not.
-3. Identical layerings give back identical bits.
+3. Identical layerings give back identical bits. So does a column at rest, however often it's remapped:
+   one whose layerings have as many layers, each within 4 ε H of its old thickness. The exception is
+   a quantity whose old values would break rule 1, 2 or 10 on the new layers. That one is moved as
+   in any other column. A column that isn't at rest is moved whole.
 4. A column whose thickness totals differ by more than rounding and the call's tolerance allow is left
    untouched and is listed. A sound column is never listed.
 5. Nothing else in the model's memory changes, and no count, stride or number crashes the model,
@@ -16,7 +23,8 @@ None.
 6. A column's answer depends on that column alone, and a quantity's on no quantity outside its own
    family, however the model lays out or splits up its data, or orders its families.
 7. A call that fails or runs out of memory has changed nothing, so it's safe to make it again.
-8. A tolerance only decides which columns are moved. It never changes a moved column's bits.
+8. A tolerance only decides which columns are refused. It never changes a moved column's bits, or what
+   stays in a column at rest.
 9. A caller that names no families compiles unchanged, gets the same bits and the same list, and is no
    slower. So its C types gain no fields, and new failures go at the end of `BadLayout`.
 10. A family's sum never leaves the range that it had in its column, within the stated bound. Within an
@@ -35,8 +43,10 @@ None.
 - A finite fill value, such as 9.97e36, in a layer with air is data.
 - A column with several faults is listed once. A bad thickness comes first, then totals that
   disagree, and then a bad value.
-- A column with identical layerings is still checked, so a NaN in it gets it listed. Its layers with
-  no air keep whatever they held, and don't get the profile's value.
+- A column at rest is still checked, so a NaN in it gets it listed. Where a quantity stays, the new
+  layers with no air keep whatever they held, and don't get the profile's value.
+- Whether a quantity at rest would break a bound is worked out in doubles. To be safe, it's moved once
+  it would use over 15/16 of the bound, with no tolerance.
 - If the new layering is the shorter, the values past its last layer stay as they were.
 - A new layer with no air that lies just on a jump in the profile gets the value from one side of it.
 - Neither end of a column is special, so the layers may run from the ground up.
