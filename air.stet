@@ -8,6 +8,7 @@ import ./geometry { Geometry, Reason, are_sources, thickness_fault }
 import ./grid { Grid, keeps_thicknesses, tail, tail_start }
 import ./layout { Layering, Layout, BadLayout, is_well_formed }
 import ./method/column { new_value }
+import ./method/rest { is_still }
 import ./tile {
   Tile, copy_has_same_answers, copy_has_same_families, copy_has_same_range, copy_is_as_sound,
 }
@@ -154,11 +155,11 @@ export fn remap(
     lists_faults(result, layout.columns, before, after, old values, layout, 0.0)
   }
 
-  // A column that's listed is untouched, and so is one whose two layerings are the same. Any other
-  // gets the method's answers, and no new extremes.
+  // A column that's listed is untouched, and so is one that's still. Any other gets the method's
+  // answers, and no new extremes.
   claim if succeeds {
     every column in 0..layout.columns {
-      if is_listed(result, column) or before.of(column) == after.of(column) {
+      if is_listed(result, column) or is_still(before.of(column), after.of(column)) {
         layout.is_untouched(column, layers, old values, values)
       } else {
         follows_method(before, after, old values, values, layout, column)
@@ -198,12 +199,12 @@ export inline fn remap_grid(grid: Grid, edit array: [F64]) -> List<Refusal> fail
     lists_faults(result, grid.layout.columns, before, after, values, grid.layout, grid.tolerance)
   }
 
-  // A column that's listed is untouched, and so is one whose two layerings are the same. Any other
-  // gets the method's answers, and no new extremes.
+  // A column that's listed is untouched, and so is one that's still. Any other gets the method's
+  // answers, and no new extremes.
   claim if succeeds {
     end = tail(array, grid.first_value)
     every column in 0..grid.layout.columns {
-      if is_listed(result, column) or before.of(column) == after.of(column) {
+      if is_listed(result, column) or is_still(before.of(column), after.of(column)) {
         grid.layout.is_untouched(column, layers, values, end)
       } else {
         follows_method(before, after, values, end, grid.layout, column)
@@ -251,12 +252,12 @@ export inline fn remap_families(grid: Grid, families: [Family], edit array: [F64
     lists_faults(result, grid.layout.columns, before, after, values, grid.layout, grid.tolerance)
   }
 
-  // A column that's listed is untouched, and so is one whose two layerings are the same. Any other
-  // gets the method's answers, and no new extremes.
+  // A column that's listed is untouched, and so is one that's still. Any other gets the method's
+  // answers, and no new extremes.
   claim if succeeds {
     end = tail(array, grid.first_value)
     every column in 0..grid.layout.columns {
-      if is_listed(result, column) or before.of(column) == after.of(column) {
+      if is_listed(result, column) or is_still(before.of(column), after.of(column)) {
         grid.layout.is_untouched(column, layers, values, end)
       } else {
         follows_method_in(families, before, after, values, end, grid.layout, column)
@@ -296,7 +297,9 @@ export inline fn remap_families(grid: Grid, families: [Family], edit array: [F64
     invariant first <= layout.columns
       and lists_faults(refusals, first, before, after, values, layout, grid.tolerance)
     invariant every column in 0..layout.columns {
-      if column >= first or is_listed(refusals, column) or before.of(column) == after.of(column) {
+      if column >= first
+          or is_listed(refusals, column)
+          or is_still(before.of(column), after.of(column)) {
         layout.is_untouched(column, layers, values, array[start..])
       } else {
         follows_method_in(families, before, after, values, array[start..], layout, column)
@@ -324,7 +327,7 @@ export inline fn remap_families(grid: Grid, families: [Family], edit array: [F64
       invariant every done in moved {
         done < slot
           and not is_listed(refusals, first + done)
-          and before.of(first + done) != after.of(first + done)
+          and not is_still(before.of(first + done), after.of(first + done))
       }
 
       invariant every done in moved {
@@ -337,7 +340,7 @@ export inline fn remap_families(grid: Grid, families: [Family], edit array: [F64
 
       invariant every column in first..first + slot {
         is_listed(refusals, column)
-          or before.of(column) == after.of(column)
+          or is_still(before.of(column), after.of(column))
           or any done in moved { first + done == column }
       }
 
@@ -354,7 +357,7 @@ export inline fn remap_families(grid: Grid, families: [Family], edit array: [F64
         layout,
       ) is some(reason) {
         refusals.push(Refusal { column, reason })
-      } else if not geometry.is_unchanged() {
+      } else if not geometry.is_still() {
         geometry.weigh()
         spec gathered = tile
         if has_families {
@@ -424,7 +427,7 @@ inline fn inspect(
   claim if result is none { tile.is_sound(slot, geometry.sources) }
   claim if result is none { are_sources(geometry.sources, before.of(column)) }
   claim if result is none {
-    geometry.is_unchanged() == (before.of(column) == after.of(column))
+    geometry.is_still() == is_still(before.of(column), after.of(column))
   }
 
   if geometry.read(before, after, column, tolerance) is some(reason) { return reason }

@@ -2,6 +2,7 @@
 import ./layout { Layering }
 import ./method/column { picked, with_air }
 import ./method/pieces { cut }
+import ./method/rest as method { total_of }
 import ./overlap { Piece }
 import ./profile { EdgeWeights }
 import ./rows { max_magnitude }
@@ -40,16 +41,11 @@ spec fn are_thicknesses(numbers: [F64]) -> Bool {
   every x in numbers { 0.0 <= x <= 1e300 }
 }
 
-// The sum in doubles, from the top down.
-spec fn total_of(thickness: [F64]) -> F64 {
-  last = thickness.last() else return 0.0
-  total_of(thickness[..thickness.size - 1]) + last
-}
-
 // Its lists are used again for each column.
 pub type Geometry {
   before: List<F64> = [],
   pub readonly after: List<F64> = [],
+  old_total: F64 = 0.0,
   // The old layers that have air, and their thicknesses. The weights count only these layers.
   pub readonly sources: List<Size> = [],
   pub readonly source_thickness: List<F64> = [],
@@ -92,7 +88,9 @@ pub spec fn are_sources(layers: [Size], thickness: [F64]) -> Bool {
 pub spec fn Geometry.describes(self, before: [F64], after: [F64]) -> Bool {
   @sources == with_air(before, before.size)
     and identical(@source_thickness[..], picked(before, @sources))
+    and identical(@before[..], before)
     and identical(@after[..], after)
+    and identical(@old_total, total_of(before))
 }
 
 pub spec fn Geometry.is_weighed(self) -> Bool {
@@ -117,7 +115,6 @@ pub inline fn Geometry.read(
   claim if result is none { are_sources(@sources, before.of(column)) }
   claim if result is none { @describes(before.of(column), after.of(column)) }
   claim if result is none { @is_read(before.layers, after.layers) }
-  claim if result is none { @is_unchanged() == (before.of(column) == after.of(column)) }
 
   old_total = read_thickness(before, column, edit @before) else return :bad_thickness
   new_total = read_thickness(after, column, edit @after) else return :bad_thickness
@@ -127,6 +124,7 @@ pub inline fn Geometry.read(
 
   if old_total == 0.0 { return :bad_thickness }
 
+  @old_total = old_total
   @sources.clear()
   @source_thickness.clear()
   for layer, thickness in @before {
@@ -177,7 +175,26 @@ fn read_thickness(layering: Layering, column: Size, edit into: List<F64>) -> F64
   total
 }
 
-pub fn Geometry.is_unchanged(self) -> Bool { @before == @after }
+// Returns whether the two layerings differ by no more than rounding in the column's total.
+pub fn Geometry.is_at_rest(self) -> Bool {
+  @before.size == @after.size
+    and every layer in 0..@before.size { is_rounding(@after[layer] - @before[layer], @old_total) }
+}
+
+// Returns whether it's at rest, and no layer changes by over 8 N ε of its own thickness. Values
+// that stay as they are then use at most half of the bound on their total, and no empty layer gains
+// air.
+pub fn Geometry.is_still(self) -> Bool {
+  @is_at_rest() and every layer in 0..@before.size {
+    is_rounding(@after[layer] - @before[layer], 4.0 * F64(@before.size) * @before[layer])
+  }
+}
+
+// Returns whether `change` is within 4 ε of `whole`. It scales up, since 4 ε `whole` could be
+// subnormal, and so be rounded.
+inline fn is_rounding(change: F64, whole: F64) -> Bool {
+  change.abs() * (0.25 / F64.epsilon()) <= whole
+}
 
 // Works out the weights for the column that `read` last accepted.
 pub inline fn Geometry.weigh(edit self) {

@@ -83,6 +83,19 @@ fn is_conserved(
   change.abs() <= conservation_bound(from, to, start, tolerance)
 }
 
+// Returns whether the column is at rest, and the quantity kept its bits.
+fn has_stayed(before: [F64], after: [F64], start: [F64], end: [F64]) -> Bool {
+  bits(end) == bits(start) and plain.is_at_rest(before, after)
+}
+
+// Only a layer that has no air, and had none, may keep a value that's out of range.
+fn keeps_range(before: [F64], after: [F64], start: [F64], end: [F64]) -> Bool {
+  (values, stayed) = (with_air(before, start), has_stayed(before, after, start, end))
+  every layer in 0..end.size {
+    is_in_range(end[layer], values) or (stayed and before[layer] == 0.0 and after[layer] == 0.0)
+  }
+}
+
 test "totals are conserved, and no value leaves the column's range" (seed: u32) {
   var rng = random.new(seed)
   for trial in 0..112 {
@@ -95,13 +108,8 @@ test "totals are conserved, and no value leaves the column's range" (seed: u32) 
     start = quantity(edit rng, Pattern.all[trial / 16], before.size)
     end = remapped(before, after, start)
     expect is_conserved(before, after, start, end)
-
-    values = with_air(before, start)
-    if before == after {
-      expect bits(end) == bits(start)  // Even in a layer with no air.
-    } else {
-      expect end.all(value => values.any(low => low <= value) and values.any(high => value <= high))
-    }
+    expect keeps_range(before, after, start, end)
+    if before == after { expect bits(end) == bits(start) }  // Even in a layer with no air.
   }
 }
 
@@ -160,10 +168,7 @@ test "whatever the tolerance, a column within it keeps its range and the stated 
     start = quantity(edit rng, Pattern.all[trial / 16], before.size)
     end = remapped(before, after, start, tolerance)
     expect is_conserved(before, after, start, end, tolerance)
-
-    values = with_air(before, start)
-    expect before == after
-      or end.all(value => values.any(low => low <= value) and values.any(high => value <= high))
+    expect keeps_range(before, after, start, end)
   }
 }
 
@@ -311,13 +316,17 @@ test "with a tolerance they're still the plain version's, whose thickest layer t
 
 // Returns whether each answer is the plain version's, give or take 1e-13 of the largest value and
 // what moving its layer by `slip` would do. A layer with no air may be on either side of a jump.
+// A quantity that stays as it is, at rest, has no such answers.
 fn matches_plain(before: [F64], after: [F64], start: [F64], slip: F64) -> Bool {
+  end = remapped(before, after, start)
+  if has_stayed(before, after, start, end) { return true }
+
   profile = plain.Profile(before, start)
   tries = [(0.0, 1), (0.0, -1), (slip, 0), (-slip, 0)].map(
     ((moved, nudge)) => profile.averages(after, moved, nudge)
   )
   tolerance = 1e-13 * largest_with_air(before, start) + 1e-320
-  for layer, value in remapped(before, after, start) {
+  for layer, value in end {
     is_between = tries.any(wanted => wanted[layer] - tolerance <= value)
       and tries.any(wanted => value <= wanted[layer] + tolerance)
     if not is_between { return false }
@@ -339,7 +348,7 @@ test "they're the plain version's in long columns and thin or empty layers, in a
 
     // Rounding moves a layer a little for each edge between it and its end of the column.
     slip = F64(before.size + after.size) * F64.epsilon()
-    expect before == after or matches_plain(before, after, start, slip)
+    expect matches_plain(before, after, start, slip)
   }
 }
 
@@ -367,7 +376,7 @@ test "they're the plain version's in very thin layers between thick ones" (seed:
   for pattern in Pattern.all {
     (before, after) = banded(edit rng)
     start = quantity(edit rng, pattern, before.size)
-    expect before == after or matches_plain(before, after, start, 0.0)
+    expect matches_plain(before, after, start, 0.0)
   }
 }
 
@@ -544,15 +553,18 @@ test "a family's sum keeps its range, and each member its own range and total" (
     shape = thicknesses(edit rng, Spacing.all[trial / 4 % 4], 1 + rng.below(12))
     tolerance = if trial < 16 { 0.0 } else { drawn_tolerance(edit rng, shape.size) }
     after = scaled(shape, total_off_by([-1.0, 1.0][rng.below(2)], before, tolerance))
-    if before == after { continue }
-
     drawn = tracers(edit rng, 2 + rng.below(if trial % 7 == 0 { 20 } else { 3 }), before.size)
     end = remapped_family(before, after, drawn.start, drawn.weights, tolerance)
     outcome = drawn.outcome(before, end)
-    expect outcome.new_sums.all(sum => is_in_range(sum, outcome.old_sums, outcome.bound))
+    is_at_rest = plain.is_at_rest(before, after)
+    for layer, sum in outcome.new_sums {
+      expect is_in_range(sum, outcome.old_sums, outcome.bound)
+        or (is_at_rest and before[layer] == 0.0 and after[layer] == 0.0)
+    }
+
     for member, start in drawn.start {
       expect is_conserved(before, after, start, end[member], tolerance)
-      expect end[member].all(value => is_in_range(value, with_air(before, start)))
+      expect keeps_range(before, after, start, end[member])
     }
   }
 }

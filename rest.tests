@@ -1,0 +1,116 @@
+// Tests what's left as it is in a column at rest, and what's still moved.
+import ./air { Refusal }
+import ./family { Family }
+import ./grid { Grid, PlacedLayering }
+import ./helpers { are_near, bits, evenly, packed, packed_layout, remapped, remapped_together }
+import ./layout { Layout }
+
+const ones = [1.0; 4]
+const peak = [0.0, 1000.0, 0.0, 0.0]
+const d = F64(1.0).ldexp(-48)  // It's 4 ε H, for `ones`.
+
+test "layerings that differ by rounding keep every bit" {
+  (cut, direct) = ([0.1, 0.20000000000000004, 0.29999999999999993], [0.1, 0.2, 0.3])
+  (before, after) = each((cut, direct), (direct, cut))
+  var values = [0.0, 10.0, 0.0]
+  expect air.remap(packed(before), packed(after), edit values, packed_layout(1, 1, 3)) == []
+  expect bits(values) == bits([0.0, 10.0, 0.0])
+}
+
+test "a difference of exactly 4 ε H counts, either way and in every layer" {
+  after = each([1.0 + d, 1.0 - d, 1.0, 1.0], [1.0 + d; 4], [1.0 - d; 4])
+  expect bits(remapped(ones, after, peak, each(0.0, 1e-6))) == bits(peak)
+}
+
+test "a column that differs by any more is moved, whatever the tolerance" {
+  e = d + F64.epsilon()
+  expect bits(remapped(ones, [1.0 + e, 1.0 - e, 1.0, 1.0], peak, each(0.0, 1e-6)))
+    == bits([3.774758283725518e-12, 1000.0, 0.0, 0.0])
+}
+
+test "one layer that differs by more is enough, wherever it is" {
+  var after = [1.0 + d, 1.0 - d, 1.0 + d, 1.0 - d]
+  layer = each(0..4)
+  after[layer] = 1.0 + each(-1.0, 1.0) * (d + F64.epsilon())
+  start = [0.0, 1000.0, 0.0, 1000.0]
+  expect remapped(ones, after, start) != start
+}
+
+test "a column with another number of layers is moved" {
+  expect bits(remapped(ones, [1.0 + d, 1.0 - d, 1.0, 1.0, 0.0], peak))
+    == bits([3.5527136788004884e-12, 1000.0, 0.0, 0.0, 0.0])
+  expect remapped([1.0, 1.0, 1.0, 1.0, 0.0], [1.0 + d, 1.0 - d, 1.0, 1.0], peak[..] + [0.0])[0]
+    > 0.0
+}
+
+test "the limit is no wider where 4 ε H is subnormal" {
+  // It's 0.75 of the smallest double in the first column, and exactly that double in the second.
+  (under, enough) = (F64(3.0).ldexp(-1027), F64(1.0).ldexp(-1025))
+  expect remapped([under; 2], [under + 5e-324, under - 5e-324], [0.0, 1.0])[0] > 0.0
+  expect remapped([enough; 2], [enough + 5e-324, enough - 5e-324], [0.0, 1.0]) == [0.0, 1.0]
+}
+
+test "a column at rest is still checked, and may lie among others" {
+  resting = [1.0 + d, 1.0 - d, 1.0, 1.0]
+  after = resting[..] + [1.5, 0.5, 1.0, 1.0] + resting + [1.0, 1.0, 1.0, 2.0]
+  start = ones[..] + peak + ones + peak + ones + [0.0, 1000.0, 0.0, F64.nan()] + ones + peak
+  grid = Grid {
+    before: PlacedLayering {
+      thickness: :among_values(0),
+      layers: 4,
+      column_stride: 8,
+      layer_stride: 1,
+    },
+    after: PlacedLayering {
+      thickness: :apart(after),
+      layers: 4,
+      column_stride: 4,
+      layer_stride: 1,
+    },
+    first_value: 4,
+    layout: Layout { ..packed_layout(4, 1, 4), column_stride: 8 },
+    tolerance: 0.0,
+  }
+
+  var array = copy start
+  expect air.remap_grid(grid, edit array)
+    == [Refusal { column: 2, reason: :bad_value }, Refusal { column: 3, reason: :totals_disagree }]
+  expect are_near(array[12..16], [1000.0 / 3.0, 1000.0, 0.0, 0.0])
+  expect bits(array[..12]) == bits(start[..12]) and bits(array[16..]) == bits(start[16..])
+}
+
+test "a thickness that's negative by no more than rounding is still bad" {
+  var values = [1.0, 2.0]
+  expect air.remap(packed([1.0, 0.0]), packed([1.0, -1e-17]), edit values, packed_layout(1, 1, 2))
+    == [Refusal { column: 0, reason: :bad_thickness }]
+}
+
+test "a family at rest keeps its bits, and so does a quantity beside it" {
+  start: List<List<F64>> = [
+    [0.0, 30.0, 90.0],
+    [40.0, 70.0, 10.0],
+    [60.0, 0.0, 0.0],
+    [-0.0, 5.0, 7.0],
+  ]
+  (after, members) = ([2.0 + d / 2.0, 2.0, 2.0 - d / 2.0], evenly([0, 1, 2]))
+  end = remapped_together([2.0; 3], after, start, [Family { members }])
+  expect end.map(bits) == start.map(bits)
+}
+
+test "layers that were cut from pressures keep their bits through 100 round trips" {
+  edges = List.filled_by(73, k => 100000.0 * (F64(k) / 72.0))
+  (cut, direct) = (List.filled_by(72, k => edges[k + 1] - edges[k]), [100000.0 / 72.0; 72])
+  start = List.filled_by(72, k => F64(k % 2))
+  var values = copy start
+  for _ in 0..100 {
+    values = remapped(cut, direct, values)
+    expect bits(values) == bits(start)
+    values = remapped(direct, cut, values)
+    expect bits(values) == bits(start)
+  }
+}
+
+test "a layer with no air, before or after, keeps whatever it held" {
+  start = [0.0, each(F64.nan(), 99.0), 1.0]
+  expect bits(remapped([2.0, 0.0, 2.0], [2.0 + d, 0.0, 2.0 - d], start)) == bits(start)
+}
