@@ -8,7 +8,8 @@ import ./geometry { Geometry, Reason, are_sources, thickness_fault }
 import ./grid { Grid, keeps_thicknesses, tail, tail_start }
 import ./layout { Layering, Layout, BadLayout, is_well_formed }
 import ./method/column { new_value }
-import ./method/rest { is_still }
+import ./method/rest as method_rest { is_still }
+import ./rest { Column }
 import ./tile {
   Tile, copy_has_same_answers, copy_has_same_families, copy_has_same_range, copy_is_as_sound,
 }
@@ -286,6 +287,7 @@ export inline fn remap_families(grid: Grid, families: [Family], edit array: [F64
   var geometry = Geometry(old_layers, new_layers), scratch = Scratch(old_layers)
   has_families = not families.is_empty() and layout.columns > 0
   var profiles = if has_families { tile.new_profiles(old_layers) } else { [] }
+  var stays = List.filled(if layout.columns > 0 { layout.quantities } else { 0 }, false)
   var refusals = List<Refusal>(), moved = List<Size>()
   refusals.reserve(layout.columns)
   moved.reserve(tile.slots.size)
@@ -382,6 +384,11 @@ export inline fn remap_families(grid: Grid, families: [Family], edit array: [F64
           column,
           before.of(column),
         )
+        if geometry.is_at_rest {
+          unmoved = Column { values: array[start..], layout, index: column }
+          rest.put_back(unmoved, geometry, families, edit tile, slot, edit stays)
+        }
+
         moved.push(slot)
       }
     }

@@ -43,9 +43,11 @@ spec fn are_thicknesses(numbers: [F64]) -> Bool {
 
 // Its lists are used again for each column.
 pub type Geometry {
-  before: List<F64> = [],
+  pub readonly before: List<F64> = [],
   pub readonly after: List<F64> = [],
-  old_total: F64 = 0.0,
+  pub readonly old_total: F64 = 0.0,
+  // The two layerings differ by no more than rounding in that total.
+  pub readonly is_at_rest: Bool = false,
   // The old layers that have air, and their thicknesses. The weights count only these layers.
   pub readonly sources: List<Size> = [],
   pub readonly source_thickness: List<F64> = [],
@@ -125,6 +127,9 @@ pub inline fn Geometry.read(
   if old_total == 0.0 { return :bad_thickness }
 
   @old_total = old_total
+  @is_at_rest = @before.size == @after.size
+    and every layer in 0..@before.size { is_rounding(@after[layer] - @before[layer], old_total) }
+
   @sources.clear()
   @source_thickness.clear()
   for layer, thickness in @before {
@@ -175,17 +180,10 @@ fn read_thickness(layering: Layering, column: Size, edit into: List<F64>) -> F64
   total
 }
 
-// Returns whether the two layerings differ by no more than rounding in the column's total.
-pub fn Geometry.is_at_rest(self) -> Bool {
-  @before.size == @after.size
-    and every layer in 0..@before.size { is_rounding(@after[layer] - @before[layer], @old_total) }
-}
-
-// Returns whether it's at rest, and no layer changes by over 8 N ε of its own thickness. Values
-// that stay as they are then use at most half of the bound on their total, and no empty layer gains
-// air.
+// Returns whether it's at rest, and no layer changes by over 8 N ε of its own thickness. Then any
+// values can stay: they use about half of the bound at most, and no empty layer gains air.
 pub fn Geometry.is_still(self) -> Bool {
-  @is_at_rest() and every layer in 0..@before.size {
+  @is_at_rest and every layer in 0..@before.size {
     is_rounding(@after[layer] - @before[layer], 4.0 * F64(@before.size) * @before[layer])
   }
 }

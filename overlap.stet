@@ -93,7 +93,7 @@ pub fn cut(before: [F64], after: [F64], edit pieces: List<Piece>) {
   for edit piece in pieces[start..] { piece.share /= received }
 }
 
-fn find_thickest(thickness: [F64]) -> Size {
+pub fn find_thickest(thickness: [F64]) -> Size {
   require thickness.size > 0
   claim result < thickness.size
   claim result == method.thickest(thickness, thickness.size)

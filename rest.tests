@@ -114,3 +114,45 @@ test "a layer with no air, before or after, keeps whatever it held" {
   start = [0.0, each(F64.nan(), 99.0), 1.0]
   expect bits(remapped([2.0, 0.0, 2.0], [2.0 + d, 0.0, 2.0 - d], start)) == bits(start)
 }
+
+const thin = [1.0, 1e-18, 1.0]
+
+test "a tracer that's all in a thin layer that changes is conserved, and the other quantities stay" {
+  after = [1.0, 2e-18, 1.0]
+  var start = List.filled_by(11, quantity => copy [0.1, 0.7, F64(quantity)][..])
+  (place, sign) = (each(0, 7, 8, 10), each(1.0, -1.0))
+  start[place] = [0.0, sign, 0.0]
+  var wanted = copy start
+  wanted[place][1] = sign / 2.0
+  expect remapped_together(thin, after, start, [], each(0.0, 0.03)) == wanted
+}
+
+test "nor is it lost when its layer is" {
+  expect remapped(thin, [1.0, 0.0, 1.0], [0.0, 1.0, 0.0]).has(1e-18)
+}
+
+test "a tracer stays if its own layers don't change, or if their changes cancel" {
+  before = [1.0, 1e-18, 2e-18, 1e-18, 1.0]
+  start = each([0.0, 0.0, 0.0, 1.0, 0.0], [0.0, 1.0, 1.0, 0.0, 0.0])
+  expect bits(remapped(before, [1.0, 2e-18, 1e-18, 1e-18, 1.0], start)) == bits(start)
+}
+
+test "a quantity that changes sign has the wider bound, so it stays" {
+  start = [-1e-30, 1.0, 0.0]
+  expect remapped(thin, [1.0, 2e-18, 1.0], start) == start
+}
+
+test "the largest values and thicknesses don't hide a change in the total" {
+  (before, after) = ([1e300, 1e280, 1e300], [1e300, 2e280, 1e300])
+  expect remapped(before, after, [0.0, 1e300, 0.0]) == [0.0, 5e299, 0.0]
+  expect remapped(before, after, [1e300, -0.0, 1e299]) == [1e300, 0.0, 1e299]
+}
+
+test "an empty layer that gains air only keeps a value that's in range" {
+  (before, after) = ([1.0, 0.0, 1.0], [1.0, 1e-18, 1.0])
+  junk = each(F64.nan(), F64.infinity(), 9.97e36, 5.1, 0.0)
+  expect remapped(before, after, [3.0, junk, 5.0]) == [3.0, 3.0, 5.0]
+
+  start = [3.0, each(3.0, 4.0, 5.0), 5.0]
+  expect remapped(before, after, start) == start
+}

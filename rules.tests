@@ -74,13 +74,14 @@ fn is_conserved(
   start: [F64],
   end: [F64],
   tolerance: F64 = 0.0,
+  part_of_bound: F64 = 1.0,
 ) -> Bool {
   // `exact_dot` rounds what a product has under 5e-324, so a tiny column is measured in a smaller
   // unit. That's exact, and scales both sides alike.
   shift = max(-before.sum().frexp().1, 0)
   (from, to) = (before.map(part => part.ldexp(shift)), after.map(part => part.ldexp(shift)))
   change = math.exact_dot(to + from, end + start.map(value => -value))
-  change.abs() <= conservation_bound(from, to, start, tolerance)
+  change.abs() <= part_of_bound * conservation_bound(from, to, start, tolerance)
 }
 
 // Returns whether the column is at rest, and the quantity kept its bits.
@@ -485,6 +486,44 @@ test "in any layout, each quantity gets its own answer and nothing else changes"
   )
   expect refusals.map(refusal => Int(refusal.column)) == refused
   expect bits(values) == bits(wanted)
+}
+
+// Returns two layerings of a column at rest. Each layer is as it was, or off by nearly up to 4 ε H,
+// or by about as much of its own thickness as the bound allows.
+fn resting(edit rng: Rng, spacing: Spacing) -> (List<F64>, List<F64>) {
+  total = if rng.chance(0.5) { 1e5 } else { F64(10.0).powi(rng.between(-250, 6)) }
+  before = scaled(thicknesses(edit rng, spacing, 1 + rng.below(12)), total)
+  limit = 4.0 * F64.epsilon() * before.sum()
+  after = before.map(part => {
+    most = [0.0, limit, min(limit, 400.0 * F64.epsilon() * part)][rng.below(3)]
+    max(part + 0.8 * most * (2.0 * rng.float() - 1.0), 0.0)
+  })
+
+  (before, after)
+}
+
+// Returns whether the old values would keep the range, and use no more than `part` of the bound.
+fn could_stay(before: [F64], after: [F64], start: [F64], part: F64) -> Bool {
+  keeps_range(before, after, start, start) and is_conserved(before, after, start, start, 0.0, part)
+}
+
+test "at rest, a quantity keeps its bits unless that would break its range or its total" (
+  seed: u32,
+) {
+  var rng = random.new(seed)
+  for trial in 0..56 {
+    (before, after) = resting(edit rng, Spacing.all[trial % 4])
+    start = quantity(edit rng, Pattern.all[trial / 8], before.size)
+    end = remapped(before, after, start)
+    expect keeps_range(before, after, start, end) and is_conserved(before, after, start, end)
+    expect bits(remapped(before, after, start, drawn_tolerance(edit rng, after.size))) == bits(end)
+    if could_stay(before, after, start, 0.875) {
+      expect bits(end) == bits(start)
+    } else if bits(end) != bits(start) {
+      // One more old layer, with no air, changes nothing but that the column isn't at rest.
+      expect bits(end) == bits(remapped(before + [0.0], after, start + [0.0]))
+    }
+  }
 }
 
 // A family's weights, and each member's old values.

@@ -197,6 +197,10 @@ pub fn Tile.remap_families(
   proof halves_make_the_method(old self, self, slot, geometry, families, fitted, profiles)
 }
 
+pub inline fn Tile.set(edit self, slot: Size, quantity: Size, layer: Size, value: F64) {
+  @slots[slot][quantity / lanes][layer][quantity % lanes] = value
+}
+
 // Copies out the top `layers` layers of the columns in `moved`. Slot 0 is the column `first`.
 pub simd fn Tile.scatter(
   self,

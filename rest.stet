@@ -1,0 +1,81 @@
+// Keeps what can be kept in a column that's at rest, but isn't still. There, rounding in the total
+// is much of some thin layer, or gives air to an empty one, so not all values are safe to keep.
+import ./family { Family }
+import ./geometry { Geometry }
+import ./layout { Layout }
+import ./overlap { find_thickest }
+import ./rows { greater, lesser }
+import ./tile { Tile }
+
+// One column of the model's array, which still has its old values.
+pub data Column { values: [F64], layout: Layout, index: Size }
+
+inline fn Column.at(self, quantity: Size, layer: Size) -> F64 {
+  @values[@layout.index(@index, quantity, layer)]
+}
+
+// Returns the lowest and highest of a quantity's values in these layers.
+fn Column.range(self, quantity: Size, layers: [Size]) -> (F64, F64) {
+  var low = @at(quantity, layers[0]), high = low
+  for layer in layers {
+    value = @at(quantity, layer)
+    (low, high) = (lesser(value, low), greater(value, high))
+  }
+
+  (low, high)
+}
+
+// The slot has the column's moved values. Puts the old ones back, for each quantity that can stay.
+// `stays` is room to work in, with an item for each quantity.
+pub fn put_back(
+  column: Column,
+  geometry: Geometry,
+  families: [Family],
+  edit tile: Tile,
+  slot: Size,
+  edit stays: [Bool],
+) {
+  for quantity, edit flag in stays { flag = can_stay(column, geometry, quantity) }
+  for each in families {
+    if each.members.size > 1 {
+      for member in each.members { stays[member.quantity] = false }
+    }
+  }
+
+  for quantity, flag in stays {
+    if flag {
+      for layer in 0..geometry.after.size {
+        tile.set(slot, quantity, layer, column.at(quantity, layer))
+      }
+    }
+  }
+}
+
+// Returns whether a quantity's old values, on the new layers, keep its range and its total.
+fn can_stay(column: Column, geometry: Geometry, quantity: Size) -> Bool {
+  (before, after) = (geometry.before, geometry.after)
+  (low, high) = column.range(quantity, geometry.sources)
+  thickest = after[find_thickest(after)]
+
+  // These are the change in its total, over H, and its old total, over the thickest new layer.
+  // Dividing first keeps them from overflowing.
+  var change = 0.0, scale = 0.0
+  for layer in 0..after.size {
+    if not (before[layer] > 0.0 or after[layer] > 0.0) { continue }
+
+    value = column.at(quantity, layer)
+    if not low <= value <= high { return false }
+    change += (after[layer] - before[layer]) / geometry.old_total * value
+    scale += before[layer] / thickest * value
+  }
+
+  // One that changes sign only has the wider bound, and can't use over an eighth of that at rest.
+  if low < 0.0 < high { return true }
+  bound =
+    32.0 * F64(after.size) * F64.epsilon() * scale.abs() + 1e-300 * (1.0 + greater(-low, high))
+  change.abs() <= usable * bound
+}
+
+// The part of a stated bound that values which stay may use. The rest covers the rounding in
+// working out how much they do use.
+const usable = 15.0 / 16.0
