@@ -45,6 +45,9 @@
   disagree, and then a bad value.
 - A column at rest is still checked, so a NaN in it gets it listed. Where a quantity stays, the new
   layers with no air keep whatever they held, and don't get the profile's value.
+- At rest, a member that has to be moved takes the rest of its family with it only if the sum needs
+  that. The sum does if, in some layer, it would be outside the old sums of that layer and its
+  neighbors with air. The same goes for what an empty layer held, if it gains air.
 - Whether a quantity at rest would break a bound is worked out in doubles. To be safe, it's moved once
   it would use over 15/16 of the bound, with no tolerance.
 - If the new layering is the shorter, the values past its last layer stay as they were.

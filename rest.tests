@@ -1,8 +1,10 @@
 // Tests what's left as it is in a column at rest, and what's still moved.
 import ./air { Refusal }
-import ./family { Family }
+import ./family { Family, Member }
 import ./grid { Grid, PlacedLayering }
-import ./helpers { are_near, bits, evenly, packed, packed_layout, remapped, remapped_together }
+import ./helpers {
+  are_near, bits, evenly, packed, packed_layout, remapped, remapped_family, remapped_together,
+}
 import ./layout { Layout }
 
 const ones = [1.0; 4]
@@ -155,4 +157,47 @@ test "an empty layer that gains air only keeps a value that's in range" {
 
   start = [3.0, each(3.0, 4.0, 5.0), 5.0]
   expect remapped(before, after, start) == start
+}
+
+test "a family stays where a thin layer changes, whatever the size of its values and weights" {
+  (unit, weight) = (each(1.0, 1e298, 1e-300), each(1.0, -1e9, 1e-9))
+  start: List<List<F64>> = [
+    [0.0, 30.0 * unit, 90.0 * unit],
+    [100.0 * unit, 70.0 * unit, 10.0 * unit],
+  ]
+  end = remapped_family(thin, [1.0, 2e-18, 1.0], start, [weight; 2])
+  expect end.map(bits) == start.map(bits)
+}
+
+test "a member that has to be moved takes its family with it, if the sum needs that" {
+  (unit, weight) = (each(1.0, F64(1.0).ldexp(996)), each(1.0, -1e9, 1e-9))
+  start: List<List<F64>> = [[0.0, unit, 0.0], [unit, 0.0, unit], [0.0, 0.0, 0.0], [1.0, 2.0, 3.0]]
+  members = [Member { quantity: 1, weight }, Member { quantity: 0, weight }]
+  others = evenly([2, 3])
+  families = [Family { members }, Family { members: others }]
+  end = remapped_together(thin, [1.0, 2e-18, 1.0], start, families)
+  expect end[0] == [0.0, unit / 2.0, 0.0] and end[1] == [unit, unit / 2.0, unit]
+  expect end[2..] == start[2..]
+}
+
+test "but not if it doesn't" {
+  start: List<List<F64>> = [[0.0, 1e-9, 0.0], [0.0, 5.0, 10.0]]
+  expect remapped_family(thin, [1.0, 2e-18, 1.0], start, [1.0; 2]) == [[0.0, 5e-10, 0.0], start[1]]
+}
+
+test "an empty layer that gains air only keeps a sum that lies between its neighbors'" {
+  // The sum is 1 on both sides of it. The bottom layer widens the column's range.
+  (before, after) = ([1.0, 0.0, 1.0, 1.0], [1.0, 1e-18, 1.0, 1.0])
+  var start: List<List<F64>> = [[0.3, 0.4, 0.7, 5.0], [0.7, 0.6, 0.3, 0.0]]
+  expect remapped_family(before, after, start, [1.0; 2]) == start
+
+  start[0][1] = each(0.7, 0.3, 0.4 + 1e-12)
+  end = remapped_family(before, after, start, [1.0; 2])
+  expect (end[0][1], end[1][1]) == (0.3, 0.7)
+}
+
+test "a family of one is judged as its quantity is by itself" {
+  (before, after) = ([1.0, 0.0, 1.0, 1.0], [1.0, 1e-18, 1.0, 1.0])
+  start: List<List<F64>> = [[1.0, 4.0, 1.0, 5.0]]
+  expect remapped_family(before, after, start, [1.0]) == start
 }

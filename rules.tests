@@ -608,6 +608,33 @@ test "a family's sum keeps its range, and each member its own range and total" (
   }
 }
 
+test "at rest, a family keeps every rule, and its bits too if that breaks none" (seed: u32) {
+  var rng = random.new(seed)
+  for trial in 0..24 {
+    (before, after) = resting(edit rng, Spacing.all[trial % 4])
+    drawn = tracers(edit rng, 2 + rng.below(if trial % 7 == 0 { 10 } else { 3 }), before.size)
+    end = remapped_family(before, after, drawn.start, drawn.weights)
+    outcome = drawn.outcome(before, end)
+    for layer, sum in outcome.new_sums {
+      expect is_in_range(sum, outcome.old_sums, outcome.bound)
+        or (before[layer] == 0.0 and after[layer] == 0.0)
+    }
+
+    padded = drawn.start.map(values => values + [0.0])
+    moved = remapped_family(before + [0.0], after, padded, drawn.weights)
+    for member, start in drawn.start {
+      expect keeps_range(before, after, start, end[member])
+      expect is_conserved(before, after, start, end[member])
+      expect bits(end[member]) == bits(start) or bits(end[member]) == bits(moved[member])
+    }
+
+    gains_air = any layer in 0..before.size { before[layer] == 0.0 and after[layer] > 0.0 }
+    if not gains_air and drawn.start.all(start => could_stay(before, after, start, 0.875)) {
+      expect end.map(bits) == drawn.start.map(bits)
+    }
+  }
+}
+
 // `samples` has nine for each old layer. Returns whether they run one way between its neighbors.
 fn has_no_wiggles(means: [F64], samples: [F64], margin: F64) -> Bool {
   every layer in 0..means.size {

@@ -197,6 +197,10 @@ pub fn Tile.remap_families(
   proof halves_make_the_method(old self, self, slot, geometry, families, fitted, profiles)
 }
 
+pub inline fn Tile.get(self, slot: Size, quantity: Size, layer: Size) -> F64 {
+  @slots[slot][quantity / lanes][layer][quantity % lanes]
+}
+
 pub inline fn Tile.set(edit self, slot: Size, quantity: Size, layer: Size, value: F64) {
   @slots[slot][quantity / lanes][layer][quantity % lanes] = value
 }
