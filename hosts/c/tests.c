@@ -207,6 +207,54 @@ static void test_rules(size_t columns, size_t quantities, size_t layers, size_t 
   free_grid(&grid);
 }
 
+// Each layer is off by up to 1.75 ε H, which is much of the thin ones. The first quantity is all in the top
+// layer, which is thinner still, so it has to be moved. The others are spread out, and have to stay.
+static void test_columns_at_rest(size_t columns, size_t quantities, size_t layers, size_t families) {
+  Grid grid = new_grid(columns, quantities, layers);
+  grid.families = new_families(quantities, families);
+  for (size_t i = 0; i < columns * layers; i++) {
+    if (i % layers == 0) grid.before[i] = 1e-13, grid.after[i] = 3e-13;
+    else grid.after[i] = grid.before[i] + 1.75 * DBL_EPSILON * 1e5 * (2 * drand48() - 1);
+    if (i % layers == 1 && is_spoiled(i / layers)) grid.after[i] += 1;
+  }
+  for (size_t i = 0; i < value_count(&grid); i++) {
+    size_t quantity = i / layers % quantities, layer = i % layers;
+    grid.start[i] = grid.values[i] = quantity == 0 ? 1e-30 * (layer == 0) : 200 + 100 * drand48();
+  }
+
+  remap_columns(&grid, 0, columns);
+  for (size_t line = 0; line < columns * quantities; line++) {
+    size_t column = line / quantities;
+    const double *start = grid.start + line * layers, *end = grid.values + line * layers;
+    EXPECT(!memcmp(start, end, layers * sizeof *end) == (is_spoiled(column) || line % quantities > 0));
+    if (!is_spoiled(column)) expect_conserved(layers, grid.before + column * layers, grid.after + column * layers, start, end, 0);
+  }
+  free_grid(&grid);
+}
+
+// The old thicknesses are differences of hybrid pressures, and the new ones are worked out directly.
+static void test_hybrid_levels_keep_their_bits(void) {
+  enum { COLUMNS = 1000, LAYERS = 72 };
+  double a[LAYERS + 1], b[LAYERS + 1];
+  for (int edge = 0; edge <= LAYERS; edge++) {
+    double eta = 1e-5 + (1 - 1e-5) * pow((double)edge / LAYERS, 2.7);
+    b[edge] = pow(fmax(eta - 0.2, 0) / 0.8, 1.3), a[edge] = 1e5 * (eta - b[edge]);
+  }
+
+  Grid grid = new_grid(COLUMNS, 8, LAYERS);
+  for (size_t column = 0; column < COLUMNS; column++) {
+    double ground = 8e4 + 2.5e4 * drand48();
+    for (int k = 0; k < LAYERS; k++) {
+      grid.before[column * LAYERS + k] = (a[k + 1] + b[k + 1] * ground) - (a[k] + b[k] * ground);
+      grid.after[column * LAYERS + k] = (a[k + 1] - a[k]) + (b[k + 1] - b[k]) * ground;
+    }
+    if (is_spoiled(column)) grid.after[column * LAYERS] += 1;
+  }
+  remap_columns(&grid, 0, COLUMNS);
+  EXPECT(!memcmp(grid.start, grid.values, value_count(&grid) * sizeof(double)));
+  free_grid(&grid);
+}
+
 // With a million even layers, the thickest is as thin as it can be. It still has to take up totals
 // that differ by nearly the whole tolerance, and a steady slope has to stay one.
 static void test_longest_column(double direction) {
@@ -701,6 +749,11 @@ int main(void) {
   test_rules(100, 1001, 9, 1);
   test_rules(100, 1001, 9, 500);
   test_rules(2, 3, air_max_layers, 1);
+  for (size_t families = 0; families <= 1; families++) {
+    test_columns_at_rest(100, 1001, 72, families);
+    test_columns_at_rest(2, 3, air_max_layers, families);
+  }
+  test_hybrid_levels_keep_their_bits();
   test_longest_column(1);
   test_longest_column(-1);
   test_longest_column_with_a_tolerance(1);
