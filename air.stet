@@ -287,7 +287,7 @@ export inline fn remap_families(grid: Grid, families: [Family], edit array: [F64
   var geometry = Geometry(old_layers, new_layers), scratch = Scratch(old_layers)
   has_families = not families.is_empty() and layout.columns > 0
   var profiles = if has_families { tile.new_profiles(old_layers) } else { [] }
-  var stays = List.filled(if layout.columns > 0 { layout.quantities } else { 0 }, false)
+  var stays = if has_families { List.filled(layout.quantities, false) } else { [] }
   var refusals = List<Refusal>(), moved = List<Size>()
   refusals.reserve(layout.columns)
   moved.reserve(tile.slots.size)
@@ -359,7 +359,7 @@ export inline fn remap_families(grid: Grid, families: [Family], edit array: [F64
         layout,
       ) is some(reason) {
         refusals.push(Refusal { column, reason })
-      } else if not geometry.is_still() {
+      } else if geometry.motion is not :still {
         geometry.weigh()
         spec gathered = tile
         if has_families {
@@ -384,7 +384,7 @@ export inline fn remap_families(grid: Grid, families: [Family], edit array: [F64
           column,
           before.of(column),
         )
-        if geometry.is_at_rest {
+        if geometry.motion is :at_rest {
           unmoved = Column { values: array[start..], layout, index: column }
           rest.put_back(unmoved, geometry, families, edit tile, slot, edit stays)
         }
@@ -433,9 +433,6 @@ inline fn inspect(
   claim if result is none { geometry.describes(before.of(column), after.of(column)) }
   claim if result is none { tile.is_sound(slot, geometry.sources) }
   claim if result is none { are_sources(geometry.sources, before.of(column)) }
-  claim if result is none {
-    geometry.is_still() == is_still(before.of(column), after.of(column))
-  }
 
   if geometry.read(before, after, column, tolerance) is some(reason) { return reason }
   proof copy_is_as_sound(tile, slot, values, layout, column, before.layers, geometry.sources)

@@ -16,6 +16,15 @@ pub type Reason =
   // In a layer that has air, a value is a NaN, or its magnitude is over `max_magnitude`.
   | bad_value
 
+// How far a column's new layers are from its old ones.
+pub type Motion =
+  // It's at rest, and no layer changes by over 8 N ε of its own thickness. Then any values can
+  // stay: they use about half of the bound on their total at most, and no empty layer gains air.
+  | still
+  // There are as many of them, and each is within 4 ε H of its old thickness, but it isn't still.
+  | at_rest
+  | drifted
+
 // What's wrong with a column's old and new thicknesses, if anything.
 pub spec fn thickness_fault(before: [F64], after: [F64], tolerance: F64) -> Reason? {
   if not (are_thicknesses(before) and are_thicknesses(after)) { return :bad_thickness }
@@ -46,8 +55,7 @@ pub type Geometry {
   pub readonly before: List<F64> = [],
   pub readonly after: List<F64> = [],
   pub readonly old_total: F64 = 0.0,
-  // The two layerings differ by no more than rounding in that total.
-  pub readonly is_at_rest: Bool = false,
+  pub readonly motion: Motion = :drifted,
   // The old layers that have air, and their thicknesses. The weights count only these layers.
   pub readonly sources: List<Size> = [],
   pub readonly source_thickness: List<F64> = [],
@@ -127,9 +135,7 @@ pub inline fn Geometry.read(
   if old_total == 0.0 { return :bad_thickness }
 
   @old_total = old_total
-  @is_at_rest = @before.size == @after.size
-    and every layer in 0..@before.size { is_rounding(@after[layer] - @before[layer], old_total) }
-
+  @motion = motion_of(@before, @after, old_total)
   @sources.clear()
   @source_thickness.clear()
   for layer, thickness in @before {
@@ -180,12 +186,21 @@ fn read_thickness(layering: Layering, column: Size, edit into: List<F64>) -> F64
   total
 }
 
-// Returns whether it's at rest, and no layer changes by over 8 N ε of its own thickness. Then any
-// values can stay: they use about half of the bound at most, and no empty layer gains air.
-pub fn Geometry.is_still(self) -> Bool {
-  @is_at_rest and every layer in 0..@before.size {
-    is_rounding(@after[layer] - @before[layer], 4.0 * F64(@before.size) * @before[layer])
+fn motion_of(before: [F64], after: [F64], old_total: F64) -> Motion {
+  if before.size != after.size { return :drifted }
+
+  // The top layers are often fixed, and this is the quickest way past them.
+  var first: Size = 0
+  while first < before.size and before[first] == after[first] { first += 1 }
+
+  var motion = Motion.still
+  for layer in first..before.size {
+    change = after[layer] - before[layer]
+    if not is_rounding(change, old_total) { return :drifted }
+    if not is_rounding(change, 4.0 * F64(before.size) * before[layer]) { motion = :at_rest }
   }
+
+  motion
 }
 
 // Returns whether `change` is within 4 ε of `whole`. It scales up, since 4 ε `whole` could be

@@ -33,7 +33,7 @@ fn Column.sum(self, members: [Member], scale: F64, layer: Size) -> F64 {
 }
 
 // The slot has the column's moved values. Puts the old ones back, for each quantity that can stay.
-// `stays` is room to work in, with an item for each quantity.
+// If there are families, `stays` is room to work in, with an item for each quantity.
 pub fn put_back(
   column: Column,
   geometry: Geometry,
@@ -42,18 +42,35 @@ pub fn put_back(
   slot: Size,
   edit stays: [Bool],
 ) {
+  if not families.is_empty() { mark(column, geometry, families, tile, slot, edit stays) }
+  for quantity in 0..column.layout.quantities {
+    is_kept = if families.is_empty() {
+      can_stay(column, geometry, quantity)
+    } else {
+      stays[quantity]
+    }
+
+    if not is_kept { continue }
+
+    for layer in 0..geometry.after.size {
+      tile.set(slot, quantity, layer, column.at(quantity, layer))
+    }
+  }
+}
+
+// Marks each quantity that can stay, unless its family's sum needs it to be moved.
+fn mark(
+  column: Column,
+  geometry: Geometry,
+  families: [Family],
+  tile: Tile,
+  slot: Size,
+  edit stays: [Bool],
+) {
   for quantity, edit flag in stays { flag = can_stay(column, geometry, quantity) }
   for each in families {
     if each.members.size > 1 and not sum_holds(column, geometry, each.members, tile, slot, stays) {
       for member in each.members { stays[member.quantity] = false }
-    }
-  }
-
-  for quantity, flag in stays {
-    if flag {
-      for layer in 0..geometry.after.size {
-        tile.set(slot, quantity, layer, column.at(quantity, layer))
-      }
     }
   }
 }
