@@ -8,8 +8,8 @@ import ./geometry { Geometry, Reason, are_sources, thickness_fault }
 import ./grid { Grid, keeps_thicknesses, tail, tail_start }
 import ./layout { Layering, Layout, BadLayout, is_well_formed }
 import ./method/column { new_value }
-import ./method/rest as method_rest { is_still }
-import ./rest { Column }
+import ./method/rest as method_rest { can_stay, is_at_rest, is_still }
+import ./rest { Column, is_settled, is_settled_by_putting_back, members_are_moved }
 import ./tile {
   Tile, copy_has_same_answers, copy_has_same_families, copy_has_same_range, copy_is_as_sound,
 }
@@ -63,7 +63,8 @@ spec fn lists_faults(
     and every i in 1..refusals.size { refusals[i - 1].column < refusals[i].column }
 }
 
-// Each of a column's new values is in the range that its quantity had at the start.
+// Each of a column's new values is in the range that its quantity had at the start. At rest, a
+// layer that has no air and had none may keep what it held instead.
 spec fn stays_in_range(
   before: Layering,
   after: Layering,
@@ -74,19 +75,24 @@ spec fn stays_in_range(
 ) -> Bool {
   every quantity in 0..layout.quantities {
     every layer in 0..after.layers {
-      layout.is_in_range(
-        layout.value(end, column, quantity, layer),
+      x = layout.value(end, column, quantity, layer)
+      rest.is_no_extreme(
+        x,
+        before.of(column),
+        after.of(column),
         start,
+        layout,
         column,
         quantity,
-        before.of(column),
+        layer,
       )
     }
   }
 }
 
 // Each of a column's new values has the bits that the method gives, from nothing but the column's
-// thicknesses and that quantity's values in it.
+// thicknesses and that quantity's values in it. Those are its old bits if it's at rest and can
+// stay.
 spec fn follows_method(
   before: Layering,
   after: Layering,
@@ -97,10 +103,15 @@ spec fn follows_method(
 ) -> Bool {
   every quantity in 0..layout.quantities {
     values = layout.series(start, column, quantity, before.layers)
+    (from, to) = (before.of(column), after.of(column))
     every layer in 0..after.layers {
       identical(
         layout.value(end, column, quantity, layer),
-        new_value(before.of(column), after.of(column), values, layer),
+        if is_at_rest(from, to) and can_stay(from, to, values) {
+          layout.value(start, column, quantity, layer)
+        } else {
+          new_value(from, to, values, layer)
+        },
       )
     }
   }
@@ -119,7 +130,7 @@ spec fn follows_method_in(
   every quantity in 0..layout.quantities {
     every layer in 0..after.layers {
       x = layout.value(end, column, quantity, layer)
-      family.is_answer(x, families, before, after, start, layout, column, quantity, layer)
+      rest.is_outcome(x, families, before, after, start, layout, column, quantity, layer)
     }
   }
 }
@@ -295,7 +306,8 @@ export inline fn remap_families(grid: Grid, families: [Family], edit array: [F64
   var first = 0
   while first < layout.columns {
     invariant grid.changes_only_new_layers(old array, array)
-    invariant not has_families or tile.fits_in(profiles, old_layers)
+    invariant not has_families
+      or (tile.fits_in(profiles, old_layers) and stays.size == layout.quantities)
     invariant first <= layout.columns
       and lists_faults(refusals, first, before, after, values, layout, grid.tolerance)
     invariant every column in 0..layout.columns {
@@ -317,7 +329,8 @@ export inline fn remap_families(grid: Grid, families: [Family], edit array: [F64
     moved.clear()
     for slot in 0..count {
       invariant lists_faults(refusals, first + slot, before, after, values, layout, grid.tolerance)
-      invariant not has_families or tile.fits_in(profiles, old_layers)
+      invariant not has_families
+        or (tile.fits_in(profiles, old_layers) and stays.size == layout.quantities)
       invariant every later in slot..count {
         tile.holds(later, values, layout, first + later, before.layers)
       }
@@ -333,11 +346,7 @@ export inline fn remap_families(grid: Grid, families: [Family], edit array: [F64
       }
 
       invariant every done in moved {
-        tile.is_in_range(done, after.layers, values, layout, first + done, before.of(first + done))
-      }
-
-      invariant every done in moved {
-        tile.has_answers(done, families, before, after, values, layout, first + done)
+        is_settled(tile, done, families, before, after, values, layout, first + done)
       }
 
       invariant every column in first..first + slot {
@@ -384,11 +393,22 @@ export inline fn remap_families(grid: Grid, families: [Family], edit array: [F64
           column,
           before.of(column),
         )
+        spec remapped = tile
         if geometry.motion is :at_rest {
-          unmoved = Column { values: array[start..], layout, index: column }
+          unmoved = Column {
+            values: array[start..],
+            layout,
+            index: column,
+            start: proof_only(values),
+          }
+
+          proof members_are_moved(unmoved, geometry, families, tile, slot, before, after)
           rest.put_back(unmoved, geometry, families, edit tile, slot, edit stays)
         }
 
+        proof is_settled_by_putting_back(
+          remapped, tile, slot, families, before, after, values, layout, column,
+        )
         moved.push(slot)
       }
     }

@@ -25,6 +25,11 @@ pub type Motion =
   | at_rest
   | drifted
 
+pub spec fn Motion.describes(self, before: [F64], after: [F64]) -> Bool {
+  (self is :still) == method.is_still(before, after)
+    and (self is :drifted) == not method.is_at_rest(before, after)
+}
+
 // What's wrong with a column's old and new thicknesses, if anything.
 pub spec fn thickness_fault(before: [F64], after: [F64], tolerance: F64) -> Reason? {
   if not (are_thicknesses(before) and are_thicknesses(after)) { return :bad_thickness }
@@ -101,6 +106,7 @@ pub spec fn Geometry.describes(self, before: [F64], after: [F64]) -> Bool {
     and identical(@before[..], before)
     and identical(@after[..], after)
     and identical(@old_total, total_of(before))
+    and @motion.describes(before, after)
 }
 
 pub spec fn Geometry.is_weighed(self) -> Bool {
@@ -168,7 +174,7 @@ fn disagree(old_total: F64, new_total: F64, layers: Int, tolerance: F64) -> Bool
 fn read_thickness(layering: Layering, column: Size, edit into: List<F64>) -> F64? {
   proved require layering.fits(column + 1)
   claim (result is not none) == are_thicknesses(layering.of(column))
-  claim if result is some(total) { identical(total, total_of(into)) }
+  claim if result is some(total) { identical(total, total_of(into)) and total >= 0.0 }
   claim if result is not none { identical(into[..], layering.of(column)) }
   claim if result is some(total) {
     total == 0.0 or any thickness in into { thickness > 0.0 }
@@ -187,14 +193,29 @@ fn read_thickness(layering: Layering, column: Size, edit into: List<F64>) -> F64
 }
 
 fn motion_of(before: [F64], after: [F64], old_total: F64) -> Motion {
+  proved require are_thicknesses(before), before.size <= 1_000_000
+  proved require identical(old_total, total_of(before)), old_total >= 0.0
+  claim result.describes(before, after)
+
   if before.size != after.size { return :drifted }
 
   // The top layers are often fixed, and this is the quickest way past them.
   var first: Size = 0
-  while first < before.size and before[first] == after[first] { first += 1 }
+  while first < before.size and before[first] == after[first] {
+    invariant first <= before.size
+    invariant every done in 0..first {
+      method.is_slight(before, after, done) and method.is_near(before, after, done)
+    }
+
+    first += 1
+  }
 
   var motion = Motion.still
   for layer in first..before.size {
+    invariant motion is not :drifted
+      and every done in 0..layer { method.is_near(before, after, done) }
+    invariant (motion is :still) == every done in 0..layer { method.is_slight(before, after, done) }
+
     change = after[layer] - before[layer]
     if not is_rounding(change, old_total) { return :drifted }
     if not is_rounding(change, 4.0 * F64(before.size) * before[layer]) { motion = :at_rest }

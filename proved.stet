@@ -9,6 +9,7 @@ import ./method/family as method { eased_profile }
 import ./method/fraction { Fraction, ratio }
 import ./method/pieces { cut }
 import ./method/profile { Parabola, parabola, parabolas, rise_from_edge, rise_to_edge }
+import ./method/rest as method_rest { can_stay, is_at_rest, is_still, sum_holds }
 import ./method/terms {
   added, are_layerings, can_be_cut, eased_in, is_family, is_toward, is_true_piece, own_in,
   runs_between, shares_of, sum_in, total, values_in, weights_of,
@@ -21,6 +22,7 @@ import ./proofs/exact/range
 import ./proofs/exact/tiling { Tally, cut_is_exact, one_unit, one_unit_counts_once }
 import ./proofs/exact/totals
 import ./proofs/rounded
+import ./rest
 
 // No ordinary array is turned down. That's a `double values[planes][rows][width]`, with the three
 // axes in any order and any room to spare along each.
@@ -55,6 +57,24 @@ spec fn is_array(layering: Layering, columns: Int) -> Bool {
   1 <= layering.layers <= 1_000_000
     and layering.thickness.size >= count
     and (strides == (0, 1) or strides == (layering.layers, 1) or strides == (1, columns))
+}
+
+// Identical layerings are still, so every call leaves them as they are.
+pub proof fn identical_layerings_are_still(before: [F64], after: [F64]) {
+  require before == after, before.size <= 1_000_000, every part in before { 0.0 <= part <= 1e300 }
+  claim is_still(before, after)
+
+  rounded.total_is_not_negative(before)
+}
+
+// No empty layer gains air in a column that's still, so what one holds never becomes data.
+pub proof fn still_layers_gain_no_air(before: [F64], after: [F64], layer: Size) {
+  require is_still(before, after), layer < before.size, layer < after.size, before[layer] == 0.0
+  claim after[layer] == 0.0
+
+  prove method_rest.is_slight(before, after, layer)
+
+  rounded.only_zero_is_slight(before[layer], after[layer], 4.0 * F64(before.size))
 }
 
 // A call's arguments, and one quantity in one of its columns.
@@ -216,7 +236,16 @@ pub fn families_change_nothing_else(
   spec (values, layout) = (array[grid.first_value..], grid.layout)
   prove if is_alone { not family.is_tied(families, quantity) }
   prove if is_alone
-      and before.of(column) != after.of(column)
+      and not is_still(before.of(column), after.of(column))
+      and not rest.is_left(
+        [],
+        before.of(column),
+        after.of(column),
+        values,
+        layout,
+        column,
+        quantity,
+      )
       and (every refusal in refusals { refusal.column != column }) {
     every layer in 0..after.layers {
       identical(
@@ -288,28 +317,32 @@ fn FamilySample.moved(self, member: Size, layer: Size) -> F64? {
   spec (before, after, members) = @inputs()
   spec x = @grid.layout.value(end[@grid.first_value..], @column, quantity, layer)
   prove family.is_tied(@families, quantity) == (members.size > 1)
-  prove if before != after {
+  spec (values, layout) = (@array[@grid.first_value..], @grid.layout)
+  spec own = members[member]
+  prove identical(own.values[..], layout.series(values, @column, quantity, @grid.before.layers))
+  spec is_kept = is_still(before, after)
+    or rest.is_left(@families, before, after, values, layout, @column, quantity)
+  prove every f, each in @families { family.includes(each.members, quantity) == (f == @family) }
+  prove rest.is_moved_whole(@families[@family].members, before, after, values, layout, @column)
+    == (members.size > 1 and not sum_holds(before, after, members))
+  prove is_kept == stays(@inputs(), member)
+  prove if not is_kept {
     family.is_answer(
       x,
       @families,
       @grid.before.within(@array),
       @grid.after.within(@array),
-      @array[@grid.first_value..],
-      @grid.layout,
+      values,
+      layout,
       @column,
       quantity,
       layer,
     )
   }
 
-  spec own = members[member]
-  prove identical(
-    own.values[..],
-    @grid.layout.series(@array[@grid.first_value..], @column, quantity, @grid.before.layers),
-  )
-  prove if before == after { layer < own.values.size and identical(x, own.values[layer]) }
+  prove if is_kept { layer < own.values.size and identical(x, own.values[layer]) }
 
-  prove if before != after and members.size > 1 {
+  prove if not is_kept and members.size > 1 {
     identical(x, method.member_value(before, after, members, own, layer))
   }
 
@@ -319,9 +352,18 @@ fn FamilySample.moved(self, member: Size, layer: Size) -> F64? {
 spec fn answer(inputs: ([F64], [F64], [method.Member<F64>]), member: Int, layer: Int) -> F64 {
   (before, after, members) = inputs
   own = members.get(member) else return F64.nan()
-  if before == after { return own.values.get(layer) else F64.nan() }
+  if stays(inputs, member) { return own.values.get(layer) else F64.nan() }
   if members.size == 1 { return new_value(before, after, own.values, layer) }
   method.member_value(before, after, members, own, layer)
+}
+
+spec fn stays(inputs: ([F64], [F64], [method.Member<F64>]), member: Int) -> Bool {
+  (before, after, members) = inputs
+  own = members.get(member) else return false
+  is_still(before, after)
+    or (is_at_rest(before, after)
+      and can_stay(before, after, own.values)
+      and (members.size == 1 or sum_holds(before, after, members)))
 }
 
 fn FamilySample.is_sound(self, member: Size, layer: Size) -> Bool {

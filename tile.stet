@@ -28,6 +28,10 @@ pub spec fn Tile.is_shaped_like(self, other: Tile) -> Bool {
   @slots.size == other.slots.size and @batches == other.batches and @layers == other.layers
 }
 
+pub spec fn Tile.has_place(self, slot: Int, quantity: Int, layer: Int) -> Bool {
+  slot < @slots.size and quantity < @batches * lanes and layer < @layers
+}
+
 pub spec fn Tile.value(self, slot: Int, quantity: Int, layer: Int) -> F64 {
   column = @slots.get(slot) else return F64.nan()
   rows = column.get(quantity / lanes) else return F64.nan()
@@ -198,10 +202,28 @@ pub fn Tile.remap_families(
 }
 
 pub inline fn Tile.get(self, slot: Size, quantity: Size, layer: Size) -> F64 {
+  proved require @has_place(slot, quantity, layer)
+  claim identical(result, @value(slot, quantity, layer))
+
   @slots[slot][quantity / lanes][layer][quantity % lanes]
 }
 
 pub inline fn Tile.set(edit self, slot: Size, quantity: Size, layer: Size, value: F64) {
+  proved require @has_place(slot, quantity, layer)
+  claim @is_shaped_like(old self)
+  claim every other in 0..@slots.size {
+    other == slot or identical(@slots[other], (old @slots)[other])
+  }
+
+  claim every q in 0..@batches * lanes {
+    every l in 0..@layers {
+      identical(
+        @value(slot, q, l),
+        if q == quantity and l == layer { value } else { (old self).value(slot, q, l) },
+      )
+    }
+  }
+
   @slots[slot][quantity / lanes][layer][quantity % lanes] = value
 }
 

@@ -1,6 +1,7 @@
 // Why the limits on a parabola's rises hold in doubles too.
 import /method/easing { Term, eased, less, summed }
 import /method/profile { limited, rise_from_edge, rise_to_edge, estimate, jump_into }
+import /method/rest { total_of }
 import /method/terms { is_toward }
 
 // Even a NaN is brought within the limit.
@@ -72,4 +73,26 @@ pub proof fn easing_only_shrinks(terms: [Term<F64>], term: Term<F64>) {
   (top, bottom) = term.given_up(cuts)
   (upper, lower) = (less(was.upper_rise, top, bottom), less(was.lower_rise, bottom, top))
   limits_agree(limited(upper, was.upper_rise), limited(lower, was.lower_rise))
+}
+
+pub proof fn total_is_not_negative(thickness: [F64]) {
+  require every part in thickness { part >= 0.0 }
+  claim total_of(thickness) >= 0.0
+
+  if thickness.size > 0 { total_is_not_negative(thickness[..thickness.size - 1]) }
+}
+
+pub proof fn only_zero_is_slight(old_part: F64, new_part: F64, factor: F64) {
+  require old_part == 0.0, (new_part - old_part).abs() * (0.25 / F64.epsilon()) <= factor * old_part
+  claim new_part == 0.0
+
+  prove factor * old_part == 0.0
+  prove (new_part - old_part).abs() == 0.0 by { scaling_up_keeps_size((new_part - old_part).abs()) }
+}
+
+proof fn scaling_up_keeps_size(x: F64) {
+  require x >= 0.0
+  claim x * (0.25 / F64.epsilon()) >= x
+
+  prove x * (0.25 / F64.epsilon()) >= x * 1.0
 }

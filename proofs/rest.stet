@@ -1,0 +1,276 @@
+// The terms and lemmas that tie a column at rest to the method.
+part of rest
+
+// In a column at rest, the quantity can stay, and its family's sum doesn't need it to be moved.
+pub spec fn is_left(
+  families: [Family],
+  before: [F64],
+  after: [F64],
+  values: [F64],
+  layout: Layout,
+  column: Int,
+  quantity: Int,
+) -> Bool {
+  method.is_at_rest(before, after)
+    and method.can_stay(before, after, layout.series(values, column, quantity, before.size))
+    and every each in families {
+      not (family.includes(each.members, quantity)
+        and is_moved_whole(each.members, before, after, values, layout, column))
+    }
+}
+
+pub spec fn is_moved_whole(
+  members: [Member],
+  before: [F64],
+  after: [F64],
+  values: [F64],
+  layout: Layout,
+  column: Int,
+) -> Bool {
+  opaque
+
+  described = members.map(member => member.in_column(values, layout, column, before.size))
+  members.size > 1 and not method.sum_holds(before, after, described)
+}
+
+// `x` has a quantity's old bits if it's left as it is, and otherwise those that the method gives.
+pub spec fn is_outcome(
+  x: F64,
+  families: [Family],
+  before: Layering,
+  after: Layering,
+  values: [F64],
+  layout: Layout,
+  column: Int,
+  quantity: Int,
+  layer: Int,
+) -> Bool {
+  opaque
+
+  if is_left(families, before.of(column), after.of(column), values, layout, column, quantity) {
+    identical(x, layout.value(values, column, quantity, layer))
+  } else {
+    family.is_answer(x, families, before, after, values, layout, column, quantity, layer)
+  }
+}
+
+// `x` is in the quantity's range, or else is what a layer at rest held, which has no air and had
+// none.
+pub spec fn is_no_extreme(
+  x: F64,
+  before: [F64],
+  after: [F64],
+  values: [F64],
+  layout: Layout,
+  column: Int,
+  quantity: Int,
+  layer: Int,
+) -> Bool {
+  opaque
+
+  layout.is_in_range(x, values, column, quantity, before)
+    or (method.is_at_rest(before, after)
+      and method.is_empty(before, after, layer)
+      and identical(x, layout.value(values, column, quantity, layer)))
+}
+
+// A slot has the values that a column should end with.
+pub spec fn is_settled(
+  tile: Tile,
+  slot: Int,
+  families: [Family],
+  before: Layering,
+  after: Layering,
+  values: [F64],
+  layout: Layout,
+  column: Int,
+) -> Bool {
+  every quantity in 0..layout.quantities {
+    every layer in 0..after.layers {
+      x = tile.value(slot, quantity, layer)
+      is_outcome(x, families, before, after, values, layout, column, quantity, layer)
+        and is_no_extreme(
+          x,
+          before.of(column),
+          after.of(column),
+          values,
+          layout,
+          column,
+          quantity,
+          layer,
+        )
+    }
+  }
+}
+
+// Putting back just the quantities that are left, if there are any, settles a column that was
+// moved.
+pub proof fn is_settled_by_putting_back(
+  moved: Tile,
+  tile: Tile,
+  slot: Int,
+  families: [Family],
+  before: Layering,
+  after: Layering,
+  values: [F64],
+  layout: Layout,
+  column: Int,
+) {
+  spec (from, to) = (before.of(column), after.of(column))
+
+  require moved.has_answers(slot, families, before, after, values, layout, column)
+  require moved.is_in_range(slot, after.layers, values, layout, column, from)
+  require (identical(tile, moved) and not method.is_at_rest(from, to))
+    or is_put_back(moved, tile, slot, families, from, to, values, layout, column, layout.quantities)
+
+  claim is_settled(tile, slot, families, before, after, values, layout, column)
+
+  prove every quantity in 0..layout.quantities {
+    if is_left(families, from, to, values, layout, column, quantity) {
+      every layer in 0..after.layers {
+        x = layout.value(values, column, quantity, layer)
+        is_no_extreme(x, from, to, values, layout, column, quantity, layer)
+      }
+    }
+  } by {
+    what_stays_is_in_range(from, to, values, layout, column, quantity)
+  }
+}
+
+// Of the first `count` quantities, those that are left have their old values. All else is as moved.
+pub spec fn is_put_back(
+  moved: Tile,
+  tile: Tile,
+  slot: Int,
+  families: [Family],
+  before: [F64],
+  after: [F64],
+  values: [F64],
+  layout: Layout,
+  column: Int,
+  count: Int,
+) -> Bool {
+  every quantity in 0..layout.quantities {
+    every layer in 0..after.size {
+      identical(
+        tile.value(slot, quantity, layer),
+        if quantity < count and is_left(families, before, after, values, layout, column, quantity) {
+          layout.value(values, column, quantity, layer)
+        } else {
+          moved.value(slot, quantity, layer)
+        },
+      )
+    }
+  }
+}
+
+proof fn what_stays_is_in_range(
+  before: [F64],
+  after: [F64],
+  values: [F64],
+  layout: Layout,
+  column: Int,
+  quantity: Int,
+) {
+  spec series = layout.series(values, column, quantity, before.size)
+
+  require method.is_at_rest(before, after), method.can_stay(before, after, series)
+
+  claim every layer in 0..after.size {
+    x = layout.value(values, column, quantity, layer)
+    is_no_extreme(x, before, after, values, layout, column, quantity, layer)
+  }
+
+  sources = with_air(before, before.size)
+  sources_have_air(before, before.size)
+  if sources.size > 0 { ends_are_values(picked(series, sources), sources.size) }
+}
+
+proof fn sources_have_air(thickness: [F64], count: Int) {
+  require count <= thickness.size
+  claim every layer in with_air(thickness, count) { thickness[layer] > 0.0 }
+
+  if count > 0 { sources_have_air(thickness, count - 1) }
+}
+
+proof fn sources_only_grow(thickness: [F64], fewer: Int, more: Int) {
+  require 0 <= fewer <= more <= thickness.size
+  claim with_air(thickness, fewer).size <= with_air(thickness, more).size
+
+  if fewer < more { sources_only_grow(thickness, fewer, more - 1) }
+}
+
+proof fn ends_are_values(values: [F64], count: Int) {
+  require values.size > 0, count <= values.size
+  claim any value in values { identical(value, lowest(values, count)) }
+  claim any value in values { identical(value, highest(values, count)) }
+
+  if count > 1 { ends_are_values(values, count - 1) }
+}
+
+// It's at rest with this geometry, and its values are those at the start of the call.
+pub spec fn Column.suits(self, geometry: Geometry) -> Bool {
+  layers = geometry.after.size
+  @layout.fits(layers, @values.size)
+    and @index < @layout.columns
+    and @layout.is_untouched(@index, layers, @start, @values)
+    and geometry.before.size == layers <= 1_000_000
+    and geometry.is_read(layers, layers)
+    and geometry.describes(geometry.before, geometry.after)
+    and geometry.motion is :at_rest
+}
+
+spec fn Column.series(self, quantity: Int, geometry: Geometry) -> [F64] {
+  @layout.series(@start, @index, quantity, geometry.before.size)
+}
+
+spec fn Column.has_members(self, members: [Member]) -> Bool {
+  every member in members { 0 <= member.quantity < @layout.quantities }
+}
+
+spec fn Column.described(
+  self,
+  members: [Member],
+  geometry: Geometry,
+) -> [method_family.Member<F64>] {
+  members.map(member => member.in_column(@start, @layout, @index, geometry.before.size))
+}
+
+// The slot has the method's answers for these members.
+pub spec fn Column.is_moved(
+  self,
+  members: [Member],
+  geometry: Geometry,
+  tile: Tile,
+  slot: Int,
+) -> Bool {
+  described = @described(members, geometry)
+  every i, member in members {
+    every layer in 0..geometry.after.size {
+      identical(
+        tile.value(slot, member.quantity, layer),
+        method_family.member_value(geometry.before, geometry.after, described, described[i], layer),
+      )
+    }
+  }
+}
+
+// The answers for a column's families are those for each one's members.
+pub proof fn members_are_moved(
+  column: Column,
+  geometry: Geometry,
+  families: [Family],
+  tile: Tile,
+  slot: Int,
+  before: Layering,
+  after: Layering,
+) {
+  require geometry.describes(before.of(column.index), after.of(column.index)),
+    geometry.is_read(before.layers, after.layers)
+  require family.have_no_fault(families, column.layout.quantities), before.layers >= 0
+  require tile.has_answers(slot, families, before, after, column.start, column.layout, column.index)
+
+  claim every each in families {
+    if each.members.size > 1 { column.is_moved(each.members, geometry, tile, slot) }
+  }
+}
