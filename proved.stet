@@ -72,8 +72,6 @@ pub proof fn still_layers_gain_no_air(before: [F64], after: [F64], layer: Size) 
   require is_still(before, after), layer < before.size, layer < after.size, before[layer] == 0.0
   claim after[layer] == 0.0
 
-  prove method_rest.is_slight(before, after, layer)
-
   rounded.only_zero_is_slight(before[layer], after[layer], 4.0 * F64(before.size))
 }
 

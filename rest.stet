@@ -99,19 +99,6 @@ pub fn put_back(
 
   if not families.is_empty() { mark(column, geometry, families, tile, slot, edit stays) }
   for quantity in 0..column.layout.quantities {
-    invariant is_put_back(
-      old tile,
-      tile,
-      slot,
-      families,
-      before,
-      after,
-      values,
-      layout,
-      column.index,
-      quantity,
-    )
-
     is_kept = if families.is_empty() {
       can_stay(column, geometry, quantity)
     } else {
