@@ -6,6 +6,11 @@
   1, 1e-18, 1 become 1, 2e-18, 1, a tracer that's all in the thin layer would double. If they were
   1, 0, 1, whatever the empty layer held, even a NaN, would become data. For now those rules win, for
   just the quantities that would break them (rule 3).
+- **Is it all right that, at rest, a tiny member can decide whether its family is moved?** If it has to
+  be moved and the sum then needs the others, they're moved too. Their bits are within about its size
+  of what moving them without it gives, as rule 11 asks. But without it they'd have stayed, and in a
+  layer that changes by much of its own thickness, that's a real difference. The only way round it is
+  to move every quantity in such a column, which leaves less at rest.
 
 ## What must always hold
 1. A column's total of each quantity stays the same, within the stated bound, whatever the tolerance,

@@ -45,6 +45,7 @@ int main(void) {
   million. The values need room for the longer one.
 - **A layer may have no air.** The value in such an old layer is ignored, and such a new layer gets
   the profile's value at its depth.
+- **A column at rest** is left as it is, though its two layerings differ by rounding (see below).
 - **A finite fill value,** such as 9.97e36, in a layer with air is data, and mixes into its neighbors.
 - **A refused column** is left untouched, and listed with its index in the call and its reason:
 
@@ -64,7 +65,26 @@ int main(void) {
   instead, and no value will have changed.
 - **Memory.** A call takes all that it needs at the start: working copies of up to 16 columns, and
   16 bytes a column for the list. Free the list even if it's empty. Families take the room of three
-  more columns, and a few words for each member.
+  more columns, a byte for each quantity and a few words for each member.
+
+## A column at rest
+A column is at rest if its two layerings have the same number of layers, and each new thickness is
+within 4 ε H of the old one, either way. Here ε is 2⁻⁵², and H is the column's old total thickness.
+Identical layerings are the simplest case. This goes for every call, and the tolerance plays no part.
+
+- **Its quantities keep their bits,** in a family or not, even in layers with no air, and it isn't
+  listed. It's still checked first, so a bad thickness or value gets it listed.
+- **If even one layer differs by more,** the whole column is moved.
+- **What would break its total or its range is moved all the same,** since 4 ε H can be most of a very
+  thin layer. It gets the bits that it would in any other column, and the rest stay. The cases are:
+  1. A quantity doesn't change sign, and its total would change by over 15/16 of
+     [its bound](#the-rounding-bound), with t = 0. Say it's all in a layer of 1e-18 H, which doubles.
+  2. An empty layer gains air, and held a NaN or a value outside the quantity's range.
+  3. With just such members moved, a family's sum in some layer would be outside the old sums of that
+     layer and its neighbors with air, by over 15/16 of the bound on a sum. The whole family is moved.
+
+  None of that happens unless some layer changes by over 8 N ε of its own thickness, where N counts the
+  old and new layers. With 72 layers, that's 2.6e-13.
 
 ## Thicknesses among the values
 `air_remap_grid` takes the model's whole array. Each layering is either `among_values`, from an index
@@ -132,6 +152,7 @@ air_RefusalListOrBadLayout result =
   where N and ε are as below, M is the number of members, and W adds up each one's |weight| × its
   largest magnitude in the column's layers with air. Underflow can add 1e-310 × the sum of |weight|.
   Unlike a quantity's own range this isn't exact, so a part may still exceed its whole by that much.
+  At rest, it leaves out layers that have no air and had none, which may keep whatever they held.
 - **It gains no wiggles.** Within an old layer, its profile runs one way between its neighbors' sums,
   within the same bound.
 - **Members keep their own rules:** the bound on each total, the exact range, and no overshoot.
@@ -177,7 +198,12 @@ other is only tested.
 The claims are on the three calls in [air.stet](air.stet), and the laws that follow are in
 [proved.stet](proved.stet). They hold for any tolerance, wherever the thicknesses lie, and in families
 too unless they say otherwise.
-- In a column that's moved, each new value has the bits that the method gives.
+- In a column that isn't at rest or listed, each new value has the bits that the method gives.
+- A column at rest keeps its bits if no layer changes by over 8 N ε of its own thickness. Identical
+  layerings are such a column, and no empty layer gains air in one.
+- In any other column at rest that isn't listed, a quantity keeps its bits unless one of the three
+  cases above applies, and then it has the method's. The differences, H and the tests for those cases
+  are worked out in doubles, as [method/rest.stet](method/rest.stet) says.
 - So an answer depends on nothing but its column's thicknesses and that quantity's values in it, or
   for a member, its family's values, weights and order. Two calls that agree on those give the same
   bits, in any layouts and whatever their other families, unless one refuses the column.
@@ -185,13 +211,14 @@ too unless they say otherwise.
   in no family, or alone in one, gets the same bits.
 - A call with no families that succeeds lists the same columns, and gives the same bits, as one with
   its thicknesses copied out.
-- With no families, a column that's moved with no tolerance is moved with any that's allowed, and gets
+- With no families, a column that's accepted with no tolerance is accepted with any that's allowed, and gets
   the same bits.
-- In a column that's moved, no new value is a NaN, or outside the range that its quantity had in the
-  layers with air. That holds because each rounded average is finally limited to that range.
+- In a column that isn't listed, no new value is a NaN, or outside the range that its quantity had in
+  the layers with air. That holds because each rounded average is finally limited to that range, and
+  a value that stays in a layer that gains air is checked. The exception is a layer at rest that has no
+  air and had none, which may keep what it held.
 - From its mean to either edge, a parabola changes the way that the neighbor's mean does, and by no
   more. Neither change is over twice the other, which is what keeps a parabola from turning back.
-- A column with identical layerings keeps its bits.
 - A column is listed exactly when the table above says so, once, in order and with that reason. It
   keeps its bits. The thickness totals there are sums in doubles, from the first layer on, and
   (4 N ε + t) H is rounded too.
@@ -203,6 +230,7 @@ too unless they say otherwise.
 - A call ends, with no index out of bounds and no integer overflow. That trusts the sizes that C gives.
 
 ### Of the same method, if nothing were rounded
+These are about moving a column, and not about what's left as it is at rest.
 The values may be any fractions. The thicknesses and weights are whole numbers, as any doubles are in a
 small enough unit, and the two thickness totals are exactly equal. With nothing rounded, the method
 makes no allowance for noise in a sum. The laws are in proved.stet.
@@ -226,6 +254,9 @@ makes no allowance for noise in a sum. The laws are in proved.stet.
   with thickness totals that differ by all that's allowed, up to the largest tolerance.
 - The bound on a family's sum, and so its range in doubles or with a tolerance. It's tested with exact
   sums, on generated families with values and weights of any size that's allowed.
+- That what stays in a column at rest keeps both of those bounds, and that a quantity is only moved
+  there if it would come near breaking a rule. Both are tested with exact sums. That the limit in
+  doubles is 4 ε H is tested just at it and just past it.
 - How far members give way when they have to, that a tiny one disturbs the others by about its own
   size, and that rounding noise flattens nothing. Families are compared with the plain version too.
 - That the rounded test of the totals agrees with the exact one, even where thicknesses are subnormal.
@@ -255,6 +286,10 @@ them, that globe took about 0.04 s longer on an Intel Xeon.
 Families cost more. On an Intel Xeon where that globe took 0.6 to 0.9 s, it took 0.9 to 1.3 s with one
 family of three, and 1.6 to 2.2 s with all 40 quantities in families of two or four. So a member costs
 about three times what it would by itself. A call that names no families pays nothing for them.
+
+A column at rest takes a quarter to a half of the time of one that's moved. But if some layer changes by
+over 8 N ε of its own thickness, it takes up to about twice that time, since it's moved first, and then what
+can stay is put back.
 
 Subnormal values, under about 2e-308, took over ten times as long on an Intel Xeon. A call ignores the
 model's flush-to-zero mode, so set tracers that have faded that far to zero.

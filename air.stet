@@ -142,7 +142,10 @@ spec fn is_listed(refusals: [Refusal], column: Int) -> Bool {
 // Moves each column's values from the layers of `before` to those of `after`, in place. A value is
 // an amount for each unit of thickness, such as a temperature or a mixing ratio.
 //
-// Returns the columns that it left untouched, in order. If it fails, or runs out of memory, it has
+// A column at rest, whose layers each differ by no more than 4 ε of its total, is left as it is,
+// apart from any quantity that would then lose its total or its range. README.md says more.
+//
+// Returns the columns that it refused, in order. If it fails, or runs out of memory, it has
 // changed nothing.
 //
 // From C, the call aborts if either array of thicknesses overlaps `values`, even if they only lie
@@ -167,8 +170,9 @@ export fn remap(
     lists_faults(result, layout.columns, before, after, old values, layout, 0.0)
   }
 
-  // A column that's listed is untouched, and so is one that's still. Any other gets the method's
-  // answers, and no new extremes.
+  // A column that's listed is untouched, and so is one at rest whose layers all change by very
+  // little of their own thickness. Any other gets the method's answers, apart from the quantities
+  // that can stay at rest, and no new extremes.
   claim if succeeds {
     every column in 0..layout.columns {
       if is_listed(result, column) or is_still(before.of(column), after.of(column)) {
@@ -211,8 +215,9 @@ export inline fn remap_grid(grid: Grid, edit array: [F64]) -> List<Refusal> fail
     lists_faults(result, grid.layout.columns, before, after, values, grid.layout, grid.tolerance)
   }
 
-  // A column that's listed is untouched, and so is one that's still. Any other gets the method's
-  // answers, and no new extremes.
+  // A column that's listed is untouched, and so is one at rest whose layers all change by very
+  // little of their own thickness. Any other gets the method's answers, apart from the quantities
+  // that can stay at rest, and no new extremes.
   claim if succeeds {
     end = tail(array, grid.first_value)
     every column in 0..grid.layout.columns {
@@ -264,8 +269,9 @@ export inline fn remap_families(grid: Grid, families: [Family], edit array: [F64
     lists_faults(result, grid.layout.columns, before, after, values, grid.layout, grid.tolerance)
   }
 
-  // A column that's listed is untouched, and so is one that's still. Any other gets the method's
-  // answers, and no new extremes.
+  // A column that's listed is untouched, and so is one at rest whose layers all change by very
+  // little of their own thickness. Any other gets the method's answers, apart from the quantities
+  // that can stay at rest, and no new extremes.
   claim if succeeds {
     end = tail(array, grid.first_value)
     every column in 0..grid.layout.columns {
