@@ -189,24 +189,30 @@ The bound allows for thickness totals that differ by all that's allowed. On rand
 with no tolerance, the worst change seen was under 1e-15 of the sum of thickness × |value|.
 
 ## What's proved
-[method/](method/column.stet) says what the method is, for one quantity or one family in one column, in
-any arithmetic. Read in doubles, it's proved to be what the library does. Read in exact fractions, it's
-proved to conserve, and to keep a family's sum in range. How far rounding can take the one from the
-other is only tested.
+**Proved as the library runs:** no layer with air gets a value outside its quantity's range, identical
+layerings keep their bits, and just the faulty columns are listed and left untouched.
+
+**Proved only as if nothing were rounded:** totals are conserved, and a family's sum stays in range. So
+the rounding bounds on those two are only tested.
+
+[method/](method/column.stet) links the two. It says how to move one quantity or one family in one column,
+in any arithmetic. The library is proved to give the bits that this method gives in doubles.
 
 ### Of every call, in floating point as it's really done
 The claims are on the three calls in [air.stet](air.stet), and the laws that follow are in
 [proved.stet](proved.stet). They hold for any tolerance, wherever the thicknesses lie, and in families
-too unless they say otherwise.
+too unless they say otherwise. Whether a column is at rest, or its totals disagree, is worked out in
+doubles, with sums from the first layer on. So just at a limit, exact arithmetic might decide otherwise.
 - In a column that isn't at rest or listed, each new value has the bits that the method gives.
-- A column at rest keeps its bits if no layer changes by over 8 N ε of its own thickness. Identical
-  layerings are such a column, and no empty layer gains air in one.
-- In any other column at rest that isn't listed, a quantity keeps its bits unless one of the three
-  cases above applies, and then it has the method's. The differences, H and the tests for those cases
-  are worked out in doubles, as [method/rest.stet](method/rest.stet) says.
-- So an answer depends on nothing but its column's thicknesses and that quantity's values in it, or
+- Identical layerings keep their bits. So does any column at rest in which no layer changes by over
+  8 N ε of its own thickness.
+- In any other column at rest that isn't listed, each quantity either keeps its bits or gets the
+  method's. The checks in [method/rest.stet](method/rest.stet) decide which. That they pick out just the
+  [three cases above](#a-column-at-rest) is only tested.
+- An answer depends on nothing but its column's thicknesses and that quantity's values in it, or
   for a member, its family's values, weights and order. Two calls that agree on those give the same
-  bits, in any layouts and whatever their other families, unless one refuses the column.
+  bits, in any layouts and whatever their other families, unless one refuses the column. The values
+  include those in old layers with no air, which can matter at rest.
 - A call with families lists the same columns as one without, for the same reasons. A quantity that's
   in no family, or alone in one, gets the same bits.
 - A call with no families that succeeds lists the same columns, and gives the same bits, as one with
@@ -217,23 +223,23 @@ too unless they say otherwise.
   the layers with air. That holds because each rounded average is finally limited to that range, and
   a value that stays in a layer that gains air is checked. The exception is a layer at rest that has no
   air and had none, which may keep what it held.
-- From its mean to either edge, a parabola changes the way that the neighbor's mean does, and by no
-  more. Neither change is over twice the other, which is what keeps a parabola from turning back.
-- A column is listed exactly when the table above says so, once, in order and with that reason. It
-  keeps its bits. The thickness totals there are sums in doubles, from the first layer on, and
-  (4 N ε + t) H is rounded too.
+- From its mean to either edge, a parabola changes toward that neighbor's mean, by no more than the
+  difference of the two means. Neither change is over twice the other, which keeps it from turning back.
+- A column is listed exactly when [the table of reasons](#the-call) says so, once, in order and with that
+  reason. It keeps its bits.
 - A call fails exactly when its layout, tolerance or families have one of the faults that air.h
   lists, and it names one that they have. An ordinary three-dimensional array of values, with the
   thicknesses apart, is a sound layout, with its axes in any order and any padding.
 - Nothing in the array changes but the columns' new layers, so no thickness does. A call that fails
   changes nothing.
-- A call ends, with no index out of bounds and no integer overflow. That trusts the sizes that C gives.
+- A call ends, with no index out of bounds and no integer overflow. That trusts the sizes that C gives,
+  and it can still abort if memory runs out or its arguments overlap.
 
 ### Of the same method, if nothing were rounded
-These are about moving a column, and not about what's left as it is at rest.
-The values may be any fractions. The thicknesses and weights are whole numbers, as any doubles are in a
-small enough unit, and the two thickness totals are exactly equal. With nothing rounded, the method
-makes no allowance for noise in a sum. The laws are in proved.stet.
+These laws, in proved.stet, are about moving a column, and not about what's left as it is at rest. They
+assume that the two thickness totals are exactly equal, so they don't cover a column that needs a
+tolerance, or whose totals differ by rounding. The values may be any fractions. The thicknesses and
+weights are whole numbers, as any doubles are in a small enough unit.
 - Each quantity's total stays exactly the same, in a family or not, though old or new layers may have
   no air.
 - The pieces that a column is cut into use up each old layer, with no gap or overlap, and fill each
@@ -259,12 +265,13 @@ makes no allowance for noise in a sum. The laws are in proved.stet.
   doubles is 4 ε H is tested just at it and just past it.
 - How far members give way when they have to, that a tiny one disturbs the others by about its own
   size, and that rounding noise flattens nothing. Families are compared with the plain version too.
-- That the rounded test of the totals agrees with the exact one, even where thicknesses are subnormal.
+- That the rounded test of the totals is close to the exact one, even where thicknesses are subnormal.
 - That the method is the textbook's, and is accurate. The laws would still hold if every layer were
   flat, or if a new layer took its air from the wrong depth. The answers are compared with a plain
   version that works out depths and edge values exactly, on columns of up to 140 layers, some very
   thin or empty, and with exact answers for smooth profiles.
-- That layers which run from the ground up get the same answers, within rounding.
+- That layers which run from the ground up get the same answers, within rounding. That's tested with no
+  tolerance. With one, they can differ if new layers tie for the thickest ([REVIEWS.md](REVIEWS.md)).
 - That 4 N ε is wide enough for the rounding in sums of thicknesses, and that the tolerances which are
   advised above are wide enough.
 - That a call which runs out of memory has changed nothing. Each allocation is made to fail in turn.
