@@ -66,3 +66,54 @@ The first three are deliberate, and follow from NOTES.md's open questions and ru
   whole numbers. A model that takes the root or logarithm of whole − part has to limit it first.
 - **A fill value spreads with no warning,** as README.md says. If 1, 1, 1 become 1.001, 0.999, 1, the values
   280, 9.97e36, 260 give 9.96e33 in the first layer, and nothing is listed.
+
+## 2027-01-09, a second review, of cec78fc
+I found no wrong total, new extreme, wrong listing or lost value either. There are two more small bugs.
+The code is as it was for the first review, so its three still stand.
+
+### What I tried
+All of it was through a release of the C library, and on what the first review left out.
+- Two million drawn columns, two in five of them at rest, against a release of ddb13f9, from before the
+  ticket. The lists were the same. Each quantity got that release's bits, or at rest kept its own.
+  Drifted columns took 0.94 to 1.07 times as long, in 40 shapes of call.
+- Long runs, of up to 300,000 round trips, with families, small drifts and single precision.
+- 400,000 families with one thing changed that shouldn't matter: a unit, an offset, the weights' scale,
+  the members' order, a member or the new layers split in two, or empty old layers put in.
+- The plain, AVX2 and AVX-512 code, which gave the same bits. C99 and later, C++, `-Ofast` with `-flto`,
+  Valgrind, ThreadSanitizer, and arrays that begin or end at an unreadable page.
+- The memory that a call takes, a heap's limit at every 8 bytes, one call for each column or block of 16,
+  a million families, and null or empty slices.
+
+### Bugs, worst first
+1. **Over a run, the library's own rounding noise flattens a trace in a family.**
+   - Input: 72 layers of 1000 become the same, but with 1010 first and 990 last, and then go back. In
+     layer k, from 0, x is 1e-13 × sin²(π k ÷ 71). The shares 1 − x and x are a family with weights of 1,
+     and a copy of x is in none. Each call gets the last one's answers.
+   - Right: x and its copy stay the same. The sum is constant but for rounding, and "rounding noise
+     flattens nothing" (NOTES.md's rule 11, and README.md).
+   - Seen: they part in the seventh round trip. After 100, x is up to 0.8% of its peak from where it
+     began, and its copy 0.079%. After 10,000 it's 3.9% against 0.29%. With a peak of 1e-12 it's 1.2%
+     against 0.29%, and with 1e-9 it hardly shows. If the first share is set to 1 − x before each call,
+     x and its copy have the same bits throughout, so nothing but noise from earlier calls is at work.
+2. **With few quantities, a call takes up to eleven times the memory that README.md says.**
+   - Input: 16 columns of one quantity and a million layers, laid out as `[layer][column]`, which is
+     128 MB. The thicknesses of 1 become the same, but with 1.5 first and 0.5 last.
+   - Right: about 128 MB more, for "working copies of up to 16 columns, and 16 bytes a column".
+   - Seen: 1,416 MB more. One such column, of 8 MB, takes 456 MB. With 72 layers the 16 columns are 9 KB,
+     and the call runs out of memory under a heap's limit of 100 KB. With 40 quantities README.md is
+     about right.
+
+### For the owner to decide
+- **Calling once for each array, as README.md advises, can leave a column on two layerings,** which
+  NOTES.md says never happens. Thicknesses of 100, 300 become 200, 200. Heat of 280, 240 is moved to
+  260, 240, and then moisture of 8, NaN is listed and left. Whichever thicknesses the model keeps for
+  that column, one quantity is on the wrong ones, and README.md doesn't warn of it.
+- **The advised t = 1e-6 can refuse a sound model in single precision,** if it gets its surface pressure
+  by adding up the old thicknesses in floats. Take 137 old layers of 99991 ÷ 137, and new ones that are
+  differences of that sum × (k ÷ 137), all in floats. The totals differ by 1.8e-6, and it's listed. So were
+  43% of such columns at other pressures, and 20% with 100 layers. None was with 72, or with uneven layers.
+- **The bounds are for one call, and rounding can add up in one direction.** With the same small drift in
+  each of 300,000 round trips, shares that began at a sum of 1 were up to 8e-11 off it, in step with the
+  number of calls, and a total was 2e-11 off. README.md says that "a constant sum stays constant".
+- **Values needn't be subnormal to be slow.** Smooth ones near 1e-305 took four to five times as long as
+  ones near 1e-300, so README.md's advice to zero what's under 2e-308 doesn't go quite far enough.
