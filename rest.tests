@@ -201,3 +201,31 @@ test "a family of one is judged as its quantity is by itself" {
   start: List<List<F64>> = [[1.0, 4.0, 1.0, 5.0]]
   expect remapped_family(before, after, start, [1.0]) == start
 }
+
+const gapped = [1.0, 1.0, 0.0, 1.0, 1.0]
+const filled = [1.0, 1.0, 1e-18, 1.0, 1.0]
+
+test "what an empty layer held doesn't become data when it gains air" {
+  end = remapped(gapped, filled, [290.0, 280.0, each(260.0, 270.0, 0.0, F64.nan()), 270.0, 260.0])
+  expect end == [290.0, 280.0, 275.0, 270.0, 260.0]
+  expect are_near(remapped(filled, [1.0, 0.5, 0.5, 0.5, 0.5, 1.0], end), [
+    290.0, 282.5, 277.5, 272.5, 267.5, 260.0,
+  ])
+}
+
+test "nor does it in a family" {
+  start: List<List<F64>> = [[0.2, 0.4, 0.8, 0.6, 0.8], [0.8, 0.6, 0.2, 0.4, 0.2]]
+  end = remapped_family(gapped, filled, start, [1.0; 2])
+  expect are_near([end[0][2], end[1][2]], [0.5; 2], 1e-15)
+}
+
+test "a column in which an empty layer gains air is moved whole" {
+  end = remapped(gapped, [1.0 + d, 1.0 - d, 1e-18, 1.0, 1.0], [0.0, 1000.0, 260.0, 0.0, 0.0])
+  expect bits(end) == bits([3.5527136788004884e-12, 1000.0, 1000.0, 0.0, 0.0])
+}
+
+test "one whose layer stays empty, or becomes so, is still at rest" {
+  (spike, heat) = ([0.0, 1000.0, 260.0, 0.0, 0.0], [290.0, 280.0, 260.0, 270.0, 260.0])
+  expect bits(remapped(gapped, [1.0 + d, 1.0 - d, 0.0, 1.0, 1.0], spike)) == bits(spike)
+  expect bits(remapped(filled, gapped, heat)) == bits(heat)
+}
