@@ -11,8 +11,8 @@ import ./method/pieces { cut }
 import ./method/profile { Parabola, parabola, parabolas, rise_from_edge, rise_to_edge }
 import ./method/rest as method_rest { can_stay, is_at_rest, is_still, sum_holds }
 import ./method/terms {
-  added, are_layerings, can_be_cut, eased_in, is_family, is_toward, is_true_piece, own_in,
-  runs_between, shares_of, sum_in, total, values_in, weights_of,
+  added, agree_in_air, members_agree_in_air, are_layerings, can_be_cut, eased_in, is_family,
+  is_toward, is_true_piece, own_in, runs_between, shares_of, sum_in, total, values_in, weights_of,
 }
 import ./proofs/exact/averages
 import ./proofs/exact/bounds
@@ -98,6 +98,27 @@ pub fn answers_depend_on_nothing_else(one: Sample, other: Sample) -> ProofOnly<B
         and other.is_accepted(other_refusals)
         and identical(one.inputs(), other.inputs()) {
       identical(one.series(one_end, one.after.layers), other.series(other_end, other.after.layers))
+    } else {
+      true
+    }
+  )
+}
+
+// Nor does the answer in a layer with air depend on what the old layers with no air held.
+pub fn empty_layers_are_ignored(one: Sample, other: Sample) -> ProofOnly<Bool> {
+  claim if succeeds { result }
+
+  var one_end = copy one.values, other_end = copy other.values
+  one_refusals = air.remap(one.before, one.after, edit one_end, one.layout)
+  other_refusals = air.remap(other.before, other.after, edit other_end, other.layout)
+  spec (before, after, values) = one.inputs()
+  spec (other_before, other_after, other_values) = other.inputs()
+  proof_only(
+    if one.is_accepted(one_refusals)
+        and other.is_accepted(other_refusals)
+        and identical((before, after), (other_before, other_after))
+        and agree_in_air(before, values, other_values) {
+      agree_in_air(after, one.series(one_end, after.size), other.series(other_end, after.size))
     } else {
       true
     }
@@ -298,6 +319,31 @@ pub fn families_depend_on_nothing_else(
       or second is none
       or not identical(one.inputs(), other.inputs())
       or identical(first, second)
+  )
+}
+
+// Nor does a member's answer in a layer with air depend on what any member held in the old layers
+// with no air.
+pub fn families_ignore_empty_layers(
+  one: FamilySample,
+  other: FamilySample,
+  member: Size,
+  layer: Size,
+) -> ProofOnly<Bool> {
+  require one.is_sound(member, layer), other.is_sound(member, layer)
+  claim if succeeds { result }
+
+  (first, second) = (one.moved(member, layer), other.moved(member, layer))
+  spec (before, after, members) = one.inputs()
+  spec (other_before, other_after, other_members) = other.inputs()
+  proof_only(
+    if identical((before, after), (other_before, other_after))
+        and members_agree_in_air(before, members, other_members)
+        and after[layer] > 0.0 {
+      first is none or second is none or identical(first, second)
+    } else {
+      true
+    }
   )
 }
 

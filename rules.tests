@@ -635,6 +635,47 @@ test "at rest, a family keeps every rule, and its bits too if that breaks none" 
   }
 }
 
+test "at rest or not, no answer in a layer with air depends on what an empty old layer held" (
+  seed: u32,
+) {
+  var rng = random.new(seed)
+  for trial in 0..12 {
+    (before, nearby) = resting(edit rng, :gappy)
+    after = match trial % 3 {
+      0 => nearby
+      1 => List.filled_by(before.size, layer => if before[layer] > 0.0 {
+        nearby[layer]
+      } else {
+        0.0
+      })
+      else => scaled(thicknesses(edit rng, :gappy, before.size), before.sum())
+    }
+
+    // What's stale is the likeliest to pass for data if it's what some other layer has.
+    drawn = tracers(edit rng, 1 + rng.below(3), before.size)
+    like = rng.below(before.size)
+    (stale, blank) =
+      (drawn.emptied(before, values => values[like]), drawn.emptied(before, _ => F64.nan()))
+    for member, end in remapped_family(before, after, stale, drawn.weights) {
+      wanted = remapped_family(before, after, blank, drawn.weights)[member]
+      expect bits(with_air(after, end)) == bits(with_air(after, wanted))
+      expect bits(with_air(after, remapped(before, after, stale[member])))
+        == bits(with_air(after, remapped(before, after, blank[member])))
+    }
+  }
+}
+
+// Returns each member's values, with what `junk` makes of them in the layers that have no air.
+fn Tracers.emptied(self, thickness: [F64], junk: fn([F64]) -> F64) -> List<List<F64>> {
+  @start.map(values => {
+    List.filled_by(values.size, layer => if thickness[layer] > 0.0 {
+      values[layer]
+    } else {
+      junk(values)
+    })
+  })
+}
+
 // `samples` has nine for each old layer. Returns whether they run one way between its neighbors.
 fn has_no_wiggles(means: [F64], samples: [F64], margin: F64) -> Bool {
   every layer in 0..means.size {

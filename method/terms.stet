@@ -52,6 +52,25 @@ pub spec fn total(thickness: [Fraction], values: [Fraction], count: Int) -> Frac
   total(thickness, values, count - 1).plus(thickness[count - 1].times(values[count - 1]))
 }
 
+// The two have a value for each layer, and the same bits in each that has air.
+pub spec fn agree_in_air(thickness: [F64], one: [F64], other: [F64]) -> Bool {
+  one.size == other.size == thickness.size and every layer, part in thickness {
+    if part > 0.0 { identical(one[layer], other[layer]) }
+  }
+}
+
+// So do the members of two families, which have the same weights.
+pub spec fn members_agree_in_air(
+  thickness: [F64],
+  one: [Member<F64>],
+  other: [Member<F64>],
+) -> Bool {
+  one.size == other.size and every i, member in one {
+    identical(member.weight, other[i].weight)
+      and agree_in_air(thickness, member.values, other[i].values)
+  }
+}
+
 // It's between 0 and `limit`, which may be negative. So it isn't a NaN.
 pub spec fn is_toward(x: F64, limit: F64) -> Bool { 0.0 <= x <= limit or limit <= x <= 0.0 }
 
