@@ -1,25 +1,16 @@
 # Notes
 
 ## Open questions
-- **Should a column at rest keep its bits even where that breaks rules 1, 2 or 10?** The ticket says
-  that every quantity does. But 4 ε H can be most or all of a very thin layer. If thicknesses of
-  1, 1e-18, 1 become 1, 2e-18, 1, a tracer that's all in the thin layer would double. If they were
-  1, 0, 1, whatever the empty layer held, even a NaN, would become data. For now those rules win, for
-  just the quantities that would break them (rule 3).
-- **Is it all right that, at rest, a tiny member can decide whether its family is moved?** If it has to
-  be moved and the sum then needs the others, they're moved too. Their bits are within about its size
-  of what moving them without it gives, as rule 11 asks. But without it they'd have stayed, and in a
-  layer that changes by much of its own thickness, that's a real difference. The only way round it is
-  to move every quantity in such a column, which leaves less at rest.
+None.
 
 ## What must always hold
 1. A column's total of each quantity stays the same, within the stated bound, whatever the tolerance,
    in a family or not. So no amount passes from one member to another.
 2. No value leaves the range that its quantity had in its column, in a family or not.
 3. Identical layerings give back identical bits. So does a column at rest, however often it's remapped:
-   one whose layerings have as many layers, each within 4 ε H of its old thickness. The exception is
-   a quantity whose old values would break rule 1, 2 or 10 on the new layers. That one is moved as
-   in any other column. A column that isn't at rest is moved whole.
+   one whose layerings have as many layers, each within 4 ε H of its old thickness, and in which no
+   empty layer gains air. But rules 1, 2 and 10 come first, so a quantity whose old values would break
+   one is moved as in any other column. A column that isn't at rest is moved whole.
 4. A column whose thickness totals differ by more than rounding and the call's tolerance allow is left
    untouched and is listed. A sound column is never listed.
 5. Nothing else in the model's memory changes, and no count, stride or number crashes the model,
@@ -38,6 +29,7 @@
     and rounding noise flattens nothing. A quantity in no family, or alone in one, gets the bits that
     it would with no families.
 12. Families never change which columns are listed, or why.
+13. No answer in a layer with air depends on what an old layer with no air held, at rest or not.
 
 ## Other rules
 - The top and bottom layers are flat. They have a neighbor on one side only, and making no new extremes
@@ -52,7 +44,7 @@
   layers with no air keep whatever they held, and don't get the profile's value.
 - At rest, a member that has to be moved takes the rest of its family with it only if the sum needs
   that. The sum does if, in some layer, it would be outside the old sums of that layer and its
-  neighbors with air. The same goes for what an empty layer held, if it gains air.
+  neighbors with air.
 - Whether a quantity at rest would break a bound is worked out in doubles. To be safe, it's moved once
   it would use over 15/16 of the bound, with no tolerance.
 - If the new layering is the shorter, the values past its last layer stay as they were.

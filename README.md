@@ -68,22 +68,22 @@ int main(void) {
   more columns, a byte for each quantity and a few words for each member.
 
 ## A column at rest
-A column is at rest if its two layerings have the same number of layers, and each new thickness is
-within 4 ε H of the old one, either way. Here ε is 2⁻⁵², and H is the column's old total thickness.
-Identical layerings are the simplest case. This goes for every call, and the tolerance plays no part.
+A column is at rest if its two layerings have the same number of layers, each new thickness is within
+4 ε H of the old one, either way, and no layer with no air gains any. Here ε is 2⁻⁵², and H is the
+column's old total thickness. Identical layerings are the simplest case. This goes for every call, and
+the tolerance plays no part.
 
 - **Its quantities keep their bits,** in a family or not, even in layers with no air, and it isn't
   listed. It's still checked first, so a bad thickness or value gets it listed.
-- **If even one layer differs by more,** the whole column is moved.
-- **What would break its total or its range is moved all the same,** since 4 ε H can be most of a very
+- **If even one layer differs by more, or an empty one gains air,** the whole column is moved.
+- **What would break its total or a sum is moved all the same,** since 4 ε H can be most of a very
   thin layer. It gets the bits that it would in any other column, and the rest stay. The cases are:
   1. A quantity doesn't change sign, and its total would change by over 15/16 of
      [its bound](#the-rounding-bound), with t = 0. Say it's all in a layer of 1e-18 H, which doubles.
-  2. An empty layer gains air, and held a NaN or a value outside the quantity's range.
-  3. With just such members moved, a family's sum in some layer would be outside the old sums of that
+  2. With just such members moved, a family's sum in some layer would be outside the old sums of that
      layer and its neighbors with air, by over 15/16 of the bound on a sum. The whole family is moved.
 
-  None of that happens unless some layer changes by over 8 N ε of its own thickness, where N counts the
+  Neither happens unless some layer changes by over 8 N ε of its own thickness, where N counts the
   old and new layers. With 72 layers, that's 2.6e-13.
 
 ## Thicknesses among the values
@@ -208,7 +208,7 @@ doubles, with sums from the first layer on. So just at a limit, exact arithmetic
   8 N ε of its own thickness.
 - In any other column at rest that isn't listed, each quantity either keeps its bits or gets the
   method's. The checks in [method/rest.stet](method/rest.stet) decide which. That they pick out just the
-  [three cases above](#a-column-at-rest) is only tested.
+  [two cases above](#a-column-at-rest) is only tested.
 - An answer depends on nothing but its column's thicknesses and that quantity's values in it, or
   for a member, its family's values, weights and order. Two calls that agree on those give the same
   bits, in any layouts and whatever their other families, unless one refuses the column. The values

@@ -142,8 +142,9 @@ spec fn is_listed(refusals: [Refusal], column: Int) -> Bool {
 // Moves each column's values from the layers of `before` to those of `after`, in place. A value is
 // an amount for each unit of thickness, such as a temperature or a mixing ratio.
 //
-// A column at rest, whose layers each differ by no more than 4 ε of its total, is left as it is,
-// apart from any quantity that would then lose its total or its range. README.md says more.
+// A column is at rest if its layers each differ by no more than 4 ε of its total, and no empty one
+// gains air. It's left as it is, apart from any quantity that would then lose its total. README.md
+// says more.
 //
 // Returns the columns that it refused, in order. If it fails, or runs out of memory, it has
 // changed nothing.

@@ -19,9 +19,10 @@ pub type Reason =
 // How far a column's new layers are from its old ones.
 pub type Motion =
   // It's at rest, and no layer changes by over 8 N ε of its own thickness. Then any values can
-  // stay: they use about half of the bound on their total at most, and no empty layer gains air.
+  // stay, since they use about half of the bound on their total at most.
   | still
-  // There are as many of them, and each is within 4 ε H of its old thickness, but it isn't still.
+  // There are as many of them, each is within 4 ε H of its old thickness, and no empty one gains
+  // air. But it isn't still.
   | at_rest
   | drifted
 
@@ -218,6 +219,7 @@ fn motion_of(before: [F64], after: [F64], old_total: F64) -> Motion {
 
     change = after[layer] - before[layer]
     if not is_rounding(change, old_total) { return :drifted }
+    if before[layer] == 0.0 and after[layer] > 0.0 { return :drifted }  // It has no value to keep.
     if not is_rounding(change, 4.0 * F64(before.size) * before[layer]) { motion = :at_rest }
   }
 

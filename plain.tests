@@ -179,11 +179,12 @@ fn edge_value(spans: [Span], means: [F64], edge: Size) -> F64 {
   slope.clamp(min(means[edge - 1], means[edge]), max(means[edge - 1], means[edge]))
 }
 
-// Returns whether each new thickness is within 4 ε H of the old one.
+// Returns whether each new thickness is within 4 ε H of the old one, and no empty layer gains air.
 pub fn is_at_rest(before: [F64], after: [F64]) -> Bool {
   limit = counted(before.sum()).mul_int(4)
   before.size == after.size and every layer in 0..before.size {
     counted(after[layer]).sub(counted(before[layer])).abs().shl(52).compare(limit) <= 0
+      and not (before[layer] == 0.0 and after[layer] > 0.0)
   }
 }
 

@@ -1,5 +1,5 @@
 // Keeps what can be kept in a column that's at rest, but isn't still. There, rounding in the total
-// is much of some thin layer, or gives air to an empty one, so not all values are safe to keep.
+// is much of some thin layer, so not all values are safe to keep.
 part proofs/rest
 
 import ./family { Family, Member }

@@ -150,13 +150,16 @@ test "the largest values and thicknesses don't hide a change in the total" {
   expect remapped(before, after, [1e300, -0.0, 1e299]) == [1e300, 0.0, 1e299]
 }
 
-test "an empty layer that gains air only keeps a value that's in range" {
-  (before, after) = ([1.0, 0.0, 1.0], [1.0, 1e-18, 1.0])
-  junk = each(F64.nan(), F64.infinity(), 9.97e36, 5.1, 0.0)
-  expect remapped(before, after, [3.0, junk, 5.0]) == [3.0, 3.0, 5.0]
+test "an empty layer that gains air gets the profile's value, whatever it held" {
+  junk = each(F64.nan(), F64.infinity(), 9.97e36, 5.1, 0.0, 3.0, 4.0, 5.0)
+  expect remapped([1.0, 0.0, 1.0], thin, [3.0, junk, 5.0]) == [3.0, 3.0, 5.0]
+}
 
-  start = [3.0, each(3.0, 4.0, 5.0), 5.0]
-  expect remapped(before, after, start) == start
+test "so do a family's members, even if the sum that it held lies between its neighbors'" {
+  (before, after) = ([1.0, 0.0, 1.0, 1.0], [1.0, 1e-18, 1.0, 1.0])
+  start: List<List<F64>> = [[0.3, each(0.4, 0.7, 0.3, 0.4 + 1e-12), 0.7, 5.0], [0.7, 0.6, 0.3, 0.0]]
+  end = remapped_family(before, after, start, [1.0; 2])
+  expect (end[0][1], end[1][1]) == (0.3, 0.7)
 }
 
 test "a family stays where a thin layer changes, whatever the size of its values and weights" {
@@ -185,21 +188,10 @@ test "but not if it doesn't" {
   expect remapped_family(thin, [1.0, 2e-18, 1.0], start, [1.0; 2]) == [[0.0, 5e-10, 0.0], start[1]]
 }
 
-test "an empty layer that gains air only keeps a sum that lies between its neighbors'" {
-  // The sum is 1 on both sides of it. The bottom layer widens the column's range.
-  (before, after) = ([1.0, 0.0, 1.0, 1.0], [1.0, 1e-18, 1.0, 1.0])
-  var start: List<List<F64>> = [[0.3, 0.4, 0.7, 5.0], [0.7, 0.6, 0.3, 0.0]]
-  expect remapped_family(before, after, start, [1.0; 2]) == start
-
-  start[0][1] = each(0.7, 0.3, 0.4 + 1e-12)
-  end = remapped_family(before, after, start, [1.0; 2])
-  expect (end[0][1], end[1][1]) == (0.3, 0.7)
-}
-
 test "a family of one is judged as its quantity is by itself" {
-  (before, after) = ([1.0, 0.0, 1.0, 1.0], [1.0, 1e-18, 1.0, 1.0])
+  (before, after) = (each([1.0, 0.0, 1.0, 1.0], [1.0, 2e-18, 1.0, 1.0]), [1.0, 1e-18, 1.0, 1.0])
   start: List<List<F64>> = [[1.0, 4.0, 1.0, 5.0]]
-  expect remapped_family(before, after, start, [1.0]) == start
+  expect remapped_family(before, after, start, [1.0]) == [remapped(before, after, start[0])]
 }
 
 const gapped = [1.0, 1.0, 0.0, 1.0, 1.0]

@@ -489,12 +489,15 @@ test "in any layout, each quantity gets its own answer and nothing else changes"
 }
 
 // Returns two layerings of a column at rest. Each layer is as it was, or off by nearly up to 4 ε H,
-// or by about as much of its own thickness as the bound allows.
+// or by about as much of its own thickness as the bound allows. But in half of them an empty layer
+// may gain air, and then the column isn't at rest.
 fn resting(edit rng: Rng, spacing: Spacing) -> (List<F64>, List<F64>) {
   total = if rng.chance(0.5) { 1e5 } else { F64(10.0).powi(rng.between(-250, 6)) }
   before = scaled(thicknesses(edit rng, spacing, 1 + rng.below(12)), total)
   limit = 4.0 * F64.epsilon() * before.sum()
+  may_gain_air = rng.chance(0.5)
   after = before.map(part => {
+    if part == 0.0 and not may_gain_air { return part }
     most = [0.0, limit, min(limit, 400.0 * F64.epsilon() * part)][rng.below(3)]
     max(part + 0.8 * most * (2.0 * rng.float() - 1.0), 0.0)
   })
@@ -517,9 +520,9 @@ test "at rest, a quantity keeps its bits unless that would break its range or it
     end = remapped(before, after, start)
     expect keeps_range(before, after, start, end) and is_conserved(before, after, start, end)
     expect bits(remapped(before, after, start, drawn_tolerance(edit rng, after.size))) == bits(end)
-    if could_stay(before, after, start, 0.875) {
+    if plain.is_at_rest(before, after) and could_stay(before, after, start, 0.875) {
       expect bits(end) == bits(start)
-    } else if bits(end) != bits(start) {
+    } else if not has_stayed(before, after, start, end) {
       // One more old layer, with no air, changes nothing but that the column isn't at rest.
       expect bits(end) == bits(remapped(before + [0.0], after, start + [0.0]))
     }
@@ -625,11 +628,12 @@ test "at rest, a family keeps every rule, and its bits too if that breaks none" 
     for member, start in drawn.start {
       expect keeps_range(before, after, start, end[member])
       expect is_conserved(before, after, start, end[member])
-      expect bits(end[member]) == bits(start) or bits(end[member]) == bits(moved[member])
+      expect has_stayed(before, after, start, end[member])
+        or bits(end[member]) == bits(moved[member])
     }
 
-    gains_air = any layer in 0..before.size { before[layer] == 0.0 and after[layer] > 0.0 }
-    if not gains_air and drawn.start.all(start => could_stay(before, after, start, 0.875)) {
+    if plain.is_at_rest(before, after)
+        and drawn.start.all(start => could_stay(before, after, start, 0.875)) {
       expect end.map(bits) == drawn.start.map(bits)
     }
   }
@@ -641,15 +645,8 @@ test "at rest or not, no answer in a layer with air depends on what an empty old
   var rng = random.new(seed)
   for trial in 0..12 {
     (before, nearby) = resting(edit rng, :gappy)
-    after = match trial % 3 {
-      0 => nearby
-      1 => List.filled_by(before.size, layer => if before[layer] > 0.0 {
-        nearby[layer]
-      } else {
-        0.0
-      })
-      else => scaled(thicknesses(edit rng, :gappy, before.size), before.sum())
-    }
+    far = scaled(thicknesses(edit rng, :gappy, before.size), before.sum())
+    after = if trial % 3 == 0 { far } else { nearby }
 
     // What's stale is the likeliest to pass for data if it's what some other layer has.
     drawn = tracers(edit rng, 1 + rng.below(3), before.size)

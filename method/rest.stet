@@ -4,7 +4,7 @@ import ./column { highest, lowest, picked, with_air }
 import ./family { Member, member_value, scale_of }
 import ./pieces { thickest }
 
-// Each new thickness is within 4 ε H of the old one.
+// Each new thickness is within 4 ε H of the old one, and no layer that had no air gains any.
 pub spec fn is_at_rest(before: [F64], after: [F64]) -> Bool {
   opaque
 
@@ -14,6 +14,7 @@ pub spec fn is_at_rest(before: [F64], after: [F64]) -> Bool {
 pub spec fn is_near(before: [F64], after: [F64], layer: Int) -> Bool {
   0 <= layer < min(before.size, after.size)
     and is_rounding(after[layer] - before[layer], total_of(before))
+    and (before[layer] > 0.0 or not after[layer] > 0.0)
 }
 
 // And it's within 8 N ε of the old one, as a fraction of that. So any values at all can stay.
