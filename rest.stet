@@ -184,7 +184,7 @@ fn mark(
   }
 }
 
-// Returns whether a quantity's old values, on the new layers, keep its range and its total.
+// Returns whether a quantity's old values, on the new layers, keep its total.
 fn can_stay(column: Column, geometry: Geometry, quantity: Size) -> Bool {
   spec series = column.series(quantity, geometry)
 
@@ -200,14 +200,10 @@ fn can_stay(column: Column, geometry: Geometry, quantity: Size) -> Bool {
   var change = 0.0, scale = 0.0
   for layer in 0..after.size {
     invariant identical((change, scale), method.totals(before, after, series, layer))
-    invariant every done in 0..layer {
-      method.is_empty(before, after, done) or low <= series[done] <= high
-    }
 
-    if not (before[layer] > 0.0 or after[layer] > 0.0) { continue }
+    if not before[layer] > 0.0 { continue }
 
     value = column.at(quantity, layer)
-    if not low <= value <= high { return false }
     change += (after[layer] - before[layer]) / geometry.old_total * value
     scale += before[layer] / thickest * value
   }
@@ -242,17 +238,11 @@ fn sum_holds(
 
   claim result == method.sum_holds(geometry.before, geometry.after, described)
 
-  (before, after, sources) = (geometry.before, geometry.after, geometry.sources)
+  spec (before, after) = (geometry.before, geometry.after)
+  sources = geometry.sources
   (scale, margin) = allowance(column, geometry, members)
-  var passed: Size = 0  // The old layers with air that lie above this one.
-  for layer in 0..after.size {
-    invariant passed == with_air(before, layer).size and passed <= layer
-    invariant every done in 0..layer {
-      method.is_empty(before, after, done) or method.is_near_sums(before, after, described, done)
-    }
-
-    proof sources_only_grow(before, layer, before.size)
-    if not (before[layer] > 0.0 or after[layer] > 0.0) { continue }
+  for source, layer in sources {
+    invariant every done in 0..source { method.is_near_sums(before, after, described, done) }
 
     var sum = 0.0
     for done, member in members {
@@ -268,10 +258,9 @@ fn sum_holds(
       sum += member.weight * scale * value
     }
 
-    above = column.sum(geometry, members, scale, sources[max(passed - 1, 0)])
-    own = column.sum(geometry, members, scale, sources[min(passed, sources.size - 1)])
-    if before[layer] > 0.0 { passed += 1 }
-    below = column.sum(geometry, members, scale, sources[min(passed, sources.size - 1)])
+    above = column.sum(geometry, members, scale, sources[max(source - 1, 0)])
+    own = column.sum(geometry, members, scale, layer)
+    below = column.sum(geometry, members, scale, sources[min(source + 1, sources.size - 1)])
     (low, high) = (lesser(lesser(above, own), below), greater(greater(above, own), below))
     if not low - margin <= sum <= high + margin { return false }
   }

@@ -41,7 +41,7 @@ pub spec fn total_of(thickness: [F64]) -> F64 {
   total_of(thickness[..thickness.size - 1]) + last
 }
 
-// A quantity's old values, on the new layers, keep its range and the bound on its total.
+// A quantity's old values, on the new layers, keep the bound on its total.
 pub spec fn can_stay(before: [F64], after: [F64], values: [F64]) -> Bool {
   opaque
 
@@ -50,9 +50,7 @@ pub spec fn can_stay(before: [F64], after: [F64], values: [F64]) -> Bool {
   (low, high) = range_of(before, values)
   (change, scale) = totals(before, after, values, before.size)
   bound = 32.0 * F64(after.size) * F64.epsilon() * scale.abs() + 1e-300 * (1.0 + most(-low, high))
-  (every layer in 0..before.size {
-    is_empty(before, after, layer) or low <= values[layer] <= high
-  }) and (low < 0.0 < high or change.abs() <= 15.0 / 16.0 * bound)
+  low < 0.0 < high or change.abs() <= 15.0 / 16.0 * bound
 }
 
 // The layer has no air, before or after.
@@ -75,7 +73,7 @@ pub spec fn totals(before: [F64], after: [F64], values: [F64], count: Int) -> (F
   if count <= 0 { return (0.0, 0.0) }
   layer = count - 1
   (change, scale) = totals(before, after, values, layer)
-  if is_empty(before, after, layer) { return (change, scale) }
+  if not before[layer] > 0.0 { return (change, scale) }
   (
     change + (after[layer] - before[layer]) / total_of(before) * values[layer],
     scale + before[layer] / after[thickest(after, after.size)] * values[layer],
@@ -86,24 +84,24 @@ pub spec fn totals(before: [F64], after: [F64], values: [F64], count: Int) -> (F
 pub spec fn sum_holds(before: [F64], after: [F64], members: [Member<F64>]) -> Bool {
   opaque
 
-  every layer in 0..before.size {
-    is_empty(before, after, layer) or is_near_sums(before, after, members, layer)
+  every source in 0..with_air(before, before.size).size {
+    is_near_sums(before, after, members, source)
   }
 }
 
-// The new sum is in the range of the layer's old sum, if it had air, and its neighbors' that had.
-pub spec fn is_near_sums(before: [F64], after: [F64], members: [Member<F64>], layer: Int) -> Bool {
+// The new sum is in the range of the layer's old sum and its neighbors'. Those, and `source`, count
+// only the old layers with air.
+pub spec fn is_near_sums(before: [F64], after: [F64], members: [Member<F64>], source: Int) -> Bool {
   opaque
 
   sources = with_air(before, before.size)
-  if not (0 <= layer < before.size and sources.size > 0) { return false }
+  if not 0 <= source < sources.size { return false }
 
-  (passed, next) = (with_air(before, layer).size, with_air(before, layer + 1).size)
-  above = old_sum(members, sources[min(max(passed - 1, 0), sources.size - 1)], members.size)
-  own = old_sum(members, sources[min(passed, sources.size - 1)], members.size)
-  below = old_sum(members, sources[min(next, sources.size - 1)], members.size)
+  above = old_sum(members, sources[max(source - 1, 0)], members.size)
+  own = old_sum(members, sources[source], members.size)
+  below = old_sum(members, sources[min(source + 1, sources.size - 1)], members.size)
   least(least(above, own), below) - margin_of(before, members)
-    <= new_sum(before, after, members, layer, members.size)
+    <= new_sum(before, after, members, sources[source], members.size)
     <= most(most(above, own), below) + margin_of(before, members)
 }
 

@@ -193,13 +193,6 @@ proof fn sources_have_air(thickness: [F64], count: Int) {
   if count > 0 { sources_have_air(thickness, count - 1) }
 }
 
-proof fn sources_only_grow(thickness: [F64], fewer: Int, more: Int) {
-  require 0 <= fewer <= more <= thickness.size
-  claim with_air(thickness, fewer).size <= with_air(thickness, more).size
-
-  if fewer < more { sources_only_grow(thickness, fewer, more - 1) }
-}
-
 proof fn ends_are_values(values: [F64], count: Int) {
   require values.size > 0, count <= values.size
   claim any value in values { identical(value, lowest(values, count)) }
