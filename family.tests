@@ -1,3 +1,4 @@
+import math { pi }
 import ./air { Refusal }
 import ./grid { Grid, PlacedLayering }
 import ./helpers {
@@ -203,4 +204,20 @@ test "rounding in two large members that cancel doesn't flatten a small one, eve
   (line, trough) = ([0.0, 1e-20, 2e-20], [1.0, 0.0, 1.0])
   end = remapped_family(thirds, halves, [line, trough, trough], [1.0, 1.0, -1.0])
   expect bits(end[0]) == bits(remapped(thirds, halves, line))
+}
+
+test "the noise that a run leaves in a constant sum doesn't flatten a trace" {
+  (standard, members) = ([1000.0; 72], evenly([0, 1]))
+  var drifted = copy standard
+  (drifted[0], drifted[71]) = (1010.0, 990.0)
+
+  // The shares are 1 - x and x, and the copy of x is in no family.
+  peak = each(1e-13, 1e-12)
+  x = List.filled_by(72, k => peak * (pi * F64(k) / 71.0).sin().powi(2))
+  var end: List<List<F64>> = [x.map(share => 1.0 - share), x, x]
+  for _ in 0..10_000 {
+    end = remapped_together(standard, drifted, end, [Family { members }])
+    end = remapped_together(drifted, standard, end, [Family { members }])
+    expect bits(end[1]) == bits(end[2])
+  }
 }
