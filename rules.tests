@@ -773,6 +773,57 @@ test "rounding noise in a constant sum doesn't flatten even a member that's smal
   }
 }
 
+test "nor does the noise of many calls, up to a part of the bound that grows with the layers" (
+  seed: u32,
+) {
+  var rng = random.new(seed)
+  for trial in 0..8 {
+    before = thicknesses(edit rng, Spacing.all[trial % 4], 3 + rng.below(140))
+    after = scaled(thicknesses(edit rng, :uneven, 1 + rng.below(140)), before.sum())
+
+    // The traces have one shape, so that nothing but noise keeps the profiles from adding up.
+    shape = quantity(edit rng, Pattern.all[rng.below(6)], before.size)
+    traces = List.filled_by(1 + rng.below(3), _ => {
+      size = F64(10.0).powi(rng.between(-18, -6))
+      shape.map(value => size * value)
+    })
+
+    // It's an eighth of what README.md lets pass, since a slope can be several times a jump.
+    noise = F64(with_air(before, before).size + traces.size + 1) * F64.epsilon() / 2.0
+    rest = List.filled_by(before.size, layer => {
+      1.0 + (noise * rng.float() - traces.sum(trace => trace[layer]))
+    })
+
+    start = traces + [rest]
+    end = remapped_family(before, after, start, List.filled(start.size, drawn_weight(edit rng)))
+    for member, values in start {
+      expect bits(end[member]) == bits(remapped(before, after, values))
+    }
+  }
+}
+
+test "what's let pass as noise keeps the bound on a sum, even in a column of few layers" (
+  seed: u32,
+) {
+  var rng = random.new(seed)
+  for _ in 0..40 {
+    // The two members all but cancel, and their slopes are anywhere from noise to well past it.
+    before = thicknesses(edit rng, :uneven, 3 + rng.below(3))
+    size = F64.epsilon() * F64(2.0).pow(12.0 * rng.float())
+    start = [1.0, -1.0].map(base => {
+      quantity(edit rng, if base > 0.0 { :rising } else { :noise }, before.size)
+        .map(value => base + base * size * value)
+    })
+
+    // The bound is narrowest with few new layers, and a thin one shows the profile at a point.
+    depth = rng.float()
+    after = scaled([depth, 1e-6, 1.0 - depth], before.sum())
+    drawn = Tracers { weights: [1.0; 2], start }
+    outcome = drawn.outcome(before, remapped_family(before, after, start, drawn.weights))
+    for sum in outcome.new_sums { expect is_in_range(sum, outcome.old_sums, outcome.bound) }
+  }
+}
+
 test "a family's layers may run from the ground up" (seed: u32) {
   var rng = random.new(seed)
   for _ in 0..8 {
