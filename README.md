@@ -156,9 +156,24 @@ air_RefusalListOrBadLayout result =
 - **It gains no wiggles.** Within an old layer, its profile runs one way between its neighbors' sums,
   within the same bound.
 - **Members keep their own rules:** the bound on each total, the exact range, and no overshoot.
-- **They give way only in layers where the sum would overshoot or turn back** by more than rounding.
+- **They give way only in layers where the sum would overshoot or turn back** by more than noise.
   There, at each edge, the members that slope the offending way all lose the same fraction of their
-  slope, and the rest keep theirs. So a tiny member disturbs the others by about its own weighted size.
+  slope, and the rest keep theirs.
+- **Noise is let pass up to a limit,** since a call can't tell the rounding of earlier calls from a real
+  wiggle. No member gives way at an edge where the sum's slope is off by so little that, over half of the
+  layer, it would come to at most
+
+      4 (K + M) ε W
+
+  where K is the number of old layers with air, and W counts just that layer and its neighbors. That's
+  under a quarter of the bound above. For two shares in 72 layers it's about 7e-14, and a trace that
+  peaks at 1e-13 or 1e-12 got the bits that it would by itself through 10,000 round trips. Noise can
+  outgrow the limit in a long run, and sooner with few layers: with a peak of 1e-9, it did in about 1,000.
+- **A tiny member disturbs the others by about its own weighted size,** or by that limit if it tips the
+  sum over it. But at rest it may decide whether its whole family is moved, which can change the others
+  by a lot in a very thin layer. Say thicknesses of 1, 1e-18, 1 become 1, 2e-18, 1, and three shares are
+  0.2, 0.9, 0.2, then 0.8, 0.1 − z, 0.8, then 0, z, 0. With z = 0 they all stay, and with z = 1e-10 the
+  0.9 becomes 0.55.
 - **A quantity in no family, or alone in one,** gets the bits that it would with no families. An empty
   family does nothing, and families never change which columns are listed.
 - **The call fails,** even with no columns, and changes nothing, if a family has one of these faults:
@@ -264,7 +279,7 @@ weights are whole numbers, as any doubles are in a small enough unit.
   there if it would come near breaking a rule. Both are tested with exact sums. That the limit in
   doubles is 4 ε H is tested just at it and just past it.
 - How far members give way when they have to, that a tiny one disturbs the others by about its own
-  size, and that rounding noise flattens nothing. Families are compared with the plain version too.
+  size in a column that isn't at rest, and that noise under the limit flattens nothing. Families are compared with the plain version too.
 - That the rounded test of the totals is close to the exact one, even where thicknesses are subnormal.
 - That the method is the textbook's, and is accurate. The laws would still hold if every layer were
   flat, or if a new layer took its air from the wrong depth. The answers are compared with a plain

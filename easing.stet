@@ -112,10 +112,12 @@ inline fn Sum.add(edit self, weight: F64, strip: Strip) {
 // The fractions of their slopes that the members give up.
 data Cuts { top: Sides, bottom: Sides }
 
-inline fn Sum.cuts(self, members: Size) -> Cuts {
-  claim every j in 0..lanes { identical(result.lane(j), @lane(j).cuts(members)) }
+inline fn Sum.cuts(self, members: Size, layers: Size) -> Cuts {
+  claim every j in 0..lanes { identical(result.lane(j), @lane(j).cuts(members + layers)) }
 
-  rounding = 2.0 * F64(members) * F64.epsilon()
+  // The sum has the rounding of earlier calls as well as this one's. Letting this much pass uses
+  // under a quarter of the bound on a sum, which grows with the layers too.
+  rounding = 4.0 * F64(members + layers) * F64.epsilon()
   var top = zeros, bottom = zeros, noise = zeros
   for j in 0..lanes {
     invariant every done in 0..j {
@@ -133,8 +135,7 @@ inline fn Sum.cuts(self, members: Size) -> Cuts {
     top[j] = kept * at_top
     bottom[j] = kept * at_bottom
 
-    // Rounding alone can make this much of a slope, which would flatten a member that's smaller
-    // still.
+    // This much of a slope is taken for rounding, which mustn't flatten a member that's as small.
     noise[j] = rounding * @magnitude[j] + 1e-320
   }
 
@@ -235,7 +236,7 @@ simd fn ease(members: [Member], edit profiles: [List<Parabola>], layers: Size) {
   while first < layers {
     invariant is_eased(members, scale, old profiles, profiles, layers, first)
 
-    cuts = summed(members, scale, profiles, layers, first).cuts(members.size)
+    cuts = summed(members, scale, profiles, layers, first).cuts(members.size, layers)
     proof terms_are_kept(members, scale, old profiles, profiles, layers, first)
     apply(cuts, members, scale, edit profiles, layers, first)
     first += lanes

@@ -477,7 +477,7 @@ pub proof fn eased_rises_are_limited(
 
   term = member.term(method.scale_of(members), thickness, layer)
   rises_are_limited(thickness, means, layer)
-  rounded.easing_only_shrinks(method.terms(thickness, members, layer), term)
+  rounded.easing_only_shrinks(method.terms(thickness, members, layer), term, thickness.size)
 }
 
 // In exact arithmetic, the pieces use up each old layer: each unit of its air is in just one.

@@ -188,6 +188,17 @@ test "but not if it doesn't" {
   expect remapped_family(thin, [1.0, 2e-18, 1.0], start, [1.0; 2]) == [[0.0, 5e-10, 0.0], start[1]]
 }
 
+test "so a tiny member may decide whether its family is moved" {
+  z = each(0.0, 1e-10)
+  start: List<List<F64>> = [[0.2, 0.9, 0.2], [0.8, 0.1 - z, 0.8], [0.0, z, 0.0]]
+  end = remapped_family(thin, [1.0, 2e-18, 1.0], start, [1.0; 3])
+  if z == 0.0 {
+    expect end.map(bits) == start.map(bits)
+  } else {
+    expect are_near([end[0][1], end[1][1]], [0.55, 0.45], 1e-9)
+  }
+}
+
 test "a family of one is judged as its quantity is by itself" {
   (before, after) = (each([1.0, 0.0, 1.0, 1.0], [1.0, 2e-18, 1.0, 1.0]), [1.0, 1e-18, 1.0, 1.0])
   start: List<List<F64>> = [[1.0, 4.0, 1.0, 5.0]]

@@ -14,8 +14,9 @@ pub trait Arithmetic: Copy {
   spec is_below(self, other: Self) -> Bool
   spec is_at_most(self, other: Self) -> Bool
 
-  // What rounding may add to a sum of this many terms, whose magnitudes add up to `self`.
-  spec noise(self, terms: Int) -> Self
+  // What's taken for rounding in a family's sum, where the magnitudes of its terms add up to
+  // `self`. `count` is the number of members plus the number of old layers with air.
+  spec noise(self, count: Int) -> Self
 }
 
 pub F64 is Arithmetic {
@@ -30,8 +31,8 @@ pub F64 is Arithmetic {
   spec fn magnitude(self) -> F64 { @abs() }
   spec fn is_below(self, other: F64) -> Bool { self < other }
   spec fn is_at_most(self, other: F64) -> Bool { self <= other }
-  spec fn noise(self, terms: Int) -> F64 {
-    if 0 <= terms <= 1 << 56 { 2.0 * F64(terms) * F64.epsilon() * self + 1e-320 } else { F64.nan() }
+  spec fn noise(self, count: Int) -> F64 {
+    if 0 <= count <= 1 << 57 { 4.0 * F64(count) * F64.epsilon() * self + 1e-320 } else { F64.nan() }
   }
 }
 

@@ -5,11 +5,11 @@ import ./profile { Parabola, limited }
 // One member's weight, its parabola, and its means in the layers above and below.
 pub spec data Term<N: Arithmetic> { weight: N, above: N, curve: Parabola<N>, below: N }
 
-// The parabola that one of the terms ends up with.
-pub spec fn eased<N: Arithmetic>(terms: [Term<N>], term: Term<N>) -> Parabola<N> {
+// The parabola that one of the terms ends up with, in a column of this many layers.
+pub spec fn eased<N: Arithmetic>(terms: [Term<N>], term: Term<N>, layers: Int) -> Parabola<N> {
   opaque
 
-  term.applied(summed(terms).cuts(terms.size))
+  term.applied(summed(terms).cuts(terms.size + layers))
 }
 
 pub spec fn three<N: Arithmetic>() -> N { N.two().plus(N.one()) }

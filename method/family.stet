@@ -58,7 +58,8 @@ pub spec fn eased_parabola<N: Arithmetic>(
 ) -> Parabola<N> {
   opaque
 
-  eased(terms(thickness, members, layer), member.term(scale_of(members), thickness, layer))
+  term = member.term(scale_of(members), thickness, layer)
+  eased(terms(thickness, members, layer), term, thickness.size)
 }
 
 pub spec fn terms<N: Arithmetic>(thickness: [N], members: [Member<N>], layer: Int) -> [Term<N>] {

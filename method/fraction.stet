@@ -45,7 +45,7 @@ pub Fraction is Arithmetic {
 
   spec fn negated(self) -> Fraction { ratio(-@numerator, @denominator) }
   spec fn magnitude(self) -> Fraction { ratio(max(@numerator, -@numerator), @denominator) }
-  spec fn noise(self, _terms: Int) -> Fraction { ratio(0, 1) }
+  spec fn noise(self, _count: Int) -> Fraction { ratio(0, 1) }
 
   spec fn is_below(self, other: Fraction) -> Bool {
     @numerator * other.denominator < other.numerator * @denominator

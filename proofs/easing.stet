@@ -134,6 +134,7 @@ pub spec fn has_eased_members(
         method.eased(
           terms_of(members, scale, start, layers, layer),
           term_of(member, scale, start, layers, layer),
+          layers,
         ),
       )
     }

@@ -60,8 +60,8 @@ pub proof fn limits_agree(upper: F64, lower: F64) {
   is_limited(lower, 2.0 * upper)
 }
 
-pub proof fn easing_only_shrinks(terms: [Term<F64>], term: Term<F64>) {
-  spec (was, now) = (term.curve, eased(terms, term))
+pub proof fn easing_only_shrinks(terms: [Term<F64>], term: Term<F64>, layers: Int) {
+  spec (was, now) = (term.curve, eased(terms, term, layers))
 
   require not was.upper_rise.is_nan(), not was.lower_rise.is_nan()
 
@@ -69,7 +69,7 @@ pub proof fn easing_only_shrinks(terms: [Term<F64>], term: Term<F64>) {
   claim is_toward(now.upper_rise, 2.0 * now.lower_rise),
     is_toward(now.lower_rise, 2.0 * now.upper_rise)
 
-  cuts = summed(terms).cuts(terms.size)
+  cuts = summed(terms).cuts(terms.size + layers)
   (top, bottom) = term.given_up(cuts)
   (upper, lower) = (less(was.upper_rise, top, bottom), less(was.lower_rise, bottom, top))
   limits_agree(limited(upper, was.upper_rise), limited(lower, was.lower_rise))

@@ -74,14 +74,15 @@ pub proof fn sum_is_tame(thickness: [Fraction], members: [Member<Fraction>], lay
 
   all = terms(thickness, members, layer)
   terms_suit(thickness, members, layer)
-  eased_sum_is_tame(all, weights_of(members), weight_scale(members))
+  eased_sum_is_tame(all, thickness.size, weights_of(members), weight_scale(members))
   prove every i in 0..members.size {
-    identical(curves[i], eased(all, all[i])) and identical(curves[i].mean, members[i].values[layer])
+    identical(curves[i], eased(all, all[i], thickness.size))
+      and identical(curves[i].mean, members[i].values[layer])
   } by {
     member_lemmas.parabola_is_tame(thickness, members, members[i], layer)
   }
 
-  prove identical(curves, all.map(term => eased(all, term)))
+  prove identical(curves, all.map(term => eased(all, term, thickness.size)))
 }
 
 pub proof fn is_left_alone(thickness: [Fraction], members: [Member<Fraction>], layer: Int, i: Int) {
@@ -102,8 +103,8 @@ pub proof fn is_left_alone(thickness: [Fraction], members: [Member<Fraction>], l
   all = terms(thickness, members, layer)
   terms_suit(thickness, members, layer)
   prove identical(curves_of(all), own_in(thickness, members, layer))
-  tame_sum_is_left_alone(all, weights_of(members), weight_scale(members), i)
-  prove identical(now, eased(all, all[i]))
+  tame_sum_is_left_alone(all, thickness.size, weights_of(members), weight_scale(members), i)
+  prove identical(now, eased(all, all[i], thickness.size))
 }
 
 pub spec fn averages_of(curves: [Parabola<Fraction>], a: Int, b: Int, h: Int) -> [Fraction] {

@@ -79,7 +79,7 @@ pub proof fn parabola_is_tame(
 
   (term, all) = (member.term(scale_of(members), thickness, layer), terms(thickness, members, layer))
   term_is_tame(thickness, member, scale_of(members), layer)
-  applied_is_tame(term, summed(all).cuts(all.size))
+  applied_is_tame(term, summed(all).cuts(all.size + thickness.size))
 }
 
 pub proof fn eased_is_tame(

@@ -376,8 +376,8 @@ proof fn rises_add_up(
 }
 
 // The terms, and all that's worked out from their sum by dividing, are whole in this scale.
-spec fn suits(terms: [Term<Fraction>], scale: Int) -> Bool {
-  (wanted, cuts) = (summed(terms).wanted(), summed(terms).cuts(terms.size))
+spec fn suits(terms: [Term<Fraction>], layers: Int, scale: Int) -> Bool {
+  (wanted, cuts) = (summed(terms).wanted(), summed(terms).cuts(terms.size + layers))
   scale > 0
     and (every term in terms { is_whole_term(term, scale) })
     and is_whole(wanted.0, scale)
@@ -388,13 +388,13 @@ spec fn suits(terms: [Term<Fraction>], scale: Int) -> Bool {
     and is_whole(cuts.bottom.falling, scale)
 }
 
-spec fn suitable_scale(terms: [Term<Fraction>]) -> Int {
+spec fn suitable_scale(terms: [Term<Fraction>], layers: Int) -> Int {
   opaque
 
-  claim suits(terms, result)
+  claim suits(terms, layers, result)
 
   (wanted, cuts, curves) =
-    (summed(terms).wanted(), summed(terms).cuts(terms.size), curves_of(terms))
+    (summed(terms).wanted(), summed(terms).cuts(terms.size + layers), curves_of(terms))
   quotients = [
     wanted.0,
     wanted.1,
@@ -484,17 +484,23 @@ pub spec fn have_tame_sum(
     )
 }
 
-pub proof fn eased_sum_is_tame(terms: [Term<Fraction>], weights: [Fraction], weight_scale: Int) {
+pub proof fn eased_sum_is_tame(
+  terms: [Term<Fraction>],
+  layers: Int,
+  weights: [Fraction],
+  weight_scale: Int,
+) {
   require have_weights(terms, weights, weight_scale)
   require every term in terms { runs_between(term.curve, term.above, term.below) }
-  claim have_tame_sum(terms, weights, terms.map(term => eased(terms, term)))
+  claim have_tame_sum(terms, weights, terms.map(term => eased(terms, term, layers)))
 
-  (scale, count) = (suitable_scale(terms), terms.size)
-  (cuts, finest) = (summed(terms).cuts(count), 3 * (scale * scale))
+  (scale, count) = (suitable_scale(terms, layers), terms.size)
+  (cuts, finest) = (summed(terms).cuts(count + layers), 3 * (scale * scale))
   curves = all_applied(terms, cuts)
-  prove identical(terms[..count], terms), identical(curves, terms.map(term => eased(terms, term)))
+  prove identical(terms[..count], terms),
+    identical(curves, terms.map(term => eased(terms, term, layers)))
   summed_in_units(terms, weights, count, weight_scale, scale)
-  cuts_are_enough(summed(terms), count, weight_scale, scale)
+  cuts_are_enough(summed(terms), count + layers, weight_scale, scale)
   rises_add_up(terms, weights, cuts, count, weight_scale, scale)
   prove every i in 0..count {
     identical(curves[i].mean, terms[i].curve.mean)
@@ -552,11 +558,12 @@ proof fn slopes_make_it_tame(
 // If the sum is tame already, each member keeps its rises.
 pub proof fn tame_sum_is_left_alone(
   terms: [Term<Fraction>],
+  layers: Int,
   weights: [Fraction],
   weight_scale: Int,
   i: Int,
 ) {
-  spec (was, now) = (terms[i].curve, eased(terms, terms[i]))
+  spec (was, now) = (terms[i].curve, eased(terms, terms[i], layers))
 
   require have_weights(terms, weights, weight_scale), 0 <= i < terms.size
   require every term in terms { runs_between(term.curve, term.above, term.below) }
@@ -566,11 +573,11 @@ pub proof fn tame_sum_is_left_alone(
     now.upper_rise.is_equal_to(was.upper_rise),
     now.lower_rise.is_equal_to(was.lower_rise)
 
-  (scale, count, curves) = (suitable_scale(terms), terms.size, curves_of(terms))
-  cuts = summed(terms).cuts(count)
+  (scale, count, curves) = (suitable_scale(terms, layers), terms.size, curves_of(terms))
+  cuts = summed(terms).cuts(count + layers)
   prove identical(terms[..count], terms), identical(now, terms[i].applied(cuts))
   summed_in_units(terms, weights, count, weight_scale, scale)
-  cuts_are_enough(summed(terms), count, weight_scale, scale)
+  cuts_are_enough(summed(terms), count + layers, weight_scale, scale)
   total_in_units(weights, uppers(curves), count, scale)
   total_in_units(weights, lowers(curves), count, scale)
   total_in_units(weights, means(curves), count, scale)
