@@ -34,6 +34,7 @@ int main(void) {
   for (size_t i = 0; i < result.ok.size; i++) printf("refused %d\n", (int)result.ok.data[i].column);
   air_drop_RefusalList(&result.ok);
   printf("%g %g\n", state[0][0], state[1][0]);  // 260 6
+  return 0;
 }
 ```
 

@@ -3,11 +3,24 @@
 set -eu
 
 stet build air.stet --lib c -o dist/c
-for name in tests model bench; do
-  cc -O2 -Wall -Wextra -iquote dist/c "hosts/c/$name.c" dist/c/air_rt.c dist/c/libair.a -pthread -lm -o "dist/$name"
+
+# Each of README.md's samples goes in a file that's named for its section.
+rm -rf dist/readme
+mkdir dist/readme
+awk '/^## / { name = tolower(substr($0, 4)); gsub(/[^a-z]+/, "_", name) }
+     /^```/ { is_sample = /^```c/; next }
+     is_sample { print > ("dist/readme/" name ".inc") }' README.md
+
+for name in tests samples model bench; do
+  cc -O2 -Wall -Wextra -iquote dist/c -iquote dist/readme "hosts/c/$name.c" dist/c/air_rt.c dist/c/libair.a -pthread -lm -o "dist/$name"
 done
 
 dist/tests
+dist/samples | uniq > dist/samples.txt
+diff - dist/samples.txt <<'END'
+260 6
+passed
+END
 dist/model > dist/model.txt
 diff - dist/model.txt <<'END'
 column 0 before   0.000   0.000   0.500   3.000   8.000  12.000   total 384000.000

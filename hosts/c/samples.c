@@ -1,0 +1,83 @@
+// Runs the samples in README.md. test/hosts.sh copies each to a file that's named for its section.
+#define _GNU_SOURCE
+#include <fenv.h>
+#include <math.h>
+#include <stdio.h>
+#include <stdlib.h>
+#include <string.h>
+#include "air.h"
+
+#define EXPECT(condition) \
+  do { if (!(condition)) { printf("%s:%d: failed: %s\n", __FILE__, __LINE__, #condition); exit(1); } } while (0)
+
+#ifdef __SSE2__
+#include <xmmintrin.h>
+static void flush_to_zero(void) { _MM_SET_FLUSH_ZERO_MODE(_MM_FLUSH_ZERO_ON); }
+static unsigned vector_mode(void) { return _mm_getcsr() & ~_MM_EXCEPT_MASK; }
+#else  // C has no way to ask for it, so other processors only try the other modes.
+static void flush_to_zero(void) {}
+static unsigned vector_mode(void) { return 0; }
+#endif
+
+#define main first_sample
+#include "try_it.inc"
+#undef main
+
+// It prints its answers, which test/hosts.sh looks at.
+static void try_it(void) { EXPECT(first_sample() == 0); }
+
+static void expect_none_listed(air_RefusalListOrBadLayout result) {
+  EXPECT(result.kind == air_RefusalListOrBadLayout_ok && result.ok.size == 0);
+  air_drop_RefusalList(&result.ok);
+}
+
+static void thicknesses_among_the_values(void) {
+#include "thicknesses_among_the_values.inc"
+  expect_none_listed(result);
+  EXPECT(!memcmp(state, (double[]){1, 3, 6, 4, 3, 1, 8, 6}, sizeof state));
+}
+
+static void families_of_tracers(void) {
+#include "families_of_tracers.inc"
+  expect_none_listed(result);
+  EXPECT(!memcmp(state, (double[]){30, 70, 90, 10, 70, 90}, sizeof state));
+}
+
+// A model's floating-point mode, and the flags that its dynamics raise.
+typedef struct { bool flushes; int rounding, traps, flags; } Setting;
+
+// It uses real arithmetic, since feraiseexcept may set the flags of a unit that doubles don't use.
+static void raise_flags(int flags) {
+  volatile double zero = 0, huge = 1e300, result;
+  if (flags & FE_INVALID) result = zero / zero;
+  if (flags & FE_OVERFLOW) result = huge * huge;
+  (void)result;
+}
+
+static void expect_flags_are_kept(void (*sample)(void), Setting setting) {
+  if (setting.flushes) flush_to_zero();
+  fesetround(setting.rounding);
+  feenableexcept(setting.traps);
+  raise_flags(setting.flags);
+  int traps = fegetexcept();
+  unsigned mode = vector_mode();
+
+  sample();
+  EXPECT(fetestexcept(setting.flags) == setting.flags);
+  EXPECT(fegetround() == setting.rounding && fegetexcept() == traps && vector_mode() == mode);
+  fesetenv(FE_DFL_ENV);
+}
+
+static void test_flags_are_kept(void (*sample)(void)) {
+  int flags = FE_INVALID | FE_OVERFLOW;
+  expect_flags_are_kept(sample, (Setting){.flushes = true, .rounding = FE_TONEAREST, .flags = flags});
+  expect_flags_are_kept(sample, (Setting){.rounding = FE_UPWARD, .flags = flags});
+  expect_flags_are_kept(sample, (Setting){.rounding = FE_TONEAREST, .traps = FE_DIVBYZERO, .flags = flags});
+}
+
+int main(void) {
+  test_flags_are_kept(try_it);
+  test_flags_are_kept(thicknesses_among_the_values);
+  test_flags_are_kept(families_of_tracers);
+  puts("passed");
+}
