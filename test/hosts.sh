@@ -10,6 +10,9 @@ mkdir dist/readme
 awk '/^## / { name = tolower(substr($0, 4)); gsub(/[^a-z]+/, "_", name) }
      /^```/ { is_sample = /^```c/; next }
      is_sample { print > ("dist/readme/" name ".inc") }' README.md
+for sample in dist/readme/*; do
+  grep -q "include \"${sample##*/}\"" hosts/c/samples.c || { echo "$sample isn't tested"; exit 1; }
+done
 
 for name in tests samples model bench; do
   cc -O2 -Wall -Wextra -iquote dist/c -iquote dist/readme "hosts/c/$name.c" dist/c/air_rt.c dist/c/libair.a -pthread -lm -o "dist/$name"

@@ -48,9 +48,12 @@ typedef struct { bool flushes; int rounding, traps, flags; } Setting;
 
 // It uses real arithmetic, since feraiseexcept may set the flags of a unit that doubles don't use.
 static void raise_flags(int flags) {
-  volatile double zero = 0, huge = 1e300, result;
+  volatile double zero = 0, huge = 1e300, tiny = 1e-300, result;
   if (flags & FE_INVALID) result = zero / zero;
+  if (flags & FE_DIVBYZERO) result = huge / zero;
   if (flags & FE_OVERFLOW) result = huge * huge;
+  if (flags & FE_UNDERFLOW) result = tiny * tiny;
+  if (flags & FE_INEXACT) result = huge + tiny;
   (void)result;
 }
 
@@ -68,11 +71,16 @@ static void expect_flags_are_kept(void (*sample)(void), Setting setting) {
   fesetenv(FE_DFL_ENV);
 }
 
+// Tries every set of flags, in every mode, with and without a trap.
 static void test_flags_are_kept(void (*sample)(void)) {
-  int flags = FE_INVALID | FE_OVERFLOW;
-  expect_flags_are_kept(sample, (Setting){.flushes = true, .rounding = FE_TONEAREST, .flags = flags});
-  expect_flags_are_kept(sample, (Setting){.rounding = FE_UPWARD, .flags = flags});
-  expect_flags_are_kept(sample, (Setting){.rounding = FE_TONEAREST, .traps = FE_DIVBYZERO, .flags = flags});
+  int roundings[] = {FE_TONEAREST, FE_UPWARD, FE_DOWNWARD, FE_TOWARDZERO};
+  for (int flags = 0; flags <= FE_ALL_EXCEPT; flags++) {
+    if (flags & ~FE_ALL_EXCEPT) continue;
+    for (int mode = 0; mode < 16; mode++) {
+      int traps = mode & 2 ? (FE_INVALID | FE_DIVBYZERO | FE_OVERFLOW) & ~flags : 0;
+      expect_flags_are_kept(sample, (Setting){mode & 1, roundings[mode / 4], traps, flags});
+    }
+  }
 }
 
 int main(void) {
