@@ -31,6 +31,7 @@ None.
     with no families.
 12. Families never change which columns are listed, or why.
 13. No answer in a layer with air depends on what an old layer with no air held, at rest or not.
+14. A model that follows README.md loses no floating-point flag, in any mode.
 
 ## Other rules
 - The top and bottom layers are flat. They have a neighbor on one side only, and making no new extremes

@@ -10,13 +10,14 @@ quantity is smooth, except at its peaks and in the top and bottom layers, which 
 ## Try it
 
     stet release air.stet --lib c -o out
-    cc -O2 -iquote out hosts/c/model.c out/air_rt.c out/libair.a -pthread -o out/model
+    cc -O2 -iquote out hosts/c/model.c out/air_rt.c out/libair.a -pthread -lm -o out/model
     out/model
 
 [hosts/c/model.c](hosts/c/model.c) is a toy model to start from, with a family of tracers. The simplest
 call is this:
 
 ```c
+#include <fenv.h>
 #include <stdio.h>
 #include "air.h"
 
@@ -27,8 +28,11 @@ int main(void) {
   air_Layering before = {.thickness = {drifted, 2}, .layers = 2, .layer_stride = 1};
   air_Layering after = {.thickness = {standard, 2}, .layers = 2, .layer_stride = 1};
   air_Layout layout = {.columns = 1, .quantities = 2, .quantity_stride = 2, .layer_stride = 1};
+  fenv_t saved;  // A call can wipe the floating-point flags, so save them and put them back.
+  fegetenv(&saved);
   air_RefusalListOrBadLayout result =
       air_remap(&before, &after, (air_MutableF64Slice){&state[0][0], 4}, &layout);
+  fesetenv(&saved);
   if (result.kind == air_RefusalListOrBadLayout_failed) return 1;
 
   for (size_t i = 0; i < result.ok.size; i++) printf("refused %d\n", (int)result.ok.data[i].column);
@@ -64,9 +68,32 @@ int main(void) {
 - **The process aborts** if memory runs out, or if the array of values overlaps anything else that's
   passed by a pointer, such as an array of thicknesses. Make the call inside `air_TRY` to get a status
   instead, and no value will have changed.
+- **A call can wipe the floating-point flags,** so save them around it ([see below](#floating-point-flags)).
 - **Memory.** A call takes all that it needs at the start: working copies of up to 16 columns, and
   16 bytes a column for the list. Free the list even if it's empty. Families take the room of three
   more columns, a byte for each quantity and a few words for each member.
+
+## Floating-point flags
+A call works in the default floating-point mode, and gives the model its own mode back. But **it can't keep
+the model's exception flags.** If the model uses flush-to-zero, another rounding mode or a trap, then on
+x86-64 the wrapper that Stet generates clears them, before any of the library's code runs. In the default
+mode they're kept, but even a sound call may raise others, such as `FE_INVALID`.
+
+So put `fegetenv` before each call and `fesetenv` after it, in the thread that makes it, and link with `-lm`.
+The flags are then just as they were. Both go outside any `air_TRY`, since a call that stops skips the rest of that.
+
+```c
+#include <fenv.h>
+
+static air_TryStatus try_remap(const air_Grid *grid, air_FamilySlice families, air_MutableF64Slice array,
+                               air_RefusalListOrBadLayout *result) {
+  fenv_t saved;
+  fegetenv(&saved);
+  air_TryStatus status = air_TRY(NULL, *result = air_remap_families(grid, families, array));
+  fesetenv(&saved);
+  return status;
+}
+```
 
 ## A column at rest
 A column is at rest if its two layerings have the same number of layers, each new thickness is within
@@ -101,7 +128,10 @@ air_Grid grid = {
   .first_value = 2,
   .layout = {.columns = 2, .quantities = 1, .column_stride = 4, .layer_stride = 1},
 };
+fenv_t saved;
+fegetenv(&saved);
 air_RefusalListOrBadLayout result = air_remap_grid(&grid, (air_MutableF64Slice){(double *)state, 8});
+fesetenv(&saved);
 ```
 
 The thicknesses may lie before the values, after them or in their gaps, with their own strides, and
@@ -140,8 +170,11 @@ air_Grid grid = {
 };
 air_Member vapor[] = {{.quantity = 0, .weight = 1}, {.quantity = 1, .weight = -1}};
 air_Family families[] = {{.members = {vapor, 2}}};
+fenv_t saved;
+fegetenv(&saved);
 air_RefusalListOrBadLayout result =
     air_remap_families(&grid, (air_FamilySlice){families, 1}, (air_MutableF64Slice){state[0], 6});
+fesetenv(&saved);
 // Total water is now 30, 70, and cloud water 10, 70. By itself, it would be 6.25, 73.75.
 ```
 
@@ -291,6 +324,8 @@ weights are whole numbers, as any doubles are in a small enough unit.
 - That 4 N ε is wide enough for the rounding in sums of thicknesses, and that the tolerances which are
   advised above are wide enough.
 - That a call which runs out of memory has changed nothing. Each allocation is made to fail in turn.
+- Each sample above, just as it's written here. On x86-64 with glibc, each keeps every floating-point flag,
+  in each rounding mode, with and without flush-to-zero and traps.
 - From C, where no proof reaches: the wrapper, threads, the caller's rounding mode and traps, NaN
   payloads, a thousand quantities or members and a million layers. Threads whose columns are
   interleaved in one array are tested too, with the thicknesses apart or among them, though that's more

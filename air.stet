@@ -152,6 +152,9 @@ spec fn is_listed(refusals: [Refusal], column: Int) -> Bool {
 // From C, the call aborts if either array of thicknesses overlaps `values`, even if they only lie
 // in the gaps between its strides. For such a grid, call `air_remap_grid` instead, which also
 // takes a tolerance.
+//
+// From C, this call and the others can wipe the floating-point exception flags. To keep them, put
+// `fegetenv` before the call and `fesetenv` after it.
 export fn remap(
   before: Layering,
   after: Layering,

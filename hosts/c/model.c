@@ -1,4 +1,5 @@
 // A toy model. Its layers drift for a while, and are then put back on the standard levels.
+#include <fenv.h>
 #include <stdio.h>
 #include "air.h"
 
@@ -74,7 +75,11 @@ int main(void) {
   air_Member shares[] = {{.quantity = DUST, .weight = 1}, {.quantity = SALT, .weight = 1}, {.quantity = SOOT, .weight = 1}};
   air_Family families[] = {{.members = {shares, 3}}};
 
+  // A call can wipe the floating-point flags that the dynamics raised, so they're saved and put back.
+  fenv_t saved;
+  fegetenv(&saved);
   air_RefusalListOrBadLayout result = air_remap_families(&grid, (air_FamilySlice){families, 1}, values);
+  fesetenv(&saved);
   if (result.kind == air_RefusalListOrBadLayout_failed) {
     fprintf(stderr, "bad layout: %d\n", result.failed);
     return 1;

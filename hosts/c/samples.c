@@ -22,6 +22,7 @@ static unsigned vector_mode(void) { return 0; }
 #define main first_sample
 #include "try_it.inc"
 #undef main
+#include "floating_point_flags.inc"
 
 // It prints its answers, which test/hosts.sh looks at.
 static void try_it(void) { EXPECT(first_sample() == 0); }
@@ -41,6 +42,27 @@ static void families_of_tracers(void) {
 #include "families_of_tracers.inc"
   expect_none_listed(result);
   EXPECT(!memcmp(state, (double[]){30, 70, 90, 10, 70, 90}, sizeof state));
+}
+
+// Makes a call with no families, one with a family and one that stops. None may raise a flag either.
+static void floating_point_flags(void) {
+  double drifted[] = {100, 300}, standard[] = {200, 200};
+  air_Grid grid = {
+    .before = {{air_Place_apart, .apart = {drifted, 2}}, .layers = 2, .layer_stride = 1},
+    .after = {{air_Place_apart, .apart = {standard, 2}}, .layers = 2, .layer_stride = 1},
+    .layout = {.columns = 1, .quantities = 2, .quantity_stride = 2, .layer_stride = 1},
+  };
+  air_Family family = {{(air_Member[]){{0, 1}, {1, 1}}, 2}};
+  air_RefusalListOrBadLayout result;
+  int flags = fetestexcept(FE_ALL_EXCEPT);
+  for (size_t families = 0; families <= 1; families++) {
+    double state[] = {280, 240, 8, 4};
+    EXPECT(try_remap(&grid, (air_FamilySlice){&family, families}, (air_MutableF64Slice){state, 4}, &result) == air_RETURNED);
+    expect_none_listed(result);
+    EXPECT(!memcmp(state, (double[]){260, 240, 6, 4}, sizeof state));
+  }
+  EXPECT(try_remap(&grid, (air_FamilySlice){NULL, 0}, (air_MutableF64Slice){drifted, 2}, &result) == air_PANICKED);
+  EXPECT(fetestexcept(FE_ALL_EXCEPT) == flags);
 }
 
 // A model's floating-point mode, and the flags that its dynamics raise.
@@ -85,6 +107,7 @@ static void test_flags_are_kept(void (*sample)(void)) {
 
 int main(void) {
   test_flags_are_kept(try_it);
+  test_flags_are_kept(floating_point_flags);
   test_flags_are_kept(thicknesses_among_the_values);
   test_flags_are_kept(families_of_tracers);
   puts("passed");
