@@ -24,6 +24,20 @@ static unsigned vector_mode(void) { return 0; }
 #undef main
 #include "floating_point_flags.inc"
 
+// README.md has no sample for this. It says to call once for each array.
+static air_RefusalListOrBadLayout remap_arrays(const air_Layering *before, const air_Layering *after, size_t columns,
+                                               double *const arrays[], size_t count, double *work) {
+  (void)work;
+  size_t layers = before->layers > after->layers ? before->layers : after->layers;
+  air_Layout layout = {.columns = columns, .quantities = 1, .column_stride = layers, .layer_stride = 1};
+  air_RefusalListOrBadLayout result = {.kind = air_RefusalListOrBadLayout_ok};
+  for (size_t i = 0; i < count; i++) {
+    air_RefusalListOrBadLayout own = air_remap(before, after, (air_MutableF64Slice){arrays[i], columns * layers}, &layout);
+    if (own.ok.size) result = own;
+  }
+  return result;
+}
+
 // It prints its answers, which test/hosts.sh looks at.
 static void try_it(void) { EXPECT(first_sample() == 0); }
 
@@ -63,6 +77,22 @@ static void floating_point_flags(void) {
   }
   EXPECT(try_remap(&grid, (air_FamilySlice){NULL, 0}, (air_MutableF64Slice){drifted, 2}, &result) == air_PANICKED);
   EXPECT(fetestexcept(FE_ALL_EXCEPT) == flags);
+}
+
+// The second column's moisture has a NaN, and either array may come first.
+static void quantities_in_separate_arrays(void) {
+  double drifted[] = {100, 300}, standard[] = {200, 200}, work[8];
+  air_Layering before = {.thickness = {drifted, 2}, .layers = 2, .layer_stride = 1};
+  air_Layering after = {.thickness = {standard, 2}, .layers = 2, .layer_stride = 1};
+  for (int first = 0; first <= 1; first++) {
+    double heat[] = {280, 240, 280, 240}, moisture[] = {8, 4, 8, NAN}, *arrays[] = {heat, moisture, heat};
+    air_RefusalListOrBadLayout result = remap_arrays(&before, &after, 2, arrays + first, 2, work);
+    EXPECT(result.kind == air_RefusalListOrBadLayout_ok && result.ok.size == 1);
+    EXPECT(result.ok.data[0].column == 1 && result.ok.data[0].reason == air_Reason_bad_value);
+    air_drop_RefusalList(&result.ok);
+    EXPECT(!memcmp(heat, (double[]){260, 240, 280, 240}, sizeof heat));
+    EXPECT(!memcmp(moisture, (double[]){6, 4, 8, NAN}, sizeof moisture));
+  }
 }
 
 // A model's floating-point mode, and the flags that its dynamics raise.
@@ -107,6 +137,7 @@ static void test_flags_are_kept(void (*sample)(void)) {
 
 int main(void) {
   test_flags_are_kept(try_it);
+  test_flags_are_kept(quantities_in_separate_arrays);
   test_flags_are_kept(floating_point_flags);
   test_flags_are_kept(thicknesses_among_the_values);
   test_flags_are_kept(families_of_tracers);
