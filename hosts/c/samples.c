@@ -95,6 +95,73 @@ static void quantities_in_separate_arrays(void) {
   }
 }
 
+enum { COLUMNS = 20, ARRAYS = 10, LAYERS = 5 };
+
+// Shares out 100 units of air. Now and then the total is wrong, or a thickness is bad.
+static void deal_air(double *thickness, size_t layers) {
+  memset(thickness, 0, layers * sizeof *thickness);
+  for (int unit = 0; unit < 100; unit += 20) thickness[lrand48() % layers] += 20;
+  if (lrand48() % 20 == 0) thickness[0] += lrand48() % 2 ? 1 : NAN;
+}
+
+static void *allocate_while_allowed(void *context, size_t size) {
+  long *allowed = context;
+  return (*allowed)-- > 0 ? malloc(size) : NULL;
+}
+
+static void release(void *context, void *block) { (void)context, free(block); }
+
+// Draws arrays with faults anywhere. A column is listed and keeps its bits in all of them, or else gets in each
+// what it would by itself. If memory runs out at any point, no array changes.
+static void test_no_column_is_on_two_layerings(void) {
+  size_t columns = 1 + lrand48() % COLUMNS, count = 1 + lrand48() % ARRAYS;
+  size_t old_layers = 1 + lrand48() % LAYERS, new_layers = 1 + lrand48() % LAYERS;
+  size_t layers = old_layers > new_layers ? old_layers : new_layers;
+  double drifted[COLUMNS * LAYERS], standard[COLUMNS * LAYERS], work[ARRAYS * COLUMNS * LAYERS];
+  double start[ARRAYS][COLUMNS * LAYERS], end[ARRAYS][COLUMNS * LAYERS], alone[ARRAYS][COLUMNS * LAYERS], *arrays[ARRAYS];
+  for (size_t column = 0; column < columns; column++) {
+    deal_air(drifted + column * LAYERS, old_layers), deal_air(standard + column * LAYERS, new_layers);
+  }
+  for (size_t i = 0; i < ARRAYS; i++) {
+    for (size_t at = 0; at < COLUMNS * LAYERS; at++) start[i][at] = end[i][at] = alone[i][at] = lrand48() % 50 ? drand48() : NAN;
+    arrays[i] = end[i];
+  }
+
+  air_Layering before = {{drifted, COLUMNS * LAYERS}, old_layers, .column_stride = LAYERS, .layer_stride = 1};
+  air_Layering after = {{standard, COLUMNS * LAYERS}, new_layers, .column_stride = LAYERS, .layer_stride = 1};
+  air_Layout layout = {.columns = columns, .quantities = 1, .column_stride = layers, .layer_stride = 1};
+  bool is_faulty[COLUMNS] = {0};
+  air_RefusalListOrBadLayout result;
+  for (size_t i = 0; i < count; i++) {
+    result = air_remap(&before, &after, (air_MutableF64Slice){alone[i], COLUMNS * LAYERS}, &layout);
+    for (size_t at = 0; at < result.ok.size; at++) is_faulty[result.ok.data[at].column] = true;
+    air_drop_RefusalList(&result.ok);
+  }
+
+  long allowed;
+  air_Heap heap;
+  for (long allocations = 0;; allocations++) {
+    allowed = allocations;
+    heap = (air_Heap){.allocate = allocate_while_allowed, .release = release, .context = &allowed};
+    air_TryStatus status = air_TRY(&heap, result = remap_arrays(&before, &after, columns, arrays, count, work));
+    if (status == air_RETURNED) break;
+    EXPECT(status == air_OUT_OF_MEMORY && !memcmp(end, start, sizeof start));
+    air_free_heap(&heap);
+  }
+
+  EXPECT(result.kind == air_RefusalListOrBadLayout_ok);
+  size_t listed = 0;
+  for (size_t column = 0; column < columns; column++) {
+    if (is_faulty[column]) EXPECT(listed < result.ok.size && (size_t)result.ok.data[listed++].column == column);
+    for (size_t i = 0; i < count; i++) {
+      const double *wanted = is_faulty[column] ? start[i] : alone[i];
+      EXPECT(!memcmp(end[i] + column * layers, wanted + column * layers, layers * sizeof(double)));
+    }
+  }
+  EXPECT(listed == result.ok.size);
+  air_free_heap(&heap);
+}
+
 // A model's floating-point mode, and the flags that its dynamics raise.
 typedef struct { bool flushes; int rounding, traps, flags; } Setting;
 
@@ -136,6 +203,7 @@ static void test_flags_are_kept(void (*sample)(void)) {
 }
 
 int main(void) {
+  for (int trial = 0; trial < 1000; trial++) test_no_column_is_on_two_layerings();
   test_flags_are_kept(try_it);
   test_flags_are_kept(quantities_in_separate_arrays);
   test_flags_are_kept(floating_point_flags);
