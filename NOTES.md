@@ -31,14 +31,14 @@ None.
     with no families.
 12. Families never change which columns are listed, or why.
 13. No answer in a layer with air depends on what an old layer with no air held, at rest or not.
-14. A model that follows README.md loses no floating-point flag, in any mode.
+14. A model that follows README.md loses no floating-point flag, in any mode, and never has a column on
+    two layerings.
 
 ## Other rules
 - The top and bottom layers are flat. They have a neighbor on one side only, and making no new extremes
   matters more than their accuracy.
-- A bad value in one quantity holds back its whole column, so that a column is never left on two
-  layerings at once. Outside a family, it's the one way in which quantities affect each other
-  (rule 6).
+- A bad value in one quantity holds back all of the call's quantities in that column (rule 14). Outside
+  a family, it's the one way in which quantities affect each other (rule 6).
 - A finite fill value, such as 9.97e36, in a layer with air is data.
 - A column with several faults is listed once. A bad thickness comes first, then totals that
   disagree, and then a bad value.

@@ -45,7 +45,8 @@ int main(void) {
 ## The call
 - **Values** are amounts per unit of thickness, such as temperatures or mixing ratios. Each is at
   `column * column_stride + quantity * quantity_stride + layer * layer_stride`, counted in doubles.
-  The axes may be in any order, with padding. For quantities in separate arrays, call once for each.
+  The axes may be in any order, with padding. All of a column's quantities go in one call, even if
+  they're [in separate arrays](#quantities-in-separate-arrays).
 - **The layerings** have their own strides, and may have different numbers of layers, up to a
   million. The values need room for the longer one.
 - **A layer may have no air.** The value in such an old layer is ignored, and such a new layer gets
@@ -72,6 +73,39 @@ int main(void) {
 - **Memory.** A call takes all that it needs at the start: working copies of up to 16 columns, and
   16 bytes a column for the list. Free the list even if it's empty. Families take the room of three
   more columns, a byte for each quantity and a few words for each member.
+
+## Quantities in separate arrays
+A call only knows of the array that it's given. So **don't call once for each array,** or share out a column's
+quantities among calls in any other way. A bad value would hold back the column in one call and not in the others,
+and leave it on two layerings. So would running out of memory partway.
+
+Copy them into one array, make one call, and copy them back. Each column is then moved in all of them or in none.
+
+```c
+#include <fenv.h>
+#include <string.h>
+
+// Each of the `count` arrays is [column][layer], with room for the longer layering. `work` has room for them all.
+static air_RefusalListOrBadLayout remap_arrays(const air_Layering *before, const air_Layering *after, size_t columns,
+                                               double *const arrays[], size_t count, double *work) {
+  size_t layers = before->layers > after->layers ? before->layers : after->layers, size = columns * layers;
+  air_Layout layout = {
+    .columns = columns, .quantities = count, .column_stride = layers, .quantity_stride = size, .layer_stride = 1,
+  };
+  for (size_t i = 0; i < count; i++) memcpy(work + i * size, arrays[i], size * sizeof *work);
+
+  fenv_t saved;
+  fegetenv(&saved);
+  air_RefusalListOrBadLayout result = air_remap(before, after, (air_MutableF64Slice){work, count * size}, &layout);
+  fesetenv(&saved);
+
+  for (size_t i = 0; i < count; i++) memcpy(arrays[i], work + i * size, size * sizeof *work);
+  return result;
+}
+```
+
+A column that's listed keeps its bits in every array, so keep its old thicknesses, and give the other columns their
+new ones. If the call fails, none has been moved. To make do with a small `work`, pass a block of columns at a time.
 
 ## Floating-point flags
 A call works in the default floating-point mode, and gives the model its own mode back. But **it can't keep
@@ -325,7 +359,8 @@ weights are whole numbers, as any doubles are in a small enough unit.
   advised above are wide enough.
 - That a call which runs out of memory has changed nothing. Each allocation is made to fail in turn.
 - Each sample above, just as it's written here. On x86-64 with glibc, each keeps every floating-point flag,
-  in each rounding mode, with and without flush-to-zero and traps.
+  in each rounding mode, with and without flush-to-zero and traps. The one for separate arrays is tried with
+  faults anywhere, and with memory that runs out.
 - From C, where no proof reaches: the wrapper, threads, the caller's rounding mode and traps, NaN
   payloads, a thousand quantities or members and a million layers. Threads whose columns are
   interleaved in one array are tested too, with the thicknesses apart or among them, though that's more

@@ -147,7 +147,8 @@ spec fn is_listed(refusals: [Refusal], column: Int) -> Bool {
 // says more.
 //
 // Returns the columns that it refused, in order. If it fails, or runs out of memory, it has
-// changed nothing.
+// changed nothing. Pass all of a column's quantities in one call, or it may be refused for some and
+// moved for the rest.
 //
 // From C, the call aborts if either array of thicknesses overlaps `values`, even if they only lie
 // in the gaps between its strides. For such a grid, call `air_remap_grid` instead, which also

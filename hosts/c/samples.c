@@ -23,20 +23,7 @@ static unsigned vector_mode(void) { return 0; }
 #include "try_it.inc"
 #undef main
 #include "floating_point_flags.inc"
-
-// README.md has no sample for this. It says to call once for each array.
-static air_RefusalListOrBadLayout remap_arrays(const air_Layering *before, const air_Layering *after, size_t columns,
-                                               double *const arrays[], size_t count, double *work) {
-  (void)work;
-  size_t layers = before->layers > after->layers ? before->layers : after->layers;
-  air_Layout layout = {.columns = columns, .quantities = 1, .column_stride = layers, .layer_stride = 1};
-  air_RefusalListOrBadLayout result = {.kind = air_RefusalListOrBadLayout_ok};
-  for (size_t i = 0; i < count; i++) {
-    air_RefusalListOrBadLayout own = air_remap(before, after, (air_MutableF64Slice){arrays[i], columns * layers}, &layout);
-    if (own.ok.size) result = own;
-  }
-  return result;
-}
+#include "quantities_in_separate_arrays.inc"
 
 // It prints its answers, which test/hosts.sh looks at.
 static void try_it(void) { EXPECT(first_sample() == 0); }
