@@ -1,0 +1,66 @@
+// Times columns at rest against columns that are moved, in every order of the axes. It fails if they take
+// over twice as long.
+#define _GNU_SOURCE
+#include <math.h>
+#include <stdio.h>
+#include <stdlib.h>
+#include <time.h>
+#include "air.h"
+
+// With a power of two, a column's values compete for the same few places in the cache.
+enum { COLUMNS = 32768, QUANTITIES = 40, LAYERS = 72 };
+
+static double seconds(void) {
+  struct timespec now;
+  clock_gettime(CLOCK_MONOTONIC, &now);
+  return now.tv_sec + now.tv_nsec * 1e-9;
+}
+
+// The new thicknesses are 1 and then 1400s, and the old ones begin with `first` and `second` instead.
+static double time_call(double *values, air_Layout layout, double first, double second) {
+  double drifted[LAYERS], standard[LAYERS];
+  for (int layer = 0; layer < LAYERS; layer++) drifted[layer] = standard[layer] = layer ? 1400 : 1;
+  drifted[0] = first, drifted[1] = second;
+  air_Layering before = {{drifted, LAYERS}, .layers = LAYERS, .layer_stride = 1};
+  air_Layering after = {{standard, LAYERS}, .layers = LAYERS, .layer_stride = 1};
+  air_MutableF64Slice all = {values, COLUMNS * layout.quantities * LAYERS};
+
+  double start = seconds();
+  air_RefusalListOrBadLayout result = air_remap(&before, &after, all, &layout);
+  double time = seconds() - start;
+  if (result.kind != air_RefusalListOrBadLayout_ok || result.ok.size) fputs("refused\n", stderr), exit(1);
+  air_drop_RefusalList(&result.ok);
+  return time;
+}
+
+// `order` has the axes' initials, from the outermost.
+static air_Layout laid_out(const char *order, int64_t quantities) {
+  air_Layout layout = {.columns = COLUMNS, .quantities = quantities};
+  for (int64_t axis = 2, stride = 1; axis >= 0; axis--) {
+    if (order[axis] == 'c') layout.column_stride = stride, stride *= COLUMNS;
+    if (order[axis] == 'q') layout.quantity_stride = stride, stride *= quantities;
+    if (order[axis] == 'l') layout.layer_stride = stride, stride *= LAYERS;
+  }
+  return layout;
+}
+
+int main(void) {
+  double *values = malloc(sizeof(double) * COLUMNS * QUANTITIES * LAYERS), worst = 0;
+  if (!values) return perror("resting"), 1;
+
+  const char *orders[] = {"clq", "cql", "qcl", "lcq", "qlc", "lqc"};
+  for (int i = 0; i < 6; i++) {
+    air_Layout layout = laid_out(orders[i], QUANTITIES);
+    for (long at = 0; at < COLUMNS * layout.quantities * LAYERS; at++) values[at] = drand48();
+
+    double resting = INFINITY, moved = INFINITY;
+    for (int round = 0; round < 3; round++) {
+      resting = fmin(resting, time_call(values, layout, 1 + 1e-11, 1400));
+      moved = fmin(moved, time_call(values, layout, 1.1, 1399.9));
+    }
+    printf("%s: %.3f s at rest, %.3f s moved, %.1f times\n", orders[i], resting, moved, resting / moved);
+    worst = fmax(worst, resting / moved);
+  }
+  free(values);
+  return worst > 2;
+}
