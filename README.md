@@ -70,9 +70,10 @@ int main(void) {
   passed by a pointer, such as an array of thicknesses. Make the call inside `air_TRY` to get a status
   instead, and no value will have changed.
 - **A call can wipe the floating-point flags,** so save them around it ([see below](#floating-point-flags)).
-- **Memory.** A call takes all that it needs at the start: working copies of up to 16 columns, and
-  16 bytes a column for the list. Free the list even if it's empty. Families take the room of three
-  more columns, a byte for each quantity and a few words for each member.
+- **Memory.** A call takes all that it needs at the start. That's working copies of up to 16 columns, and of
+  one more if the layerings have as many layers, each with its quantities rounded up to a multiple of eight.
+  It's also about 400 bytes a layer, and 16 bytes a column for the list. Free the list even if it's empty.
+  Families take the room of three more columns, a byte for each quantity and a few words for each member.
 
 ## Quantities in separate arrays
 A call only knows of the array that it's given. So **don't call once for each array,** or share out a column's
@@ -381,8 +382,9 @@ family of three, and 1.6 to 2.2 s with all 40 quantities in families of two or f
 about three times what it would by itself. A call that names no families pays nothing for them.
 
 A column at rest takes a quarter to a half of the time of one that's moved. But if some layer changes by
-over 8 N ε of its own thickness, it takes up to about twice that time, since it's moved first, and then what
-can stay is put back.
+over 8 N ε of its own thickness, it's moved first, and then what can stay is put back. That takes at most about
+twice as long as moving it, in any order of the axes. On an Intel Xeon, [slow/resting.sh](slow/resting.sh) measured
+1.2 times with no families, and up to 1.5 with them.
 
 Subnormal values, under about 2e-308, took over ten times as long on an Intel Xeon. A call ignores the
 model's flush-to-zero mode, so set tracers that have faded that far to zero.

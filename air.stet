@@ -10,6 +10,7 @@ import ./layout { Layering, Layout, BadLayout, is_well_formed }
 import ./method/column { new_value }
 import ./method/rest as method_rest { can_stay, is_at_rest, is_still }
 import ./rest { Column, is_settled, is_settled_by_putting_back, members_are_moved }
+import ./rows { Row, lanes }
 import ./tile {
   Tile, copy_has_same_answers, copy_has_same_families, copy_has_same_range, copy_is_as_sound,
 }
@@ -310,9 +311,12 @@ export inline fn remap_families(grid: Grid, families: [Family], edit array: [F64
   has_families = not families.is_empty() and layout.columns > 0
   var profiles = if has_families { tile.new_profiles(old_layers) } else { [] }
   var stays = if has_families { List.filled(layout.quantities, false) } else { [] }
-  var refusals = List<Refusal>(), moved = List<Size>()
+  var refusals = List<Refusal>(), moved = List<Size>(), unmoved = List<Row>()
   refusals.reserve(layout.columns)
   moved.reserve(tile.slots.size)
+  if old_layers == new_layers and layout.columns > 0 {  // Only then can a column be at rest.
+    unmoved.reserve(layout.quantities.ceil_div(lanes) * old_layers)
+  }
 
   var first = 0
   while first < layout.columns {
@@ -381,6 +385,7 @@ export inline fn remap_families(grid: Grid, families: [Family], edit array: [F64
         refusals.push(Refusal { column, reason })
       } else if geometry.motion is not :still {
         geometry.weigh()
+        if geometry.motion is :at_rest { tile.copy_out(slot, edit unmoved) }
         spec gathered = tile
         if has_families {
           tile.remap_families(slot, geometry, families, edit profiles, edit scratch)
@@ -406,15 +411,16 @@ export inline fn remap_families(grid: Grid, families: [Family], edit array: [F64
         )
         spec remapped = tile
         if geometry.motion is :at_rest {
-          unmoved = Column {
-            values: array[start..],
+          resting = Column {
+            rows: unmoved,
+            layers: old_layers,
             layout,
             index: column,
             start: proof_only(values),
           }
 
-          proof members_are_moved(unmoved, geometry, families, tile, slot, before, after)
-          rest.put_back(unmoved, geometry, families, edit tile, slot, edit stays)
+          proof members_are_moved(resting, geometry, families, tile, slot, before, after)
+          rest.put_back(resting, geometry, families, edit tile, slot, edit stays)
         }
 
         proof is_settled_by_putting_back(

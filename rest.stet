@@ -9,32 +9,51 @@ import ./method/column as method_column { highest, lowest, picked, with_air }
 import ./method/family as method_family
 import ./method/rest as method
 import ./overlap { find_thickest }
-import ./rows { greater, lesser }
+import ./rows { Row, greater, lane, lanes, lesser }
 import ./tile { Tile }
 
-// One column of the model's array, which still has the values that it had at the `start`.
-pub data Column { values: [F64], layout: Layout, index: Size, start: ProofOnly<List<F64>> }
-
-inline fn Column.at(self, quantity: Size, layer: Size) -> F64 {
-  proved require @layout.has_sizes(), @layout.place(@index, quantity, layer) < @values.size
-  claim identical(result, @layout.value(@values, @index, quantity, layer))
-
-  @values[@layout.index(@index, quantity, layer)]
+// A copy of one column's batches, one after another, from before it was moved. The model's array
+// still has those values, but they may lie so far apart there that each would miss the cache.
+pub data Column {
+  rows: [Row],
+  layers: Size,
+  layout: Layout,
+  index: Size,
+  start: ProofOnly<List<F64>>,
 }
 
-// Returns the lowest and highest of a quantity's values in the old layers with air.
-fn Column.range(self, quantity: Size, geometry: Geometry) -> (F64, F64) {
-  spec means = picked(@series(quantity, geometry), geometry.sources)
+inline fn Column.batch(self, batch: Size) -> [Row] {
+  proved require (batch + 1) * @layers <= @rows.size
 
-  proved require @suits(geometry), quantity < @layout.quantities
-  claim identical(result, method.range_of(geometry.before, @series(quantity, geometry)))
+  @rows[batch * @layers..][..@layers]
+}
 
-  var low = @at(quantity, geometry.sources[0]), high = low
-  for done, layer in geometry.sources {
-    invariant identical(low, lowest(means, done)) and identical(high, highest(means, done))
+inline fn Column.at(self, quantity: Size, layer: Size) -> F64 {
+  proved require @is_copy(), quantity < @layout.quantities, layer < @layers
+  claim identical(result, @layout.value(@start, @index, quantity, layer))
 
-    value = @at(quantity, layer)
-    (low, high) = (lesser(value, low), greater(value, high))
+  @batch(quantity / lanes)[layer][quantity % lanes]
+}
+
+// Returns each lane's lowest and highest values in these layers.
+simd fn range(rows: [Row], layers: [Size]) -> (Row, Row) {
+  proved require layers.size > 0, every layer in layers { layer < rows.size }
+  claim every k in 0..lanes {
+    means = picked(lane(rows, k), layers)
+    identical((result.0[k], result.1[k]), (lowest(means, layers.size), highest(means, layers.size)))
+  }
+
+  var low = rows[layers[0]], high = low
+  for done, layer in layers {
+    invariant every k in 0..lanes {
+      means = picked(lane(rows, k), layers)
+      identical(low[k], lowest(means, done)) and identical(high[k], highest(means, done))
+    }
+
+    row = rows[layer]
+    for k in 0..lanes {
+      (low[k], high[k]) = (lesser(row[k], low[k]), greater(row[k], high[k]))
+    }
   }
 
   (low, high)
@@ -98,32 +117,29 @@ pub fn put_back(
   }
 
   if not families.is_empty() { mark(column, geometry, families, tile, slot, edit stays) }
-  for quantity in 0..column.layout.quantities {
-    is_kept = if families.is_empty() {
-      can_stay(column, geometry, quantity)
+  for batch in 0..column.layout.quantities.ceil_div(lanes) {
+    invariant is_put_back(
+      old tile,
+      tile,
+      slot,
+      families,
+      before,
+      after,
+      values,
+      layout,
+      column.index,
+      batch * lanes,
+    )
+
+    rows = column.batch(batch)
+    var are_kept = [false; lanes]
+    if families.is_empty() {
+      are_kept = can_stay(rows, geometry)
     } else {
-      stays[quantity]
+      for k, flag in stays[batch * lanes..].first_items(lanes) { are_kept[k] = flag }
     }
 
-    if not is_kept { continue }
-
-    spec earlier = tile
-    for layer in 0..geometry.after.size {
-      invariant every q in 0..layout.quantities {
-        every l in 0..after.size {
-          identical(
-            tile.value(slot, q, l),
-            if q == quantity and l < layer {
-              layout.value(values, column.index, q, l)
-            } else {
-              earlier.value(slot, q, l)
-            },
-          )
-        }
-      }
-
-      tile.set(slot, quantity, layer, column.at(quantity, layer))
-    }
+    tile.set_lanes(slot, batch, rows, are_kept)
   }
 }
 
@@ -153,12 +169,13 @@ fn mark(
     flag == is_left(families, before, after, values, layout, column.index, quantity)
   }
 
-  for quantity in 0..stays.size {
-    invariant every done in 0..quantity {
+  for batch in 0..stays.size.ceil_div(lanes) {
+    invariant every done in 0..min(batch * lanes, stays.size) {
       stays[done] == method.can_stay(before, after, column.series(done, geometry))
     }
 
-    stays[quantity] = can_stay(column, geometry, quantity)
+    flags = can_stay(column.batch(batch), geometry)
+    for k in 0..min(lanes, stays.size - batch * lanes) { stays[batch * lanes + k] = flags[k] }
   }
 
   for done, each in families {
@@ -184,35 +201,43 @@ fn mark(
   }
 }
 
-// Returns whether a quantity's old values, on the new layers, keep its total.
-fn can_stay(column: Column, geometry: Geometry, quantity: Size) -> Bool {
-  spec series = column.series(quantity, geometry)
-
-  proved require column.suits(geometry), quantity < column.layout.quantities
-  claim result == method.can_stay(geometry.before, geometry.after, series)
+// Returns whether each lane's old values, on the new layers, keep its total.
+simd fn can_stay(rows: [Row], geometry: Geometry) -> [Bool; lanes] {
+  proved require is_resting(geometry), rows.size == geometry.after.size
+  claim every k in 0..lanes {
+    result[k] == method.can_stay(geometry.before, geometry.after, lane(rows, k))
+  }
 
   (before, after) = (geometry.before, geometry.after)
-  (low, high) = column.range(quantity, geometry)
   thickest = after[find_thickest(after)]
 
   // These are the change in its total, over H, and its old total, over the thickest new layer.
   // Dividing first keeps them from overflowing.
-  var change = 0.0, scale = 0.0
-  for layer in 0..after.size {
-    invariant identical((change, scale), method.totals(before, after, series, layer))
+  var change = [0.0; lanes], scale = [0.0; lanes]
+  for layer, row in rows {
+    invariant every k in 0..lanes {
+      identical((change[k], scale[k]), method.totals(before, after, lane(rows, k), layer))
+    }
 
     if not before[layer] > 0.0 { continue }
 
-    value = column.at(quantity, layer)
-    change += (after[layer] - before[layer]) / geometry.old_total * value
-    scale += before[layer] / thickest * value
+    (gain, share) = ((after[layer] - before[layer]) / geometry.old_total, before[layer] / thickest)
+    for k in 0..lanes {
+      change[k] += gain * row[k]
+      scale[k] += share * row[k]
+    }
   }
 
-  // One that changes sign only has the wider bound, and can't use over an eighth of that at rest.
-  if low < 0.0 < high { return true }
-  bound =
-    32.0 * F64(after.size) * F64.epsilon() * scale.abs() + 1e-300 * (1.0 + greater(-low, high))
-  change.abs() <= usable * bound
+  (low, high) = range(rows, geometry.sources)
+  rounding = 32.0 * F64(after.size) * F64.epsilon()
+  var flags = [false; lanes]
+  for k in 0..lanes {
+    // One that changes sign only has the wider bound, and can't use over an eighth of that at rest.
+    bound = rounding * scale[k].abs() + 1e-300 * (1.0 + greater(-low[k], high[k]))
+    flags[k] = low[k] < 0.0 < high[k] or change[k].abs() <= usable * bound
+  }
+
+  flags
 }
 
 // Returns whether a family's sum makes no new extremes, even among neighboring layers, if the
@@ -292,8 +317,9 @@ fn allowance(column: Column, geometry: Geometry, members: [Member]) -> (F64, F64
   for done, member in members {
     invariant identical(largest, method.largest_sum(geometry.before, described, done))
 
-    (low, high) = column.range(member.quantity, geometry)
-    largest += member.weight.abs() * scale * greater(-low, high)
+    (low, high) = range(column.batch(member.quantity / lanes), geometry.sources)
+    k = member.quantity % lanes
+    largest += member.weight.abs() * scale * greater(-low[k], high[k])
   }
 
   terms = 2.0 * F64(geometry.after.size) + F64(members.size)

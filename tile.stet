@@ -208,23 +208,49 @@ pub inline fn Tile.get(self, slot: Size, quantity: Size, layer: Size) -> F64 {
   @slots[slot][quantity / lanes][layer][quantity % lanes]
 }
 
-pub inline fn Tile.set(edit self, slot: Size, quantity: Size, layer: Size, value: F64) {
-  proved require @has_place(slot, quantity, layer)
+// Replaces `copied` with a slot's batches, one after another.
+pub fn Tile.copy_out(self, slot: Size, edit copied: List<Row>) {
+  proved require slot < @slots.size
+  claim @is_copied(slot, copied, @slots[slot].size)
+
+  copied.clear()
+  for done, rows in @slots[slot] {
+    invariant @is_copied(slot, copied, done)
+
+    copied.extend(rows)
+  }
+}
+
+// In one of a slot's batches, the chosen lanes get the values that they have in `rows`.
+pub simd fn Tile.set_lanes(edit self, slot: Size, batch: Size, rows: [Row], chosen: [Bool; lanes]) {
+  proved require slot < @slots.size, batch < @batches, rows.size <= @layers
   claim @is_shaped_like(old self)
   claim every other in 0..@slots.size {
     other == slot or identical(@slots[other], (old @slots)[other])
   }
 
   claim every q in 0..@batches * lanes {
-    every l in 0..@layers {
+    every l in 0..rows.size {
       identical(
         @value(slot, q, l),
-        if q == quantity and l == layer { value } else { (old self).value(slot, q, l) },
+        if q / lanes == batch and chosen[q % lanes] {
+          rows[l][q % lanes]
+        } else {
+          (old self).value(slot, q, l)
+        },
       )
     }
   }
 
-  @slots[slot][quantity / lanes][layer][quantity % lanes] = value
+  edit own = @slots[slot][batch][..rows.size]
+  for layer, row in rows {
+    var mixed = own[layer]
+    for k in 0..lanes {
+      mixed[k] = if chosen[k] { row[k] } else { mixed[k] }
+    }
+
+    own[layer] = mixed
+  }
 }
 
 // Copies out the top `layers` layers of the columns in `moved`. Slot 0 is the column `first`.

@@ -201,16 +201,29 @@ proof fn ends_are_values(values: [F64], count: Int) {
   if count > 1 { ends_are_values(values, count - 1) }
 }
 
-// It's at rest with this geometry, and its values are those at the start of the call.
-pub spec fn Column.suits(self, geometry: Geometry) -> Bool {
+// It holds a column that's at rest, but isn't still.
+pub spec fn is_resting(geometry: Geometry) -> Bool {
   layers = geometry.after.size
-  @layout.fits(layers, @values.size)
-    and @index < @layout.columns
-    and @layout.is_untouched(@index, layers, @start, @values)
-    and geometry.before.size == layers <= 1_000_000
+  geometry.before.size == layers <= 1_000_000
     and geometry.is_read(layers, layers)
     and geometry.describes(geometry.before, geometry.after)
     and geometry.motion is :at_rest
+}
+
+// It has the values that the column had at the start of the call.
+pub spec fn Column.is_copy(self) -> Bool {
+  @layout.has_sizes()
+    and @rows.size == (@layout.quantities + lanes - 1) / lanes * @layers
+    and every quantity in 0..@layout.quantities {
+      identical(
+        lane(@rows[quantity / lanes * @layers..][..@layers], quantity % lanes),
+        @layout.series(@start, @index, quantity, @layers),
+      )
+    }
+}
+
+pub spec fn Column.suits(self, geometry: Geometry) -> Bool {
+  is_resting(geometry) and @layers == geometry.after.size and @is_copy()
 }
 
 spec fn Column.series(self, quantity: Int, geometry: Geometry) -> [F64] {

@@ -64,6 +64,16 @@ spec fn Tile.is_scattered(
   }
 }
 
+// `copied` has a slot's first `count` batches, one after another.
+pub spec fn Tile.is_copied(self, slot: Int, copied: [Row], count: Int) -> Bool {
+  0 <= slot < @slots.size
+    and count <= @batches
+    and copied.size == count * @layers
+    and every batch in 0..count {
+      identical(copied[batch * @layers..][..@layers], @slots[slot][batch][..])
+    }
+}
+
 // Testing a column's copy tests each of its quantities.
 pub proof fn copy_is_as_sound(
   tile: Tile,

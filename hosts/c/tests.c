@@ -556,9 +556,10 @@ static void deal_air(double *thickness, size_t layers, size_t used) {
 
 // Draws a grid, and lets memory run out at each of the call's allocations in turn. Later columns
 // have more layers with air, and may be refused more or less often, so any list can need to grow.
+// In half of the grids, the layerings have as many layers, and later columns may be at rest.
 static void test_no_memory_changes_nothing(size_t family_count) {
   size_t columns = 1 + lrand48() % 70, quantities = 1 + lrand48() % 19;
-  size_t old_layers = 1 + lrand48() % 40, new_layers = 1 + lrand48() % 40;
+  size_t old_layers = 1 + lrand48() % 40, new_layers = lrand48() % 2 ? old_layers : (size_t)(1 + lrand48() % 40);
   size_t layers = old_layers > new_layers ? old_layers : new_layers, count = columns * quantities * layers;
   double *drifted = doubles(columns * old_layers), *standard = doubles(columns * new_layers);
   double *start = doubles(count), *values = doubles(count);
@@ -566,6 +567,11 @@ static void test_no_memory_changes_nothing(size_t family_count) {
   for (size_t column = 0; column < columns; column++) {
     deal_air(drifted + column * old_layers, old_layers, 1 + column * old_layers / columns);
     deal_air(standard + column * new_layers, new_layers, new_layers);
+    if (old_layers == new_layers && column >= columns / 2 && lrand48() % 2) {
+      double *before = drifted + column * layers, *after = standard + column * layers;
+      memcpy(after, before, layers * sizeof *after);
+      if (before[layers - 1] == 0) before[layers - 1] = 1e-18, after[layers - 1] = 2e-18;
+    }
     if (drand48() < (column < columns / 2 ? first_odds : last_odds)) drifted[column * old_layers] += 1;
   }
   for (size_t i = 0; i < count; i++) values[i] = start[i] = drand48();
