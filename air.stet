@@ -9,7 +9,7 @@ import ./grid { Grid, keeps_thicknesses, tail, tail_start }
 import ./layout { Layering, Layout, BadLayout, is_well_formed }
 import ./method/column { new_value }
 import ./method/rest as method_rest { can_stay, is_at_rest, is_still }
-import ./rest { Column, is_settled, is_settled_by_putting_back, members_are_moved }
+import ./rest { Column, copies_agree, is_settled, is_settled_by_putting_back, members_are_moved }
 import ./rows { Row, lanes }
 import ./tile {
   Tile, copy_has_same_answers, copy_has_same_families, copy_has_same_range, copy_is_as_sound,
@@ -33,15 +33,7 @@ pub spec fn fault(
     return reason
   }
 
-  if has_sound_values(before.of(column), values, layout, column) { none } else { :bad_value }
-}
-
-spec fn has_sound_values(thickness: [F64], values: [F64], layout: Layout, column: Int) -> Bool {
-  every quantity in 0..layout.quantities {
-    every layer in 0..thickness.size {
-      if thickness[layer] > 0.0 { layout.value(values, column, quantity, layer).abs() <= 1e300 }
-    }
-  }
+  if layout.has_sound_values(values, column, before.of(column)) { none } else { :bad_value }
 }
 
 // The refusals are just those that the first `columns` columns call for, in order.
@@ -385,7 +377,7 @@ export inline fn remap_families(grid: Grid, families: [Family], edit array: [F64
         refusals.push(Refusal { column, reason })
       } else if geometry.motion is not :still {
         geometry.weigh()
-        if geometry.motion is :at_rest { tile.copy_out(slot, edit unmoved) }
+        if geometry.motion is :at_rest { tile.copy_out(slot, old_layers, edit unmoved) }
         spec gathered = tile
         if has_families {
           tile.remap_families(slot, geometry, families, edit profiles, edit scratch)
@@ -419,6 +411,7 @@ export inline fn remap_families(grid: Grid, families: [Family], edit array: [F64
             start: proof_only(values),
           }
 
+          proof copies_agree(resting, gathered, slot)
           proof members_are_moved(resting, geometry, families, tile, slot, before, after)
           rest.put_back(resting, geometry, families, edit tile, slot, edit stays)
         }
@@ -469,6 +462,7 @@ inline fn inspect(
   claim if result is none { geometry.is_read(before.layers, after.layers) }
   claim if result is none { geometry.describes(before.of(column), after.of(column)) }
   claim if result is none { tile.is_sound(slot, geometry.sources) }
+  claim if result is none { layout.has_sound_values(values, column, before.of(column)) }
   claim if result is none { are_sources(geometry.sources, before.of(column)) }
 
   if geometry.read(before, after, column, tolerance) is some(reason) { return reason }

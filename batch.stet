@@ -41,6 +41,25 @@ pub simd fn is_sound(rows: [Row], layers: [Size]) -> Bool {
   not unsound.has(1.0)
 }
 
+// The chosen lanes get the values that they have in `from`.
+pub simd fn set_lanes(edit rows: [Row], from: [Row], chosen: [Bool; lanes]) {
+  proved require from.size == rows.size
+  claim every layer, row in rows {
+    every k in 0..lanes {
+      identical(row[k], if chosen[k] { from[layer][k] } else { (old rows)[layer][k] })
+    }
+  }
+
+  for layer, other in from {
+    var row = rows[layer]
+    for k in 0..lanes {
+      row[k] = if chosen[k] { other[k] } else { row[k] }
+    }
+
+    rows[layer] = row
+  }
+}
+
 // In lane `k`, one of these layers has no more than `value`, and one has no less.
 pub spec fn is_in_range(value: F64, rows: [Row], layers: [Size], k: Int) -> Bool {
   0 <= k < lanes

@@ -119,6 +119,8 @@ pub inline fn Grid.check(self, array: [F64]) fails BadLayout {
     @layout.fits(layers, tail(array, @first_value).size) and @layout.is_one_to_one(layers)
   }
 
+  claim if succeeds and @layout.columns > 0 { @layout.quantities * @before.layers <= array.size }
+
   if not (is_size(@first_value) and @before.has_sound_start() and @after.has_sound_start()) {
     fail :bad_count_or_stride
   }

@@ -162,6 +162,15 @@ pub spec fn Layout.series(self, values: [F64], column: Int, quantity: Int, layer
   range_list(0, layers).map(layer => @value(values, column, quantity, layer))
 }
 
+// In a column's layers that have air, every value is a number that can be worked with.
+pub spec fn Layout.has_sound_values(self, values: [F64], column: Int, thickness: [F64]) -> Bool {
+  every quantity in 0..@quantities {
+    every layer in 0..thickness.size {
+      if thickness[layer] > 0.0 { @value(values, column, quantity, layer).abs() <= 1e300 }
+    }
+  }
+}
+
 // Among a column's layers that have air, this quantity is no more than `x` in one, and no less in
 // one. So `x` is in its range, and isn't a NaN.
 pub spec fn Layout.is_in_range(
@@ -225,6 +234,7 @@ pub fn check(before: Layering, after: Layering, layout: Layout, value_count: Siz
   claim if succeeds { before.fits(layout.columns) and after.fits(layout.columns) }
   claim if succeeds { layout.fits(max(before.layers, after.layers), value_count) }
   claim if succeeds { layout.is_one_to_one(max(before.layers, after.layers)) }
+  claim if succeeds and layout.columns > 0 { layout.quantities * before.layers <= value_count }
 
   check_layering(before, layout.columns)
   check_layering(after, layout.columns)
@@ -241,6 +251,7 @@ pub fn check(before: Layering, after: Layering, layout: Layout, value_count: Siz
   }
 
   proof nested_is_one_to_one(layout, columns, quantities, layers)
+  proof nested_has_room(columns, quantities, layers)
 }
 
 fn check_layering(layering: Layering, column_count: Int) fails BadLayout {

@@ -14,6 +14,7 @@ import ./method/terms {
   added, agree_in_air, members_agree_in_air, are_layerings, can_be_cut, eased_in, is_family,
   is_toward, is_true_piece, own_in, runs_between, shares_of, sum_in, total, values_in, weights_of,
 }
+import ./proofs/empty
 import ./proofs/exact/averages
 import ./proofs/exact/bounds
 import ./proofs/exact/family as family_lemmas
@@ -113,6 +114,10 @@ pub fn empty_layers_are_ignored(one: Sample, other: Sample) -> ProofOnly<Bool> {
   other_refusals = air.remap(other.before, other.after, edit other_end, other.layout)
   spec (before, after, values) = one.inputs()
   spec (other_before, other_after, other_values) = other.inputs()
+  proof if agree_in_air(before, values, other_values) {
+    empty.quantity_is_the_same(before, after, values, other_values)
+  }
+
   proof_only(
     if one.is_accepted(one_refusals)
         and other.is_accepted(other_refusals)
@@ -336,6 +341,17 @@ pub fn families_ignore_empty_layers(
   (first, second) = (one.moved(member, layer), other.moved(member, layer))
   spec (before, after, members) = one.inputs()
   spec (other_before, other_after, other_members) = other.inputs()
+  prove if members_agree_in_air(before, members, other_members) and after[layer] > 0.0 {
+    identical(
+      answer((before, after, members), member, layer),
+      answer((before, after, other_members), member, layer),
+    )
+  } by {
+    empty.quantity_is_the_same(before, after, members[member].values, other_members[member].values)
+    empty.member_is_the_same(before, after, members, other_members, member, layer)
+    empty.sum_holds_alike(before, after, members, other_members)
+  }
+
   proof_only(
     if identical((before, after), (other_before, other_after))
         and members_agree_in_air(before, members, other_members)

@@ -208,21 +208,21 @@ pub inline fn Tile.get(self, slot: Size, quantity: Size, layer: Size) -> F64 {
   @slots[slot][quantity / lanes][layer][quantity % lanes]
 }
 
-// Replaces `copied` with a slot's batches, one after another.
-pub fn Tile.copy_out(self, slot: Size, edit copied: List<Row>) {
-  proved require slot < @slots.size
-  claim @is_copied(slot, copied, @slots[slot].size)
+// Replaces `copied` with the top `layers` layers of a slot's batches, one batch after another.
+pub fn Tile.copy_out(self, slot: Size, layers: Size, edit copied: List<Row>) {
+  proved require slot < @slots.size, layers <= @layers
+  claim @is_copied(slot, layers, copied, @slots[slot].size)
 
   copied.clear()
   for done, rows in @slots[slot] {
-    invariant @is_copied(slot, copied, done)
+    invariant @is_copied(slot, layers, copied, done)
 
-    copied.extend(rows)
+    copied.extend(rows[..layers])
   }
 }
 
 // In one of a slot's batches, the chosen lanes get the values that they have in `rows`.
-pub simd fn Tile.set_lanes(edit self, slot: Size, batch: Size, rows: [Row], chosen: [Bool; lanes]) {
+pub fn Tile.set_lanes(edit self, slot: Size, batch: Size, rows: [Row], chosen: [Bool; lanes]) {
   proved require slot < @slots.size, batch < @batches, rows.size <= @layers
   claim @is_shaped_like(old self)
   claim every other in 0..@slots.size {
@@ -242,15 +242,7 @@ pub simd fn Tile.set_lanes(edit self, slot: Size, batch: Size, rows: [Row], chos
     }
   }
 
-  edit own = @slots[slot][batch][..rows.size]
-  for layer, row in rows {
-    var mixed = own[layer]
-    for k in 0..lanes {
-      mixed[k] = if chosen[k] { row[k] } else { mixed[k] }
-    }
-
-    own[layer] = mixed
-  }
+  batches.set_lanes(edit @slots[slot][batch][..rows.size], rows, chosen)
 }
 
 // Copies out the top `layers` layers of the columns in `moved`. Slot 0 is the column `first`.

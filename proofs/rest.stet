@@ -120,21 +120,11 @@ pub proof fn is_settled_by_putting_back(
 
   require moved.has_answers(slot, families, before, after, values, layout, column)
   require moved.is_in_range(slot, after.layers, values, layout, column, from)
+  require layout.has_sound_values(values, column, from)
   require (identical(tile, moved) and not method.is_at_rest(from, to))
     or is_put_back(moved, tile, slot, families, from, to, values, layout, column, layout.quantities)
 
   claim is_settled(tile, slot, families, before, after, values, layout, column)
-
-  prove every quantity in 0..layout.quantities {
-    if is_left(families, from, to, values, layout, column, quantity) {
-      every layer in 0..after.layers {
-        x = layout.value(values, column, quantity, layer)
-        is_no_extreme(x, from, to, values, layout, column, quantity, layer)
-      }
-    }
-  } by {
-    what_stays_is_in_range(from, to, values, layout, column, quantity)
-  }
 }
 
 // Of the first `count` quantities, those that are left have their old values. All else is as moved.
@@ -164,43 +154,6 @@ pub spec fn is_put_back(
   }
 }
 
-proof fn what_stays_is_in_range(
-  before: [F64],
-  after: [F64],
-  values: [F64],
-  layout: Layout,
-  column: Int,
-  quantity: Int,
-) {
-  spec series = layout.series(values, column, quantity, before.size)
-
-  require method.is_at_rest(before, after), method.can_stay(before, after, series)
-
-  claim every layer in 0..after.size {
-    x = layout.value(values, column, quantity, layer)
-    is_no_extreme(x, before, after, values, layout, column, quantity, layer)
-  }
-
-  sources = with_air(before, before.size)
-  sources_have_air(before, before.size)
-  if sources.size > 0 { ends_are_values(picked(series, sources), sources.size) }
-}
-
-proof fn sources_have_air(thickness: [F64], count: Int) {
-  require count <= thickness.size
-  claim every layer in with_air(thickness, count) { thickness[layer] > 0.0 }
-
-  if count > 0 { sources_have_air(thickness, count - 1) }
-}
-
-proof fn ends_are_values(values: [F64], count: Int) {
-  require values.size > 0, count <= values.size
-  claim any value in values { identical(value, lowest(values, count)) }
-  claim any value in values { identical(value, highest(values, count)) }
-
-  if count > 1 { ends_are_values(values, count - 1) }
-}
-
 // It holds a column that's at rest, but isn't still.
 pub spec fn is_resting(geometry: Geometry) -> Bool {
   layers = geometry.after.size
@@ -220,6 +173,29 @@ pub spec fn Column.is_copy(self) -> Bool {
         @layout.series(@start, @index, quantity, @layers),
       )
     }
+}
+
+// A copy of a slot that holds a column is a copy of that column.
+pub proof fn copies_agree(column: Column, tile: Tile, slot: Size) {
+  require column.layout.has_sizes(), tile.suits(column.layout, column.layers)
+  require tile.holds(slot, column.start, column.layout, column.index, column.layers)
+  require tile.is_copied(slot, column.layers, column.rows, tile.slots[slot].size)
+  claim column.is_copy()
+
+  (layout, layers) = (column.layout, column.layers)
+  prove every quantity in 0..layout.quantities {
+    identical(
+      column.rows[quantity / lanes * layers..][..layers],
+      tile.slots[slot][quantity / lanes][..layers],
+    )
+  }
+
+  prove every quantity in 0..layout.quantities {
+    identical(
+      lane(tile.slots[slot][quantity / lanes][..layers], quantity % lanes),
+      layout.series(column.start, column.index, quantity, layers),
+    )
+  }
 }
 
 pub spec fn Column.suits(self, geometry: Geometry) -> Bool {

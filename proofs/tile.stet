@@ -65,12 +65,13 @@ spec fn Tile.is_scattered(
 }
 
 // `copied` has a slot's first `count` batches, one after another.
-pub spec fn Tile.is_copied(self, slot: Int, copied: [Row], count: Int) -> Bool {
+pub spec fn Tile.is_copied(self, slot: Int, layers: Int, copied: [Row], count: Int) -> Bool {
   0 <= slot < @slots.size
+    and 0 <= layers <= @layers
     and count <= @batches
-    and copied.size == count * @layers
+    and copied.size == count * layers
     and every batch in 0..count {
-      identical(copied[batch * @layers..][..@layers], @slots[slot][batch][..])
+      identical(copied[batch * layers..][..layers], @slots[slot][batch][..layers])
     }
 }
 
