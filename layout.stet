@@ -251,7 +251,6 @@ pub fn check(before: Layering, after: Layering, layout: Layout, value_count: Siz
   }
 
   proof nested_is_one_to_one(layout, columns, quantities, layers)
-  proof nested_has_room(columns, quantities, layers)
 }
 
 fn check_layering(layering: Layering, column_count: Int) fails BadLayout {

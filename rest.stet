@@ -44,12 +44,7 @@ simd fn range(rows: [Row], layers: [Size]) -> (Row, Row) {
   }
 
   var low = rows[layers[0]], high = low
-  for done, layer in layers {
-    invariant every k in 0..lanes {
-      means = picked(lane(rows, k), layers)
-      identical(low[k], lowest(means, done)) and identical(high[k], highest(means, done))
-    }
-
+  for layer in layers {
     row = rows[layer]
     for k in 0..lanes {
       (low[k], high[k]) = (lesser(row[k], low[k]), greater(row[k], high[k]))

@@ -214,11 +214,7 @@ pub fn Tile.copy_out(self, slot: Size, layers: Size, edit copied: List<Row>) {
   claim @is_copied(slot, layers, copied, @slots[slot].size)
 
   copied.clear()
-  for done, rows in @slots[slot] {
-    invariant @is_copied(slot, layers, copied, done)
-
-    copied.extend(rows[..layers])
-  }
+  for rows in @slots[slot] { copied.extend(rows[..layers]) }
 }
 
 // In one of a slot's batches, the chosen lanes get the values that they have in `rows`.

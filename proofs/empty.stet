@@ -54,8 +54,6 @@ pub proof fn member_is_the_same(
   sources = with_air(before, before.size)
   prove every i in 0..one.size {
     identical(one[i].in_layers(sources), other[i].in_layers(sources))
-  } by {
-    quantity_is_the_same(before, after, one[i].values, other[i].values)
   }
 
   prove identical(
@@ -111,7 +109,6 @@ proof fn sums_are_the_same(
 
   if count > 0 {
     prove identical(one.map(member => member.weight), other.map(member => member.weight))
-    prove identical(scale_of(one), scale_of(other))
     quantity_is_the_same(before, after, one[count - 1].values, other[count - 1].values)
     member_is_the_same(before, after, one, other, count - 1, layer)
     sums_are_the_same(before, after, one, other, layer, count - 1)

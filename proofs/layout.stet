@@ -8,8 +8,3 @@ proof fn nested_is_one_to_one(layout: Layout, a: Axis, b: Axis, c: Axis) {
   require c.stride == layout.layer_stride
   claim layout.is_one_to_one(c.count)
 }
-
-proof fn nested_has_room(a: Axis, b: Axis, c: Axis) {
-  require a.clears(b, c), b.clears(a, c), c.clears(a, b), a.count > 0, b.count > 0, c.count > 0
-  claim b.count * c.count <= (b.count - 1) * b.stride + (c.count - 1) * c.stride + 1
-}

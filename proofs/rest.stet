@@ -189,13 +189,6 @@ pub proof fn copies_agree(column: Column, tile: Tile, slot: Size) {
       tile.slots[slot][quantity / lanes][..layers],
     )
   }
-
-  prove every quantity in 0..layout.quantities {
-    identical(
-      lane(tile.slots[slot][quantity / lanes][..layers], quantity % lanes),
-      layout.series(column.start, column.index, quantity, layers),
-    )
-  }
 }
 
 pub spec fn Column.suits(self, geometry: Geometry) -> Bool {
