@@ -26,9 +26,9 @@ None.
 10. A family's sum never leaves the range that it had in its column, within the stated bound. Within an
     old layer, the sum's profile stays in the range of that layer's sum and its neighbors'.
 11. Members give way only as the sum needs, and noise in it flattens nothing, up to the stated limit.
-    A tiny member disturbs the others by about its own size, or by that limit. But at rest it may decide
-    whether its family is moved. A quantity in no family, or alone in one, gets the bits that it would
-    with no families.
+    A tiny member disturbs the others by about its own size, though at rest it may decide whether its
+    family is moved. A quantity in no family, or alone in one, gets the bits that it would with no
+    families.
 12. Families never change which columns are listed, or why.
 13. No answer in a layer with air depends on what an old layer with no air held, at rest or not.
 14. A model that follows README.md loses no floating-point flag, in any mode, and never has a column on

@@ -234,15 +234,15 @@ fesetenv(&saved);
 
       4 (K + M) ε W
 
-  where K is the number of old layers with air, and W counts just that layer and its neighbors. That's
-  under a quarter of the bound above. For two shares in 72 layers it's about 7e-14, and a trace that
-  peaks at 1e-13 or 1e-12 got the bits that it would by itself through 10,000 round trips. Noise can
-  outgrow the limit in a long run, and sooner with few layers: with a peak of 1e-9, it did in about 1,000.
-- **A tiny member disturbs the others by about its own weighted size,** or by that limit if it tips the
-  sum over it. But at rest it may decide whether its whole family is moved, which can change the others
-  by a lot in a very thin layer. Say thicknesses of 1, 1e-18, 1 become 1, 2e-18, 1, and three shares are
-  0.2, 0.9, 0.2, then 0.8, 0.1 − z, 0.8, then 0, z, 0. With z = 0 they all stay, and with z = 1e-10 the
-  0.9 becomes 0.55.
+  where K is the number of old layers with air, and W counts just that layer and its neighbors. Past that they
+  give way gradually, and in full from twice the limit, so no more than the limit is ever let pass. It's under a
+  quarter of the bound above. For two shares in 72 layers it's about 7e-14, and a trace that peaks at 1e-13 or
+  1e-12 gets the bits that it would by itself through 10,000 round trips. But noise can outgrow the limit in a
+  long run, and sooner with few layers. With a peak of 1e-9, it did after about 1,000 round trips.
+- **A tiny member disturbs the others by about its own weighted size,** or by rounding. But at rest it may
+  decide whether its whole family is moved, which can change the others by a lot in a very thin layer. Say
+  thicknesses of 1, 1e-18, 1 become 1, 2e-18, 1, and three shares are 0.2, 0.9, 0.2, then 0.8, 0.1 − z, 0.8,
+  then 0, z, 0. With z = 0 they all stay, and with z = 1e-10 the 0.9 becomes 0.55.
 - **A quantity in no family, or alone in one,** gets the bits that it would with no families. An empty
   family does nothing, and families never change which columns are listed.
 - **The call fails,** even with no columns, and changes nothing, if a family has one of these faults:

@@ -70,7 +70,10 @@ inline fn Sides.cuts(self, wanted: Row, noise: Row) -> Sides {
   var rising = zeros, falling = zeros
   for j in 0..lanes {
     excess = @net(j) - wanted[j]
-    fraction = excess.abs() / if excess > 0.0 { @rising[j] } else { @falling[j] }
+
+    // Just past the noise it gives up only a part, or a tiny member could tip it from none to all.
+    given = lesser(excess.abs(), 2.0 * (excess.abs() - noise[j]))
+    fraction = given / if excess > 0.0 { @rising[j] } else { @falling[j] }
     rising[j] = if excess > noise[j] { fraction } else { 0.0 }
     falling[j] = if -excess > noise[j] { fraction } else { 0.0 }
   }

@@ -824,6 +824,27 @@ test "what's let pass as noise keeps the bound on a sum, even in a column of few
   }
 }
 
+test "a tiny member that tips a sum over the limit for noise still hardly disturbs the others" (
+  seed: u32,
+) {
+  var rng = random.new(seed)
+  before = thicknesses(edit rng, :uneven, 140)
+  after = scaled(thicknesses(edit rng, :uneven, 140), before.sum())
+
+  // The second member's slopes are about as large as the limit, and the first only widens that.
+  limit = 4.0 * F64(before.size + 2) * F64.epsilon()
+  start = [
+    List.filled_by(before.size, layer => 1.0 + 8.0 * limit * F64(layer % 2)),
+    List.filled_by(before.size, layer => 2.0 * limit * (F64(layer) + rng.float())),
+  ]
+  size = limit / 50.0
+  tiny = List.filled_by(before.size, layer => size * (F64(layer % 4) + rng.float()) / 4.0)
+  end = remapped_family(before, after, start + [tiny], [1.0; 3])
+  for member, wanted in remapped_family(before, after, start, [1.0; 2]) {
+    expect are_near(end[member], wanted, 4.0 * size)
+  }
+}
+
 test "a family's layers may run from the ground up" (seed: u32) {
   var rng = random.new(seed)
   for _ in 0..8 {

@@ -38,10 +38,12 @@ pub spec fn Sides.with_slope(self, slope: N) -> Sides<N> {
 
 pub spec fn Sides.net(self) -> N { @rising.minus(@falling) }
 
-// The fraction of its slopes that each side gives up, to bring their sum to `wanted`.
+// The fraction of its slopes that each side gives up, to bring their sum to `wanted`. It gives up
+// nothing for an excess that's within the noise, and all of one that's twice that.
 pub spec fn Sides.cuts(self, wanted: N, noise: N) -> Sides<N> {
   excess = @net().minus(wanted)
-  fraction = excess.magnitude().over(if N.zero().is_below(excess) { @rising } else { @falling })
+  given = least(excess.magnitude(), N.two().times(excess.magnitude().minus(noise)))
+  fraction = given.over(if N.zero().is_below(excess) { @rising } else { @falling })
   Sides {
     rising: if noise.is_below(excess) { fraction } else { N.zero() },
     falling: if noise.is_below(excess.negated()) { fraction } else { N.zero() },
