@@ -295,8 +295,9 @@ doubles, with sums from the first layer on. So just at a limit, exact arithmetic
   [two cases above](#a-column-at-rest) is only tested.
 - An answer depends on nothing but its column's thicknesses and that quantity's values in it, or
   for a member, its family's values, weights and order. Two calls that agree on those give the same
-  bits, in any layouts and whatever their other families, unless one refuses the column. The values
-  include those in old layers with no air, which can matter at rest.
+  bits, in any layouts and whatever their other families, unless one refuses the column.
+- In a new layer with air, they give the same bits even if their old layers with no air held different
+  values, at rest or not.
 - A call with families lists the same columns as one without, for the same reasons. A quantity that's
   in no family, or alone in one, gets the same bits.
 - A call with no families that succeeds lists the same columns, and gives the same bits, as one with
@@ -305,7 +306,7 @@ doubles, with sums from the first layer on. So just at a limit, exact arithmetic
   the same bits.
 - In a column that isn't listed, no new value is a NaN, or outside the range that its quantity had in
   the layers with air. That holds because each rounded average is finally limited to that range, and
-  a value that stays in a layer that gains air is checked. The exception is a layer at rest that has no
+  a layer with air only keeps its value if it had air before. The exception is a layer at rest that has no
   air and had none, which may keep what it held.
 - From its mean to either edge, a parabola changes toward that neighbor's mean, by no more than the
   difference of the two means. Neither change is over twice the other, which keeps it from turning back.
@@ -348,7 +349,8 @@ weights are whole numbers, as any doubles are in a small enough unit.
   there if it would come near breaking a rule. Both are tested with exact sums. That the limit in
   doubles is 4 ε H is tested just at it and just past it.
 - How far members give way when they have to, that a tiny one disturbs the others by about its own
-  size in a column that isn't at rest, and that noise under the limit flattens nothing. Families are compared with the plain version too.
+  size in a column that isn't at rest, and that noise in a constant sum, drawn up to an eighth of the
+  limit, flattens nothing. Families are compared with the plain version too.
 - That the rounded test of the totals is close to the exact one, even where thicknesses are subnormal.
 - That the method is the textbook's, and is accurate. The laws would still hold if every layer were
   flat, or if a new layer took its air from the wrong depth. The answers are compared with a plain
