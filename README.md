@@ -386,7 +386,7 @@ about three times what it would by itself. A call that names no families pays no
 A column at rest takes a quarter to a half of the time of one that's moved. But if some layer changes by
 over 8 N ε of its own thickness, it's moved first, and then what can stay is put back. That takes at most about
 twice as long as moving it, in any order of the axes. On an Intel Xeon, [slow/resting.sh](slow/resting.sh) measured
-1.2 times with no families, and up to 1.5 with them.
+about 1.2 times with no families, and up to 1.6 with them.
 
 Subnormal values, under about 2e-308, took over ten times as long on an Intel Xeon. A call ignores the
 model's flush-to-zero mode, so set tracers that have faded that far to zero.
