@@ -357,7 +357,7 @@ weights are whole numbers, as any doubles are in a small enough unit.
   version that works out depths and edge values exactly, on columns of up to 140 layers, some very
   thin or empty, and with exact answers for smooth profiles.
 - That layers which run from the ground up get the same answers, within rounding. That's tested with no
-  tolerance. With one, they can differ if new layers tie for the thickest ([REVIEWS.md](REVIEWS.md)).
+  tolerance. With one, they can differ if new layers tie for the thickest.
 - That 4 N ε is wide enough for the rounding in sums of thicknesses, and that the tolerances which are
   advised above are wide enough.
 - That a call which runs out of memory has changed nothing. Each allocation is made to fail in turn.
