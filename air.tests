@@ -31,6 +31,11 @@ test "an old layer with no air has no say, and a new one gets the value at its d
   for layer, wanted in [1.5, 3.0, 4.5] { expect values[layer].is_near(wanted, 1e-14) }
 }
 
+test "an empty new layer that lies just on a jump gets the value from one side of it" {
+  expect remapped([1.0, 2.0], [1.0, 0.0, 2.0], [3.0, 5.0]) == [3.0, 3.0, 5.0]
+  expect remapped([2.0, 1.0], [2.0, 0.0, 1.0], [3.0, 5.0]) == [3.0, 5.0, 5.0]
+}
+
 test "bad columns are listed and left untouched, and the rest are remapped" {
   before = [1.0, 3.0, 1.0, 3.0, 1.0, -3.0, 1.0, 3.0]
   after = [2.0, 2.001, 2.0, 2.0, 2.0, 2.0, 2.0, 2.0]
@@ -40,6 +45,19 @@ test "bad columns are listed and left untouched, and the rest are remapped" {
     Refusal { column: 2, reason: :bad_thickness },
   ]
   expect values == [8.0, 4.0, 6.0, 4.0, 8.0, 4.0, 6.0, 4.0]
+}
+
+test "a column with several faults is listed once: for a thickness, else its totals, else a value" {
+  (before, after) = ([1.0, -3.0, 1.0, 3.0, 1.0, 3.0], [2.0, 3.0, 2.0, 3.0, 2.0, 2.0])
+  wanted = [
+    Refusal { column: 0, reason: :bad_thickness },
+    Refusal { column: 1, reason: :totals_disagree },
+    Refusal { column: 2, reason: :bad_value },
+  ]
+  (quantities, listed) = each((1, 3), (0, 2))
+  var values = [F64.nan(), 4.0, F64.nan(), 4.0, F64.nan(), 4.0]
+  expect remap(packed(before, 3), packed(after, 3), edit values, packed_layout(3, quantities, 2))
+    == wanted[..listed]
 }
 
 test "one bad value, in any quantity, leaves its whole column untouched" {
@@ -116,6 +134,27 @@ test "totals may differ by the tolerance either way, and the thickest new layer 
   }
 
   expect values[4..] == [8.0, 4.0]
+}
+
+test "if new layers tie for the thickest, the first takes up the difference, either way up" {
+  (before, after, start) = ([1.0, 1.0, 1.0, 1.08], [2.0, 2.0], [0.0, 0.0, 100.0, 100.0])
+  end = remapped(before, after, start, tolerance: 0.05)
+  expect end[0].is_near(50.0 / 13.0, 1e-12) and end[1] == 100.0
+  expect remapped(before.reversed(), after, start.reversed(), tolerance: 0.05) == [100.0, 0.0]
+}
+
+test "a surface pressure that's added up in floats needs a tolerance that grows with the layers" {
+  old_layers: List<F32> = List.filled(137, F32(99991.0) / 137.0)
+  var surface: F32 = 0.0
+  for part in old_layers { surface += part }
+  edges = List.filled_by(138, k => surface * (F32(k) / 137.0))
+  before = old_layers.map(part => F64(part))
+  after = List.filled_by(137, k => F64(edges[k + 1] - edges[k]))
+
+  var values = [1.0; 137]
+  expect remap_within(packed(before), packed(after), edit values, packed_layout(1, 1, 137), 1e-6)
+    == [Refusal { column: 0, reason: :totals_disagree }]
+  expect remapped(before, after, values, tolerance: 137.0 * F64(F32.epsilon())) == [1.0; 137]
 }
 
 test "a bad tolerance fails the call and changes nothing" {

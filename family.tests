@@ -179,6 +179,20 @@ test "a bad family fails the call and changes nothing, even with no columns" {
   expect failure([Family { members: one }], columns) == :bad_weight
 }
 
+test "a call names a bad tolerance before a bad weight, and changes nothing for either" {
+  (before, after, members) = ([1.0, 3.0], [2.0, 2.0], [Member { quantity: 0, weight: 0.0 }])
+  (grid, families) =
+    (Grid(packed(before), packed(after), packed_layout(1, 1, 2)), [Family { members }])
+  var values = [8.0, 4.0]
+  expect air.remap_families(
+    Grid { ..grid, tolerance: -1.0 },
+    families,
+    edit values,
+  ) fails :bad_tolerance
+  expect air.remap_families(grid, families, edit values) fails :bad_weight
+  expect values == [8.0, 4.0]
+}
+
 test "an empty family changes no bit" {
   members = evenly([0, 1, 2])
   end = remapped_together(thirds, halves, shares, [Family { members: [] }, Family { members }])

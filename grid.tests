@@ -84,6 +84,13 @@ test "a call with no columns uses no thicknesses, and one with no quantities has
   expect Grid { ..grid, layout: Layout { ..grid.layout, quantities: 0 } }.check(structs) succeeds
 }
 
+test "in a call with no columns, the values may begin beyond the array, but not before it" {
+  grid = Grid { ..struct_grid(0), layout: packed_layout(0, 1, 2) }
+  var array = [8.0, 4.0]
+  expect air.remap_grid(Grid { ..grid, first_value: -1 }, edit array) fails :bad_count_or_stride
+  expect air.remap_grid(Grid { ..grid, first_value: 99 }, edit array) == []
+}
+
 test "the largest tolerance goes by the number of new layers alone" {
   (one, two) = (PlacedLayering { ..among_values(0), layers: 1 }, among_values(0))
   grid = Grid { ..struct_grid(0), tolerance: 0.1 }

@@ -232,3 +232,32 @@ test "one whose layer stays empty, or becomes so, is still at rest" {
   expect bits(remapped(gapped, [1.0 + d, 1.0 - d, 0.0, 1.0, 1.0], spike)) == bits(spike)
   expect bits(remapped(filled, gapped, heat)) == bits(heat)
 }
+
+test "neighboring columns may be still, nearly still, drifted and listed, with a family" {
+  afters: List<List<F64>> = [[1.0, 1e-18, 1.0], [1.0, 2e-18, 1.0], [0.5, 1.0, 0.5], [1.0, 1.0, 1.0]]
+  start = [0.0, 1.0, 0.0, 1.0, 0.0, 1.0, 3.0, 9.0, 5.0]
+  ends = [
+    start,
+    [0.0, 0.5, 0.0, 1.0, 0.5, 1.0, 3.0, 9.0, 5.0],
+    [0.0, 1e-18, 0.0, 1.0, 1.0, 1.0, 3.0, 4.0, 5.0],
+    start,
+  ]
+
+  // They're laid out by quantity, layer and then column, so they fill one tile and part of the
+  // next.
+  layout = Layout {
+    columns: 20,
+    quantities: 3,
+    column_stride: 1,
+    quantity_stride: 60,
+    layer_stride: 20,
+  }
+
+  before = List.filled_by(60, at => thin[at % 3])
+  after = List.filled_by(60, at => afters[at / 3 % 4][at % 3])
+  (grid, members) = (Grid(packed(before, 20), packed(after, 20), layout), evenly([0, 1]))
+  var values = List.filled_by(180, at => start[at / 20])
+  expect air.remap_families(grid, [Family { members }], edit values)
+    == [3, 7, 11, 15, 19].map(column => Refusal { column, reason: :totals_disagree })
+  expect bits(values) == bits(List.filled_by(180, at => ends[at % 4][at / 20]))
+}
