@@ -6,7 +6,7 @@ import ./batch { Scratch }
 import ./family { Family }
 import ./geometry { Geometry, Reason, are_sources, thickness_fault }
 import ./grid { Grid, keeps_thicknesses, tail, tail_start }
-import ./layout { Layering, Layout, BadLayout, is_well_formed }
+import ./layout { Layering, Layout, BadLayout }
 import ./method/column { new_value }
 import ./method/rest as method_rest { can_stay, is_at_rest, is_still }
 import ./rest { Column, copies_agree, is_settled, is_settled_by_putting_back, members_are_moved }
@@ -136,8 +136,8 @@ spec fn is_listed(refusals: [Refusal], column: Int) -> Bool {
 // an amount for each unit of thickness, such as a temperature or a mixing ratio.
 //
 // A column is at rest if its layers each differ by no more than 4 ε of its total, and no empty one
-// gains air. It's left as it is, apart from any quantity that would then lose its total. README.md
-// says more.
+// gains air. Its quantities stay, which means that they keep their bits, apart from any that would
+// then lose its total. README.md says more.
 //
 // Returns the columns that it refused, in order. If it fails, or runs out of memory, it has
 // changed nothing. Pass all of a column's quantities in one call, or it may be refused for some and
@@ -160,8 +160,8 @@ export fn remap(
   claim terminates
 
   // It fails just when the layout has a fault, and then names one that it has.
-  claim succeeds == is_well_formed(before, after, layout, values.size)
-  claim if fails problem { problem.applies(before, after, layout, values.size) }
+  claim succeeds == layout.has_no_fault(before, after, values.size)
+  claim if fails problem { layout.has_fault(problem, before, after, values.size) }
   claim if fails { identical(values, old values) }
 
   claim if succeeds {
@@ -254,7 +254,7 @@ export inline fn remap_families(grid: Grid, families: [Family], edit array: [F64
 
   // It fails just when the grid or a family has a fault, and then names one that's there.
   claim succeeds
-    == (grid.has_no_fault(old array) and family.have_no_fault(families, grid.layout.quantities))
+    == (grid.has_no_fault(old array) and family.has_no_fault(families, grid.layout.quantities))
   claim if fails problem {
     grid.has_fault(problem, old array)
       or family.has_fault(families, problem, grid.layout.quantities)
@@ -302,7 +302,7 @@ export inline fn remap_families(grid: Grid, families: [Family], edit array: [F64
   var geometry = Geometry(old_layers, new_layers), scratch = Scratch(old_layers)
   has_families = not families.is_empty() and layout.columns > 0
   var profiles = if has_families { tile.new_profiles(old_layers) } else { [] }
-  var stays = if has_families { List.filled(layout.quantities, false) } else { [] }
+  var staying = if has_families { List.filled(layout.quantities, false) } else { [] }
   var refusals = List<Refusal>(), moved = List<Size>(), unmoved = List<Row>()
   refusals.reserve(layout.columns)
   moved.reserve(tile.slots.size)
@@ -314,7 +314,7 @@ export inline fn remap_families(grid: Grid, families: [Family], edit array: [F64
   while first < layout.columns {
     invariant grid.changes_only_new_layers(old array, array)
     invariant not has_families
-      or (tile.fits_in(profiles, old_layers) and stays.size == layout.quantities)
+      or (tile.fits_in(profiles, old_layers) and staying.size == layout.quantities)
     invariant first <= layout.columns
       and lists_faults(refusals, first, before, after, values, layout, grid.tolerance)
     invariant every column in 0..layout.columns {
@@ -337,7 +337,7 @@ export inline fn remap_families(grid: Grid, families: [Family], edit array: [F64
     for slot in 0..count {
       invariant lists_faults(refusals, first + slot, before, after, values, layout, grid.tolerance)
       invariant not has_families
-        or (tile.fits_in(profiles, old_layers) and stays.size == layout.quantities)
+        or (tile.fits_in(profiles, old_layers) and staying.size == layout.quantities)
       invariant every later in slot..count {
         tile.holds(later, values, layout, first + later, before.layers)
       }
@@ -377,7 +377,7 @@ export inline fn remap_families(grid: Grid, families: [Family], edit array: [F64
         refusals.push(Refusal { column, reason })
       } else if geometry.motion is not :still {
         geometry.weigh()
-        if geometry.motion is :at_rest { tile.copy_out(slot, old_layers, edit unmoved) }
+        if geometry.motion is :nearly_still { tile.copy_out(slot, old_layers, edit unmoved) }
         spec gathered = tile
         if has_families {
           tile.remap_families(slot, geometry, families, edit profiles, edit scratch)
@@ -402,7 +402,7 @@ export inline fn remap_families(grid: Grid, families: [Family], edit array: [F64
           before.of(column),
         )
         spec remapped = tile
-        if geometry.motion is :at_rest {
+        if geometry.motion is :nearly_still {
           resting = Column {
             rows: unmoved,
             layers: old_layers,
@@ -413,7 +413,7 @@ export inline fn remap_families(grid: Grid, families: [Family], edit array: [F64
 
           proof copies_agree(resting, gathered, slot)
           proof members_are_moved(resting, geometry, families, tile, slot, before, after)
-          rest.put_back(resting, geometry, families, edit tile, slot, edit stays)
+          rest.put_back(resting, geometry, families, edit tile, slot, edit staying)
         }
 
         proof is_settled_by_putting_back(

@@ -204,7 +204,7 @@ inline fn Strip.store(self, edit parabolas: [Parabola], k: Size, first: Size) {
 // top `layers` are in use.
 pub fn ease_all(families: [Family], edit profiles: [List<Parabola>], layers: Size) {
   proved require every family in families { have_room(family.members, profiles, layers) }
-  proved require family.are_distinct(families)
+  proved require family.are_unique_in_call(families)
   claim have_same_shape(profiles, old profiles)
   claim are_eased(families, old profiles, profiles, layers)
 
@@ -219,7 +219,7 @@ pub fn ease_all(families: [Family], edit profiles: [List<Parabola>], layers: Siz
 }
 
 simd fn ease(members: [Member], edit profiles: [List<Parabola>], layers: Size) {
-  proved require have_room(members, profiles, layers), family.are_different(members)
+  proved require have_room(members, profiles, layers), family.are_unique_in_family(members)
   claim have_same_shape(profiles, old profiles)
   claim is_eased(members, scale_of(members), old profiles, profiles, layers, layers)
 
@@ -286,7 +286,9 @@ inline fn apply(
   layers: Size,
   first: Size,
 ) {
-  proved require have_room(members, profiles, layers), family.are_different(members), first < layers
+  proved require have_room(members, profiles, layers),
+    family.are_unique_in_family(members),
+    first < layers
   claim have_same_shape(profiles, old profiles)
   claim is_applied(cuts, members, scale, old profiles, profiles, layers, first)
 

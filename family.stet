@@ -15,7 +15,7 @@ pub spec fn has_fault(families: [Family], fault: BadLayout, quantities: Int) -> 
     :no_such_quantity => any family in families {
       any member in family.members { not 0 <= member.quantity < quantities }
     }
-    :quantity_named_twice => not are_distinct(families)
+    :quantity_named_twice => not are_unique_in_call(families)
     :bad_weight => any family in families {
       any member in family.members { not 1e-9 <= member.weight.abs() <= 1e9 }
     }
@@ -23,12 +23,12 @@ pub spec fn has_fault(families: [Family], fault: BadLayout, quantities: Int) -> 
   }
 }
 
-pub spec fn have_no_fault(families: [Family], quantities: Int) -> Bool {
+pub spec fn has_no_fault(families: [Family], quantities: Int) -> Bool {
   every fault in BadLayout.all { not has_fault(families, fault, quantities) }
 }
 
 // No two members, of one family or of two, are the same quantity.
-pub spec fn are_distinct(families: [Family]) -> Bool {
+pub spec fn are_unique_in_call(families: [Family]) -> Bool {
   every f, family in families {
     every g, other in families {
       every i, member in family.members {
@@ -38,7 +38,8 @@ pub spec fn are_distinct(families: [Family]) -> Bool {
   }
 }
 
-pub spec fn are_different(members: [Member]) -> Bool {
+// No two of one family's members are the same quantity.
+pub spec fn are_unique_in_family(members: [Member]) -> Bool {
   every i, member in members {
     every j, rival in members { member.quantity != rival.quantity or i == j }
   }
@@ -101,7 +102,7 @@ pub spec fn is_answer(
 
 // Fails unless each member is a quantity of its own, with a weight that's allowed.
 pub inline fn check(families: [Family], quantities: Int) fails BadLayout {
-  claim succeeds == have_no_fault(families, quantities)
+  claim succeeds == has_no_fault(families, quantities)
   claim if fails fault { has_fault(families, fault, quantities) }
 
   // A flag for each quantity won't do, since a call with no columns may have any number of those.
@@ -112,7 +113,7 @@ pub inline fn check(families: [Family], quantities: Int) fails BadLayout {
     }
 
     for i, member in family.members {
-      invariant are_different(family.members[..i])
+      invariant are_unique_in_family(family.members[..i])
       invariant every done in family.members[..i] {
         0 <= done.quantity < quantities
           and 1e-9 <= done.weight.abs() <= 1e9

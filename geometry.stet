@@ -16,14 +16,15 @@ pub type Reason =
   // In a layer that has air, a value is a NaN, or its magnitude is over `max_magnitude`.
   | bad_value
 
-// How far a column's new layers are from its old ones.
+// How far a column's new layers are from its old ones. It's at rest if there are as many of them,
+// each is within 4 ε H of its old thickness, and no empty one gains air.
 pub type Motion =
   // It's at rest, and no layer changes by over 8 N ε of its own thickness. Then any values can
   // stay, since they use about half of the bound on their total at most.
   | still
-  // There are as many of them, each is within 4 ε H of its old thickness, and no empty one gains
-  // air. But it isn't still.
-  | at_rest
+  // It's at rest, but some layer changes by more, so not all values are sure to stay.
+  | nearly_still
+  // It isn't at rest.
   | drifted
 
 pub spec fn Motion.describes(self, before: [F64], after: [F64]) -> Bool {
@@ -220,7 +221,7 @@ fn motion_of(before: [F64], after: [F64], old_total: F64) -> Motion {
     change = after[layer] - before[layer]
     if not is_rounding(change, old_total) { return :drifted }
     if before[layer] == 0.0 and after[layer] > 0.0 { return :drifted }  // It has no value to keep.
-    if not is_rounding(change, 4.0 * F64(before.size) * before[layer]) { motion = :at_rest }
+    if not is_rounding(change, 4.0 * F64(before.size) * before[layer]) { motion = :nearly_still }
   }
 
   motion

@@ -67,10 +67,10 @@ pub inline fn PlacedLayering.within(self, array: [F64]) -> Layering {
 pub spec fn Grid.has_fault(self, fault: BadLayout, array: [F64]) -> Bool {
   require array.size <= 1 << 48
 
-  fault.applies(
+  @layout.has_fault(
+    fault,
     @before.within(array),
     @after.within(array),
-    @layout,
     tail(array, @first_value).size,
   )
     or match fault {

@@ -44,35 +44,30 @@ pub type BadLayout =
   | bad_weight
 
 // A call with separate arrays, no tolerance and no families has this fault. It may have others too.
-pub spec fn BadLayout.applies(
+pub spec fn Layout.has_fault(
   self,
+  fault: BadLayout,
   before: Layering,
   after: Layering,
-  layout: Layout,
   value_count: Int,
 ) -> Bool {
   layers = max(before.layers, after.layers)
-  has_values = layout.columns > 0 and layout.quantities > 0
-  match self {
+  has_values = @columns > 0 and @quantities > 0
+  match fault {
     :bad_layer_count => not (1 <= before.layers <= 1_000_000 and 1 <= after.layers <= 1_000_000)
-    :bad_count_or_stride => not (layout.has_sizes() and before.has_sizes() and after.has_sizes())
-    :thickness_too_short => before.overruns(layout.columns) or after.overruns(layout.columns)
-    :values_too_short => has_values
-      and layout.place(layout.columns - 1, layout.quantities - 1, layers - 1) >= value_count
-    :values_overlap => has_values and not layout.nests(layers)
+    :bad_count_or_stride => not (@has_sizes() and before.has_sizes() and after.has_sizes())
+    :thickness_too_short => before.overruns(@columns) or after.overruns(@columns)
+    :values_too_short =>
+      has_values and @place(@columns - 1, @quantities - 1, layers - 1) >= value_count
+    :values_overlap => has_values and not @nests(layers)
     :thickness_on_value | :bad_tolerance => false
     :no_such_quantity | :quantity_named_twice | :bad_weight => false
   }
 }
 
 // A call has none of those faults.
-pub spec fn is_well_formed(
-  before: Layering,
-  after: Layering,
-  layout: Layout,
-  value_count: Int,
-) -> Bool {
-  every fault in BadLayout.all { not fault.applies(before, after, layout, value_count) }
+pub spec fn Layout.has_no_fault(self, before: Layering, after: Layering, value_count: Int) -> Bool {
+  every fault in BadLayout.all { not @has_fault(fault, before, after, value_count) }
 }
 
 spec fn Layering.has_sizes(self) -> Bool {
@@ -229,8 +224,8 @@ pub inline fn Layout.index(self, column: Int, quantity: Int, layer: Int) -> Int 
 // Fails unless every thickness and value is inside its array, and each value has a place of its
 // own.
 pub fn check(before: Layering, after: Layering, layout: Layout, value_count: Size) fails BadLayout {
-  claim succeeds == is_well_formed(before, after, layout, value_count)
-  claim if fails fault { fault.applies(before, after, layout, value_count) }
+  claim succeeds == layout.has_no_fault(before, after, value_count)
+  claim if fails fault { layout.has_fault(fault, before, after, value_count) }
   claim if succeeds { before.fits(layout.columns) and after.fits(layout.columns) }
   claim if succeeds { layout.fits(max(before.layers, after.layers), value_count) }
   claim if succeeds { layout.is_one_to_one(max(before.layers, after.layers)) }

@@ -2,7 +2,7 @@
 import ./air { Refusal }
 import ./family { Family }
 import ./grid { Grid, PlacedLayering }
-import ./layout { Layering, Layout, is_well_formed }
+import ./layout { Layering, Layout }
 import ./method/arithmetic { Arithmetic }
 import ./method/column { averaged, gathered, new_value, picked, remapped, with_air }
 import ./method/family as method { eased_profile }
@@ -47,7 +47,7 @@ pub proof fn arrays_are_accepted(
       and (outer.1, middle.1, inner.1) == (rows * width, width, 1)
   }
 
-  claim is_well_formed(before, after, layout, planes * rows * width)
+  claim layout.has_no_fault(before, after, planes * rows * width)
 }
 
 // The thicknesses are a `double [layers]` for all columns, a `double [columns][layers]` or a
@@ -261,15 +261,7 @@ pub fn families_change_nothing_else(
   prove if is_alone { not family.is_tied(families, quantity) }
   prove if is_alone
       and not is_still(before.of(column), after.of(column))
-      and not rest.is_left(
-        [],
-        before.of(column),
-        after.of(column),
-        values,
-        layout,
-        column,
-        quantity,
-      )
+      and not rest.stays([], before.of(column), after.of(column), values, layout, column, quantity)
       and (every refusal in refusals { refusal.column != column }) {
     every layer in 0..after.layers {
       identical(
@@ -380,13 +372,19 @@ fn FamilySample.moved(self, member: Size, layer: Size) -> F64? {
   spec (values, layout) = (@array[@grid.first_value..], @grid.layout)
   spec own = members[member]
   prove identical(own.values[..], layout.series(values, @column, quantity, @grid.before.layers))
-  spec is_kept = is_still(before, after)
-    or rest.is_left(@families, before, after, values, layout, @column, quantity)
+  spec does_stay = is_still(before, after)
+    or rest.stays(@families, before, after, values, layout, @column, quantity)
   prove every f, each in @families { family.includes(each.members, quantity) == (f == @family) }
-  prove rest.is_moved_whole(@families[@family].members, before, after, values, layout, @column)
-    == (members.size > 1 and not sum_holds(before, after, members))
-  prove is_kept == stays(@inputs(), member)
-  prove if not is_kept {
+  prove rest.must_move_all_members(
+    @families[@family].members,
+    before,
+    after,
+    values,
+    layout,
+    @column,
+  ) == (members.size > 1 and not sum_holds(before, after, members))
+  prove does_stay == member_stays(@inputs(), member)
+  prove if not does_stay {
     family.is_answer(
       x,
       @families,
@@ -400,9 +398,9 @@ fn FamilySample.moved(self, member: Size, layer: Size) -> F64? {
     )
   }
 
-  prove if is_kept { layer < own.values.size and identical(x, own.values[layer]) }
+  prove if does_stay { layer < own.values.size and identical(x, own.values[layer]) }
 
-  prove if not is_kept and members.size > 1 {
+  prove if not does_stay and members.size > 1 {
     identical(x, method.member_value(before, after, members, own, layer))
   }
 
@@ -412,12 +410,12 @@ fn FamilySample.moved(self, member: Size, layer: Size) -> F64? {
 spec fn answer(inputs: ([F64], [F64], [method.Member<F64>]), member: Int, layer: Int) -> F64 {
   (before, after, members) = inputs
   own = members.get(member) else return F64.nan()
-  if stays(inputs, member) { return own.values.get(layer) else F64.nan() }
+  if member_stays(inputs, member) { return own.values.get(layer) else F64.nan() }
   if members.size == 1 { return new_value(before, after, own.values, layer) }
   method.member_value(before, after, members, own, layer)
 }
 
-spec fn stays(inputs: ([F64], [F64], [method.Member<F64>]), member: Int) -> Bool {
+spec fn member_stays(inputs: ([F64], [F64], [method.Member<F64>]), member: Int) -> Bool {
   (before, after, members) = inputs
   own = members.get(member) else return false
   is_still(before, after)

@@ -1,5 +1,5 @@
-// Keeps what can be kept in a column that's at rest, but isn't still. There, rounding in the total
-// is much of some thin layer, so not all values are safe to keep.
+// Decides which quantities stay, and so keep their bits, in a column that's nearly still. There,
+// rounding in the total is much of some thin layer, so some may have to be moved.
 part proofs/rest
 
 import ./family { Family, Member }
@@ -73,23 +73,23 @@ fn Column.sum(self, geometry: Geometry, members: [Member], scale: F64, layer: Si
 }
 
 // The slot has the column's moved values. Puts the old ones back, for each quantity that can stay.
-// If there are families, `stays` is room to work in, with an item for each quantity.
+// If there are families, `staying` is room to work in, with an item for each quantity.
 pub fn put_back(
   column: Column,
   geometry: Geometry,
   families: [Family],
   edit tile: Tile,
   slot: Size,
-  edit stays: [Bool],
+  edit staying: [Bool],
 ) {
   spec before = geometry.before
   spec after = geometry.after
   spec values = column.start
   spec layout = column.layout
 
-  proved require column.suits(geometry), family.have_no_fault(families, layout.quantities)
+  proved require column.suits(geometry), family.has_no_fault(families, layout.quantities)
   proved require slot < tile.slots.size, tile.suits(layout, after.size)
-  proved require families.is_empty() or stays.size == layout.quantities
+  proved require families.is_empty() or staying.size == layout.quantities
   proved require every each in families {
     if each.members.size > 1 { column.is_moved(each.members, geometry, tile, slot) }
   }
@@ -111,7 +111,7 @@ pub fn put_back(
     other == slot or identical(tile.slots[other], (old tile).slots[other])
   }
 
-  if not families.is_empty() { mark(column, geometry, families, tile, slot, edit stays) }
+  if not families.is_empty() { mark(column, geometry, families, tile, slot, edit staying) }
   for batch in 0..column.layout.quantities.ceil_div(lanes) {
     invariant is_put_back(
       old tile,
@@ -127,14 +127,14 @@ pub fn put_back(
     )
 
     rows = column.batch(batch)
-    var are_kept = [false; lanes]
+    var flags = [false; lanes]
     if families.is_empty() {
-      are_kept = can_stay(rows, geometry)
+      flags = can_stay(rows, geometry)
     } else {
-      for k, flag in stays[batch * lanes..].first_items(lanes) { are_kept[k] = flag }
+      for k, flag in staying[batch * lanes..].first_items(lanes) { flags[k] = flag }
     }
 
-    tile.set_lanes(slot, batch, rows, are_kept)
+    tile.set_lanes(slot, batch, rows, flags)
   }
 }
 
@@ -145,52 +145,60 @@ fn mark(
   families: [Family],
   tile: Tile,
   slot: Size,
-  edit stays: [Bool],
+  edit staying: [Bool],
 ) {
   spec before = geometry.before
   spec after = geometry.after
   spec values = column.start
   spec layout = column.layout
 
-  proved require column.suits(geometry), family.have_no_fault(families, layout.quantities)
+  proved require column.suits(geometry), family.has_no_fault(families, layout.quantities)
   proved require slot < tile.slots.size,
     tile.suits(layout, after.size),
-    stays.size == layout.quantities
+    staying.size == layout.quantities
   proved require every each in families {
     if each.members.size > 1 { column.is_moved(each.members, geometry, tile, slot) }
   }
 
-  claim every quantity, flag in stays {
-    flag == is_left(families, before, after, values, layout, column.index, quantity)
+  claim every quantity, flag in staying {
+    flag == stays(families, before, after, values, layout, column.index, quantity)
   }
 
-  for batch in 0..stays.size.ceil_div(lanes) {
-    invariant every done in 0..min(batch * lanes, stays.size) {
-      stays[done] == method.can_stay(before, after, column.series(done, geometry))
+  for batch in 0..staying.size.ceil_div(lanes) {
+    invariant every done in 0..min(batch * lanes, staying.size) {
+      staying[done] == method.can_stay(before, after, column.series(done, geometry))
     }
 
     flags = can_stay(column.batch(batch), geometry)
-    for k in 0..min(lanes, stays.size - batch * lanes) { stays[batch * lanes + k] = flags[k] }
+    for k in 0..min(lanes, staying.size - batch * lanes) { staying[batch * lanes + k] = flags[k] }
   }
 
   for done, each in families {
-    invariant every quantity, flag in stays {
+    invariant every quantity, flag in staying {
       flag
         == (method.can_stay(before, after, column.series(quantity, geometry))
           and every f in 0..done {
             not (family.includes(families[f].members, quantity)
-              and is_moved_whole(families[f].members, before, after, values, layout, column.index))
+              and must_move_all_members(
+                families[f].members,
+                before,
+                after,
+                values,
+                layout,
+                column.index,
+              ))
           })
     }
 
-    if each.members.size > 1 and not sum_holds(column, geometry, each.members, tile, slot, stays) {
-      spec earlier = stays
+    if each.members.size > 1
+        and not sum_holds(column, geometry, each.members, tile, slot, staying) {
+      spec earlier = staying
       for i, member in each.members {
-        invariant every quantity, flag in stays {
+        invariant every quantity, flag in staying {
           flag == (earlier[quantity] and not family.includes(each.members[..i], quantity))
         }
 
-        stays[member.quantity] = false
+        staying[member.quantity] = false
       }
     }
   }
@@ -198,7 +206,7 @@ fn mark(
 
 // Returns whether each lane's old values, on the new layers, keep its total.
 simd fn can_stay(rows: [Row], geometry: Geometry) -> [Bool; lanes] {
-  proved require is_resting(geometry), rows.size == geometry.after.size
+  proved require is_nearly_still(geometry), rows.size == geometry.after.size
   claim every k in 0..lanes {
     result[k] == method.can_stay(geometry.before, geometry.after, lane(rows, k))
   }
@@ -243,16 +251,16 @@ fn sum_holds(
   members: [Member],
   tile: Tile,
   slot: Size,
-  stays: [Bool],
+  staying: [Bool],
 ) -> Bool {
   spec described = column.described(members, geometry)
 
   proved require column.suits(geometry), column.has_members(members)
   proved require slot < tile.slots.size, tile.suits(column.layout, geometry.after.size)
   proved require column.is_moved(members, geometry, tile, slot),
-    stays.size == column.layout.quantities
+    staying.size == column.layout.quantities
   proved require every member in members {
-    stays[member.quantity]
+    staying[member.quantity]
       == method.can_stay(geometry.before, geometry.after, column.series(member.quantity, geometry))
   }
 
@@ -269,7 +277,7 @@ fn sum_holds(
       invariant identical(sum, method.new_sum(before, after, described, layer, done))
 
       quantity = member.quantity
-      value = if stays[quantity] {
+      value = if staying[quantity] {
         column.at(quantity, layer)
       } else {
         tile.get(slot, quantity, layer)

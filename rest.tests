@@ -1,4 +1,4 @@
-// Tests what's left as it is in a column at rest, and what's still moved.
+// Tests what stays in a column at rest, and what's still moved.
 import ./air { Refusal }
 import ./family { Family, Member }
 import ./grid { Grid, PlacedLayering }

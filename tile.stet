@@ -160,7 +160,7 @@ pub fn Tile.remap_families(
   proved require slot < @slots.size, geometry.is_weighed(), geometry.sources.size <= scratch.room()
   proved require geometry.after.size <= @layers, every layer in geometry.sources { layer < @layers }
   proved require @is_sound(slot, geometry.sources), @fits_in(profiles, geometry.sources.size)
-  proved require family.are_distinct(families), @has_members(families)
+  proved require family.are_unique_in_call(families), @has_members(families)
   claim every index, rows in @slots[slot] {
     every layer in 0..geometry.after.size {
       every k in 0..lanes {

@@ -1,4 +1,4 @@
-// What's left as it is in a column at rest. It's a matter of rounding, so it's only in doubles.
+// Which quantities stay in a column at rest. It's a matter of rounding, so it's only in doubles.
 import ./arithmetic { least, most }
 import ./column { highest, lowest, picked, with_air }
 import ./family { Member, member_value, scale_of }

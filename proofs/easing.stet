@@ -218,7 +218,7 @@ proof fn one_more_family(
   spec members = families[done].members
   spec scale = scale_of(members)
 
-  require done < families.size, family.are_distinct(families), middle.size == start.size
+  require done < families.size, family.are_unique_in_call(families), middle.size == start.size
   require every each in families { have_room(each.members, start, layers) }
   require are_eased(families[..done], start, middle, layers)
   require if members.size > 1 {

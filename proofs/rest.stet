@@ -2,7 +2,7 @@
 part of rest
 
 // In a column at rest, the quantity can stay, and its family's sum doesn't need it to be moved.
-pub spec fn is_left(
+pub spec fn stays(
   families: [Family],
   before: [F64],
   after: [F64],
@@ -15,11 +15,12 @@ pub spec fn is_left(
     and method.can_stay(before, after, layout.series(values, column, quantity, before.size))
     and every each in families {
       not (family.includes(each.members, quantity)
-        and is_moved_whole(each.members, before, after, values, layout, column))
+        and must_move_all_members(each.members, before, after, values, layout, column))
     }
 }
 
-pub spec fn is_moved_whole(
+// The family's sum would go wrong if just the members that can stay did.
+pub spec fn must_move_all_members(
   members: [Member],
   before: [F64],
   after: [F64],
@@ -33,7 +34,7 @@ pub spec fn is_moved_whole(
   members.size > 1 and not method.sum_holds(before, after, described)
 }
 
-// `x` has a quantity's old bits if it's left as it is, and otherwise those that the method gives.
+// `x` has a quantity's old bits if it stays, and otherwise those that the method gives.
 pub spec fn is_outcome(
   x: F64,
   families: [Family],
@@ -47,7 +48,7 @@ pub spec fn is_outcome(
 ) -> Bool {
   opaque
 
-  if is_left(families, before.of(column), after.of(column), values, layout, column, quantity) {
+  if stays(families, before.of(column), after.of(column), values, layout, column, quantity) {
     identical(x, layout.value(values, column, quantity, layer))
   } else {
     family.is_answer(x, families, before, after, values, layout, column, quantity, layer)
@@ -103,7 +104,7 @@ pub spec fn is_settled(
   }
 }
 
-// Putting back just the quantities that are left, if there are any, settles a column that was
+// Putting back just the quantities that stay, if there are any, settles a column that was
 // moved.
 pub proof fn is_settled_by_putting_back(
   moved: Tile,
@@ -127,7 +128,7 @@ pub proof fn is_settled_by_putting_back(
   claim is_settled(tile, slot, families, before, after, values, layout, column)
 }
 
-// Of the first `count` quantities, those that are left have their old values. All else is as moved.
+// Of the first `count` quantities, those that stay have their old values. All else is as moved.
 pub spec fn is_put_back(
   moved: Tile,
   tile: Tile,
@@ -144,7 +145,7 @@ pub spec fn is_put_back(
     every layer in 0..after.size {
       identical(
         tile.value(slot, quantity, layer),
-        if quantity < count and is_left(families, before, after, values, layout, column, quantity) {
+        if quantity < count and stays(families, before, after, values, layout, column, quantity) {
           layout.value(values, column, quantity, layer)
         } else {
           moved.value(slot, quantity, layer)
@@ -154,13 +155,13 @@ pub spec fn is_put_back(
   }
 }
 
-// It holds a column that's at rest, but isn't still.
-pub spec fn is_resting(geometry: Geometry) -> Bool {
+// It holds a column that's nearly still.
+pub spec fn is_nearly_still(geometry: Geometry) -> Bool {
   layers = geometry.after.size
   geometry.before.size == layers <= 1_000_000
     and geometry.is_read(layers, layers)
     and geometry.describes(geometry.before, geometry.after)
-    and geometry.motion is :at_rest
+    and geometry.motion is :nearly_still
 }
 
 // It has the values that the column had at the start of the call.
@@ -192,7 +193,7 @@ pub proof fn copies_agree(column: Column, tile: Tile, slot: Size) {
 }
 
 pub spec fn Column.suits(self, geometry: Geometry) -> Bool {
-  is_resting(geometry) and @layers == geometry.after.size and @is_copy()
+  is_nearly_still(geometry) and @layers == geometry.after.size and @is_copy()
 }
 
 spec fn Column.series(self, quantity: Int, geometry: Geometry) -> [F64] {
@@ -242,7 +243,7 @@ pub proof fn members_are_moved(
 ) {
   require geometry.describes(before.of(column.index), after.of(column.index)),
     geometry.is_read(before.layers, after.layers)
-  require family.have_no_fault(families, column.layout.quantities), before.layers >= 0
+  require family.has_no_fault(families, column.layout.quantities), before.layers >= 0
   require tile.has_answers(slot, families, before, after, column.start, column.layout, column.index)
 
   claim every each in families {

@@ -455,7 +455,7 @@ pub proof fn copy_has_same_families(
   require start.holds(slot, values, layout, column, before.layers)
   require geometry.is_read(before.layers, after.layers),
     geometry.describes(before.of(column), after.of(column))
-  require family.have_no_fault(families, layout.quantities),
+  require family.has_no_fault(families, layout.quantities),
     end.is_remapped(start, slot, geometry, families)
 
   claim end.has_answers(slot, families, before, after, values, layout, column)
