@@ -147,7 +147,7 @@ test "smooth shares keep their sum and their shapes through 100 round trips" {
 
   expect are_near(List.filled_by(72, k => end[0][k] + end[1][k] + end[2][k]), [1.0; 72], 1e-9)
 
-  // The ticket asked for 0.008, and this is what README.md states.
+  // This is the cost in accuracy that README.md states.
   for share in 0..3 {
     expect List.filled_by(72, k => (end[share][k] - start[share][k]).abs()).sum() / 72.0 < 0.0043
   }

@@ -1,10 +1,8 @@
-fn listed(thickness: [F64]) -> Layering {
-  Layering { thickness, layers: thickness.size, column_stride: 0, layer_stride: 1 }
-}
+import ./helpers { packed }
 
 fn reason_for(before: [F64], after: [F64], tolerance: F64 = 0.0) -> Reason? {
   var geometry = Geometry(before.size, after.size)
-  geometry.read(listed(before), listed(after), 0, tolerance)
+  geometry.read(packed(before), packed(after), 0, tolerance)
 }
 
 test "totals may differ by rounding, and by no more" {
@@ -43,7 +41,7 @@ test "a thickness has to be a number that isn't negative" {
 
 test "old layers with no air are left out" {
   var geometry = Geometry(4, 1)
-  expect geometry.read(listed([0.0, 1.0, -0.0, 3.0]), listed([4.0]), 0, 0.0) is none
+  expect geometry.read(packed([0.0, 1.0, -0.0, 3.0]), packed([4.0]), 0, 0.0) is none
   geometry.weigh()
   expect geometry.sources == [1, 3]
   expect geometry.edges.size == 1

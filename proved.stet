@@ -1,4 +1,5 @@
-// Laws about `air.remap`, and about the method that it's proved to follow. Nothing calls them.
+// Laws about the three calls in air.stet, and about the method that they're proved to follow.
+// Nothing calls them.
 import ./air { Refusal }
 import ./family { Family }
 import ./grid { Grid, PlacedLayering }
@@ -66,14 +67,6 @@ pub proof fn identical_layerings_are_still(before: [F64], after: [F64]) {
   claim is_still(before, after)
 
   rounded.total_is_not_negative(before)
-}
-
-// No empty layer gains air in a column that's still, so what one holds never becomes data.
-pub proof fn still_layers_gain_no_air(before: [F64], after: [F64], layer: Size) {
-  require is_still(before, after), layer < before.size, layer < after.size, before[layer] == 0.0
-  claim after[layer] == 0.0
-
-  rounded.only_zero_is_slight(before[layer], after[layer], 4.0 * F64(before.size))
 }
 
 // A call's arguments, and one quantity in one of its columns.

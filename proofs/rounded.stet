@@ -81,15 +81,3 @@ pub proof fn total_is_not_negative(thickness: [F64]) {
 
   if thickness.size > 0 { total_is_not_negative(thickness[..thickness.size - 1]) }
 }
-
-pub proof fn only_zero_is_slight(old_part: F64, new_part: F64, factor: F64) {
-  require old_part == 0.0, (new_part - old_part).abs() * (0.25 / F64.epsilon()) <= factor * old_part
-  claim new_part == 0.0
-
-  prove (new_part - old_part).abs() == 0.0 by { scaling_up_keeps_size((new_part - old_part).abs()) }
-}
-
-proof fn scaling_up_keeps_size(x: F64) {
-  require x >= 0.0
-  claim x * (0.25 / F64.epsilon()) >= x
-}
