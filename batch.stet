@@ -6,13 +6,12 @@ import ./method/column as method
 import ./method/profile as method_profile
 import ./overlap { Piece, described }
 import ./profile { Parabola }
-import ./rows { Row, lane, lanes, max_magnitude, lesser, greater }
+import ./rows { Row, lane, lanes, max_magnitude, lesser, greater, widen }
 
 // Room to work in, with an item for each old layer. It holds nothing from one call to the next.
-pub type Scratch { means: List<Row>, parabolas: List<Parabola> }
-  claim @parabolas.size == @means.size
+pub data Scratch { means: List<Row>, parabolas: List<Parabola> }
 
-pub spec fn Scratch.room(self) -> Int { @means.size }
+pub spec fn Scratch.room(self) -> Int { min(@means.size, @parabolas.size) }
 
 pub fn Scratch.new(layers: Size) -> Scratch {
   claim result.room() == layers
@@ -98,13 +97,8 @@ pub simd fn remap(geometry: Geometry, edit rows: [Row], edit scratch: Scratch) {
 
   edit means = scratch.means[..geometry.sources.size]
   edit parabolas = scratch.parabolas[..geometry.sources.size]
-  for source, layer in geometry.sources { means[source] = rows[layer] }
-  profile.fit(means, geometry.edges, edit parabolas, proof_only(geometry.source_thickness))
-
-  prove every k in 0..lanes {
-    identical(lane(means, k), method.picked(lane(old rows, k), geometry.sources))
-  }
-
+  pick(geometry, rows, edit means)
+  fit(geometry, means, edit parabolas)
   prove every k in 0..lanes {
     identical(
       profile_in(parabolas, k),
@@ -112,69 +106,48 @@ pub simd fn remap(geometry: Geometry, edit rows: [Row], edit scratch: Scratch) {
     )
   }
 
-  edit results = rows[..geometry.after.size]
-  integrate(parabolas, geometry.pieces, edit results)
-  keep_in_range(means, edit results)
+  average(geometry, means, parabolas, edit rows)
 }
 
-// This and `average` are the two halves of `remap`, for when the parabolas are changed in between.
-pub simd fn fit(
-  geometry: Geometry,
-  rows: [Row],
-  edit parabolas: [Parabola],
-  edit scratch: Scratch,
-) {
-  proved require geometry.is_weighed(), parabolas.size == geometry.sources.size
-  proved require geometry.sources.size <= scratch.room()
+// Copies the rows of the old layers that have air. This, `fit` and `average` are the steps of
+// `remap`, which families take one at a time, to change the parabolas in between.
+pub inline simd fn pick(geometry: Geometry, rows: [Row], edit means: [Row]) {
+  proved require means.size == geometry.sources.size
   proved require every layer in geometry.sources { layer < rows.size }
-  claim scratch.room() == (old scratch).room()
-  claim every k in 0..lanes {
-    every layer, parabola in parabolas {
-      identical(
-        parabola.lane(k),
-        method_profile.parabola(
-          geometry.source_thickness,
-          method.picked(lane(rows, k), geometry.sources),
-          layer,
-        ),
-      )
-    }
-  }
+  claim are_picked(means, rows, geometry.sources)
 
-  edit means = scratch.means[..geometry.sources.size]
   for source, layer in geometry.sources { means[source] = rows[layer] }
-  profile.fit(means, geometry.edges, edit parabolas, proof_only(geometry.source_thickness))
-
-  prove every k in 0..lanes {
-    identical(lane(means, k), method.picked(lane(rows, k), geometry.sources))
-  }
 }
 
-pub simd fn average(
+// Sets a parabola for each of the means.
+pub inline fn fit(geometry: Geometry, means: [Row], edit parabolas: [Parabola]) {
+  proved require geometry.is_weighed(), means.size == parabolas.size == geometry.sources.size
+  claim every layer, parabola in parabolas {
+    parabola.is_fitted(geometry.source_thickness, means, layer, lanes)
+  }
+
+  profile.fit(means, geometry.edges, edit parabolas, proof_only(geometry.source_thickness))
+}
+
+// Replaces the old layers' rows with the parabolas' averages over the new layers, in the range of
+// the means.
+pub inline simd fn average(
   geometry: Geometry,
+  means: [Row],
   parabolas: [Parabola],
   edit rows: [Row],
-  edit scratch: Scratch,
 ) {
   proved require geometry.is_weighed(), parabolas.size == geometry.sources.size
-  proved require geometry.after.size <= rows.size, geometry.sources.size <= scratch.room()
-  proved require every layer in geometry.sources { layer < rows.size }
+  proved require geometry.after.size <= rows.size, are_picked(means, rows, geometry.sources)
   proved require every layer in geometry.sources {
     every k in 0..lanes { rows[layer][k].abs() <= max_magnitude }
   }
 
-  claim scratch.room() == (old scratch).room()
   claim every layer in 0..geometry.after.size {
     every k in 0..lanes { is_in_range(rows[layer][k], old rows, geometry.sources, k) }
   }
 
   claim is_averaged(geometry, parabolas, old rows, rows)
-
-  edit means = scratch.means[..geometry.sources.size]
-  for source, layer in geometry.sources { means[source] = rows[layer] }
-  prove every k in 0..lanes {
-    identical(lane(means, k), method.picked(lane(old rows, k), geometry.sources))
-  }
 
   edit results = rows[..geometry.after.size]
   integrate(parabolas, geometry.pieces, edit results)
@@ -233,9 +206,7 @@ simd fn keep_in_range(means: [Row], edit results: [Row]) {
         and any mean in means { mean[k] >= high[k] }
     }
 
-    for k in 0..lanes {
-      (low[k], high[k]) = (lesser(row[k], low[k]), greater(row[k], high[k]))
-    }
+    widen(edit low, edit high, row)
   }
 
   for layer, edit row in results {

@@ -9,7 +9,7 @@ import ./method/column as method_column { highest, lowest, picked, with_air }
 import ./method/family as method_family
 import ./method/rest as method
 import ./overlap { find_thickest }
-import ./rows { Row, greater, lane, lanes, lesser }
+import ./rows { Row, greater, lane, lanes, lesser, widen }
 import ./tile { Tile }
 
 // A copy of one column's batches, one after another, from before it was moved. The model's array
@@ -35,7 +35,8 @@ inline fn Column.at(self, quantity: Size, layer: Size) -> F64 {
   @batch(quantity / lanes)[layer][quantity % lanes]
 }
 
-// Returns each lane's lowest and highest values in these layers.
+// Returns each lane's lowest and highest values in these layers. `batch.keep_in_range` has its own
+// loop over rows that lie together, since calling this made a remap run 1% more instructions.
 simd fn range(rows: [Row], layers: [Size]) -> (Row, Row) {
   proved require layers.size > 0, every layer in layers { layer < rows.size }
   claim every k in 0..lanes {
@@ -44,13 +45,7 @@ simd fn range(rows: [Row], layers: [Size]) -> (Row, Row) {
   }
 
   var low = rows[layers[0]], high = low
-  for layer in layers {
-    row = rows[layer]
-    for k in 0..lanes {
-      (low[k], high[k]) = (lesser(row[k], low[k]), greater(row[k], high[k]))
-    }
-  }
-
+  for layer in layers { widen(edit low, edit high, rows[layer]) }
   (low, high)
 }
 

@@ -27,3 +27,14 @@ pub inline fn lesser(a: F64, b: F64) -> F64 {
 pub inline fn greater(a: F64, b: F64) -> F64 {
   if a > b { a } else { b }
 }
+
+// Widens each lane's range to take in its value in `row`.
+pub inline fn widen(edit low: Row, edit high: Row, row: Row) {
+  claim every k in 0..lanes {
+    identical((low[k], high[k]), (lesser(row[k], (old low)[k]), greater(row[k], (old high)[k])))
+  }
+
+  for k in 0..lanes {
+    (low[k], high[k]) = (lesser(row[k], low[k]), greater(row[k], high[k]))
+  }
+}

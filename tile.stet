@@ -177,10 +177,12 @@ pub fn Tile.remap_families(
   }
 
   layers = geometry.sources.size
+  edit means = scratch.means[..layers]
   for index in 0..@batches {
     invariant easing.have_same_shape(profiles, old profiles)
 
-    batches.fit(geometry, @slots[slot][index], edit profiles[index][..layers], edit scratch)
+    batches.pick(geometry, @slots[slot][index], edit means)
+    batches.fit(geometry, means, edit profiles[index][..layers])
   }
 
   spec fitted = profiles
@@ -195,7 +197,8 @@ pub fn Tile.remap_families(
       )
     }
 
-    batches.average(geometry, profiles[index][..layers], edit @slots[slot][index], edit scratch)
+    batches.pick(geometry, @slots[slot][index], edit means)
+    batches.average(geometry, means, profiles[index][..layers], edit @slots[slot][index])
   }
 
   proof halves_make_the_method(old self, self, slot, geometry, families, fitted, profiles)

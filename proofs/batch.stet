@@ -37,3 +37,14 @@ pub spec fn is_averaged(
     }
   }
 }
+
+// `means` has the rows of these layers.
+pub spec fn are_picked(means: [Row], rows: [Row], layers: [Size]) -> Bool {
+  means.size == layers.size
+    and (every source, layer in layers {
+      layer < rows.size and identical(means[source], rows[layer])
+    })
+    and every k in 0..lanes {
+      identical(lane(means, k), method.picked(lane(rows, k), layers))
+    }
+}
