@@ -9,9 +9,8 @@
 // A family may have just two members, so here a row's lanes are neighboring layers.
 part proofs/easing
 
-import ./family { Family, Member }
+import ./family { Family, Member, scale_of }
 import ./method/easing as method
-import ./method/family as method_family
 import ./method/profile as method_profile
 import ./profile { Parabola, limited }
 import ./rows { Row, lanes, lesser, greater }
@@ -223,18 +222,7 @@ simd fn ease(members: [Member], edit profiles: [List<Parabola>], layers: Size) {
   claim have_same_shape(profiles, old profiles)
   claim is_eased(members, scale_of(members), old profiles, profiles, layers, layers)
 
-  // The weights' magnitudes are scaled to add up to 1, so that no sum can overflow.
-  var total = 0.0
-  for done, member in members {
-    invariant identical(
-      total,
-      method_family.total_magnitude(members[..done].map(each => each.weight)),
-    )
-
-    total += member.weight.abs()
-  }
-
-  scale = 1.0 / total
+  scale = family.scale(members)
   var first: Size = 0
   while first < layers {
     invariant is_eased(members, scale, old profiles, profiles, layers, first)

@@ -100,6 +100,25 @@ pub spec fn is_answer(
   }
 }
 
+pub spec fn scale_of(members: [Member]) -> F64 {
+  1.0 / method.total_magnitude(members.map(member => member.weight))
+}
+
+// Returns what to multiply the weights by so that their magnitudes add up to 1. No sum can then
+// overflow.
+pub inline fn scale(members: [Member]) -> F64 {
+  claim identical(result, scale_of(members))
+
+  var total = 0.0
+  for done, member in members {
+    invariant identical(total, method.total_magnitude(members[..done].map(each => each.weight)))
+
+    total += member.weight.abs()
+  }
+
+  1.0 / total
+}
+
 // Fails unless each member is a quantity of its own, with a weight that's allowed.
 pub inline fn check(families: [Family], quantities: Int) fails BadLayout {
   claim succeeds == has_no_fault(families, quantities)

@@ -14,6 +14,10 @@ import ./tile { Tile }
 
 // A copy of one column's batches, one after another, from before it was moved. The model's array
 // still has those values, but they may lie so far apart there that each would miss the cache.
+//
+// The batches lie end to end, unlike a tile's, since most calls have to make room for this and few
+// use it. With a list for each, a call for one column of 40 quantities took 2% longer, or 6% if it
+// was still, though families in columns that are nearly still took 7% less.
 pub data Column {
   rows: [Row],
   layers: Size,
@@ -300,17 +304,8 @@ fn allowance(column: Column, geometry: Geometry, members: [Member]) -> (F64, F64
   claim identical(result.0, method_family.scale_of(described))
   claim identical(result.1, method.margin_of(geometry.before, described))
 
-  var total = 0.0
-  for done, member in members {
-    invariant identical(
-      total,
-      method_family.total_magnitude(described[..done].map(each => each.weight)),
-    )
-
-    total += member.weight.abs()
-  }
-
-  scale = 1.0 / total
+  scale = family.scale(members)
+  prove identical(described.map(each => each.weight), members.map(each => each.weight))
   var largest = 0.0
   for done, member in members {
     invariant identical(largest, method.largest_sum(geometry.before, described, done))

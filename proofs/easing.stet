@@ -50,10 +50,6 @@ pub spec fn curve_of(
   parabola.lane(quantity % lanes)
 }
 
-pub spec fn scale_of(members: [Member]) -> F64 {
-  1.0 / method_family.total_magnitude(members.map(member => member.weight))
-}
-
 pub spec fn have_room(members: [Member], profiles: [List<Parabola>], layers: Int) -> Bool {
   (every member in members { 0 <= member.quantity < profiles.size * lanes })
     and every parabolas in profiles { layers <= parabolas.size }

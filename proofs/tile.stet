@@ -338,7 +338,7 @@ proof fn family_is_eased(
 ) {
   spec (thickness, layers) = (geometry.source_thickness, geometry.sources.size)
   spec described = members.map(member => tile.member(slot, geometry, member))
-  spec scale = easing.scale_of(members)
+  spec scale = family.scale_of(members)
 
   require tile.has_own_profiles(slot, geometry, fitted)
   require every member in members { 0 <= member.quantity < tile.batches * lanes }
