@@ -2,7 +2,6 @@
 
 must not panic
 
-import ./batch { Scratch }
 import ./family { Family }
 import ./geometry { Geometry, Reason, are_sources, thickness_fault }
 import ./grid { Grid, keeps_thicknesses, tail, tail_start }
@@ -11,9 +10,7 @@ import ./method/column { new_value }
 import ./method/rest as method_rest { can_stay, is_at_rest, is_still }
 import ./rest { Column, copies_agree, is_settled, is_settled_by_putting_back, members_are_moved }
 import ./rows { Row, lanes }
-import ./tile {
-  Tile, copy_has_same_answers, copy_has_same_families, copy_has_same_range, copy_is_as_sound,
-}
+import ./tile { Scratch, Tile, copy_is_as_sound, copy_is_moved_alike }
 
 // A column that was left untouched. The call's first column is 0.
 pub data Refusal { column: Size, reason: Reason }
@@ -293,28 +290,28 @@ export inline fn remap_families(grid: Grid, families: [Family], edit array: [F64
   // calls get copies that spend no time on families, and `remap` none on where the thicknesses are.
   grid.check(array)
   family.check(families, grid.layout.quantities)
+  if grid.layout.columns == 0 { return [] }  // It may have too many quantities to make room for.
+
   (layout, old_layers, new_layers) = (grid.layout, grid.before.layers, grid.after.layers)
   start = tail_start(grid.first_value, array.size)
 
   // All the memory is taken before any value changes. If it ran out later, the model couldn't tell
   // which columns had been moved.
   var tile = Tile(layout, max(old_layers, new_layers))
-  var geometry = Geometry(old_layers, new_layers), scratch = Scratch(old_layers)
-  has_families = not families.is_empty() and layout.columns > 0
-  var profiles = if has_families { tile.new_profiles(old_layers) } else { [] }
-  var staying = if has_families { List.filled(layout.quantities, false) } else { [] }
+  var geometry = Geometry(old_layers, new_layers), scratch = Scratch(tile, old_layers, families)
+  var staying = if families.is_empty() { [] } else { List.filled(layout.quantities, false) }
   var refusals = List<Refusal>(), moved = List<Size>(), unmoved = List<Row>()
   refusals.reserve(layout.columns)
   moved.reserve(tile.slots.size)
-  if old_layers == new_layers and layout.columns > 0 {  // Only then can a column be at rest.
+  if old_layers == new_layers {  // Only then can a column be at rest.
     unmoved.reserve(layout.quantities.ceil_div(lanes) * old_layers)
   }
 
   var first = 0
   while first < layout.columns {
     invariant grid.changes_only_new_layers(old array, array)
-    invariant not has_families
-      or (tile.fits_in(profiles, old_layers) and staying.size == layout.quantities)
+    invariant scratch.suits(tile, old_layers, families)
+      and (families.is_empty() or staying.size == layout.quantities)
     invariant first <= layout.columns
       and lists_faults(refusals, first, before, after, values, layout, grid.tolerance)
     invariant every column in 0..layout.columns {
@@ -336,8 +333,8 @@ export inline fn remap_families(grid: Grid, families: [Family], edit array: [F64
     moved.clear()
     for slot in 0..count {
       invariant lists_faults(refusals, first + slot, before, after, values, layout, grid.tolerance)
-      invariant not has_families
-        or (tile.fits_in(profiles, old_layers) and staying.size == layout.quantities)
+      invariant scratch.suits(tile, old_layers, families)
+        and (families.is_empty() or staying.size == layout.quantities)
       invariant every later in slot..count {
         tile.holds(later, values, layout, first + later, before.layers)
       }
@@ -379,27 +376,9 @@ export inline fn remap_families(grid: Grid, families: [Family], edit array: [F64
         geometry.weigh()
         if geometry.motion is :nearly_still { tile.copy_out(slot, old_layers, edit unmoved) }
         spec gathered = tile
-        if has_families {
-          tile.remap_families(slot, geometry, families, edit profiles, edit scratch)
-          proof copy_has_same_families(
-            gathered, tile, slot, geometry, families, before, after, values, layout, column,
-          )
-        } else {
-          tile.remap(slot, geometry, edit scratch)
-          proof copy_has_same_answers(
-            gathered, tile, slot, geometry, before, after, values, layout, column,
-          )
-        }
-
-        proof copy_has_same_range(
-          gathered,
-          tile,
-          slot,
-          geometry,
-          values,
-          layout,
-          column,
-          before.of(column),
+        tile.remap(slot, geometry, families, edit scratch)
+        proof copy_is_moved_alike(
+          gathered, tile, slot, geometry, families, before, after, values, layout, column,
         )
         spec remapped = tile
         if geometry.motion is :nearly_still {

@@ -8,20 +8,6 @@ import ./overlap { Piece, described }
 import ./profile { Parabola }
 import ./rows { Row, lane, lanes, max_magnitude, lesser, greater, widen }
 
-// Room to work in, with an item for each old layer. It holds nothing from one call to the next.
-pub data Scratch { means: List<Row>, parabolas: List<Parabola> }
-
-pub spec fn Scratch.room(self) -> Int { min(@means.size, @parabolas.size) }
-
-pub fn Scratch.new(layers: Size) -> Scratch {
-  claim result.room() == layers
-
-  Scratch {
-    means: List.filled(layers, [0.0; lanes]),
-    parabolas: List.filled(layers, Parabola.zero()),
-  }
-}
-
 // Returns whether every value in these layers is a number that can be worked with.
 pub simd fn is_sound(rows: [Row], layers: [Size]) -> Bool {
   proved require every layer in layers { layer < rows.size }
@@ -79,24 +65,26 @@ pub spec fn is_remapped(geometry: Geometry, start: [Row], end: [Row]) -> Bool {
   }
 }
 
-// Replaces the old layers' rows with the new layers'.
-pub simd fn remap(geometry: Geometry, edit rows: [Row], edit scratch: Scratch) {
+// Replaces the old layers' rows with the new layers'. The other two lists are room to work in.
+pub simd fn remap(
+  geometry: Geometry,
+  edit rows: [Row],
+  edit means: [Row],
+  edit parabolas: [Parabola],
+) {
   proved require geometry.is_weighed(), geometry.after.size <= rows.size
   proved require every layer in geometry.sources { layer < rows.size }
-  proved require geometry.sources.size <= scratch.room()
+  proved require means.size == parabolas.size == geometry.sources.size
   proved require every layer in geometry.sources {
     every k in 0..lanes { rows[layer][k].abs() <= max_magnitude }
   }
 
-  claim scratch.room() == (old scratch).room()
   claim every layer in 0..geometry.after.size {
     every k in 0..lanes { is_in_range(rows[layer][k], old rows, geometry.sources, k) }
   }
 
   claim is_remapped(geometry, old rows, rows)
 
-  edit means = scratch.means[..geometry.sources.size]
-  edit parabolas = scratch.parabolas[..geometry.sources.size]
   pick(geometry, rows, edit means)
   fit(geometry, means, edit parabolas)
   prove every k in 0..lanes {

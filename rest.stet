@@ -105,10 +105,7 @@ pub fn put_back(
     column.index,
     layout.quantities,
   )
-  claim tile.is_shaped_like(old tile)
-  claim every other in 0..tile.slots.size {
-    other == slot or identical(tile.slots[other], (old tile).slots[other])
-  }
+  claim tile.differs_only_in(slot, old tile)
 
   if not families.is_empty() { mark(column, geometry, families, tile, slot, edit staying) }
   for batch in 0..column.layout.quantities.ceil_div(lanes) {

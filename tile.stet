@@ -1,7 +1,7 @@
 // Holds the values of a few neighboring columns, copied out of the model's array.
 part proofs/tile
 
-import ./batch as batches { Scratch }
+import ./batch as batches
 import ./easing
 import ./family { Family, Member }
 import ./geometry { Geometry, are_sources }
@@ -26,6 +26,12 @@ pub spec fn Tile.suits(self, layout: Layout, layers: Int) -> Bool {
 
 pub spec fn Tile.is_shaped_like(self, other: Tile) -> Bool {
   @slots.size == other.slots.size and @batches == other.batches and @layers == other.layers
+}
+
+pub spec fn Tile.differs_only_in(self, slot: Int, start: Tile) -> Bool {
+  @is_shaped_like(start) and every other in 0..@slots.size {
+    other == slot or identical(@slots[other], start.slots[other])
+  }
 }
 
 pub spec fn Tile.has_place(self, slot: Int, quantity: Int, layer: Int) -> Bool {
@@ -109,75 +115,101 @@ pub fn Tile.is_sound(self, slot: Size, layers: [Size]) -> Bool {
   @slots[slot].all(rows => batches.is_sound(rows, layers))
 }
 
+// Room to move a column in. It holds nothing from one column to the next.
+pub type Scratch {
+  means: List<Row>,
+  parabolas: List<Parabola>,
+  // The parabolas of every batch at once, which only families need.
+  profiles: List<List<Parabola>>,
+}
+
+pub inline fn Scratch.new(tile: Tile, layers: Size, families: [Family]) -> Scratch {
+  claim result.suits(tile, layers, families)
+
+  Scratch {
+    means: List.filled(layers, [0.0; lanes]),
+    parabolas: List.filled(layers, Parabola.zero()),
+    profiles: if families.is_empty() {
+      []
+    } else {
+      List.filled_by(tile.batches, _ => List.filled(layers, Parabola.zero()))
+    },
+  }
+}
+
 // Puts a column's values on its new layers.
-pub fn Tile.remap(edit self, slot: Size, geometry: Geometry, edit scratch: Scratch) {
-  proved require slot < @slots.size, geometry.is_weighed(), geometry.sources.size <= scratch.room()
+pub inline fn Tile.remap(
+  edit self,
+  slot: Size,
+  geometry: Geometry,
+  families: [Family],
+  edit scratch: Scratch,
+) {
+  proved require slot < @slots.size,
+    geometry.is_weighed(),
+    scratch.suits(self, geometry.sources.size, families)
   proved require geometry.after.size <= @layers, every layer in geometry.sources { layer < @layers }
   proved require @is_sound(slot, geometry.sources)
-  claim every index, rows in @slots[slot] {
-    every layer in 0..geometry.after.size {
-      every k in 0..lanes {
-        batches.is_in_range(rows[layer][k], (old @slots)[slot][index], geometry.sources, k)
-      }
-    }
-  }
+  proved require family.are_unique_in_call(families), @has_members(families)
+  claim @is_moved(old self, slot, geometry, families)
+  claim @differs_only_in(slot, old self), scratch.is_shaped_like(old scratch)
 
+  edit means = scratch.means[..geometry.sources.size]
+  if families.is_empty() {
+    @remap_each(slot, geometry, edit means, edit scratch.parabolas[..geometry.sources.size])
+  } else {
+    @remap_families(slot, geometry, families, edit means, edit scratch.profiles)
+  }
+}
+
+// Moves one batch at a time.
+fn Tile.remap_each(
+  edit self,
+  slot: Size,
+  geometry: Geometry,
+  edit means: [Row],
+  edit parabolas: [Parabola],
+) {
+  proved require slot < @slots.size,
+    geometry.is_weighed(),
+    means.size == parabolas.size == geometry.sources.size
+  proved require geometry.after.size <= @layers, every layer in geometry.sources { layer < @layers }
+  proved require @is_sound(slot, geometry.sources)
+  claim @keeps_range(old self, slot, geometry)
   claim every index, rows in @slots[slot] {
     batches.is_remapped(geometry, (old @slots)[slot][index], rows)
   }
 
-  claim @is_shaped_like(old self) and scratch.room() == (old scratch).room()
-  claim every other in 0..@slots.size {
-    other == slot or identical(@slots[other], (old @slots)[other])
-  }
+  claim @differs_only_in(slot, old self)
 
   for index in 0..@batches {
     invariant every later in index..@batches {
       identical(@slots[slot][later], (old @slots)[slot][later])
     }
 
-    batches.remap(geometry, edit @slots[slot][index], edit scratch)
+    batches.remap(geometry, edit @slots[slot][index], edit means, edit parabolas)
   }
 }
 
-// Makes room for the parabolas of all of a column's batches.
-pub fn Tile.new_profiles(self, layers: Size) -> List<List<Parabola>> {
-  claim @fits_in(result, layers)
-
-  List.filled_by(@batches, _ => List.filled(layers, Parabola.zero()))
-}
-
-// Does what `remap` does, but eases each family. Its members may be in any batches, so all of those
-// are fitted first.
-pub fn Tile.remap_families(
+// Eases each family on the way. Its members may be in any batches, so all of those are fitted
+// first.
+fn Tile.remap_families(
   edit self,
   slot: Size,
   geometry: Geometry,
   families: [Family],
+  edit means: [Row],
   edit profiles: [List<Parabola>],
-  edit scratch: Scratch,
 ) {
-  proved require slot < @slots.size, geometry.is_weighed(), geometry.sources.size <= scratch.room()
+  proved require slot < @slots.size, geometry.is_weighed(), means.size == geometry.sources.size
   proved require geometry.after.size <= @layers, every layer in geometry.sources { layer < @layers }
   proved require @is_sound(slot, geometry.sources), @fits_in(profiles, geometry.sources.size)
   proved require family.are_unique_in_call(families), @has_members(families)
-  claim every index, rows in @slots[slot] {
-    every layer in 0..geometry.after.size {
-      every k in 0..lanes {
-        batches.is_in_range(rows[layer][k], (old @slots)[slot][index], geometry.sources, k)
-      }
-    }
-  }
-
+  claim @keeps_range(old self, slot, geometry)
   claim @is_remapped(old self, slot, geometry, families)
-  claim @is_shaped_like(old self) and scratch.room() == (old scratch).room()
-  claim easing.have_same_shape(profiles, old profiles)
-  claim every other in 0..@slots.size {
-    other == slot or identical(@slots[other], (old @slots)[other])
-  }
+  claim @differs_only_in(slot, old self), easing.have_same_shape(profiles, old profiles)
 
   layers = geometry.sources.size
-  edit means = scratch.means[..layers]
   for index in 0..@batches {
     invariant easing.have_same_shape(profiles, old profiles)
 
@@ -223,11 +255,7 @@ pub fn Tile.copy_out(self, slot: Size, layers: Size, edit copied: List<Row>) {
 // In one of a slot's batches, the chosen lanes get the values that they have in `rows`.
 pub fn Tile.set_lanes(edit self, slot: Size, batch: Size, rows: [Row], chosen: [Bool; lanes]) {
   proved require slot < @slots.size, batch < @batches, rows.size <= @layers
-  claim @is_shaped_like(old self)
-  claim every other in 0..@slots.size {
-    other == slot or identical(@slots[other], (old @slots)[other])
-  }
-
+  claim @differs_only_in(slot, old self)
   claim every q in 0..@batches * lanes {
     every l in 0..rows.size {
       identical(

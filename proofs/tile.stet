@@ -120,8 +120,22 @@ pub spec fn Tile.is_in_range(
   }
 }
 
+// A slot's new values are in the range that each lane had in that slot of `start`.
+spec fn Tile.keeps_range(self, start: Tile, slot: Int, geometry: Geometry) -> Bool {
+  @is_shaped_like(start)
+    and 0 <= slot < @slots.size
+    and geometry.after.size <= @layers
+    and every index, rows in @slots[slot] {
+      every layer in 0..geometry.after.size {
+        every k in 0..lanes {
+          batches.is_in_range(rows[layer][k], start.slots[slot][index], geometry.sources, k)
+        }
+      }
+    }
+}
+
 // What's in the range of a column's copy is in the range of the column.
-pub proof fn copy_has_same_range(
+proof fn copy_has_same_range(
   start: Tile,
   end: Tile,
   slot: Size,
@@ -134,14 +148,7 @@ pub proof fn copy_has_same_range(
   require layout.has_sizes(), start.suits(layout, geometry.after.size), end.is_shaped_like(start)
   require start.holds(slot, values, layout, column, thickness.size),
     are_sources(geometry.sources, thickness)
-  require every index, rows in end.slots[slot] {
-    every layer in 0..geometry.after.size {
-      every k in 0..lanes {
-        batches.is_in_range(rows[layer][k], start.slots[slot][index], geometry.sources, k)
-      }
-    }
-  }
-
+  require end.keeps_range(start, slot, geometry)
   claim end.is_in_range(slot, geometry.after.size, values, layout, column, thickness)
 }
 
@@ -165,7 +172,7 @@ pub spec fn Tile.has_answers(
 }
 
 // The answers for a column's copy are those for the column.
-pub proof fn copy_has_same_answers(
+proof fn copy_has_same_answers(
   start: Tile,
   end: Tile,
   slot: Size,
@@ -195,8 +202,19 @@ pub proof fn copy_has_same_answers(
 }
 
 // There's room for this many parabolas in each batch.
-pub spec fn Tile.fits_in(self, profiles: [List<Parabola>], layers: Int) -> Bool {
+spec fn Tile.fits_in(self, profiles: [List<Parabola>], layers: Int) -> Bool {
   profiles.size == @batches and every parabolas in profiles { layers <= parabolas.size }
+}
+
+pub spec fn Scratch.suits(self, tile: Tile, layers: Int, families: [Family]) -> Bool {
+  layers <= min(@means.size, @parabolas.size)
+    and (families.is_empty() or tile.fits_in(@profiles, layers))
+}
+
+pub spec fn Scratch.is_shaped_like(self, other: Scratch) -> Bool {
+  @means.size == other.means.size
+    and @parabolas.size == other.parabolas.size
+    and easing.have_same_shape(@profiles, other.profiles)
 }
 
 pub spec fn Tile.has_members(self, families: [Family]) -> Bool {
@@ -437,7 +455,7 @@ proof fn halves_make_the_method(
 }
 
 // The same goes for the answers in families.
-pub proof fn copy_has_same_families(
+proof fn copy_has_same_families(
   start: Tile,
   end: Tile,
   slot: Size,
@@ -482,6 +500,59 @@ pub proof fn copy_has_same_families(
       each.members
         .map(member => member.in_column(values, layout, column, before.layers))
         .map(member => member.in_layers(sources)),
+    )
+  }
+}
+
+// A slot has the method's answers for that slot of `start`, with families or without, and no new
+// extremes.
+pub spec fn Tile.is_moved(
+  self,
+  start: Tile,
+  slot: Int,
+  geometry: Geometry,
+  families: [Family],
+) -> Bool {
+  @keeps_range(start, slot, geometry)
+    and if families.is_empty() {
+      every index, rows in @slots[slot] {
+        batches.is_remapped(geometry, start.slots[slot][index], rows)
+      }
+    } else {
+      @is_remapped(start, slot, geometry, families)
+    }
+}
+
+// Moving a column's copy gives the answers for the column, in its range.
+pub proof fn copy_is_moved_alike(
+  start: Tile,
+  end: Tile,
+  slot: Size,
+  geometry: Geometry,
+  families: [Family],
+  before: Layering,
+  after: Layering,
+  values: [F64],
+  layout: Layout,
+  column: Int,
+) {
+  require layout.has_sizes(), start.suits(layout, after.layers)
+  require start.holds(slot, values, layout, column, before.layers),
+    are_sources(geometry.sources, before.of(column))
+  require geometry.is_read(before.layers, after.layers),
+    geometry.describes(before.of(column), after.of(column))
+  require family.has_no_fault(families, layout.quantities),
+    end.is_moved(start, slot, geometry, families)
+
+  claim end.has_answers(slot, families, before, after, values, layout, column)
+  claim end.is_in_range(slot, after.layers, values, layout, column, before.of(column))
+
+  copy_has_same_range(start, end, slot, geometry, values, layout, column, before.of(column))
+  if families.is_empty() {
+    copy_has_same_answers(start, end, slot, geometry, before, after, values, layout, column)
+  } else {
+    copy_has_same_families(
+      start, end, slot, geometry, families, before, after, values, layout, column,
     )
   }
 }
