@@ -1,37 +1,21 @@
 // Moves quantities between two layerings of the same columns of air.
+part proofs/air
 
 must not panic
 
+import ./call { Call }
 import ./family { Family }
-import ./geometry { Geometry, Reason, are_sources, thickness_fault }
+import ./geometry { Reason, fault }
 import ./grid { Grid, keeps_thicknesses, tail, tail_start }
 import ./layout { Layering, Layout, BadLayout }
 import ./method/column { new_value }
 import ./method/rest as method_rest { can_stay, is_at_rest, is_still }
-import ./rest { Column, copies_agree, is_settled, is_settled_by_putting_back, members_are_moved }
-import ./rows { Row, lanes }
-import ./tile { Scratch, Tile, copy_is_as_sound, copy_is_moved_alike }
+import ./rest
+import ./tile { Tile, changes_only }
+import ./workspace { Workspace }
 
 // A column that was left untouched. The call's first column is 0.
 pub data Refusal { column: Size, reason: Reason }
-
-// Why a column should be refused, if it should.
-pub spec fn fault(
-  before: Layering,
-  after: Layering,
-  values: [F64],
-  layout: Layout,
-  tolerance: F64,
-  column: Int,
-) -> Reason? {
-  opaque
-
-  if thickness_fault(before.of(column), after.of(column), tolerance) is some(reason) {
-    return reason
-  }
-
-  if layout.has_sound_values(values, column, before.of(column)) { none } else { :bad_value }
-}
 
 // The refusals are just those that the first `columns` columns call for, in order.
 spec fn lists_faults(
@@ -292,128 +276,22 @@ export inline fn remap_families(grid: Grid, families: [Family], edit array: [F64
   family.check(families, grid.layout.quantities)
   if grid.layout.columns == 0 { return [] }  // It may have too many quantities to make room for.
 
-  (layout, old_layers, new_layers) = (grid.layout, grid.before.layers, grid.after.layers)
-  start = tail_start(grid.first_value, array.size)
-
   // All the memory is taken before any value changes. If it ran out later, the model couldn't tell
   // which columns had been moved.
-  var tile = Tile(layout, max(old_layers, new_layers))
-  var geometry = Geometry(old_layers, new_layers), scratch = Scratch(tile, old_layers, families)
-  var staying = if families.is_empty() { [] } else { List.filled(layout.quantities, false) }
-  var refusals = List<Refusal>(), moved = List<Size>(), unmoved = List<Row>()
-  refusals.reserve(layout.columns)
+  call = Call(grid, families, array)
+  var tile = Tile(grid.layout, max(grid.before.layers, grid.after.layers))
+  var workspace = Workspace(call, tile), refusals = List<Refusal>(), moved = List<Size>()
+  refusals.reserve(grid.layout.columns)
   moved.reserve(tile.slots.size)
-  if old_layers == new_layers {  // Only then can a column be at rest.
-    unmoved.reserve(layout.quantities.ceil_div(lanes) * old_layers)
-  }
 
   var first = 0
-  while first < layout.columns {
-    invariant grid.changes_only_new_layers(old array, array)
-    invariant scratch.suits(tile, old_layers, families)
-      and (families.is_empty() or staying.size == layout.quantities)
-    invariant first <= layout.columns
-      and lists_faults(refusals, first, before, after, values, layout, grid.tolerance)
-    invariant every column in 0..layout.columns {
-      if column >= first
-          or is_listed(refusals, column)
-          or is_still(before.of(column), after.of(column)) {
-        layout.is_untouched(column, layers, values, array[start..])
-      } else {
-        follows_method_in(families, before, after, values, array[start..], layout, column)
-          and stays_in_range(before, after, values, array[start..], layout, column)
-      }
-    }
+  while first < grid.layout.columns {
+    invariant workspace.suits(call, tile)
+      and tile.slots.size > 0
+      and has_reached(call, first, refusals, array)
 
-    proof keeps_thicknesses(grid, grid.before, old array, array)
-    proof keeps_thicknesses(grid, grid.after, old array, array)
-    spec earlier = refusals
-    count = min(tile.slots.size, layout.columns - first)
-    tile.gather(array[start..], layout, first, count, old_layers)
-    moved.clear()
-    for slot in 0..count {
-      invariant lists_faults(refusals, first + slot, before, after, values, layout, grid.tolerance)
-      invariant scratch.suits(tile, old_layers, families)
-        and (families.is_empty() or staying.size == layout.quantities)
-      invariant every later in slot..count {
-        tile.holds(later, values, layout, first + later, before.layers)
-      }
-
-      invariant every column in 0..first {
-        is_listed(refusals, column) == is_listed(earlier, column)
-      }
-
-      invariant every done in moved {
-        done < slot
-          and not is_listed(refusals, first + done)
-          and not is_still(before.of(first + done), after.of(first + done))
-      }
-
-      invariant every done in moved {
-        is_settled(tile, done, families, before, after, values, layout, first + done)
-      }
-
-      invariant every column in first..first + slot {
-        is_listed(refusals, column)
-          or is_still(before.of(column), after.of(column))
-          or any done in moved { first + done == column }
-      }
-
-      column = first + slot
-      if inspect(
-        grid.before.within(array),
-        grid.after.within(array),
-        grid.tolerance,
-        column,
-        tile,
-        slot,
-        edit geometry,
-        proof_only(values),
-        layout,
-      ) is some(reason) {
-        refusals.push(Refusal { column, reason })
-      } else if geometry.motion is not :still {
-        geometry.weigh()
-        if geometry.motion is :nearly_still { tile.copy_out(slot, old_layers, edit unmoved) }
-        spec gathered = tile
-        tile.remap(slot, geometry, families, edit scratch)
-        proof copy_is_moved_alike(
-          gathered, tile, slot, geometry, families, before, after, values, layout, column,
-        )
-        spec remapped = tile
-        if geometry.motion is :nearly_still {
-          resting = Column {
-            rows: unmoved,
-            layers: old_layers,
-            layout,
-            index: column,
-            start: proof_only(values),
-          }
-
-          proof copies_agree(resting, gathered, slot)
-          proof members_are_moved(resting, geometry, families, tile, slot, before, after)
-          rest.put_back(resting, geometry, families, edit tile, slot, edit staying)
-        }
-
-        proof is_settled_by_putting_back(
-          remapped, tile, slot, families, before, after, values, layout, column,
-        )
-        moved.push(slot)
-      }
-    }
-
-    spec unwritten = array[start..]
-    tile.scatter(edit array[start..], layout, first, moved, new_layers)
-    prove every column in 0..layout.columns {
-      (any slot in moved { first + slot == column })
-        or layout.is_untouched(column, layers, unwritten, array[start..])
-    }
-
-    prove every slot in moved {
-      stays_in_range(before, after, values, array[start..], layout, first + slot)
-        and follows_method_in(families, before, after, values, array[start..], layout, first + slot)
-    }
-
+    count = min(tile.slots.size, grid.layout.columns - first)
+    remap_tile(call, first, count, edit array, edit refusals, edit tile, edit workspace, edit moved)
     first += count
   }
 
@@ -422,29 +300,38 @@ export inline fn remap_families(grid: Grid, families: [Family], edit array: [F64
   refusals
 }
 
-// Reads a column's geometry, and returns why the column should be refused, if it should.
-inline fn inspect(
-  before: Layering,
-  after: Layering,
-  tolerance: F64,
-  column: Size,
-  tile: Tile,
-  slot: Size,
-  edit geometry: Geometry,
-  values: ProofOnly<List<F64>>,
-  layout: Layout,
-) -> Reason? {
-  proved require before.fits(column + 1), after.fits(column + 1), layout.has_sizes()
-  proved require tile.suits(layout, before.layers),
-    tile.holds(slot, values, layout, column, before.layers)
-  claim result == fault(before, after, values, layout, tolerance, column)
-  claim if result is none { geometry.is_read(before.layers, after.layers) }
-  claim if result is none { geometry.describes(before.of(column), after.of(column)) }
-  claim if result is none { tile.is_sound(slot, geometry.sources) }
-  claim if result is none { layout.has_sound_values(values, column, before.of(column)) }
-  claim if result is none { are_sources(geometry.sources, before.of(column)) }
+// Remaps `count` columns from `first` on, and lists those that it refuses. The last three
+// parameters are room to work in.
+inline fn remap_tile(
+  call: Call,
+  first: Size,
+  count: Size,
+  edit array: [F64],
+  edit refusals: List<Refusal>,
+  edit tile: Tile,
+  edit workspace: Workspace,
+  edit moved: List<Size>,
+) {
+  proved require workspace.suits(call, tile), has_reached(call, first, refusals, array)
+  proved require 0 < count <= tile.slots.size, first + count <= call.grid.layout.columns
+  claim workspace.suits(call, tile), tile.is_shaped_like(old tile)
+  claim has_reached(call, first + count, refusals, array)
 
-  if geometry.read(before, after, column, tolerance) is some(reason) { return reason }
-  proof copy_is_as_sound(tile, slot, values, layout, column, before.layers, geometry.sources)
-  if tile.is_sound(slot, geometry.sources) { none } else { :bad_value }
+  (grid, start) = (call.grid, tail_start(call.grid.first_value, array.size))
+  tile.gather(array[start..], grid.layout, first, count, grid.before.layers)
+  moved.clear()
+  for slot in 0..count {
+    invariant workspace.suits(call, tile) and tile.is_shaped_like(old tile)
+    invariant is_ready(call, first, slot, tile, moved, refusals)
+    invariant every later in slot..count { call.is_gathered(first + later, tile, later) }
+
+    match workspace.remap(call, array, first + slot, edit tile, slot) {
+      :refused(reason) => refusals.push(Refusal { column: first + slot, reason })
+      :still => {}
+      :moved => moved.push(slot)
+    }
+  }
+
+  tile.scatter(edit array[start..], grid.layout, first, moved, grid.after.layers)
+  proof tile_is_finished(call, first, count, tile, moved, old refusals, refusals, old array, array)
 }

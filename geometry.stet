@@ -1,5 +1,5 @@
 // What all the quantities in a column share: its layers, and the weights that follow from them.
-import ./layout { Layering }
+import ./layout { Layering, Layout }
 import ./method/column { picked, with_air }
 import ./method/pieces { cut }
 import ./method/rest as method { total_of }
@@ -30,6 +30,24 @@ pub type Motion =
 pub spec fn Motion.describes(self, before: [F64], after: [F64]) -> Bool {
   (self is :still) == method.is_still(before, after)
     and (self is :drifted) == not method.is_at_rest(before, after)
+}
+
+// Why a column should be refused, if it should.
+pub spec fn fault(
+  before: Layering,
+  after: Layering,
+  values: [F64],
+  layout: Layout,
+  tolerance: F64,
+  column: Int,
+) -> Reason? {
+  opaque
+
+  if thickness_fault(before.of(column), after.of(column), tolerance) is some(reason) {
+    return reason
+  }
+
+  if layout.has_sound_values(values, column, before.of(column)) { none } else { :bad_value }
 }
 
 // What's wrong with a column's old and new thicknesses, if anything.

@@ -2,6 +2,7 @@
 // Nothing calls them.
 import ./air { Refusal }
 import ./family { Family }
+import ./geometry { fault }
 import ./grid { Grid, PlacedLayering }
 import ./layout { Layering, Layout }
 import ./method/arithmetic { Arithmetic }
@@ -165,7 +166,7 @@ pub fn is_as_if_copied_out(
 
   prove if are_copies {
     every column in 0..layout.columns {
-      air.fault(before, after, values, layout, grid.tolerance, column) == air.fault(
+      fault(before, after, values, layout, grid.tolerance, column) == fault(
         grid.before.within(array),
         grid.after.within(array),
         values,

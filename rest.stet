@@ -2,6 +2,7 @@
 // rounding in the total is much of some thin layer, so some may have to be moved.
 part proofs/rest
 
+import ./call { Call }
 import ./family { Family, Member }
 import ./geometry { Geometry }
 import ./layout { Layering, Layout }
@@ -12,19 +13,80 @@ import ./overlap { find_thickest }
 import ./rows { Row, greater, lane, lanes, lesser, widen }
 import ./tile { Tile }
 
+// Room for a column's values from before it's moved, and for a flag that says whether each quantity
+// stays. Only families need those flags, since one member can decide for the others.
+pub type Saved { rows: List<Row>, staying: List<Bool> }
+
+pub inline fn Saved.new(call: Call) -> Saved {
+  proved require call.is_checked()
+  claim result.suits(call)
+
+  (quantities, layers) = (call.grid.layout.quantities, call.grid.before.layers)
+  var rows = List<Row>()
+  if layers == call.grid.after.layers {  // Only then can a column be at rest.
+    rows.reserve(quantities.ceil_div(lanes) * layers)
+  }
+
+  Saved {
+    rows,
+    staying: if call.families.is_empty() { [] } else { List.filled(quantities, false) },
+  }
+}
+
+// Saves a column that's about to be moved.
+pub inline fn Saved.copy_from(edit self, call: Call, column: Size, tile: Tile, slot: Size) {
+  proved require call.is_checked(),
+    @suits(call),
+    call.suits(tile),
+    call.is_gathered(column, tile, slot)
+  claim @suits(call), @holds(call, column)
+
+  tile.copy_out(slot, call.grid.before.layers, edit @rows)
+  proof copies_agree(@rows, call, column, tile, slot)
+}
+
+// The slot has the column's moved values. Puts the saved ones back, for each quantity that stays.
+pub inline fn Saved.put_back(
+  edit self,
+  call: Call,
+  column: Size,
+  geometry: Geometry,
+  edit tile: Tile,
+  slot: Size,
+) {
+  proved require call.is_checked(),
+    call.is_accepted(column, geometry),
+    geometry.motion is :nearly_still
+  proved require @suits(call), @holds(call, column)
+  proved require slot < tile.slots.size, call.suits(tile), call.is_moved(column, tile, slot)
+  claim call.is_settled(column, tile, slot)
+  claim @suits(call), tile.differs_only_in(slot, old tile)
+
+  spec (before, after, values) = (call.before(), call.after(), call.values())
+  (layout, layers) = (call.grid.layout, call.grid.before.layers)
+  unmoved = Column { rows: @rows, layers, layout, index: column, start: proof_only(values) }
+  proof members_are_moved(unmoved, geometry, call.families, tile, slot, before, after)
+  restore(unmoved, geometry, call.families, edit tile, slot, edit @staying)
+  proof is_settled_by_putting_back(
+    old tile,
+    tile,
+    slot,
+    call.families,
+    before,
+    after,
+    values,
+    layout,
+    column,
+  )
+}
+
 // A copy of one column's batches, one after another, from before it was moved. The model's array
 // still has those values, but they may lie so far apart there that each would miss the cache.
 //
 // The batches lie end to end, unlike a tile's, since most calls have to make room for this and few
 // use it. With a list for each, a call for one column of 40 quantities took 2% longer, or 6% if it
 // was still, though families in columns that are nearly still took 7% less.
-pub data Column {
-  rows: [Row],
-  layers: Size,
-  layout: Layout,
-  index: Size,
-  start: ProofOnly<List<F64>>,
-}
+data Column { rows: [Row], layers: Size, layout: Layout, index: Size, start: ProofOnly<List<F64>> }
 
 inline fn Column.batch(self, batch: Size) -> [Row] {
   proved require (batch + 1) * @layers <= @rows.size
@@ -71,9 +133,8 @@ fn Column.sum(self, geometry: Geometry, members: [Member], scale: F64, layer: Si
   sum
 }
 
-// The slot has the column's moved values. Puts the old ones back, for each quantity that can stay.
-// If there are families, `staying` is room to work in, with an item for each quantity.
-pub fn put_back(
+// Does the work of `Saved.put_back`, a batch at a time.
+fn restore(
   column: Column,
   geometry: Geometry,
   families: [Family],

@@ -156,7 +156,7 @@ pub spec fn is_put_back(
 }
 
 // It holds a column that's nearly still.
-pub spec fn is_nearly_still(geometry: Geometry) -> Bool {
+spec fn is_nearly_still(geometry: Geometry) -> Bool {
   layers = geometry.after.size
   geometry.before.size == layers <= 1_000_000
     and geometry.is_read(layers, layers)
@@ -164,35 +164,48 @@ pub spec fn is_nearly_still(geometry: Geometry) -> Bool {
     and geometry.motion is :nearly_still
 }
 
+pub spec fn Saved.suits(self, call: Call) -> Bool {
+  call.families.is_empty() or @staying.size == call.grid.layout.quantities
+}
+
+pub spec fn Saved.holds(self, call: Call, column: Int) -> Bool {
+  is_copy_of(@rows, call.grid.before.layers, call.values(), call.grid.layout, column)
+}
+
 // It has the values that the column had at the start of the call.
-pub spec fn Column.is_copy(self) -> Bool {
-  @layout.has_sizes()
-    and @rows.size == (@layout.quantities + lanes - 1) / lanes * @layers
-    and every quantity in 0..@layout.quantities {
+spec fn Column.is_copy(self) -> Bool { is_copy_of(@rows, @layers, @start, @layout, @index) }
+
+// `rows` has a column's batches, one after another.
+spec fn is_copy_of(rows: [Row], layers: Int, values: [F64], layout: Layout, column: Int) -> Bool {
+  layout.has_sizes()
+    and layers >= 0
+    and rows.size == (layout.quantities + lanes - 1) / lanes * layers
+    and every quantity in 0..layout.quantities {
       identical(
-        lane(@rows[quantity / lanes * @layers..][..@layers], quantity % lanes),
-        @layout.series(@start, @index, quantity, @layers),
+        lane(rows[quantity / lanes * layers..][..layers], quantity % lanes),
+        layout.series(values, column, quantity, layers),
       )
     }
 }
 
 // A copy of a slot that holds a column is a copy of that column.
-pub proof fn copies_agree(column: Column, tile: Tile, slot: Size) {
-  require column.layout.has_sizes(), tile.suits(column.layout, column.layers)
-  require tile.holds(slot, column.start, column.layout, column.index, column.layers)
-  require tile.is_copied(slot, column.layers, column.rows, tile.slots[slot].size)
-  claim column.is_copy()
+proof fn copies_agree(rows: [Row], call: Call, column: Size, tile: Tile, slot: Size) {
+  spec (layout, layers) = (call.grid.layout, call.grid.before.layers)
 
-  (layout, layers) = (column.layout, column.layers)
+  require layout.has_sizes(), tile.suits(layout, layers), call.is_gathered(column, tile, slot)
+  require tile.is_copied(slot, layers, rows, tile.slots[slot].size)
+
+  claim is_copy_of(rows, layers, call.values(), layout, column)
+
   prove every quantity in 0..layout.quantities {
     identical(
-      column.rows[quantity / lanes * layers..][..layers],
+      rows[quantity / lanes * layers..][..layers],
       tile.slots[slot][quantity / lanes][..layers],
     )
   }
 }
 
-pub spec fn Column.suits(self, geometry: Geometry) -> Bool {
+spec fn Column.suits(self, geometry: Geometry) -> Bool {
   is_nearly_still(geometry) and @layers == geometry.after.size and @is_copy()
 }
 
@@ -213,7 +226,7 @@ spec fn Column.described(
 }
 
 // The slot has the method's answers for these members.
-pub spec fn Column.is_moved(
+spec fn Column.is_moved(
   self,
   members: [Member],
   geometry: Geometry,
@@ -232,7 +245,7 @@ pub spec fn Column.is_moved(
 }
 
 // The answers for a column's families are those for each one's members.
-pub proof fn members_are_moved(
+proof fn members_are_moved(
   column: Column,
   geometry: Geometry,
   families: [Family],
