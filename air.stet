@@ -10,7 +10,7 @@ import ./grid { Grid, keeps_thicknesses, tail, tail_start }
 import ./layout { Layering, Layout, BadLayout }
 import ./method/column { new_value }
 import ./method/rest as method_rest { can_stay, is_at_rest, is_still }
-import ./rest
+import ./rest { is_settled }
 import ./tile { Tile, changes_only }
 import ./workspace { Workspace }
 

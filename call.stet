@@ -4,7 +4,6 @@ import ./geometry { Geometry, Reason, are_sources, fault }
 import ./grid { Grid, tail }
 import ./layout { Layering }
 import ./method/rest as method
-import ./rest
 import ./tile { Tile }
 
 pub type Call {
@@ -73,11 +72,6 @@ pub spec fn Call.is_moved(self, column: Int, tile: Tile, slot: Int) -> Bool {
       column,
       @before().of(column),
     )
-}
-
-// A slot has the values that a column should end with.
-pub spec fn Call.is_settled(self, column: Int, tile: Tile, slot: Int) -> Bool {
-  rest.is_settled(tile, slot, @families, @before(), @after(), @values(), @grid.layout, column)
 }
 
 pub spec fn Call.suits(self, tile: Tile) -> Bool {

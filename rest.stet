@@ -59,25 +59,14 @@ pub inline fn Saved.put_back(
     geometry.motion is :nearly_still
   proved require @suits(call), @holds(call, column)
   proved require slot < tile.slots.size, call.suits(tile), call.is_moved(column, tile, slot)
-  claim call.is_settled(column, tile, slot)
+  claim is_settled(call, column, tile, slot)
   claim @suits(call), tile.differs_only_in(slot, old tile)
 
-  spec (before, after, values) = (call.before(), call.after(), call.values())
   (layout, layers) = (call.grid.layout, call.grid.before.layers)
-  unmoved = Column { rows: @rows, layers, layout, index: column, start: proof_only(values) }
-  proof members_are_moved(unmoved, geometry, call.families, tile, slot, before, after)
+  unmoved = Column { rows: @rows, layers, layout, index: column, start: proof_only(call.values()) }
+  proof members_are_moved(unmoved, geometry, call.families, tile, slot, call.before(), call.after())
   restore(unmoved, geometry, call.families, edit tile, slot, edit @staying)
-  proof is_settled_by_putting_back(
-    old tile,
-    tile,
-    slot,
-    call.families,
-    before,
-    after,
-    values,
-    layout,
-    column,
-  )
+  proof is_settled_by_putting_back(call, column, old tile, tile, slot)
 }
 
 // A copy of one column's batches, one after another, from before it was moved. The model's array

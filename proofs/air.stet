@@ -43,7 +43,7 @@ spec fn is_ready(
     and (every slot in moved {
       slot < count and call.fault(first + slot) is none and not call.is_still(first + slot)
     })
-    and (every slot in moved { call.is_settled(first + slot, tile, slot) })
+    and (every slot in moved { is_settled(call, first + slot, tile, slot) })
     and every column in first..first + count {
       call.fault(column) is not none
         or call.is_still(column)

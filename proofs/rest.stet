@@ -76,20 +76,12 @@ pub spec fn is_no_extreme(
 }
 
 // A slot has the values that a column should end with.
-pub spec fn is_settled(
-  tile: Tile,
-  slot: Int,
-  families: [Family],
-  before: Layering,
-  after: Layering,
-  values: [F64],
-  layout: Layout,
-  column: Int,
-) -> Bool {
+pub spec fn is_settled(call: Call, column: Int, tile: Tile, slot: Int) -> Bool {
+  (before, after, values, layout) = (call.before(), call.after(), call.values(), call.grid.layout)
   every quantity in 0..layout.quantities {
     every layer in 0..after.layers {
       x = tile.value(slot, quantity, layer)
-      is_outcome(x, families, before, after, values, layout, column, quantity, layer)
+      is_outcome(x, call.families, before, after, values, layout, column, quantity, layer)
         and is_no_extreme(
           x,
           before.of(column),
@@ -107,25 +99,22 @@ pub spec fn is_settled(
 // Putting back just the quantities that stay, if there are any, settles a column that was
 // moved.
 pub proof fn is_settled_by_putting_back(
+  call: Call,
+  column: Int,
   moved: Tile,
   tile: Tile,
   slot: Int,
-  families: [Family],
-  before: Layering,
-  after: Layering,
-  values: [F64],
-  layout: Layout,
-  column: Int,
 ) {
-  spec (from, to) = (before.of(column), after.of(column))
+  spec (before, after) = (call.before().of(column), call.after().of(column))
+  spec (values, layout) = (call.values(), call.grid.layout)
 
-  require moved.has_answers(slot, families, before, after, values, layout, column)
-  require moved.is_in_range(slot, after.layers, values, layout, column, from)
-  require layout.has_sound_values(values, column, from)
-  require (identical(tile, moved) and not method.is_at_rest(from, to))
-    or is_put_back(moved, tile, slot, families, from, to, values, layout, column, layout.quantities)
+  require call.is_moved(column, moved, slot), layout.has_sound_values(values, column, before)
+  require (identical(tile, moved) and not method.is_at_rest(before, after))
+    or is_put_back(
+      moved, tile, slot, call.families, before, after, values, layout, column, layout.quantities,
+    )
 
-  claim is_settled(tile, slot, families, before, after, values, layout, column)
+  claim is_settled(call, column, tile, slot)
 }
 
 // Of the first `count` quantities, those that stay have their old values. All else is as moved.

@@ -121,7 +121,7 @@ pub spec fn Tile.is_in_range(
 }
 
 // A slot's new values are in the range that each lane had in that slot of `start`.
-spec fn Tile.keeps_range(self, start: Tile, slot: Int, geometry: Geometry) -> Bool {
+pub spec fn Tile.keeps_range(self, start: Tile, slot: Int, geometry: Geometry) -> Bool {
   @is_shaped_like(start)
     and 0 <= slot < @slots.size
     and geometry.after.size <= @layers
@@ -135,7 +135,7 @@ spec fn Tile.keeps_range(self, start: Tile, slot: Int, geometry: Geometry) -> Bo
 }
 
 // What's in the range of a column's copy is in the range of the column.
-proof fn copy_has_same_range(
+pub proof fn copy_has_same_range(
   start: Tile,
   end: Tile,
   slot: Size,
@@ -172,7 +172,7 @@ pub spec fn Tile.has_answers(
 }
 
 // The answers for a column's copy are those for the column.
-proof fn copy_has_same_answers(
+pub proof fn copy_has_same_answers(
   start: Tile,
   end: Tile,
   slot: Size,
@@ -455,7 +455,7 @@ proof fn halves_make_the_method(
 }
 
 // The same goes for the answers in families.
-proof fn copy_has_same_families(
+pub proof fn copy_has_same_families(
   start: Tile,
   end: Tile,
   slot: Size,
@@ -521,40 +521,6 @@ pub spec fn Tile.is_moved(
     } else {
       @is_remapped(start, slot, geometry, families)
     }
-}
-
-// Moving a column's copy gives the answers for the column, in its range.
-pub proof fn copy_is_moved_alike(
-  start: Tile,
-  end: Tile,
-  slot: Size,
-  geometry: Geometry,
-  families: [Family],
-  before: Layering,
-  after: Layering,
-  values: [F64],
-  layout: Layout,
-  column: Int,
-) {
-  require layout.has_sizes(), start.suits(layout, after.layers)
-  require start.holds(slot, values, layout, column, before.layers),
-    are_sources(geometry.sources, before.of(column))
-  require geometry.is_read(before.layers, after.layers),
-    geometry.describes(before.of(column), after.of(column))
-  require family.has_no_fault(families, layout.quantities),
-    end.is_moved(start, slot, geometry, families)
-
-  claim end.has_answers(slot, families, before, after, values, layout, column)
-  claim end.is_in_range(slot, after.layers, values, layout, column, before.of(column))
-
-  copy_has_same_range(start, end, slot, geometry, values, layout, column, before.of(column))
-  if families.is_empty() {
-    copy_has_same_answers(start, end, slot, geometry, before, after, values, layout, column)
-  } else {
-    copy_has_same_families(
-      start, end, slot, geometry, families, before, after, values, layout, column,
-    )
-  }
 }
 
 // Writing some of a layer's quantities leaves every other value alone.
