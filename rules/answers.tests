@@ -4,12 +4,13 @@ import ../helpers { bits, remapped }
 import ../plain
 import ./bounds { has_stayed, largest_with_air, with_air }
 import ./draw {
-  Pattern, Spacing, banded, drawn_tolerance, quantity, scaled, thicknesses, total_off_by,
+  Pattern, Spacing, banded, drawn_tolerance, moderate_patterns, one_of, quantity, scaled,
+  thicknesses, total_off_by,
 }
 
 test "the answers are the plain version's" (seed: u32) {
   var rng = random.new(seed)
-  for pattern in [Pattern.noise, :wave, :steps, :rising, :spike, :faint] {
+  for pattern in moderate_patterns {
     before = thicknesses(edit rng, :uneven, 1 + rng.below(14))
     after = scaled(thicknesses(edit rng, :uneven, 1 + rng.below(14)), before.sum())
     start = quantity(edit rng, pattern, before.size)
@@ -25,7 +26,7 @@ test "with a tolerance they're still the plain version's, whose thickest layer t
   seed: u32,
 ) {
   var rng = random.new(seed)
-  for pattern in [Pattern.noise, :wave, :steps, :rising, :spike, :faint] {
+  for pattern in moderate_patterns {
     before = thicknesses(edit rng, :uneven, 1 + rng.below(14))
     shape = thicknesses(edit rng, if rng.chance(0.5) { :even } else { :uneven }, 1 + rng.below(14))
     tolerance = drawn_tolerance(edit rng, shape.size)
@@ -68,7 +69,7 @@ test "they're the plain version's in long columns and thin or empty layers, in a
     total = F64(10.0).powi(rng.between(-280, 299))
     before = scaled(thicknesses(edit rng, Spacing.all[trial % 4], 1 + rng.below(most)), total)
     after = scaled(thicknesses(edit rng, Spacing.all[trial / 4], 1 + rng.below(most)), total)
-    start = quantity(edit rng, Pattern.all[rng.below(7)], before.size)
+    start = quantity(edit rng, one_of(edit rng, Pattern.all), before.size)
 
     // Rounding moves a layer a little for each edge between it and its end of the column.
     slip = F64(before.size + after.size) * F64.epsilon()

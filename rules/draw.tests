@@ -5,6 +5,11 @@ import random { Rng }
 pub type Spacing = even | uneven | wild | gappy
 pub type Pattern = noise | wave | steps | rising | spike | faint | extreme
 
+// These leave out `extreme`, for the tests that scale values or add them up, which could overflow.
+pub const moderate_patterns = [Pattern.noise, :wave, :steps, :rising, :spike, :faint]
+
+pub fn one_of(edit rng: Rng, patterns: [Pattern]) -> Pattern { patterns[rng.below(patterns.size)] }
+
 pub fn thicknesses(edit rng: Rng, spacing: Spacing, layers: Size) -> List<F64> {
   var thickness = List.filled_by(layers, _ => match spacing {
     :even => 1.0
@@ -33,6 +38,18 @@ pub fn quantity(edit rng: Rng, pattern: Pattern, layers: Size) -> List<F64> {
     :faint => F64(10.0).pow(-30.0 * rng.float())
     :extreme => [-1e300, 1e300, 0.0, 5e-324, 1.0][rng.below(5)]
   })
+}
+
+// A column's old layers and values. Its new layers have this shape, once they're scaled to a total.
+pub data Trial { before: List<F64>, shape: List<F64>, start: List<F64> }
+
+// This many trials try each spacing of the old layers with each of the new, and each pattern.
+pub const trials = 4 * 4 * 7
+
+pub fn drawn_trial(edit rng: Rng, number: Size) -> Trial {
+  before = scaled(thicknesses(edit rng, Spacing.all[number % 4], 1 + rng.below(20)), 1e5)
+  shape = thicknesses(edit rng, Spacing.all[number / 4 % 4], 1 + rng.below(20))
+  Trial { start: quantity(edit rng, Pattern.all[number / 16], before.size), before, shape }
 }
 
 pub fn uneven_layerings(edit rng: Rng) -> (List<F64>, List<F64>) {
@@ -76,13 +93,15 @@ pub fn resting(edit rng: Rng, spacing: Spacing) -> (List<F64>, List<F64>) {
   (before, after)
 }
 
-// Returns `after` with its thickest layer changed by as much as the totals may disagree.
-pub fn at_the_tolerance(before: [F64], after: [F64], direction: F64) -> List<F64> {
+// Returns `after` with its thickest layer changed, either way, by all that's allowed for rounding
+// in the totals.
+pub fn at_the_rounding_limit(edit rng: Rng, before: [F64], after: [F64]) -> List<F64> {
+  direction = if rng.chance(0.5) { 1.0 } else { -1.0 }
   var stretched = copy after
   thickest = after.find_max_by(part => part) else panic("no layers")
-  tolerance = 4.0 * F64(before.size + after.size) * F64.epsilon() * before.sum()
-  stretched[thickest] += direction * 1.25 * tolerance
-  while (stretched.sum() - before.sum()).abs() > tolerance {
+  limit = 4.0 * F64(before.size + after.size) * F64.epsilon() * before.sum()
+  stretched[thickest] += direction * 1.25 * limit
+  while (stretched.sum() - before.sum()).abs() > limit {
     stretched[thickest] -= direction * F64.epsilon() * before.sum()
   }
 
@@ -112,11 +131,12 @@ pub fn drawn_weight(edit rng: Rng) -> F64 {
 pub fn tracers(edit rng: Rng, count: Size, layers: Size) -> Tracers {
   weights = List.filled_by(count, _ => drawn_weight(edit rng))
   if rng.chance(0.25) {
-    start = List.filled_by(count, _ => quantity(edit rng, Pattern.all[rng.below(7)], layers))
+    start = List.filled_by(count, _ => quantity(edit rng, one_of(edit rng, Pattern.all), layers))
     return Tracers { weights, start }
   }
 
-  var parts = List.filled_by(count, _ => quantity(edit rng, Pattern.all[rng.below(6)], layers))
+  var parts =
+    List.filled_by(count, _ => quantity(edit rng, one_of(edit rng, moderate_patterns), layers))
   if rng.chance(0.5) {
     whole = if rng.chance(0.5) { List.filled(layers, 1.0) } else { parts[count - 1] }
     parts[count - 1] = List.filled_by(layers, layer => {

@@ -4,8 +4,8 @@ import ../helpers { are_near, bits, remapped, remapped_family }
 import ../plain
 import ./bounds { is_conserved, is_in_range, keeps_range, largest_with_air, outcome_of, with_air }
 import ./draw {
-  Pattern, Spacing, Tracers, drawn_tolerance, drawn_weight, quantity, scaled, thicknesses,
-  total_off_by, tracers, uneven_layerings,
+  Pattern, Spacing, Tracers, drawn_tolerance, drawn_weight, moderate_patterns, one_of, quantity,
+  scaled, thicknesses, total_off_by, tracers, uneven_layerings,
 }
 
 test "a family's sum keeps its range, and each member its own range and total" (seed: u32) {
@@ -78,7 +78,7 @@ test "a family's answers are the plain version's" (seed: u32) {
 
 test "members whose profiles already add up to the sum's get their usual answers" (seed: u32) {
   var rng = random.new(seed)
-  for pattern in [Pattern.noise, :wave, :steps, :rising, :spike, :faint] {
+  for pattern in moderate_patterns {
     // Each is the same shape, stretched and shifted.
     (before, after) = uneven_layerings(edit rng)
     shape = quantity(edit rng, pattern, before.size)
@@ -149,7 +149,7 @@ test "nor does the noise of many calls, up to a part of the bound that grows wit
     after = scaled(thicknesses(edit rng, :uneven, 1 + rng.below(140)), before.sum())
 
     // The traces have one shape, so that nothing but noise keeps the profiles from adding up.
-    shape = quantity(edit rng, Pattern.all[rng.below(6)], before.size)
+    shape = quantity(edit rng, one_of(edit rng, moderate_patterns), before.size)
     traces = List.filled_by(1 + rng.below(3), _ => {
       size = F64(10.0).powi(rng.between(-18, -6))
       shape.map(value => size * value)

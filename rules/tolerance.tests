@@ -4,7 +4,9 @@ import random
 import ../air
 import ../helpers { bits, packed, packed_layout, remap_within, remapped }
 import ./bounds { is_conserved }
-import ./draw { Pattern, Spacing, at_the_tolerance, drawn_tolerance, quantity, scaled, thicknesses }
+import ./draw {
+  Pattern, Spacing, at_the_rounding_limit, drawn_tolerance, one_of, quantity, scaled, thicknesses,
+}
 
 fn is_listed(before: [F64], after: [F64], tolerance: F64) -> Bool {
   var values = List.filled(max(before.size, after.size), 1.0)
@@ -52,8 +54,8 @@ test "a column that needs no tolerance gets the same bits with one" (seed: u32) 
   for trial in 0..16 {
     before = scaled(thicknesses(edit rng, Spacing.all[trial % 4], 1 + rng.below(20)), 1e5)
     shape = scaled(thicknesses(edit rng, Spacing.all[trial / 4], 1 + rng.below(20)), 1e5)
-    after = at_the_tolerance(before, shape, if rng.chance(0.5) { 1.0 } else { -1.0 })
-    start = quantity(edit rng, Pattern.all[rng.below(7)], before.size)
+    after = at_the_rounding_limit(edit rng, before, shape)
+    start = quantity(edit rng, one_of(edit rng, Pattern.all), before.size)
     expect bits(remapped(before, after, start, drawn_tolerance(edit rng, after.size)))
       == bits(remapped(before, after, start))
   }

@@ -4,20 +4,18 @@ import random
 import ../helpers { bits, remapped }
 import ./bounds { is_conserved, keeps_range }
 import ./draw {
-  Pattern, Spacing, at_the_tolerance, banded, drawn_tolerance, quantity, scaled, thicknesses,
-  total_off_by,
+  Trial, at_the_rounding_limit, banded, drawn_tolerance, drawn_trial, moderate_patterns, quantity,
+  scaled, total_off_by, trials,
 }
 
 test "totals are conserved, and no value leaves the column's range" (seed: u32) {
   var rng = random.new(seed)
-  for trial in 0..112 {
-    before = scaled(thicknesses(edit rng, Spacing.all[trial % 4], 1 + rng.below(20)), 1e5)
-    shape = thicknesses(edit rng, Spacing.all[trial / 4 % 4], 1 + rng.below(20))
+  for number in 0..trials {
+    Trial { before, shape, start } = drawn_trial(edit rng, number)
 
-    // The totals are up to three quarters of the tolerance apart.
+    // The totals are apart by up to three quarters of what's allowed for rounding.
     mismatch = F64(rng.between(-3, 3) * (before.size + shape.size)) * F64.epsilon()
     after = scaled(shape, 1e5 * (1.0 + mismatch))
-    start = quantity(edit rng, Pattern.all[trial / 16], before.size)
     end = remapped(before, after, start)
     expect is_conserved(before, after, start, end)
     expect keeps_range(before, after, start, end)
@@ -25,26 +23,24 @@ test "totals are conserved, and no value leaves the column's range" (seed: u32) 
   }
 }
 
-test "totals are conserved when the thicknesses disagree by the whole tolerance" (seed: u32) {
+test "totals are conserved when the thicknesses disagree by all that's allowed for rounding" (
+  seed: u32,
+) {
   var rng = random.new(seed)
-  for trial in 0..112 {
-    before = scaled(thicknesses(edit rng, Spacing.all[trial % 4], 1 + rng.below(20)), 1e5)
-    shape = scaled(thicknesses(edit rng, Spacing.all[trial / 4 % 4], 1 + rng.below(20)), 1e5)
-    after = at_the_tolerance(before, shape, if rng.chance(0.5) { 1.0 } else { -1.0 })
-    start = quantity(edit rng, Pattern.all[trial / 16], before.size)
+  for number in 0..trials {
+    Trial { before, shape, start } = drawn_trial(edit rng, number)
+    after = at_the_rounding_limit(edit rng, before, scaled(shape, 1e5))
     expect is_conserved(before, after, start, remapped(before, after, start))
   }
 }
 
 test "whatever the tolerance, a column within it keeps its range and the stated bound" (seed: u32) {
   var rng = random.new(seed)
-  for trial in 0..112 {
-    before = scaled(thicknesses(edit rng, Spacing.all[trial % 4], 1 + rng.below(20)), 1e5)
-    shape = thicknesses(edit rng, Spacing.all[trial / 4 % 4], 1 + rng.below(20))
+  for number in 0..trials {
+    Trial { before, shape, start } = drawn_trial(edit rng, number)
     tolerance = drawn_tolerance(edit rng, shape.size)
     fraction = [-1.0, 1.0, 2.0 * rng.float() - 1.0][rng.below(3)]
     after = scaled(shape, total_off_by(fraction, before, tolerance))
-    start = quantity(edit rng, Pattern.all[trial / 16], before.size)
     end = remapped(before, after, start, tolerance)
     expect is_conserved(before, after, start, end, tolerance)
     expect keeps_range(before, after, start, end)
@@ -53,9 +49,7 @@ test "whatever the tolerance, a column within it keeps its range and the stated 
 
 test "totals are conserved in very thin layers between thick ones" (seed: u32) {
   var rng = random.new(seed)
-
-  // With extreme values, the totals themselves wouldn't fit in a double.
-  for pattern in [Pattern.noise, :wave, :steps, :rising, :spike, :faint] {
+  for pattern in moderate_patterns {
     (before, after) = banded(edit rng)
     start = quantity(edit rng, pattern, before.size)
     expect is_conserved(before, after, start, remapped(before, after, start))
