@@ -107,7 +107,7 @@ test "a column that was rounded to single precision is moved, given a tolerance"
   expect array[0].is_near(6.002, 1e-6) and bits(array[1..]) == bits(start[1..])
 }
 
-test "so is a shallow column that was cut from large pressures" {
+test "a shallow column that was cut from large pressures is moved, given a tolerance" {
   (before, after) = ([999.9 - 999.6, 1000.0 - 999.9], [0.2, 0.2])
   var values = [8.0, 4.0]
   expect remap(packed(before), packed(after), edit values, packed_layout(1, 1, 2))

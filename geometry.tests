@@ -14,7 +14,7 @@ test "totals may differ by rounding, and by no more" {
   expect reason_for([0.5, 0.5], [0.25, 0.75 + 17.0 * step]) == :totals_disagree
 }
 
-test "a tolerance adds to that, as a fraction of the old total" {
+test "a tolerance adds to what's allowed for rounding, as a fraction of the old total" {
   (side, tolerance) = (each(-1.0, 1.0), 1.0 / 64.0)
   edge = 0.75 + side * (tolerance + 16.0 * F64.epsilon())
   expect reason_for([0.5, 0.5], [0.25, edge], tolerance) is none

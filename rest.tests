@@ -19,18 +19,18 @@ test "layerings that differ by rounding keep every bit" {
   expect bits(values) == bits([0.0, 10.0, 0.0])
 }
 
-test "a difference of exactly 4 ε H counts, either way and in every layer" {
+test "a column is at rest with a difference of exactly 4 ε H, either way and in every layer" {
   after = each([1.0 + d, 1.0 - d, 1.0, 1.0], [1.0 + d; 4], [1.0 - d; 4])
   expect bits(remapped(ones, after, peak, each(0.0, 1e-6))) == bits(peak)
 }
 
-test "a column that differs by any more is moved, whatever the tolerance" {
+test "a column that differs by just over 4 ε H is moved, whatever the tolerance" {
   e = d + F64.epsilon()
   expect bits(remapped(ones, [1.0 + e, 1.0 - e, 1.0, 1.0], peak, each(0.0, 1e-6)))
     == bits([3.774758283725518e-12, 1000.0, 0.0, 0.0])
 }
 
-test "one layer that differs by more is enough, wherever it is" {
+test "one layer that differs by over 4 ε H gets its column moved, wherever it is" {
   var after = [1.0 + d, 1.0 - d, 1.0 + d, 1.0 - d]
   layer = each(0..4)
   after[layer] = 1.0 + each(-1.0, 1.0) * (d + F64.epsilon())
@@ -45,7 +45,7 @@ test "a column with another number of layers is moved" {
     > 0.0
 }
 
-test "the limit is no wider where 4 ε H is subnormal" {
+test "the limit for rest is no wider where 4 ε H is subnormal" {
   // It's 0.75 of the smallest double in the first column, and exactly that double in the second.
   (under, enough) = (F64(3.0).ldexp(-1027), F64(1.0).ldexp(-1025))
   expect remapped([under; 2], [under + 5e-324, under - 5e-324], [0.0, 1.0])[0] > 0.0
@@ -112,7 +112,7 @@ test "layers that were cut from pressures keep their bits through 100 round trip
   }
 }
 
-test "a layer with no air, before or after, keeps whatever it held" {
+test "at rest, a layer that has no air and had none keeps whatever it held" {
   start = [0.0, each(F64.nan(), 99.0), 1.0]
   expect bits(remapped([2.0, 0.0, 2.0], [2.0 + d, 0.0, 2.0 - d], start)) == bits(start)
 }
@@ -129,7 +129,7 @@ test "a tracer that's all in a thin layer that changes is conserved, and the oth
   expect remapped_together(thin, after, start, [], each(0.0, 0.03)) == wanted
 }
 
-test "nor is it lost when its layer is" {
+test "a tracer that's all in a thin layer isn't lost when that layer loses its air" {
   expect remapped(thin, [1.0, 0.0, 1.0], [0.0, 1.0, 0.0]).has(1e-18)
 }
 
@@ -139,12 +139,12 @@ test "a tracer stays if its own layers don't change, or if their changes cancel"
   expect bits(remapped(before, [1.0, 2e-18, 1e-18, 1e-18, 1.0], start)) == bits(start)
 }
 
-test "a quantity that changes sign has the wider bound, so it stays" {
+test "at rest, a quantity that changes sign has the wider bound, so it stays" {
   start = [-1e-30, 1.0, 0.0]
   expect remapped(thin, [1.0, 2e-18, 1.0], start) == start
 }
 
-test "the largest values and thicknesses don't hide a change in the total" {
+test "at rest, the largest values and thicknesses don't hide a change in the total" {
   (before, after) = ([1e300, 1e280, 1e300], [1e300, 2e280, 1e300])
   expect remapped(before, after, [0.0, 1e300, 0.0]) == [0.0, 5e299, 0.0]
   expect remapped(before, after, [1e300, -0.0, 1e299]) == [1e300, 0.0, 1e299]
@@ -155,7 +155,7 @@ test "an empty layer that gains air gets the profile's value, whatever it held" 
   expect remapped([1.0, 0.0, 1.0], thin, [3.0, junk, 5.0]) == [3.0, 3.0, 5.0]
 }
 
-test "so do a family's members, even if the sum that it held lies between its neighbors'" {
+test "an empty layer that gains air gets its members' profiles, even if its old sum was in range" {
   (before, after) = ([1.0, 0.0, 1.0, 1.0], [1.0, 1e-18, 1.0, 1.0])
   start: List<List<F64>> = [[0.3, each(0.4, 0.7, 0.3, 0.4 + 1e-12), 0.7, 5.0], [0.7, 0.6, 0.3, 0.0]]
   end = remapped_family(before, after, start, [1.0; 2])
@@ -183,12 +183,12 @@ test "a member that has to be moved takes its family with it, if the sum needs t
   expect end[2..] == start[2..]
 }
 
-test "but not if it doesn't" {
+test "a member that has to be moved leaves its family behind, if the sum allows that" {
   start: List<List<F64>> = [[0.0, 1e-9, 0.0], [0.0, 5.0, 10.0]]
   expect remapped_family(thin, [1.0, 2e-18, 1.0], start, [1.0; 2]) == [[0.0, 5e-10, 0.0], start[1]]
 }
 
-test "so a tiny member may decide whether its family is moved" {
+test "at rest, a tiny member may decide whether its family is moved" {
   z = each(0.0, 1e-10)
   start: List<List<F64>> = [[0.2, 0.9, 0.2], [0.8, 0.1 - z, 0.8], [0.0, z, 0.0]]
   end = remapped_family(thin, [1.0, 2e-18, 1.0], start, [1.0; 3])
@@ -199,7 +199,7 @@ test "so a tiny member may decide whether its family is moved" {
   }
 }
 
-test "a family of one is judged as its quantity is by itself" {
+test "a family of one stays or is moved just as its quantity would by itself" {
   (before, after) = (each([1.0, 0.0, 1.0, 1.0], [1.0, 2e-18, 1.0, 1.0]), [1.0, 1e-18, 1.0, 1.0])
   start: List<List<F64>> = [[1.0, 4.0, 1.0, 5.0]]
   expect remapped_family(before, after, start, [1.0]) == [remapped(before, after, start[0])]
@@ -216,18 +216,18 @@ test "what an empty layer held doesn't become data when it gains air" {
   ])
 }
 
-test "nor does it in a family" {
+test "what a family held in an empty layer doesn't become data when it gains air" {
   start: List<List<F64>> = [[0.2, 0.4, 0.8, 0.6, 0.8], [0.8, 0.6, 0.2, 0.4, 0.2]]
   end = remapped_family(gapped, filled, start, [1.0; 2])
   expect are_near([end[0][2], end[1][2]], [0.5; 2], 1e-15)
 }
 
-test "a column in which an empty layer gains air is moved whole" {
+test "if an empty layer gains air, every layer of its column is moved" {
   end = remapped(gapped, [1.0 + d, 1.0 - d, 1e-18, 1.0, 1.0], [0.0, 1000.0, 260.0, 0.0, 0.0])
   expect bits(end) == bits([3.5527136788004884e-12, 1000.0, 1000.0, 0.0, 0.0])
 }
 
-test "one whose layer stays empty, or becomes so, is still at rest" {
+test "a column is at rest though a layer remains empty, or becomes so" {
   (spike, heat) = ([0.0, 1000.0, 260.0, 0.0, 0.0], [290.0, 280.0, 260.0, 270.0, 260.0])
   expect bits(remapped(gapped, [1.0 + d, 1.0 - d, 0.0, 1.0, 1.0], spike)) == bits(spike)
   expect bits(remapped(filled, gapped, heat)) == bits(heat)

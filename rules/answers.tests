@@ -8,7 +8,7 @@ import ./draw {
   thicknesses, total_off_by,
 }
 
-test "the answers are the plain version's" (seed: u32) {
+test "a quantity's answers are the plain version's" (seed: u32) {
   var rng = random.new(seed)
   for pattern in moderate_patterns {
     before = thicknesses(edit rng, :uneven, 1 + rng.below(14))
@@ -22,7 +22,7 @@ test "the answers are the plain version's" (seed: u32) {
   }
 }
 
-test "with a tolerance they're still the plain version's, whose thickest layer takes up the rest" (
+test "with a tolerance, the answers are the plain version's, whose thickest layer takes up the rest" (
   seed: u32,
 ) {
   var rng = random.new(seed)
@@ -60,7 +60,7 @@ fn matches_plain(before: [F64], after: [F64], start: [F64], slip: F64) -> Bool {
   true
 }
 
-test "they're the plain version's in long columns and thin or empty layers, in any unit" (
+test "the answers are the plain version's in long columns and thin or empty layers, in any unit" (
   seed: u32,
 ) {
   var rng = random.new(seed)
@@ -77,7 +77,7 @@ test "they're the plain version's in long columns and thin or empty layers, in a
   }
 }
 
-test "they're the plain version's in very thin layers between thick ones" (seed: u32) {
+test "the answers are the plain version's in very thin layers between thick ones" (seed: u32) {
   var rng = random.new(seed)
   for pattern in Pattern.all {
     (before, after) = banded(edit rng)

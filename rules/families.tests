@@ -140,7 +140,7 @@ test "rounding noise in a constant sum doesn't flatten even a member that's smal
   }
 }
 
-test "nor does the noise of many calls, up to a part of the bound that grows with the layers" (
+test "the noise of many calls in a sum flattens no member, up to a limit that grows with the layers" (
   seed: u32,
 ) {
   var rng = random.new(seed)

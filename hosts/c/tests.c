@@ -256,7 +256,7 @@ static void test_hybrid_levels_keep_their_bits(void) {
 }
 
 // With a million even layers, the thickest is as thin as it can be. It still has to take up totals
-// that differ by nearly the whole tolerance, and a steady slope has to stay one.
+// that differ by nearly all that's allowed for rounding, and a steady slope has to stay one.
 static void test_longest_column(double direction) {
   size_t layers = air_max_layers;
   Grid grid = new_grid(1, 1, layers);
