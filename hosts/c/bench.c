@@ -4,22 +4,10 @@
 #include <math.h>
 #include <stdio.h>
 #include <stdlib.h>
-#include <time.h>
 #include "air.h"
+#include "helpers.h"
 
 enum { LAYERS = 72 };
-
-static double seconds(void) {
-  struct timespec now;
-  clock_gettime(CLOCK_MONOTONIC, &now);
-  return now.tv_sec + now.tv_nsec * 1e-9;
-}
-
-static double *doubles(size_t count) {
-  double *numbers = malloc(count * sizeof *numbers);
-  if (!numbers) perror("bench"), exit(1);
-  return numbers;
-}
 
 // The standard layers thicken toward the ground, and each inner edge has drifted by up to a third of one.
 static void fill_layers(double *standard, double *drifted, size_t columns) {
@@ -63,22 +51,15 @@ int main(int argc, char **argv) {
       .columns = columns, .quantities = quantities,
       .column_stride = orders[i].column, .quantity_stride = orders[i].quantity, .layer_stride = orders[i].layer,
     };
-    air_Grid grid = {
-      .before = {{air_Place_apart, .apart = before.thickness}, .layers = LAYERS, .column_stride = LAYERS, .layer_stride = 1},
-      .after = {{air_Place_apart, .apart = after.thickness}, .layers = LAYERS, .column_stride = 0, .layer_stride = 1},
-      .layout = layout,
-    };
     air_MutableF64Slice all = {values, count};
     for (size_t at = 0; at < count; at++) values[at] = drand48();
 
     double best = INFINITY;
     for (int round = 0; round < 3; round++) {
       double start = seconds();
-      air_RefusalListOrBadLayout result = size ? air_remap_families(&grid, (air_FamilySlice){families, family_count}, all)
-                                               : air_remap(&before, &after, all, &layout);
+      air_RefusalListOrBadLayout result = remap(before, after, all, layout, (air_FamilySlice){families, family_count});
       best = fmin(best, seconds() - start);
-      if (result.kind != air_RefusalListOrBadLayout_ok || result.ok.size) return fputs("refused\n", stderr), 1;
-      air_drop_RefusalList(&result.ok);
+      expect_none_listed(result);
     }
     printf("%s %7.3f s %6.2f ns a value\n", orders[i].name, best, best / count * 1e9);
   }

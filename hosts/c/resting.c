@@ -4,17 +4,11 @@
 #include <math.h>
 #include <stdio.h>
 #include <stdlib.h>
-#include <time.h>
 #include "air.h"
+#include "helpers.h"
 
 // With a power of two, a column's values compete for the same few places in the cache.
 enum { COLUMNS = 32768, QUANTITIES = 40, LAYERS = 72 };
-
-static double seconds(void) {
-  struct timespec now;
-  clock_gettime(CLOCK_MONOTONIC, &now);
-  return now.tv_sec + now.tv_nsec * 1e-9;
-}
 
 // Every eighth quantity may be a tracer that's all in the top layer, and so has to be moved even at rest.
 // Families have `members` each, unless that's 0.
@@ -37,11 +31,6 @@ static double time_call(Kind kind, double *values, air_Layout layout, double fir
   air_Layering before = {{drifted, LAYERS}, .layers = LAYERS, .layer_stride = 1};
   air_Layering after = {{standard, LAYERS}, .layers = LAYERS, .layer_stride = 1};
   air_MutableF64Slice all = {values, COLUMNS * layout.quantities * LAYERS};
-  air_Grid grid = {
-    .before = {{air_Place_apart, .apart = before.thickness}, .layers = LAYERS, .layer_stride = 1},
-    .after = {{air_Place_apart, .apart = after.thickness}, .layers = LAYERS, .layer_stride = 1},
-    .layout = layout,
-  };
   air_Member members[QUANTITIES];
   air_Family families[QUANTITIES];
   size_t count = kind.members ? kind.quantities / kind.members : 0;
@@ -50,11 +39,9 @@ static double time_call(Kind kind, double *values, air_Layout layout, double fir
   if (kind.has_tracers) fill_tracers(values, layout);
 
   double start = seconds();
-  air_RefusalListOrBadLayout result =
-      count ? air_remap_families(&grid, (air_FamilySlice){families, count}, all) : air_remap(&before, &after, all, &layout);
+  air_RefusalListOrBadLayout result = remap(before, after, all, layout, (air_FamilySlice){families, count});
   double time = seconds() - start;
-  if (result.kind != air_RefusalListOrBadLayout_ok || result.ok.size) fputs("refused\n", stderr), exit(1);
-  air_drop_RefusalList(&result.ok);
+  expect_none_listed(result);
   return time;
 }
 
@@ -70,8 +57,7 @@ static air_Layout laid_out(const char *order, int64_t quantities) {
 }
 
 int main(void) {
-  double *values = malloc(sizeof(double) * COLUMNS * QUANTITIES * LAYERS), worst = 0;
-  if (!values) return perror("resting"), 1;
+  double *values = doubles(COLUMNS * QUANTITIES * LAYERS), worst = 0;
 
   const char *orders[] = {"clq", "cql", "qcl", "lcq", "qlc", "lqc"};
   Kind kinds[] = {

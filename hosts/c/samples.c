@@ -6,9 +6,7 @@
 #include <stdlib.h>
 #include <string.h>
 #include "air.h"
-
-#define EXPECT(condition) \
-  do { if (!(condition)) { printf("%s:%d: failed: %s\n", __FILE__, __LINE__, #condition); exit(1); } } while (0)
+#include "helpers.h"
 
 #ifdef __SSE2__
 #include <xmmintrin.h>
@@ -27,11 +25,6 @@ static unsigned vector_mode(void) { return 0; }
 
 // It prints its answers, which test/hosts.sh looks at.
 static void try_it(void) { EXPECT(first_sample() == 0); }
-
-static void expect_none_listed(air_RefusalListOrBadLayout result) {
-  EXPECT(result.kind == air_RefusalListOrBadLayout_ok && result.ok.size == 0);
-  air_drop_RefusalList(&result.ok);
-}
 
 static void thicknesses_among_the_values(void) {
 #include "thicknesses_among_the_values.inc"
@@ -82,21 +75,51 @@ static void quantities_in_separate_arrays(void) {
   }
 }
 
+// The model runs on if it has put the sample's thicknesses in the wrong place.
+static void test_misplaced_thicknesses(void) {
+#include "thicknesses_among_the_values.inc"
+  expect_none_listed(result);
+
+  air_MutableF64Slice all = {(double *)state, 8};
+  grid.before.thickness.among_values = 1;
+  expect_failure(air_remap_grid(&grid, all), air_BadLayout_thickness_on_value);
+  grid.before.thickness.among_values = 7;
+  expect_failure(air_remap_grid(&grid, all), air_BadLayout_thickness_too_short);
+  EXPECT(!memcmp(state, (double[]){1, 3, 6, 4, 3, 1, 8, 6}, sizeof state));
+}
+
+// Makes the sample's call again, with faults in its family, with no families and with an empty one too.
+static void test_other_families(void) {
+#include "families_of_tracers.inc"
+  expect_none_listed(result);
+
+  double start[] = {30, 30, 90, 0, 30, 90};
+  air_MutableF64Slice all = {state[0], 6};
+  memcpy(state, start, sizeof start);
+  air_Member faults[] = {{2, -1}, {0, -1}, {1, NAN}};
+  air_BadLayout reasons[] = {air_BadLayout_no_such_quantity, air_BadLayout_quantity_named_twice, air_BadLayout_bad_weight};
+  for (size_t i = 0; i < 3; i++) {
+    air_Family bad = {{(air_Member[]){vapor[0], faults[i]}, 2}};
+    expect_failure(air_remap_families(&grid, (air_FamilySlice){&bad, 1}, all), reasons[i]);
+    EXPECT(!memcmp(state, start, sizeof start));
+  }
+
+  air_Family with_empty[] = {families[0], {.members = {NULL, 0}}};
+  for (size_t count = 0; count <= 2; count++) {
+    memcpy(state, start, sizeof start);
+    expect_none_listed(air_remap_families(&grid, (air_FamilySlice){count ? with_empty : NULL, count}, all));
+    EXPECT(fabs(state[0][1] - 70) <= 1e-12 && fabs(state[1][1] - (count ? 70 : 73.75)) <= 1e-12);
+  }
+}
+
 enum { COLUMNS = 20, ARRAYS = 10, LAYERS = 5 };
 
 // Shares out 100 units of air. Now and then the total is wrong, or a thickness is bad.
-static void deal_air(double *thickness, size_t layers) {
+static void draw_faulty_layering(double *thickness, size_t layers) {
   memset(thickness, 0, layers * sizeof *thickness);
   for (int unit = 0; unit < 100; unit += 20) thickness[lrand48() % layers] += 20;
   if (lrand48() % 20 == 0) thickness[0] += lrand48() % 2 ? 1 : NAN;
 }
-
-static void *allocate_while_allowed(void *context, size_t size) {
-  long *allowed = context;
-  return (*allowed)-- > 0 ? malloc(size) : NULL;
-}
-
-static void release(void *context, void *block) { (void)context, free(block); }
 
 // Draws arrays with faults anywhere. A column is listed and keeps its bits in all of them, or else gets in each
 // what it would by itself. If memory runs out at any point, no array changes.
@@ -107,7 +130,8 @@ static void test_no_column_is_on_two_layerings(void) {
   double drifted[COLUMNS * LAYERS], standard[COLUMNS * LAYERS], work[ARRAYS * COLUMNS * LAYERS];
   double start[ARRAYS][COLUMNS * LAYERS], end[ARRAYS][COLUMNS * LAYERS], alone[ARRAYS][COLUMNS * LAYERS], *arrays[ARRAYS];
   for (size_t column = 0; column < columns; column++) {
-    deal_air(drifted + column * LAYERS, old_layers), deal_air(standard + column * LAYERS, new_layers);
+    draw_faulty_layering(drifted + column * LAYERS, old_layers);
+    draw_faulty_layering(standard + column * LAYERS, new_layers);
   }
   for (size_t i = 0; i < ARRAYS; i++) {
     for (size_t at = 0; at < COLUMNS * LAYERS; at++) start[i][at] = end[i][at] = alone[i][at] = lrand48() % 50 ? drand48() : NAN;
@@ -125,17 +149,9 @@ static void test_no_column_is_on_two_layerings(void) {
     air_drop_RefusalList(&result.ok);
   }
 
-  long allowed;
-  air_Heap heap;
-  for (long allocations = 0;; allocations++) {
-    allowed = allocations;
-    heap = (air_Heap){.allocate = allocate_while_allowed, .release = release, .context = &allowed};
-    air_TryStatus status = air_TRY(&heap, result = remap_arrays(&before, &after, columns, arrays, count, work));
-    if (status == air_RETURNED) break;
-    EXPECT(status == air_OUT_OF_MEMORY && !memcmp(end, start, sizeof start));
-    air_free_heap(&heap);
-  }
-
+  Ration ration;
+  FAIL_EACH_ALLOCATION(&ration, result = remap_arrays(&before, &after, columns, arrays, count, work),
+                       !memcmp(end, start, sizeof start));
   EXPECT(result.kind == air_RefusalListOrBadLayout_ok);
   size_t listed = 0;
   for (size_t column = 0; column < columns; column++) {
@@ -146,7 +162,7 @@ static void test_no_column_is_on_two_layerings(void) {
     }
   }
   EXPECT(listed == result.ok.size);
-  air_free_heap(&heap);
+  air_free_heap(&ration.heap);
 }
 
 // A model's floating-point mode, and the flags that its dynamics raise.
@@ -191,6 +207,8 @@ static void test_flags_are_kept(void (*sample)(void)) {
 
 int main(void) {
   for (int trial = 0; trial < 1000; trial++) test_no_column_is_on_two_layerings();
+  test_misplaced_thicknesses();
+  test_other_families();
   test_flags_are_kept(try_it);
   test_flags_are_kept(quantities_in_separate_arrays);
   test_flags_are_kept(floating_point_flags);

@@ -8,9 +8,7 @@
 #include <stdlib.h>
 #include <string.h>
 #include "air.h"
-
-#define EXPECT(condition) \
-  do { if (!(condition)) { printf("%s:%d: failed: %s\n", __FILE__, __LINE__, #condition); exit(1); } } while (0)
+#include "helpers.h"
 
 // Its thicknesses are [column][layer]. Its values are [column][quantity][layer], or
 // [quantity][layer][column] if they're interleaved.
@@ -22,12 +20,6 @@ typedef struct {
 } Grid;
 
 static size_t value_count(const Grid *grid) { return grid->columns * grid->quantities * grid->layers; }
-
-static double *doubles(size_t count) {
-  double *numbers = malloc(count * sizeof *numbers);
-  EXPECT(numbers);
-  return numbers;
-}
 
 static void fill_thickness(double *thickness, size_t layers) {
   long double total = 0;
@@ -83,19 +75,6 @@ static void free_families(air_FamilySlice families) {
 static void free_grid(Grid *grid) {
   free(grid->before), free(grid->after), free(grid->start), free(grid->values);
   free_families(grid->families);
-}
-
-static air_PlacedLayering apart(air_Layering layering) {
-  air_Place place = {air_Place_apart, .apart = layering.thickness};
-  return (air_PlacedLayering){place, layering.layers, layering.column_stride, layering.layer_stride};
-}
-
-// Calls air_remap if there are no families.
-static air_RefusalListOrBadLayout remap(air_Layering before, air_Layering after, air_MutableF64Slice values,
-                                        air_Layout layout, air_FamilySlice families) {
-  if (!families.size) return air_remap(&before, &after, values, &layout);
-  air_Grid grid = {.before = apart(before), .after = apart(after), .layout = layout};
-  return air_remap_families(&grid, families, values);
 }
 
 // Remaps `count` columns from `first`, and expects just the spoiled ones to be listed.
@@ -295,9 +274,7 @@ static void test_longest_column_with_a_tolerance(double direction) {
     .layout = {.columns = 1, .quantities = 1, .layer_stride = 1},
     .tolerance = tolerance,
   };
-  air_RefusalListOrBadLayout result = air_remap_grid(&grid, (air_MutableF64Slice){array, 3 * layers});
-  EXPECT(result.kind == air_RefusalListOrBadLayout_ok && result.ok.size == 0);
-  air_drop_RefusalList(&result.ok);
+  expect_none_listed(air_remap_grid(&grid, (air_MutableF64Slice){array, 3 * layers}));
   expect_conserved(layers, before, after, start, values, tolerance);
   free(array), free(start);
 }
@@ -407,12 +384,12 @@ static void test_odd_calls(void) {
   air_Layering after = {.thickness = {thickness + 2, 2}, .layers = 2, .layer_stride = 1};
   air_Layout layout = {.columns = 1, .quantities = 1, .layer_stride = 1};
 
-  air_RefusalListOrBadLayout result = air_remap(&before, &after, (air_MutableF64Slice){values, 1}, &layout);
-  EXPECT(result.kind == air_RefusalListOrBadLayout_failed && result.failed == air_BadLayout_values_too_short);
+  expect_failure(air_remap(&before, &after, (air_MutableF64Slice){values, 1}, &layout), air_BadLayout_values_too_short);
   EXPECT(values[0] == 8 && values[1] == 4);
 
   // The values may not be the thicknesses themselves.
   air_MutableF64Slice shared = {thickness, 2};
+  air_RefusalListOrBadLayout result;
   EXPECT(air_TRY(NULL, result = air_remap(&before, &after, shared, &layout)) != air_RETURNED);
   EXPECT(thickness[0] == 1 && thickness[1] == 3);
 
@@ -427,9 +404,7 @@ static void test_odd_calls(void) {
   // A process that has no columns may have no arrays either.
   before.thickness = after.thickness = (air_F64Slice){NULL, 0};
   layout.columns = 0;
-  result = air_remap(&before, &after, (air_MutableF64Slice){NULL, 0}, &layout);
-  EXPECT(result.kind == air_RefusalListOrBadLayout_ok && result.ok.size == 0);
-  air_drop_RefusalList(&result.ok);
+  expect_none_listed(air_remap(&before, &after, (air_MutableF64Slice){NULL, 0}, &layout));
 }
 
 // A struct for each column puts its thicknesses among the values, which stops air_remap for several
@@ -448,78 +423,15 @@ static void test_thicknesses_among_the_values(void) {
 
   before.thickness = (air_F64Slice){copied, 4};
   before.column_stride = 2;
-  air_RefusalListOrBadLayout result = air_remap(&before, &after, all, &layout);
-  EXPECT(result.kind == air_RefusalListOrBadLayout_ok && result.ok.size == 0);
-  air_drop_RefusalList(&result.ok);
+  expect_none_listed(air_remap(&before, &after, all, &layout));
   EXPECT(grid[0].values[0] == 6 && grid[0].values[1] == 4 && grid[1].values[0] == 8 && grid[1].values[1] == 6);
 
   layout.columns = 1;
   for (size_t column = 0; column < 2; column++) {
     before.thickness = (air_F64Slice){start[column].drifted, 2};
-    result = air_remap(&before, &after, (air_MutableF64Slice){start[column].values, 2}, &layout);
-    EXPECT(result.kind == air_RefusalListOrBadLayout_ok && result.ok.size == 0);
-    air_drop_RefusalList(&result.ok);
+    expect_none_listed(air_remap(&before, &after, (air_MutableF64Slice){start[column].values, 2}, &layout));
   }
   EXPECT(!memcmp(grid, start, sizeof grid));
-}
-
-// One call moves a grid that has a struct for each column.
-static void test_a_struct_for_each_column(void) {
-  struct { double drifted[2], values[2]; } state[2] = {{{1, 3}, {8, 4}}, {{3, 1}, {8, 4}}};
-  double standard[] = {2, 2}, wanted[] = {1, 3, 6, 4, 3, 1, 8, 6};
-  air_Grid grid = {
-    .before = {{air_Place_among_values, .among_values = 0}, .layers = 2, .column_stride = 4, .layer_stride = 1},
-    .after = {{air_Place_apart, .apart = {standard, 2}}, .layers = 2, .layer_stride = 1},
-    .first_value = 2,
-    .layout = {.columns = 2, .quantities = 1, .column_stride = 4, .layer_stride = 1},
-  };
-  air_MutableF64Slice all = {(double *)state, 8};
-
-  air_RefusalListOrBadLayout result;
-  EXPECT(air_TRY(NULL, result = air_remap_grid(&grid, all)) == air_RETURNED);
-  EXPECT(result.kind == air_RefusalListOrBadLayout_ok && result.ok.size == 0);
-  air_drop_RefusalList(&result.ok);
-  EXPECT(!memcmp(state, wanted, sizeof wanted));
-
-  // The model runs on if it has put them in the wrong place.
-  grid.before.thickness.among_values = 1;
-  result = air_remap_grid(&grid, all);
-  EXPECT(result.kind == air_RefusalListOrBadLayout_failed && result.failed == air_BadLayout_thickness_on_value);
-  grid.before.thickness.among_values = 7;
-  result = air_remap_grid(&grid, all);
-  EXPECT(result.kind == air_RefusalListOrBadLayout_failed && result.failed == air_BadLayout_thickness_too_short);
-  EXPECT(!memcmp(state, wanted, sizeof wanted));
-}
-
-// This is README.md's example, with faults put in.
-static void test_a_family(void) {
-  double drifted[] = {2, 2, 2}, standard[] = {3, 3}, start[2][3] = {{30, 30, 90}, {0, 30, 90}}, state[2][3];
-  air_Grid grid = {
-    .before = {{air_Place_apart, .apart = {drifted, 3}}, .layers = 3, .layer_stride = 1},
-    .after = {{air_Place_apart, .apart = {standard, 2}}, .layers = 2, .layer_stride = 1},
-    .layout = {.columns = 1, .quantities = 2, .quantity_stride = 3, .layer_stride = 1},
-  };
-  air_Member vapor[] = {{.quantity = 0, .weight = 1}, {.quantity = 1, .weight = -1}};
-  air_Family families[] = {{.members = {vapor, 2}}, {.members = {NULL, 0}}};
-  air_MutableF64Slice all = {state[0], 6};
-
-  memcpy(state, start, sizeof start);
-  air_Member faults[] = {{2, -1}, {0, -1}, {1, NAN}};
-  air_BadLayout reasons[] = {air_BadLayout_no_such_quantity, air_BadLayout_quantity_named_twice, air_BadLayout_bad_weight};
-  for (size_t i = 0; i < 3; i++) {
-    air_Family bad = {{(air_Member[]){vapor[0], faults[i]}, 2}};
-    air_RefusalListOrBadLayout result = air_remap_families(&grid, (air_FamilySlice){&bad, 1}, all);
-    EXPECT(result.kind == air_RefusalListOrBadLayout_failed && result.failed == reasons[i]);
-    EXPECT(!memcmp(state, start, sizeof start));
-  }
-
-  for (size_t count = 0; count <= 2; count++) {
-    memcpy(state, start, sizeof start);
-    air_RefusalListOrBadLayout result = air_remap_families(&grid, (air_FamilySlice){count ? families : NULL, count}, all);
-    EXPECT(result.kind == air_RefusalListOrBadLayout_ok && result.ok.size == 0);
-    air_drop_RefusalList(&result.ok);
-    EXPECT(fabs(state[0][1] - 70) <= 1e-12 && fabs(state[1][1] - (count ? 70 : 73.75)) <= 1e-12);
-  }
 }
 
 // There's enough memory to move these columns, but not to list the half of them that are refused.
@@ -540,13 +452,6 @@ static void test_no_memory_for_the_list(void) {
   EXPECT(air_TRY(&heap, air_remap(&before, &after, all, &layout)) == air_OUT_OF_MEMORY);
   for (size_t column = 0; column < COLUMNS; column++) EXPECT(values[column][0] == 8 && values[column][1] == 4);
 }
-
-static void *allocate_while_allowed(void *context, size_t size) {
-  long *allowed = context;
-  return (*allowed)-- > 0 ? malloc(size) : NULL;
-}
-
-static void release(void *context, void *block) { (void)context, free(block); }
 
 // Shares out 1000 units of air among the top `used` layers.
 static void deal_air(double *thickness, size_t layers, size_t used) {
@@ -587,17 +492,10 @@ static void test_no_memory_changes_nothing(size_t family_count) {
   };
   air_MutableF64Slice all = {values, count};
   air_FamilySlice families = new_families(quantities, family_count);
-  for (long allocations = 0;; allocations++) {
-    long allowed = allocations;
-    air_Heap heap = {.allocate = allocate_while_allowed, .release = release, .context = &allowed};
-    air_TryStatus status = air_TRY(&heap, remap(before, after, all, layout, families));
-    air_free_heap(&heap);
-    if (status == air_RETURNED) {
-      EXPECT(allocations > 0);
-      break;
-    }
-    EXPECT(status == air_OUT_OF_MEMORY && !memcmp(values, start, count * sizeof *values));
-  }
+  Ration ration;
+  FAIL_EACH_ALLOCATION(&ration, remap(before, after, all, layout, families), !memcmp(values, start, count * sizeof *values));
+  EXPECT(ration.allowed > 0);
+  air_free_heap(&ration.heap);
   free(drifted), free(standard), free(start), free(values), free_families(families);
 }
 
@@ -719,17 +617,8 @@ static bool test_thicknesses_anywhere(void) {
     free((void *)before.thickness.data), free((void *)after.thickness.data);
   }
 
-  long allowed;
-  air_Heap heap;
-  for (long allocations = 0;; allocations++) {
-    allowed = allocations;
-    heap = (air_Heap){.allocate = allocate_while_allowed, .release = release, .context = &allowed};
-    air_TryStatus status = air_TRY(&heap, result = remap_state(&state));
-    if (status == air_RETURNED) break;
-    EXPECT(status == air_OUT_OF_MEMORY && !memcmp(state.array, start, bytes));
-    air_free_heap(&heap);
-  }
-
+  Ration ration;
+  FAIL_EACH_ALLOCATION(&ration, result = remap_state(&state), !memcmp(state.array, start, bytes));
   EXPECT(result.kind == expected.kind && !memcmp(state.array, wanted, bytes));
   if (is_sound) {
     EXPECT(result.ok.size == expected.ok.size);
@@ -738,7 +627,7 @@ static bool test_thicknesses_anywhere(void) {
     }
     air_drop_RefusalList(&expected.ok);
   }
-  air_free_heap(&heap);
+  air_free_heap(&ration.heap);
 
   bool has_moved = memcmp(start, wanted, bytes);
   free(state.array), free(state.is_value), free(state.before.apart), free(state.after.apart), free(start), free(wanted);
@@ -774,8 +663,6 @@ int main(void) {
   int moved = 0;
   for (int trial = 0; trial < 30000; trial++) moved += test_thicknesses_anywhere();
   EXPECT(moved > 10000);
-  test_a_struct_for_each_column();
-  test_a_family();
   for (int trial = 0; trial < 300; trial++) test_no_memory_changes_nothing(0);
   for (int trial = 0; trial < 300; trial++) test_no_memory_changes_nothing(1 + trial % 4);
   test_no_memory_for_the_list();
