@@ -120,14 +120,28 @@ The flags are then just as they were. Both go outside any `air_TRY`, since a cal
 ```c
 #include <fenv.h>
 
-static air_TryStatus try_remap(const air_Grid *grid, air_FamilySlice families, air_MutableF64Slice array,
-                               air_RefusalListOrBadLayout *result) {
+static air_TryStatus try_remap(air_Heap *heap, const air_Grid *grid, air_FamilySlice families,
+                               air_MutableF64Slice array, air_RefusalListOrBadLayout *result) {
   fenv_t saved;
   fegetenv(&saved);
-  air_TryStatus status = air_TRY(NULL, *result = air_remap_families(grid, families, array));
+  air_TryStatus status = air_TRY(heap, *result = air_remap_families(grid, families, array));
   fesetenv(&saved);
   return status;
 }
+```
+
+## Freeing a list with its heap
+`air_TRY` takes a heap, which can cap a call's memory, or NULL. **A list that was made with a heap must be freed
+with that heap.** Freeing it as the first sample does aborts the process, unless the heap was NULL.
+
+```c
+air_Heap heap = {.limit = 1 << 30};
+air_RefusalListOrBadLayout result;
+air_TryStatus status = try_remap(&heap, &grid, families, array, &result);
+if (status == air_RETURNED && result.kind == air_RefusalListOrBadLayout_ok) {
+  for (size_t i = 0; i < result.ok.size; i++) report(result.ok.data[i]);  // This is the model's own function.
+}
+air_free_heap(&heap);  // This frees the list too, so don't call air_drop_RefusalList.
 ```
 
 ## A column at rest
@@ -181,6 +195,7 @@ may be apart or among the values. Leaving it out, or calling `air_remap`, gives 
 
 - **For single precision, give t = 1e-6.** That covers thicknesses that were rounded to floats, and a
   whole atmosphere's that are differences of pressures held in floats.
+- **If the surface pressure is added up in floats,** 1e-6 is too small. Give the number of layers × `FLT_EPSILON`.
 - **For a shallow column** of thickness H, whose layers are differences of pressures up to p, give
   3 × `FLT_EPSILON` × p ÷ H, or 3 × `DBL_EPSILON` × p ÷ H if they were worked out in doubles.
 - **It may be from 0 to 0.1 ÷ (the number of new layers).** Any other t, or a NaN, fails the call with

@@ -22,7 +22,8 @@ pub data Grid {
   first_value: Int,
   layout: Layout,
   // How far a column's two totals may differ beyond rounding in doubles, as a fraction of the old
-  // one. Leave it 0 if they're exact, and give 1e-6 for single precision.
+  // one. Leave it 0 if they're exact, and give 1e-6 for single precision. That's too small if the
+  // surface pressure is added up in floats, so then give the number of layers times FLT_EPSILON.
   tolerance: F64,
 }
 

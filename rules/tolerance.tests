@@ -90,3 +90,17 @@ test "the tolerances that README.md advises are wide enough" (seed: u32) {
     expect not is_listed(cut_from_pressures(top, before, x => x), after, in_doubles)
   }
 }
+
+test "the tolerance that README.md advises is wide enough if the surface pressure is a sum of floats" (
+  seed: u32,
+) {
+  var rng = random.new(seed)
+  for spacing in [Spacing.even, :uneven] {
+    (layers, ground) = (1 + rng.below(200), 5e4 + 6e4 * rng.float())
+    before = scaled(thicknesses(edit rng, spacing, layers), ground).map(single)
+    var surface = 0.0
+    for part in before { surface = single(surface + part) }
+    after = cut_from_pressures(0.0, scaled(thicknesses(edit rng, spacing, layers), surface), single)
+    expect not is_listed(before, after, F64(layers) * F64(F32.epsilon()))
+  }
+}

@@ -51,12 +51,35 @@ static void floating_point_flags(void) {
   int flags = fetestexcept(FE_ALL_EXCEPT);
   for (size_t families = 0; families <= 1; families++) {
     double state[] = {280, 240, 8, 4};
-    EXPECT(try_remap(&grid, (air_FamilySlice){&family, families}, (air_MutableF64Slice){state, 4}, &result) == air_RETURNED);
+    EXPECT(try_remap(NULL, &grid, (air_FamilySlice){&family, families}, (air_MutableF64Slice){state, 4}, &result) == air_RETURNED);
     expect_none_listed(result);
     EXPECT(!memcmp(state, (double[]){260, 240, 6, 4}, sizeof state));
   }
-  EXPECT(try_remap(&grid, (air_FamilySlice){NULL, 0}, (air_MutableF64Slice){drifted, 2}, &result) == air_PANICKED);
+  EXPECT(try_remap(NULL, &grid, (air_FamilySlice){NULL, 0}, (air_MutableF64Slice){drifted, 2}, &result) == air_PANICKED);
   EXPECT(fetestexcept(FE_ALL_EXCEPT) == flags);
+}
+
+static size_t reports;
+
+static void report(air_Refusal refusal) {
+  EXPECT(refusal.column == 1 && refusal.reason == air_Reason_bad_value);
+  reports++;
+}
+
+// The second column has a NaN, so there's a list to free.
+static void freeing_a_list_with_its_heap(void) {
+  double drifted[] = {100, 300}, standard[] = {200, 200}, state[] = {280, 240, 8, NAN};
+  air_Grid grid = {
+    .before = apart((air_Layering){{drifted, 2}, .layers = 2, .layer_stride = 1}),
+    .after = apart((air_Layering){{standard, 2}, .layers = 2, .layer_stride = 1}),
+    .layout = {.columns = 2, .quantities = 1, .column_stride = 2, .layer_stride = 1},
+  };
+  air_FamilySlice families = {NULL, 0};
+  air_MutableF64Slice array = {state, 4};
+  reports = 0;
+#include "freeing_a_list_with_its_heap.inc"
+  EXPECT(reports == 1 && heap.size == 0);
+  EXPECT(!memcmp(state, (double[]){260, 240, 8, NAN}, sizeof state));
 }
 
 // The second column's moisture has a NaN, and either array may come first.
@@ -212,6 +235,7 @@ int main(void) {
   test_flags_are_kept(try_it);
   test_flags_are_kept(quantities_in_separate_arrays);
   test_flags_are_kept(floating_point_flags);
+  test_flags_are_kept(freeing_a_list_with_its_heap);
   test_flags_are_kept(thicknesses_among_the_values);
   test_flags_are_kept(families_of_tracers);
   puts("passed");
