@@ -18,6 +18,11 @@ for name in tests samples model bench; do
   cc -O2 -Wall -Wextra -iquote dist/c -iquote dist/readme "hosts/c/$name.c" dist/c/air_rt.c dist/c/libair.a -pthread -lm -o "dist/$name"
 done
 
+# The first sample is a program by itself.
+cp dist/readme/try_it.inc dist/first.c
+cc -O2 -Wall -Wextra -iquote dist/c dist/first.c dist/c/air_rt.c dist/c/libair.a -pthread -lm -o dist/first
+test "$(dist/first)" = "260 6"
+
 dist/tests
 dist/samples | uniq > dist/samples.txt
 diff - dist/samples.txt <<'END'
