@@ -4,7 +4,7 @@ part proofs/workspace
 import ./call { Call }
 import ./geometry { Geometry, Reason }
 import ./grid { keeps_thicknesses }
-import ./rest { Saved, is_settled, is_settled_by_putting_back }
+import ./rest { Saved, is_settled }
 import ./tile {
   Scratch, Tile, copy_is_as_sound, copy_has_same_answers, copy_has_same_families,
   copy_has_same_range,

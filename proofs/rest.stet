@@ -98,21 +98,14 @@ pub spec fn is_settled(call: Call, column: Int, tile: Tile, slot: Int) -> Bool {
 
 // Putting back just the quantities that stay, if there are any, settles a column that was
 // moved.
-pub proof fn is_settled_by_putting_back(
-  call: Call,
-  column: Int,
-  moved: Tile,
-  tile: Tile,
-  slot: Int,
-) {
+proof fn is_settled_by_putting_back(call: Call, column: Int, moved: Tile, tile: Tile, slot: Int) {
   spec (before, after) = (call.before().of(column), call.after().of(column))
   spec (values, layout) = (call.values(), call.grid.layout)
 
   require call.is_moved(column, moved, slot), layout.has_sound_values(values, column, before)
-  require (identical(tile, moved) and not method.is_at_rest(before, after))
-    or is_put_back(
-      moved, tile, slot, call.families, before, after, values, layout, column, layout.quantities,
-    )
+  require is_put_back(
+    moved, tile, slot, call.families, before, after, values, layout, column, layout.quantities,
+  )
 
   claim is_settled(call, column, tile, slot)
 }

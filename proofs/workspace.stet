@@ -34,6 +34,4 @@ proof fn column_is_moved(
       start, end, slot, geometry, call.families, before, after, values, layout, column,
     )
   }
-
-  if geometry.motion is :drifted { is_settled_by_putting_back(call, column, end, end, slot) }
 }
