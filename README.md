@@ -76,7 +76,8 @@ The rest of this page uses these symbols, each of which is about one column.
   in any order, with padding. A finite fill value, such as 9.97e36, is data, and mixes into its neighbors.
 - **The layerings** have their own strides, and may have different numbers of layers, up to a million. The values need
   room for the longer one, and any past the last new layer don't change. The layers may run from the ground up.
-- **A layer may have no air.** The value in such an old layer is ignored, and such a new layer gets the profile's value.
+- **A layer may have no air.** The value in such an old layer is ignored, and such a new layer gets the profile's
+  value at its depth.
 - **A refused column** is left untouched, and is listed with its index in the call and its reason. Free the list even
   if it's empty.
 
@@ -263,8 +264,9 @@ fesetenv(&saved);
 - **Noise is let pass up to a limit,** since a call can't tell the rounding of earlier calls from a real wiggle. No
   member gives way where the sum's slope is off by at most 4 (K + M) ε W over half of the layer. Here K is the number of
   old layers with air, and W counts just that layer and its neighbors. Past that they give way gradually, and in full
-  from twice the limit. In two shares of 72 layers, a trace that peaks at 1e-13 or 1e-12 is left alone through 10,000
-  round trips. But noise can outgrow the limit, and sooner with few layers. With a peak of 1e-9, it did after about 1,000.
+  from twice the limit. In two shares of 72 layers, a trace that peaks at 1e-13 or 1e-12 gets the bits that it would
+  by itself through 10,000 round trips. But noise can outgrow the limit, and sooner with few layers. With a peak of
+  1e-9, it did after about 1,000.
 - **A tiny member disturbs the others by about its own weighted size,** or by rounding. But at rest it may decide
   whether its family is moved, which can change the others by a lot in a very thin layer.
 - **A quantity in no family, or alone in one,** gets the bits that it would with no families. An empty family does
@@ -315,7 +317,8 @@ limit, exact arithmetic might decide otherwise.
 - A call with families lists the same columns as one without, for the same reasons. A quantity that's in no family, or
   alone in one, gets the same bits.
 - A call with no families that succeeds lists the same columns, and gives the same bits, as one with its thicknesses
-  copied out. A column that such a call accepts with no tolerance gets the same bits with any that's allowed.
+  copied out.
+- With no families, a column that's accepted with no tolerance is accepted with any that's allowed, and gets the same bits.
 - From its mean to either edge, a parabola changes toward that neighbor's mean, by no more than the difference of the
   two means. Neither change is over twice the other, which keeps it from turning back.
 - A column is listed exactly when [the table of reasons](#using-any-of-the-calls) says so, once, in order and with that
